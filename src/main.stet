@@ -1,0 +1,43 @@
+// A service that totals rack power readings up two supply trees, and replays them with each single
+// component removed. NOTES.md has the rules that must always hold, and README.md says what checks
+// each of them.
+
+import cores
+import settings
+import system
+import server/auth
+import server/config
+import server/http
+import server/saved_state
+import ./changes
+import ./refusals
+import ./state { database }
+
+fn add_routes(edit router: http.Router<()>) {
+  changes.add_routes(edit router)
+  router.health("/healthz", () => true)
+}
+
+// HOSTS lists the names that the server answers to, and DATA is the folder for its data.
+fn main() {
+  system.private_file_modes()  // so that this machine's other users can't read what it saves
+  host = settings.host("HOST") else "127.0.0.1"
+  port = settings.port("PORT") else 8080
+  http_config = http.Config {}
+
+  // Check the settings first, since opening the data may upgrade it, and that can't be undone.
+  http_config.validate(host)
+  with saved_state.Store = database.open() {
+    cores.each(config.core_count(port), _ => {
+      http.serve(
+        host,
+        port,
+        http_config,
+        auth.no_sign_in,
+        refusals.respond,
+        add_routes,
+        store: database.upkeep(),
+      )
+    })
+  }
+}

@@ -1,0 +1,68 @@
+// These tests run the real server on a simulated network, disk and clock.
+import server/scenarios { Reply, anonymous, kill, start }
+
+with scenarios
+
+fn with_server(scene: fn()) { scenarios.run(main, scene) }
+
+// Scenes start on 2027-03-01, so this is on the day before.
+fn day(clock: Str) -> Text { "2027-02-28T{clock}:00.000Z" }
+
+fn change(clock: Str, edits: Str) -> Reply {
+  anonymous().post("/changes", "\{\"at\":\"{day(clock)}\",\"edits\":[{edits}]}")
+}
+
+// Two racks share the panels pa and pb, and a third has only one cord, on supply A.
+const small_site = `
+  {"type":"add_supply","name":"A","rating_watts":20000},
+  {"type":"add_supply","name":"B","rating_watts":20000},
+  {"type":"add_breaker","name":"pa","fed_by":"A","rating_watts":10000},
+  {"type":"add_breaker","name":"pb","fed_by":"B","rating_watts":8000},
+  {"type":"add_rack","name":"r1","a":"pa","b":"pb"},
+  {"type":"add_rack","name":"r2","a":"pa","b":"pb"},
+  {"type":"add_rack","name":"r3","a":"A"}
+  `
+
+fn with_site(scene: fn()) {
+  with_server(() => {
+    expect change("00:00", small_site).status() == 201
+    scene()
+  })
+}
+
+test "a change survives a crash" {
+  with_site(() => {
+    kill()
+    start([])
+    expect change("01:00", `{"type":"add_rack","name":"r1","a":"A"}`).text_at("error")
+      == "name_taken"
+  })
+}
+
+test "a backdated change is refused if it breaks a later one" {
+  with_site(() => {
+    expect change("02:00", `{"type":"move_rack","name":"r3","a":"B"}`).status() == 201
+    refused = change("01:00", `{"type":"remove_rack","name":"r3"}`)
+    expect refused.status() == 409 and refused.text_at("error") == "no_such_rack"
+    expect refused.text_at("name") == "r3" and refused.text_at("at") == day("02:00")
+  })
+}
+
+test "changes for the same minute take effect in the order they were posted" {
+  with_site(() => {
+    for _ in 0..20 {
+      expect change("01:00", `{"type":"remove_rack","name":"r3"}`).status() == 201
+      expect change("01:00", `{"type":"add_rack","name":"r3","a":"A"}`).status() == 201
+    }
+  })
+}
+
+test "a change needs a whole minute, an edit and good values" {
+  with_site(() => {
+    late = `{"at":"2027-02-28T01:00:30Z","edits":[{"type":"remove_rack","name":"r3"}]}`
+    expect anonymous().post("/changes", late).text_at("field") == "at"
+    expect change("01:00", "").status() == 400
+    expect change("01:00", `{"type":"set_rating","name":"A","rating_watts":-1}`).status() == 400
+    expect change("01:00", `{"type":"add_rack","name":"r 4","a":"A"}`).status() == 400
+  })
+}

@@ -1,0 +1,126 @@
+// The wiring at one moment, and the edits that electricians make to it.
+import json { Json }
+import ./units { Name, Watts }
+
+// A supply is a breaker that nothing feeds. Anything else with a rating, such as a UPS or a panel,
+// is a breaker too.
+pub data Breaker { fed_by: Name?, rating_watts: Watts }
+
+// The breaker that each of a rack's two cords is plugged into.
+pub data Rack { a: Name?, b: Name? }
+
+pub type Wiring {
+  pub readonly breakers: Map<Name, Breaker> = Map(),
+  pub readonly racks: Map<Name, Rack> = Map(),
+}
+
+pub fn Wiring.new() -> Wiring { Wiring {} }
+
+pub type Edit =
+  | add_supply(Rated)
+  | add_breaker(NewBreaker)
+  | move_breaker(Fed)
+  | set_rating(Rated)
+  | remove_breaker(Named)
+  | add_rack(Plugged)
+  | move_rack(Plugged)
+  | remove_rack(Named)
+
+pub Edit is Json { tag = :member("type") }
+
+pub data Named { name: Name }
+pub data Rated { name: Name, rating_watts: Watts }
+pub data Fed { name: Name, fed_by: Name }
+pub data NewBreaker { name: Name, fed_by: Name, rating_watts: Watts }
+pub data Plugged { name: Name, a: Name?, b: Name? }
+
+pub table Problem   | message: Literal {
+  name_taken        | "Something of that name is already wired."
+  no_such_breaker   | "There's no such breaker or supply at that time."
+  no_such_rack      | "There's no such rack at that time."
+  feeds_itself      | "A breaker can't be fed from itself, or from one that it feeds."
+  still_feeding     | "That breaker still feeds a breaker or a rack."
+  no_cords          | "A rack needs at least one cord."
+  too_many_supplies | "There can't be more than two supplies."
+}
+
+pub data Fault { problem: Problem, name: Name }
+
+// Makes one change's edits in order. After a failure, some of them may have been made.
+pub fn Wiring.apply(edit self, edits: [Edit]) {
+  for step in edits { @apply_one(step) }
+
+  // This comes last, so that one change can put in a new supply and then take out the old one.
+  for step in edits {
+    if step is :add_supply(new) and @breakers.count((_, breaker) => breaker.fed_by is none) > 2 {
+      fail Fault { problem: :too_many_supplies, name: new.name }
+    }
+  }
+}
+
+fn Wiring.apply_one(edit self, step: Edit) {
+  match step {
+    :add_supply(new) => {
+      check_that(not @breakers.has(new.name), :name_taken, new.name)
+      @breakers[new.name] = Breaker { fed_by: none, rating_watts: new.rating_watts }
+    }
+    :add_breaker(new) => {
+      check_that(not @breakers.has(new.name), :name_taken, new.name)
+      check_that(@breakers.has(new.fed_by), :no_such_breaker, new.fed_by)
+      @breakers[new.name] = Breaker { fed_by: new.fed_by, rating_watts: new.rating_watts }
+    }
+    :move_breaker(moved) => {
+      check_that(@breakers.has(moved.fed_by), :no_such_breaker, moved.fed_by)
+      check_that(not @chain_to(moved.fed_by).has(moved.name), :feeds_itself, moved.name)
+      @breaker(moved.name).fed_by = moved.fed_by
+    }
+    :set_rating(rated) => @breaker(rated.name).rating_watts = rated.rating_watts
+    :remove_breaker(gone) => {
+      check_that(not @feeds_anything(gone.name), :still_feeding, gone.name)
+      check_that(@breakers.swap_remove(gone.name) is not none, :no_such_breaker, gone.name)
+    }
+    :add_rack(new) => {
+      check_that(not @racks.has(new.name), :name_taken, new.name)
+      @plug(new)
+    }
+    :move_rack(moved) => {
+      check_that(@racks.has(moved.name), :no_such_rack, moved.name)
+      @plug(moved)
+    }
+    :remove_rack(gone) => {
+      check_that(@racks.swap_remove(gone.name) is not none, :no_such_rack, gone.name)
+    }
+  }
+}
+
+fn check_that(holds: Bool, problem: Problem, name: Name) {
+  if not holds { fail Fault { problem, name } }
+}
+
+fn Wiring.breaker(self, name: Name) -> edit Breaker fails Fault {
+  @breakers.get(name) else fail Fault { problem: :no_such_breaker, name }
+}
+
+fn Wiring.plug(edit self, rack: Plugged) {
+  check_that(rack.a is not none or rack.b is not none, :no_cords, rack.name)
+  if rack.a is some(name) { check_that(@breakers.has(name), :no_such_breaker, name) }
+  if rack.b is some(name) { check_that(@breakers.has(name), :no_such_breaker, name) }
+  @racks[rack.name] = Rack { a: rack.a, b: rack.b }
+}
+
+fn Wiring.feeds_anything(self, name: Name) -> Bool {
+  @breakers.any((_, breaker) => breaker.fed_by == name)
+    or @racks.any((_, rack) => rack.a == name or rack.b == name)
+}
+
+// Returns the breakers that power passes through, from its supply down to this one.
+pub fn Wiring.chain_to(self, name: Name) -> List<Name> {
+  var chain = List<Name>(), next: Name? = name
+  while next is some(current) {
+    breaker = @breakers.get(current) else panic("only a wired breaker is fed from")
+    chain.push(current)
+    next = breaker.fed_by
+  }
+
+  chain.reversed()
+}
