@@ -1,24 +1,25 @@
 // The routes for dated changes to the wiring.
 import error
 import json { Json }
-import server/http { Anyone, Created, NoLimit, Reply, Request, Response }
-import server/rules
+import server/http { Created, Reply, Request, Response }
 import server/verbs { Verbs }
+import ./access { Electrician }
 import ./state { Change, database, State }
 import ./units { Minute }
 import ./wiring { Edit, Wiring }
 
-pub fn add_routes(edit router: http.Router<()>) { router.write("POST /changes", post) }
+pub fn add_routes(edit router: http.Router<Text>) { router.write("POST /changes", post) }
 
 type Edits = List<Edit> where not it.is_empty(), "can't be empty"
 
 data NewChange is Json { at: Minute, edits: Edits }
 data Posted is Json { id: Text }
 
-fn post(_: Anyone<NoLimit>, request: Request, new: NewChange) -> Response {
-  database.write(request, rules.no_caller(), (state, tx) => {
+fn post(electrician: Electrician, request: Request, new: NewChange) -> Response {
+  database.write(request, electrician.caller, (state, tx) => {
     id = tx.new_id()
-    state.changes.insert(id, Change { at: new.at, edits: new.edits, posted_at: tx.now })
+    change = Change { at: new.at, edits: new.edits, posted_by: tx.user_id, posted_at: tx.now }
+    state.changes.insert(id, change)
     check_history(state)
     Created(Posted { id }).respond()
   })

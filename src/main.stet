@@ -5,15 +5,15 @@
 import cores
 import settings
 import system
-import server/auth
 import server/config
 import server/http
 import server/saved_state
+import ./access
 import ./changes
 import ./refusals
 import ./state { database }
 
-fn add_routes(edit router: http.Router<()>) {
+fn add_routes(edit router: http.Router<Text>) {
   changes.add_routes(edit router)
   router.health("/healthz", () => true)
 }
@@ -23,6 +23,7 @@ fn main() {
   system.private_file_modes()  // so that this machine's other users can't read what it saves
   host = settings.host("HOST") else "127.0.0.1"
   port = settings.port("PORT") else 8080
+  tokens = access.Tokens.from_env()
   http_config = http.Config {}
 
   // Check the settings first, since opening the data may upgrade it, and that can't be undone.
@@ -33,7 +34,7 @@ fn main() {
         host,
         port,
         http_config,
-        auth.no_sign_in,
+        request => tokens.sign_in(request),
         refusals.respond,
         add_routes,
         store: database.upkeep(),

@@ -1,15 +1,29 @@
 // These tests run the real server on a simulated network, disk and clock.
-import server/scenarios { Reply, anonymous, kill, start }
+import server/scenarios { Reply, TestClient, anonymous, as_user, kill, start }
 
 with scenarios
 
-fn with_server(scene: fn()) { scenarios.run(main, scene) }
+fn with_server(scene: fn()) {
+  tokens: List<Text> = [
+    "METER_TOKENS=row1:token-of-the-meter",
+    "PLANNER_TOKENS=pat:token-of-the-planner",
+    "ELECTRICIAN_TOKENS=eve:token-of-the-electrician",
+  ]
+
+  scenarios.run(main, settings: tokens, scene)
+}
+
+fn client(role: Str) -> TestClient {
+  as_user(role).with_header("authorization", "Bearer token-of-the-{role}")
+}
+
+fn electrician() -> TestClient { client("electrician") }
 
 // Scenes start on 2027-03-01, so this is on the day before.
 fn day(clock: Str) -> Text { "2027-02-28T{clock}:00.000Z" }
 
 fn change(clock: Str, edits: Str) -> Reply {
-  anonymous().post("/changes", "\{\"at\":\"{day(clock)}\",\"edits\":[{edits}]}")
+  electrician().post("/changes", "\{\"at\":\"{day(clock)}\",\"edits\":[{edits}]}")
 }
 
 // Two racks share the panels pa and pb, and a third has only one cord, on supply A.
@@ -60,9 +74,25 @@ test "changes for the same minute take effect in the order they were posted" {
 test "a change needs a whole minute, an edit and good values" {
   with_site(() => {
     late = `{"at":"2027-02-28T01:00:30Z","edits":[{"type":"remove_rack","name":"r3"}]}`
-    expect anonymous().post("/changes", late).text_at("field") == "at"
+    expect electrician().post("/changes", late).text_at("field") == "at"
     expect change("01:00", "").status() == 400
     expect change("01:00", `{"type":"set_rating","name":"A","rating_watts":-1}`).status() == 400
     expect change("01:00", `{"type":"add_rack","name":"r 4","a":"A"}`).status() == 400
+  })
+}
+
+// Each route, and the roles that may call it.
+const routes: List<(Text, Text, List<Text>)> = [("POST", "/changes", ["electrician"])]
+
+test "each route is open only to its roles" {
+  with_site(() => {
+    for (method, path, allowed) in routes {
+      expect anonymous().call(method, path, "").status() == 401
+      expect client("stranger").call(method, path, "").status() == 401
+      for role in ["meter", "planner", "electrician"] {
+        status = client(role).call(method, path, "").status()
+        expect status != 401 and (status == 403) == not allowed.has(role)
+      }
+    }
   })
 }

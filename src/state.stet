@@ -1,11 +1,12 @@
 // The stored data, and the rules that every change to it has to pass.
 import server/saved_state { Tx }
 import server/store
+import ./access { Role }
 import ./units { Minute }
 import ./wiring { Edit }
 
 // Edits that took effect together, at the start of the minute `at`.
-pub data Change { at: Minute, edits: List<Edit>, posted_at: Moment }
+pub data Change { at: Minute, edits: List<Edit>, posted_by: Text, posted_at: Moment }
 
 pub data ChangeIndexes { at: store.Index<Moment> }
 
@@ -26,6 +27,10 @@ pub State is saved_state.Stored {
   fn rules(before: State, after: State, edit tx: Tx) {
     // A new table won't compile until it's listed here. Give it a rule, and test that.
     State { changes } = after
+
+    by_electrician = tx.role == Role.electrician.number
+    may_rewire = changes.all_changes(before.changes, (_, _, _) => by_electrician)
+    tx.guard_rule("only an electrician changes the wiring", may_rewire)
 
     tx.guard_rule("a posted change is kept", changes.all_old_rows(before.changes, _ => false))
   }

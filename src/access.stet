@@ -1,0 +1,45 @@
+// Who may do what. Each kind of caller has its own list of tokens, which is read at startup.
+import error
+import server/auth
+import server/config
+import server/http { SignedIn }
+import server/verbs
+
+// The number that the server library knows each role by. A higher one doesn't include a lower.
+pub table Role | number: Int {
+  meter        | 1
+  planner      | 2
+  electrician  | 3
+}
+
+pub type Tokens { meters: config.Tokens, planners: config.Tokens, electricians: config.Tokens }
+
+pub fn Tokens.from_env() -> Tokens {
+  Tokens {
+    meters: config.tokens_from_env("METER_TOKENS"),
+    planners: config.tokens_from_env("PLANNER_TOKENS"),
+    electricians: config.tokens_from_env("ELECTRICIAN_TOKENS"),
+  }
+}
+
+pub fn Tokens.sign_in(self, request: http.SignInRequest) -> auth.SignIn<Text> {
+  token = request.bearer()
+  if auth.verify_token(token, @meters) is some(proof) { return sign_in_as(:meter, proof) }
+  if auth.verify_token(token, @planners) is some(proof) { return sign_in_as(:planner, proof) }
+  sign_in_as(:electrician, auth.verify_token(token, @electricians))
+}
+
+// An id begins with the role, so that the same name in two lists is two callers.
+fn sign_in_as(role: Role, proof: auth.Proof?) -> auth.SignIn<Text> {
+  auth.by_proof_lookup(proof, proved => :found("{role}:{proved.id}", role.number))
+}
+
+pub check Electrician { pub readonly caller: SignedIn<Text> }
+
+pub Electrician is verbs.Caller<Text> {
+  checks = ["electrician"]
+  fn admit(take by: SignedIn<Text>, _given: (), edit _tx: verbs.NoDatabase) -> Electrician {
+    if by.role != Role.electrician.number { fail error.forbidden() }
+    Electrician { caller: by }
+  }
+}

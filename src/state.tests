@@ -1,0 +1,30 @@
+// These tests break each rule in `State.rules` on purpose. The routes never do, so nothing else
+// would notice if a rule were weakened or removed.
+
+const some_change = Change {
+  at: Moment.epoch(),
+  edits: [],
+  posted_by: "electrician:eve",
+  posted_at: Moment.epoch(),
+}
+
+// Returns whether the rules let someone in this role make the edit.
+fn is_allowed(role: Role, make_edit: fn(edit State)) -> Bool {
+  var before = State {}
+  before.changes.insert("1", some_change)
+  var after = copy before, tx = saved_state.fake_tx("someone", Moment.epoch(), role: role.number)
+  make_edit(edit after)
+  saved_state.run_rules(before, after, edit tx)
+  tx.broken_rule is none
+}
+
+test "only an electrician changes the wiring" {
+  role = each(Role.all)
+  expect is_allowed(role, state => state.changes.insert("2", some_change)) == (role == :electrician)
+}
+
+test "a posted change is kept as it was" {
+  expect not is_allowed(:electrician, state => state.changes.remove("1"))
+  redated = Change { ..some_change, at: Moment.from_seconds(60) }
+  expect not is_allowed(:electrician, state => state.changes.put("1", redated))
+}
