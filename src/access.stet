@@ -43,3 +43,18 @@ pub Electrician is verbs.Caller<Text> {
     Electrician { caller: by }
   }
 }
+
+// Someone who may read everything. A meter's token sits in a rack, so it can't read anything.
+pub check Reader {}
+
+pub Reader is verbs.Caller<Text> {
+  checks = ["planner or electrician"]
+  may_write = false
+  fn admit(take by: SignedIn<Text>, _given: (), edit _tx: verbs.NoDatabase) -> Reader {
+    if by.role != Role.planner.number and by.role != Role.electrician.number {
+      fail error.forbidden()
+    }
+
+    Reader {}
+  }
+}

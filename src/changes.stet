@@ -1,14 +1,20 @@
-// The routes for dated changes to the wiring.
+// The routes for the wiring, and the dated changes to it.
 import error
 import json { Json }
 import server/http { Created, Reply, Request, Response }
 import server/verbs { Verbs }
-import ./access { Electrician }
-import ./state { Change, database, State }
-import ./units { Minute }
-import ./wiring { Edit, Wiring }
+import ./access { Electrician, Reader }
+import ./history
+import ./state { Change, database, Signature, State }
+import ./units { Minute, Name, PageSize }
+import ./wiring { Breaker, Edit, Rack }
 
-pub fn add_routes(edit router: http.Router<Text>) { router.write("POST /changes", post) }
+pub fn add_routes(edit router: http.Router<Text>) {
+  router.write("POST /changes", post)
+  router.write("POST /changes/:id/withdraw", withdraw)
+  router.read("GET /changes", list)
+  router.read("GET /wiring", show_wiring)
+}
 
 type Edits = List<Edit> where not it.is_empty(), "can't be empty"
 
@@ -18,25 +24,62 @@ data Posted is Json { id: Text }
 fn post(electrician: Electrician, request: Request, new: NewChange) -> Response {
   database.write(request, electrician.caller, (state, tx) => {
     id = tx.new_id()
-    change = Change { at: new.at, edits: new.edits, posted_by: tx.user_id, posted_at: tx.now }
-    state.changes.insert(id, change)
+    posted = Signature { by: tx.user_id, at: tx.now }
+    state.changes.insert(id, Change { at: new.at, edits: new.edits, posted })
     check_history(state)
     Created(Posted { id }).respond()
   })
 }
 
-// A backdated change can undo what a later one relies on, so this tries every change again.
-fn check_history(state: State) {
-  var wiring = Wiring()
-  for row in state.changes.all_by(it => it.at) {
-    change = row.value()
-    wiring.apply(change.edits) catch fault {
-      details: List<(Text, Text)> = [("name", fault.name), ("at", "{change.at}")]
-      fail error.with_sentence(
-        error.conflict(code: "{fault.problem}"),
-        fault.problem.message,
-        details,
-      )
+// Withdrawing a change again does nothing.
+fn withdraw(electrician: Electrician, request: Request, id: Str) -> Response {
+  database.write(request, electrician.caller, (state, tx) => {
+    if error.found(state.changes.get(id)).withdrawn is none {
+      withdrawn = Signature { by: tx.user_id, at: tx.now }
+      _ = state.changes.update(id, change => { change.withdrawn = withdrawn })
+      check_history(state)
     }
-  }
+
+    http.empty(204)
+  })
+}
+
+fn check_history(state: State) {
+  (at, fault) = history.first_fault(state) else return
+  refusal = error.conflict(code: "{fault.problem}")
+  fail error.with_sentence(refusal, fault.problem.message, [("name", fault.name), ("at", "{at}")])
+}
+
+data Paging is http.Query { cursor: Text = "", limit: PageSize = 100 }
+
+data ListedChange {
+  id: Text,
+  at: Moment,
+  edits: List<Edit>,
+  posted: Signature,
+  withdrawn: Signature?,
+}
+
+data ChangeList is Json { changes: List<ListedChange>, next: Text? }
+
+fn list(_: Reader, request: Request, paging: Paging) -> ChangeList {
+  database.read(request, state => {
+    page = state.changes.all_by(it => it.at).page(paging.cursor, paging.limit, (id, change) => {
+      Change { at, edits, posted, withdrawn } = change
+      some(ListedChange { id, at, edits, posted, withdrawn })
+    })
+
+    ChangeList { changes: page.items, next: page.next }
+  })
+}
+
+data When is http.Query { at: Minute? }
+data WiringReply is Json { breakers: Map<Name, Breaker>, racks: Map<Name, Rack> }
+
+fn show_wiring(_: Reader, request: Request, when: When) -> WiringReply {
+  at: Moment = when.at else Clock.now()
+  database.read(request, state => {
+    wired = history.wiring_at(state, at)
+    WiringReply { breakers: wired.breakers, racks: wired.racks }
+  })
 }

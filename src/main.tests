@@ -1,4 +1,5 @@
 // These tests run the real server on a simulated network, disk and clock.
+import tasks
 import server/scenarios { Reply, TestClient, anonymous, as_user, kill, start }
 
 with scenarios
@@ -17,6 +18,7 @@ fn client(role: Str) -> TestClient {
   as_user(role).with_header("authorization", "Bearer token-of-the-{role}")
 }
 
+fn planner() -> TestClient { client("planner") }
 fn electrician() -> TestClient { client("electrician") }
 
 // Scenes start on 2027-03-01, so this is on the day before.
@@ -82,7 +84,12 @@ test "a change needs a whole minute, an edit and good values" {
 }
 
 // Each route, and the roles that may call it.
-const routes: List<(Text, Text, List<Text>)> = [("POST", "/changes", ["electrician"])]
+const routes: List<(Text, Text, List<Text>)> = [
+  ("POST", "/changes", ["electrician"]),
+  ("POST", "/changes/1/withdraw", ["electrician"]),
+  ("GET", "/changes", ["planner", "electrician"]),
+  ("GET", "/wiring", ["planner", "electrician"]),
+]
 
 test "each route is open only to its roles" {
   with_site(() => {
@@ -94,5 +101,51 @@ test "each route is open only to its roles" {
         expect status != 401 and (status == 403) == not allowed.has(role)
       }
     }
+  })
+}
+
+fn withdraw(posted: Reply) -> Reply {
+  electrician().post("/changes/{posted.text_at("id")}/withdraw", "")
+}
+
+fn rating_of_pa(clock: Str) -> Int {
+  planner().get("/wiring?at={day(clock)}").int_at("breakers.pa.rating_watts")
+}
+
+test "a change counts from its own minute, whenever it was posted, until it's withdrawn" {
+  with_site(() => {
+    _ = change("02:00", `{"type":"set_rating","name":"pa","rating_watts":2}`)
+    backdated = change("01:00", `{"type":"set_rating","name":"pa","rating_watts":1}`)
+    expect ["00:59", "01:00", "01:59", "02:00"].map(clock => rating_of_pa(clock))
+      == [10000, 1, 1, 2]
+
+    expect withdraw(backdated).status() == 204 and withdraw(backdated).status() == 204
+    expect rating_of_pa("01:00") == 10000
+    expect planner().get("/wiring").int_at("breakers.pa.rating_watts") == 2
+
+    first_page = planner().get("/changes?limit=2")
+    expect first_page.text_at("changes.1.withdrawn.by") == "electrician:eve"
+    expect planner().get("/changes?cursor={first_page.text_at("next")}").int_at("changes.size") == 1
+  })
+}
+
+test "a change can't be withdrawn while a later one relies on it" {
+  with_site(() => {
+    added = change("01:00", `{"type":"add_breaker","name":"x","fed_by":"A","rating_watts":1}`)
+    _ = change("02:00", `{"type":"move_rack","name":"r3","a":"x"}`)
+    expect withdraw(added).text_at("error") == "no_such_breaker"
+    expect planner().get("/wiring").text_at("racks.r3.a") == "x"
+  })
+}
+
+test "of two changes at once that would make a loop, only one is saved" {
+  with_site(() => {
+    moves = [
+      `{"type":"move_breaker","name":"pa","fed_by":"pb"}`,
+      `{"type":"move_breaker","name":"pb","fed_by":"pa"}`,
+    ]
+
+    statuses = simulate(only: [], () => tasks.map_index(2, i => change("01:00", moves[i]).status()))
+    expect statuses.sorted() == [201, 409]
   })
 }

@@ -2,11 +2,15 @@
 import server/saved_state { Tx }
 import server/store
 import ./access { Role }
+import ./history
 import ./units { Minute }
 import ./wiring { Edit }
 
-// Edits that took effect together, at the start of the minute `at`.
-pub data Change { at: Minute, edits: List<Edit>, posted_by: Text, posted_at: Moment }
+pub data Signature { by: Text, at: Moment }
+
+// Edits that took effect together, at the start of the minute `at`. A change that was posted by
+// mistake is withdrawn. It then counts as never having happened, but stays on record.
+pub data Change { at: Minute, edits: List<Edit>, posted: Signature, withdrawn: Signature? = none }
 
 pub data ChangeIndexes { at: store.Index<Moment> }
 
@@ -32,6 +36,15 @@ pub State is saved_state.Stored {
     may_rewire = changes.all_changes(before.changes, (_, _, _) => by_electrician)
     tx.guard_rule("only an electrician changes the wiring", may_rewire)
 
-    tx.guard_rule("a posted change is kept", changes.all_old_rows(before.changes, _ => false))
+    on_record = changes.all_changes(before.changes, (_, old_change, new_change) => {
+      was = old_change else return true
+      was.withdrawn is none and new_change == Change { ..was, withdrawn: new_change?.withdrawn }
+    })
+
+    tx.guard_rule("a posted change can only be withdrawn", on_record)
+
+    same_wiring = changes.all_changes(before.changes, (_, _, _) => false)
+    is_sound = same_wiring or history.first_fault(after) is none
+    tx.guard_rule("the wiring is sound at every date", is_sound)
   }
 }

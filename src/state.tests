@@ -1,12 +1,8 @@
 // These tests break each rule in `State.rules` on purpose. The routes never do, so nothing else
 // would notice if a rule were weakened or removed.
 
-const some_change = Change {
-  at: Moment.epoch(),
-  edits: [],
-  posted_by: "electrician:eve",
-  posted_at: Moment.epoch(),
-}
+const signed = Signature { by: "electrician:eve", at: Moment.epoch() }
+const some_change = Change { at: Moment.epoch(), edits: [], posted: signed }
 
 // Returns whether the rules let someone in this role make the edit.
 fn is_allowed(role: Role, make_edit: fn(edit State)) -> Bool {
@@ -23,8 +19,15 @@ test "only an electrician changes the wiring" {
   expect is_allowed(role, state => state.changes.insert("2", some_change)) == (role == :electrician)
 }
 
-test "a posted change is kept as it was" {
+test "a posted change can only be withdrawn" {
+  withdrawn = Change { ..some_change, withdrawn: signed }
+  expect is_allowed(:electrician, state => state.changes.put("1", withdrawn))
   expect not is_allowed(:electrician, state => state.changes.remove("1"))
   redated = Change { ..some_change, at: Moment.from_seconds(60) }
   expect not is_allowed(:electrician, state => state.changes.put("1", redated))
+}
+
+test "the wiring is sound at every date" {
+  unsound = Change { ..some_change, edits: [:remove_rack(wiring.Named { name: "r1" })] }
+  expect not is_allowed(:electrician, state => state.changes.insert("2", unsound))
 }

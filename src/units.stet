@@ -12,3 +12,5 @@ const name_bytes = ascii_set_where(c => c is 'a'..='z' | 'A'..='Z' | '0'..='9' |
 pub type Name = Text
   where 1 <= it.size <= 64 and it.bytes.all(byte => name_bytes.has(byte)),
     "must be 1 to 64 letters, digits, hyphens or underscores"
+
+pub type PageSize = Int where 1 <= it <= 10_000
