@@ -34,6 +34,16 @@ fn sign_in_as(role: Role, proof: auth.Proof?) -> auth.SignIn<Text> {
   auth.by_proof_lookup(proof, proved => :found("{role}:{proved.id}", role.number))
 }
 
+pub check Meter { pub readonly caller: SignedIn<Text> }
+
+pub Meter is verbs.Caller<Text> {
+  checks = ["meter"]
+  fn admit(take by: SignedIn<Text>, _given: (), edit _tx: verbs.NoDatabase) -> Meter {
+    if by.role != Role.meter.number { fail error.forbidden() }
+    Meter { caller: by }
+  }
+}
+
 pub check Electrician { pub readonly caller: SignedIn<Text> }
 
 pub Electrician is verbs.Caller<Text> {

@@ -1,4 +1,5 @@
 // These tests run the real server on a simulated network, disk and clock.
+import json
 import tasks
 import server/scenarios { Reply, TestClient, anonymous, as_user, kill, start }
 
@@ -87,6 +88,8 @@ test "a change needs a whole minute, an edit and good values" {
 const routes: List<(Text, Text, List<Text>)> = [
   ("POST", "/changes", ["electrician"]),
   ("POST", "/changes/1/withdraw", ["electrician"]),
+  ("POST", "/readings", ["meter"]),
+  ("GET", "/racks/r1/readings", ["planner", "electrician"]),
   ("GET", "/changes", ["planner", "electrician"]),
   ("GET", "/wiring", ["planner", "electrician"]),
 ]
@@ -147,5 +150,89 @@ test "of two changes at once that would make a loop, only one is saved" {
 
     statuses = simulate(only: [], () => tasks.map_index(2, i => change("01:00", moves[i]).status()))
     expect statuses.sorted() == [201, 409]
+  })
+}
+
+fn reading(rack: Str, clock: Str, a_watts: Int?, b_watts: Int?) -> Text {
+  var fields = json.object().put("rack", rack).put("at", day(clock))
+  if a_watts is some(watts) { fields = fields.put("a_watts", watts) }
+  if b_watts is some(watts) { fields = fields.put("b_watts", watts) }
+  fields.finish()
+}
+
+fn post_readings(batch: List<Text>) -> Reply {
+  client("meter").post("/readings", "\{\"readings\":[{batch.join(",")}]}")
+}
+
+fn between(from: Str, to: Str) -> Text { "from={day(from)}&to={day(to)}" }
+
+fn readings_of(rack: Str) -> Reply {
+  planner().get("/racks/{rack}/readings?{between("00:00", "23:00")}")
+}
+
+test "readings can come in any order, a cord at a time, and more than once" {
+  with_server(() => {
+    batch = [reading("r1", "02:00", 0, none), reading("r1", "01:59", none, 7)]
+    for _ in 0..2 { expect post_readings(batch).status() == 204 }
+    expect post_readings([reading("r1", "01:59", 3, none)]).status() == 204
+    expect readings_of("r1").json_at("readings.0")
+      == `{"at":"2027-02-28T01:59:00.000Z","a_watts":3,"b_watts":7}`
+    expect readings_of("r1").json_at("readings.1")
+      == `{"at":"2027-02-28T02:00:00.000Z","a_watts":0,"b_watts":null}`
+  })
+}
+
+test "a batch with a bad reading saves nothing" {
+  with_server(() => {
+    _ = post_readings([reading("r1", "01:00", 1, 1)])
+    cases: List<(Text, Int)> = [
+      (reading("r1", "01:00", 1, 2), 409),
+      (reading("r2", "01:00", 9, 9), 409),
+      (reading("r1", "01:01", none, none), 400),
+      (reading("r1", "01:01", -1, 0), 400),
+      (`{"rack":"r1","at":"2027-02-28T01:01:01Z","a_watts":1}`, 400),
+      (`{"rack":"r1","at":"2027-03-01T09:06:00Z","a_watts":1}`, 400),
+    ]
+
+    for (bad, status) in cases {
+      expect post_readings([reading("r2", "01:00", 1, 1), bad]).status() == status
+      expect readings_of("r2").int_at("readings.size") == 0
+    }
+  })
+}
+
+test "a window runs forward, for at most 366 days" {
+  with_server(() => {
+    path = "/racks/r1/readings?from=1969-01-01T00:00:00Z&to="
+    expect planner().get("{path}1970-01-02T00:00:00Z").status() == 200
+    for to in ["1970-01-02T00:01:00Z", "1969-01-01T00:00:00Z", "1968-01-01T00:00:00Z", ""] {
+      expect planner().get("{path}{to}").status() == 400
+    }
+  })
+}
+
+test "meters that post at once don't overwrite each other" {
+  with_server(() => {
+    sent = [
+      reading("r1", "01:00", 1, none),
+      reading("r1", "01:00", 2, none),
+      reading("r1", "01:00", none, 3),
+    ]
+
+    statuses = simulate(only: [], () => tasks.map_index(3, i => post_readings([sent[i]]).status()))
+    expect statuses.sorted() == [204, 204, 409]
+    expect readings_of("r1").int_at("readings.0.a_watts") == if statuses[0] == 204 { 1 } else { 2 }
+    expect readings_of("r1").int_at("readings.0.b_watts") == 3
+  })
+}
+
+test "whatever fails, a batch is saved whole or not at all, and kept once acknowledged" {
+  with_server(() => {
+    batch = [reading("r1", "01:00", 1, 2), reading("r2", "02:00", 3, 4)]
+    reply = simulate(() => post_readings(batch))
+    saved = readings_of("r1").int_at("readings.size")
+    expect readings_of("r2").int_at("readings.size") == saved
+    if reply.end is :status(204) { expect saved == 1 }
+    expect post_readings(batch).status() == 204
   })
 }

@@ -3,6 +3,7 @@ import server/saved_state { Tx }
 import server/store
 import ./access { Role }
 import ./history
+import ./hours { Hour }
 import ./units { Minute }
 import ./wiring { Edit }
 
@@ -21,6 +22,9 @@ ChangeIndexes is store.Indexes<Text, Change> {
 pub type State {
   // By id. Ids rise, so changes for the same minute are found in the order they were posted.
   pub changes: store.Table<Text, Change, store.InMemory, ChangeIndexes> = store.Table(),
+
+  // By the start of the hour, and then by rack. This keeps growing, so it's on disk.
+  pub readings: store.Table<(Moment, Text), Hour, store.OnDisk> = store.Table(),
 }
 
 pub State is store.Tables
@@ -30,7 +34,7 @@ pub const database = saved_state.Database<State>.new()
 pub State is saved_state.Stored {
   fn rules(before: State, after: State, edit tx: Tx) {
     // A new table won't compile until it's listed here. Give it a rule, and test that.
-    State { changes } = after
+    State { changes, readings } = after
 
     by_electrician = tx.role == Role.electrician.number
     may_rewire = changes.all_changes(before.changes, (_, _, _) => by_electrician)
@@ -46,5 +50,11 @@ pub State is saved_state.Stored {
     same_wiring = changes.all_changes(before.changes, (_, _, _) => false)
     is_sound = same_wiring or history.first_fault(after) is none
     tx.guard_rule("the wiring is sound at every date", is_sound)
+
+    only_added = readings.all_changes(before.readings, (_, old_hour, new_hour) => {
+      tx.role == Role.meter.number and (new_hour else Hour()).keeps_all_of(old_hour else Hour())
+    })
+
+    tx.guard_rule("only a meter adds a reading, and none is replaced", only_added)
   }
 }

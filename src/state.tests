@@ -4,10 +4,17 @@
 const signed = Signature { by: "electrician:eve", at: Moment.epoch() }
 const some_change = Change { at: Moment.epoch(), edits: [], posted: signed }
 
+fn put_reading(edit state: State, rack: Text, watts: units.Watts) {
+  var hour = Hour()
+  _ = hour.record(Moment.epoch(), :a, watts)
+  state.readings.put((Moment.epoch(), rack), hour)
+}
+
 // Returns whether the rules let someone in this role make the edit.
 fn is_allowed(role: Role, make_edit: fn(edit State)) -> Bool {
   var before = State {}
   before.changes.insert("1", some_change)
+  put_reading(edit before, "r1", 5)
   var after = copy before, tx = saved_state.fake_tx("someone", Moment.epoch(), role: role.number)
   make_edit(edit after)
   saved_state.run_rules(before, after, edit tx)
@@ -30,4 +37,11 @@ test "a posted change can only be withdrawn" {
 test "the wiring is sound at every date" {
   unsound = Change { ..some_change, edits: [:remove_rack(wiring.Named { name: "r1" })] }
   expect not is_allowed(:electrician, state => state.changes.insert("2", unsound))
+}
+
+test "only a meter adds a reading, and none is replaced" {
+  role = each(Role.all)
+  expect is_allowed(role, state => put_reading(edit state, "r2", 5)) == (role == :meter)
+  expect not is_allowed(role, state => put_reading(edit state, "r1", 6))
+  expect not is_allowed(role, state => state.readings.remove((Moment.epoch(), "r1")))
 }

@@ -1,4 +1,5 @@
 // The values that every other module is written in. Each is checked once, where it comes in.
+import server/http
 
 // A gigawatt is more than any one supply delivers.
 pub type Watts = Int where 0 <= it <= 1_000_000_000
@@ -14,3 +15,28 @@ pub type Name = Text
     "must be 1 to 64 letters, digits, hyphens or underscores"
 
 pub type PageSize = Int where 1 <= it <= 10_000
+
+// Which of a rack's two cords. Either may be plugged into either tree.
+pub type Side = a | b
+
+// The minutes from `from`, up to but not including `to`.
+pub data Window { from: Minute, to: Minute }
+  where from < to and to - from <= 24h * 366, "to must be after from, by at most 366 days"
+
+pub Window is http.Query
+
+pub fn Window.minutes(self) -> List<Minute> {
+  List.filled_by((@to - @from).seconds() / 60, i => Minute(@from + 1m * i))
+}
+
+// Cuts the window at the start of each hour.
+pub fn Window.by_hour(self) -> List<Window> {
+  var parts = List<Window>(), from = @from
+  while from < @to {
+    to = Minute(min(from.round_down(1h) + 1h, @to))
+    parts.push(Window { from, to })
+    from = to
+  }
+
+  parts
+}
