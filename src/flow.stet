@@ -71,6 +71,14 @@ pub fn feeds(upper: [Size], lower: [Size]) -> Bool {
   true
 }
 
+// Whether the rack that this cord belongs to stays on.
+pub fn Cord.has_power(self, failed: [Size]) -> Bool {
+  claim result == (is_live(@path, failed) or is_live(@partner, failed))
+
+  (not @path.is_empty() and not feeds(failed, @path))
+    or (not @partner.is_empty() and not feeds(failed, @partner))
+}
+
 pub fn carries(breaker: [Size], cord: Cord, failed: [Size]) -> Bool {
   claim result == flows_through(cord, breaker, failed)
 

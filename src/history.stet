@@ -1,4 +1,5 @@
 // The wiring over time, which is worked out from the dated changes.
+import ./layout { Roster }
 import ./state { Change, State }
 import ./wiring { Fault, Wiring }
 
@@ -10,21 +11,28 @@ pub fn Timeline.new(state: State) -> Timeline {
   Timeline { wiring: Wiring(), changes: changes_in_force(state) }
 }
 
-// Makes the changes that are dated up to and including `at`.
-pub fn Timeline.advance_to(edit self, at: Moment) {
+// Makes the changes that are dated up to and including `at`. Returns whether there were any.
+pub fn Timeline.advance_to(edit self, at: Moment) -> Bool {
+  before = @applied
   while @changes.get(@applied) is some(change) and change.at <= at {
     @wiring.apply(change.edits) catch _ { panic("only a history without faults is saved") }
     @applied += 1
   }
+
+  @applied > before
 }
 
 fn changes_in_force(state: State) -> List<Change> {
   state.changes.all_by(it => it.at).values().filter(change => change.withdrawn is none)
 }
 
+pub fn roster(state: State) -> Roster {
+  Roster(changes_in_force(state).flat_map(change => change.edits))
+}
+
 pub fn wiring_at(state: State, at: Moment) -> Wiring {
   var timeline = Timeline(state)
-  timeline.advance_to(at)
+  _ = timeline.advance_to(at)
   timeline.wiring
 }
 

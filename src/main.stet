@@ -13,11 +13,13 @@ import ./access
 import ./changes
 import ./readings
 import ./refusals
+import ./reports
 import ./state { database }
 
 fn add_routes(edit router: http.Router<Text>) {
   changes.add_routes(edit router)
   readings.add_routes(edit router)
+  reports.add_routes(edit router)
   router.health("/healthz", () => true)
 }
 

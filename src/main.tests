@@ -90,6 +90,7 @@ const routes: List<(Text, Text, List<Text>)> = [
   ("POST", "/changes/1/withdraw", ["electrician"]),
   ("POST", "/readings", ["meter"]),
   ("GET", "/racks/r1/readings", ["planner", "electrician"]),
+  ("GET", "/load", ["planner", "electrician"]),
   ("GET", "/changes", ["planner", "electrician"]),
   ("GET", "/wiring", ["planner", "electrician"]),
 ]
@@ -234,5 +235,57 @@ test "whatever fails, a batch is saved whole or not at all, and kept once acknow
     expect readings_of("r2").int_at("readings.size") == saved
     if reply.end is :status(204) { expect saved == 1 }
     expect post_readings(batch).status() == 204
+  })
+}
+
+// Posts one minute of the small site. r1 and r2 each draw `watts` through each cord, and r3 500.
+fn post_minute(clock: Str, watts: Int) {
+  batch = [
+    reading("r1", clock, watts, watts),
+    reading("r2", clock, watts, watts),
+    reading("r3", clock, 500, none),
+  ]
+
+  expect post_readings(batch).status() == 204
+}
+
+fn load_at(clock: Str, without: Str = "") -> Reply {
+  planner().get("/load?at={day(clock)}&without={without}")
+}
+
+test "a load is summed under the wiring of its own minute" {
+  with_site(() => {
+    for clock in ["00:59", "01:00"] { post_minute(clock, 1000) }
+    _ = change("01:00", `{"type":"move_rack","name":"r3","a":"pb"}`)
+    expect load_at("00:59").int_at("breakers.A.watts.exactly") == 2500
+    expect load_at("00:59").int_at("breakers.B.watts.exactly") == 2000
+    expect load_at("01:00").int_at("breakers.A.watts.exactly") == 2000
+    expect load_at("01:00").int_at("breakers.B.watts.exactly") == 2500
+  })
+}
+
+test "a minute can be replayed without a supply, a breaker or a cord" {
+  with_site(() => {
+    post_minute("01:00", 1000)
+    expect load_at("01:00", "A").int_at("breakers.pb.watts.exactly") == 4000
+    expect load_at("01:00", "A").json_at("dark_racks") == `["r3"]`
+    expect load_at("01:00", "pa").int_at("breakers.A.watts.exactly") == 500
+    expect load_at("01:00", "r1:b").int_at("breakers.pa.watts.exactly") == 3000
+    expect load_at("01:00", "r3:b").status() == 404
+  })
+}
+
+test "a load that lacks a reading is only a lower bound, and unwired power is shown" {
+  with_site(() => {
+    batch = [
+      reading("r1", "01:00", 1, 2),
+      reading("r2", "01:00", 4, none),
+      reading("r9", "01:00", 8, 0),
+    ]
+    _ = post_readings(batch)
+    expect load_at("01:00").json_at("breakers.pa.watts") == `{"exactly":5}`
+    expect load_at("01:00").json_at("breakers.pb.watts") == `{"at_least":2}`
+    expect load_at("01:00").json_at("unwired") == `[{"rack":"r9","cord":"a","watts":8}]`
+    expect load_at("01:01").json_at("breakers.pa.watts") == `{"at_least":0}`
   })
 }

@@ -1,0 +1,49 @@
+// Goes through history a minute at a time, with the wiring and the readings of each.
+import ./history
+import ./hours { Hour, start_of_hour }
+import ./layout { cord_index, Layout, Roster }
+import ./state { State }
+import ./units { Minute, Name, Side, Watts }
+
+// Power that a meter saw on a cord that wasn't plugged in, as far as the wiring on record says.
+pub data Unwired { rack: Name, cord: Side, watts: Watts }
+
+// `readings` has an item for each cord on the roster. It's none if nobody knows what that cord
+// drew, or would have drawn had its rack been installed.
+pub data Snapshot { at: Minute, readings: List<Watts?>, unwired: List<Unwired> }
+
+data Row { rack: Name, number: Size?, hour: Hour }
+
+pub fn one_minute(state: State, roster: Roster, at: Minute) -> (Layout, Snapshot) {
+  wired = roster.lay_out(history.wiring_at(state, at))
+  seen = snapshot(wired, rows_for(state, roster, start_of_hour(at)), at)
+  (wired, seen)
+}
+
+fn rows_for(state: State, roster: Roster, hour: Moment) -> List<Row> {
+  state.readings.all().under(hour).map(row => {
+    (_, rack) = row.key()
+    Row { rack: Name(rack), number: roster.rack_number(rack), hour: row.value() }
+  })
+}
+
+fn snapshot(wired: Layout, rows: [Row], at: Minute) -> Snapshot {
+  // A rack with one cord draws all its power through that, so its other side has nothing to read.
+  var readings = wired.cords.map<Watts?>(cord => {
+    if cord.path.is_empty() and not cord.partner.is_empty() { 0 } else { none }
+  })
+
+  var unwired = List<Unwired>()
+  for row in rows {
+    for side in Side.all {
+      watts = row.hour.get(at, side) else continue
+      if row.number is some(rack) and not wired.cords[cord_index(rack, side)].path.is_empty() {
+        readings[cord_index(rack, side)] = watts
+      } else if watts > 0 {
+        unwired.push(Unwired { rack: row.rack, cord: side, watts })
+      }
+    }
+  }
+
+  Snapshot { at, readings, unwired }
+}
