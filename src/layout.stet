@@ -1,4 +1,5 @@
 // Turns the wiring's names into the numbered paths that src/flow.stet works with.
+import ./circuit { Breaker, Circuit }
 import ./flow { Cord, Path }
 import ./units { Name, Side, Watts }
 import ./wiring { Edit, Wiring }
@@ -50,12 +51,7 @@ fn Roster.cord_path(self, wiring: Wiring, rack: Size, side: Side) -> Path {
   path
 }
 
-pub data Breaker { number: Size, path: Path, rating_watts: Watts }
-
-// The breakers that are wired at one date, and the cords of every rack on the roster.
-pub data Layout { breakers: List<Breaker>, cords: List<Cord> }
-
-pub fn Roster.lay_out(self, wiring: Wiring) -> Layout {
+pub fn Roster.lay_out(self, wiring: Wiring) -> Circuit {
   var breakers = List<Breaker>(), cords = List<Cord>()
   for number, name in @breakers {
     rating_watts = wiring.breakers.get(name)?.rating_watts else continue
@@ -68,12 +64,11 @@ pub fn Roster.lay_out(self, wiring: Wiring) -> Layout {
     cords.push(Cord { path: b, partner: a })
   }
 
-  Layout { breakers, cords }
+  Circuit(breakers, cords)
 }
 
 // Returns none if no component of that name is wired.
-pub fn Roster.path_of(self, layout: Layout, name: Str) -> Path? {
-  paths =
-    layout.breakers.map(breaker => copy breaker.path) + layout.cords.map(cord => copy cord.path)
+pub fn Roster.path_of(self, wired: Circuit, name: Str) -> Path? {
+  paths = wired.breakers.map(breaker => copy breaker.path) + wired.cords.map(cord => copy cord.path)
   paths.first_where(path => path.last() is some(last) and @name_of(last) == name)
 }

@@ -91,6 +91,7 @@ const routes: List<(Text, Text, List<Text>)> = [
   ("POST", "/readings", ["meter"]),
   ("GET", "/racks/r1/readings", ["planner", "electrician"]),
   ("GET", "/load", ["planner", "electrician"]),
+  ("GET", "/peaks", ["planner", "electrician"]),
   ("GET", "/changes", ["planner", "electrician"]),
   ("GET", "/wiring", ["planner", "electrician"]),
 ]
@@ -287,5 +288,31 @@ test "a load that lacks a reading is only a lower bound, and unwired power is sh
     expect load_at("01:00").json_at("breakers.pb.watts") == `{"at_least":2}`
     expect load_at("01:00").json_at("unwired") == `[{"rack":"r9","cord":"a","watts":8}]`
     expect load_at("01:01").json_at("breakers.pa.watts") == `{"at_least":0}`
+  })
+}
+
+fn peaks(from: Str, to: Str) -> Reply { planner().get("/peaks?{between(from, to)}") }
+
+test "a peak is the highest sum, and not the sum of each rack's highest" {
+  with_site(() => {
+    _ = post_readings([reading("r1", "00:59", 3000, 0), reading("r2", "00:59", 1000, 0)])
+    _ = post_readings([reading("r1", "01:00", 1500, 0), reading("r2", "01:00", 3000, 0)])
+    expect peaks("00:59", "01:01").json_at("breakers.pa.peak")
+      == `{"at":"2027-02-28T01:00:00.000Z","watts":{"exactly":4500},"rating_watts":10000,"without":[]}`
+
+    // Nothing was read at 01:01, and that might have been higher.
+    expect peaks("00:59", "01:02").json_at("breakers.pa.peak.watts") == `{"at_least":4500}`
+  })
+}
+
+test "the worst failure is judged by the rating of its minute, and names its causes" {
+  with_site(() => {
+    post_minute("01:00", 1500)
+    post_minute("01:01", 1000)
+    _ = change("01:01", `{"type":"set_rating","name":"pb","rating_watts":3000}`)
+    found = peaks("01:00", "01:02")
+    expect found.json_at("breakers.pb.worst_failure")
+      == `{"at":"2027-02-28T01:01:00.000Z","watts":{"exactly":4000},"rating_watts":3000,"without":["A","pa"]}`
+    expect found.int_at("breakers.A.worst_failure.watts.exactly") == 6500
   })
 }

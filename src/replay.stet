@@ -1,9 +1,10 @@
 // Goes through history a minute at a time, with the wiring and the readings of each.
-import ./history
+import ./circuit { Circuit }
+import ./history { Timeline }
 import ./hours { Hour, start_of_hour }
-import ./layout { cord_index, Layout, Roster }
+import ./layout { cord_index, Roster }
 import ./state { State }
-import ./units { Minute, Name, Side, Watts }
+import ./units { Minute, Name, Side, Watts, Window }
 
 // Power that a meter saw on a cord that wasn't plugged in, as far as the wiring on record says.
 pub data Unwired { rack: Name, cord: Side, watts: Watts }
@@ -14,10 +15,29 @@ pub data Snapshot { at: Minute, readings: List<Watts?>, unwired: List<Unwired> }
 
 data Row { rack: Name, number: Size?, hour: Hour }
 
-pub fn one_minute(state: State, roster: Roster, at: Minute) -> (Layout, Snapshot) {
+pub fn one_minute(state: State, roster: Roster, at: Minute) -> (Circuit, Snapshot) {
   wired = roster.lay_out(history.wiring_at(state, at))
   seen = snapshot(wired, rows_for(state, roster, start_of_hour(at)), at)
   (wired, seen)
+}
+
+// Calls `visit` for every minute of the window, read or not, until it returns false.
+pub fn each_minute(
+  state: State,
+  roster: Roster,
+  window: Window,
+  visit: fn(Circuit, Snapshot) -> Bool,
+) {
+  var timeline = Timeline(state)
+  _ = timeline.advance_to(window.from)
+  var wired = roster.lay_out(timeline.wiring)
+  for part in window.by_hour() {
+    rows = rows_for(state, roster, start_of_hour(part.from))
+    for at in part.minutes() {
+      if timeline.advance_to(at) { wired = roster.lay_out(timeline.wiring) }
+      if not visit(wired, snapshot(wired, rows, at)) { return }
+    }
+  }
 }
 
 fn rows_for(state: State, roster: Roster, hour: Moment) -> List<Row> {
@@ -27,7 +47,7 @@ fn rows_for(state: State, roster: Roster, hour: Moment) -> List<Row> {
   })
 }
 
-fn snapshot(wired: Layout, rows: [Row], at: Minute) -> Snapshot {
+fn snapshot(wired: Circuit, rows: [Row], at: Minute) -> Snapshot {
   // A rack with one cord draws all its power through that, so its other side has nothing to read.
   var readings = wired.cords.map<Watts?>(cord => {
     if cord.path.is_empty() and not cord.partner.is_empty() { 0 } else { none }

@@ -3,13 +3,24 @@ import server/http { Request }
 import server/verbs { Verbs }
 import ./access { Reader }
 import ./loads
+import ./peaks
 import ./state { database }
-import ./units { Minute }
+import ./units { Minute, Window }
 
-pub fn add_routes(edit router: http.Router<Text>) { router.read("GET /load", show_load) }
+pub fn add_routes(edit router: http.Router<Text>) {
+  // A long window of a large site takes seconds to replay.
+  router.with(http.Options { cpu: 60s, time_limit: 120s, memory: 1 << 30 }, group => {
+    group.read("GET /load", show_load)
+    group.read("GET /peaks", show_peaks)
+  })
+}
 
 data LoadQuery is http.Query { at: Minute, without: Text? }
 
 fn show_load(_: Reader, request: Request, query: LoadQuery) -> loads.Report {
   database.read(request, state => loads.report(state, query.at, query.without))
+}
+
+fn show_peaks(_: Reader, request: Request, window: Window) -> peaks.Report {
+  database.read(request, state => peaks.report(state, window))
 }
