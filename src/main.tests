@@ -92,6 +92,7 @@ const routes: List<(Text, Text, List<Text>)> = [
   ("GET", "/racks/r1/readings", ["planner", "electrician"]),
   ("GET", "/load", ["planner", "electrician"]),
   ("GET", "/peaks", ["planner", "electrician"]),
+  ("GET", "/overloads", ["planner", "electrician"]),
   ("GET", "/changes", ["planner", "electrician"]),
   ("GET", "/wiring", ["planner", "electrician"]),
 ]
@@ -314,5 +315,32 @@ test "the worst failure is judged by the rating of its minute, and names its cau
     expect found.json_at("breakers.pb.worst_failure")
       == `{"at":"2027-02-28T01:01:00.000Z","watts":{"exactly":4000},"rating_watts":3000,"without":["A","pa"]}`
     expect found.int_at("breakers.A.worst_failure.watts.exactly") == 6500
+  })
+}
+
+test "overloaded minutes are joined into runs, and a load equal to the rating isn't one" {
+  with_site(() => {
+    for i, watts in [2000, 2001, 2100, 2001, 2000, 2001] { post_minute("01:0{i}", watts) }
+    found = planner().get("/overloads?{between("01:00", "01:06")}")
+    expect found.int_at("overloads.size") == 2 and found.int_at("unknown_minutes") == 0
+    expect found.text_at("overloads.0.breaker") == "pb"
+    expect found.text_at("overloads.0.from") == day("01:01")
+    expect found.text_at("overloads.0.to") == day("01:04")
+    expect found.int_at("overloads.0.worst.watts.exactly") == 8400
+    expect found.int_at("overloads.0.actual_minutes") == 0
+
+    first_page = planner().get("/overloads?{between("01:00", "01:06")}&limit=1")
+    expect first_page.int_at("overloads.size") == 1 and first_page.text_at("next") == day("01:05")
+    expect first_page.json_at("overloads.0") == found.json_at("overloads.0")
+  })
+}
+
+test "an overload shows despite a missing reading, and unread minutes aren't passed as safe" {
+  with_site(() => {
+    _ = post_readings([reading("r1", "01:00", none, 8001)])
+    found = planner().get("/overloads?{between("01:00", "01:03")}")
+    expect found.int_at("overloads.size") == 1 and found.int_at("unknown_minutes") == 3
+    expect found.json_at("overloads.0.worst.watts") == `{"at_least":8001}`
+    expect found.int_at("overloads.0.actual_minutes") == 1
   })
 }

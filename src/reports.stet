@@ -3,15 +3,17 @@ import server/http { Request }
 import server/verbs { Verbs }
 import ./access { Reader }
 import ./loads
+import ./overloads
 import ./peaks
 import ./state { database }
-import ./units { Minute, Window }
+import ./units { Minute, PageSize, Window }
 
 pub fn add_routes(edit router: http.Router<Text>) {
   // A long window of a large site takes seconds to replay.
   router.with(http.Options { cpu: 60s, time_limit: 120s, memory: 1 << 30 }, group => {
     group.read("GET /load", show_load)
     group.read("GET /peaks", show_peaks)
+    group.read("GET /overloads", list_overloads)
   })
 }
 
@@ -23,4 +25,10 @@ fn show_load(_: Reader, request: Request, query: LoadQuery) -> loads.Report {
 
 fn show_peaks(_: Reader, request: Request, window: Window) -> peaks.Report {
   database.read(request, state => peaks.report(state, window))
+}
+
+data Paging is http.Query { limit: PageSize = 1000 }
+
+fn list_overloads(_: Reader, request: Request, window: Window, paging: Paging) -> overloads.Report {
+  database.read(request, state => overloads.report(state, window, paging.limit))
 }
