@@ -93,6 +93,7 @@ const routes: List<(Text, Text, List<Text>)> = [
   ("GET", "/load", ["planner", "electrician"]),
   ("GET", "/peaks", ["planner", "electrician"]),
   ("GET", "/overloads", ["planner", "electrician"]),
+  ("GET", "/gaps", ["planner", "electrician"]),
   ("GET", "/changes", ["planner", "electrician"]),
   ("GET", "/wiring", ["planner", "electrician"]),
 ]
@@ -342,5 +343,27 @@ test "an overload shows despite a missing reading, and unread minutes aren't pas
     expect found.int_at("overloads.size") == 1 and found.int_at("unknown_minutes") == 3
     expect found.json_at("overloads.0.worst.watts") == `{"at_least":8001}`
     expect found.int_at("overloads.0.actual_minutes") == 1
+  })
+}
+
+test "gaps list the cords that weren't read, and those that drew power while unwired" {
+  with_site(() => {
+    for clock in ["00:59", "01:00"] {
+      _ = post_readings([
+        reading("r1", clock, 1, 1),
+        reading("r2", clock, 1, none),
+        reading("r3", clock, 1, 0),
+      ])
+    }
+
+    post_minute("01:01", 1)
+    _ = post_readings([reading("r3", "01:01", none, 5)])
+    found = planner().get("/gaps?{between("00:59", "01:02")}")
+    expect found.int_at("gaps.size") == 2
+    expect found.json_at("gaps.0")
+      == `{"rack":"r2","cord":"b","problem":"missing","from":"2027-02-28T00:59:00.000Z","to":"2027-02-28T01:01:00.000Z"}`
+    expect found.text_at("gaps.1.rack") == "r3" and found.text_at("gaps.1.problem") == "unwired"
+    expect planner().get("/gaps?{between("00:59", "01:02")}&limit=1").text_at("next")
+      == day("01:01")
   })
 }

@@ -2,6 +2,7 @@
 import server/http { Request }
 import server/verbs { Verbs }
 import ./access { Reader }
+import ./gaps
 import ./loads
 import ./overloads
 import ./peaks
@@ -14,6 +15,7 @@ pub fn add_routes(edit router: http.Router<Text>) {
     group.read("GET /load", show_load)
     group.read("GET /peaks", show_peaks)
     group.read("GET /overloads", list_overloads)
+    group.read("GET /gaps", list_gaps)
   })
 }
 
@@ -31,4 +33,8 @@ data Paging is http.Query { limit: PageSize = 1000 }
 
 fn list_overloads(_: Reader, request: Request, window: Window, paging: Paging) -> overloads.Report {
   database.read(request, state => overloads.report(state, window, paging.limit))
+}
+
+fn list_gaps(_: Reader, request: Request, window: Window, paging: Paging) -> gaps.Report {
+  database.read(request, state => gaps.report(state, window, paging.limit))
 }
