@@ -1,6 +1,6 @@
 // The wiring at one date, ready to be replayed against many minutes of readings.
 import ./failures { are_cases_for, Case, Outcome }
-import ./flow { all_read, Cord, Path, sum_read }
+import ./flow { all_read, Cord, is_upstream, Path, sum_read }
 import ./units { Watts }
 
 pub data Breaker { number: Size, path: Path, rating_watts: Watts }
@@ -9,16 +9,40 @@ pub data Breaker { number: Size, path: Path, rating_watts: Watts }
 pub type Circuit {
   pub readonly breakers: List<Breaker>,
   pub readonly cords: List<Cord>,
+  pub readonly feeders: List<List<Size>>,  // For each cord, the breakers above it or its partner.
   cases: List<List<Case>>,  // For each breaker, the failures to try.
 }
   claim @cases.size == @breakers.size
     and every i in 0..@breakers.size { are_cases_for(@cases[i], @cords, @breakers[i].path) }
+  claim @feeders.size == @cords.size
+    and every i in 0..@cords.size { are_feeders_of(@feeders[i], @breakers, @cords[i]) }
+
+spec fn feeds_rack(breaker: Breaker, rack: Cord) -> Bool {
+  is_upstream(breaker.path, rack.path) or is_upstream(breaker.path, rack.partner)
+}
+
+pub spec fn are_feeders_of(feeders: [Size], breakers: [Breaker], rack: Cord) -> Bool {
+  (every i in feeders { i < breakers.size and feeds_rack(breakers[i], rack) })
+    and every i in 0..breakers.size { if feeds_rack(breakers[i], rack) { feeders.has(i) } }
+}
+
+fn feeders_of(breakers: [Breaker], rack: Cord) -> List<Size> {
+  claim are_feeders_of(result, breakers, rack)
+
+  var found = List<Size>()
+  for i, breaker in breakers {
+    if flow.feeds(breaker.path, rack.path) or flow.feeds(breaker.path, rack.partner) { found.push(i) }
+  }
+
+  found
+}
 
 pub fn Circuit.new(take breakers: List<Breaker>, take cords: List<Cord>) -> Circuit {
   claim result.breakers == old breakers and result.cords == old cords
 
   cases = breakers.map(breaker => failures.cases_for(cords, breaker.path))
-  Circuit { breakers, cords, cases }
+  feeders = cords.map(cord => feeders_of(breakers, cord))
+  Circuit { breakers, cords, feeders, cases }
 }
 
 // Returns the load on `breakers[index]` as it was, and in its worst single failure.
@@ -31,6 +55,7 @@ pub fn Circuit.outcome(self, index: Size, readings: [Watts?]) -> Outcome {
     sum_read(@cords, readings, path, failed) <= result.worst.known_watts()
   }
 
+  claim any failed: Path { sum_read(@cords, readings, path, failed) == result.worst.known_watts() }
   claim (result.worst is :exactly(_))
     == every failed: Path { all_read(@cords, readings, path, failed) }
 

@@ -1,0 +1,124 @@
+// How much more a rack could have drawn at one minute, whichever single component had failed.
+import ./circuit { Circuit }
+import ./flow { all_read, Cord, is_live, is_upstream, Load, Path, sum_read }
+import ./units { Watts }
+
+// `breaker` is the number of the one that sets the limit. `watts` is below zero if it's overloaded.
+pub type Room =
+  | unlimited
+  | up_to(watts: Int, breaker: Size)
+  | unknown(breaker: Size)
+  | not_redundant
+
+pub fn Room.fits(self, added: Int) -> Bool {
+  match self {
+    :unlimited => true
+    :up_to(watts, _) => added <= watts
+    :unknown(_) | :not_redundant => false
+  }
+}
+
+pub fn Room.is_less_than(self, other: Room) -> Bool {
+  // So keeping the lesser of two keeps both their limits.
+  claim every added: Int {
+    (@fits(added) and other.fits(added)) == if result { @fits(added) } else { other.fits(added) }
+  }
+
+  if self is :up_to(watts, _) and other is :up_to(other_watts, _) { return watts < other_watts }
+  @rank() < other.rank()
+}
+
+fn Room.rank(self) -> Int {
+  match self {
+    :not_redundant => 0
+    :unknown(_) => 1
+    :up_to(_, _) => 2
+    :unlimited => 3
+  }
+}
+
+pub spec fn stays_on(rack: Cord) -> Bool {
+  every failed: Path { is_live(rack.path, failed) or is_live(rack.partner, failed) }
+}
+
+// The breaker's load is known in every failure, and leaves room for `added` more.
+pub spec fn can_take(wired: Circuit, readings: [Watts?], index: Int, added: Int) -> Bool {
+  0 <= index < wired.breakers.size and every failed: Path {
+    all_read(wired.cords, readings, wired.breakers[index].path, failed)
+      and sum_read(wired.cords, readings, wired.breakers[index].path, failed) + added
+        <= wired.breakers[index].rating_watts
+  }
+}
+
+// A server may draw all its power through either cord, so every breaker above each has to take it.
+pub spec fn survives(wired: Circuit, readings: [Watts?], rack: Cord, added: Int) -> Bool {
+  stays_on(rack) and every i in 0..wired.breakers.size {
+    if is_upstream(wired.breakers[i].path, rack.path)
+        or is_upstream(wired.breakers[i].path, rack.partner) {
+      can_take(wired, readings, i, added)
+    }
+  }
+}
+
+fn is_on_both_trees(rack: Cord) -> Bool {
+  claim result == stays_on(rack)
+
+  own = rack.path.first() else {
+    prove not is_live(rack.partner, rack.partner) and not is_live(rack.path, rack.partner)
+    return false
+  }
+
+  prove not is_live(rack.path, [own])
+  prove if rack.partner.size == 0 or rack.partner[0] == own { not is_live(rack.partner, [own]) }
+  rack.partner.first() is some(other) and other != own
+}
+
+fn breaker_room(wired: Circuit, readings: [Watts?], index: Size, unwired: Int) -> Room {
+  require index < wired.breakers.size
+  claim every added: Int {
+    result.fits(added) == can_take(wired, readings, index, added + unwired)
+  }
+
+  breaker = wired.breakers[index]
+  match wired.outcome(index, readings).worst {
+    :exactly(watts) => :up_to(breaker.rating_watts - watts - unwired, breaker.number)
+    :at_least(_) => :unknown(breaker.number)
+  }
+}
+
+fn rack_room(wired: Circuit, breaker_rooms: [Room], cord: Size) -> Room {
+  require cord < wired.cords.size and breaker_rooms.size == wired.breakers.size
+  claim every added: Int {
+    result.fits(added)
+      == (stays_on(wired.cords[cord])
+        and every i in wired.feeders[cord] { breaker_rooms[i].fits(added) })
+  }
+
+  if not is_on_both_trees(wired.cords[cord]) { return :not_redundant }
+  var least = Room.unlimited
+  for done, i in wired.feeders[cord] {
+    invariant every added: Int {
+      least.fits(added) == every j in wired.feeders[cord][..done] { breaker_rooms[j].fits(added) }
+    }
+
+    if breaker_rooms[i].is_less_than(least) { least = breaker_rooms[i] }
+  }
+
+  least
+}
+
+// Returns the room in the rack of each of these cords. `unwired` is power that was drawn somewhere,
+// and so might have been on any breaker.
+pub fn rooms(wired: Circuit, readings: [Watts?], unwired: Int, cords: [Size]) -> List<Room> {
+  require every cord in cords { cord < wired.cords.size }
+  claim result.size == cords.size
+  claim every i in 0..cords.size {
+    every added: Int {
+      result[i].fits(added) == survives(wired, readings, wired.cords[cords[i]], added + unwired)
+    }
+  }
+
+  breaker_rooms =
+    List.filled_by(wired.breakers.size, i => breaker_room(wired, readings, i, unwired))
+  cords.map(cord => rack_room(wired, breaker_rooms, cord))
+}
