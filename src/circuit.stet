@@ -10,7 +10,7 @@ pub type Circuit {
   pub readonly breakers: List<Breaker>,
   pub readonly cords: List<Cord>,
   pub readonly feeders: List<List<Size>>,  // For each cord, the breakers above it or its partner.
-  cases: List<List<Case>>,  // For each breaker, the failures to try.
+  cases: List<List<Case>>,                 // For each breaker, the failures to try.
 }
   claim @cases.size == @breakers.size
     and every i in 0..@breakers.size { are_cases_for(@cases[i], @cords, @breakers[i].path) }
@@ -23,7 +23,9 @@ spec fn feeds_rack(breaker: Breaker, rack: Cord) -> Bool {
 
 pub spec fn are_feeders_of(feeders: [Size], breakers: [Breaker], rack: Cord) -> Bool {
   (every i in feeders { i < breakers.size and feeds_rack(breakers[i], rack) })
-    and every i in 0..breakers.size { if feeds_rack(breakers[i], rack) { feeders.has(i) } }
+    and every i in 0..breakers.size {
+      if feeds_rack(breakers[i], rack) { feeders.has(i) }
+    }
 }
 
 fn feeders_of(breakers: [Breaker], rack: Cord) -> List<Size> {
@@ -31,7 +33,9 @@ fn feeders_of(breakers: [Breaker], rack: Cord) -> List<Size> {
 
   var found = List<Size>()
   for i, breaker in breakers {
-    if flow.feeds(breaker.path, rack.path) or flow.feeds(breaker.path, rack.partner) { found.push(i) }
+    if flow.feeds(breaker.path, rack.path) or flow.feeds(breaker.path, rack.partner) {
+      found.push(i)
+    }
   }
 
   found
@@ -55,7 +59,10 @@ pub fn Circuit.outcome(self, index: Size, readings: [Watts?]) -> Outcome {
     sum_read(@cords, readings, path, failed) <= result.worst.known_watts()
   }
 
-  claim any failed: Path { sum_read(@cords, readings, path, failed) == result.worst.known_watts() }
+  claim any failed: Path {
+    sum_read(@cords, readings, path, failed) == result.worst.known_watts()
+  }
+
   claim (result.worst is :exactly(_))
     == every failed: Path { all_read(@cords, readings, path, failed) }
 

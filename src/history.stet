@@ -36,6 +36,16 @@ pub fn wiring_at(state: State, at: Moment) -> Wiring {
   timeline.wiring
 }
 
+// Returns the wiring at `now`, and then at each later date that has a change.
+pub fn wirings_from(state: State, now: Moment) -> List<(Moment, Wiring)> {
+  var timeline = Timeline(state), found = List<(Moment, Wiring)>(), date = now
+  loop {
+    _ = timeline.advance_to(date)
+    found.push((date, timeline.wiring))
+    date = timeline.changes.get(timeline.applied)?.at else return found
+  }
+}
+
 // Returns the date of the first change that can't be made, and why. A change that's backdated or
 // withdrawn can undo what a later one relies on, so this tries them all.
 pub fn first_fault(state: State) -> (Moment, Fault)? {

@@ -94,6 +94,7 @@ const routes: List<(Text, Text, List<Text>)> = [
   ("GET", "/peaks", ["planner", "electrician"]),
   ("GET", "/overloads", ["planner", "electrician"]),
   ("GET", "/gaps", ["planner", "electrician"]),
+  ("GET", "/placements", ["planner", "electrician"]),
   ("GET", "/changes", ["planner", "electrician"]),
   ("GET", "/wiring", ["planner", "electrician"]),
 ]
@@ -365,5 +366,59 @@ test "gaps list the cords that weren't read, and those that drew power while unw
     expect found.text_at("gaps.1.rack") == "r3" and found.text_at("gaps.1.problem") == "unwired"
     expect planner().get("/gaps?{between("00:59", "01:02")}&limit=1").text_at("next")
       == day("01:01")
+  })
+}
+
+// Asks about the minutes 01:00 and 01:01.
+fn placements(watts: Int) -> Reply {
+  planner().get("/placements?{between("01:00", "01:02")}&watts={watts}")
+}
+
+// At its busiest, pb would carry 6,000 of its 8,000 watts if side A were lost.
+fn with_read_site(scene: fn()) {
+  with_site(() => {
+    post_minute("01:00", 1500)
+    post_minute("01:01", 1000)
+    scene()
+  })
+}
+
+test "a rack is recommended up to the last watt that survives every failure" {
+  with_read_site(() => {
+    expect placements(2000).int_at("recommended.size") == 2
+    expect placements(2000).json_at("recommended.0")
+      == `{"rack":"r1","room_watts":2000,"breaker":"pb","at":"2027-02-28T01:00:00.000Z","wiring_at":"2027-02-28T01:00:00.000Z"}`
+    expect placements(2000).text_at("refused.0.reason") == "not_redundant"
+    expect placements(2001).int_at("recommended.size") == 0
+    expect placements(2001).text_at("refused.0.reason") == "too_little_room"
+    expect placements(0).status() == 400
+  })
+}
+
+test "a minute that wasn't read rules a rack out" {
+  with_site(() => {
+    post_minute("01:00", 1)
+    expect placements(1).int_at("recommended.size") == 0
+    expect placements(1).text_at("refused.0.reason") == "missing_readings"
+    expect placements(1).text_at("refused.0.at") == day("01:01")
+  })
+}
+
+test "a recommendation also holds for today's wiring, and for what's planned" {
+  with_read_site(() => {
+    _ = change("05:00", `{"type":"move_rack","name":"r3","b":"pb"}`)
+    expect placements(1).int_at("recommended.0.room_watts") == 1500
+
+    derating = `{"at":"2028-01-01T00:00:00Z","edits":[{"type":"set_rating","name":"pa","rating_watts":6100}]}`
+    expect electrician().post("/changes", derating).status() == 201
+    expect placements(1).int_at("recommended.0.room_watts") == 100
+    expect placements(1).text_at("recommended.0.wiring_at") == "2028-01-01T00:00:00.000Z"
+  })
+}
+
+test "power that the wiring doesn't account for comes off every rack's room" {
+  with_read_site(() => {
+    _ = post_readings([reading("r9", "01:00", 300, 400)])
+    expect placements(1).int_at("recommended.0.room_watts") == 1300
   })
 }

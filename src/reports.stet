@@ -6,8 +6,9 @@ import ./gaps
 import ./loads
 import ./overloads
 import ./peaks
+import ./placements
 import ./state { database }
-import ./units { Minute, PageSize, Window }
+import ./units { Minute, PageSize, SomeWatts, Window }
 
 pub fn add_routes(edit router: http.Router<Text>) {
   // A long window of a large site takes seconds to replay.
@@ -16,6 +17,7 @@ pub fn add_routes(edit router: http.Router<Text>) {
     group.read("GET /peaks", show_peaks)
     group.read("GET /overloads", list_overloads)
     group.read("GET /gaps", list_gaps)
+    group.read("GET /placements", list_placements)
   })
 }
 
@@ -37,4 +39,16 @@ fn list_overloads(_: Reader, request: Request, window: Window, paging: Paging) -
 
 fn list_gaps(_: Reader, request: Request, window: Window, paging: Paging) -> gaps.Report {
   database.read(request, state => gaps.report(state, window, paging.limit))
+}
+
+data Server is http.Query { watts: SomeWatts }
+
+fn list_placements(
+  _: Reader,
+  request: Request,
+  window: Window,
+  server: Server,
+) -> placements.Report {
+  now = Clock.now().round_down(1m)
+  database.read(request, state => placements.report(state, window, server.watts, now))
 }

@@ -3,6 +3,7 @@ import server/http
 
 // A gigawatt is more than any one supply delivers.
 pub type Watts = Int where 0 <= it <= 1_000_000_000
+pub type SomeWatts = Watts where it >= 1
 
 // Readings are simultaneous if they're for the same minute.
 pub type Minute = Moment where it.micros() % 60_000_000 == 0, "must be a whole minute"
