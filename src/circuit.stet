@@ -10,6 +10,7 @@ pub type Circuit {
   pub readonly breakers: List<Breaker>,
   pub readonly cords: List<Cord>,
   pub readonly feeders: List<List<Size>>,  // For each cord, the breakers above it or its partner.
+  pub readonly max_watts: List<Watts?>,    // For each cord, the most that its rack can draw.
   cases: List<List<Case>>,                 // For each breaker, the failures to try.
 }
   claim @cases.size == @breakers.size
@@ -41,12 +42,16 @@ fn feeders_of(breakers: [Breaker], rack: Cord) -> List<Size> {
   found
 }
 
-pub fn Circuit.new(take breakers: List<Breaker>, take cords: List<Cord>) -> Circuit {
+pub fn Circuit.new(
+  take breakers: List<Breaker>,
+  take cords: List<Cord>,
+  take max_watts: List<Watts?>,
+) -> Circuit {
   claim result.breakers == old breakers and result.cords == old cords
 
   cases = breakers.map(breaker => failures.cases_for(cords, breaker.path))
   feeders = cords.map(cord => feeders_of(breakers, cord))
-  Circuit { breakers, cords, feeders, cases }
+  Circuit { breakers, cords, feeders, max_watts, cases }
 }
 
 // Returns the load on `breakers[index]` as it was, and in its worst single failure.

@@ -52,7 +52,7 @@ fn Roster.cord_path(self, wiring: Wiring, rack: Size, side: Side) -> Path {
 }
 
 pub fn Roster.lay_out(self, wiring: Wiring) -> Circuit {
-  var breakers = List<Breaker>(), cords = List<Cord>()
+  var breakers = List<Breaker>(), cords = List<Cord>(), max_watts = List<Watts?>()
   for number, name in @breakers {
     rating_watts = wiring.breakers.get(name)?.rating_watts else continue
     breakers.push(Breaker { number, path: @breaker_path(wiring, name), rating_watts })
@@ -62,9 +62,10 @@ pub fn Roster.lay_out(self, wiring: Wiring) -> Circuit {
     (a, b) = (@cord_path(wiring, rack, :a), @cord_path(wiring, rack, :b))
     cords.push(Cord { path: a, partner: b })
     cords.push(Cord { path: b, partner: a })
+    max_watts.grow_by(2, wiring.racks.get(@racks[rack])?.max_watts)
   }
 
-  Circuit(breakers, cords)
+  Circuit(breakers, cords, max_watts)
 }
 
 // Returns none if no component of that name is wired.

@@ -422,3 +422,29 @@ test "power that the wiring doesn't account for comes off every rack's room" {
     expect placements(1).int_at("recommended.0.room_watts") == 1300
   })
 }
+
+test "for a recommendation alone, a rack's max_watts stands in for a missing reading" {
+  with_site(() => {
+    post_minute("01:00", 1)
+    _ = post_readings([
+      reading("r1", "01:01", 1, 1),
+      reading("r2", "01:01", 1, none),
+      reading("r3", "01:01", 1, none),
+    ])
+    _ = change("00:00", `{"type":"set_max_watts","name":"r2","max_watts":5000}`)
+    _ = change("00:30", `{"type":"move_rack","name":"r2","a":"A","b":"pb"}`)
+    expect placements(1).int_at("recommended.0.room_watts") == 8000 - 5003
+    expect placements(1).int_at("assumed_minutes") == 1
+    expect peaks("01:00", "01:02").json_at("breakers.pb.peak.watts") == `{"at_least":2}`
+  })
+}
+
+test "a rack that's newer than the readings isn't taken to draw nothing" {
+  with_read_site(() => {
+    _ = change("05:00", `{"type":"add_rack","name":"r4","a":"pa","b":"pb"}`)
+    expect placements(1).int_at("recommended.size") == 0
+    expect change("05:00", `{"type":"set_max_watts","name":"r4","max_watts":0}`).status() == 400
+    _ = change("05:00", `{"type":"set_max_watts","name":"r4","max_watts":400}`)
+    expect placements(1).int_at("recommended.0.room_watts") == 1200
+  })
+}

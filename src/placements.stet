@@ -9,7 +9,7 @@ import ./layout { cord_index, Roster }
 import ./replay { Snapshot }
 import ./room { Room }
 import ./state { State }
-import ./units { Name, Window }
+import ./units { Name, Watts, Window }
 
 pub type Reason = too_little_room | missing_readings | not_redundant
 
@@ -23,7 +23,12 @@ pub data Verdict {
   wiring_at: Moment,
 }
 
-pub data Report is Json { recommended: List<Verdict> = [], refused: List<Verdict> = [] }
+// `assumed_minutes` counts those in which a rack's `max_watts` stood in for a missing reading.
+pub data Report is Json {
+  recommended: List<Verdict> = [],
+  refused: List<Verdict> = [],
+  assumed_minutes: Int,
+}
 
 // The least room that a rack has had so far.
 data Tightest { room: Room, at: Moment, wiring_at: Moment }
@@ -32,14 +37,19 @@ pub fn report(state: State, window: Window, added_watts: Int, now: Moment) -> Re
   roster = history.roster(state)
   upcoming =
     history.wirings_from(state, now).map(((date, wiring)) => (date, roster.lay_out(wiring)))
-  var tightest = List<Tightest?>.filled(roster.racks.size, none)
+  var tightest = List<Tightest?>.filled(roster.racks.size, none), assumed_minutes = 0
   replay.each_minute(state, roster, window, (wired, snapshot) => {
     tighten(edit tightest, wired, snapshot.at, snapshot)
     for (date, later) in upcoming { tighten(edit tightest, later, date, snapshot) }
+    if needs_assuming(wired, snapshot)
+        or upcoming.any(((_, later)) => needs_assuming(later, snapshot)) {
+      assumed_minutes += 1
+    }
+
     true
   })
 
-  var found = Report {}
+  var found = Report { assumed_minutes }
   for rack in installed_racks(upcoming[0].1) {
     limit = tightest[rack] else panic("a window has a minute, and today's wiring was tried in it")
     verdict = verdict_on(roster, rack, limit, added_watts)
@@ -63,10 +73,24 @@ fn installed_racks(wired: Circuit) -> List<Size> {
   racks
 }
 
+// A cord that wasn't read might have carried all that its rack can draw.
+fn assume_the_most(readings: [Watts?], max_watts: [Watts?]) -> List<Watts?> {
+  List.filled_by(readings.size, i => readings[i] else max_watts[i])
+}
+
+fn needs_assuming(wired: Circuit, snapshot: Snapshot) -> Bool {
+  for i, reading in snapshot.readings {
+    if reading is none and wired.max_watts[i] is not none { return true }
+  }
+
+  false
+}
+
 fn tighten(edit tightest: List<Tightest?>, wired: Circuit, wiring_at: Moment, snapshot: Snapshot) {
   racks = installed_racks(wired)
   unwired = snapshot.unwired.sum(found => Int(found.watts))
-  rooms = room.rooms(wired, snapshot.readings, unwired, racks.map(rack => cord_index(rack, :a)))
+  readings = assume_the_most(snapshot.readings, wired.max_watts)
+  rooms = room.rooms(wired, readings, unwired, racks.map(rack => cord_index(rack, :a)))
   for i, rack in racks {
     if tightest[rack] is some(so_far) and not rooms[i].is_less_than(so_far.room) { continue }
     tightest[rack] = Tightest { room: rooms[i], at: snapshot.at, wiring_at }

@@ -9,6 +9,7 @@ fn site() -> Circuit {
       Breaker { number: 1, path: [1], rating_watts: 90 },
     ],
     plugs.flat_map(((a, b)) => [Cord { path: a, partner: b }, Cord { path: b, partner: a }]),
+    List.filled(6, none),
   )
 }
 

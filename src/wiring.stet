@@ -1,13 +1,13 @@
 // The wiring at one moment, and the edits that electricians make to it.
 import json { Json }
-import ./units { Name, Watts }
+import ./units { Name, SomeWatts, Watts }
 
 // A supply is a breaker that nothing feeds. Anything else with a rating, such as a UPS or a panel,
 // is a breaker too.
 pub data Breaker { fed_by: Name?, rating_watts: Watts }
 
-// The breaker that each of a rack's two cords is plugged into.
-pub data Rack { a: Name?, b: Name? }
+// The breaker that each of a rack's two cords is plugged into, and the most that it can draw.
+pub data Rack { a: Name?, b: Name?, max_watts: SomeWatts? }
 
 pub type Wiring {
   pub readonly breakers: Map<Name, Breaker> = Map(),
@@ -24,6 +24,7 @@ pub type Edit =
   | remove_breaker(Named)
   | add_rack(Plugged)
   | move_rack(Plugged)
+  | set_max_watts(Limited)
   | remove_rack(Named)
 
 pub Edit is Json { tag = :member("type") }
@@ -33,6 +34,7 @@ pub data Rated { name: Name, rating_watts: Watts }
 pub data Fed { name: Name, fed_by: Name }
 pub data NewBreaker { name: Name, fed_by: Name, rating_watts: Watts }
 pub data Plugged { name: Name, a: Name?, b: Name? }
+pub data Limited { name: Name, max_watts: SomeWatts? }
 
 pub table Problem   | message: Literal {
   name_taken        | "Something of that name is already wired."
@@ -87,6 +89,11 @@ fn Wiring.apply_one(edit self, step: Edit) {
       check_that(@racks.has(moved.name), :no_such_rack, moved.name)
       @plug(moved)
     }
+    :set_max_watts(limited) => {
+      edit rack = @racks.get(limited.name)
+        else fail Fault { problem: :no_such_rack, name: limited.name }
+      rack.max_watts = limited.max_watts
+    }
     :remove_rack(gone) => {
       check_that(@racks.swap_remove(gone.name) is not none, :no_such_rack, gone.name)
     }
@@ -105,7 +112,7 @@ fn Wiring.plug(edit self, rack: Plugged) {
   check_that(rack.a is not none or rack.b is not none, :no_cords, rack.name)
   if rack.a is some(name) { check_that(@breakers.has(name), :no_such_breaker, name) }
   if rack.b is some(name) { check_that(@breakers.has(name), :no_such_breaker, name) }
-  @racks[rack.name] = Rack { a: rack.a, b: rack.b }
+  @racks[rack.name] = Rack { a: rack.a, b: rack.b, max_watts: @racks.get(rack.name)?.max_watts }
 }
 
 fn Wiring.feeds_anything(self, name: Name) -> Bool {

@@ -35,6 +35,7 @@ test "an edit that would break the trees is refused" {
     (`{"type":"add_rack","name":"r2","a":"A","b":"x"}`, :no_such_breaker),
     (`{"type":"move_rack","name":"r1"}`, :no_cords),
     (`{"type":"move_rack","name":"r2","a":"A"}`, :no_such_rack),
+    (`{"type":"set_max_watts","name":"r2","max_watts":1}`, :no_such_rack),
     (`{"type":"remove_rack","name":"r2"}`, :no_such_rack),
   ]
 
