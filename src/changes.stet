@@ -6,7 +6,7 @@ import server/verbs { Verbs }
 import ./access { Electrician, Reader }
 import ./history
 import ./state { Change, database, Signature, State }
-import ./units { Minute, Name, PageSize }
+import ./units { Minute, Name, Paging }
 import ./wiring { Breaker, Edit, Rack }
 
 pub fn add_routes(edit router: http.Router<Text>) {
@@ -49,8 +49,6 @@ fn check_history(state: State) {
   refusal = error.conflict(code: "{fault.problem}")
   fail error.with_sentence(refusal, fault.problem.message, [("name", fault.name), ("at", "{at}")])
 }
-
-data Paging is http.Query { cursor: Text = "", limit: PageSize = 100 }
 
 data ListedChange {
   id: Text,

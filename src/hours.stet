@@ -36,3 +36,7 @@ pub fn Hour.keeps_all_of(self, other: Hour) -> Bool {
 
   true
 }
+
+pub fn Hour.strike(edit self, at: Minute) {
+  for side in Side.all { @slots[slot(at, side)] = none }
+}

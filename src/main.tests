@@ -95,6 +95,8 @@ const routes: List<(Text, Text, List<Text>)> = [
   ("GET", "/overloads", ["planner", "electrician"]),
   ("GET", "/gaps", ["planner", "electrician"]),
   ("GET", "/placements", ["planner", "electrician"]),
+  ("DELETE", "/racks/r1/readings", ["electrician"]),
+  ("GET", "/strikes", ["planner", "electrician"]),
   ("GET", "/changes", ["planner", "electrician"]),
   ("GET", "/wiring", ["planner", "electrician"]),
 ]
@@ -446,5 +448,18 @@ test "a rack that's newer than the readings isn't taken to draw nothing" {
     expect change("05:00", `{"type":"set_max_watts","name":"r4","max_watts":0}`).status() == 400
     _ = change("05:00", `{"type":"set_max_watts","name":"r4","max_watts":400}`)
     expect placements(1).int_at("recommended.0.room_watts") == 1200
+  })
+}
+
+test "a reading that's struck is missing until its meter posts another" {
+  with_read_site(() => {
+    expect electrician().delete("/racks/r1/readings?{between("00:30", "01:01")}").status() == 204
+    expect readings_of("r1").int_at("readings.size") == 1
+    expect readings_of("r2").int_at("readings.size") == 2
+    expect placements(1).text_at("refused.0.reason") == "missing_readings"
+    expect planner().get("/strikes").text_at("strikes.0.struck.by") == "electrician:eve"
+
+    expect post_readings([reading("r1", "01:00", 1000, 1000)]).status() == 204
+    expect placements(1).int_at("recommended.0.room_watts") == 3000
   })
 }

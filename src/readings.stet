@@ -3,14 +3,16 @@ import error
 import json { Json }
 import server/http { Request, Response }
 import server/verbs { Verbs }
-import ./access { Meter, Reader }
+import ./access { Electrician, Meter, Reader }
 import ./hours { Hour, start_of_hour }
-import ./state { database, State }
-import ./units { Minute, Name, Side, Watts, Window }
+import ./state { database, Signature, State, Strike }
+import ./units { Minute, Name, Paging, Side, Watts, Window }
 
 pub fn add_routes(edit router: http.Router<Text>) {
   router.write("POST /readings", post)
   router.read("GET /racks/:rack/readings", list)
+  router.write("DELETE /racks/:rack/readings", strike)
+  router.read("GET /strikes", list_strikes)
 }
 
 // What a rack drew through each cord. Its two cords may have separate meters.
@@ -57,6 +59,36 @@ fn record(edit state: State, reading: Reading) {
 
 fn Reading.refusal(self, take failure: error.Error, message: Literal) -> error.Error {
   error.with_sentence(failure, message, [("name", @rack), ("at", "{@at}")])
+}
+
+// Takes a faulty meter's readings off the record. They're then missing, and may be posted again.
+fn strike(electrician: Electrician, request: Request, rack: Name, window: Window) -> Response {
+  database.write(request, electrician.caller, (state, tx) => {
+    for part in window.by_hour() {
+      _ = state.readings.update((start_of_hour(part.from), rack), hour => {
+        for at in part.minutes() { hour.strike(at) }
+      })
+    }
+
+    id = tx.new_id()
+    signed = Signature { by: tx.user_id, at: tx.now }
+    state.strikes.insert(id, Strike { rack, from: window.from, to: window.to, struck: signed })
+    http.empty(204)
+  })
+}
+
+data ListedStrike { rack: Name, from: Moment, to: Moment, struck: Signature }
+data StrikeList is Json { strikes: List<ListedStrike>, next: Text? }
+
+fn list_strikes(_: Reader, request: Request, paging: Paging) -> StrikeList {
+  database.read(request, state => {
+    page = state.strikes.all().page(paging.cursor, paging.limit, (_, found) => {
+      Strike { rack, from, to, struck } = found
+      some(ListedStrike { rack, from, to, struck })
+    })
+
+    StrikeList { strikes: page.items, next: page.next }
+  })
 }
 
 data ListedReading { at: Moment, a_watts: Watts?, b_watts: Watts? }

@@ -31,14 +31,14 @@ fn show_peaks(_: Reader, request: Request, window: Window) -> peaks.Report {
   database.read(request, state => peaks.report(state, window))
 }
 
-data Paging is http.Query { limit: PageSize = 1000 }
+data RunLimit is http.Query { limit: PageSize = 1000 }
 
-fn list_overloads(_: Reader, request: Request, window: Window, paging: Paging) -> overloads.Report {
-  database.read(request, state => overloads.report(state, window, paging.limit))
+fn list_overloads(_: Reader, request: Request, window: Window, runs: RunLimit) -> overloads.Report {
+  database.read(request, state => overloads.report(state, window, runs.limit))
 }
 
-fn list_gaps(_: Reader, request: Request, window: Window, paging: Paging) -> gaps.Report {
-  database.read(request, state => gaps.report(state, window, paging.limit))
+fn list_gaps(_: Reader, request: Request, window: Window, runs: RunLimit) -> gaps.Report {
+  database.read(request, state => gaps.report(state, window, runs.limit))
 }
 
 data Server is http.Query { watts: SomeWatts }

@@ -4,7 +4,7 @@ import server/store
 import ./access { Role }
 import ./history
 import ./hours { Hour }
-import ./units { Minute }
+import ./units { Minute, Name }
 import ./wiring { Edit }
 
 pub data Signature { by: Text, at: Moment }
@@ -12,6 +12,9 @@ pub data Signature { by: Text, at: Moment }
 // Edits that took effect together, at the start of the minute `at`. A change that was posted by
 // mistake is withdrawn. It then counts as never having happened, but stays on record.
 pub data Change { at: Minute, edits: List<Edit>, posted: Signature, withdrawn: Signature? = none }
+
+// The record that an electrician took a rack's readings away.
+pub data Strike { rack: Name, from: Minute, to: Minute, struck: Signature }
 
 pub data ChangeIndexes { at: store.Index<Moment> }
 
@@ -25,6 +28,8 @@ pub type State {
 
   // By the start of the hour, and then by rack. This keeps growing, so it's on disk.
   pub readings: store.Table<(Moment, Text), Hour, store.OnDisk> = store.Table(),
+
+  pub strikes: store.Table<Text, Strike> = store.Table(),  // By id.
 }
 
 pub State is store.Tables
@@ -34,7 +39,7 @@ pub const database = saved_state.Database<State>.new()
 pub State is saved_state.Stored {
   fn rules(before: State, after: State, edit tx: Tx) {
     // A new table won't compile until it's listed here. Give it a rule, and test that.
-    State { changes, readings } = after
+    State { changes, readings, strikes } = after
 
     by_electrician = tx.role == Role.electrician.number
     may_rewire = changes.all_changes(before.changes, (_, _, _) => by_electrician)
@@ -51,10 +56,14 @@ pub State is saved_state.Stored {
     is_sound = same_wiring or history.first_fault(after) is none
     tx.guard_rule("the wiring is sound at every date", is_sound)
 
-    only_added = readings.all_changes(before.readings, (_, old_hour, new_hour) => {
-      tx.role == Role.meter.number and (new_hour else Hour()).keeps_all_of(old_hour else Hour())
+    is_strike = by_electrician and strikes.size() > before.strikes.size()
+    none_replaced = readings.all_changes(before.readings, (_, old_row, new_row) => {
+      (old_hour, new_hour) = (old_row else Hour(), new_row else Hour())
+      (tx.role == Role.meter.number and new_hour.keeps_all_of(old_hour))
+        or (is_strike and old_hour.keeps_all_of(new_hour))
     })
 
-    tx.guard_rule("only a meter adds a reading, and none is replaced", only_added)
+    tx.guard_rule("only a meter adds a reading, and only a strike removes one", none_replaced)
+    tx.guard_rule("a strike stays on record", strikes.all_old_rows(before.strikes, _ => false))
   }
 }

@@ -10,11 +10,21 @@ fn put_reading(edit state: State, rack: Text, watts: units.Watts) {
   state.readings.put((Moment.epoch(), rack), hour)
 }
 
+fn add_strike(edit state: State, id: Text) {
+  state.strikes.put(id, Strike {
+    rack: "r1",
+    from: Moment.epoch(),
+    to: Moment.from_seconds(60),
+    struck: signed,
+  })
+}
+
 // Returns whether the rules let someone in this role make the edit.
 fn is_allowed(role: Role, make_edit: fn(edit State)) -> Bool {
   var before = State {}
   before.changes.insert("1", some_change)
   put_reading(edit before, "r1", 5)
+  add_strike(edit before, "1")
   var after = copy before, tx = saved_state.fake_tx("someone", Moment.epoch(), role: role.number)
   make_edit(edit after)
   saved_state.run_rules(before, after, edit tx)
@@ -44,4 +54,20 @@ test "only a meter adds a reading, and none is replaced" {
   expect is_allowed(role, state => put_reading(edit state, "r2", 5)) == (role == :meter)
   expect not is_allowed(role, state => put_reading(edit state, "r1", 6))
   expect not is_allowed(role, state => state.readings.remove((Moment.epoch(), "r1")))
+}
+
+test "an electrician's strike can remove a reading but not replace it, and stays on record" {
+  role = each(Role.all)
+  removes = is_allowed(role, state => {
+    add_strike(edit state, "2")
+    state.readings.remove((Moment.epoch(), "r1"))
+  })
+
+  replaces = is_allowed(role, state => {
+    add_strike(edit state, "2")
+    put_reading(edit state, "r1", 6)
+  })
+
+  expect removes == (role == :electrician) and not replaces
+  expect not is_allowed(role, state => state.strikes.remove("1"))
 }
