@@ -1,0 +1,93 @@
+// A slow, plain model of a site, written from the spec. It follows each cord up to its supply by
+// name, and shares no logic with the service.
+
+// `parent` has every component that's wired. A supply's parent is "", and a cord is named "r1:a".
+pub data Site {
+  parent: Map<Text, Text> = Map(),
+  rating: Map<Text, Int> = Map(),
+  max_watts: Map<Text, Int> = Map(),
+}
+
+// What each cord drew in one minute. One that's absent wasn't read.
+pub type Draws = Map<Text, Int>
+
+pub const racks: List<Text> = ["r0", "r1", "r2", "r3"]
+
+pub fn Site.has_rack(self, rack: Str) -> Bool { @parent.has("{rack}:a") or @parent.has("{rack}:b") }
+
+// Every component, and "" for none.
+pub fn Site.failures(self) -> List<Text> { @parent.keys() + [""] }
+
+// Returns what's on the way up from a component, or nothing if it has no power.
+pub fn Site.way_up(self, component: Str, failed: Str) -> List<Text> {
+  var way = List<Text>(), here = copy component
+  while here != "" {
+    if here == failed { return [] }
+    way.push(here)
+    here = @parent.get(here) else return []
+  }
+
+  way
+}
+
+pub fn Site.route(self, rack: Str, side: Str, failed: Str) -> List<Text> {
+  own = @way_up("{rack}:{side}", failed)
+  if own.is_empty() {
+    @way_up("{rack}:{if side == "a" { "b" } else { "a" }}", failed)
+  } else {
+    own
+  }
+}
+
+// Returns the sum of what was read, and whether that was everything.
+pub fn Site.load(self, draws: Draws, breaker: Str, failed: Str) -> (Int, Bool) {
+  var sum = 0, is_complete = true
+  for rack in racks {
+    for side in ["a", "b"] {
+      if not @route(rack, side, failed).has(breaker) { continue }
+      if draws.get("{rack}:{side}") is some(watts) { sum += watts } else { is_complete = false }
+    }
+  }
+
+  (sum, is_complete)
+}
+
+// Returns what the wired cords drew, and the total on the others.
+pub fn Site.account_for(self, posted: Draws) -> (Draws, Int) {
+  var draws = Draws(), unwired = 0
+  for rack in racks {
+    for side in ["a", "b"] {
+      cord = "{rack}:{side}"
+      if not @parent.has(cord) and @has_rack(rack) { draws[cord] = 0 }
+      watts = posted.get(cord) else continue
+      if @parent.has(cord) { draws[cord] = watts } else { unwired += watts }
+    }
+  }
+
+  (draws, unwired)
+}
+
+// Puts the server on each cord in turn, removes each component in turn, and looks at each breaker
+// that the server's power then passes through.
+pub fn Site.survives(self, draws: Draws, unwired: Int, rack: Str, server_watts: Int) -> Bool {
+  var assumed = copy draws
+  for each_rack, most in @max_watts {
+    for side in ["a", "b"] { _ = assumed.get_or_insert("{each_rack}:{side}", most) }
+  }
+
+  for side in ["a", "b"] {
+    var with_server = copy assumed
+    with_server["{rack}:{side}"] = (assumed.get("{rack}:{side}") else return false) + server_watts
+    for failed in @failures() {
+      route = @route(rack, side, failed)
+      if route.is_empty() { return false }
+      for breaker in route {
+        rating = @rating.get(breaker) else continue
+        (watts, is_complete) = @load(with_server, breaker, failed)
+        if not is_complete or watts + unwired > rating { return false }
+      }
+    }
+  }
+
+  true
+}

@@ -1,0 +1,139 @@
+// Each report is compared with the plain model, on random histories.
+import ./flow { Load }
+import ./model { racks }
+import ./worlds { minute, window, World }
+
+fn as_load(found: (Int, Bool)) -> Load {
+  if found.1 { :exactly(found.0) } else { :at_least(found.0) }
+}
+
+fn World.load(self, n: Int, breaker: Str, failed: Str) -> (Int, Bool) {
+  @sites[n].load(@sites[n].account_for(@posted[n]).0, breaker, failed)
+}
+
+// The highest load in any failure, and whether they were all complete.
+fn World.worst(self, n: Int, breaker: Str) -> (Int, Bool) {
+  found = @sites[n].failures().map(failed => @load(n, breaker, failed))
+  (found.map(load => load.0).max() else panic("there's always one"), found.all(load => load.1))
+}
+
+fn World.rating(self, n: Int, breaker: Str) -> Int {
+  @sites[n].rating.get(breaker) else panic("it isn't wired then")
+}
+
+test "each load matches the model, without each component" (seed: Int) {
+  world = World(seed)
+  for n in 0..4 {
+    site = world.sites[n]
+    for failed in site.failures() {
+      found = loads.report(world.state, minute(n), if failed == "" { none } else { copy failed })
+      expect found.breakers.size == site.rating.size
+      for name, breaker in found.breakers {
+        expect breaker.watts == as_load(world.load(n, name, failed))
+        expect breaker.rating_watts == world.rating(n, name)
+      }
+
+      dark = racks.filter(rack => site.has_rack(rack) and site.route(rack, "a", failed).is_empty())
+      expect found.dark_racks.join(" ") == dark.join(" ")
+    }
+  }
+}
+
+test "peaks and worst failures match the model" (seed: Int) {
+  world = World(seed)
+  found = peaks.report(world.state, window())
+  for site in world.sites[..4] {
+    expect site.rating.all((name, _) => found.breakers.has(units.Name(name)))
+  }
+
+  for name, summary in found.breakers {
+    wired = [0, 1, 2, 3].filter(n => world.sites[n].rating.has(name))
+    top = wired.min_by(n => -world.load(n, name, "").0) else panic("it was never wired")
+    expect summary.peak.at == minute(top)
+    expect summary.peak.watts
+      == as_load((world.load(top, name, "").0, wired.all(n => world.load(n, name, "").1)))
+
+    tightest = wired.min_by(n => world.rating(n, name) - world.worst(n, name).0)
+      else panic("it was never wired")
+    watts = world.worst(tightest, name).0
+    expect summary.worst_failure.at == minute(tightest)
+    expect summary.worst_failure.watts == as_load((watts, wired.all(n => world.worst(n, name).1)))
+    expect summary.worst_failure.without.is_empty() == (watts == world.load(tightest, name, "").0)
+    for failed in summary.worst_failure.without {
+      expect world.load(tightest, name, failed).0 == watts
+    }
+  }
+}
+
+test "the pages of overloads have each overloaded minute once" (seed: Int) {
+  world = World(seed)
+  var expected = List<(Moment, Text)>(), unknown_minutes = 0
+  for n in 0..4 {
+    site = world.sites[n]
+    for name, rating in site.rating {
+      if world.worst(n, name).0 > rating { expected.push((minute(n), name)) }
+    }
+
+    if site.account_for(world.posted[n]).1 > 0
+        or site.rating.any((name, _) => not world.worst(n, name).1) {
+      unknown_minutes += 1
+    }
+  }
+
+  for limit in [1, 100] {
+    var listed = List<(Moment, Text)>(), unknown = 0, next: Moment? = minute(0)
+    while next is some(from) {
+      page = overloads.report(world.state, Window { from: Minute(from), to: minute(4) }, limit)
+      for run in page.overloads {
+        for at in (Window { from: Minute(run.from), to: Minute(run.to) }).minutes() {
+          listed.push((at, run.breaker))
+        }
+      }
+
+      unknown += page.unknown_minutes
+      next = page.next
+    }
+
+    expect listed.sorted() == expected.sorted() and unknown == unknown_minutes
+  }
+}
+
+fn World.is_safe(self, rack: Str, watts: Int) -> Bool {
+  for n in 0..4 {
+    (draws, unwired) = @sites[n].account_for(@posted[n])
+    for date in [n, 4, 5] {
+      site = @sites[date]
+      if site.has_rack(rack) and not site.survives(draws, unwired, rack, watts) { return false }
+    }
+  }
+
+  @sites[4].has_rack(rack)
+}
+
+test "a rack is recommended just if the server survives in the model" (seed: Int) {
+  world = World(seed)
+  for watts in [1, 8] {
+    found = placements.report(world.state, window(), watts, minute(4))
+    expect found.recommended.size + found.refused.size
+      == racks.count(rack => world.sites[4].has_rack(rack))
+    for verdict in found.refused { expect not world.is_safe(verdict.rack, watts) }
+    for verdict in found.recommended {
+      room_watts = verdict.room_watts else panic("a recommended rack has room")
+      expect room_watts >= watts
+      expect world.is_safe(verdict.rack, room_watts)
+        and not world.is_safe(verdict.rack, room_watts + 1)
+    }
+  }
+}
+
+test "the random histories reach every verdict, and overloads" {
+  var reasons = Set<placements.Reason?>(), overloaded = 0
+  for seed in 0..30 {
+    world = World(seed)
+    found = placements.report(world.state, window(), 8, minute(4))
+    for verdict in found.recommended + found.refused { _ = reasons.add(verdict.reason) }
+    overloaded += overloads.report(world.state, window(), 100).overloads.size
+  }
+
+  expect reasons.size == 4 and overloaded > 10
+}

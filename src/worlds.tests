@@ -1,0 +1,149 @@
+// Random histories, each built twice: as the service stores it, and as the model sees it.
+import random
+import ./hours { Hour }
+import ./model { Draws, racks, Site }
+import ./state { Change, Signature, State }
+import ./units { Minute, Name, Side, SomeWatts, Watts, Window }
+import ./wiring { Edit, Fed, Limited, Named, NewBreaker, Plugged, Rated }
+
+// Minutes 0 to 3 have readings, and cross from one hour into the next. Minute 4 is now, and minute
+// 5 has planned work.
+pub fn minute(n: Int) -> Minute { Minute(Moment.epoch() + 58m + 1m * n) }
+
+pub fn window() -> Window { Window { from: minute(0), to: minute(4) } }
+
+// `sites` and `posted` have an item for each minute.
+pub data World { state: State, sites: List<Site>, posted: List<Draws> }
+
+type Builder { rng: random.Rng, site: Site = Site {}, edits: List<Edit> = [] }
+
+fn Builder.any_breaker(edit self) -> Name {
+  Name(@site.rating.keys()[@rng.below(@site.rating.size)])
+}
+
+// Usually returns a breaker on that supply, but sometimes one on either.
+fn Builder.socket_on(edit self, supply: Str) -> Name? {
+  if @rng.below(6) == 0 { return @any_breaker() }
+  on_tree = @site.rating.keys().filter(name => @site.way_up(name, "").has(supply))
+  Name(on_tree[@rng.below(on_tree.size)])
+}
+
+fn Builder.rate(edit self, name: Name) -> Rated {
+  rating_watts = Watts(10 + @rng.below(40))
+  @site.rating[name] = rating_watts
+  Rated { name, rating_watts }
+}
+
+fn Builder.add_breaker(edit self, name: Name) {
+  fed_by = @any_breaker()
+  @site.parent[name] = fed_by
+  rating_watts = @rate(name).rating_watts
+  @edits.push(:add_breaker(NewBreaker { name, fed_by, rating_watts }))
+}
+
+fn Builder.unplug(edit self, rack: Str) {
+  @site.parent.retain((name, _) => not name.starts_with(rack))
+}
+
+fn Builder.plug(edit self, rack: Name) {
+  var plugged = Plugged { name: rack, a: @socket_on("A"), b: @socket_on("B") }
+  match @rng.below(12) {
+    0 => plugged.a = none
+    1 => plugged.b = none
+    else => {}
+  }
+
+  @edits.push(if @site.has_rack(rack) { :move_rack(plugged) } else { :add_rack(plugged) })
+  @unplug(rack)
+  if plugged.a is some(socket) { @site.parent["{rack}:a"] = socket }
+  if plugged.b is some(socket) { @site.parent["{rack}:b"] = socket }
+}
+
+fn Builder.make_an_edit(edit self) {
+  (name, other, rack) = (@any_breaker(), @any_breaker(), Name(racks[@rng.below(racks.size)]))
+  is_supply = name == "A" or name == "B"
+  match @rng.below(7) {
+    0 => @plug(rack)
+    1 => @edits.push(:set_rating(@rate(name)))
+    2 if not is_supply and not @site.way_up(other, "").has(name) => {
+      @site.parent[name] = other
+      @edits.push(:move_breaker(Fed { name, fed_by: other }))
+    }
+    3 if not is_supply and not @site.parent.values().has(name) => {
+      _ = @site.parent.swap_remove(name)
+      _ = @site.rating.swap_remove(name)
+      @edits.push(:remove_breaker(Named { name }))
+    }
+    4 if @site.has_rack(rack) => {
+      @unplug(rack)
+      _ = @site.max_watts.swap_remove(rack)
+      @edits.push(:remove_rack(Named { name: rack }))
+    }
+    5 if @site.has_rack(rack) => @limit(rack)
+    6 if not @site.rating.has("p0") => @add_breaker("p0")
+    else => {}
+  }
+}
+
+fn Builder.limit(edit self, rack: Name) {
+  max_watts = SomeWatts(4 + @rng.below(3))
+  @site.max_watts[rack] = max_watts
+  @edits.push(:set_max_watts(Limited { name: rack, max_watts }))
+}
+
+fn Builder.start(edit self) {
+  for name in ["A", "B"] {
+    @site.parent[name] = ""
+    @edits.push(:add_supply(@rate(Name(name))))
+  }
+
+  for i in 0..6 { @add_breaker(Name("p{i}")) }
+  for rack in racks {
+    if @rng.below(10) == 0 { continue }
+    @plug(Name(rack))
+    if @rng.below(2) == 0 { @limit(Name(rack)) }
+  }
+}
+
+// Most wired cords are read, and a few that aren't wired.
+fn Builder.read_meters(edit self, edit state: State, at: Minute) -> Draws {
+  var draws = Draws()
+  for rack in racks {
+    key = (at.round_down(1h), rack)
+    var hour = state.readings.get(key) else Hour()
+    for side in Side.all {
+      if (@rng.below(30) == 0) == @site.parent.has("{rack}:{side}") { continue }
+      watts = Watts(@rng.below(6))
+      draws["{rack}:{side}"] = watts
+      expect hour.record(at, side, watts)
+    }
+
+    state.readings.put(key, hour)
+  }
+
+  draws
+}
+
+pub fn World.new(seed: Int) -> World {
+  var builder = Builder { rng: random.new(seed) }
+  var world = World { state: State {}, sites: [], posted: [] }
+  builder.start()
+  for n in 0..6 {
+    for _ in 0..builder.rng.below(3) { builder.make_an_edit() }
+
+    // The ids fall, as if each change were backdated.
+    posted = Signature { by: "", at: minute(4) }
+    world.state.changes.insert("{9 - n}", Change {
+      at: minute(n),
+      edits: replace(edit builder.edits, []),
+      posted,
+    })
+
+    world.sites.push(builder.site)
+    if n < 4 {
+      world.posted.push(builder.read_meters(edit world.state, minute(n)))
+    }
+  }
+
+  world
+}
