@@ -1,0 +1,136 @@
+#!/usr/bin/env python3
+"""Runs the built server with a site of 1,000 racks, kills it, and checks its reports.
+
+PROGRAM and PORT come from the environment. The arguments are the hours of readings to post, the
+number of changes during them, and the number planned for the future.
+"""
+import datetime
+import json
+import os
+import subprocess
+import sys
+import tempfile
+import time
+import urllib.request
+
+HOURS, CHANGES, PLANNED = [int(arg) for arg in sys.argv[1:]] or [6, 3, 1]
+MINUTES = HOURS * 60
+RACKS = 1000
+BATCH = 10_000  # The most readings that one post may have.
+START = datetime.datetime(2020, 1, 1)
+CIRCUIT_WATTS = 6000
+SPIKE = MINUTES // 2  # In this minute, r0 draws more than one of its circuits could carry alone.
+
+
+def stamp(minute):
+    return (START + datetime.timedelta(minutes=minute)).isoformat() + ".000Z"
+
+
+def watts(rack, minute):
+    """What each of the rack's cords drew."""
+    return 3100 if (rack, minute) == (0, SPIKE) else 1000 + (rack * 7 + minute * 13) % 1000
+
+
+def call(role, path, body=None):
+    request = urllib.request.Request(
+        f"http://127.0.0.1:{os.environ['PORT']}{path}",
+        data=body and json.dumps(body).encode(),
+        headers={"authorization": f"Bearer token-of-the-{role}", "content-type": "application/json"},
+    )
+    with urllib.request.urlopen(request, timeout=150) as reply:
+        return json.loads(reply.read() or "null")
+
+
+def report(path):
+    began = time.monotonic()
+    found = call("planner", path)
+    print(f"{time.monotonic() - began:6.2f} s  {path}", flush=True)
+    return found
+
+
+def start(folder):
+    env = dict(os.environ, DATA=folder)
+    for role in ["meter", "planner", "electrician"]:
+        env[f"{role.upper()}_TOKENS"] = f"test:token-of-the-{role}"
+    server = subprocess.Popen([os.environ["PROGRAM"]], env=env, stdout=subprocess.PIPE)
+    assert server.stdout.readline(), "the server didn't start"
+    return server
+
+
+def wire_site():
+    """On each side: a supply, 5 UPSs, 50 panels, and a circuit for each rack."""
+    edits = []
+    for side in "ab":
+        edits.append({"type": "add_supply", "name": side, "rating_watts": 5_000_000})
+        for kind, count, above, rating in [
+            ("ups", 5, lambda i: side, 1_000_000),
+            ("panel", 50, lambda i: f"{side}-ups{i // 10}", 100_000),
+            ("circuit", RACKS, lambda i: f"{side}-panel{i // 20}", CIRCUIT_WATTS),
+        ]:
+            for i in range(count):
+                name = f"{side}-{kind}{i}"
+                edits.append(
+                    {"type": "add_breaker", "name": name, "fed_by": above(i), "rating_watts": rating}
+                )
+    for i in range(RACKS):
+        edits.append({"type": "add_rack", "name": f"r{i}", "a": f"a-circuit{i}", "b": f"b-circuit{i}"})
+    call("electrician", "/changes", {"at": stamp(0), "edits": edits})
+
+    dates = [stamp((i + 1) * MINUTES // (CHANGES + 1)) for i in range(CHANGES)]
+    dates += [f"{2200 + i}-01-01T00:00:00Z" for i in range(PLANNED)]
+    for i, at in enumerate(dates):
+        move = {"type": "move_breaker", "name": f"a-circuit{i}", "fed_by": f"a-panel{49 - i % 49}"}
+        call("electrician", "/changes", {"at": at, "edits": [move]})
+
+
+def post_readings():
+    step = BATCH // RACKS
+    for first in range(0, MINUTES, step):
+        batch = []
+        for minute in range(first, first + step):
+            at = stamp(minute)
+            for rack in range(RACKS):
+                drawn = watts(rack, minute)
+                batch.append({"rack": f"r{rack}", "at": at, "a_watts": drawn, "b_watts": drawn})
+        call("meter", "/readings", {"readings": batch})
+
+
+def check_reports():
+    window = f"from={stamp(0)}&to={stamp(MINUTES)}"
+    busiest = sum(watts(rack, SPIKE) for rack in range(RACKS))
+    load = report(f"/load?at={stamp(SPIKE)}&without=a")
+    assert load["breakers"]["b"]["watts"] == {"exactly": 2 * busiest}
+
+    supply = report(f"/peaks?{window}")["breakers"]["b"]
+    assert supply["peak"]["watts"] == {"exactly": busiest} and supply["peak"]["at"] == stamp(SPIKE)
+    assert supply["worst_failure"]["without"] == ["a"]
+
+    found = report(f"/overloads?{window}")
+    assert found["unknown_minutes"] == 0
+    assert [(run["breaker"], run["from"], run["to"]) for run in found["overloads"]] == [
+        (f"{side}-circuit0", stamp(SPIKE), stamp(SPIKE + 1)) for side in "ab"
+    ]
+
+    assert report(f"/gaps?{window}")["gaps"] == []
+    assert len(report(f"/racks/r1/readings?{window}")["readings"]) == MINUTES
+
+    found = report(f"/placements?{window}&watts=500")
+    assert [verdict["rack"] for verdict in found["refused"]] == ["r0"]
+    room = {verdict["rack"]: verdict["room_watts"] for verdict in found["recommended"]}
+    assert room["r1"] == CIRCUIT_WATTS - 2 * max(watts(1, minute) for minute in range(MINUTES))
+
+
+with tempfile.TemporaryDirectory(dir=".") as folder:
+    server = start(folder)
+    try:
+        wire_site()
+        post_readings()
+        server.kill()
+        server.wait()
+        server = start(folder)
+        check_reports()
+        server.terminate()
+        assert server.wait(30) == 0
+    finally:
+        server.kill()
+        server.wait()
