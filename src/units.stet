@@ -24,7 +24,7 @@ pub type Side = a | b
 
 // The minutes from `from`, up to but not including `to`.
 pub data Window { from: Minute, to: Minute }
-  where from < to and to - from <= 24h * 366, "to must be after from, by at most 366 days"
+  where from < to and to - from <= 24h * 366, "must end after it starts, and last at most 366 days"
 
 pub Window is http.Query
 
