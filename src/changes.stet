@@ -45,7 +45,7 @@ fn withdraw(electrician: Electrician, request: Request, id: Str) -> Response {
 }
 
 fn check_history(state: State) {
-  (at, fault) = history.first_fault(state) else return
+  (at, fault) = history.first_fault(state.changes_in_force()) else return
   refusal = error.conflict(code: "{fault.problem}")
   fail error.with_sentence(refusal, fault.problem.message, [("name", fault.name), ("at", "{at}")])
 }
@@ -77,7 +77,7 @@ data WiringReply is Json { breakers: Map<Name, Breaker>, racks: Map<Name, Rack> 
 fn show_wiring(_: Reader, request: Request, when: When) -> WiringReply {
   at: Moment = when.at else Clock.now()
   database.read(request, state => {
-    wired = history.wiring_at(state, at)
+    wired = history.wiring_at(state.changes_in_force(), at)
     WiringReply { breakers: wired.breakers, racks: wired.racks }
   })
 }

@@ -4,7 +4,7 @@ import ./history
 import ./layout { cord_index }
 import ./replay
 import ./runs { Runs }
-import ./state { State }
+import ./state { Change }
 import ./units { Name, Side, Window }
 
 // A cord was plugged in and has no reading, or it drew power and wasn't plugged in.
@@ -16,10 +16,10 @@ pub data Report is Json { gaps: List<Gap>, next: Moment? }
 
 type Place = unread(Size, Side) | stray(Name, Side)
 
-pub fn report(state: State, window: Window, limit: Int) -> Report {
-  roster = history.roster(state)
+pub fn report(changes: [Change], read_hour: replay.ReadHour, window: Window, limit: Int) -> Report {
+  roster = history.roster(changes)
   var page = Runs<Place, ()>.new(limit)
-  replay.each_minute(state, roster, window, (wired, snapshot) => {
+  replay.each_minute(changes, read_hour, roster, window, (wired, snapshot) => {
     var places = snapshot.unwired.map(found => Place.stray(found.rack, found.cord))
     for rack in 0..roster.racks.size {
       for side in Side.all {

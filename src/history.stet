@@ -1,15 +1,14 @@
-// The wiring over time, which is worked out from the dated changes.
+// The wiring over time, which is worked out from the dated changes. Each function takes them as
+// `State.changes_in_force` returns them.
 import ./layout { Roster }
-import ./state { Change, State }
+import ./state { Change }
 import ./wiring { Fault, Wiring }
 
 // Walks forward through the changes.
 pub type Timeline { pub readonly wiring: Wiring, changes: List<Change>, applied: Size = 0 }
 
 // Starts before the first change, with nothing wired.
-pub fn Timeline.new(state: State) -> Timeline {
-  Timeline { wiring: Wiring(), changes: changes_in_force(state) }
-}
+pub fn Timeline.new(changes: [Change]) -> Timeline { Timeline { wiring: Wiring(), changes } }
 
 // Makes the changes that are dated up to and including `at`. Returns whether there were any.
 pub fn Timeline.advance_to(edit self, at: Moment) -> Bool {
@@ -22,23 +21,17 @@ pub fn Timeline.advance_to(edit self, at: Moment) -> Bool {
   @applied > before
 }
 
-fn changes_in_force(state: State) -> List<Change> {
-  state.changes.all_by(it => it.at).values().filter(change => change.withdrawn is none)
-}
+pub fn roster(changes: [Change]) -> Roster { Roster(changes.flat_map(change => change.edits)) }
 
-pub fn roster(state: State) -> Roster {
-  Roster(changes_in_force(state).flat_map(change => change.edits))
-}
-
-pub fn wiring_at(state: State, at: Moment) -> Wiring {
-  var timeline = Timeline(state)
+pub fn wiring_at(changes: [Change], at: Moment) -> Wiring {
+  var timeline = Timeline(changes)
   _ = timeline.advance_to(at)
   timeline.wiring
 }
 
 // Returns the wiring at `now`, and then at each later date that has a change.
-pub fn wirings_from(state: State, now: Moment) -> List<(Moment, Wiring)> {
-  var timeline = Timeline(state), found = List<(Moment, Wiring)>(), date = now
+pub fn wirings_from(changes: [Change], now: Moment) -> List<(Moment, Wiring)> {
+  var timeline = Timeline(changes), found = List<(Moment, Wiring)>(), date = now
   loop {
     _ = timeline.advance_to(date)
     found.push((date, timeline.wiring))
@@ -48,9 +41,9 @@ pub fn wirings_from(state: State, now: Moment) -> List<(Moment, Wiring)> {
 
 // Returns the date of the first change that can't be made, and why. A change that's backdated or
 // withdrawn can undo what a later one relies on, so this tries them all.
-pub fn first_fault(state: State) -> (Moment, Fault)? {
+pub fn first_fault(changes: [Change]) -> (Moment, Fault)? {
   var wiring = Wiring()
-  for change in changes_in_force(state) {
+  for change in changes {
     wiring.apply(change.edits) catch fault { return (change.at, fault) }
   }
 

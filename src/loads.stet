@@ -5,7 +5,7 @@ import ./flow { Load, Path }
 import ./history
 import ./layout { cord_index }
 import ./replay { Unwired }
-import ./state { State }
+import ./state { Change }
 import ./units { Minute, Name, Watts }
 
 pub data BreakerLoad { watts: Load, rating_watts: Watts }
@@ -16,9 +16,9 @@ pub data Report is Json {
   unwired: List<Unwired> = [],
 }
 
-pub fn report(state: State, at: Minute, without: Text?) -> Report {
-  roster = history.roster(state)
-  (wired, snapshot) = replay.one_minute(state, roster, at)
+pub fn report(changes: [Change], read_hour: replay.ReadHour, at: Minute, without: Text?) -> Report {
+  roster = history.roster(changes)
+  (wired, snapshot) = replay.one_minute(changes, read_hour, roster, at)
   var found = Report { unwired: snapshot.unwired }
   failed: Path = match without {
     some(name) => roster.path_of(wired, name) else fail error.not_found("no such component then")

@@ -5,7 +5,7 @@ import ./history
 import ./peaks { Peak, worst_failure }
 import ./replay
 import ./runs { Runs }
-import ./state { State }
+import ./state { Change }
 import ./units { Name, Window }
 
 // `actual_minutes` counts those in which the breaker was over its rating with nothing removed.
@@ -16,10 +16,10 @@ pub data Report is Json { overloads: List<Overload>, unknown_minutes: Int, next:
 
 data Detail { worst: Peak, actual_minutes: Int = 0 }
 
-pub fn report(state: State, window: Window, limit: Int) -> Report {
-  roster = history.roster(state)
+pub fn report(changes: [Change], read_hour: replay.ReadHour, window: Window, limit: Int) -> Report {
+  roster = history.roster(changes)
   var page = Runs<Size, Detail>.new(limit), unknown_minutes = 0
-  replay.each_minute(state, roster, window, (wired, snapshot) => {
+  replay.each_minute(changes, read_hour, roster, window, (wired, snapshot) => {
     var over = List<(Size, Outcome)>(), is_unknown = not snapshot.unwired.is_empty()
     for index, breaker in wired.breakers {
       outcome = wired.outcome(index, snapshot.readings)

@@ -6,7 +6,7 @@ import ./flow { Load }
 import ./history
 import ./layout { Roster }
 import ./replay
-import ./state { State }
+import ./state { Change }
 import ./units { Name, Watts, Window }
 
 // A breaker's load at one minute, if any one of the components in `without` had been lost.
@@ -34,10 +34,10 @@ pub data Report is Json { breakers: Map<Name, Summary>, unwired_minutes: Int }
 
 data Tally { summary: Summary, peak_is_sure: Bool = true, worst_is_sure: Bool = true }
 
-pub fn report(state: State, window: Window) -> Report {
-  roster = history.roster(state)
+pub fn report(changes: [Change], read_hour: replay.ReadHour, window: Window) -> Report {
+  roster = history.roster(changes)
   var tallies = List<Tally?>.filled(roster.breakers.size, none), unwired_minutes = 0
-  replay.each_minute(state, roster, window, (wired, snapshot) => {
+  replay.each_minute(changes, read_hour, roster, window, (wired, snapshot) => {
     if not snapshot.unwired.is_empty() { unwired_minutes += 1 }
     for index, breaker in wired.breakers {
       outcome = wired.outcome(index, snapshot.readings)

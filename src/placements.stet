@@ -8,7 +8,7 @@ import ./history
 import ./layout { cord_index, Roster }
 import ./replay { Snapshot }
 import ./room { Room }
-import ./state { State }
+import ./state { Change }
 import ./units { Name, Watts, Window }
 
 pub type Reason = too_little_room | missing_readings | not_redundant
@@ -33,12 +33,22 @@ pub data Report is Json {
 // The least room that a rack has had so far.
 data Tightest { room: Room, at: Moment, wiring_at: Moment }
 
-pub fn report(state: State, window: Window, added_watts: Int, now: Moment) -> Report {
-  roster = history.roster(state)
-  upcoming =
-    history.wirings_from(state, now).map(((date, wiring)) => (date, roster.lay_out(wiring)))
+pub fn report(
+  changes: [Change],
+  read_hour: replay.ReadHour,
+  window: Window,
+  added_watts: Int,
+  now: Moment,
+) -> Report {
+  roster = history.roster(changes)
+  var upcoming = List<(Moment, Circuit)>()
+  for (date, wiring) in history.wirings_from(changes, now) {
+    replay.pause()
+    upcoming.push((date, roster.lay_out(wiring)))
+  }
+
   var tightest = List<Tightest?>.filled(roster.racks.size, none), assumed_minutes = 0
-  replay.each_minute(state, roster, window, (wired, snapshot) => {
+  replay.each_minute(changes, read_hour, roster, window, (wired, snapshot) => {
     tighten(edit tightest, wired, snapshot.at, snapshot)
     for (date, later) in upcoming { tighten(edit tightest, later, date, snapshot) }
     if needs_assuming(wired, snapshot)

@@ -3,16 +3,17 @@ import server/http { Request }
 import server/verbs { Verbs }
 import ./access { Reader }
 import ./gaps
+import ./hours { Hour }
 import ./loads
 import ./overloads
 import ./peaks
 import ./placements
-import ./state { database }
-import ./units { Minute, PageSize, SomeWatts, Window }
+import ./state { Change, database }
+import ./units { Minute, Name, PageSize, SomeWatts, Window }
 
 pub fn add_routes(edit router: http.Router<Text>) {
-  // A long window of a large site takes seconds to replay.
-  router.with(http.Options { cpu: 60s, time_limit: 120s, memory: 1 << 30 }, group => {
+  // A long window of a large site takes minutes to replay. `cpu` limits the work between pauses.
+  router.with(http.Options { cpu: 10s, time_limit: 30m, memory: 1 << 30 }, group => {
     group.read("GET /load", show_load)
     group.read("GET /peaks", show_peaks)
     group.read("GET /overloads", list_overloads)
@@ -21,24 +22,32 @@ pub fn add_routes(edit router: http.Router<Text>) {
   })
 }
 
+fn changes_for(request: Request) -> List<Change> {
+  database.read(request, state => state.changes_in_force())
+}
+
+fn hour_for(request: Request, start: Moment) -> List<(Name, Hour)> {
+  database.read(request, state => state.readings_in(start))
+}
+
 data LoadQuery is http.Query { at: Minute, without: Text? }
 
 fn show_load(_: Reader, request: Request, query: LoadQuery) -> loads.Report {
-  database.read(request, state => loads.report(state, query.at, query.without))
+  loads.report(changes_for(request), start => hour_for(request, start), query.at, query.without)
 }
 
 fn show_peaks(_: Reader, request: Request, window: Window) -> peaks.Report {
-  database.read(request, state => peaks.report(state, window))
+  peaks.report(changes_for(request), start => hour_for(request, start), window)
 }
 
 data RunLimit is http.Query { limit: PageSize = 1000 }
 
 fn list_overloads(_: Reader, request: Request, window: Window, runs: RunLimit) -> overloads.Report {
-  database.read(request, state => overloads.report(state, window, runs.limit))
+  overloads.report(changes_for(request), start => hour_for(request, start), window, runs.limit)
 }
 
 fn list_gaps(_: Reader, request: Request, window: Window, runs: RunLimit) -> gaps.Report {
-  database.read(request, state => gaps.report(state, window, runs.limit))
+  gaps.report(changes_for(request), start => hour_for(request, start), window, runs.limit)
 }
 
 data Server is http.Query { watts: SomeWatts }
@@ -50,5 +59,11 @@ fn list_placements(
   server: Server,
 ) -> placements.Report {
   now = Clock.now().round_down(1m)
-  database.read(request, state => placements.report(state, window, server.watts, now))
+  placements.report(
+    changes_for(request),
+    start => hour_for(request, start),
+    window,
+    server.watts,
+    now,
+  )
 }

@@ -1,4 +1,5 @@
 // Each report is compared with the plain model, on random histories.
+import error
 import ./flow { Load }
 import ./model { racks }
 import ./worlds { minute, window, World }
@@ -26,7 +27,12 @@ test "each load matches the model, without each component" (seed: Int) {
   for n in 0..4 {
     site = world.sites[n]
     for failed in site.failures() {
-      found = loads.report(world.state, minute(n), if failed == "" { none } else { copy failed })
+      found = loads.report(
+        world.changes,
+        start => world.state.readings_in(start),
+        minute(n),
+        if failed == "" { none } else { copy failed },
+      )
       expect found.breakers.size == site.rating.size
       for name, breaker in found.breakers {
         expect breaker.watts == as_load(world.load(n, name, failed))
@@ -41,7 +47,7 @@ test "each load matches the model, without each component" (seed: Int) {
 
 test "peaks and worst failures match the model" (seed: Int) {
   world = World(seed)
-  found = peaks.report(world.state, window())
+  found = peaks.report(world.changes, start => world.state.readings_in(start), window())
   for site in world.sites[..4] {
     expect site.rating.all((name, _) => found.breakers.has(units.Name(name)))
   }
@@ -83,7 +89,12 @@ test "the pages of overloads have each overloaded minute once" (seed: Int) {
   for limit in [1, 100] {
     var listed = List<(Moment, Text)>(), unknown = 0, next: Moment? = minute(0)
     while next is some(from) {
-      page = overloads.report(world.state, Window { from: Minute(from), to: minute(4) }, limit)
+      page = overloads.report(
+        world.changes,
+        start => world.state.readings_in(start),
+        Window { from: Minute(from), to: minute(4) },
+        limit,
+      )
       for run in page.overloads {
         for at in (Window { from: Minute(run.from), to: Minute(run.to) }).minutes() {
           listed.push((at, run.breaker))
@@ -113,7 +124,13 @@ fn World.is_safe(self, rack: Str, watts: Int) -> Bool {
 test "a rack is recommended just if the server survives in the model" (seed: Int) {
   world = World(seed)
   for watts in [1, 8] {
-    found = placements.report(world.state, window(), watts, minute(4))
+    found = placements.report(
+      world.changes,
+      start => world.state.readings_in(start),
+      window(),
+      watts,
+      minute(4),
+    )
     expect found.recommended.size + found.refused.size
       == racks.count(rack => world.sites[4].has_rack(rack))
     for verdict in found.refused { expect not world.is_safe(verdict.rack, watts) }
@@ -130,10 +147,36 @@ test "the random histories reach every verdict, and overloads" {
   var reasons = Set<placements.Reason?>(), overloaded = 0
   for seed in 0..30 {
     world = World(seed)
-    found = placements.report(world.state, window(), 8, minute(4))
+    found = placements.report(
+      world.changes,
+      start => world.state.readings_in(start),
+      window(),
+      8,
+      minute(4),
+    )
     for verdict in found.recommended + found.refused { _ = reasons.add(verdict.reason) }
-    overloaded += overloads.report(world.state, window(), 100).overloads.size
+    overloaded += overloads.report(
+      world.changes,
+      start => world.state.readings_in(start),
+      window(),
+      100,
+    ).overloads.size
   }
 
   expect reasons.size == 4 and overloaded > 10
+}
+
+test "a replay that can't read an hour fails, and gives no partial answer" {
+  world = World(1)
+  expect placements.report(
+    world.changes,
+    start => if start == Moment.epoch() {
+      world.state.readings_in(start)
+    } else {
+      fail error.unavailable()
+    },
+    window(),
+    1,
+    minute(4),
+  ) fails error.Error { status: 503, .. }
 }

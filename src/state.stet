@@ -34,6 +34,16 @@ pub type State {
 
 pub State is store.Tables
 
+// Returns the changes that haven't been withdrawn, in the order that they take effect.
+pub fn State.changes_in_force(self) -> List<Change> {
+  @changes.all_by(it => it.at).values().filter(change => change.withdrawn is none)
+}
+
+// Returns each rack that has readings in the hour that begins at `start`.
+pub fn State.readings_in(self, start: Moment) -> List<(Name, Hour)> {
+  @readings.all().under(start).map(row => (Name(row.key().1), row.value()))
+}
+
 pub const database = saved_state.Database<State>.new()
 
 pub State is saved_state.Stored {
@@ -53,7 +63,7 @@ pub State is saved_state.Stored {
     tx.guard_rule("a posted change can only be withdrawn", on_record)
 
     same_wiring = changes.all_changes(before.changes, (_, _, _) => false)
-    is_sound = same_wiring or history.first_fault(after) is none
+    is_sound = same_wiring or history.first_fault(after.changes_in_force()) is none
     tx.guard_rule("the wiring is sound at every date", is_sound)
 
     is_strike = by_electrician and strikes.size() > before.strikes.size()

@@ -13,7 +13,7 @@ pub fn minute(n: Int) -> Minute { Minute(Moment.epoch() + 58m + 1m * n) }
 pub fn window() -> Window { Window { from: minute(0), to: minute(4) } }
 
 // `sites` and `posted` have an item for each minute.
-pub data World { state: State, sites: List<Site>, posted: List<Draws> }
+pub data World { state: State, changes: List<Change> = [], sites: List<Site>, posted: List<Draws> }
 
 type Builder { rng: random.Rng, site: Site = Site {}, edits: List<Edit> = [] }
 
@@ -145,5 +145,6 @@ pub fn World.new(seed: Int) -> World {
     }
   }
 
+  world.changes = world.state.changes_in_force()
   world
 }
