@@ -27,7 +27,7 @@ pub type State {
   pub changes: store.Table<Text, Change, store.InMemory, ChangeIndexes> = store.Table(),
 
   // By the start of the hour, and then by rack. This keeps growing, so it's on disk.
-  pub readings: store.Table<(Moment, Text), Hour, store.OnDisk> = store.Table(),
+  pub readings: store.Table<(Moment, Name), Hour, store.OnDisk> = store.Table(),
 
   pub strikes: store.Table<Text, Strike> = store.Table(),  // By id.
 }
@@ -41,7 +41,7 @@ pub fn State.changes_in_force(self) -> List<Change> {
 
 // Returns each rack that has readings in the hour that begins at `start`.
 pub fn State.readings_in(self, start: Moment) -> List<(Name, Hour)> {
-  @readings.all().under(start).map(row => (Name(row.key().1), row.value()))
+  @readings.all().under(start).map(row => (row.key().1, row.value()))
 }
 
 pub const database = saved_state.Database<State>.new()

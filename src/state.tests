@@ -4,7 +4,7 @@
 const signed = Signature { by: "electrician:eve", at: Moment.epoch() }
 const some_change = Change { at: Moment.epoch(), edits: [], posted: signed }
 
-fn put_reading(edit state: State, rack: Text, watts: units.Watts) {
+fn put_reading(edit state: State, rack: Name, watts: units.Watts) {
   var hour = Hour()
   _ = hour.record(Moment.epoch(), :a, watts)
   state.readings.put((Moment.epoch(), rack), hour)

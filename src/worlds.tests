@@ -109,7 +109,7 @@ fn Builder.start(edit self) {
 fn Builder.read_meters(edit self, edit state: State, at: Minute) -> Draws {
   var draws = Draws()
   for rack in racks {
-    key = (at.round_down(1h), rack)
+    key = (at.round_down(1h), Name(rack))
     var hour = state.readings.get(key) else Hour()
     for side in Side.all {
       if (@rng.below(30) == 0) == @site.parent.has("{rack}:{side}") { continue }
