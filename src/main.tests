@@ -1,6 +1,8 @@
 // These tests run the real server on a simulated network, disk and clock.
 import json
 import tasks
+import server/access_test { Customer }
+import server/request_search
 import server/scenarios { Reply, TestClient, anonymous, as_user, kill, start }
 
 with scenarios
@@ -462,4 +464,23 @@ test "a reading that's struck is missing until its meter posts another" {
     expect post_readings([reading("r1", "01:00", 1000, 1000)]).status() == 204
     expect placements(1).int_at("recommended.0.room_watts") == 3000
   })
+}
+
+// Sends each route a request that works, for the search below to vary.
+fn use_every_route(name: Str) -> Customer {
+  _ = change("00:00", small_site)
+  _ = withdraw(change("00:30", `{"type":"move_breaker","name":"pa","fed_by":"pb"}`))
+  _ = post_readings([reading(name, "01:00", 1, 2), reading("r1", "01:00", 9000, 2)])
+  _ = electrician().delete("/racks/{name}/readings?{between("01:00", "01:01")}")
+  _ = load_at("01:00", "A")
+  for path in ["/racks/r1/readings", "/peaks", "/overloads", "/gaps", "/placements"] {
+    _ = planner().get("{path}?{between("01:00", "01:02")}&watts=1")
+  }
+
+  Customer { people: [electrician(), planner(), client("meter")] }
+}
+
+test "no sequence of requests breaks a rule or gets a 500" (seed: request_search.Seed) {
+  set_time_limit(5m)
+  request_search.run(with_server, seed, use_every_route)
 }
