@@ -28,3 +28,33 @@ The spec is silent on these. Each says what the service does until someone decid
    isn't there.
 6. A reading or a change that was acknowledged is never lost or silently replaced.
 7. Only meters post readings, only electricians change the wiring, and strangers see nothing.
+
+## Other rules
+
+- When a cord loses power, all that it drew moves to the rack's other cord. If both have lost it, the
+  rack goes dark. A cord counts as a component that can fail.
+- A rack may have one cord, or both on one tree. It's replayed as it is, and is never recommended if
+  it's wired like that at any minute of the window, today or at a planned date.
+- A new server is taken to draw all its power through either cord. Only the breakers above its rack
+  can rule it out. Each recommendation is for one server, and reserves nothing.
+- A missing reading anywhere under those breakers rules a rack out, unless the unread rack has a
+  `max_watts`. Each unread cord then counts as that much, for recommendations alone. `max_watts` is
+  dated like any edit, so it has to be backdated to cover an old gap.
+- A rack that's installed or planned after a minute counts as unread for that minute, when it's
+  replayed under the later wiring.
+- A reading is accepted for a rack or a cord that isn't wired, since the paperwork may come later.
+  Until then its watts are in no breaker's load, but come off the room of every rack.
+- A reading may be posted again with the same watts. Other watts get 409, and a minute that's more
+  than five minutes ahead of the server's clock gets 400.
+- Changes for the same minute take effect in the order they were posted. A change or a withdrawal
+  gets 409 if any change, at any date, could then no longer be made.
+- A breaker's worst failure is the one with the least margin under the rating of its minute. Ties go
+  to the earliest minute, and `without` is empty if no failure adds to the load.
+- A peak or a worst failure is only `at_least` if any minute of the window lacks one of its readings.
+- An overload is listed if the readings that there are already exceed the rating.
+- A page of overloads or gaps ends between minutes, so it can pass its `limit`, and a run can go on
+  in the next page.
+- A report uses the changes that were on record when it began. It reads each hour's readings as it
+  reaches them, so it may include some that were posted while it ran.
+- A name has 1 to 64 letters, digits, hyphens or underscores, and case matters. A name that's removed
+  and added again is the same rack or breaker. Watts are whole numbers, up to a gigawatt.
