@@ -63,13 +63,9 @@ pub spec fn survives(wired: Circuit, readings: [Watts?], rack: Cord, added: Int)
 fn is_on_both_trees(rack: Cord) -> Bool {
   claim result == stays_on(rack)
 
-  own = rack.path.first() else {
-    prove not is_live(rack.partner, rack.partner) and not is_live(rack.path, rack.partner)
-    return false
-  }
+  own = rack.path.first() else return false
 
   prove not is_live(rack.path, [own])
-  prove if rack.partner.size == 0 or rack.partner[0] == own { not is_live(rack.partner, [own]) }
   rack.partner.first() is some(other) and other != own
 }
 
@@ -96,11 +92,7 @@ fn rack_room(wired: Circuit, breaker_rooms: [Room], cord: Size) -> Room {
 
   if not is_on_both_trees(wired.cords[cord]) { return :not_redundant }
   var least = Room.unlimited
-  for done, i in wired.feeders[cord] {
-    invariant every added: Int {
-      least.fits(added) == every j in wired.feeders[cord][..done] { breaker_rooms[j].fits(added) }
-    }
-
+  for i in wired.feeders[cord] {
     if breaker_rooms[i].is_less_than(least) { least = breaker_rooms[i] }
   }
 
