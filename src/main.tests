@@ -351,6 +351,107 @@ test "an overload shows despite a missing reading, and unread minutes aren't pas
   })
 }
 
+// r1 and r2 share a1 and b1, and r3 is by itself on a2 and b2.
+const split_site = `
+  {"type":"add_supply","name":"A","rating_watts":20000},
+  {"type":"add_supply","name":"B","rating_watts":20000},
+  {"type":"add_breaker","name":"a1","fed_by":"A","rating_watts":5000},
+  {"type":"add_breaker","name":"a2","fed_by":"A","rating_watts":5000},
+  {"type":"add_breaker","name":"b1","fed_by":"B","rating_watts":4000},
+  {"type":"add_breaker","name":"b2","fed_by":"B","rating_watts":5000},
+  {"type":"add_rack","name":"r1","a":"a1","b":"b1"},
+  {"type":"add_rack","name":"r2","a":"a1","b":"b1"},
+  {"type":"add_rack","name":"r3","a":"a2","b":"b2"}
+  `
+
+fn with_split_site(scene: fn()) {
+  with_server(() => {
+    expect change("00:00", split_site).status() == 201
+    scene()
+  })
+}
+
+// Posts what each of a rack's cords drew. A rack that's left out isn't read.
+fn post_racks(clock: Str, r1: Int? = none, r2: Int? = none, r3: Int? = none) {
+  var batch = List<Text>()
+  for i, watts in [r1, r2, r3] {
+    if watts is not none { batch.push(reading("r{i + 1}", clock, watts, watts)) }
+  }
+
+  expect post_readings(batch).status() == 204
+}
+
+fn overloads(from: Str, to: Str) -> Reply { planner().get("/overloads?{between(from, to)}") }
+
+// Gives each run as "BREAKER FROM-TO, worst WATTS at TIME".
+fn runs_in(found: Reply) -> List<Text> {
+  List.filled_by(found.int_at("overloads.size"), i => {
+    run = "overloads.{i}"
+    clocks = ["from", "to", "worst.at"].map(field => copy found.text_at("{run}.{field}")[11..16])
+    watts = found.json_at("{run}.worst.watts")
+    "{found.text_at("{run}.breaker")} {clocks[0]}-{clocks[1]}, worst {watts} at {clocks[2]}"
+  })
+}
+
+test "a run's worst load is exact only while a later minute has all its readings" {
+  with_split_site(() => {
+    post_racks("12:00", r1: 2100, r2: 10, r3: 100)
+    post_racks("12:01", r1: 2100, r3: 100)
+    unread = overloads("12:00", "12:02")
+    expect runs_in(unread) == [`b1 12:00-12:02, worst {"at_least":4220} at 12:00`]
+    expect unread.json_at("overloads.0.worst.without") == `["A","a1"]`
+    expect unread.int_at("overloads.0.actual_minutes") == 0
+    expect unread.int_at("unknown_minutes") == 1
+    expect unread.json_at("overloads.0.worst")
+      == peaks("12:00", "12:02").json_at("breakers.b1.worst_failure")
+
+    post_racks("12:01", r2: 1000)
+    complete = overloads("12:00", "12:02")
+    expect runs_in(complete) == [
+      `b1 12:00-12:02, worst {"exactly":6200} at 12:01`,
+      `a1 12:01-12:02, worst {"exactly":6200} at 12:01`,
+    ]
+    expect complete.int_at("unknown_minutes") == 0
+
+    expect electrician().delete("/racks/r2/readings?{between("12:01", "12:02")}").status() == 204
+    expect overloads("12:00", "12:02").body == unread.body
+  })
+}
+
+test "a run's worst load isn't exact if an earlier minute lacks a reading" {
+  with_split_site(() => {
+    post_racks("13:00", r1: 2050, r3: 100)
+    post_racks("13:01", r1: 2100, r2: 10, r3: 100)
+    found = overloads("13:00", "13:02")
+    expect runs_in(found) == [`b1 13:00-13:02, worst {"at_least":4220} at 13:01`]
+    expect found.int_at("unknown_minutes") == 1
+  })
+}
+
+test "a run's worst load is exact despite an unread rack that the breaker never carries" {
+  with_split_site(() => {
+    post_racks("14:00", r1: 2100, r2: 10)
+    found = overloads("14:00", "14:01")
+    expect runs_in(found) == [`b1 14:00-14:01, worst {"exactly":4220} at 14:00`]
+    expect found.int_at("unknown_minutes") == 1
+  })
+}
+
+test "a run's worst load answers to every cord in its own minutes, and to no other minute" {
+  with_split_site(() => {
+    for clock in ["15:00", "15:02"] { post_racks(clock, r1: 2100, r2: 10, r3: 100) }
+    post_racks("15:01", r1: 100, r3: 100)
+    post_racks("15:03", r1: 2100, r3: 100)
+    expect post_readings([reading("r2", "15:03", 10, none)]).status() == 204
+    found = overloads("15:00", "15:04")
+    expect runs_in(found) == [
+      `b1 15:00-15:01, worst {"exactly":4220} at 15:00`,
+      `b1 15:02-15:04, worst {"at_least":4220} at 15:02`,
+    ]
+    expect found.int_at("unknown_minutes") == 2
+  })
+}
+
 test "gaps list the cords that weren't read, and those that drew power while unwired" {
   with_site(() => {
     for clock in ["00:59", "01:00"] {
