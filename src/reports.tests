@@ -2,7 +2,7 @@
 import error
 import ./flow { Load }
 import ./model { racks }
-import ./worlds { minute, window, World }
+import ./worlds { heavy, light, minute, window, World }
 
 fn as_load(found: (Int, Bool)) -> Load {
   if found.1 { :exactly(found.0) } else { :at_least(found.0) }
@@ -71,8 +71,22 @@ test "peaks and worst failures match the model" (seed: Int) {
   }
 }
 
-test "the pages of overloads have each overloaded minute once" (seed: Int) {
-  world = World(seed)
+fn minutes_of(run: overloads.Overload) -> List<Int> {
+  [0, 1, 2, 3].filter(n => run.from <= minute(n) < run.to)
+}
+
+fn World.check_run(self, run: overloads.Overload) {
+  (name, minutes) = (run.breaker, minutes_of(run))
+  tightest = minutes.min_by(n => @rating(n, name) - @worst(n, name).0) else panic("it's empty")
+  expect run.worst.at == minute(tightest) and run.worst.rating_watts == @rating(tightest, name)
+  expect run.worst.watts == as_load((@worst(tightest, name).0, minutes.all(n => @worst(n, name).1)))
+  expect run.actual_minutes == minutes.count(n => @load(n, name, "").0 > @rating(n, name))
+}
+
+test "the pages of overloads have each overloaded minute once, and each run's worst load" (
+  seed: Int,
+) {
+  world = World(seed, each(light, heavy))
   var expected = List<(Moment, Text)>(), unknown_minutes = 0
   for n in 0..4 {
     site = world.sites[n]
@@ -99,6 +113,8 @@ test "the pages of overloads have each overloaded minute once" (seed: Int) {
         for at in (Window { from: Minute(run.from), to: Minute(run.to) }).minutes() {
           listed.push((at, run.breaker))
         }
+
+        world.check_run(run)
       }
 
       unknown += page.unknown_minutes
@@ -107,6 +123,67 @@ test "the pages of overloads have each overloaded minute once" (seed: Int) {
 
     expect listed.sorted() == expected.sorted() and unknown == unknown_minutes
   }
+}
+
+// An exact load stands whatever comes in later, and one that's only a lower bound can really rise.
+fn check_exactness(reported: Load, later: Load) {
+  match reported {
+    :exactly(_) => expect later == reported
+    :at_least(watts) => expect later.known_watts() > watts
+  }
+}
+
+fn World.loads_at(self, n: Int, without: Text?) -> loads.Report {
+  loads.report(@changes, start => @state.readings_in(start), minute(n), without)
+}
+
+fn World.peaks_in(self, span: Window) -> peaks.Report {
+  peaks.report(@changes, start => @state.readings_in(start), span)
+}
+
+fn World.runs_in(self, span: Window) -> List<overloads.Overload> {
+  overloads.report(@changes, start => @state.readings_in(start), span, 100).overloads
+}
+
+test "in every report, a load is called exact just if no late reading could raise it" (seed: Int) {
+  world = World(seed, each(light, heavy))
+  late = world.with_late_readings(1000)  // That's above any load or rating in these histories.
+  for n in 0..4 {
+    for failed in world.sites[n].failures() {
+      without: Text? = if failed == "" { none } else { copy failed }
+      later = late.loads_at(n, without).breakers
+      for name, breaker in world.loads_at(n, without).breakers {
+        check_exactness(breaker.watts, later[name].watts)
+      }
+    }
+  }
+
+  later = late.peaks_in(window()).breakers
+  for name, summary in world.peaks_in(window()).breakers {
+    check_exactness(summary.peak.watts, later[name].peak.watts)
+    check_exactness(summary.worst_failure.watts, later[name].worst_failure.watts)
+  }
+
+  // A late reading can lengthen a run, so ask again about just the minutes that were listed.
+  for run in world.runs_in(window()) {
+    listed = late.peaks_in(Window { from: Minute(run.from), to: Minute(run.to) })
+    check_exactness(run.worst.watts, listed.breakers[run.breaker].worst_failure.watts)
+  }
+}
+
+test "the heavy histories reach runs that lack a reading only before or after their worst minute" {
+  var before = 0, after = 0
+  for seed in 0..30 {
+    world = World(seed, heavy)
+    for run in world.runs_in(window()) {
+      unread = minutes_of(run).filter(n => not world.worst(n, run.breaker).1)
+      if unread.is_empty() { continue }
+      if unread.all(n => minute(n) < run.worst.at) { before += 1 }
+      if unread.all(n => minute(n) > run.worst.at) { after += 1 }
+    }
+  }
+
+  expect before > 5 and after > 5
 }
 
 fn World.is_safe(self, rack: Str, watts: Int) -> Bool {

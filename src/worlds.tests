@@ -12,6 +12,11 @@ pub fn minute(n: Int) -> Minute { Minute(Moment.epoch() + 58m + 1m * n) }
 
 pub fn window() -> Window { Window { from: minute(0), to: minute(4) } }
 
+// The most that a cord draws. A light site often has room for a server, and a heavy one has long
+// runs of overloads.
+pub const light = 5
+pub const heavy = 20
+
 // `sites` and `posted` have an item for each minute.
 pub data World { state: State, changes: List<Change> = [], sites: List<Site>, posted: List<Draws> }
 
@@ -106,14 +111,14 @@ fn Builder.start(edit self) {
 }
 
 // Most wired cords are read, and a few that aren't wired.
-fn Builder.read_meters(edit self, edit state: State, at: Minute) -> Draws {
+fn Builder.read_meters(edit self, edit state: State, at: Minute, most_watts: Int) -> Draws {
   var draws = Draws()
   for rack in racks {
     key = (at.round_down(1h), Name(rack))
     var hour = state.readings.get(key) else Hour()
     for side in Side.all {
       if (@rng.below(30) == 0) == @site.parent.has("{rack}:{side}") { continue }
-      watts = Watts(@rng.below(6))
+      watts = Watts(@rng.below(most_watts + 1))
       draws["{rack}:{side}"] = watts
       expect hour.record(at, side, watts)
     }
@@ -124,7 +129,7 @@ fn Builder.read_meters(edit self, edit state: State, at: Minute) -> Draws {
   draws
 }
 
-pub fn World.new(seed: Int) -> World {
+pub fn World.new(seed: Int, most_watts: Int = light) -> World {
   var builder = Builder { rng: random.new(seed) }
   var world = World { state: State {}, sites: [], posted: [] }
   builder.start()
@@ -141,10 +146,31 @@ pub fn World.new(seed: Int) -> World {
 
     world.sites.push(builder.site)
     if n < 4 {
-      world.posted.push(builder.read_meters(edit world.state, minute(n)))
+      world.posted.push(builder.read_meters(edit world.state, minute(n), most_watts))
     }
   }
 
   world.changes = world.state.changes_in_force()
   world
+}
+
+// Returns this history as it would be if every missing reading came in late, with these watts.
+pub fn World.with_late_readings(self, watts: Watts) -> World {
+  var late = copy self
+  for n, draws in @posted {
+    for rack in racks {
+      key = (minute(n).round_down(1h), Name(rack))
+      var hour = late.state.readings.get(key) else Hour()
+      for side in Side.all {
+        cord = "{rack}:{side}"
+        if draws.has(cord) or not @sites[n].parent.has(cord) { continue }
+        late.posted[n][cord] = watts
+        expect hour.record(minute(n), side, watts)
+      }
+
+      late.state.readings.put(key, hour)
+    }
+  }
+
+  late
 }
