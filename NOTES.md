@@ -28,6 +28,8 @@ The spec is silent on these. Each says what the service does until someone decid
    isn't there.
 6. A reading or a change that was acknowledged is never lost or silently replaced.
 7. Only meters post readings, only electricians change the wiring, and strangers see nothing.
+8. No report calls a highest or worst load exact if a missing reading could have made it higher.
+9. A load whose readings are all there is called exact.
 
 ## Other rules
 
@@ -50,8 +52,12 @@ The spec is silent on these. Each says what the service does until someone decid
   gets 409 if any change, at any date, could then no longer be made.
 - A breaker's worst failure is the one with the least margin under the rating of its minute. Ties go
   to the earliest minute, and `without` is empty if no failure adds to the load.
-- A peak or a worst failure is only `at_least` if any minute of the window lacks one of its readings.
+- In `/peaks`, a peak or a worst failure is only `at_least` if any minute of the window lacks one of
+  its readings.
 - An overload is listed if the readings that there are already exceed the rating.
+- A run's worst load is `exactly` just if every minute of the run, as it's listed on its page, has
+  every reading that the breaker could carry in any single failure. A reading that's missing outside
+  the run, or for a rack that the breaker never carries, doesn't count against it.
 - A page of overloads or gaps ends between minutes, so it can pass its `limit`, and a run can go on
   in the next page.
 - A report uses the changes that were on record when it began. It reads each hour's readings as it

@@ -14,7 +14,7 @@ pub data Overload { breaker: Name, from: Moment, to: Moment, actual_minutes: Int
 // `unknown_minutes` counts those with a missing or unwired reading, which may hide an overload.
 pub data Report is Json { overloads: List<Overload>, unknown_minutes: Int, next: Moment? }
 
-data Detail { worst: Peak, actual_minutes: Int = 0 }
+data Detail { worst: Peak, actual_minutes: Int = 0, worst_is_sure: Bool = true }
 
 pub fn report(changes: [Change], read_hour: replay.ReadHour, window: Window, limit: Int) -> Report {
   roster = history.roster(changes)
@@ -40,6 +40,7 @@ pub fn report(changes: [Change], read_hour: replay.ReadHour, window: Window, lim
         () => Detail { worst: worst_failure(roster, wired, index, at, outcome) },
         detail => {
           if outcome.normal.known_watts() > breaker.rating_watts { detail.actual_minutes += 1 }
+          if outcome.worst is :at_least(_) { detail.worst_is_sure = false }
           if outcome.worst.known_watts() - breaker.rating_watts > detail.worst.excess() {
             detail.worst = worst_failure(roster, wired, index, at, outcome)
           }
@@ -51,12 +52,14 @@ pub fn report(changes: [Change], read_hour: replay.ReadHour, window: Window, lim
   })
 
   overloads = page.found.map(run => {
-    Detail { worst, actual_minutes } = run.detail
+    // Any minute of the run that lacks a reading might have been the real worst.
+    var worst = copy run.detail.worst
+    if not run.detail.worst_is_sure { worst.watts = :at_least(worst.watts.known_watts()) }
     Overload {
       breaker: roster.breakers[run.key],
       from: run.from,
       to: run.to,
-      actual_minutes,
+      actual_minutes: run.detail.actual_minutes,
       worst,
     }
   })
