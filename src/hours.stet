@@ -37,6 +37,15 @@ pub fn Hour.keeps_all_of(self, other: Hour) -> Bool {
   true
 }
 
+// Whether two versions of the hour that begins at `start` agree before `from`, and from `to` on.
+pub fn Hour.matches_outside(self, other: Hour, start: Moment, from: Moment, to: Moment) -> Bool {
+  for i in 0..120 {
+    if @slots[i] != other.slots[i] and not (from <= start + 1m * (i / 2) < to) { return false }
+  }
+
+  true
+}
+
 pub fn Hour.strike(edit self, at: Minute) {
   for side in Side.all { @slots[slot(at, side)] = none }
 }

@@ -16,6 +16,12 @@ pub data Change { at: Minute, edits: List<Edit>, posted: Signature, withdrawn: S
 // The record that an electrician took a rack's readings away.
 pub data Strike { rack: Name, from: Minute, to: Minute, struck: Signature }
 
+// Whether all that happened to this row is that it lost readings which the strike names.
+fn Strike.explains(self, key: (Moment, Name), before: Hour, after: Hour) -> Bool {
+  (start, rack) = key
+  rack == @rack and before.keeps_all_of(after) and after.matches_outside(before, start, @from, @to)
+}
+
 pub data ChangeIndexes { at: store.Index<Moment> }
 
 ChangeIndexes is store.Indexes<Text, Change> {
@@ -66,14 +72,17 @@ pub State is saved_state.Stored {
     is_sound = same_wiring or history.first_fault(after.changes_in_force()) is none
     tx.guard_rule("the wiring is sound at every date", is_sound)
 
-    is_strike = by_electrician and strikes.size() > before.strikes.size()
-    none_replaced = readings.all_changes(before.readings, (_, old_row, new_row) => {
+    none_replaced = readings.all_changes(before.readings, (key, old_row, new_row) => {
       (old_hour, new_hour) = (old_row else Hour(), new_row else Hour())
-      (tx.role == Role.meter.number and new_hour.keeps_all_of(old_hour))
-        or (is_strike and old_hour.keeps_all_of(new_hour))
+      if tx.role == Role.meter.number { return new_hour.keeps_all_of(old_hour) }
+      is_unexplained = strikes.all_changes(before.strikes, (_, _, added) => {
+        not (added is some(strike) and strike.explains(key, old_hour, new_hour))
+      })
+
+      by_electrician and not is_unexplained
     })
 
-    tx.guard_rule("only a meter adds a reading, and only a strike removes one", none_replaced)
+    tx.guard_rule("only a meter adds a reading, and only its own strike removes it", none_replaced)
     tx.guard_rule("a strike stays on record", strikes.all_old_rows(before.strikes, _ => false))
   }
 }

@@ -25,6 +25,10 @@ fn is_allowed(role: Role, make_edit: fn(edit State)) -> Bool {
   before.changes.insert("1", some_change)
   put_reading(edit before, "r1", 5)
   add_strike(edit before, "1")
+  is_allowed_from(before, role, make_edit)
+}
+
+fn is_allowed_from(before: State, role: Role, make_edit: fn(edit State)) -> Bool {
   var after = copy before, tx = saved_state.fake_tx("someone", Moment.epoch(), role: role.number)
   make_edit(edit after)
   saved_state.run_rules(before, after, edit tx)
@@ -70,4 +74,25 @@ test "an electrician's strike can remove a reading but not replace it, and stays
 
   expect removes == (role == :electrician) and not replaces
   expect not is_allowed(role, state => state.strikes.remove("1"))
+}
+
+fn minute(n: Int) -> Minute { Minute(Moment.epoch() + 1m * n) }
+
+test "a strike removes only the readings of its own rack and minutes" {
+  rack = Name(each("r1", "r2"))
+  n = each(-1, 0, 1, 58, 59, 60, 61, 119, 120)
+  key = (minute(n).round_down(1h), rack)
+  var before = State {}, hour = Hour()
+  expect hour.record(minute(n), each(units.Side.all), 5)
+  before.readings.put(key, hour)
+
+  // This one is already on record, so it doesn't excuse removing what was posted since.
+  before.strikes.put("1", Strike { rack, from: minute(-60), to: minute(180), struck: signed })
+
+  removes = is_allowed_from(before, :electrician, state => {
+    state.strikes.put("2", Strike { rack: "r1", from: minute(59), to: minute(61), struck: signed })
+    state.readings.put(key, Hour())
+  })
+
+  expect removes == (rack == "r1" and 59 <= n < 61)
 }
