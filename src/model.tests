@@ -13,6 +13,9 @@ pub type Draws = Map<Text, Int>
 
 pub const racks: List<Text> = ["r0", "r1", "r2", "r3"]
 
+// A rack that may be read, but is in no change. Its name sorts among the others.
+pub const stray_rack = "r1x"
+
 pub fn Site.has_rack(self, rack: Str) -> Bool { @parent.has("{rack}:a") or @parent.has("{rack}:b") }
 
 // Every component, and "" for none.
@@ -55,7 +58,7 @@ pub fn Site.load(self, draws: Draws, breaker: Str, failed: Str) -> (Int, Bool) {
 // Returns what the wired cords drew, and the total on the others.
 pub fn Site.account_for(self, posted: Draws) -> (Draws, Int) {
   var draws = Draws(), unwired = 0
-  for rack in racks {
+  for rack in racks + [stray_rack] {
     for side in ["a", "b"] {
       cord = "{rack}:{side}"
       if not @parent.has(cord) and @has_rack(rack) { draws[cord] = 0 }
@@ -65,6 +68,20 @@ pub fn Site.account_for(self, posted: Draws) -> (Draws, Int) {
   }
 
   (draws, unwired)
+}
+
+// Returns what's amiss in one minute, as in "r1:a missing".
+pub fn Site.gaps(self, posted: Draws) -> List<Text> {
+  var found = List<Text>()
+  for component, _ in @parent {
+    if component.contains(":") and not posted.has(component) { found.push("{component} missing") }
+  }
+
+  for cord, watts in posted {
+    if watts > 0 and not @parent.has(cord) { found.push("{cord} unwired") }
+  }
+
+  found
 }
 
 // Puts the server on each cord in turn, removes each component in turn, and looks at each breaker

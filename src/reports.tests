@@ -186,6 +186,55 @@ test "the heavy histories reach runs that lack a reading only before or after th
   expect before > 5 and after > 5
 }
 
+// A run of minutes with the same gap, from `from` up to but not including `to`.
+data ModelGap { what: Text, from: Int, to: Int }
+
+// Returns the page that starts at the minute `first`, and the minute that the next one starts at.
+fn World.gaps_from(self, first: Int, limit: Int) -> (List<ModelGap>, Int?) {
+  var runs = List<ModelGap>()
+  for n in first..4 {
+    amiss = @sites[n].gaps(@posted[n])
+    new = amiss.filter(what => not runs.any(run => run.what == what and run.to == n))
+    if runs.size >= limit and not new.is_empty() { return (runs, n) }
+    for edit run in runs {
+      if run.to == n and amiss.has(run.what) { run.to = n + 1 }
+    }
+
+    for what in new { runs.push(ModelGap { what, from: n, to: n + 1 }) }
+  }
+
+  (runs, none)
+}
+
+test "each page of gaps matches the model" (seed: Int) {
+  world = World(seed, odds_of_a_gap: 3)
+  for first in 0..4 {
+    for limit in [1, 3, 100] {
+      span = Window { from: minute(first), to: minute(4) }
+      page = gaps.report(world.changes, start => world.state.readings_in(start), span, limit)
+      (runs, next) = world.gaps_from(first, limit)
+      listed = page.gaps.map(gap => (gap.from, gap.to, "{gap.rack}:{gap.cord} {gap.problem}"))
+      expected =
+        runs.map<(Moment, Moment, Text)>(run => (minute(run.from), minute(run.to), run.what))
+      expect listed.sorted() == expected.sorted()
+      expect page.gaps.map(gap => gap.from).is_sorted()
+      expect page.next == next.map<Moment>(n => minute(n))
+    }
+  }
+}
+
+test "the patchy histories reach long gaps, gaps that come back, and a rack that's never wired" {
+  var long = 0, repeated = 0, stray = 0
+  for seed in 0..30 {
+    (runs, _) = World(seed, odds_of_a_gap: 3).gaps_from(0, 100)
+    long += runs.count(run => run.from < 2 < run.to)  // These cross into the next hour.
+    repeated += runs.count(run => runs.any(other => other.what == run.what and other.to < run.from))
+    stray += runs.count(run => run.what.starts_with(model.stray_rack))
+  }
+
+  expect long > 5 and repeated > 5 and stray > 2
+}
+
 fn World.is_safe(self, rack: Str, watts: Int) -> Bool {
   for n in 0..4 {
     (draws, unwired) = @sites[n].account_for(@posted[n])

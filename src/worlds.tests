@@ -111,13 +111,19 @@ fn Builder.start(edit self) {
 }
 
 // Most wired cords are read, and a few that aren't wired.
-fn Builder.read_meters(edit self, edit state: State, at: Minute, most_watts: Int) -> Draws {
+fn Builder.read_meters(
+  edit self,
+  edit state: State,
+  at: Minute,
+  most_watts: Int,
+  odds_of_a_gap: Int,
+) -> Draws {
   var draws = Draws()
   for rack in racks {
     key = (at.round_down(1h), Name(rack))
     var hour = state.readings.get(key) else Hour()
     for side in Side.all {
-      if (@rng.below(30) == 0) == @site.parent.has("{rack}:{side}") { continue }
+      if (@rng.below(odds_of_a_gap) == 0) == @site.parent.has("{rack}:{side}") { continue }
       watts = Watts(@rng.below(most_watts + 1))
       draws["{rack}:{side}"] = watts
       expect hour.record(at, side, watts)
@@ -129,7 +135,7 @@ fn Builder.read_meters(edit self, edit state: State, at: Minute, most_watts: Int
   draws
 }
 
-pub fn World.new(seed: Int, most_watts: Int = light) -> World {
+pub fn World.new(seed: Int, most_watts: Int = light, odds_of_a_gap: Int = 30) -> World {
   var builder = Builder { rng: random.new(seed) }
   var world = World { state: State {}, sites: [], posted: [] }
   builder.start()
@@ -146,12 +152,20 @@ pub fn World.new(seed: Int, most_watts: Int = light) -> World {
 
     world.sites.push(builder.site)
     if n < 4 {
-      world.posted.push(builder.read_meters(edit world.state, minute(n), most_watts))
+      world.posted.push(builder.read_meters(edit world.state, minute(n), most_watts, odds_of_a_gap))
     }
   }
 
+  if builder.rng.below(4) == 0 { world.read_stray_rack(builder.rng.below(4)) }
   world.changes = world.state.changes_in_force()
   world
+}
+
+fn World.read_stray_rack(edit self, n: Int) {
+  var hour = Hour()
+  expect hour.record(minute(n), :b, 2)
+  @state.readings.put((minute(n).round_down(1h), Name(model.stray_rack)), hour)
+  @posted[n]["{model.stray_rack}:b"] = 2
 }
 
 // Returns this history as it would be if every missing reading came in late, with these watts.
