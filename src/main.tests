@@ -3,7 +3,7 @@ import json
 import tasks
 import server/access_test { Customer }
 import server/request_search
-import server/scenarios { Reply, TestClient, anonymous, as_user, kill, start }
+import server/scenarios { Reply, TestClient, anonymous, as_user, kill, main_host, start, wait }
 
 with scenarios
 
@@ -564,6 +564,58 @@ test "a reading that's struck is missing until its meter posts another" {
 
     expect post_readings([reading("r1", "01:00", 1000, 1000)]).status() == 204
     expect placements(1).int_at("recommended.0.room_watts") == 3000
+  })
+}
+
+// The files that hold the readings. A compaction writes a new one, and removes the old.
+fn table_files() -> List<Text> {
+  main_host().edit_disk(disk => disk.files.keys().filter(name => name.ends_with(".table")))
+}
+
+// Lets the server run for only a moment every 20 seconds, so that a long report is slow.
+fn crawl() {
+  for _ in 0..6 {
+    _ = tasks.sleep(15ms)
+    main_host().pause(20s)
+    wait(20s)
+  }
+}
+
+test "a report gives the same answer if the store compacts its files meanwhile" {
+  set_time_limit(120s)
+  route = each("/peaks", "/overloads", "/gaps", "/placements")
+  with_server(() => {
+    expect change("01:00", split_site).status() == 201
+    for rack in ["r1", "r2", "r3"] {
+      limit = json.object().put("type", "set_max_watts").put("name", rack).put("max_watts", 1)
+      expect change("01:00", limit.finish()).status() == 201
+    }
+
+    post_racks("01:00", r1: 2100, r2: 10, r3: 100)
+    wait(5m)
+    post_racks("01:01", r1: 2200, r2: 10, r3: 200)
+    expect post_readings([reading("r9", "01:01", 5, none)]).status() == 204
+
+    // The readings are at the window's end, so the report comes to them after the compaction.
+    path = "{route}?watts=1&from=2026-03-01T00:00:00Z&to={day("01:02")}"
+    undisturbed = planner().get(path)
+    expect undisturbed.status() == 200 and undisturbed.contains(day("01:01"))
+
+    // The store compacts every eight hours, to erase what was overwritten.
+    wait(Clock.now().round_up(8h) - Clock.now() - 10s)
+    [old_file] = table_files() else panic("the first minute should be in a file by now")
+    _ = tasks.all(
+      () => crawl(),
+      () => {
+        wait(5s)
+        expect table_files() == [old_file]
+      },
+      () => {
+        reply = planner().with_timeout(20m).get(path)
+        expect reply.status() == 200 and reply.body == undisturbed.body
+        expect not table_files().has(old_file)
+      },
+    )
   })
 }
 

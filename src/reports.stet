@@ -1,5 +1,6 @@
 // The routes that planners read.
 import server/http { Request }
+import server/saved_state
 import server/verbs { Verbs }
 import ./access { Reader }
 import ./gaps
@@ -12,6 +13,9 @@ import ./state { Change, database }
 import ./units { Minute, Name, PageSize, SomeWatts, Window }
 
 pub fn add_routes(edit router: http.Router<Text>) {
+  // No report holds a read of the store open while it replays, where a compaction could end it.
+  claim never uses saved_state.Store.state except [changes_for, hour_for]
+
   // A long window of a large site takes minutes to replay. `cpu` limits the work between pauses.
   router.with(http.Options { cpu: 10s, time_limit: 30m, memory: 1 << 30 }, group => {
     group.read("GET /load", show_load)
