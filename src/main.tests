@@ -116,6 +116,15 @@ test "each route is open only to its roles" {
   })
 }
 
+test "no route is left out of the test of roles" {
+  with_server(() => {
+    for (method, pattern) in scenarios.served_routes() {
+      path = pattern.replace(":id", "1").replace(":rack", "r1")
+      expect path == "/healthz" or routes.any(route => route.0 == method and route.1 == path)
+    }
+  })
+}
+
 fn withdraw(posted: Reply) -> Reply {
   electrician().post("/changes/{posted.text_at("id")}/withdraw", "")
 }
@@ -159,6 +168,16 @@ test "of two changes at once that would make a loop, only one is saved" {
 
     statuses = simulate(only: [], () => tasks.map_index(2, i => change("01:00", moves[i]).status()))
     expect statuses.sorted() == [201, 409]
+  })
+}
+
+test "whatever fails, a change is saved whole or not at all, and kept once acknowledged" {
+  with_site(() => {
+    edits = `{"type":"set_rating","name":"pa","rating_watts":1},{"type":"remove_rack","name":"r3"}`
+    reply = simulate(() => change("01:00", edits))
+    is_saved = rating_of_pa("01:00") == 1
+    expect planner().get("/wiring").contains("r3") == not is_saved
+    if reply.end is :status(201) { expect is_saved }
   })
 }
 
@@ -564,6 +583,17 @@ test "a reading that's struck is missing until its meter posts another" {
 
     expect post_readings([reading("r1", "01:00", 1000, 1000)]).status() == 204
     expect placements(1).int_at("recommended.0.room_watts") == 3000
+  })
+}
+
+test "whatever fails, readings are struck just if the strike is on record" {
+  with_server(() => {
+    for clock in ["00:58", "00:59", "01:00", "01:01"] { post_minute(clock, 1) }
+    reply = simulate(() => electrician().delete("/racks/r1/readings?{between("00:59", "01:01")}"))
+    strikes = planner().get("/strikes").int_at("strikes.size")
+    expect readings_of("r1").int_at("readings.size") == 4 - 2 * strikes
+    expect readings_of("r2").int_at("readings.size") == 4
+    if reply.end is :status(204) { expect strikes == 1 }
   })
 }
 
