@@ -52,6 +52,9 @@ test "peaks and worst failures match the model" (seed: Int) {
     expect site.rating.all((name, _) => found.breakers.has(units.Name(name)))
   }
 
+  expect found.unwired_minutes
+    == [0, 1, 2, 3].count(n => world.sites[n].account_for(world.posted[n]).1 > 0)
+
   for name, summary in found.breakers {
     wired = [0, 1, 2, 3].filter(n => world.sites[n].rating.has(name))
     top = wired.min_by(n => -world.load(n, name, "").0) else panic("it was never wired")
@@ -115,6 +118,9 @@ test "the pages of overloads have each overloaded minute once, and each run's wo
         }
 
         world.check_run(run)
+        expect not page.overloads.any(
+          other => other.breaker == run.breaker and other.to == run.from
+        )
       }
 
       unknown += page.unknown_minutes
@@ -235,6 +241,8 @@ test "the patchy histories reach long gaps, gaps that come back, and a rack that
   expect long > 5 and repeated > 5 and stray > 2
 }
 
+fn number_of(at: Moment) -> Int { (at - minute(0)).seconds() / 60 }
+
 fn World.is_safe(self, rack: Str, watts: Int) -> Bool {
   for n in 0..4 {
     (draws, unwired) = @sites[n].account_for(@posted[n])
@@ -245,6 +253,15 @@ fn World.is_safe(self, rack: Str, watts: Int) -> Bool {
   }
 
   @sites[4].has_rack(rack)
+}
+
+// Whether a rack's max_watts stands in for a reading, under any wiring that this minute is tried
+// on.
+fn World.is_assumed(self, n: Int) -> Bool {
+  draws = @sites[n].account_for(@posted[n]).0
+  [n, 4, 5].any(date => {
+    @sites[date].max_watts.any((rack, _) => not draws.has("{rack}:a") or not draws.has("{rack}:b"))
+  })
 }
 
 test "a rack is recommended just if the server survives in the model" (seed: Int) {
@@ -259,7 +276,17 @@ test "a rack is recommended just if the server survives in the model" (seed: Int
     )
     expect found.recommended.size + found.refused.size
       == racks.count(rack => world.sites[4].has_rack(rack))
-    for verdict in found.refused { expect not world.is_safe(verdict.rack, watts) }
+    expect found.assumed_minutes == [0, 1, 2, 3].count(n => world.is_assumed(n))
+    expect found.recommended.filter_map(verdict => verdict.room_watts).reversed().is_sorted()
+    for verdict in found.refused {
+      expect not world.is_safe(verdict.rack, watts)
+
+      // The minute and the wiring that it blames are enough to rule the rack out.
+      (n, date) = (number_of(verdict.at), number_of(verdict.wiring_at))
+      (draws, unwired) = world.sites[n].account_for(world.posted[n])
+      expect not world.sites[date].survives(draws, unwired, verdict.rack, watts)
+    }
+
     for verdict in found.recommended {
       room_watts = verdict.room_watts else panic("a recommended rack has room")
       expect room_watts >= watts
