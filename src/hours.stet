@@ -1,7 +1,7 @@
 // One rack's readings for one hour, which is how they're stored. A meter's post then rewrites a
 // small row, and a replay reads one row for every 120 readings.
 import server/store
-import ./units { Minute, Side, Watts }
+import ./units { Minute, Side, Watts, Window }
 
 type Slots = List<Watts?> where it.size == 120
 
@@ -30,6 +30,13 @@ pub fn Hour.record(edit self, at: Minute, side: Side, watts: Watts) -> Bool {
 }
 
 pub fn Hour.keeps_all_of(self, other: Hour) -> Bool {
+  claim result == every i in 0..120 { other.slots[i] is none or @slots[i] == other.slots[i] }
+  claim every at: Minute {
+    every side: Side {
+      if result and other.get(at, side) is not none { @get(at, side) == other.get(at, side) }
+    }
+  }
+
   for i in 0..120 {
     if other.slots[i] is not none and @slots[i] != other.slots[i] { return false }
   }
@@ -39,6 +46,10 @@ pub fn Hour.keeps_all_of(self, other: Hour) -> Bool {
 
 // Whether two versions of the hour that begins at `start` agree before `from`, and from `to` on.
 pub fn Hour.matches_outside(self, other: Hour, start: Moment, from: Moment, to: Moment) -> Bool {
+  claim result == every i in 0..120 {
+    @slots[i] == other.slots[i] or from <= start + 1m * (i / 2) < to
+  }
+
   for i in 0..120 {
     if @slots[i] != other.slots[i] and not (from <= start + 1m * (i / 2) < to) { return false }
   }
@@ -46,6 +57,32 @@ pub fn Hour.matches_outside(self, other: Hour, start: Moment, from: Moment, to: 
   true
 }
 
-pub fn Hour.strike(edit self, at: Minute) {
-  for side in Side.all { @slots[slot(at, side)] = none }
+// `part` is some or all of this hour.
+pub fn Hour.strike(edit self, part: Window) {
+  proved require part.to <= start_of_hour(part.from) + 1h
+  claim (old self).keeps_all_of(self)
+  claim @matches_outside(old self, start_of_hour(part.from), part.from, part.to)
+
+  for at in part.minutes() {
+    invariant (old self).keeps_all_of(self)
+    invariant @matches_outside(old self, start_of_hour(part.from), part.from, part.to)
+
+    prove part.from <= at < part.to
+    proof slot_counts_minutes(part, at)
+    @slots[slot(at, :a)] = none
+    @slots[slot(at, :b)] = none
+  }
+}
+
+proof fn slot_counts_minutes(part: Window, at: Minute) {
+  require part.from <= at < start_of_hour(part.from) + 1h
+  claim at == start_of_hour(part.from) + 1m * (slot(at, :a) / 2)
+
+  spec hour = part.from.micros().floor_div(3_600_000_000)
+  spec minute = at.micros().floor_div(60_000_000)
+  prove start_of_hour(part.from).micros() == hour * 3_600_000_000
+  prove at.micros() == minute * 60_000_000
+  prove at.seconds() == minute * 60
+  prove hour * 60 <= minute < hour * 60 + 60
+  prove slot(at, :a) == (minute - hour * 60) * 2
 }

@@ -29,23 +29,51 @@ const clock_skew = 5m
 // A reading needn't be for a rack that's wired, since the electrician's paperwork may come later.
 fn post(meter: Meter, request: Request, posted: Readings) -> Response {
   database.write(request, meter.caller, (state, tx) => {
-    for reading in posted.readings {
-      if reading.a_watts is none and reading.b_watts is none {
-        fail reading.refusal(error.bad_request(code: "no_watts"), "Send a_watts, b_watts or both.")
-      }
-
-      if reading.at > tx.now + clock_skew {
-        fail reading.refusal(error.bad_request(code: "in_future"), "That minute hasn't come yet.")
-      }
-
-      record(edit state, reading)
-    }
-
+    record_batch(edit state, posted.readings, tx.now)
     http.empty(204)
   })
 }
 
+spec fn keeps_readings(after: State, before: State) -> Bool {
+  every key: (Moment, Name) {
+    if before.readings.row(key) is some(was) {
+      after.readings.row(key) is some(hour) and hour.keeps_all_of(was)
+    }
+  }
+}
+
+spec fn is_on_record(state: State, reading: Reading) -> Bool {
+  state.readings.row((start_of_hour(reading.at), reading.rack)) is some(hour)
+    and (reading.a_watts is none or hour.get(reading.at, :a) == reading.a_watts)
+    and (reading.b_watts is none or hour.get(reading.at, :b) == reading.b_watts)
+}
+
+fn record_batch(edit state: State, batch: [Reading], now: Moment) {
+  claim keeps_readings(state, old state)
+  claim if succeeds {
+    every reading in batch { is_on_record(state, reading) }
+  }
+
+  for done, reading in batch {
+    invariant keeps_readings(state, old state)
+    invariant every earlier in batch[..done] { is_on_record(state, earlier) }
+
+    if reading.a_watts is none and reading.b_watts is none {
+      fail reading.refusal(error.bad_request(code: "no_watts"), "Send a_watts, b_watts or both.")
+    }
+
+    if reading.at > now + clock_skew {
+      fail reading.refusal(error.bad_request(code: "in_future"), "That minute hasn't come yet.")
+    }
+
+    record(edit state, reading)
+  }
+}
+
 fn record(edit state: State, reading: Reading) {
+  claim keeps_readings(state, old state)
+  claim if succeeds { is_on_record(state, reading) }
+
   key = (start_of_hour(reading.at), reading.rack)
   var hour = state.readings.get(key) else Hour()
   for (side, sent) in [(Side.a, reading.a_watts), (Side.b, reading.b_watts)] {
@@ -64,17 +92,33 @@ fn Reading.refusal(self, take failure: error.Error, message: Literal) -> error.E
 // Takes a faulty meter's readings off the record. They're then missing, and may be posted again.
 fn strike(electrician: Electrician, request: Request, rack: Name, window: Window) -> Response {
   database.write(request, electrician.caller, (state, tx) => {
-    for part in window.by_hour() {
-      _ = state.readings.update((start_of_hour(part.from), rack), hour => {
-        for at in part.minutes() { hour.strike(at) }
-      })
-    }
-
+    remove_readings(edit state, rack, window)
     id = tx.new_id()
     signed = Signature { by: tx.user_id, at: tx.now }
     state.strikes.insert(id, Strike { rack, from: window.from, to: window.to, struck: signed })
     http.empty(204)
   })
+}
+
+spec fn loses_only(after: State, before: State, rack: Name, window: Window) -> Bool {
+  every key: (Moment, Name) {
+    if before.readings.row(key) is some(was) {
+      after.readings.row(key) is some(hour)
+        and (key.1 == rack or hour.keeps_all_of(was))
+        and was.keeps_all_of(hour)
+        and hour.matches_outside(was, key.0, window.from, window.to)
+    }
+  }
+}
+
+fn remove_readings(edit state: State, rack: Name, window: Window) {
+  claim loses_only(state, old state, rack, window)
+
+  for part in window.by_hour() {
+    invariant loses_only(state, old state, rack, window)
+
+    _ = state.readings.update((start_of_hour(part.from), rack), hour => hour.strike(part))
+  }
 }
 
 data ListedStrike { rack: Name, from: Moment, to: Moment, struck: Signature }

@@ -61,28 +61,44 @@ pub State is saved_state.Stored {
     may_rewire = changes.all_changes(before.changes, (_, _, _) => by_electrician)
     tx.guard_rule("only an electrician changes the wiring", may_rewire)
 
+    no_strike = strikes.all_changes(before.strikes, (_, _, _) => false)
+    tx.guard_rule("only an electrician strikes readings", no_strike or by_electrician)
+
+    may_record = readings.all_changes(before.readings, (_, old_row, new_row) => {
+      tx.role == Role.meter.number
+        or (not no_strike and (old_row else Hour()).keeps_all_of(new_row else Hour()))
+    })
+
+    tx.guard_rule("only a meter adds a reading", may_record)
+
     on_record = changes.all_changes(before.changes, (_, old_change, new_change) => {
       was = old_change else return true
       was.withdrawn is none and new_change == Change { ..was, withdrawn: new_change?.withdrawn }
     })
 
-    tx.guard_rule("a posted change can only be withdrawn", on_record)
+    kept_on_record = tx.keeps_rule("a posted change can only be withdrawn", on_record)
+    proved require kept_on_record
 
     same_wiring = changes.all_changes(before.changes, (_, _, _) => false)
     is_sound = same_wiring or history.first_fault(after.changes_in_force()) is none
-    tx.guard_rule("the wiring is sound at every date", is_sound)
+    kept_is_sound = tx.keeps_rule("the wiring is sound at every date", is_sound)
+    proved require kept_is_sound
 
-    none_replaced = readings.all_changes(before.readings, (key, old_row, new_row) => {
-      (old_hour, new_hour) = (old_row else Hour(), new_row else Hour())
-      if tx.role == Role.meter.number { return new_hour.keeps_all_of(old_hour) }
-      is_unexplained = strikes.all_changes(before.strikes, (_, _, added) => {
+    none_lost = readings.all_changes(before.readings, (key, old_row, new_row) => {
+      old_hour = old_row else return true
+      new_hour = new_row else Hour()
+
+      // Not all of this change's strikes fail to explain it, which is to say that one does.
+      new_hour.keeps_all_of(old_hour) or not strikes.all_changes(before.strikes, (_, _, added) => {
         not (added is some(strike) and strike.explains(key, old_hour, new_hour))
       })
-
-      by_electrician and not is_unexplained
     })
 
-    tx.guard_rule("only a meter adds a reading, and only its own strike removes it", none_replaced)
-    tx.guard_rule("a strike stays on record", strikes.all_old_rows(before.strikes, _ => false))
+    kept_none_lost = tx.keeps_rule("a reading stays until a strike names it", none_lost)
+    proved require kept_none_lost
+
+    strikes_stay = strikes.all_old_rows(before.strikes, _ => false)
+    kept_strikes_stay = tx.keeps_rule("a strike stays on record", strikes_stay)
+    proved require kept_strikes_stay
   }
 }

@@ -96,3 +96,8 @@ test "a strike removes only the readings of its own rack and minutes" {
 
   expect removes == (rack == "r1" and 59 <= n < 61)
 }
+
+test "only an electrician puts a strike on record" {
+  role = each(Role.all)
+  expect is_allowed(role, state => add_strike(edit state, "2")) == (role == :electrician)
+}

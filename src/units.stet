@@ -24,18 +24,29 @@ pub type Side = a | b
 
 // The minutes from `from`, up to but not including `to`.
 pub data Window { from: Minute, to: Minute }
-  where from < to and to - from <= 24h * 366, "must end after it starts, and last at most 366 days"
+  where from < to and to - from <= 24h * 366, "must end after it starts, and last at most 366 days",
+    // RFC 3339 has no date this early. It tells proofs that the first minute's hour has a start.
+    from.micros() > -(1 << 58)
 
 pub Window is http.Query
 
 pub fn Window.minutes(self) -> List<Minute> {
+  claim result.size * 60_000_000 == @to.micros() - @from.micros()
+  claim every i, at in result { at.micros() == @from.micros() + i * 60_000_000 }
+
   List.filled_by((@to - @from).seconds() / 60, i => Minute(@from + 1m * i))
 }
 
 // Cuts the window at the start of each hour.
 pub fn Window.by_hour(self) -> List<Window> {
+  claim every part in result {
+    @from <= part.from and part.to <= @to and part.to <= part.from.round_down(1h) + 1h
+  }
+
   var parts = List<Window>(), from = @from
   while from < @to {
+    invariant @from <= from
+
     to = Minute(min(from.round_down(1h) + 1h, @to))
     parts.push(Window { from, to })
     from = to
