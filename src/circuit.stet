@@ -48,6 +48,7 @@ pub fn Circuit.new(
   take max_watts: List<Watts?>,
 ) -> Circuit {
   claim result.breakers == old breakers and result.cords == old cords
+  claim result.max_watts == old max_watts
 
   cases = breakers.map(breaker => failures.cases_for(cords, breaker.path))
   feeders = cords.map(cord => feeders_of(breakers, cord))

@@ -7,6 +7,14 @@ import ./wiring { Edit, Wiring }
 // Numbers every component that has ever been wired, so that a number means the same at every date.
 // Breakers come first, and then two cords for each rack, each in the order of their names.
 pub type Roster { pub readonly breakers: List<Name>, pub readonly racks: List<Name> }
+  // So no name has two numbers.
+  claim are_in_order(@breakers) and are_in_order(@racks)
+
+spec fn are_in_order(names: [Name]) -> Bool {
+  every j in 0..names.size {
+    every i in 0..j { names[i] < names[j] }
+  }
+}
 
 pub fn Roster.new(edits: [Edit]) -> Roster {
   var breakers = Set<Name>(), racks = Set<Name>()
@@ -23,11 +31,20 @@ pub fn Roster.new(edits: [Edit]) -> Roster {
 }
 
 fn position(sorted: [Name], name: Str) -> Size? {
+  proved require are_in_order(sorted)
+  claim if result is some(at) { at < sorted.size }
+  claim every i, each in sorted { (result == i) == (each == name) }
+
   at = sorted.partition_point(each => each < name)
   if sorted.get(at) is some(found) and found == name { at } else { none }
 }
 
-pub fn Roster.rack_number(self, name: Str) -> Size? { position(@racks, name) }
+pub fn Roster.rack_number(self, name: Str) -> Size? {
+  claim if result is some(number) { number < @racks.size }
+  claim every number, rack in @racks { (result == number) == (rack == name) }
+
+  position(@racks, name)
+}
 
 // A cord's position in a list of cords, or of their readings.
 pub fn cord_index(rack: Size, side: Side) -> Size { rack * 2 + Int(side) }
@@ -39,11 +56,79 @@ pub fn Roster.name_of(self, component: Size) -> Text {
   "{@racks[cord / 2]}:{Side.all[cord % 2]}"
 }
 
+// Whether the path starts at a supply, and follows the wiring down to this breaker.
+spec fn Roster.leads_to(self, wiring: Wiring, path: [Size], name: Name) -> Bool {
+  opaque
+  path.size > 0
+    and (every number in path { number < @breakers.size })
+    and wiring.is_fed_by(@breakers[path[0]], none)
+    and (every i in 1..path.size { wiring.is_fed_by(@breakers[path[i]], @breakers[path[i - 1]]) })
+    and @breakers[path[path.size - 1]] == name
+}
+
+spec fn Roster.is_cord_path(self, wiring: Wiring, path: [Size], rack: Int, side: Side) -> Bool {
+  opaque
+  0 <= rack < @racks.size and match wiring.socket(@racks[rack], side) {
+    none => path.size == 0
+    some(socket) => path.size > 0
+      and @leads_to(wiring, path[..path.size - 1], socket)
+      and path[path.size - 1] == @breakers.size + rack * 2 + Int(side)
+  }
+}
+
+// Each breaker that's wired is there once, with its own path and rating.
+pub spec fn Roster.are_breakers_of(self, breakers: [Breaker], wiring: Wiring) -> Bool {
+  (every breaker in breakers {
+    breaker.number < @breakers.size
+      and @leads_to(wiring, breaker.path, @breakers[breaker.number])
+      and wiring.breakers.get(@breakers[breaker.number])?.rating_watts == breaker.rating_watts
+  })
+    and (every j in 0..breakers.size {
+      every i in 0..j { breakers[i].number < breakers[j].number }
+    })
+    and every number, name in @breakers {
+      if wiring.breakers.has(name) {
+        any breaker in breakers { breaker.number == number }
+      }
+    }
+}
+
+spec fn Roster.has_rack(
+  self,
+  cords: [Cord],
+  max_watts: [Watts?],
+  wiring: Wiring,
+  rack: Int,
+) -> Bool {
+  (a, b) = (rack * 2, rack * 2 + 1)
+  0 <= rack < @racks.size
+    and b < cords.size
+    and b < max_watts.size
+    and @is_cord_path(wiring, cords[a].path, rack, :a)
+    and @is_cord_path(wiring, cords[b].path, rack, :b)
+    and cords[a].partner == cords[b].path
+    and cords[b].partner == cords[a].path
+    and max_watts[a] == wiring.racks.get(@racks[rack])?.max_watts
+    and max_watts[b] == max_watts[a]
+}
+
+// Whether the circuit is this wiring, with the roster's numbers in place of its names.
+pub spec fn Roster.is_layout(self, wired: Circuit, wiring: Wiring) -> Bool {
+  @are_breakers_of(wired.breakers, wiring)
+    and wired.cords.size == @racks.size * 2
+    and wired.max_watts.size == @racks.size * 2
+    and every rack in 0..@racks.size { @has_rack(wired.cords, wired.max_watts, wiring, rack) }
+}
+
 fn Roster.breaker_path(self, wiring: Wiring, name: Name) -> Path {
+  claim @leads_to(wiring, result, name)
+
   wiring.chain_to(name).map(link => position(@breakers, link) else panic("it's on the roster"))
 }
 
 fn Roster.cord_path(self, wiring: Wiring, rack: Size, side: Side) -> Path {
+  claim @is_cord_path(wiring, result, rack, side)
+
   plugs = wiring.racks.get(@racks[rack]) else return []
   socket = (if side is :a { plugs.a } else { plugs.b }) else return []
   var path = @breaker_path(wiring, socket)
@@ -51,21 +136,40 @@ fn Roster.cord_path(self, wiring: Wiring, rack: Size, side: Side) -> Path {
   path
 }
 
-pub fn Roster.lay_out(self, wiring: Wiring) -> Circuit {
-  var breakers = List<Breaker>(), cords = List<Cord>(), max_watts = List<Watts?>()
+fn Roster.wired_breakers(self, wiring: Wiring) -> List<Breaker> {
+  claim @are_breakers_of(result, wiring)
+
+  var breakers = List<Breaker>()
   for number, name in @breakers {
+    invariant every breaker in breakers { breaker.number < number }
+    invariant every earlier in 0..number {
+      if wiring.breakers.has(@breakers[earlier]) {
+        any breaker in breakers { breaker.number == earlier }
+      }
+    }
+
     rating_watts = wiring.breakers.get(name)?.rating_watts else continue
     breakers.push(Breaker { number, path: @breaker_path(wiring, name), rating_watts })
   }
 
+  breakers
+}
+
+pub fn Roster.lay_out(self, wiring: Wiring) -> Circuit {
+  claim @is_layout(result, wiring)
+
+  var cords = List<Cord>(), max_watts = List<Watts?>()
   for rack in 0..@racks.size {
+    invariant cords.size == rack * 2 and max_watts.size == rack * 2
+    invariant every earlier in 0..rack { @has_rack(cords, max_watts, wiring, earlier) }
+
     (a, b) = (@cord_path(wiring, rack, :a), @cord_path(wiring, rack, :b))
     cords.push(Cord { path: a, partner: b })
     cords.push(Cord { path: b, partner: a })
     max_watts.grow_by(2, wiring.racks.get(@racks[rack])?.max_watts)
   }
 
-  Circuit(breakers, cords, max_watts)
+  Circuit(@wired_breakers(wiring), cords, max_watts)
 }
 
 // Returns none if no component of that name is wired.

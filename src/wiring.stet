@@ -1,6 +1,6 @@
 // The wiring at one moment, and the edits that electricians make to it.
 import json { Json }
-import ./units { Name, SomeWatts, Watts }
+import ./units { Name, Side, SomeWatts, Watts }
 
 // A supply is a breaker that nothing feeds. Anything else with a rating, such as a UPS or a panel,
 // is a breaker too.
@@ -120,10 +120,35 @@ fn Wiring.feeds_anything(self, name: Name) -> Bool {
     or @racks.any((_, rack) => rack.a == name or rack.b == name)
 }
 
+// Whether this breaker is wired, and fed by that one. A supply is fed by none.
+pub spec fn Wiring.is_fed_by(self, name: Name, source: Name?) -> Bool {
+  @breakers.get(name) is some(breaker) and breaker.fed_by == source
+}
+
+// The breaker that a cord is plugged into.
+pub spec fn Wiring.socket(self, rack: Name, side: Side) -> Name? {
+  plugs = @racks.get(rack) else return none
+  match side {
+    :a => plugs.a
+    :b => plugs.b
+  }
+}
+
 // Returns the breakers that power passes through, from its supply down to this one.
 pub fn Wiring.chain_to(self, name: Name) -> List<Name> {
+  claim result.size > 0 and @is_fed_by(result[0], none) and result[result.size - 1] == name
+  claim every i in 1..result.size { @is_fed_by(result[i], result[i - 1]) }
+
   var chain = List<Name>(), next: Name? = name
   while next is some(current) {
+    invariant if chain.size == 0 {
+      next == name
+    } else {
+      chain[0] == name and @is_fed_by(chain[chain.size - 1], next)
+    }
+
+    invariant every i in 1..chain.size { @is_fed_by(chain[i - 1], chain[i]) }
+
     breaker = @breakers.get(current) else panic("only a wired breaker is fed from")
     chain.push(current)
     next = breaker.fed_by
