@@ -12,6 +12,36 @@ pub data Rack { a: Name?, b: Name?, max_watts: SomeWatts? }
 pub type Wiring {
   pub readonly breakers: Map<Name, Breaker> = Map(),
   pub readonly racks: Map<Name, Rack> = Map(),
+  // Each breaker is in this after the one that feeds it, which a loop would make impossible. A name
+  // may be repeated, and one that's removed leaves a none.
+  top_down: ProofOnly<List<Name?>> = proof_only([]),
+}
+  // Nothing is fed from a breaker that isn't there.
+  claim every _, breaker in @breakers { is_none_or_in(breaker.fed_by, @breakers) }
+  claim every _, rack in @racks {
+    is_none_or_in(rack.a, @breakers)
+      and is_none_or_in(rack.b, @breakers)
+      and (rack.a is not none or rack.b is not none)
+  }
+  // There's no loop.
+  claim every name, _ in @breakers { @top_down.has(name) }
+  claim every name in @top_down { is_none_or_in(name, @breakers) }
+  claim is_top_down(@top_down, @breakers)
+
+spec fn is_none_or_in(source: Name?, breakers: Map<Name, Breaker>) -> Bool {
+  if source is some(name) { breakers.has(name) } else { true }
+}
+
+spec fn is_top_down(names: [Name?], breakers: Map<Name, Breaker>) -> Bool {
+  every j in 0..names.size {
+    if names[j] is some(name) and breakers.get(name)?.fed_by is some(source) {
+      any i in 0..j { names[i] == source }
+    }
+  }
+}
+
+pub spec fn Wiring.supplies(self) -> Int {
+  @breakers.entry_list().count(entry => entry.value.fed_by is none)
 }
 
 pub fn Wiring.new() -> Wiring { Wiring {} }
@@ -50,7 +80,14 @@ pub data Fault { problem: Problem, name: Name }
 
 // Makes one change's edits in order. After a failure, some of them may have been made.
 pub fn Wiring.apply(edit self, edits: [Edit]) {
-  for step in edits { @apply_one(step) }
+  claim if succeeds and (old self).supplies() <= 2 { @supplies() <= 2 }
+
+  for done, step in edits {
+    invariant @supplies() <= (old self).supplies()
+      or any i in 0..done { edits[i] is :add_supply(_) }
+
+    @apply_one(step)
+  }
 
   // This comes last, so that one change can put in a new supply and then take out the old one.
   for step in edits {
@@ -61,26 +98,23 @@ pub fn Wiring.apply(edit self, edits: [Edit]) {
 }
 
 fn Wiring.apply_one(edit self, step: Edit) {
+  claim step is :add_supply(_) or @supplies() <= (old self).supplies()
+
   match step {
     :add_supply(new) => {
       check_that(not @breakers.has(new.name), :name_taken, new.name)
       @breakers[new.name] = Breaker { fed_by: none, rating_watts: new.rating_watts }
+      @top_down = proof_only(@top_down + [some(new.name)])
     }
     :add_breaker(new) => {
       check_that(not @breakers.has(new.name), :name_taken, new.name)
       check_that(@breakers.has(new.fed_by), :no_such_breaker, new.fed_by)
       @breakers[new.name] = Breaker { fed_by: new.fed_by, rating_watts: new.rating_watts }
+      @top_down = proof_only(@top_down + [some(new.name)])
     }
-    :move_breaker(moved) => {
-      check_that(@breakers.has(moved.fed_by), :no_such_breaker, moved.fed_by)
-      check_that(not @chain_to(moved.fed_by).has(moved.name), :feeds_itself, moved.name)
-      @breaker(moved.name).fed_by = moved.fed_by
-    }
+    :move_breaker(moved) => @move_breaker(moved)
     :set_rating(rated) => @breaker(rated.name).rating_watts = rated.rating_watts
-    :remove_breaker(gone) => {
-      check_that(not @feeds_anything(gone.name), :still_feeding, gone.name)
-      check_that(@breakers.swap_remove(gone.name) is not none, :no_such_breaker, gone.name)
-    }
+    :remove_breaker(gone) => @remove_breaker(gone.name)
     :add_rack(new) => {
       check_that(not @racks.has(new.name), :name_taken, new.name)
       @plug(new)
@@ -98,6 +132,24 @@ fn Wiring.apply_one(edit self, step: Edit) {
       check_that(@racks.swap_remove(gone.name) is not none, :no_such_rack, gone.name)
     }
   }
+}
+
+fn Wiring.move_breaker(edit self, moved: Fed) {
+  claim @supplies() <= (old self).supplies()
+
+  check_that(@breakers.has(moved.fed_by), :no_such_breaker, moved.fed_by)
+  above = @chain_to(moved.fed_by)
+  check_that(not above.has(moved.name), :feeds_itself, moved.name)
+  @breaker(moved.name).fed_by = moved.fed_by
+  @top_down = proof_only(above.map(name => some(name)) + @top_down)
+}
+
+fn Wiring.remove_breaker(edit self, gone: Name) {
+  claim @supplies() <= (old self).supplies()
+
+  check_that(not @feeds_anything(gone), :still_feeding, gone)
+  check_that(@breakers.swap_remove(gone) is not none, :no_such_breaker, gone)
+  @top_down = proof_only(@top_down.map(name => if name == gone { none } else { name }))
 }
 
 fn check_that(holds: Bool, problem: Problem, name: Name) {
