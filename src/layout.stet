@@ -16,9 +16,30 @@ spec fn are_in_order(names: [Name]) -> Bool {
   }
 }
 
+// Whether the roster has whatever this edit adds.
+pub spec fn Roster.knows(self, step: Edit) -> Bool {
+  match step {
+    :add_supply(new) => @breakers.has(new.name)
+    :add_breaker(new) => @breakers.has(new.name)
+    :add_rack(new) => @racks.has(new.name)
+    else => true
+  }
+}
+
 pub fn Roster.new(edits: [Edit]) -> Roster {
+  claim every step in edits { result.knows(step) }
+
   var breakers = Set<Name>(), racks = Set<Name>()
-  for step in edits {
+  for done, step in edits {
+    invariant every earlier in edits[..done] {
+      match earlier {
+        :add_supply(new) => breakers.has(new.name)
+        :add_breaker(new) => breakers.has(new.name)
+        :add_rack(new) => racks.has(new.name)
+        else => true
+      }
+    }
+
     match step {
       :add_supply(new) => _ = breakers.add(new.name)
       :add_breaker(new) => _ = breakers.add(new.name)
@@ -28,6 +49,11 @@ pub fn Roster.new(edits: [Edit]) -> Roster {
   }
 
   Roster { breakers: breakers.keys().sorted(), racks: racks.keys().sorted() }
+}
+
+pub spec fn Roster.covers(self, wiring: Wiring) -> Bool {
+  (every name, _ in wiring.breakers { @breakers.has(name) })
+    and every name, _ in wiring.racks { @racks.has(name) }
 }
 
 fn position(sorted: [Name], name: Str) -> Size? {

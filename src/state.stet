@@ -42,7 +42,28 @@ pub State is store.Tables
 
 // Returns the changes that haven't been withdrawn, in the order that they take effect.
 pub fn State.changes_in_force(self) -> List<Change> {
-  @changes.all_by(it => it.at).values().filter(change => change.withdrawn is none)
+  claim are_by_date(result)
+  claim every change in result { change.withdrawn is none }
+  claim every id: Text {
+    if @changes.row(id) is some(change) and change.withdrawn is none { result.has(change) }
+  }
+
+  posted = @changes.all_by(it => it.at).values()
+  proof withdrawing_keeps_the_order(posted)
+  posted.filter(change => change.withdrawn is none)
+}
+
+spec fn are_by_date(changes: [Change]) -> Bool {
+  every j in 0..changes.size {
+    every i in 0..j { changes[i].at <= changes[j].at }
+  }
+}
+
+proof fn withdrawing_keeps_the_order(posted: [Change]) {
+  require are_by_date(posted)
+  claim are_by_date(posted.filter(change => change.withdrawn is none))
+
+  if posted.size > 0 { withdrawing_keeps_the_order(posted[..posted.size - 1]) }
 }
 
 // Returns each rack that has readings in the hour that begins at `start`.

@@ -78,11 +78,40 @@ pub table Problem   | message: Literal {
 
 pub data Fault { problem: Problem, name: Name }
 
+pub spec fn Edit.adds_breaker(self, name: Name) -> Bool {
+  match self {
+    :add_supply(new) => new.name == name
+    :add_breaker(new) => new.name == name
+    else => false
+  }
+}
+
+pub spec fn Edit.adds_rack(self, name: Name) -> Bool { self is :add_rack(new) and new.name == name }
+
+// Whether all that's wired was there before, or was added by one of the edits.
+pub spec fn Wiring.grew_from(self, before: Wiring, edits: [Edit]) -> Bool {
+  (every name, _ in @breakers {
+    before.breakers.has(name) or any step in edits { step.adds_breaker(name) }
+  })
+    and every name, _ in @racks {
+      before.racks.has(name) or any step in edits { step.adds_rack(name) }
+    }
+}
+
+// Returns the wiring after these edits, or none if they can't be made. Only claims call this.
+pub fn Wiring.edited(self, edits: [Edit]) -> Wiring? {
+  var after = copy self
+  after.apply(edits) catch _ { return none }
+  after
+}
+
 // Makes one change's edits in order. After a failure, some of them may have been made.
 pub fn Wiring.apply(edit self, edits: [Edit]) {
   claim if succeeds and (old self).supplies() <= 2 { @supplies() <= 2 }
+  claim if succeeds { @grew_from(old self, edits) }
 
   for done, step in edits {
+    invariant @grew_from(old self, edits)
     invariant @supplies() <= (old self).supplies()
       or any i in 0..done { edits[i] is :add_supply(_) }
 
@@ -98,6 +127,7 @@ pub fn Wiring.apply(edit self, edits: [Edit]) {
 }
 
 fn Wiring.apply_one(edit self, step: Edit) {
+  claim @grew_from(old self, [step])
   claim step is :add_supply(_) or @supplies() <= (old self).supplies()
 
   match step {
