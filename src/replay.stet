@@ -2,6 +2,7 @@
 import error
 import tasks
 import ./circuit { Circuit }
+import ./flow { Cord }
 import ./history { Timeline }
 import ./hours { Hour, start_of_hour }
 import ./layout { cord_index, Roster }
@@ -19,7 +20,45 @@ pub data Snapshot { at: Minute, readings: List<Watts?>, unwired: List<Unwired> }
 // open when it compacts its files, so a long replay makes a short one for each hour.
 pub type ReadHour = fn(Moment) -> List<(Name, Hour)> fails error.Error
 
+// `number` is the rack's on the roster, if it has ever been wired.
 data Row { rack: Name, number: Size?, hour: Hour }
+
+spec fn is_plugged(row: Row, side: Side, cords: [Cord]) -> Bool {
+  row.number is some(rack) and cords.get(rack * 2 + Int(side)) is some(cord) and cord.path.size > 0
+}
+
+// A cord that's plugged in has its stored reading, and none just if there isn't one. The only zero
+// that's made up is for the empty side of a rack with one cord.
+spec fn is_reading(reading: Watts?, cord: Cord, index: Int, rows: [Row], at: Minute) -> Bool {
+  side: Side = if index % 2 == 0 { :a } else { :b }
+  if cord.path.size == 0 {
+    if cord.partner.size > 0 { reading == 0 } else { reading is none }
+  } else if reading is none {
+    every row in rows { row.number != index / 2 or row.hour.get(at, side) is none }
+  } else {
+    any row in rows {
+      row.number == index / 2 and row.hour.get(at, side) == reading
+    }
+  }
+}
+
+spec fn unwired_on(row: Row, side: Side, cords: [Cord], at: Minute) -> [Unwired] {
+  if row.hour.get(at, side) is some(watts) and watts > 0 and not is_plugged(row, side, cords) {
+    [Unwired { rack: row.rack, cord: side, watts }]
+  } else {
+    []
+  }
+}
+
+spec fn all_unwired(rows: [Row], cords: [Cord], at: Minute) -> [Unwired] {
+  rows.flat_map(row => unwired_on(row, :a, cords, at) + unwired_on(row, :b, cords, at))
+}
+
+spec fn Snapshot.shows(self, rows: [Row], cords: [Cord]) -> Bool {
+  @readings.size == cords.size
+    and (every i in 0..cords.size { is_reading(@readings[i], cords[i], i, rows, @at) })
+    and @unwired == all_unwired(rows, cords, @at)
+}
 
 pub fn one_minute(
   changes: [Change],
@@ -67,22 +106,29 @@ fn rows_for(read_hour: ReadHour, roster: Roster, hour: Moment) -> List<Row> {
 }
 
 fn snapshot(wired: Circuit, rows: [Row], at: Minute) -> Snapshot {
+  claim result.at == at and result.shows(rows, wired.cords)
+
   // A rack with one cord draws all its power through that, so its other side has nothing to read.
-  var readings = wired.cords.map<Watts?>(cord => {
+  readings = wired.cords.map<Watts?>(cord => {
     if cord.path.is_empty() and not cord.partner.is_empty() { 0 } else { none }
   })
 
-  var unwired = List<Unwired>()
-  for row in rows {
-    for side in Side.all {
-      watts = row.hour.get(at, side) else continue
-      if row.number is some(rack) and not wired.cords[cord_index(rack, side)].path.is_empty() {
-        readings[cord_index(rack, side)] = watts
-      } else if watts > 0 {
-        unwired.push(Unwired { rack: row.rack, cord: side, watts })
-      }
-    }
+  var seen = Snapshot { at, readings, unwired: [] }
+  for done, row in rows {
+    invariant seen.at == at and seen.shows(rows[..done], wired.cords)
+
+    seen.read_cord(wired.cords, row, :a)
+    seen.read_cord(wired.cords, row, :b)
   }
 
-  Snapshot { at, readings, unwired }
+  seen
+}
+
+inline fn Snapshot.read_cord(edit self, cords: [Cord], row: Row, side: Side) {
+  watts = row.hour.get(@at, side) else return
+  if row.number is some(rack) and not cords[cord_index(rack, side)].path.is_empty() {
+    @readings[cord_index(rack, side)] = watts
+  } else if watts > 0 {
+    @unwired.push(Unwired { rack: row.rack, cord: side, watts })
+  }
 }
