@@ -19,7 +19,9 @@ type Place = unread(Size, Side) | stray(Name, Side)
 pub fn report(changes: [Change], read_hour: replay.ReadHour, window: Window, limit: Int) -> Report {
   roster = history.roster(changes)
   var page = Runs<Place, ()>.new(limit)
-  replay.each_minute(changes, read_hour, roster, window, (wired, snapshot) => {
+  var minutes = replay.Replay(changes, read_hour, roster, window)
+  while minutes.advance(read_hour) is some(snapshot) {
+    wired = minutes.wired
     var places = snapshot.unwired.map(found => Place.stray(found.rack, found.cord))
     for rack in 0..roster.racks.size {
       for side in Side.all {
@@ -30,13 +32,11 @@ pub fn report(changes: [Change], read_hour: replay.ReadHour, window: Window, lim
       }
     }
 
-    if page.ends_before(snapshot.at, places) { return false }
+    if page.ends_before(snapshot.at, places) { break }
     for place in places {
       page.add(place, snapshot.at, () => (), _ => {})
     }
-
-    true
-  })
+  }
 
   gaps = page.found.map(run => match run.key {
     :unread(rack, cord) => Gap {

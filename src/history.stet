@@ -1,5 +1,6 @@
 // The wiring over time, which is worked out from the dated changes. Each function takes them as
 // `State.changes_in_force` returns them.
+import ./circuit { Circuit }
 import ./layout { Roster }
 import ./state { Change }
 import ./wiring { Fault, Wiring }
@@ -18,6 +19,10 @@ pub spec fn count_due(changes: [Change], at: Moment) -> Int {
 
 pub spec fn is_wiring_at(wiring: Wiring, changes: [Change], at: Moment) -> Bool {
   made_by(changes, count_due(changes, at)) is some(made) and identical(made, wiring)
+}
+
+pub spec fn is_circuit_at(wired: Circuit, names: Roster, changes: [Change], at: Moment) -> Bool {
+  made_by(changes, count_due(changes, at)) is some(made) and names.is_layout(wired, made)
 }
 
 // Walks forward through the changes.

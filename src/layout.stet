@@ -140,6 +140,7 @@ spec fn Roster.has_rack(
 
 // Whether the circuit is this wiring, with the roster's numbers in place of its names.
 pub spec fn Roster.is_layout(self, wired: Circuit, wiring: Wiring) -> Bool {
+  opaque
   @are_breakers_of(wired.breakers, wiring)
     and wired.cords.size == @racks.size * 2
     and wired.max_watts.size == @racks.size * 2

@@ -18,7 +18,9 @@ pub data Report is Json {
 
 pub fn report(changes: [Change], read_hour: replay.ReadHour, at: Minute, without: Text?) -> Report {
   roster = history.roster(changes)
-  (wired, snapshot) = replay.one_minute(changes, read_hour, roster, at)
+  frame = replay.one_minute(changes, read_hour, roster, at)
+  wired = frame.wired
+  snapshot = frame.seen
   var found = Report { unwired: snapshot.unwired }
   failed: Path = match without {
     some(name) => roster.path_of(wired, name) else fail error.not_found("no such component then")

@@ -19,7 +19,9 @@ data Detail { worst: Peak, actual_minutes: Int = 0, worst_is_sure: Bool = true }
 pub fn report(changes: [Change], read_hour: replay.ReadHour, window: Window, limit: Int) -> Report {
   roster = history.roster(changes)
   var page = Runs<Size, Detail>.new(limit), unknown_minutes = 0
-  replay.each_minute(changes, read_hour, roster, window, (wired, snapshot) => {
+  var minutes = replay.Replay(changes, read_hour, roster, window)
+  while minutes.advance(read_hour) is some(snapshot) {
+    wired = minutes.wired
     var over = List<(Size, Outcome)>(), is_unknown = not snapshot.unwired.is_empty()
     for index, breaker in wired.breakers {
       outcome = wired.outcome(index, snapshot.readings)
@@ -30,7 +32,7 @@ pub fn report(changes: [Change], read_hour: replay.ReadHour, window: Window, lim
     }
 
     at = snapshot.at
-    if page.ends_before(at, over.map(((index, _)) => wired.breakers[index].number)) { return false }
+    if page.ends_before(at, over.map(((index, _)) => wired.breakers[index].number)) { break }
     if is_unknown { unknown_minutes += 1 }
     for (index, outcome) in over {
       breaker = wired.breakers[index]
@@ -47,9 +49,7 @@ pub fn report(changes: [Change], read_hour: replay.ReadHour, window: Window, lim
         },
       )
     }
-
-    true
-  })
+  }
 
   overloads = page.found.map(run => {
     // Any minute of the run that lacks a reading might have been the real worst.

@@ -37,15 +37,15 @@ data Tally { summary: Summary, peak_is_sure: Bool = true, worst_is_sure: Bool = 
 pub fn report(changes: [Change], read_hour: replay.ReadHour, window: Window) -> Report {
   roster = history.roster(changes)
   var tallies = List<Tally?>.filled(roster.breakers.size, none), unwired_minutes = 0
-  replay.each_minute(changes, read_hour, roster, window, (wired, snapshot) => {
+  var minutes = replay.Replay(changes, read_hour, roster, window)
+  while minutes.advance(read_hour) is some(snapshot) {
+    wired = minutes.wired
     if not snapshot.unwired.is_empty() { unwired_minutes += 1 }
     for index, breaker in wired.breakers {
       outcome = wired.outcome(index, snapshot.readings)
       count_in(edit tallies[breaker.number], roster, wired, index, snapshot.at, outcome)
     }
-
-    true
-  })
+  }
 
   var breakers = Map<Name, Summary>()
   for number, tally in tallies {

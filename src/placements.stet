@@ -48,16 +48,16 @@ pub fn report(
   }
 
   var tightest = List<Tightest?>.filled(roster.racks.size, none), assumed_minutes = 0
-  replay.each_minute(changes, read_hour, roster, window, (wired, snapshot) => {
+  var minutes = replay.Replay(changes, read_hour, roster, window)
+  while minutes.advance(read_hour) is some(snapshot) {
+    wired = minutes.wired
     tighten(edit tightest, wired, snapshot.at, snapshot)
     for (date, later) in upcoming { tighten(edit tightest, later, date, snapshot) }
     if needs_assuming(wired, snapshot)
         or upcoming.any(((_, later)) => needs_assuming(later, snapshot)) {
       assumed_minutes += 1
     }
-
-    true
-  })
+  }
 
   var found = Report { assumed_minutes }
   for rack in installed_racks(upcoming[0].1) {

@@ -60,36 +60,114 @@ spec fn Snapshot.shows(self, rows: [Row], cords: [Cord]) -> Bool {
     and @unwired == all_unwired(rows, cords, @at)
 }
 
-pub fn one_minute(
-  changes: [Change],
-  read_hour: ReadHour,
-  roster: Roster,
-  at: Minute,
-) -> (Circuit, Snapshot) {
-  wired = roster.lay_out(history.wiring_at(changes, at))
-  seen = snapshot(wired, rows_for(read_hour, roster, start_of_hour(at)), at)
-  (wired, seen)
+// What `read_hour` gave for the hour that begins at `start`. Only `fetch` makes one.
+type Fetched { start: Moment, rows: List<Row> }
+
+spec fn Fetched.is_numbered_by(self, roster: Roster) -> Bool {
+  every row in @rows {
+    (row.number is none or (row.number is some(number) and number < roster.racks.size))
+      and every number, name in roster.racks { (row.number == number) == (row.rack == name) }
+  }
 }
 
-// Calls `visit` for every minute of the window, read or not, until it returns false.
-pub fn each_minute(
+// One minute of a replay, as claims see it.
+pub type Frame { pub readonly wired: Circuit, pub readonly seen: Snapshot, stored: Fetched }
+
+// Whether the frame has the wiring that was in place at its minute, and that minute's readings.
+pub spec fn Frame.is_true_to(self, changes: [Change], roster: Roster) -> Bool {
+  opaque
+  history.is_circuit_at(@wired, roster, changes, @seen.at)
+    and @stored.start == start_of_hour(@seen.at)
+    and @stored.is_numbered_by(roster)
+    and @seen.shows(@stored.rows, @wired.cords)
+}
+
+// The minutes that a report was made from. Only proofs keep this, so it takes no memory.
+pub spec data Trace { roster: Roster, frames: List<Frame> }
+
+// Whether the trace has each minute in order, from `from` up to but not including `to`.
+pub spec fn Trace.replays(self, changes: [Change], from: Moment, to: Moment) -> Bool {
+  history.is_roster_for(@roster, changes)
+    and to.micros() == from.micros() + @frames.size * 60_000_000
+    and (every i, frame in @frames { frame.seen.at.micros() == from.micros() + i * 60_000_000 })
+    and every frame in @frames { frame.is_true_to(changes, @roster) }
+}
+
+pub fn one_minute(changes: [Change], read_hour: ReadHour, roster: Roster, at: Minute) -> Frame {
+  claim if succeeds { result.seen.at == at and result.is_true_to(changes, roster) }
+
+  wired = roster.lay_out(history.wiring_at(changes, at))
+  stored = fetch(read_hour, roster, start_of_hour(at))
+  seen = snapshot(wired, stored.rows, at)
+  Frame { wired, seen, stored }
+}
+
+// Goes through every minute of a window, read or not. `wired` is the wiring of the latest.
+pub type Replay {
+  pub readonly roster: Roster,
+  pub readonly window: Window,
+  pub readonly timeline: Timeline,
+  pub readonly wired: Circuit,
+  pub readonly next_minute: Minute,
+  pub readonly frames: ProofOnly<List<Frame>> = proof_only([]),
+  stored: Fetched,
+}
+  claim @window.from <= @next_minute <= @window.to
+  claim @timeline.applied <= history.count_due(@timeline.changes, @next_minute)
+  claim @roster.is_layout(@wired, @timeline.wiring)
+  claim @stored.is_numbered_by(@roster)
+  claim (Trace { roster: @roster, frames: @frames }).replays(
+    @timeline.changes, @window.from, @next_minute,
+  )
+
+pub spec fn Replay.trace(self) -> Trace { Trace { roster: @roster, frames: @frames } }
+
+pub spec fn Replay.is_of(self, changes: [Change], roster: Roster, window: Window) -> Bool {
+  @timeline.changes == changes and @roster == roster and @window == window
+}
+
+pub fn Replay.new(
   changes: [Change],
   read_hour: ReadHour,
   roster: Roster,
   window: Window,
-  visit: fn(Circuit, Snapshot) -> Bool,
-) {
+) -> Replay {
+  proved require history.is_roster_for(roster, changes)
+  claim if succeeds {
+    result.is_of(changes, roster, window) and result.frames.size == 0
+  }
+
   var timeline = Timeline(changes)
   _ = timeline.advance_to(window.from)
-  var wired = roster.lay_out(timeline.wiring)
-  for part in window.by_hour() {
-    rows = rows_for(read_hour, roster, start_of_hour(part.from))
-    for at in part.minutes() {
-      pause()
-      if timeline.advance_to(at) { wired = roster.lay_out(timeline.wiring) }
-      if not visit(wired, snapshot(wired, rows, at)) { return }
-    }
+  wired = roster.lay_out(timeline.wiring)
+  stored = fetch(read_hour, roster, start_of_hour(window.from))
+  Replay { roster, window, timeline, wired, next_minute: window.from, stored }
+}
+
+// Returns the next minute's readings, or none at the window's end.
+pub fn Replay.advance(edit self, read_hour: ReadHour) -> Snapshot? {
+  claim @is_of(old @timeline.changes, old @roster, old @window)
+  claim if succeeds and result is none { @frames == old @frames and @next_minute == @window.to }
+  claim if succeeds and result is some(seen) {
+    @frames.last() is some(frame)
+      and @frames == old @frames + [frame]
+      and frame.wired == @wired
+      and frame.seen == seen
+      and seen.at == old @next_minute
+      and seen.at < @window.to
   }
+
+  at = @next_minute
+  if at == @window.to { return none }
+  if start_of_hour(at) != @stored.start { @stored = fetch(read_hour, @roster, start_of_hour(at)) }
+  pause()
+  if @timeline.advance_to(at) { @wired = @roster.lay_out(@timeline.wiring) }
+  seen = snapshot(@wired, @stored.rows, at)
+  spec frame = Frame { wired: @wired, seen, stored: @stored }
+  prove frame.is_true_to(@timeline.changes, @roster)
+  @frames = proof_only(@frames + [frame])
+  @next_minute = Minute(at + 1m)
+  seen
 }
 
 // Lets other requests run. A replay that's cut short fails, since part of one would look safer than
@@ -100,9 +178,12 @@ pub fn pause() {
   }
 }
 
-fn rows_for(read_hour: ReadHour, roster: Roster, hour: Moment) -> List<Row> {
-  read_hour(hour)
-    .map(((rack, found)) => Row { rack, number: roster.rack_number(rack), hour: found })
+fn fetch(read_hour: ReadHour, roster: Roster, start: Moment) -> Fetched {
+  claim if succeeds { result.start == start and result.is_numbered_by(roster) }
+
+  rows =
+    read_hour(start).map(((rack, hour)) => Row { rack, number: roster.rack_number(rack), hour })
+  Fetched { start, rows }
 }
 
 fn snapshot(wired: Circuit, rows: [Row], at: Minute) -> Snapshot {
