@@ -6,7 +6,7 @@ import json { Json }
 import ./circuit { Circuit }
 import ./history
 import ./layout { cord_index, Roster }
-import ./replay { Snapshot }
+import ./replay { Frame, Replay, replays, Snapshot }
 import ./room { Room }
 import ./state { Change }
 import ./units { Name, Watts, Window }
@@ -24,14 +24,75 @@ pub data Verdict {
 }
 
 // `assumed_minutes` counts those in which a rack's `max_watts` stood in for a missing reading.
-pub data Report is Json {
+pub data Report {
   recommended: List<Verdict> = [],
   refused: List<Verdict> = [],
   assumed_minutes: Int,
+  frames: ProofOnly<List<Frame>> = proof_only([]),
+  upcoming: ProofOnly<List<Dated>> = proof_only([]),
+}
+
+pub Report is Json {
+  skip frames
+  skip upcoming
+}
+
+pub data Dated { date: Moment, wired: Circuit }
+
+// Whether these are today's wiring, and then all that are planned, and no others.
+spec fn are_upcoming(upcoming: [Dated], roster: Roster, changes: [Change], now: Moment) -> Bool {
+  upcoming.size > 0
+    and upcoming[0].date == now
+    and (every plan in upcoming {
+      plan.date >= now and history.is_circuit_at(plan.wired, roster, changes, plan.date)
+    })
+    and every later: Moment {
+      if later >= now {
+        any plan in upcoming { history.is_circuit_at(plan.wired, roster, changes, later) }
+      }
+    }
+}
+
+spec fn is_installed(wired: Circuit, rack: Int) -> Bool {
+  0 <= rack
+    and rack * 2 + 1 < wired.cords.size
+    and (wired.cords[rack * 2].path.size > 0 or wired.cords[rack * 2].partner.size > 0)
+}
+
+// Each reading that there is, and for one that's missing, its rack's maximum if that's declared.
+spec fn at_most(readings: [Watts?], max_watts: [Watts?]) -> [Watts?] {
+  range_list(0, readings.size).map<Watts?>(i => {
+    if readings[i] is not none or i >= max_watts.size { readings[i] } else { max_watts[i] }
+  })
+}
+
+// Whether the server survives every single failure, with these readings under this wiring. A wiring
+// that doesn't have the rack says nothing against it.
+spec fn passes(wired: Circuit, seen: Snapshot, rack: Int, added: Int) -> Bool {
+  opaque
+  unwired = seen.unwired.sum(found => Int(found.watts))
+  not is_installed(wired, rack)
+    or room.survives(
+      wired,
+      at_most(seen.readings, wired.max_watts),
+      wired.cords[rack * 2],
+      added + unwired,
+    )
+}
+
+spec fn always_passes(frames: [Frame], upcoming: [Dated], rack: Int, added: Int) -> Bool {
+  every frame in frames {
+    passes(frame.wired, frame.seen, rack, added)
+      and every plan in upcoming { passes(plan.wired, frame.seen, rack, added) }
+  }
 }
 
 // The least room that a rack has had so far.
 data Tightest { room: Room, at: Moment, wiring_at: Moment }
+
+spec fn allows(so_far: Tightest?, added: Int) -> Bool {
+  if so_far is some(limit) { limit.room.fits(added) } else { true }
+}
 
 pub fn report(
   changes: [Change],
@@ -40,41 +101,136 @@ pub fn report(
   added_watts: Int,
   now: Moment,
 ) -> Report {
-  roster = history.roster(changes)
-  var upcoming = List<(Moment, Circuit)>()
-  for (date, wiring) in history.wirings_from(changes, now) {
-    replay.pause()
-    upcoming.push((date, roster.lay_out(wiring)))
+  spec names = history.roster(changes)
+  claim if succeeds {
+    replays(result.frames, changes, names, window.from, window.to)
+      and are_upcoming(result.upcoming, names, changes, now)
   }
 
+  // A rack that's there today is recommended just if the server survives every single failure, at
+  // every minute, under that minute's wiring and each that's to come.
+  claim if succeeds {
+    every rack, name in names.racks {
+      (any verdict in result.recommended { verdict.rack == name })
+        == (is_installed(result.upcoming[0].wired, rack)
+          and always_passes(result.frames, result.upcoming, rack, added_watts))
+    }
+  }
+
+  // Its `room_watts` is the largest server that would.
+  claim if succeeds {
+    every verdict in result.recommended {
+      any rack, name in names.racks {
+        verdict.rack == name and verdict.room_watts is some(most) and every added: Int {
+          (added <= most) == always_passes(result.frames, result.upcoming, rack, added)
+        }
+      }
+    }
+  }
+
+  roster = history.roster(changes)
+  upcoming = lay_out_upcoming(changes, roster, now)
   var tightest = List<Tightest?>.filled(roster.racks.size, none), assumed_minutes = 0
-  var minutes = replay.Replay(changes, read_hour, roster, window)
+  var minutes = Replay(changes, read_hour, roster, window)
   while minutes.advance(read_hour) is some(snapshot) {
-    wired = minutes.wired
-    tighten(edit tightest, wired, snapshot.at, snapshot)
-    for (date, later) in upcoming { tighten(edit tightest, later, date, snapshot) }
-    if needs_assuming(wired, snapshot)
-        or upcoming.any(((_, later)) => needs_assuming(later, snapshot)) {
+    invariant minutes.is_of(changes, roster, window) and tightest.size == roster.racks.size
+    invariant every rack in 0..tightest.size {
+      every added: Int {
+        allows(tightest[rack], added) == always_passes(minutes.frames, upcoming, rack, added)
+      }
+    }
+
+    tighten(edit tightest, minutes.wired, snapshot.at, snapshot)
+    tighten_for_each(edit tightest, upcoming, snapshot)
+    if needs_assuming(minutes.wired, snapshot)
+        or upcoming.any(plan => needs_assuming(plan.wired, snapshot)) {
       assumed_minutes += 1
     }
   }
 
-  var found = Report { assumed_minutes }
-  for rack in installed_racks(upcoming[0].1) {
-    limit = tightest[rack] else panic("a window has a minute, and today's wiring was tried in it")
-    verdict = verdict_on(roster, rack, limit, added_watts)
-    if verdict.reason is none {
-      found.recommended.push(verdict)
-    } else {
-      found.refused.push(verdict)
+  (recommended, refused) = sort_out(roster, upcoming[0].wired, tightest, added_watts)
+  Report {
+    recommended,
+    refused,
+    assumed_minutes,
+    frames: proof_only(minutes.frames),
+    upcoming: proof_only(upcoming),
+  }
+}
+
+fn lay_out_upcoming(changes: [Change], roster: Roster, now: Moment) -> List<Dated> {
+  claim if succeeds { are_upcoming(result, roster, changes, now) }
+
+  wirings = history.wirings_from(changes, now)
+  var upcoming = List<Dated>()
+  for done, (date, wiring) in wirings {
+    invariant upcoming.size == done and every i in 0..done {
+      upcoming[i].date == wirings[i].0
+        and history.is_circuit_at(upcoming[i].wired, roster, changes, wirings[i].0)
+    }
+
+    replay.pause()
+    upcoming.push(Dated { date, wired: roster.lay_out(wiring) })
+  }
+
+  upcoming
+}
+
+spec fn Verdict.recommends(
+  self,
+  roster: Roster,
+  today: Circuit,
+  tightest: [Tightest?],
+  rack: Int,
+  added: Int,
+) -> Bool {
+  0 <= rack < roster.racks.size
+    and rack < tightest.size
+    and @rack == roster.racks[rack]
+    and is_installed(today, rack)
+    and tightest[rack] is some(limit)
+    and limit.room is :up_to(watts, _)
+    and @room_watts == watts
+    and added <= watts
+}
+
+// Returns the verdicts on today's racks: those that are recommended, and those that are refused.
+fn sort_out(
+  roster: Roster,
+  today: Circuit,
+  tightest: [Tightest?],
+  added_watts: Int,
+) -> (List<Verdict>, List<Verdict>) {
+  claim every verdict in result.0 {
+    any rack in 0..tightest.size {
+      verdict.recommends(roster, today, tightest, rack, added_watts)
     }
   }
 
-  found.recommended.sort_by(verdict => -(verdict.room_watts else panic("it has room")))
-  found
+  claim every rack in 0..tightest.size {
+    if is_installed(today, rack) and allows(tightest[rack], added_watts) {
+      any verdict in result.0 {
+        verdict.recommends(roster, today, tightest, rack, added_watts)
+      }
+    }
+  }
+
+  verdicts = installed_racks(today).map(rack => {
+    limit = tightest[rack] else panic("a window has a minute, and today's wiring was tried in it")
+    verdict_on(roster, rack, limit, added_watts)
+  })
+
+  var recommended = verdicts.filter(verdict => verdict.reason is none)
+  recommended.sort_by(verdict => -(verdict.room_watts else panic("it has room")))
+  (recommended, verdicts.filter(verdict => verdict.reason is not none))
 }
 
 fn installed_racks(wired: Circuit) -> List<Size> {
+  claim every rack in result { is_installed(wired, rack) }
+  claim every rack: Size {
+    if is_installed(wired, rack) { result.has(rack) }
+  }
+
   var racks = List<Size>()
   for rack in 0..wired.cords.size / 2 {
     if wired.cords[cord_index(rack, :a)].has_power([]) { racks.push(rack) }
@@ -85,6 +241,8 @@ fn installed_racks(wired: Circuit) -> List<Size> {
 
 // A cord that wasn't read might have carried all that its rack can draw.
 fn assume_the_most(readings: [Watts?], max_watts: [Watts?]) -> List<Watts?> {
+  claim result == at_most(readings, max_watts)
+
   List.filled_by(readings.size, i => readings[i] else max_watts[i])
 }
 
@@ -96,12 +254,59 @@ fn needs_assuming(wired: Circuit, snapshot: Snapshot) -> Bool {
   false
 }
 
+fn tighten_for_each(edit tightest: List<Tightest?>, upcoming: [Dated], snapshot: Snapshot) {
+  claim tightest.size == old tightest.size
+  claim every rack in 0..tightest.size {
+    every added: Int {
+      allows(tightest[rack], added)
+        == (allows((old tightest)[rack], added)
+          and every plan in upcoming { passes(plan.wired, snapshot, rack, added) })
+    }
+  }
+
+  for done, plan in upcoming {
+    invariant tightest.size == old tightest.size
+    invariant every rack in 0..tightest.size {
+      every added: Int {
+        allows(tightest[rack], added)
+          == (allows((old tightest)[rack], added)
+            and every i in 0..done { passes(upcoming[i].wired, snapshot, rack, added) })
+      }
+    }
+
+    tighten(edit tightest, plan.wired, plan.date, snapshot)
+  }
+}
+
 fn tighten(edit tightest: List<Tightest?>, wired: Circuit, wiring_at: Moment, snapshot: Snapshot) {
+  claim tightest.size == old tightest.size
+  claim every rack in 0..tightest.size {
+    every added: Int {
+      allows(tightest[rack], added)
+        == (allows((old tightest)[rack], added) and passes(wired, snapshot, rack, added))
+    }
+  }
+
   racks = installed_racks(wired)
   unwired = snapshot.unwired.sum(found => Int(found.watts))
   readings = assume_the_most(snapshot.readings, wired.max_watts)
   rooms = room.rooms(wired, readings, unwired, racks.map(rack => cord_index(rack, :a)))
+  prove every i in 0..racks.size {
+    every added: Int {
+      rooms[i].fits(added) == passes(wired, snapshot, racks[i], added)
+    }
+  }
+
   for i, rack in racks {
+    invariant tightest.size == old tightest.size
+    invariant every other in 0..tightest.size {
+      every added: Int {
+        allows(tightest[other], added)
+          == (allows((old tightest)[other], added)
+            and every j in 0..i { racks[j] != other or rooms[j].fits(added) })
+      }
+    }
+
     if tightest[rack] is some(so_far) and not rooms[i].is_less_than(so_far.room) { continue }
     tightest[rack] = Tightest { room: rooms[i], at: snapshot.at, wiring_at }
   }

@@ -82,15 +82,17 @@ pub spec fn Frame.is_true_to(self, changes: [Change], roster: Roster) -> Bool {
     and @seen.shows(@stored.rows, @wired.cords)
 }
 
-// The minutes that a report was made from. Only proofs keep this, so it takes no memory.
-pub spec data Trace { roster: Roster, frames: List<Frame> }
-
-// Whether the trace has each minute in order, from `from` up to but not including `to`.
-pub spec fn Trace.replays(self, changes: [Change], from: Moment, to: Moment) -> Bool {
-  history.is_roster_for(@roster, changes)
-    and to.micros() == from.micros() + @frames.size * 60_000_000
-    and (every i, frame in @frames { frame.seen.at.micros() == from.micros() + i * 60_000_000 })
-    and every frame in @frames { frame.is_true_to(changes, @roster) }
+// Whether the frames are each minute in order, from `from` up to but not including `to`.
+pub spec fn replays(
+  frames: [Frame],
+  changes: [Change],
+  roster: Roster,
+  from: Moment,
+  to: Moment,
+) -> Bool {
+  to.micros() == from.micros() + frames.size * 60_000_000
+    and (every i, frame in frames { frame.seen.at.micros() == from.micros() + i * 60_000_000 })
+    and every frame in frames { frame.is_true_to(changes, roster) }
 }
 
 pub fn one_minute(changes: [Change], read_hour: ReadHour, roster: Roster, at: Minute) -> Frame {
@@ -116,11 +118,7 @@ pub type Replay {
   claim @timeline.applied <= history.count_due(@timeline.changes, @next_minute)
   claim @roster.is_layout(@wired, @timeline.wiring)
   claim @stored.is_numbered_by(@roster)
-  claim (Trace { roster: @roster, frames: @frames }).replays(
-    @timeline.changes, @window.from, @next_minute,
-  )
-
-pub spec fn Replay.trace(self) -> Trace { Trace { roster: @roster, frames: @frames } }
+  claim replays(@frames, @timeline.changes, @roster, @window.from, @next_minute)
 
 pub spec fn Replay.is_of(self, changes: [Change], roster: Roster, window: Window) -> Bool {
   @timeline.changes == changes and @roster == roster and @window == window
@@ -132,7 +130,6 @@ pub fn Replay.new(
   roster: Roster,
   window: Window,
 ) -> Replay {
-  proved require history.is_roster_for(roster, changes)
   claim if succeeds {
     result.is_of(changes, roster, window) and result.frames.size == 0
   }
