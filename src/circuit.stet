@@ -17,6 +17,13 @@ pub type Circuit {
     and every i in 0..@breakers.size { are_cases_for(@cases[i], @cords, @breakers[i].path) }
   claim @feeders.size == @cords.size
     and every i in 0..@cords.size { are_feeders_of(@feeders[i], @breakers, @cords[i]) }
+  claim are_distinct(@breakers)
+
+spec fn are_distinct(breakers: [Breaker]) -> Bool {
+  every j in 0..breakers.size {
+    every i in 0..j { breakers[i].number != breakers[j].number }
+  }
+}
 
 spec fn feeds_rack(breaker: Breaker, rack: Cord) -> Bool {
   is_upstream(breaker.path, rack.path) or is_upstream(breaker.path, rack.partner)
@@ -47,6 +54,7 @@ pub fn Circuit.new(
   take cords: List<Cord>,
   take max_watts: List<Watts?>,
 ) -> Circuit {
+  proved require are_distinct(breakers)
   claim result.breakers == old breakers and result.cords == old cords
   claim result.max_watts == old max_watts
 

@@ -124,6 +124,13 @@ pub spec fn Replay.is_of(self, changes: [Change], roster: Roster, window: Window
   @timeline.changes == changes and @roster == roster and @window == window
 }
 
+// Whether these are the readings of the minute that the replay has just reached.
+pub spec fn Replay.is_at(self, seen: Snapshot) -> Bool {
+  @frames.last() is some(frame) and frame.wired == @wired and frame.seen == seen
+}
+
+pub spec fn Replay.earlier_frames(self) -> [Frame] { @frames[..max(@frames.size - 1, 0)] }
+
 pub fn Replay.new(
   changes: [Change],
   read_hour: ReadHour,
