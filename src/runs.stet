@@ -10,6 +10,7 @@ pub type Runs<K: Key + Copy + Owned, T> {
   latest: Map<K, Size> = Map(),
   limit: Int,
 }
+  claim every key, index in @latest { index < @found.size and @found[index].key == key }
 
 pub fn Runs.new(limit: Int) -> Runs<K, T> { Runs { limit } }
 
