@@ -10,7 +10,13 @@ pub type Hour { slots: Slots }
 
 pub Hour is store.Row
 
-pub fn Hour.new() -> Hour { Hour { slots: List.filled(120, none) } }
+pub fn Hour.new() -> Hour {
+  claim every at: Minute {
+    every side: Side { result.get(at, side) is none }
+  }
+
+  Hour { slots: List.filled(120, none) }
+}
 
 pub fn start_of_hour(at: Moment) -> Moment { at.round_down(1h) }
 
@@ -23,6 +29,21 @@ pub fn Hour.record(edit self, at: Minute, side: Side, watts: Watts) -> Bool {
   claim result == ((old self).get(at, side) is none or (old self).get(at, side) == watts)
   claim if result { @get(at, side) == watts }
   claim @keeps_all_of(old self)
+
+  // No other minute or cord of this hour gets a reading.
+  claim every other: Minute {
+    every cord: Side {
+      if start_of_hour(other) == start_of_hour(at) and (other != at or cord != side) {
+        @get(other, cord) == (old self).get(other, cord)
+      }
+    }
+  }
+
+  prove every other: Minute {
+    if start_of_hour(other) == start_of_hour(at) and other != at { slot(other, :a) != slot(at, :a) }
+  } by {
+    minutes_share_no_slot(other, at)
+  }
 
   if @get(at, side) is some(stored) { return stored == watts }
   @slots[slot(at, side)] = watts
@@ -85,4 +106,15 @@ proof fn slot_counts_minutes(part: Window, at: Minute) {
   prove at.seconds() == minute * 60
   prove hour * 60 <= minute < hour * 60 + 60
   prove slot(at, :a) == (minute - hour * 60) * 2
+}
+
+proof fn minutes_share_no_slot(one: Minute, other: Minute) {
+  require start_of_hour(one) == start_of_hour(other) and one != other
+  claim slot(one, :a) != slot(other, :a)
+
+  spec first = one.micros().floor_div(60_000_000)
+  spec second = other.micros().floor_div(60_000_000)
+  prove one.micros() == first * 60_000_000 and other.micros() == second * 60_000_000
+  prove one.seconds() == first * 60 and other.seconds() == second * 60
+  prove first.floor_div(60) == second.floor_div(60)
 }

@@ -48,13 +48,36 @@ spec fn is_on_record(state: State, reading: Reading) -> Bool {
     and (reading.b_watts is none or hour.get(reading.at, :b) == reading.b_watts)
 }
 
+spec fn stored(state: State, rack: Name, at: Minute, side: Side) -> Watts? {
+  hour = state.readings.row((start_of_hour(at), rack)) else return none
+  hour.get(at, side)
+}
+
+spec fn Reading.gives(self, rack: Name, at: Minute, side: Side) -> Bool {
+  @rack == rack and @at == at and (if side is :a { @a_watts } else { @b_watts }) is not none
+}
+
+// So a reading that nobody sent stays missing.
+spec fn adds_only(after: State, before: State, batch: [Reading]) -> Bool {
+  every rack: Name {
+    every at: Minute {
+      every side: Side {
+        stored(after, rack, at, side) == stored(before, rack, at, side)
+          or any reading in batch { reading.gives(rack, at, side) }
+      }
+    }
+  }
+}
+
 fn record_batch(edit state: State, batch: [Reading], now: Moment) {
+  claim adds_only(state, old state, batch)
   claim keeps_readings(state, old state)
   claim if succeeds {
     every reading in batch { is_on_record(state, reading) }
   }
 
   for done, reading in batch {
+    invariant adds_only(state, old state, batch)
     invariant keeps_readings(state, old state)
     invariant every earlier in batch[..done] { is_on_record(state, earlier) }
 
@@ -71,6 +94,7 @@ fn record_batch(edit state: State, batch: [Reading], now: Moment) {
 }
 
 fn record(edit state: State, reading: Reading) {
+  claim adds_only(state, old state, [reading])
   claim keeps_readings(state, old state)
   claim if succeeds { is_on_record(state, reading) }
 
