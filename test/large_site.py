@@ -31,9 +31,10 @@ def watts(rack, minute):
     return 3100 if (rack, minute) == (0, SPIKE) else 1000 + (rack * 7 + minute * 13) % 1000
 
 
-def call(role, path, body=None):
+def call(role, path, body=None, method=None):
     request = urllib.request.Request(
         f"http://127.0.0.1:{os.environ['PORT']}{path}",
+        method=method,
         data=body and json.dumps(body).encode(),
         headers={"authorization": f"Bearer token-of-the-{role}", "content-type": "application/json"},
     )
@@ -120,6 +121,18 @@ def check_reports():
     assert room["r1"] == CIRCUIT_WATTS - 2 * max(watts(1, minute) for minute in range(MINUTES))
 
 
+def check_longest_strike():
+    """The store's rules look at every row that a strike changes, and this one changes the most."""
+    year = 366 * 24 * 60
+    batch = [{"rack": "faulty", "at": stamp(at), "a_watts": 1} for at in range(-60, year + 1, 60)]
+    call("meter", "/readings", {"readings": batch})
+    path = "/racks/faulty/readings"
+    call("electrician", f"{path}?from={stamp(0)}&to={stamp(year)}", method="DELETE")
+    for first, left in [(-60, -60), (1, year)]:
+        found = call("planner", f"{path}?from={stamp(first)}&to={stamp(first + year)}")
+        assert [reading["at"] for reading in found["readings"]] == [stamp(left)]
+
+
 with tempfile.TemporaryDirectory(dir=".") as folder:
     server = start(folder)
     try:
@@ -129,6 +142,7 @@ with tempfile.TemporaryDirectory(dir=".") as folder:
         server.wait()
         server = start(folder)
         check_reports()
+        check_longest_strike()
         server.terminate()
         assert server.wait(30) == 0
     finally:
