@@ -45,10 +45,6 @@ pub fn Timeline.advance_to(edit self, at: Moment) -> Bool {
 
   before = @applied
   while @changes.get(@applied) is some(change) and change.at <= at {
-    invariant before <= @applied
-      and (before > count_due(@changes, at) or @applied <= count_due(@changes, at))
-    invariant made_by(@changes, @applied) is some(made) and identical(made, @wiring)
-
     @wiring.apply(change.edits) catch _ { panic("only a history without faults is saved") }
     @applied += 1
   }
@@ -102,7 +98,6 @@ pub fn wirings_from(changes: [Change], now: Moment) -> List<(Moment, Wiring)> {
   loop {
     invariant timeline.changes == changes and timeline.applied <= count_due(changes, date)
     invariant date >= now and if found.size == 0 { date == now } else { found[0].0 == now }
-    invariant every dated in found { dated.0 >= now and is_wiring_at(dated.1, changes, dated.0) }
     invariant every later: Moment {
       if now <= later < date {
         any dated in found { count_due(changes, dated.0) == count_due(changes, later) }

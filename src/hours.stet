@@ -39,12 +39,6 @@ pub fn Hour.record(edit self, at: Minute, side: Side, watts: Watts) -> Bool {
     }
   }
 
-  prove every other: Minute {
-    if start_of_hour(other) == start_of_hour(at) and other != at { slot(other, :a) != slot(at, :a) }
-  } by {
-    minutes_share_no_slot(other, at)
-  }
-
   if @get(at, side) is some(stored) { return stored == watts }
   @slots[slot(at, side)] = watts
   true
@@ -85,10 +79,6 @@ pub fn Hour.strike(edit self, part: Window) {
   claim @matches_outside(old self, start_of_hour(part.from), part.from, part.to)
 
   for at in part.minutes() {
-    invariant (old self).keeps_all_of(self)
-    invariant @matches_outside(old self, start_of_hour(part.from), part.from, part.to)
-
-    prove part.from <= at < part.to
     proof slot_counts_minutes(part, at)
     @slots[slot(at, :a)] = none
     @slots[slot(at, :b)] = none
@@ -101,20 +91,5 @@ proof fn slot_counts_minutes(part: Window, at: Minute) {
 
   spec hour = part.from.micros().floor_div(3_600_000_000)
   spec minute = at.micros().floor_div(60_000_000)
-  prove start_of_hour(part.from).micros() == hour * 3_600_000_000
-  prove at.micros() == minute * 60_000_000
-  prove at.seconds() == minute * 60
-  prove hour * 60 <= minute < hour * 60 + 60
   prove slot(at, :a) == (minute - hour * 60) * 2
-}
-
-proof fn minutes_share_no_slot(one: Minute, other: Minute) {
-  require start_of_hour(one) == start_of_hour(other) and one != other
-  claim slot(one, :a) != slot(other, :a)
-
-  spec first = one.micros().floor_div(60_000_000)
-  spec second = other.micros().floor_div(60_000_000)
-  prove one.micros() == first * 60_000_000 and other.micros() == second * 60_000_000
-  prove one.seconds() == first * 60 and other.seconds() == second * 60
-  prove first.floor_div(60) == second.floor_div(60)
 }

@@ -169,11 +169,6 @@ fn Roster.wired_breakers(self, wiring: Wiring) -> List<Breaker> {
   var breakers = List<Breaker>()
   for number, name in @breakers {
     invariant every breaker in breakers { breaker.number < number }
-    invariant every earlier in 0..number {
-      if wiring.breakers.has(@breakers[earlier]) {
-        any breaker in breakers { breaker.number == earlier }
-      }
-    }
 
     rating_watts = wiring.breakers.get(name)?.rating_watts else continue
     breakers.push(Breaker { number, path: @breaker_path(wiring, name), rating_watts })

@@ -112,8 +112,10 @@ pub fn report(changes: [Change], read_hour: replay.ReadHour, window: Window, lim
   var minutes = Replay(changes, read_hour, roster, window)
   while minutes.advance(read_hour) is some(snapshot) {
     invariant minutes.is_of(changes, roster, window) and page.next is none
+
+    // The runs so far are true, and have every overloaded minute so far.
     invariant are_tallies(page.found, minutes.frames, minutes.next_minute)
-    invariant has_overloads(page.found, minutes.frames)
+      and has_overloads(page.found, minutes.frames)
 
     (over, is_unknown) = find_overloads(minutes, snapshot)
     if page.ends_before(
@@ -158,8 +160,6 @@ fn find_overloads(minutes: Replay, snapshot: Snapshot) -> (List<Over>, Bool) {
 
   var over = List<Over>(), is_unknown = not snapshot.unwired.is_empty()
   for index, breaker in minutes.wired.breakers {
-    invariant are_over(over, minutes, index)
-
     outcome = outcome_now(minutes, snapshot, index)
     if outcome.worst is :at_least(_) { is_unknown = true }
 
@@ -179,7 +179,6 @@ fn count_minute(edit page: Runs<Size, Detail>, minutes: Replay, snapshot: Snapsh
   claim has_overloads(page.found, minutes.frames)
 
   for done, found in over {
-    invariant page.next == old page.next
     invariant are_tallies(page.found, minutes.frames, minutes.next_minute)
     invariant has_overloads(page.found, minutes.earlier_frames())
     invariant every i in 0..done {

@@ -121,7 +121,6 @@ pub fn report(changes: [Change], read_hour: replay.ReadHour, window: Window) -> 
   var tallies = List<Tally?>.filled(roster.breakers.size, none), unwired_minutes = 0
   var minutes = Replay(changes, read_hour, roster, window)
   while minutes.advance(read_hour) is some(snapshot) {
-    invariant minutes.is_of(changes, roster, window) and tallies.size == roster.breakers.size
     invariant every number in 0..tallies.size {
       is_tally_of(tallies[number], minutes.frames, number)
     }

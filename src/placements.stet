@@ -264,18 +264,7 @@ fn tighten_for_each(edit tightest: List<Tightest?>, upcoming: [Dated], snapshot:
     }
   }
 
-  for done, plan in upcoming {
-    invariant tightest.size == old tightest.size
-    invariant every rack in 0..tightest.size {
-      every added: Int {
-        allows(tightest[rack], added)
-          == (allows((old tightest)[rack], added)
-            and every i in 0..done { passes(upcoming[i].wired, snapshot, rack, added) })
-      }
-    }
-
-    tighten(edit tightest, plan.wired, plan.date, snapshot)
-  }
+  for plan in upcoming { tighten(edit tightest, plan.wired, plan.date, snapshot) }
 }
 
 fn tighten(edit tightest: List<Tightest?>, wired: Circuit, wiring_at: Moment, snapshot: Snapshot) {
@@ -291,14 +280,8 @@ fn tighten(edit tightest: List<Tightest?>, wired: Circuit, wiring_at: Moment, sn
   unwired = snapshot.unwired.sum(found => Int(found.watts))
   readings = assume_the_most(snapshot.readings, wired.max_watts)
   rooms = room.rooms(wired, readings, unwired, racks.map(rack => cord_index(rack, :a)))
-  prove every i in 0..racks.size {
-    every added: Int {
-      rooms[i].fits(added) == passes(wired, snapshot, racks[i], added)
-    }
-  }
 
   for i, rack in racks {
-    invariant tightest.size == old tightest.size
     invariant every other in 0..tightest.size {
       every added: Int {
         allows(tightest[other], added)

@@ -76,11 +76,7 @@ fn record_batch(edit state: State, batch: [Reading], now: Moment) {
     every reading in batch { is_on_record(state, reading) }
   }
 
-  for done, reading in batch {
-    invariant adds_only(state, old state, batch)
-    invariant keeps_readings(state, old state)
-    invariant every earlier in batch[..done] { is_on_record(state, earlier) }
-
+  for reading in batch {
     if reading.a_watts is none and reading.b_watts is none {
       fail reading.refusal(error.bad_request(code: "no_watts"), "Send a_watts, b_watts or both.")
     }
@@ -139,8 +135,6 @@ fn remove_readings(edit state: State, rack: Name, window: Window) {
   claim loses_only(state, old state, rack, window)
 
   for part in window.by_hour() {
-    invariant loses_only(state, old state, rack, window)
-
     _ = state.readings.update((start_of_hour(part.from), rack), hour => hour.strike(part))
   }
 }

@@ -168,7 +168,6 @@ pub fn Replay.advance(edit self, read_hour: ReadHour) -> Snapshot? {
   if @timeline.advance_to(at) { @wired = @roster.lay_out(@timeline.wiring) }
   seen = snapshot(@wired, @stored.rows, at)
   spec frame = Frame { wired: @wired, seen, stored: @stored }
-  prove frame.is_true_to(@timeline.changes, @roster)
   @frames = proof_only(@frames + [frame])
   @next_minute = Minute(at + 1m)
   seen

@@ -45,8 +45,6 @@ pub fn Window.by_hour(self) -> List<Window> {
 
   var parts = List<Window>(), from = @from
   while from < @to {
-    invariant @from <= from
-
     to = Minute(min(from.round_down(1h) + 1h, @to))
     parts.push(Window { from, to })
     from = to

@@ -111,7 +111,6 @@ pub fn Wiring.apply(edit self, edits: [Edit]) {
   claim if succeeds { @grew_from(old self, edits) }
 
   for done, step in edits {
-    invariant @grew_from(old self, edits)
     invariant @supplies() <= (old self).supplies()
       or any i in 0..done { edits[i] is :add_supply(_) }
 
