@@ -9,8 +9,10 @@
    it, in every single failure replayed.
 5. At every date, the wiring is at most two trees, with no loop and nothing fed from a breaker that
    isn't there.
-6. A reading or a change that was acknowledged is never lost or silently replaced.
-7. Only meters post readings, only electricians change the wiring, and strangers see nothing.
+6. A reading or a change that was acknowledged is never lost or silently replaced. Only a strike
+   removes a reading, and only one for the rack and the minutes that it names.
+7. Only meters post readings, only electricians change the wiring or strike readings, and strangers
+   see nothing.
 8. No report calls a highest or worst load exact if a missing reading could have made it higher.
 9. A load whose readings are all there is called exact.
 

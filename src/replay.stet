@@ -70,7 +70,8 @@ spec fn Fetched.is_numbered_by(self, roster: Roster) -> Bool {
   }
 }
 
-// One minute of a replay, as claims see it.
+// One minute of a replay. A report's claims are about the frames that it was made from, which it
+// keeps for proofs alone.
 pub type Frame { pub readonly wired: Circuit, pub readonly seen: Snapshot, stored: Fetched }
 
 // Whether the frame has the wiring that was in place at its minute, and that minute's readings.
