@@ -563,6 +563,32 @@ test "for a recommendation alone, a rack's max_watts stands in for a missing rea
   })
 }
 
+test "max_watts doesn't stand in for a cord if the rack's other one drew more than that" {
+  side = each("a", "b")
+  with_split_site(() => {
+    _ = change("00:00", `{"type":"set_max_watts","name":"r2","max_watts":100}`)
+    for (clock, watts) in [("01:00", 100), ("01:01", 1900)] {
+      post_racks(clock, r1: 10, r3: 10)
+      sent = if side == "a" {
+        reading("r2", clock, watts, none)
+      } else {
+        reading("r2", clock, none, watts)
+      }
+
+      expect post_readings([sent]).status() == 204
+    }
+
+    found = placements(1000)
+    expect found.int_at("recommended.size") == 0 and found.int_at("assumed_minutes") == 1
+    expect found.text_at("refused.0.reason") == "missing_readings"
+    expect found.text_at("refused.0.at") == day("01:01")
+
+    _ = change("00:00", `{"type":"set_max_watts","name":"r2","max_watts":3900}`)
+    expect placements(1000).int_at("recommended.size") == 1
+    expect placements(1000).text_at("recommended.0.rack") == "r3"
+  })
+}
+
 test "a rack that's newer than the readings isn't taken to draw nothing" {
   with_read_site(() => {
     _ = change("05:00", `{"type":"add_rack","name":"r4","a":"pa","b":"pb"}`)
