@@ -4,6 +4,7 @@
 // on any that's planned, so the same readings are replayed under each of those too.
 import json { Json }
 import ./circuit { Circuit }
+import ./flow
 import ./history
 import ./layout { cord_index, Roster }
 import ./replay { Frame, Replay, replays, Snapshot }
@@ -242,6 +243,13 @@ fn installed_racks(wired: Circuit) -> List<Size> {
 // A cord that wasn't read might have carried all that its rack can draw.
 fn assume_the_most(readings: [Watts?], max_watts: [Watts?]) -> List<Watts?> {
   claim result == at_most(readings, max_watts)
+
+  // An unread cord is never taken to draw less than its rack's other one was seen to.
+  claim every i in 0..readings.size {
+    if readings[i] is none and result[i] is some(watts) {
+      watts >= flow.watts_read(readings, if i % 2 == 0 { i + 1 } else { i - 1 })
+    }
+  }
 
   List.filled_by(readings.size, i => readings[i] else max_watts[i])
 }
