@@ -37,6 +37,8 @@
 - A missing reading anywhere under those breakers rules a rack out, unless the unread rack has a
   `max_watts`. Each unread cord then counts as that much, for recommendations alone. `max_watts` is
   dated like any edit, so it has to be backdated to cover an old gap.
+- `max_watts` doesn't stand in for a cord in a minute when the rack's other cord drew more than it.
+  That reading stays missing.
 - A rack that's installed or planned after a minute counts as unread for that minute, when it's
   replayed under the later wiring.
 - A reading is accepted for a rack or a cord that isn't wired, since the paperwork may come later.

@@ -75,6 +75,10 @@ pub fn Roster.rack_number(self, name: Str) -> Size? {
 // A cord's position in a list of cords, or of their readings.
 pub fn cord_index(rack: Size, side: Side) -> Size { rack * 2 + Int(side) }
 
+pub fn partner_index(cord: Size) -> Size {
+  if cord % 2 == 0 { cord + 1 } else { cord - 1 }
+}
+
 // A cord is named after its rack, as in "r1:a".
 pub fn Roster.name_of(self, component: Size) -> Text {
   if component < @breakers.size { return @breakers[component] }

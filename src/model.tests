@@ -84,14 +84,21 @@ pub fn Site.gaps(self, posted: Draws) -> List<Text> {
   found
 }
 
+// Fills in the unread cords of each rack that has a maximum, unless it was seen to draw more.
+pub fn Site.assume_the_most(self, draws: Draws) -> Draws {
+  var assumed = copy draws
+  for rack, most in @max_watts {
+    if draws.any((cord, watts) => cord.starts_with("{rack}:") and watts > most) { continue }
+    for side in ["a", "b"] { _ = assumed.get_or_insert("{rack}:{side}", most) }
+  }
+
+  assumed
+}
+
 // Puts the server on each cord in turn, removes each component in turn, and looks at each breaker
 // that the server's power then passes through.
 pub fn Site.survives(self, draws: Draws, unwired: Int, rack: Str, server_watts: Int) -> Bool {
-  var assumed = copy draws
-  for each_rack, most in @max_watts {
-    for side in ["a", "b"] { _ = assumed.get_or_insert("{each_rack}:{side}", most) }
-  }
-
+  assumed = @assume_the_most(draws)
   for side in ["a", "b"] {
     var with_server = copy assumed
     with_server["{rack}:{side}"] = (assumed.get("{rack}:{side}") else return false) + server_watts

@@ -6,7 +6,7 @@ import json { Json }
 import ./circuit { Circuit }
 import ./flow
 import ./history
-import ./layout { cord_index, Roster }
+import ./layout { cord_index, partner_index, Roster }
 import ./replay { Frame, Replay, replays, Snapshot }
 import ./room { Room }
 import ./state { Change }
@@ -60,10 +60,18 @@ spec fn is_installed(wired: Circuit, rack: Int) -> Bool {
     and (wired.cords[rack * 2].path.size > 0 or wired.cords[rack * 2].partner.size > 0)
 }
 
-// Each reading that there is, and for one that's missing, its rack's maximum if that's declared.
+// Each reading that there is, and for one that's missing, its rack's maximum if that's declared and
+// the rack's other cord kept within it.
 spec fn at_most(readings: [Watts?], max_watts: [Watts?]) -> [Watts?] {
   range_list(0, readings.size).map<Watts?>(i => {
-    if readings[i] is not none or i >= max_watts.size { readings[i] } else { max_watts[i] }
+    partner = if i % 2 == 0 { i + 1 } else { i - 1 }
+    if readings[i] is none
+        and max_watts.get(i) is some(some(most))
+        and flow.watts_read(readings, partner) <= most {
+      most
+    } else {
+      readings[i]
+    }
   })
 }
 
@@ -251,12 +259,20 @@ fn assume_the_most(readings: [Watts?], max_watts: [Watts?]) -> List<Watts?> {
     }
   }
 
-  List.filled_by(readings.size, i => readings[i] else max_watts[i])
+  List.filled_by(readings.size, i => readings[i] else stand_in(readings, max_watts, i))
+}
+
+// Returns what an unread cord counts as. A maximum that the other cord has passed is no limit.
+fn stand_in(readings: [Watts?], max_watts: [Watts?], cord: Size) -> Watts? {
+  most = try max_watts[cord]
+  if readings[partner_index(cord)] is some(watts) and watts > most { none } else { most }
 }
 
 fn needs_assuming(wired: Circuit, snapshot: Snapshot) -> Bool {
   for i, reading in snapshot.readings {
-    if reading is none and wired.max_watts[i] is not none { return true }
+    if reading is none and stand_in(snapshot.readings, wired.max_watts, i) is not none {
+      return true
+    }
   }
 
   false

@@ -259,9 +259,7 @@ fn World.is_safe(self, rack: Str, watts: Int) -> Bool {
 // on.
 fn World.is_assumed(self, n: Int) -> Bool {
   draws = @sites[n].account_for(@posted[n]).0
-  [n, 4, 5].any(date => {
-    @sites[date].max_watts.any((rack, _) => not draws.has("{rack}:a") or not draws.has("{rack}:b"))
-  })
+  [n, 4, 5].any(date => @sites[date].assume_the_most(draws) != draws)
 }
 
 test "a rack is recommended just if the server survives in the model" (seed: Int) {
