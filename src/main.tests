@@ -599,6 +599,14 @@ test "a rack that's newer than the readings isn't taken to draw nothing" {
   })
 }
 
+test "a newer rack with one cord counts as its max_watts, and not as twice that" {
+  with_read_site(() => {
+    _ = change("05:00", `{"type":"add_rack","name":"r4","b":"pb"}`)
+    _ = change("05:00", `{"type":"set_max_watts","name":"r4","max_watts":400}`)
+    expect placements(1).int_at("recommended.0.room_watts") == 1600
+  })
+}
+
 test "a reading that's struck is missing until its meter posts another" {
   with_read_site(() => {
     expect electrician().delete("/racks/r1/readings?{between("00:30", "01:01")}").status() == 204
