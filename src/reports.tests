@@ -2,6 +2,7 @@
 import error
 import ./flow { Load }
 import ./model { racks }
+import ./wiring
 import ./worlds { heavy, light, minute, window, World }
 
 fn as_load(found: (Int, Bool)) -> Load {
@@ -292,6 +293,22 @@ test "a rack is recommended just if the server survives in the model" (seed: Int
         and not world.is_safe(verdict.rack, room_watts + 1)
     }
   }
+}
+
+test "an unread rack takes the same room before it's installed as after" (seed: Int) {
+  world = World(seed)
+  var opening = copy world.changes[0]
+  for rack in racks.filter(rack => world.sites[0].has_rack(rack)) {
+    opening.edits.push(:set_max_watts(wiring.Limited { name: Name(rack), max_watts: 2 }))
+  }
+
+  rooms = [-1, 0].map(n => {
+    span = Window { from: minute(n), to: minute(n + 1) }
+    found = placements.report([opening], _ => [], span, 1, minute(4))
+    (found.recommended + found.refused).map(verdict => (copy verdict.rack, verdict.room_watts))
+  })
+
+  expect rooms[0] == rooms[1]
 }
 
 test "the random histories reach every verdict, and overloads" {
