@@ -40,7 +40,7 @@
 - `max_watts` doesn't stand in for a cord in a minute when the rack's other cord drew more than it.
   That reading stays missing.
 - A rack that's installed or planned after a minute counts as unread for that minute, when it's
-  replayed under the later wiring.
+  replayed under the later wiring. If it has one cord, it counts as its `max_watts` just once.
 - A reading is accepted for a rack or a cord that isn't wired, since the paperwork may come later.
   Until then its watts are in no breaker's load, but come off the room of every rack.
 - A reading may be posted again with the same watts. Other watts get 409, and a minute that's more

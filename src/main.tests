@@ -607,6 +607,17 @@ test "a newer rack with one cord counts as its max_watts, and not as twice that"
   })
 }
 
+test "an unread cord still counts as max_watts under a later wiring that unplugs it" {
+  with_split_site(() => {
+    _ = change("00:00", `{"type":"set_max_watts","name":"r3","max_watts":400}`)
+    post_racks("01:00", r1: 0, r2: 0, r3: 0)
+    post_racks("01:01", r1: 0, r2: 0)
+    _ = post_readings([reading("r3", "01:01", none, 10)])
+    _ = change("05:00", `{"type":"move_rack","name":"r3","b":"b1"}`)
+    expect placements(1).int_at("recommended.0.room_watts") == 4000 - 410
+  })
+}
+
 test "a reading that's struck is missing until its meter posts another" {
   with_read_site(() => {
     expect electrician().delete("/racks/r1/readings?{between("00:30", "01:01")}").status() == 204

@@ -89,7 +89,11 @@ pub fn Site.assume_the_most(self, draws: Draws) -> Draws {
   var assumed = copy draws
   for rack, most in @max_watts {
     if draws.any((cord, watts) => cord.starts_with("{rack}:") and watts > most) { continue }
-    for side in ["a", "b"] { _ = assumed.get_or_insert("{rack}:{side}", most) }
+    is_unread = not draws.has("{rack}:a") and not draws.has("{rack}:b")
+    for side in ["a", "b"] {
+      cord = "{rack}:{side}"
+      _ = assumed.get_or_insert(cord, if is_unread and not @parent.has(cord) { 0 } else { most })
+    }
   }
 
   assumed

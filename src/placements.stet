@@ -61,14 +61,15 @@ spec fn is_installed(wired: Circuit, rack: Int) -> Bool {
 }
 
 // Each reading that there is, and for one that's missing, its rack's maximum if that's declared and
-// the rack's other cord kept within it.
-spec fn at_most(readings: [Watts?], max_watts: [Watts?]) -> [Watts?] {
+// the rack's other cord kept within it. An unread rack with one cord has that on just its cord.
+spec fn at_most(wired: Circuit, readings: [Watts?]) -> [Watts?] {
   range_list(0, readings.size).map<Watts?>(i => {
     partner = if i % 2 == 0 { i + 1 } else { i - 1 }
     if readings[i] is none
-        and max_watts.get(i) is some(some(most))
+        and wired.max_watts.get(i) is some(some(most))
         and flow.watts_read(readings, partner) <= most {
-      most
+      is_plugged = wired.cords.get(i) is some(cord) and cord.path.size > 0
+      if is_plugged or flow.is_read(readings, partner) { most } else { 0 }
     } else {
       readings[i]
     }
@@ -81,12 +82,7 @@ spec fn passes(wired: Circuit, seen: Snapshot, rack: Int, added: Int) -> Bool {
   opaque
   unwired = seen.unwired.sum(found => Int(found.watts))
   not is_installed(wired, rack)
-    or room.survives(
-      wired,
-      at_most(seen.readings, wired.max_watts),
-      wired.cords[rack * 2],
-      added + unwired,
-    )
+    or room.survives(wired, at_most(wired, seen.readings), wired.cords[rack * 2], added + unwired)
 }
 
 spec fn always_passes(frames: [Frame], upcoming: [Dated], rack: Int, added: Int) -> Bool {
@@ -249,8 +245,8 @@ fn installed_racks(wired: Circuit) -> List<Size> {
 }
 
 // A cord that wasn't read might have carried all that its rack can draw.
-fn assume_the_most(readings: [Watts?], max_watts: [Watts?]) -> List<Watts?> {
-  claim result == at_most(readings, max_watts)
+fn assume_the_most(wired: Circuit, readings: [Watts?]) -> List<Watts?> {
+  claim result == at_most(wired, readings)
 
   // An unread cord is never taken to draw less than its rack's other one was seen to.
   claim every i in 0..readings.size {
@@ -259,20 +255,22 @@ fn assume_the_most(readings: [Watts?], max_watts: [Watts?]) -> List<Watts?> {
     }
   }
 
-  List.filled_by(readings.size, i => readings[i] else stand_in(readings, max_watts, i))
+  List.filled_by(readings.size, i => readings[i] else stand_in(wired, readings, i))
 }
 
-// Returns what an unread cord counts as. A maximum that the other cord has passed is no limit.
-fn stand_in(readings: [Watts?], max_watts: [Watts?], cord: Size) -> Watts? {
-  most = try max_watts[cord]
-  if readings[partner_index(cord)] is some(watts) and watts > most { none } else { most }
+// Returns what an unread cord counts as.
+fn stand_in(wired: Circuit, readings: [Watts?], cord: Size) -> Watts? {
+  most = try wired.max_watts[cord]
+  match readings[partner_index(cord)] {
+    some(watts) if watts > most => none  // A maximum that the other cord has passed is no limit.
+    none if wired.cords[cord].path.is_empty() => 0  // The rack's only cord stands for all of it.
+    else => most
+  }
 }
 
 fn needs_assuming(wired: Circuit, snapshot: Snapshot) -> Bool {
   for i, reading in snapshot.readings {
-    if reading is none and stand_in(snapshot.readings, wired.max_watts, i) is not none {
-      return true
-    }
+    if reading is none and stand_in(wired, snapshot.readings, i) is not none { return true }
   }
 
   false
@@ -302,7 +300,7 @@ fn tighten(edit tightest: List<Tightest?>, wired: Circuit, wiring_at: Moment, sn
 
   racks = installed_racks(wired)
   unwired = snapshot.unwired.sum(found => Int(found.watts))
-  readings = assume_the_most(snapshot.readings, wired.max_watts)
+  readings = assume_the_most(wired, snapshot.readings)
   rooms = room.rooms(wired, readings, unwired, racks.map(rack => cord_index(rack, :a)))
 
   for i, rack in racks {
