@@ -7,15 +7,13 @@ import server/scenarios { Reply, TestClient, anonymous, as_user, kill, main_host
 
 with scenarios
 
-fn with_server(scene: fn()) {
-  tokens: List<Text> = [
-    "METER_TOKENS=row1:token-of-the-meter",
-    "PLANNER_TOKENS=pat:token-of-the-planner",
-    "ELECTRICIAN_TOKENS=eve:token-of-the-electrician",
-  ]
+const token_lists: List<Text> = [
+  "METER_TOKENS=row1:token-of-the-meter",
+  "PLANNER_TOKENS=pat:token-of-the-planner",
+  "ELECTRICIAN_TOKENS=eve:token-of-the-electrician",
+]
 
-  scenarios.run(main, settings: tokens, scene)
-}
+fn with_server(scene: fn()) { scenarios.run(main, settings: token_lists, scene) }
 
 fn client(role: Str) -> TestClient {
   as_user(role).with_header("authorization", "Bearer token-of-the-{role}")
@@ -113,6 +111,15 @@ test "each route is open only to its roles" {
         expect status != 401 and (status == 403) == not allowed.has(role)
       }
     }
+  })
+}
+
+test "the server doesn't start if one token has two roles" {
+  list = each("METER", "PLANNER", "ELECTRICIAN")
+  owner = each("meter", "planner", "electrician")
+  scenarios.run(main, autostart: false, settings: token_lists, () => {
+    server = scenarios.start_command("{list}_TOKENS=sam:token-of-the-{owner}")
+    expect server.wait_for_exit(5s) == if list.lower_ascii() == owner { none } else { 2 }
   })
 }
 
