@@ -1,5 +1,6 @@
 // Who may do what. Each kind of caller has its own list of tokens, which is read at startup.
 import error
+import settings
 import server/auth
 import server/config
 import server/http { SignedIn }
@@ -15,11 +16,18 @@ pub table Role | number: Int {
 pub type Tokens { meters: config.Tokens, planners: config.Tokens, electricians: config.Tokens }
 
 pub fn Tokens.from_env() -> Tokens {
-  Tokens {
-    meters: config.tokens_from_env("METER_TOKENS"),
-    planners: config.tokens_from_env("PLANNER_TOKENS"),
-    electricians: config.tokens_from_env("ELECTRICIAN_TOKENS"),
+  meters = config.tokens_from_env("METER_TOKENS")
+  planners = config.tokens_from_env("PLANNER_TOKENS")
+  electricians = config.tokens_from_env("ELECTRICIAN_TOKENS")
+  if meters.overlaps(planners) or meters.overlaps(electricians) {
+    fail settings.invalid("METER_TOKENS", "has a token that's in another list too")
   }
+
+  if planners.overlaps(electricians) {
+    fail settings.invalid("PLANNER_TOKENS", "has a token that's in another list too")
+  }
+
+  Tokens { meters, planners, electricians }
 }
 
 pub fn Tokens.sign_in(self, request: http.SignInRequest) -> auth.SignIn<Text> {
