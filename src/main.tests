@@ -236,6 +236,16 @@ test "a batch with a bad reading saves nothing" {
   })
 }
 
+test "a batch can have 10,000 of the longest readings, indented, and no more" {
+  set_time_limit(120s)
+  with_server(() => {
+    longest = reading("r".repeat(64), "01:00", 1_000_000_000, 1_000_000_000)
+    indented = json.pretty(longest).replace("\n", "\n        ")
+    expect post_readings(List.filled(10_000, indented)).status() == 204
+    expect post_readings(List.filled(10_001, indented)).status() == 400
+  })
+}
+
 test "a window runs forward, for at most 366 days" {
   with_server(() => {
     path = "/racks/r1/readings?from=1969-01-01T00:00:00Z&to="
