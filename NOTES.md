@@ -59,6 +59,7 @@
   in the next page.
 - A report uses the changes that were on record when it began. It reads each hour's readings as it
   reaches them, so it may include some that were posted while it ran.
+- A batch of readings may take 4 MB of JSON, and a change 2 MB. A larger one gets 413.
 - A token has one role. The server doesn't start if the same one is in two lists.
 - A name has 1 to 64 letters, digits, hyphens or underscores, and case matters. A name that's removed
   and added again is the same rack or breaker. Watts are whole numbers, up to a gigawatt.

@@ -9,7 +9,8 @@ import ./state { database, Signature, State, Strike }
 import ./units { Minute, Name, Paging, Side, Watts, Window }
 
 pub fn add_routes(edit router: http.Router<Text>) {
-  router.write("POST /readings", post)
+  // A full batch with long names is over the usual 2 MB if it's indented.
+  router.with(http.Options { max_body: 4_000_000 }, group => group.write("POST /readings", post))
   router.read("GET /racks/:rack/readings", list)
   router.write("DELETE /racks/:rack/readings", strike)
   router.read("GET /strikes", list_strikes)
