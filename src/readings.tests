@@ -1,0 +1,18 @@
+fn minute(n: Int) -> Minute { Minute(Moment.epoch() + 1m * n) }
+
+// Returns a store with a reading of r1 for each of these minutes, and one of r2.
+fn read_at(minutes: [u8]) -> State {
+  var state = State {}
+  record(edit state, Reading { rack: "r2", at: minute(0), a_watts: 1, b_watts: 1 })
+  for n in minutes {
+    record(edit state, Reading { rack: "r1", at: minute(n), a_watts: 0, b_watts: n })
+  }
+
+  state
+}
+
+test "striking all of a rack's readings leaves no row for reports to fetch" {
+  var state = read_at([5])
+  remove_readings(edit state, "r1", Window { from: minute(5), to: minute(6) })
+  expect state.readings_in(minute(0)).size == 1
+}
