@@ -16,3 +16,15 @@ test "striking all of a rack's readings leaves no row for reports to fetch" {
   remove_readings(edit state, "r1", Window { from: minute(5), to: minute(6) })
   expect state.readings_in(minute(0)).size == 1
 }
+
+test "a strike leaves the store as if its readings had never come" (
+  sent: List<u8>,
+  from: u8,
+  more: u8,
+) {
+  to = Int(from) + more + 1
+  var state = read_at(sent)
+  remove_readings(edit state, "r1", Window { from: minute(from), to: minute(to) })
+  expected = read_at(sent.filter(n => n < from or n >= to))
+  expect state.readings.all().to_list() == expected.readings.all().to_list()
+}
