@@ -24,6 +24,8 @@ fn slot(at: Minute, side: Side) -> Int { at.seconds().floor_div(60).floor_mod(60
 
 pub fn Hour.get(self, at: Minute, side: Side) -> Watts? { @slots[slot(at, side)] }
 
+pub fn Hour.is_empty(self) -> Bool { self == Hour() }
+
 // Returns false if the cord already has another reading for that minute.
 pub fn Hour.record(edit self, at: Minute, side: Side, watts: Watts) -> Bool {
   claim result == ((old self).get(at, side) is none or (old self).get(at, side) == watts)

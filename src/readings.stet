@@ -124,8 +124,8 @@ fn strike(electrician: Electrician, request: Request, rack: Name, window: Window
 spec fn loses_only(after: State, before: State, rack: Name, window: Window) -> Bool {
   every key: (Moment, Name) {
     if before.readings.row(key) is some(was) {
-      after.readings.row(key) is some(hour)
-        and (key.1 == rack or hour.keeps_all_of(was))
+      hour = after.readings.row(key) else Hour()
+      (key.1 == rack or hour.keeps_all_of(was))
         and was.keeps_all_of(hour)
         and hour.matches_outside(was, key.0, window.from, window.to)
     }
@@ -136,7 +136,10 @@ fn remove_readings(edit state: State, rack: Name, window: Window) {
   claim loses_only(state, old state, rack, window)
 
   for part in window.by_hour() {
-    _ = state.readings.update((start_of_hour(part.from), rack), hour => hour.strike(part))
+    key = (start_of_hour(part.from), rack)
+    var hour = state.readings.get(key) else continue
+    hour.strike(part)
+    if hour.is_empty() { state.readings.remove(key) } else { state.readings.put(key, hour) }
   }
 }
 
