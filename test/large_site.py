@@ -11,6 +11,7 @@ import subprocess
 import sys
 import tempfile
 import time
+import urllib.error
 import urllib.request
 
 HOURS, CHANGES, PLANNED = [int(arg) for arg in sys.argv[1:]] or [6, 3, 1]
@@ -133,6 +134,23 @@ def check_longest_strike():
         assert [reading["at"] for reading in found["readings"]] == [stamp(left)]
 
 
+def check_made_up_racks():
+    """A meter that makes up half a million racks stops neither the reports nor the real meters."""
+    def is_accepted(racks):
+        batch = [{"rack": rack, "at": stamp(MINUTES), "a_watts": 1} for rack in racks]
+        try:
+            call("meter", "/readings", {"readings": batch})
+            return True
+        except urllib.error.HTTPError as refusal:
+            assert refusal.code == 409
+            return False
+
+    accepted = [is_accepted(f"x{post}-{i}" for i in range(BATCH)) for post in range(50)]
+    assert is_accepted(f"r{rack}" for rack in range(RACKS))
+    assert report(f"/load?at={stamp(MINUTES)}")["breakers"]["a"]["watts"] == {"exactly": RACKS}
+    assert accepted == [True] * 2 + [False] * 48
+
+
 with tempfile.TemporaryDirectory(dir=".") as folder:
     server = start(folder)
     try:
@@ -143,6 +161,7 @@ with tempfile.TemporaryDirectory(dir=".") as folder:
         server = start(folder)
         check_reports()
         check_longest_strike()
+        check_made_up_racks()
         server.terminate()
         assert server.wait(30) == 0
     finally:
