@@ -43,6 +43,8 @@
   replayed under the later wiring. If it has one cord, it counts as its `max_watts` just once.
 - A reading is accepted for a rack or a cord that isn't wired, since the paperwork may come later.
   Until then its watts are in no breaker's load, but come off the room of every rack.
+- A batch gets 409 if it adds a rack that's in no change, past or planned, to an hour that would then
+  have over 20,000 racks. Striking all of a rack's readings in that hour frees its place.
 - A reading may be posted again with the same watts. Other watts get 409, and a minute that's more
   than five minutes ahead of the server's clock gets 400.
 - Changes for the same minute take effect in the order they were posted. A change or a withdrawal

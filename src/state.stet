@@ -71,6 +71,23 @@ pub fn State.readings_in(self, start: Moment) -> List<(Name, Hour)> {
   @readings.all().under(start).map(row => (row.key().1, row.value()))
 }
 
+// A report holds all of an hour's rows at once, and a meter can make up any number of racks.
+const max_racks_in_an_hour = 20_000
+
+// Whether a rack that's in no change has joined an hour, which now has more than `limit` racks.
+fn State.crowds_an_hour(self, before: State, limit: Int) -> Bool {
+  var newcomers = Map<Moment, List<Name>>()
+  _ = @readings.all_changes(before.readings, ((start, rack), old_row, _) => {
+    if old_row is none { newcomers.get_or_insert(start, []).push(rack) }
+    true
+  })
+
+  newcomers.retain((start, _) => @readings.count_under(start) > limit)
+  if newcomers.is_empty() { return false }
+  roster = history.roster(@changes_in_force())
+  newcomers.any((_, racks) => racks.any(rack => roster.rack_number(rack) is none))
+}
+
 pub const database = saved_state.Database<State>.new()
 
 pub State is saved_state.Stored {
@@ -91,6 +108,12 @@ pub State is saved_state.Stored {
     })
 
     tx.guard_rule("only a meter adds a reading", may_record)
+
+    tx.guard_rule(
+      "racks that were never wired can't crowd an hour",
+      not after.crowds_an_hour(before, max_racks_in_an_hour),
+      message: "An hour has too many racks to take another that was never wired.",
+    )
 
     on_record = changes.all_changes(before.changes, (_, old_change, new_change) => {
       was = old_change else return true

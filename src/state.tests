@@ -101,3 +101,16 @@ test "only an electrician puts a strike on record" {
   role = each(Role.all)
   expect is_allowed(role, state => add_strike(edit state, "2")) == (role == :electrician)
 }
+
+test "a full hour refuses only a new rack that was never wired" {
+  var before = State {}
+  wired = wiring.Plugged { name: "wired", a: "A", b: none }
+  before.changes.insert("1", Change { ..some_change, edits: [:add_rack(wired)] })
+  before.readings.put((minute(60), "next-hour"), Hour())
+  put_reading(edit before, "present", 5)
+
+  (rack, limit) = (Name(each("wired", "present", "new")), each(0..=2))
+  var after = copy before
+  put_reading(edit after, rack, 6)
+  expect after.crowds_an_hour(before, limit) == (rack == "new" and limit < 2)
+}
