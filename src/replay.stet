@@ -182,11 +182,21 @@ pub fn pause() {
   }
 }
 
+// A claim can name this call, which it can't do for a parameter's.
+fn ask_store(read_hour: ReadHour, start: Moment) -> List<(Name, Hour)> { read_hour(start) }
+
 fn fetch(read_hour: ReadHour, roster: Roster, start: Moment) -> Fetched {
   claim if succeeds { result.start == start and result.is_numbered_by(roster) }
 
-  rows =
-    read_hour(start).map(((rack, hour)) => Row { rack, number: roster.rack_number(rack), hour })
+  // It has all that the store gave for that hour, even of a rack that was never wired.
+  claim if succeeds {
+    last ask_store(start: start) returned given
+      and result.rows.size == given.size
+      and every i, row in result.rows { row.rack == given[i].0 and row.hour == given[i].1 }
+  }
+
+  rows = ask_store(read_hour, start)
+    .map(((rack, hour)) => Row { rack, number: roster.rack_number(rack), hour })
   Fetched { start, rows }
 }
 
