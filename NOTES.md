@@ -1,5 +1,25 @@
 # Notes
 
+## Open questions for the owner
+
+The spec is silent on these. Each says what the service does until someone decides otherwise.
+
+1. **Should a rack be recommended if its removal is planned?** It is, and the reply doesn't say so,
+   though one that's planned to lose a single cord is refused. Refusing it would also rule out a rack
+   that has years left, or that's only out for a move.
+2. **How far is `max_watts` trusted?** It stands in for a missing reading even if the rack drew more
+   in another minute, and even if the window has no readings at all, which only `assumed_minutes`
+   shows. Either could be refused. On the cautious side, a rack with two unread cords counts as twice
+   its maximum, where once would do.
+3. **Should unwired power make a load inexact?** It doesn't. A load is exact under the wiring on
+   record, and the reply shows unwired power beside it. An unwired rack owes no readings, so a minute
+   that its meter skips takes nothing off the room. The alternative is `at_least` everywhere, and no
+   recommendation, until the paperwork comes.
+4. **Should a meter be tied to its racks?** Any meter can post for any rack and any past minute, with
+   no quota, and a reading doesn't record who sent it. So a stolen token can fill the disk, or post
+   false readings first, which get the real meter's whole batches refused until they're struck.
+5. **How large can a site be?** It's built for about 1,000 racks. README.md says where it stops.
+
 ## Rules that must always hold
 
 1. A breaker's load is the exact sum of what it fed at that minute, under the wiring then in place.
