@@ -1,25 +1,5 @@
 # Notes
 
-## Open questions for the owner
-
-The spec is silent on these. Each says what the service does until someone decides otherwise.
-
-1. **Should a rack be recommended if its removal is planned?** It is, and the reply doesn't say so,
-   though one that's planned to lose a single cord is refused. Refusing it would also rule out a rack
-   that has years left, or that's only out for a move.
-2. **How far is `max_watts` trusted?** It stands in for a missing reading even if the rack drew more
-   in another minute, and even if the window has no readings at all, which only `assumed_minutes`
-   shows. Either could be refused. On the cautious side, a rack with two unread cords counts as twice
-   its maximum, where once would do.
-3. **Should unwired power make a load inexact?** It doesn't. A load is exact under the wiring on
-   record, and the reply shows unwired power beside it. An unwired rack owes no readings, so a minute
-   that its meter skips takes nothing off the room. The alternative is `at_least` everywhere, and no
-   recommendation, until the paperwork comes.
-4. **Should a meter be tied to its racks?** Any meter can post for any rack and any past minute, with
-   no quota, and a reading doesn't record who sent it. So a stolen token can fill the disk, or post
-   false readings first, which get the real meter's whole batches refused until they're struck.
-5. **How large can a site be?** It's built for about 1,000 racks. README.md says where it stops.
-
 ## Rules that must always hold
 
 1. A breaker's load is the exact sum of what it fed at that minute, under the wiring then in place.
@@ -57,12 +37,16 @@ The spec is silent on these. Each says what the service does until someone decid
 - A missing reading anywhere under those breakers rules a rack out, unless the unread rack has a
   `max_watts`. Each unread cord then counts as that much, for recommendations alone. `max_watts` is
   dated like any edit, so it has to be backdated to cover an old gap.
+- `max_watts` may stand in for a window that has no readings at all. `assumed_minutes` shows it.
 - `max_watts` doesn't stand in for a cord in a minute when the rack's other cord drew more than it.
   That reading stays missing.
 - A rack that's installed or planned after a minute counts as unread for that minute, when it's
   replayed under the later wiring. If it has one cord, it counts as its `max_watts` just once.
 - A reading is accepted for a rack or a cord that isn't wired, since the paperwork may come later.
   Until then its watts are in no breaker's load, but come off the room of every rack.
+- Unwired power is shown beside a load, and doesn't make it inexact.
+- Any meter may post for any rack, with no quota.
+- The service is for about 1,000 racks, with the limits that README.md gives.
 - A batch gets 409 if it adds a rack that's in no change, past or planned, to an hour that would then
   have over 20,000 racks. Striking all of a rack's readings in that hour frees its place.
 - A reading may be posted again with the same watts. Other watts get 409, and a minute that's more
