@@ -659,6 +659,50 @@ test "whatever fails, readings are struck just if the strike is on record" {
   })
 }
 
+// Like the split site, but b1 has 5,000 watts too, and r2 can draw at most 1,000.
+fn with_declared_site(scene: fn()) {
+  with_split_site(() => {
+    edits = `
+      {"type":"set_rating","name":"b1","rating_watts":5000},
+      {"type":"set_max_watts","name":"r2","max_watts":1000}
+      `
+
+    expect change("00:00", edits).status() == 201
+    scene()
+  })
+}
+
+fn is_unknown_name(reply: Reply, name: Str) -> Bool {
+  reply.status() == 400
+    and reply.text_at("error") == "unknown_name"
+    and reply.text_at("field") == name
+}
+
+test "a misspelt query name gets no report" {
+  with_declared_site(() => {
+    post_racks("12:00", r1: 250, r2: 1500, r3: 100)
+    path = "/load?at={day("12:00")}"
+    expect is_unknown_name(planner().get("{path}&witout=A"), "witout")
+    expect anonymous().get("{path}&witout=A").status() == 401
+    expect planner().get("{path}&without=A").json_at("breakers.b1.watts") == `{"exactly":3500}`
+  })
+}
+
+test "a write with an unknown query name changes nothing" {
+  with_declared_site(() => {
+    post_racks("12:00", r1: 250)
+    strike = electrician().delete("/racks/r1/readings?{between("12:00", "12:01")}&cord=a")
+    expect is_unknown_name(strike, "cord")
+    expect readings_of("r1").json_at("readings")
+      == `[{"at":"2027-02-28T12:00:00.000Z","a_watts":250,"b_watts":250}]`
+    expect planner().get("/strikes").int_at("strikes.size") == 0
+
+    removal = `{"at":"2027-02-28T13:00:00Z","edits":[{"type":"remove_rack","name":"r3"}]}`
+    expect is_unknown_name(electrician().post("/changes?dry_run=true", removal), "dry_run")
+    expect planner().get("/changes").int_at("changes.size") == 2
+  })
+}
+
 // The files that hold the readings. A compaction writes a new one, and removes the old.
 fn table_files() -> List<Text> {
   main_host().edit_disk(disk => disk.files.keys().filter(name => name.ends_with(".table")))
