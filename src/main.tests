@@ -1,6 +1,7 @@
 // These tests run the real server on a simulated network, disk and clock.
 import json
 import tasks
+import url
 import server/access_test { Customer }
 import server/request_search
 import server/scenarios { Reply, TestClient, anonymous, as_user, kill, main_host, start, wait }
@@ -84,31 +85,41 @@ test "a change needs a whole minute, an edit and good values" {
   })
 }
 
-// Each route, and the roles that may call it.
-const routes: List<(Text, Text, List<Text>)> = [
-  ("POST", "/changes", ["electrician"]),
-  ("POST", "/changes/1/withdraw", ["electrician"]),
-  ("POST", "/readings", ["meter"]),
-  ("GET", "/racks/r1/readings", ["planner", "electrician"]),
-  ("GET", "/load", ["planner", "electrician"]),
-  ("GET", "/peaks", ["planner", "electrician"]),
-  ("GET", "/overloads", ["planner", "electrician"]),
-  ("GET", "/gaps", ["planner", "electrician"]),
-  ("GET", "/placements", ["planner", "electrician"]),
-  ("DELETE", "/racks/r1/readings", ["electrician"]),
-  ("GET", "/strikes", ["planner", "electrician"]),
-  ("GET", "/changes", ["planner", "electrician"]),
-  ("GET", "/wiring", ["planner", "electrician"]),
+// `query` has every name that the route takes.
+data Route { method: Text, path: Text, roles: List<Text>, query: Text = "" }
+
+const an_hour = "from=2027-02-28T01:00:00Z&to=2027-02-28T02:00:00Z"
+
+fn read_route(path: Str, query: Str) -> Route {
+  Route { method: "GET", path, roles: ["planner", "electrician"], query }
+}
+
+const routes: List<Route> = [
+  Route { method: "POST", path: "/changes", roles: ["electrician"] },
+  Route { method: "POST", path: "/changes/1/withdraw", roles: ["electrician"] },
+  Route { method: "POST", path: "/readings", roles: ["meter"] },
+  Route { method: "DELETE", path: "/racks/r1/readings", roles: ["electrician"], query: an_hour },
+  read_route("/racks/r1/readings", an_hour),
+  read_route("/load", "at=2027-02-28T01:00:00Z&without=A"),
+  read_route("/peaks", an_hour),
+  read_route("/overloads", "{an_hour}&limit=1"),
+  read_route("/gaps", "{an_hour}&limit=1"),
+  read_route("/placements", "{an_hour}&watts=1"),
+  read_route("/strikes", "cursor=&limit=1"),
+  read_route("/changes", "cursor=&limit=1"),
+  read_route("/wiring", "at=2027-02-28T01:00:00Z"),
 ]
 
 test "each route is open only to its roles" {
+  query = each("", "?unknown=1")
   with_site(() => {
-    for (method, path, allowed) in routes {
+    for route in routes {
+      (method, path) = (route.method, route.path + query)
       expect anonymous().call(method, path, "").status() == 401
       expect client("stranger").call(method, path, "").status() == 401
       for role in ["meter", "planner", "electrician"] {
         status = client(role).call(method, path, "").status()
-        expect status != 401 and (status == 403) == not allowed.has(role)
+        expect status != 401 and (status == 403) == not route.roles.has(role)
       }
     }
   })
@@ -123,11 +134,12 @@ test "the server doesn't start if one token has two roles" {
   })
 }
 
-test "no route is left out of the test of roles" {
+test "no route is left out of the tests of roles and query names" {
   with_server(() => {
     for (method, pattern) in scenarios.served_routes() {
       path = pattern.replace(":id", "1").replace(":rack", "r1")
-      expect path == "/healthz" or routes.any(route => route.0 == method and route.1 == path)
+      expect path == "/healthz"
+        or routes.any(route => route.method == method and route.path == path)
     }
   })
 }
@@ -700,6 +712,51 @@ test "a write with an unknown query name changes nothing" {
     removal = `{"at":"2027-02-28T13:00:00Z","edits":[{"type":"remove_rack","name":"r3"}]}`
     expect is_unknown_name(electrician().post("/changes?dry_run=true", removal), "dry_run")
     expect planner().get("/changes").int_at("changes.size") == 2
+  })
+}
+
+// Sends the route a body that it would accept.
+fn Route.call(self, query: Str) -> Reply {
+  body = match (@method[..], @path[..]) {
+    ("POST", "/changes") =>
+      `{"at":"2027-02-28T05:00:00Z","edits":[{"type":"set_rating","name":"A","rating_watts":1}]}`
+    ("POST", "/readings") => `{"readings":[{"rack":"r1","at":"2027-02-28T05:00:00Z","a_watts":1}]}`
+    else => ""
+  }
+
+  change_id = planner().get("/changes").text_at("changes.0.id")
+  client(@roles[0]).call(@method, "{@path.replace("/1/", "/{change_id}/")}?{query}", body)
+}
+
+fn all_on_record() -> List<Text> {
+  [planner().get("/changes").body, planner().get("/strikes").body, readings_of("r1").body]
+}
+
+fn Route.names(self) -> List<Text> { url.parse_query(@query).map(param => copy param.name) }
+
+test "every route either reads a query name or refuses it, and then changes nothing" {
+  names = Set.of(routes.flat_map(route => route.names()) + ["rack", "id", "AT", "at[]", "é", ""])
+  route = routes[each(0..routes.size)]
+  with_read_site(() => {
+    before = all_on_record()
+    for name in names {
+      reply = route.call("{route.query}&{name.percent_encode()}=1")
+      if route.names().has(name) {
+        // Only a name that's read is refused for coming twice.
+        expect reply.text_at("error") == "bad_request" and reply.text_at("field") == name
+      } else {
+        expect is_unknown_name(reply, name)
+
+        // It's named even if it has no value, and the names that the route needs are missing.
+        if name != "" {
+          expect is_unknown_name(route.call(name.percent_encode()), name)
+        }
+      }
+    }
+
+    expect all_on_record() == before
+    expect route.call(route.query).status() < 300
+    expect (all_on_record() == before) == (route.method == "GET")
   })
 }
 
