@@ -15,6 +15,7 @@
    see nothing.
 8. No report calls a highest or worst load exact if a missing reading could have made it higher.
 9. A load whose readings are all there is called exact.
+10. A request with a query name that isn't understood gets no report and changes nothing.
 
 ## Other rules
 

@@ -5,6 +5,7 @@ import server/auth
 import server/config
 import server/http { SignedIn }
 import server/verbs
+import ./query_names
 
 // The number that the server library knows each role by. A higher one doesn't include a lower.
 pub table Role | number: Int {
@@ -42,12 +43,17 @@ fn sign_in_as(role: Role, proof: auth.Proof?) -> auth.SignIn<Text> {
   auth.by_proof_lookup(proof, proved => :found("{role}:{proved.id}", role.number))
 }
 
+// Each caller's `admit` also checks the query's names, since that has to come after a 403, and
+// before any input is read.
+data Given { request: http.Request }
+
 pub check Meter { pub readonly caller: SignedIn<Text> }
 
 pub Meter is verbs.Caller<Text> {
   checks = ["meter"]
-  fn admit(take by: SignedIn<Text>, _given: (), edit _tx: verbs.NoDatabase) -> Meter {
+  fn admit(take by: SignedIn<Text>, given: Given, edit _tx: verbs.NoDatabase) -> Meter {
     if by.role != Role.meter.number { fail error.forbidden() }
+    query_names.refuse_unknown(given.request)
     Meter { caller: by }
   }
 }
@@ -56,8 +62,9 @@ pub check Electrician { pub readonly caller: SignedIn<Text> }
 
 pub Electrician is verbs.Caller<Text> {
   checks = ["electrician"]
-  fn admit(take by: SignedIn<Text>, _given: (), edit _tx: verbs.NoDatabase) -> Electrician {
+  fn admit(take by: SignedIn<Text>, given: Given, edit _tx: verbs.NoDatabase) -> Electrician {
     if by.role != Role.electrician.number { fail error.forbidden() }
+    query_names.refuse_unknown(given.request)
     Electrician { caller: by }
   }
 }
@@ -68,11 +75,12 @@ pub check Reader {}
 pub Reader is verbs.Caller<Text> {
   checks = ["planner or electrician"]
   may_write = false
-  fn admit(take by: SignedIn<Text>, _given: (), edit _tx: verbs.NoDatabase) -> Reader {
+  fn admit(take by: SignedIn<Text>, given: Given, edit _tx: verbs.NoDatabase) -> Reader {
     if by.role != Role.planner.number and by.role != Role.electrician.number {
       fail error.forbidden()
     }
 
+    query_names.refuse_unknown(given.request)
     Reader {}
   }
 }

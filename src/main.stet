@@ -11,10 +11,16 @@ import server/saved_state
 import server/saved_state_disk
 import ./access
 import ./changes
+import ./query_names
 import ./readings
 import ./refusals
 import ./reports
 import ./state { database }
+
+// Whatever its caller, no route answers unless its query's names have passed.
+claim before http.route_answers(_, _, answer) inside http.run_route {
+  if answer is :passed(_) { query_names.refuse_unknown returned _ }
+}
 
 fn add_routes(edit router: http.Router<Text>) {
   changes.add_routes(edit router)

@@ -760,6 +760,15 @@ test "every route either reads a query name or refuses it, and then changes noth
   })
 }
 
+test "a name may be escaped, HEAD takes the names of GET, and /healthz takes any" {
+  with_site(() => {
+    expect planner().get("/changes?%6cimit=1&").status() == 200
+    expect planner().call("HEAD", "/changes?limit=1", "").status() == 200
+    expect planner().call("HEAD", "/changes?limt=1", "").status() == 400
+    expect anonymous().get("/healthz?probe=1").status() == 200
+  })
+}
+
 // The files that hold the readings. A compaction writes a new one, and removes the old.
 fn table_files() -> List<Text> {
   main_host().edit_disk(disk => disk.files.keys().filter(name => name.ends_with(".table")))
@@ -776,7 +785,7 @@ fn crawl() {
 
 test "a report gives the same answer if the store compacts its files meanwhile" {
   set_time_limit(120s)
-  route = each("/peaks", "/overloads", "/gaps", "/placements")
+  route = each("/peaks?", "/overloads?", "/gaps?", "/placements?watts=1&")
   with_server(() => {
     expect change("01:00", split_site).status() == 201
     for rack in ["r1", "r2", "r3"] {
@@ -790,7 +799,7 @@ test "a report gives the same answer if the store compacts its files meanwhile" 
     expect post_readings([reading("r9", "01:01", 5, none)]).status() == 204
 
     // The readings are at the window's end, so the report comes to them after the compaction.
-    path = "{route}?watts=1&from=2026-03-01T00:00:00Z&to={day("01:02")}"
+    path = "{route}from=2026-03-01T00:00:00Z&to={day("01:02")}"
     undisturbed = planner().get(path)
     expect undisturbed.status() == 200 and undisturbed.contains(day("01:01"))
 
@@ -819,10 +828,11 @@ fn use_every_route(name: Str) -> Customer {
   _ = post_readings([reading(name, "01:00", 1, 2), reading("r1", "01:00", 9000, 2)])
   _ = electrician().delete("/racks/{name}/readings?{between("01:00", "01:01")}")
   _ = load_at("01:00", "A")
-  for path in ["/racks/r1/readings", "/peaks", "/overloads", "/gaps", "/placements"] {
-    _ = planner().get("{path}?{between("01:00", "01:02")}&watts=1")
+  for path in ["/racks/r1/readings", "/peaks", "/overloads", "/gaps"] {
+    _ = planner().get("{path}?{between("01:00", "01:02")}")
   }
 
+  _ = placements(1)
   Customer { people: [electrician(), planner(), client("meter")] }
 }
 
