@@ -769,6 +769,20 @@ test "a name may be escaped, HEAD takes the names of GET, and /healthz takes any
   })
 }
 
+fn rate_a_at(at: Str) -> Reply {
+  edits = `[{"type":"set_rating","name":"A","rating_watts":1}]`
+  electrician().post("/changes", "\{\"at\":\"{at}\",\"edits\":{edits}}")
+}
+
+test "an offset can't push a time out of the years 0000 to 9999" {
+  with_site(() => {
+    expect rate_a_at("9999-12-31T23:30:00-01:00").status() == 400
+    expect planner().get("/changes").int_at("changes.size") == 1
+    expect rate_a_at("9999-12-31T23:59:00Z").status() == 201
+    expect planner().get("/wiring?at=0000-01-01T00:30:00%2B01:00").status() == 400
+  })
+}
+
 // The files that hold the readings. A compaction writes a new one, and removes the old.
 fn table_files() -> List<Text> {
   main_host().edit_disk(disk => disk.files.keys().filter(name => name.ends_with(".table")))
