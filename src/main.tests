@@ -783,6 +783,57 @@ test "an offset can't push a time out of the years 0000 to 9999" {
   })
 }
 
+// Sends the time in each place that takes one. A window's other end is always a good time.
+fn send_everywhere(at: Str) -> List<Reply> {
+  is_early = at.starts_with("0000") or at.starts_with("-")
+  sent = at.percent_encode()
+  window = if is_early {
+    "from={sent}&to=0000-01-01T01:00:00Z"
+  } else {
+    "from=9999-12-31T23:00:00Z&to={sent}"
+  }
+
+  var replies = List<Reply>()
+  for route in routes {
+    if route.names().has("at") { replies.push(route.call("at={sent}")) }
+    if route.names().has("from") {
+      replies.push(route.call(route.query.replace(an_hour, window)))
+    }
+  }
+
+  edits = `[{"type":"add_supply","name":"C","rating_watts":1},{"type":"remove_breaker","name":"C"}]`
+  replies.push(electrician().post("/changes", "\{\"at\":\"{at}\",\"edits\":{edits}}"))
+  if is_early {  // A late reading is refused anyway, as its minute hasn't come.
+    replies.push(post_readings([
+      json.object().put("rack", "r1").put("at", at).put("a_watts", 1).finish(),
+    ]))
+  }
+
+  replies
+}
+
+test "wherever a time is sent, it's accepted just if it's in the years 0000 to 9999 in UTC" {
+  (at, is_good) = each<(Str, Bool)>(
+    ("0000-01-01T00:00:00Z", true),
+    ("0000-01-01T01:00:00+01:00", true),
+    ("0000-01-01T00:59:00+01:00", false),
+    ("-000001-12-31T23:59:00Z", false),
+    ("9999-12-31T23:59:00Z", true),
+    ("9999-12-31T22:59:00-01:00", true),
+    ("9999-12-31T23:00:00-01:00", false),
+    ("+010000-01-01T00:00:00Z", false),
+  )
+
+  with_site(() => {
+    before = all_on_record()
+    for reply in send_everywhere(at) {
+      expect if is_good { reply.status() < 300 } else { reply.status() == 400 }
+    }
+
+    expect (all_on_record() == before) == not is_good
+  })
+}
+
 // The files that hold the readings. A compaction writes a new one, and removes the old.
 fn table_files() -> List<Text> {
   main_host().edit_disk(disk => disk.files.keys().filter(name => name.ends_with(".table")))
