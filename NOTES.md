@@ -21,6 +21,8 @@
 
 - Time moves in whole minutes, and every cord owes one reading for each. A time that isn't a whole
   minute is refused, and no reading is carried forward.
+- A time that's already on record and outside the years 0000 to 9999 stays, and is shown with a sign
+  and a six-digit year. Such a change can still be withdrawn.
 - Meters measure each cord, and not a rack as a whole.
 - A recommendation answers to the wiring in place at each minute replayed, to today's, and to each
   one that's already dated in the future. So a breaker that was upgraded during the window still

@@ -6,7 +6,7 @@ import server/verbs { Verbs }
 import ./access { Electrician, Reader }
 import ./history
 import ./state { Change, database, Signature, State }
-import ./units { Minute, Name, Paging }
+import ./units { Name, Paging, SentMinute }
 import ./wiring { Breaker, Edit, Rack }
 
 pub fn add_routes(edit router: http.Router<Text>) {
@@ -18,7 +18,7 @@ pub fn add_routes(edit router: http.Router<Text>) {
 
 type Edits = List<Edit> where not it.is_empty(), "can't be empty"
 
-data NewChange is Json { at: Minute, edits: Edits }
+data NewChange is Json { at: SentMinute, edits: Edits }
 data Posted is Json { id: Text }
 
 fn post(electrician: Electrician, request: Request, new: NewChange) -> Response {
@@ -71,7 +71,7 @@ fn list(_: Reader, request: Request, paging: Paging) -> ChangeList {
   })
 }
 
-data When is http.Query { at: Minute? }
+data When is http.Query { at: SentMinute? }
 data WiringReply is Json { breakers: Map<Name, Breaker>, racks: Map<Name, Rack> }
 
 fn show_wiring(_: Reader, request: Request, when: When) -> WiringReply {

@@ -6,7 +6,7 @@ import server/verbs { Verbs }
 import ./access { Electrician, Meter, Reader }
 import ./hours { Hour, start_of_hour }
 import ./state { database, Signature, State, Strike }
-import ./units { Minute, Name, Paging, Side, Watts, Window }
+import ./units { Minute, Name, Paging, SentMinute, Side, Watts, Window }
 
 pub fn add_routes(edit router: http.Router<Text>) {
   // A full batch with long names is over the usual 2 MB if it's indented.
@@ -17,7 +17,7 @@ pub fn add_routes(edit router: http.Router<Text>) {
 }
 
 // What a rack drew through each cord. Its two cords may have separate meters.
-data Reading { rack: Name, at: Minute, a_watts: Watts?, b_watts: Watts? }
+data Reading { rack: Name, at: SentMinute, a_watts: Watts?, b_watts: Watts? }
 
 // Other writers wait while a batch is saved.
 type Batch = List<Reading> where it.size <= 10_000, "can have at most 10,000 readings"

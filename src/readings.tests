@@ -1,4 +1,4 @@
-fn minute(n: Int) -> Minute { Minute(Moment.epoch() + 1m * n) }
+fn minute(n: Int) -> SentMinute { SentMinute(Moment.epoch() + 1m * n) }
 
 // Returns a store with a reading of r1 for each of these minutes, and one of r2.
 fn read_at(minutes: [u8]) -> State {

@@ -10,7 +10,7 @@ import ./overloads
 import ./peaks
 import ./placements
 import ./state { Change, database }
-import ./units { Minute, Name, PageSize, SomeWatts, Window }
+import ./units { Name, PageSize, SentMinute, SomeWatts, Window }
 
 pub fn add_routes(edit router: http.Router<Text>) {
   // No report holds a read of the store open while it replays, where a compaction could end it.
@@ -34,7 +34,7 @@ fn hour_for(request: Request, start: Moment) -> List<(Name, Hour)> {
   database.read(request, state => state.readings_in(start))
 }
 
-data LoadQuery is http.Query { at: Minute, without: Text? }
+data LoadQuery is http.Query { at: SentMinute, without: Text? }
 
 fn show_load(_: Reader, request: Request, query: LoadQuery) -> loads.Report {
   loads.report(changes_for(request), start => hour_for(request, start), query.at, query.without)

@@ -2,6 +2,7 @@
 import error
 import ./flow { Load }
 import ./model { racks }
+import ./units { SentMinute }
 import ./wiring
 import ./worlds { heavy, light, minute, window, World }
 
@@ -110,11 +111,11 @@ test "the pages of overloads have each overloaded minute once, and each run's wo
       page = overloads.report(
         world.changes,
         start => world.state.readings_in(start),
-        Window { from: Minute(from), to: minute(4) },
+        Window { from: SentMinute(from), to: minute(4) },
         limit,
       )
       for run in page.overloads {
-        for at in (Window { from: Minute(run.from), to: Minute(run.to) }).minutes() {
+        for at in (Window { from: SentMinute(run.from), to: SentMinute(run.to) }).minutes() {
           listed.push((at, run.breaker))
         }
 
@@ -173,7 +174,7 @@ test "in every report, a load is called exact just if no late reading could rais
 
   // A late reading can lengthen a run, so ask again about just the minutes that were listed.
   for run in world.runs_in(window()) {
-    listed = late.peaks_in(Window { from: Minute(run.from), to: Minute(run.to) })
+    listed = late.peaks_in(Window { from: SentMinute(run.from), to: SentMinute(run.to) })
     check_exactness(run.worst.watts, listed.breakers[run.breaker].worst_failure.watts)
   }
 }

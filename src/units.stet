@@ -8,6 +8,12 @@ pub type SomeWatts = Watts where it >= 1
 // Readings are simultaneous if they're for the same minute.
 pub type Minute = Moment where it.micros() % 60_000_000 == 0, "must be a whole minute"
 
+// A minute in a request, which RFC 3339 has to be able to write in UTC. A saved one may be older
+// than this rule, so it's just a Minute.
+pub type SentMinute = Minute
+  where -62_167_219_200_000_000 <= it.micros() < 253_402_300_800_000_000,
+    "must be in the years 0000 to 9999 in UTC"
+
 const name_bytes = ascii_set_where(c => c is 'a'..='z' | 'A'..='Z' | '0'..='9' | '-' | '_')
 
 // A name can go in a URL as it is.
@@ -23,10 +29,8 @@ pub data Paging is http.Query { cursor: Text = "", limit: PageSize = 100 }
 pub type Side = a | b
 
 // The minutes from `from`, up to but not including `to`.
-pub data Window { from: Minute, to: Minute }
-  where from < to and to - from <= 24h * 366, "must end after it starts, and last at most 366 days",
-    // RFC 3339 has no date this early. It tells proofs that the first minute's hour has a start.
-    from.micros() > -(1 << 58)
+pub data Window { from: SentMinute, to: SentMinute }
+  where from < to and to - from <= 24h * 366, "must end after it starts, and last at most 366 days"
 
 pub Window is http.Query
 
@@ -45,7 +49,7 @@ pub fn Window.by_hour(self) -> List<Window> {
 
   var parts = List<Window>(), from = @from
   while from < @to {
-    to = Minute(min(from.round_down(1h) + 1h, @to))
+    to = SentMinute(min(from.round_down(1h) + 1h, @to))
     parts.push(Window { from, to })
     from = to
   }

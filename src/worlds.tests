@@ -3,12 +3,12 @@ import random
 import ./hours { Hour }
 import ./model { Draws, racks, Site }
 import ./state { Change, Signature, State }
-import ./units { Minute, Name, Side, SomeWatts, Watts, Window }
+import ./units { Minute, Name, SentMinute, Side, SomeWatts, Watts, Window }
 import ./wiring { Edit, Fed, Limited, Named, NewBreaker, Plugged, Rated }
 
 // Minutes 0 to 3 have readings, and cross from one hour into the next. Minute 4 is now, and minute
 // 5 has planned work.
-pub fn minute(n: Int) -> Minute { Minute(Moment.epoch() + 58m + 1m * n) }
+pub fn minute(n: Int) -> SentMinute { SentMinute(Moment.epoch() + 58m + 1m * n) }
 
 pub fn window() -> Window { Window { from: minute(0), to: minute(4) } }
 
