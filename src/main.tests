@@ -684,6 +684,59 @@ fn with_declared_site(scene: fn()) {
   })
 }
 
+fn placements_in(from: Str, to: Str, watts: Int = 400) -> Reply {
+  planner().get("/placements?{between(from, to)}&watts={watts}")
+}
+
+// Gives each recommended rack as "RACK ROOM".
+fn rooms_in(found: Reply) -> List<Text> {
+  List.filled_by(found.int_at("recommended.size"), i => {
+    "{found.text_at("recommended.{i}.rack")} {found.int_at("recommended.{i}.room_watts")}"
+  })
+}
+
+test "a rack with two unread cords counts as its max_watts just once" {
+  with_declared_site(() => {
+    post_racks("12:00", r1: 250, r2: 1500, r3: 100)
+    post_racks("12:01", r1: 1250, r3: 100)
+    found = placements_in("12:01", "12:02", 1500)
+    expect rooms_in(found) == ["r3 4800", "r1 1500", "r2 1500"]
+    expect found.int_at("assumed_minutes") == 1
+  })
+}
+
+// At 13:00, r2's cord b is unread. At 13:01, r2 draws just its maximum.
+fn post_half_read_minutes() {
+  post_racks("13:00", r1: 1250, r3: 100)
+  expect post_readings([reading("r2", "13:00", 600, none)]).status() == 204
+  post_racks("13:01", r1: 100, r2: 500, r3: 100)
+}
+
+test "one unread cord counts as what the other leaves of max_watts" {
+  with_declared_site(() => {
+    post_half_read_minutes()
+    found = placements_in("13:00", "13:02")
+    expect rooms_in(found) == ["r3 4800", "r1 1500", "r2 1500"]
+    for i in 1..3 { expect found.text_at("recommended.{i}.at") == day("13:00") }
+    expect found.int_at("assumed_minutes") == 1
+  })
+}
+
+test "a breaker that carries just one of two unread cords counts all of max_watts" {
+  (a, b) = each<(Str, Str)>(("a1", "b1"), ("b1", "a1"))
+  with_declared_site(() => {
+    _ = change("14:00", `{"type":"add_rack","name":"r4","a":"a2","b":"a1"}`)
+    _ = change("14:00", "\{\"type\":\"move_rack\",\"name\":\"r2\",\"a\":\"{a}\",\"b\":\"{b}\"}")
+    post_racks("14:00", r1: 100, r3: 100)
+    expect post_readings([reading("r4", "14:00", 2000, 0)]).status() == 204
+    found = placements_in("14:00", "14:01")
+    expect rooms_in(found) == ["r3 2800", "r1 1900", "r2 1900"]
+    for i in 1..3 { expect found.text_at("recommended.{i}.breaker") == "a1" }
+    expect found.text_at("refused.0.rack") == "r4"
+    expect found.text_at("refused.0.reason") == "not_redundant"
+  })
+}
+
 fn is_unknown_name(reply: Reply, name: Str) -> Bool {
   reply.status() == 400
     and reply.text_at("error") == "unknown_name"
