@@ -84,35 +84,38 @@ pub fn Site.gaps(self, posted: Draws) -> List<Text> {
   found
 }
 
-// Fills in the unread cords of each rack that has a maximum, unless it was seen to draw more.
-pub fn Site.assume_the_most(self, draws: Draws) -> Draws {
-  var assumed = copy draws
-  for rack, most in @max_watts {
-    if draws.any((cord, watts) => cord.starts_with("{rack}:") and watts > most) { continue }
-    is_unread = not draws.has("{rack}:a") and not draws.has("{rack}:b")
-    for side in ["a", "b"] {
-      cord = "{rack}:{side}"
-      _ = assumed.get_or_insert(cord, if is_unread and not @parent.has(cord) { 0 } else { most })
-    }
+// Returns the most that a rack's unread cords drew together, if it has any and its maximum says.
+pub fn Site.stand_in(self, draws: Draws, rack: Str) -> Int? {
+  most = try @max_watts.get(rack)
+  read = ["a", "b"].filter_map(side => draws.get("{rack}:{side}"))
+  if read.size == 2 or read.sum() > most { none } else { most - read.sum() }
+}
+
+// Returns the most that the breaker could have carried, or none if there's no telling.
+fn Site.load_at_most(self, draws: Draws, breaker: Str, failed: Str) -> Int? {
+  var sum = @load(draws, breaker, failed).0
+  for rack in racks {
+    carries_unread = ["a", "b"].any(side => {
+      not draws.has("{rack}:{side}") and @route(rack, side, failed).has(breaker)
+    })
+
+    if carries_unread { sum += try @stand_in(draws, rack) }
   }
 
-  assumed
+  sum
 }
 
 // Puts the server on each cord in turn, removes each component in turn, and looks at each breaker
 // that the server's power then passes through.
 pub fn Site.survives(self, draws: Draws, unwired: Int, rack: Str, server_watts: Int) -> Bool {
-  assumed = @assume_the_most(draws)
   for side in ["a", "b"] {
-    var with_server = copy assumed
-    with_server["{rack}:{side}"] = (assumed.get("{rack}:{side}") else return false) + server_watts
     for failed in @failures() {
       route = @route(rack, side, failed)
       if route.is_empty() { return false }
       for breaker in route {
         rating = @rating.get(breaker) else continue
-        (watts, is_complete) = @load(with_server, breaker, failed)
-        if not is_complete or watts + unwired > rating { return false }
+        watts = @load_at_most(draws, breaker, failed) else return false
+        if watts + server_watts + unwired > rating { return false }
       }
     }
   }

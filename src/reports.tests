@@ -261,11 +261,14 @@ fn World.is_safe(self, rack: Str, watts: Int) -> Bool {
 // on.
 fn World.is_assumed(self, n: Int) -> Bool {
   draws = @sites[n].account_for(@posted[n]).0
-  [n, 4, 5].any(date => @sites[date].assume_the_most(draws) != draws)
+  [n, 4, 5].any(date => racks.any(rack => @sites[date].stand_in(draws, rack) is not none))
 }
 
+// A history in which many readings are missing, and a maximum can stand in for most of them.
+fn patchy_world(seed: Int) -> World { World(seed, odds_of_a_gap: 3, is_declared: true) }
+
 test "a rack is recommended just if the server survives in the model" (seed: Int) {
-  world = World(seed)
+  world = if each(false, true) { patchy_world(seed) } else { World(seed) }
   for watts in [1, 8] {
     found = placements.report(
       world.changes,
@@ -288,8 +291,11 @@ test "a rack is recommended just if the server survives in the model" (seed: Int
     }
 
     for verdict in found.recommended {
-      room_watts = verdict.room_watts else panic("a recommended rack has room")
-      expect room_watts >= watts
+      expect verdict.room_watts is some(room_watts) and room_watts >= watts
+    }
+
+    for verdict in found.recommended + found.refused {
+      room_watts = verdict.room_watts else continue
       expect world.is_safe(verdict.rack, room_watts)
         and not world.is_safe(verdict.rack, room_watts + 1)
     }

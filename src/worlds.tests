@@ -20,7 +20,7 @@ pub const heavy = 20
 // `sites` and `posted` have an item for each minute.
 pub data World { state: State, changes: List<Change> = [], sites: List<Site>, posted: List<Draws> }
 
-type Builder { rng: random.Rng, site: Site = Site {}, edits: List<Edit> = [] }
+type Builder { rng: random.Rng, is_declared: Bool, site: Site = Site {}, edits: List<Edit> = [] }
 
 fn Builder.any_breaker(edit self) -> Name {
   Name(@site.rating.keys()[@rng.below(@site.rating.size)])
@@ -62,6 +62,7 @@ fn Builder.plug(edit self, rack: Name) {
   @unplug(rack)
   if plugged.a is some(socket) { @site.parent["{rack}:a"] = socket }
   if plugged.b is some(socket) { @site.parent["{rack}:b"] = socket }
+  if @is_declared { @limit(rack) }
 }
 
 fn Builder.make_an_edit(edit self) {
@@ -91,7 +92,7 @@ fn Builder.make_an_edit(edit self) {
 }
 
 fn Builder.limit(edit self, rack: Name) {
-  max_watts = SomeWatts(4 + @rng.below(3))
+  max_watts = SomeWatts(4 + @rng.below(if @is_declared { 8 } else { 3 }))
   @site.max_watts[rack] = max_watts
   @edits.push(:set_max_watts(Limited { name: rack, max_watts }))
 }
@@ -135,8 +136,14 @@ fn Builder.read_meters(
   draws
 }
 
-pub fn World.new(seed: Int, most_watts: Int = light, odds_of_a_gap: Int = 30) -> World {
-  var builder = Builder { rng: random.new(seed) }
+// If `is_declared`, every rack has a max_watts, and most keep within it.
+pub fn World.new(
+  seed: Int,
+  most_watts: Int = light,
+  odds_of_a_gap: Int = 30,
+  is_declared: Bool = false,
+) -> World {
+  var builder = Builder { rng: random.new(seed), is_declared }
   var world = World { state: State {}, sites: [], posted: [] }
   builder.start()
   for n in 0..6 {
