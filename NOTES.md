@@ -6,7 +6,7 @@
 2. A missing reading is never treated as zero.
 3. No single failure is worse for a breaker than the one reported as its worst.
 4. A rack is recommended only if the new server keeps its power, and overloads nothing that feeds
-   it, in every single failure replayed.
+   it, in every single failure replayed, however an unread rack's maximum was split between its cords.
 5. At every date, the wiring is at most two trees, with no loop and nothing fed from a breaker that
    isn't there.
 6. A reading or a change that was acknowledged is never lost or silently replaced. Only a strike
@@ -38,13 +38,15 @@
 - A new server is taken to draw all its power through either cord. Only the breakers above its rack
   can rule it out. Each recommendation is for one server, and reserves nothing.
 - A missing reading anywhere under those breakers rules a rack out, unless the unread rack has a
-  `max_watts`. Each unread cord then counts as that much, for recommendations alone. `max_watts` is
-  dated like any edit, so it has to be backdated to cover an old gap.
+  `max_watts`, which stands in for recommendations alone. It's dated like any edit, so it has to be
+  backdated to cover an old gap.
+- A rack's unread cords together draw at most `max_watts`, less its other cord's reading if there is
+  one. In each failure, a breaker that carries one or both of them counts that whole amount, once.
 - `max_watts` may stand in for a window that has no readings at all. `assumed_minutes` shows it.
 - `max_watts` doesn't stand in for a cord in a minute when the rack's other cord drew more than it.
   That reading stays missing.
 - A rack that's installed or planned after a minute counts as unread for that minute, when it's
-  replayed under the later wiring. If it has one cord, it counts as its `max_watts` just once.
+  replayed under the later wiring.
 - A reading is accepted for a rack or a cord that isn't wired, since the paperwork may come later.
   Until then its watts are in no breaker's load, but come off the room of every rack.
 - Unwired power is shown beside a load, and doesn't make it inexact.

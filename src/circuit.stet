@@ -10,7 +10,7 @@ pub type Circuit {
   pub readonly breakers: List<Breaker>,
   pub readonly cords: List<Cord>,
   pub readonly feeders: List<List<Size>>,  // For each cord, the breakers above it or its partner.
-  pub readonly max_watts: List<Watts?>,    // For each cord, the most that its rack can draw.
+  pub readonly max_watts: List<Watts?>,    // For each rack, the most that it can draw.
   cases: List<List<Case>>,                 // For each breaker, the failures to try.
 }
   claim @cases.size == @breakers.size
@@ -81,6 +81,18 @@ pub fn Circuit.outcome(self, index: Size, readings: [Watts?]) -> Outcome {
     == every failed: Path { all_read(@cords, readings, path, failed) }
 
   failures.try_cases(@cases[index], @cords, readings, @breakers[index].path)
+}
+
+// Returns the most that `breakers[index]` could carry in any failure, with `maxima` standing in for
+// missing readings, or none if there's no telling.
+pub fn Circuit.worst_at_most(self, index: Size, readings: [Watts?], maxima: [Watts?]) -> Int? {
+  require index < @breakers.size
+  claim every limit: Int {
+    failures.stays_within(@cords, readings, maxima, @breakers[index].path, limit)
+      == (result is some(most) and most <= limit)
+  }
+
+  failures.worst_at_most(@cases[index], readings, maxima)
 }
 
 // Returns the components that would each cause the outcome's worst load, from the widest down.

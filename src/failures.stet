@@ -9,6 +9,7 @@ import ./flow {
   watts_read,
 }
 import ./units { Watts }
+import ./unread { sum_within }
 
 // A failure to try, and the cords that the breaker then carries.
 pub data Case { failed: Path, cords: List<Int> }
@@ -178,6 +179,30 @@ pub fn try_cases(cases: [Case], cords: [Cord], readings: [Watts?], breaker: [Siz
   }
 
   Outcome { normal, worst: if is_complete { :exactly(highest) } else { :at_least(highest) }, case }
+}
+
+// Whether the breaker's load is known to be within the limit, whichever component fails and however
+// the maxima were split.
+pub spec fn stays_within(
+  cords: [Cord],
+  readings: [Watts?],
+  maxima: [Watts?],
+  breaker: [Size],
+  limit: Int,
+) -> Bool {
+  every failed: Path {
+    sum_within(carried(cords, breaker, failed), readings, maxima, limit)
+  }
+}
+
+// Returns the most that the breaker could carry in any failure, or none if there's no telling.
+pub fn worst_at_most(cases: [Case], readings: [Watts?], maxima: [Watts?]) -> Int? {
+  var highest = 0
+  for case in cases {
+    highest = max(highest, try unread.total_at_most(case.cords, readings, maxima))
+  }
+
+  highest
 }
 
 // Returns the components whose loss, each by itself, puts this case's load on the breaker. They run

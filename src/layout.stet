@@ -133,13 +133,12 @@ spec fn Roster.has_rack(
   (a, b) = (rack * 2, rack * 2 + 1)
   0 <= rack < @racks.size
     and b < cords.size
-    and b < max_watts.size
+    and rack < max_watts.size
     and @is_cord_path(wiring, cords[a].path, rack, :a)
     and @is_cord_path(wiring, cords[b].path, rack, :b)
     and cords[a].partner == cords[b].path
     and cords[b].partner == cords[a].path
-    and max_watts[a] == wiring.racks.get(@racks[rack])?.max_watts
-    and max_watts[b] == max_watts[a]
+    and max_watts[rack] == wiring.racks.get(@racks[rack])?.max_watts
 }
 
 // Whether the circuit is this wiring, with the roster's numbers in place of its names.
@@ -147,7 +146,7 @@ pub spec fn Roster.is_layout(self, wired: Circuit, wiring: Wiring) -> Bool {
   opaque
   @are_breakers_of(wired.breakers, wiring)
     and wired.cords.size == @racks.size * 2
-    and wired.max_watts.size == @racks.size * 2
+    and wired.max_watts.size == @racks.size
     and every rack in 0..@racks.size { @has_rack(wired.cords, wired.max_watts, wiring, rack) }
 }
 
@@ -186,13 +185,13 @@ pub fn Roster.lay_out(self, wiring: Wiring) -> Circuit {
 
   var cords = List<Cord>(), max_watts = List<Watts?>()
   for rack in 0..@racks.size {
-    invariant cords.size == rack * 2 and max_watts.size == rack * 2
+    invariant cords.size == rack * 2 and max_watts.size == rack
     invariant every earlier in 0..rack { @has_rack(cords, max_watts, wiring, earlier) }
 
     (a, b) = (@cord_path(wiring, rack, :a), @cord_path(wiring, rack, :b))
     cords.push(Cord { path: a, partner: b })
     cords.push(Cord { path: b, partner: a })
-    max_watts.grow_by(2, wiring.racks.get(@racks[rack])?.max_watts)
+    max_watts.push(wiring.racks.get(@racks[rack])?.max_watts)
   }
 
   Circuit(@wired_breakers(wiring), cords, max_watts)

@@ -586,7 +586,7 @@ test "for a recommendation alone, a rack's max_watts stands in for a missing rea
     ])
     _ = change("00:00", `{"type":"set_max_watts","name":"r2","max_watts":5000}`)
     _ = change("00:30", `{"type":"move_rack","name":"r2","a":"A","b":"pb"}`)
-    expect placements(1).int_at("recommended.0.room_watts") == 8000 - 5003
+    expect placements(1).int_at("recommended.0.room_watts") == 8000 - 5002
     expect placements(1).int_at("assumed_minutes") == 1
     expect peaks("01:00", "01:02").json_at("breakers.pb.peak.watts") == `{"at_least":2}`
   })
@@ -624,7 +624,7 @@ test "a rack that's newer than the readings isn't taken to draw nothing" {
     expect placements(1).int_at("recommended.size") == 0
     expect change("05:00", `{"type":"set_max_watts","name":"r4","max_watts":0}`).status() == 400
     _ = change("05:00", `{"type":"set_max_watts","name":"r4","max_watts":400}`)
-    expect placements(1).int_at("recommended.0.room_watts") == 1200
+    expect placements(1).int_at("recommended.0.room_watts") == 1600
   })
 }
 
@@ -636,14 +636,14 @@ test "a newer rack with one cord counts as its max_watts, and not as twice that"
   })
 }
 
-test "an unread cord still counts as max_watts under a later wiring that unplugs it" {
+test "an unread cord still counts toward max_watts under a later wiring that unplugs it" {
   with_split_site(() => {
     _ = change("00:00", `{"type":"set_max_watts","name":"r3","max_watts":400}`)
     post_racks("01:00", r1: 0, r2: 0, r3: 0)
     post_racks("01:01", r1: 0, r2: 0)
     _ = post_readings([reading("r3", "01:01", none, 10)])
     _ = change("05:00", `{"type":"move_rack","name":"r3","b":"b1"}`)
-    expect placements(1).int_at("recommended.0.room_watts") == 4000 - 410
+    expect placements(1).int_at("recommended.0.room_watts") == 4000 - 400
   })
 }
 

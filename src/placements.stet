@@ -4,13 +4,13 @@
 // on any that's planned, so the same readings are replayed under each of those too.
 import json { Json }
 import ./circuit { Circuit }
-import ./flow
 import ./history
-import ./layout { cord_index, partner_index, Roster }
+import ./layout { cord_index, Roster }
 import ./replay { Frame, Replay, replays, Snapshot }
 import ./room { Room }
 import ./state { Change }
-import ./units { Name, Watts, Window }
+import ./units { Name, Window }
+import ./unread
 
 pub type Reason = too_little_room | missing_readings | not_redundant
 
@@ -60,29 +60,13 @@ spec fn is_installed(wired: Circuit, rack: Int) -> Bool {
     and (wired.cords[rack * 2].path.size > 0 or wired.cords[rack * 2].partner.size > 0)
 }
 
-// Each reading that there is, and for one that's missing, its rack's maximum if that's declared and
-// the rack's other cord kept within it. An unread rack with one cord has that on just its cord.
-spec fn at_most(wired: Circuit, readings: [Watts?]) -> [Watts?] {
-  range_list(0, readings.size).map<Watts?>(i => {
-    partner = if i % 2 == 0 { i + 1 } else { i - 1 }
-    if readings[i] is none
-        and wired.max_watts.get(i) is some(some(most))
-        and flow.watts_read(readings, partner) <= most {
-      is_plugged = wired.cords.get(i) is some(cord) and cord.path.size > 0
-      if is_plugged or flow.is_read(readings, partner) { most } else { 0 }
-    } else {
-      readings[i]
-    }
-  })
-}
-
 // Whether the server survives every single failure, with these readings under this wiring. A wiring
 // that doesn't have the rack says nothing against it.
 spec fn passes(wired: Circuit, seen: Snapshot, rack: Int, added: Int) -> Bool {
   opaque
   unwired = seen.unwired.sum(found => Int(found.watts))
   not is_installed(wired, rack)
-    or room.survives(wired, at_most(wired, seen.readings), wired.cords[rack * 2], added + unwired)
+    or room.survives(wired, seen.readings, wired.max_watts, wired.cords[rack * 2], added + unwired)
 }
 
 spec fn always_passes(frames: [Frame], upcoming: [Dated], rack: Int, added: Int) -> Bool {
@@ -244,33 +228,11 @@ fn installed_racks(wired: Circuit) -> List<Size> {
   racks
 }
 
-// A cord that wasn't read might have carried all that its rack can draw.
-fn assume_the_most(wired: Circuit, readings: [Watts?]) -> List<Watts?> {
-  claim result == at_most(wired, readings)
-
-  // An unread cord is never taken to draw less than its rack's other one was seen to.
-  claim every i in 0..readings.size {
-    if readings[i] is none and result[i] is some(watts) {
-      watts >= flow.watts_read(readings, if i % 2 == 0 { i + 1 } else { i - 1 })
-    }
-  }
-
-  List.filled_by(readings.size, i => readings[i] else stand_in(wired, readings, i))
-}
-
-// Returns what an unread cord counts as.
-fn stand_in(wired: Circuit, readings: [Watts?], cord: Size) -> Watts? {
-  most = try wired.max_watts[cord]
-  match readings[partner_index(cord)] {
-    some(watts) if watts > most => none  // A maximum that the other cord has passed is no limit.
-    none if wired.cords[cord].path.is_empty() => 0  // The rack's only cord stands for all of it.
-    else => most
-  }
-}
-
 fn needs_assuming(wired: Circuit, snapshot: Snapshot) -> Bool {
   for i, reading in snapshot.readings {
-    if reading is none and stand_in(wired, snapshot.readings, i) is not none { return true }
+    if reading is none and unread.stand_in(snapshot.readings, wired.max_watts, i) is not none {
+      return true
+    }
   }
 
   false
@@ -300,8 +262,8 @@ fn tighten(edit tightest: List<Tightest?>, wired: Circuit, wiring_at: Moment, sn
 
   racks = installed_racks(wired)
   unwired = snapshot.unwired.sum(found => Int(found.watts))
-  readings = assume_the_most(wired, snapshot.readings)
-  rooms = room.rooms(wired, readings, unwired, racks.map(rack => cord_index(rack, :a)))
+  cords = racks.map(rack => cord_index(rack, :a))
+  rooms = room.rooms(wired, snapshot.readings, wired.max_watts, unwired, cords)
 
   for i, rack in racks {
     invariant every other in 0..tightest.size {

@@ -1,6 +1,7 @@
 // How much more a rack could have drawn at one minute, whichever single component had failed.
 import ./circuit { Circuit }
-import ./flow { all_read, Cord, is_live, is_upstream, Load, Path, sum_read }
+import ./failures { stays_within }
+import ./flow { Cord, is_live, is_upstream, Path }
 import ./units { Watts }
 
 // `breaker` is the number of the one that sets the limit. `watts` is below zero if it's overloaded.
@@ -41,21 +42,31 @@ pub spec fn stays_on(rack: Cord) -> Bool {
   every failed: Path { is_live(rack.path, failed) or is_live(rack.partner, failed) }
 }
 
-// The breaker's load is known in every failure, and leaves room for `added` more.
-pub spec fn can_take(wired: Circuit, readings: [Watts?], index: Int, added: Int) -> Bool {
-  0 <= index < wired.breakers.size and every failed: Path {
-    all_read(wired.cords, readings, wired.breakers[index].path, failed)
-      and sum_read(wired.cords, readings, wired.breakers[index].path, failed) + added
-        <= wired.breakers[index].rating_watts
-  }
+// The breaker's load is known in every failure, and leaves room for `added` more, however the
+// maxima that stand in for missing readings were split.
+pub spec fn can_take(
+  wired: Circuit,
+  readings: [Watts?],
+  maxima: [Watts?],
+  index: Int,
+  added: Int,
+) -> Bool {
+  wired.breakers.get(index) is some(breaker)
+    and stays_within(wired.cords, readings, maxima, breaker.path, breaker.rating_watts - added)
 }
 
 // A server may draw all its power through either cord, so every breaker above each has to take it.
-pub spec fn survives(wired: Circuit, readings: [Watts?], rack: Cord, added: Int) -> Bool {
+pub spec fn survives(
+  wired: Circuit,
+  readings: [Watts?],
+  maxima: [Watts?],
+  rack: Cord,
+  added: Int,
+) -> Bool {
   stays_on(rack) and every i in 0..wired.breakers.size {
     if is_upstream(wired.breakers[i].path, rack.path)
         or is_upstream(wired.breakers[i].path, rack.partner) {
-      can_take(wired, readings, i, added)
+      can_take(wired, readings, maxima, i, added)
     }
   }
 }
@@ -69,17 +80,21 @@ fn is_on_both_trees(rack: Cord) -> Bool {
   rack.partner.first() is some(other) and other != own
 }
 
-fn breaker_room(wired: Circuit, readings: [Watts?], index: Size, unwired: Int) -> Room {
+fn breaker_room(
+  wired: Circuit,
+  readings: [Watts?],
+  maxima: [Watts?],
+  index: Size,
+  unwired: Int,
+) -> Room {
   require index < wired.breakers.size
   claim every added: Int {
-    result.fits(added) == can_take(wired, readings, index, added + unwired)
+    result.fits(added) == can_take(wired, readings, maxima, index, added + unwired)
   }
 
   breaker = wired.breakers[index]
-  match wired.outcome(index, readings).worst {
-    :exactly(watts) => :up_to(breaker.rating_watts - watts - unwired, breaker.number)
-    :at_least(_) => :unknown(breaker.number)
-  }
+  worst = wired.worst_at_most(index, readings, maxima) else return :unknown(breaker.number)
+  :up_to(breaker.rating_watts - worst - unwired, breaker.number)
 }
 
 fn rack_room(wired: Circuit, breaker_rooms: [Room], cord: Size) -> Room {
@@ -101,16 +116,23 @@ fn rack_room(wired: Circuit, breaker_rooms: [Room], cord: Size) -> Room {
 
 // Returns the room in the rack of each of these cords. `unwired` is power that was drawn somewhere,
 // and so might have been on any breaker.
-pub fn rooms(wired: Circuit, readings: [Watts?], unwired: Int, cords: [Size]) -> List<Room> {
+pub fn rooms(
+  wired: Circuit,
+  readings: [Watts?],
+  maxima: [Watts?],
+  unwired: Int,
+  cords: [Size],
+) -> List<Room> {
   require every cord in cords { cord < wired.cords.size }
   claim result.size == cords.size
   claim every i in 0..cords.size {
     every added: Int {
-      result[i].fits(added) == survives(wired, readings, wired.cords[cords[i]], added + unwired)
+      result[i].fits(added)
+        == survives(wired, readings, maxima, wired.cords[cords[i]], added + unwired)
     }
   }
 
   breaker_rooms =
-    List.filled_by(wired.breakers.size, i => breaker_room(wired, readings, i, unwired))
+    List.filled_by(wired.breakers.size, i => breaker_room(wired, readings, maxima, i, unwired))
   cords.map(cord => rack_room(wired, breaker_rooms, cord))
 }
