@@ -737,6 +737,54 @@ test "a breaker that carries just one of two unread cords counts all of max_watt
   })
 }
 
+// Gives each refused rack as "RACK REASON at TIME".
+fn refusals_in(found: Reply) -> List<Text> {
+  List.filled_by(found.int_at("refused.size"), i => {
+    fields = ["rack", "reason", "at"].map(field => found.text_at("refused.{i}.{field}"))
+    "{fields[0]} {fields[1]} at {fields[2][11..16]}"
+  })
+}
+
+fn all_unread_at(clock: Str) -> List<Text> {
+  ["r1", "r2", "r3"].map(rack => "{rack} missing_readings at {clock}")
+}
+
+const r2_over_at_noon =
+  `[{"rack":"r2","at":"2027-02-28T12:00:00.000Z","watts":3000,"max_watts":1000}]`
+
+test "a maximum that's passed before a gap doesn't stand in until it's corrected" {
+  with_declared_site(() => {
+    post_racks("12:00", r1: 250, r2: 1500, r3: 100)
+    post_racks("12:01", r1: 1250, r3: 100)
+    found = placements_in("12:00", "12:02")
+    expect refusals_in(found) == all_unread_at("12:01") and found.int_at("assumed_minutes") == 0
+    expect found.json_at("over_max") == r2_over_at_noon
+
+    correction = change("00:00", `{"type":"set_max_watts","name":"r2","max_watts":3000}`)
+    corrected = placements_in("12:00", "12:02")
+    expect rooms_in(corrected) == ["r3 4800"] and corrected.json_at("over_max") == "[]"
+    expect refusals_in(corrected) == ["r1 too_little_room at 12:01", "r2 too_little_room at 12:01"]
+    for i in 0..2 { expect corrected.int_at("refused.{i}.room_watts") == -500 }
+
+    expect withdraw(correction).status() == 204
+    expect placements_in("12:00", "12:02").body == found.body
+    expect placements_in("12:01", "12:02").json_at("over_max") == "[]"
+  })
+}
+
+test "a maximum that's passed after a gap doesn't stand in, though one that's just reached does" {
+  with_declared_site(() => {
+    post_half_read_minutes()
+    post_racks("13:02", r1: 100, r3: 100)
+    expect post_readings([reading("r2", "13:02", 500, 501)]).status() == 204
+    found = placements_in("13:00", "13:03")
+    expect refusals_in(found) == all_unread_at("13:00") and found.int_at("assumed_minutes") == 0
+    expect found.json_at("over_max")
+      == `[{"rack":"r2","at":"2027-02-28T13:02:00.000Z","watts":1001,"max_watts":1000}]`
+    expect placements_in("13:00", "13:02").json_at("over_max") == "[]"
+  })
+}
+
 fn is_unknown_name(reply: Reply, name: Str) -> Bool {
   reply.status() == 400
     and reply.text_at("error") == "unknown_name"
