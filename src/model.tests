@@ -84,6 +84,13 @@ pub fn Site.gaps(self, posted: Draws) -> List<Text> {
   found
 }
 
+// Returns what a rack's plugged cords drew, if that's more than its maximum.
+pub fn Site.excess_draw(self, posted: Draws, rack: Str) -> Int? {
+  plugged = ["{rack}:a", "{rack}:b"].filter(cord => @parent.has(cord))
+  watts = plugged.filter_map(cord => posted.get(cord)).sum()
+  if watts > (try @max_watts.get(rack)) { watts } else { none }
+}
+
 // Returns the most that a rack's unread cords drew together, if it has any and its maximum says.
 pub fn Site.stand_in(self, draws: Draws, rack: Str) -> Int? {
   most = try @max_watts.get(rack)

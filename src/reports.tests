@@ -245,11 +245,23 @@ test "the patchy histories reach long gaps, gaps that come back, and a rack that
 
 fn number_of(at: Moment) -> Int { (at - minute(0)).seconds() / 60 }
 
+// Returns the first minute in which the rack is over its maximum.
+fn World.first_over(self, rack: Str) -> Int? {
+  [0, 1, 2, 3].first_where(n => @sites[n].excess_draw(@posted[n], rack) is not none)
+}
+
+// Returns the site at that date, without the maxima that the window's readings disprove.
+fn World.believed(self, date: Int) -> model.Site {
+  var site = copy @sites[date]
+  site.max_watts.retain((rack, _) => @first_over(rack) is none)
+  site
+}
+
 fn World.is_safe(self, rack: Str, watts: Int) -> Bool {
   for n in 0..4 {
     (draws, unwired) = @sites[n].account_for(@posted[n])
     for date in [n, 4, 5] {
-      site = @sites[date]
+      site = @believed(date)
       if site.has_rack(rack) and not site.survives(draws, unwired, rack, watts) { return false }
     }
   }
@@ -261,11 +273,13 @@ fn World.is_safe(self, rack: Str, watts: Int) -> Bool {
 // on.
 fn World.is_assumed(self, n: Int) -> Bool {
   draws = @sites[n].account_for(@posted[n]).0
-  [n, 4, 5].any(date => racks.any(rack => @sites[date].stand_in(draws, rack) is not none))
+  [n, 4, 5].any(date => racks.any(rack => @believed(date).stand_in(draws, rack) is not none))
 }
 
 // A history in which many readings are missing, and a maximum can stand in for most of them.
-fn patchy_world(seed: Int) -> World { World(seed, odds_of_a_gap: 3, is_declared: true) }
+fn patchy_world(seed: Int) -> World {
+  World(seed, most_watts: 3, odds_of_a_gap: 4, is_declared: true)
+}
 
 test "a rack is recommended just if the server survives in the model" (seed: Int) {
   world = if each(false, true) { patchy_world(seed) } else { World(seed) }
@@ -287,7 +301,7 @@ test "a rack is recommended just if the server survives in the model" (seed: Int
       // The minute and the wiring that it blames are enough to rule the rack out.
       (n, date) = (number_of(verdict.at), number_of(verdict.wiring_at))
       (draws, unwired) = world.sites[n].account_for(world.posted[n])
-      expect not world.sites[date].survives(draws, unwired, verdict.rack, watts)
+      expect not world.believed(date).survives(draws, unwired, verdict.rack, watts)
     }
 
     for verdict in found.recommended {
@@ -300,6 +314,28 @@ test "a rack is recommended just if the server survives in the model" (seed: Int
         and not world.is_safe(verdict.rack, room_watts + 1)
     }
   }
+}
+
+test "the patchy histories reach maxima that stand in, and some disproved before or after a gap" {
+  var kept = 0, before = 0, after = 0
+  for seed in 0..100 {
+    world = patchy_world(seed)
+    for rack in racks {
+      unread = [0, 1, 2, 3].filter(n => {
+        world.sites[n].stand_in(world.sites[n].account_for(world.posted[n]).0, rack) is not none
+      })
+
+      if unread.is_empty() { continue }
+      if world.first_over(rack) is some(over) {
+        if unread.all(n => n > over) { before += 1 }
+        if unread.all(n => n < over) { after += 1 }
+      } else if world.is_safe(rack, 1) {
+        kept += 1
+      }
+    }
+  }
+
+  expect kept > 10 and before > 5 and after > 5
 }
 
 test "an unread rack takes the same room before it's installed as after" (seed: Int) {

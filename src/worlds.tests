@@ -92,7 +92,7 @@ fn Builder.make_an_edit(edit self) {
 }
 
 fn Builder.limit(edit self, rack: Name) {
-  max_watts = SomeWatts(4 + @rng.below(if @is_declared { 8 } else { 3 }))
+  max_watts = SomeWatts(4 + @rng.below(3))
   @site.max_watts[rack] = max_watts
   @edits.push(:set_max_watts(Limited { name: rack, max_watts }))
 }
@@ -136,7 +136,7 @@ fn Builder.read_meters(
   draws
 }
 
-// If `is_declared`, every rack has a max_watts, and most keep within it.
+// If `is_declared`, every rack has a max_watts.
 pub fn World.new(
   seed: Int,
   most_watts: Int = light,
