@@ -1,5 +1,12 @@
 # Notes
 
+## Open question for the owner
+
+**Can readings disprove a maximum that came in after them?** They don't, since a rack is judged by the
+`max_watts` in force at each minute, and may have been emptied since. So if a rack drew 3,000 watts in
+the window and was declared at 1,000 afterwards, it isn't in `over_max`, and 1,000 stands in under the
+later wiring. The gap is still replayed under its own minute's wiring too, with the old maximum or none.
+
 ## Rules that must always hold
 
 1. A breaker's load is the exact sum of what it fed at that minute, under the wiring then in place.
@@ -16,6 +23,7 @@
 8. No report calls a highest or worst load exact if a missing reading could have made it higher.
 9. A load whose readings are all there is called exact.
 10. A request with a query name that isn't understood gets no report and changes nothing.
+11. No recommendation rests on a maximum that the window's readings disprove.
 
 ## Other rules
 
@@ -43,8 +51,12 @@
 - A rack's unread cords together draw at most `max_watts`, less its other cord's reading if there is
   one. In each failure, a breaker that carries one or both of them counts that whole amount, once.
 - `max_watts` may stand in for a window that has no readings at all. `assumed_minutes` shows it.
-- `max_watts` doesn't stand in for a cord in a minute when the rack's other cord drew more than it.
-  That reading stays missing.
+- A rack is over its maximum at a minute if the readings that there are for its plugged cords add up
+  to more than the `max_watts` in force at that minute. If that's any minute of the window, no
+  `max_watts` stands in for that rack anywhere in the report, under any wiring. Its readings stay
+  missing, and don't count toward `assumed_minutes`. Minutes outside the window don't matter.
+- A later wiring's `max_watts` doesn't stand in for a cord in a minute when the rack's other cord drew
+  more than it. That reading stays missing.
 - A rack that's installed or planned after a minute counts as unread for that minute, when it's
   replayed under the later wiring.
 - A reading is accepted for a rack or a cord that isn't wired, since the paperwork may come later.

@@ -608,13 +608,20 @@ test "max_watts doesn't stand in for a cord if the rack's other one drew more th
     }
 
     found = placements(1000)
-    expect found.int_at("recommended.size") == 0 and found.int_at("assumed_minutes") == 1
+    expect found.int_at("recommended.size") == 0 and found.int_at("assumed_minutes") == 0
     expect found.text_at("refused.0.reason") == "missing_readings"
-    expect found.text_at("refused.0.at") == day("01:01")
+    expect found.text_at("refused.0.at") == day("01:00")
 
     _ = change("00:00", `{"type":"set_max_watts","name":"r2","max_watts":3900}`)
     expect placements(1000).int_at("recommended.size") == 1
     expect placements(1000).text_at("recommended.0.rack") == "r3"
+
+    // The rack isn't over a maximum that came in after the window, but that doesn't stand in
+    // either.
+    _ = change("05:00", `{"type":"set_max_watts","name":"r2","max_watts":100}`)
+    lowered = placements(1000)
+    expect refusals_in(lowered) == all_unread_at("01:01") and lowered.json_at("over_max") == "[]"
+    expect lowered.int_at("assumed_minutes") == 2
   })
 }
 
@@ -954,8 +961,10 @@ test "a report gives the same answer if the store compacts its files meanwhile" 
   route = each("/peaks?", "/overloads?", "/gaps?", "/placements?watts=1&")
   with_server(() => {
     expect change("01:00", split_site).status() == 201
-    for rack in ["r1", "r2", "r3"] {
-      limit = json.object().put("type", "set_max_watts").put("name", rack).put("max_watts", 1)
+
+    // Each rack reaches its maximum at 01:01, when the unwired r9 leaves the least room.
+    for (rack, most) in [("r1", 4400), ("r2", 20), ("r3", 400)] {
+      limit = json.object().put("type", "set_max_watts").put("name", rack).put("max_watts", most)
       expect change("01:00", limit.finish()).status() == 201
     }
 

@@ -6,6 +6,7 @@ import json { Json }
 import ./circuit { Circuit }
 import ./history
 import ./layout { cord_index, Roster }
+import ./over_max { is_ever_over, OverMax, still_believed }
 import ./replay { Frame, Replay, replays, Snapshot }
 import ./room { Room }
 import ./state { Change }
@@ -29,11 +30,14 @@ pub data Report {
   recommended: List<Verdict> = [],
   refused: List<Verdict> = [],
   assumed_minutes: Int,
+  over_max: List<OverMax>,
+  disproved: ProofOnly<List<Bool>> = proof_only([]),
   frames: ProofOnly<List<Frame>> = proof_only([]),
   upcoming: ProofOnly<List<Dated>> = proof_only([]),
 }
 
 pub Report is Json {
+  skip disproved
   skip frames
   skip upcoming
 }
@@ -62,17 +66,24 @@ spec fn is_installed(wired: Circuit, rack: Int) -> Bool {
 
 // Whether the server survives every single failure, with these readings under this wiring. A wiring
 // that doesn't have the rack says nothing against it.
-spec fn passes(wired: Circuit, seen: Snapshot, rack: Int, added: Int) -> Bool {
+spec fn passes(wired: Circuit, seen: Snapshot, disproved: [Bool], rack: Int, added: Int) -> Bool {
   opaque
   unwired = seen.unwired.sum(found => Int(found.watts))
+  maxima = still_believed(wired, disproved)
   not is_installed(wired, rack)
-    or room.survives(wired, seen.readings, wired.max_watts, wired.cords[rack * 2], added + unwired)
+    or room.survives(wired, seen.readings, maxima, wired.cords[rack * 2], added + unwired)
 }
 
-spec fn always_passes(frames: [Frame], upcoming: [Dated], rack: Int, added: Int) -> Bool {
+spec fn always_passes(
+  frames: [Frame],
+  upcoming: [Dated],
+  disproved: [Bool],
+  rack: Int,
+  added: Int,
+) -> Bool {
   every frame in frames {
-    passes(frame.wired, frame.seen, rack, added)
-      and every plan in upcoming { passes(plan.wired, frame.seen, rack, added) }
+    passes(frame.wired, frame.seen, disproved, rack, added)
+      and every plan in upcoming { passes(plan.wired, frame.seen, disproved, rack, added) }
   }
 }
 
@@ -96,13 +107,20 @@ pub fn report(
       and are_upcoming(result.upcoming, names, changes, now)
   }
 
+  // A maximum is disproved just if its rack is over it in one of those minutes.
+  claim if succeeds {
+    every rack in 0..names.racks.size {
+      result.disproved.get(rack) == is_ever_over(result.frames, rack)
+    }
+  }
+
   // A rack that's there today is recommended just if the server survives every single failure, at
   // every minute, under that minute's wiring and each that's to come.
   claim if succeeds {
     every rack, name in names.racks {
       (any verdict in result.recommended { verdict.rack == name })
         == (is_installed(result.upcoming[0].wired, rack)
-          and always_passes(result.frames, result.upcoming, rack, added_watts))
+          and always_passes(result.frames, result.upcoming, result.disproved, rack, added_watts))
     }
   }
 
@@ -111,7 +129,8 @@ pub fn report(
     every verdict in result.recommended {
       any rack, name in names.racks {
         verdict.rack == name and verdict.room_watts is some(most) and every added: Int {
-          (added <= most) == always_passes(result.frames, result.upcoming, rack, added)
+          (added <= most)
+            == always_passes(result.frames, result.upcoming, result.disproved, rack, added)
         }
       }
     }
@@ -119,32 +138,71 @@ pub fn report(
 
   roster = history.roster(changes)
   upcoming = lay_out_upcoming(changes, roster, now)
-  var tightest = List<Tightest?>.filled(roster.racks.size, none), assumed_minutes = 0
-  var minutes = Replay(changes, read_hour, roster, window)
-  while minutes.advance(read_hour) is some(snapshot) {
-    invariant minutes.is_of(changes, roster, window) and tightest.size == roster.racks.size
-    invariant every rack in 0..tightest.size {
-      every added: Int {
-        allows(tightest[rack], added) == always_passes(minutes.frames, upcoming, rack, added)
-      }
+
+  // A maximum can be disproved after it has stood in, and readings can be posted or struck between
+  // two replays. So replay until the maxima that were left out are just those that it disproves.
+  var disproved = List.filled(roster.racks.size, false)
+  loop {
+    tally = replay_window(changes, read_hour, roster, window, upcoming, disproved)
+    found = tally.over_max.map(over => over is not none)
+    if found != disproved {
+      disproved = found
+      continue
     }
 
-    tighten(edit tightest, minutes.wired, snapshot.at, snapshot)
-    tighten_for_each(edit tightest, upcoming, snapshot)
-    if needs_assuming(minutes.wired, snapshot)
-        or upcoming.any(plan => needs_assuming(plan.wired, snapshot)) {
+    (recommended, refused) = sort_out(roster, upcoming[0].wired, tally.tightest, added_watts)
+    return Report {
+      recommended,
+      refused,
+      assumed_minutes: tally.assumed_minutes,
+      over_max: tally.over_max.filter_map(over => over),
+      disproved: proof_only(disproved),
+      frames: tally.frames,
+      upcoming: proof_only(upcoming),
+    }
+  }
+}
+
+// What one replay found. Both lists have an item for each rack.
+data Tally {
+  tightest: List<Tightest?>,
+  over_max: List<OverMax?>,
+  assumed_minutes: Int,
+  frames: ProofOnly<List<Frame>>,
+}
+
+// Once a rack is over a maximum that isn't yet `disproved`, this only looks for others like it.
+fn replay_window(
+  changes: [Change],
+  read_hour: replay.ReadHour,
+  roster: Roster,
+  window: Window,
+  upcoming: [Dated],
+  disproved: [Bool],
+) -> Tally {
+  var tightest = List<Tightest?>.filled(roster.racks.size, none), assumed_minutes = 0
+  var found = List<OverMax?>.filled(roster.racks.size, none)
+  var minutes = Replay(changes, read_hour, roster, window)
+  while minutes.advance(read_hour) is some(snapshot) {
+    over_max.note(edit found, roster, minutes.wired, snapshot)
+    if not are_among(found, disproved) { continue }
+    tighten(edit tightest, minutes.wired, snapshot.at, snapshot, disproved)
+    tighten_for_each(edit tightest, upcoming, snapshot, disproved)
+    if needs_assuming(minutes.wired, snapshot, disproved)
+        or upcoming.any(plan => needs_assuming(plan.wired, snapshot, disproved)) {
       assumed_minutes += 1
     }
   }
 
-  (recommended, refused) = sort_out(roster, upcoming[0].wired, tightest, added_watts)
-  Report {
-    recommended,
-    refused,
-    assumed_minutes,
-    frames: proof_only(minutes.frames),
-    upcoming: proof_only(upcoming),
+  Tally { tightest, over_max: found, assumed_minutes, frames: proof_only(minutes.frames) }
+}
+
+fn are_among(found: [OverMax?], disproved: [Bool]) -> Bool {
+  for rack, over in found {
+    if over is not none and not disproved[rack] { return false }
   }
+
+  true
 }
 
 fn lay_out_upcoming(changes: [Change], roster: Roster, now: Moment) -> List<Dated> {
@@ -228,42 +286,55 @@ fn installed_racks(wired: Circuit) -> List<Size> {
   racks
 }
 
-fn needs_assuming(wired: Circuit, snapshot: Snapshot) -> Bool {
+fn needs_assuming(wired: Circuit, snapshot: Snapshot, disproved: [Bool]) -> Bool {
+  maxima = over_max.believed(wired, disproved)
   for i, reading in snapshot.readings {
-    if reading is none and unread.stand_in(snapshot.readings, wired.max_watts, i) is not none {
-      return true
-    }
+    if reading is none and unread.stand_in(snapshot.readings, maxima, i) is not none { return true }
   }
 
   false
 }
 
-fn tighten_for_each(edit tightest: List<Tightest?>, upcoming: [Dated], snapshot: Snapshot) {
+fn tighten_for_each(
+  edit tightest: List<Tightest?>,
+  upcoming: [Dated],
+  snapshot: Snapshot,
+  disproved: [Bool],
+) {
   claim tightest.size == old tightest.size
   claim every rack in 0..tightest.size {
     every added: Int {
       allows(tightest[rack], added)
         == (allows((old tightest)[rack], added)
-          and every plan in upcoming { passes(plan.wired, snapshot, rack, added) })
+          and every plan in upcoming { passes(plan.wired, snapshot, disproved, rack, added) })
     }
   }
 
-  for plan in upcoming { tighten(edit tightest, plan.wired, plan.date, snapshot) }
+  for plan in upcoming {
+    tighten(edit tightest, plan.wired, plan.date, snapshot, disproved)
+  }
 }
 
-fn tighten(edit tightest: List<Tightest?>, wired: Circuit, wiring_at: Moment, snapshot: Snapshot) {
+fn tighten(
+  edit tightest: List<Tightest?>,
+  wired: Circuit,
+  wiring_at: Moment,
+  snapshot: Snapshot,
+  disproved: [Bool],
+) {
   claim tightest.size == old tightest.size
   claim every rack in 0..tightest.size {
     every added: Int {
       allows(tightest[rack], added)
-        == (allows((old tightest)[rack], added) and passes(wired, snapshot, rack, added))
+        == (allows((old tightest)[rack], added) and passes(wired, snapshot, disproved, rack, added))
     }
   }
 
   racks = installed_racks(wired)
   unwired = snapshot.unwired.sum(found => Int(found.watts))
   cords = racks.map(rack => cord_index(rack, :a))
-  rooms = room.rooms(wired, snapshot.readings, wired.max_watts, unwired, cords)
+  maxima = over_max.believed(wired, disproved)
+  rooms = room.rooms(wired, snapshot.readings, maxima, unwired, cords)
 
   for i, rack in racks {
     invariant every other in 0..tightest.size {

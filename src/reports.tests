@@ -1,7 +1,9 @@
 // Each report is compared with the plain model, on random histories.
 import error
+import json
 import ./flow { Load }
 import ./model { racks }
+import ./over_max { OverMax }
 import ./units { SentMinute }
 import ./wiring
 import ./worlds { heavy, light, minute, window, World }
@@ -250,6 +252,17 @@ fn World.first_over(self, rack: Str) -> Int? {
   [0, 1, 2, 3].first_where(n => @sites[n].excess_draw(@posted[n], rack) is not none)
 }
 
+fn World.over_max(self, rack: Str) -> OverMax? {
+  n = try @first_over(rack)
+  watts = try @sites[n].excess_draw(@posted[n], rack)
+  OverMax {
+    rack: Name(rack),
+    at: minute(n),
+    watts,
+    max_watts: units.Watts(@sites[n].max_watts[rack]),
+  }
+}
+
 // Returns the site at that date, without the maxima that the window's readings disprove.
 fn World.believed(self, date: Int) -> model.Site {
   var site = copy @sites[date]
@@ -294,6 +307,7 @@ test "a rack is recommended just if the server survives in the model" (seed: Int
     expect found.recommended.size + found.refused.size
       == racks.count(rack => world.sites[4].has_rack(rack))
     expect found.assumed_minutes == [0, 1, 2, 3].count(n => world.is_assumed(n))
+    expect found.over_max == racks.filter_map(rack => world.over_max(rack))
     expect found.recommended.filter_map(verdict => verdict.room_watts).reversed().is_sorted()
     for verdict in found.refused {
       expect not world.is_safe(verdict.rack, watts)
@@ -375,6 +389,24 @@ test "the random histories reach every verdict, and overloads" {
   }
 
   expect reasons.size == 4 and overloaded > 10
+}
+
+test "a report rests on one replay, though readings come and go between two" (seed: Int) {
+  world = patchy_world(seed)
+  late = world.with_late_readings(3)
+  (first, then) = if each(false, true) { (world, late) } else { (late, world) }
+  var fetches = 0
+  found = placements.report(first.changes, start => {
+    fetches += 1
+    if fetches <= 2 { first.state.readings_in(start) } else { then.state.readings_in(start) }
+  }, window(), 1, minute(4))
+
+  // The window has two hours, and is replayed again only if a rack was over its maximum.
+  expect (fetches > 2) == racks.any(rack => first.first_over(rack) is not none)
+  last = if fetches > 2 { then } else { first }
+  expected =
+    placements.report(last.changes, start => last.state.readings_in(start), window(), 1, minute(4))
+  expect json.encode(found) == json.encode(expected)
 }
 
 test "a replay that can't read an hour fails, and gives no partial answer" {
