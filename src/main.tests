@@ -792,6 +792,47 @@ test "a maximum that's passed after a gap doesn't stand in, though one that's ju
   })
 }
 
+fn plan(year: Int, edits: Str) -> Reply {
+  electrician().post("/changes", "\{\"at\":\"{year}-01-01T00:00:00Z\",\"edits\":[{edits}]}")
+}
+
+const remove_r3 = `{"type":"remove_rack","name":"r3"}`
+
+test "a rack whose removal is planned is refused, and keeps its room" {
+  with_declared_site(() => {
+    post_racks("12:00", r1: 250, r2: 1500, r3: 100)
+    removal = plan(2099, remove_r3)
+    found = placements_in("12:00", "12:01")
+    expect rooms_in(found) == ["r1 1500", "r2 1500"]
+    expect found.json_at("over_max") == r2_over_at_noon
+    expect found.json_at("refused")
+      == `[{"rack":"r3","reason":"removal_planned","room_watts":4800,"breaker":"a2","at":"2027-02-28T12:00:00.000Z","wiring_at":"2027-02-28T12:00:00.000Z","removed_at":"2099-01-01T00:00:00.000Z"}]`
+
+    too_large = placements_in("12:00", "12:01", 4801)
+    expect refusals_in(too_large).has("r3 too_little_room at 12:00")
+    expect not too_large.contains("removed_at")
+
+    expect withdraw(removal).status() == 204
+    expect rooms_in(placements_in("12:00", "12:01")) == ["r3 4800", "r1 1500", "r2 1500"]
+  })
+}
+
+test "a removal is dated by the first planned wiring without the rack, even if it comes back" {
+  add_r3 = `{"type":"add_rack","name":"r3","a":"a2","b":"b2"}`
+  with_declared_site(() => {
+    post_racks("12:00", r1: 250, r2: 250, r3: 100)
+    for edits in [remove_r3, add_r3] { expect plan(2030, edits).status() == 201 }
+    expect rooms_in(placements_in("12:00", "12:01")).has("r3 4800")
+
+    for (year, edits) in [(2031, remove_r3), (2032, add_r3), (2033, remove_r3)] {
+      expect plan(year, edits).status() == 201
+    }
+
+    expect placements_in("12:00", "12:01").text_at("refused.0.removed_at")
+      == "2031-01-01T00:00:00.000Z"
+  })
+}
+
 fn is_unknown_name(reply: Reply, name: Str) -> Bool {
   reply.status() == 400
     and reply.text_at("error") == "unknown_name"
