@@ -282,6 +282,15 @@ fn World.is_safe(self, rack: Str, watts: Int) -> Bool {
   @sites[4].has_rack(rack)
 }
 
+// Returns the first date from `now` on whose wiring doesn't have the rack.
+fn World.first_without(self, rack: Str, now: Int) -> Int? {
+  for date in now..6 {
+    if not @sites[date].has_rack(rack) { return date }
+  }
+
+  none
+}
+
 // Whether a rack's max_watts stands in for a reading, under any wiring that this minute is tried
 // on.
 fn World.is_assumed(self, n: Int) -> Bool {
@@ -327,6 +336,21 @@ test "a rack is recommended just if the server survives in the model" (seed: Int
       expect world.is_safe(verdict.rack, room_watts)
         and not world.is_safe(verdict.rack, room_watts + 1)
     }
+  }
+}
+
+test "a rack is recommended only if it stays at every date to come" (seed: Int) {
+  world = patchy_world(seed)
+  for now in 1..6 {
+    span = Window { from: minute(0), to: minute(1) }
+    found = placements.report(
+      world.changes,
+      start => world.state.readings_in(start),
+      span,
+      1,
+      minute(now),
+    )
+    for verdict in found.recommended { expect world.first_without(verdict.rack, now) is none }
   }
 }
 
