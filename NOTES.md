@@ -43,6 +43,9 @@ later wiring. The gap is still replayed under its own minute's wiring too, with 
   rack goes dark. A cord counts as a component that can fail.
 - A rack may have one cord, or both on one tree. It's replayed as it is, and is never recommended if
   it's wired like that at any minute of the window, today or at a planned date.
+- A rack that would be recommended, but isn't in the wiring at some future date, is refused as
+  `removal_planned`, even if it comes back later. One that's removed and added again in the same minute
+  never leaves.
 - A new server is taken to draw all its power through either cord. Only the breakers above its rack
   can rule it out. Each recommendation is for one server, and reserves nothing.
 - A missing reading anywhere under those breakers rules a rack out, unless the unread rack has a

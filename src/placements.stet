@@ -13,9 +13,10 @@ import ./state { Change }
 import ./units { Name, Window }
 import ./unread
 
-pub type Reason = too_little_room | missing_readings | not_redundant
+pub type Reason = too_little_room | missing_readings | not_redundant | removal_planned
 
 // What limits a rack: the readings of the minute `at`, under the wiring as it was on `wiring_at`.
+// `removed_at` is the first date without the rack, if that's all that's against it.
 pub data Verdict {
   rack: Name,
   reason: Reason? = none,
@@ -23,6 +24,7 @@ pub data Verdict {
   breaker: Name? = none,
   at: Moment,
   wiring_at: Moment,
+  removed_at: Moment? = none,
 }
 
 // `assumed_minutes` counts those in which a rack's `max_watts` stood in for a missing reading.
@@ -62,6 +64,10 @@ spec fn is_installed(wired: Circuit, rack: Int) -> Bool {
   0 <= rack
     and rack * 2 + 1 < wired.cords.size
     and (wired.cords[rack * 2].path.size > 0 or wired.cords[rack * 2].partner.size > 0)
+}
+
+spec fn stays(upcoming: [Dated], rack: Int) -> Bool {
+  every plan in upcoming { is_installed(plan.wired, rack) }
 }
 
 // Whether the server survives every single failure, with these readings under this wiring. A wiring
@@ -114,12 +120,12 @@ pub fn report(
     }
   }
 
-  // A rack that's there today is recommended just if the server survives every single failure, at
-  // every minute, under that minute's wiring and each that's to come.
+  // A rack is recommended just if it's there from today on, and the server survives every single
+  // failure, at every minute, under that minute's wiring and each that's to come.
   claim if succeeds {
     every rack, name in names.racks {
       (any verdict in result.recommended { verdict.rack == name })
-        == (is_installed(result.upcoming[0].wired, rack)
+        == (stays(result.upcoming, rack)
           and always_passes(result.frames, result.upcoming, result.disproved, rack, added_watts))
     }
   }
@@ -150,7 +156,7 @@ pub fn report(
       continue
     }
 
-    (recommended, refused) = sort_out(roster, upcoming[0].wired, tally.tightest, added_watts)
+    (recommended, refused) = sort_out(roster, upcoming, tally.tightest, added_watts)
     return Report {
       recommended,
       refused,
@@ -226,7 +232,7 @@ fn lay_out_upcoming(changes: [Change], roster: Roster, now: Moment) -> List<Date
 spec fn Verdict.recommends(
   self,
   roster: Roster,
-  today: Circuit,
+  upcoming: [Dated],
   tightest: [Tightest?],
   rack: Int,
   added: Int,
@@ -234,7 +240,7 @@ spec fn Verdict.recommends(
   0 <= rack < roster.racks.size
     and rack < tightest.size
     and @rack == roster.racks[rack]
-    and is_installed(today, rack)
+    and stays(upcoming, rack)
     and tightest[rack] is some(limit)
     and limit.room is :up_to(watts, _)
     and @room_watts == watts
@@ -244,32 +250,38 @@ spec fn Verdict.recommends(
 // Returns the verdicts on today's racks: those that are recommended, and those that are refused.
 fn sort_out(
   roster: Roster,
-  today: Circuit,
+  upcoming: [Dated],
   tightest: [Tightest?],
   added_watts: Int,
 ) -> (List<Verdict>, List<Verdict>) {
   claim every verdict in result.0 {
     any rack in 0..tightest.size {
-      verdict.recommends(roster, today, tightest, rack, added_watts)
+      verdict.recommends(roster, upcoming, tightest, rack, added_watts)
     }
   }
 
   claim every rack in 0..tightest.size {
-    if is_installed(today, rack) and allows(tightest[rack], added_watts) {
+    if stays(upcoming, rack) and allows(tightest[rack], added_watts) {
       any verdict in result.0 {
-        verdict.recommends(roster, today, tightest, rack, added_watts)
+        verdict.recommends(roster, upcoming, tightest, rack, added_watts)
       }
     }
   }
 
-  verdicts = installed_racks(today).map(rack => {
+  verdicts = installed_racks(upcoming[0].wired).map(rack => {
     limit = tightest[rack] else panic("a window has a minute, and today's wiring was tried in it")
-    verdict_on(roster, rack, limit, added_watts)
+    verdict_on(roster, rack, limit, removal_date(upcoming, rack), added_watts)
   })
 
   var recommended = verdicts.filter(verdict => verdict.reason is none)
   recommended.sort_by(verdict => -(verdict.room_watts else panic("it has room")))
   (recommended, verdicts.filter(verdict => verdict.reason is not none))
+}
+
+fn removal_date(upcoming: [Dated], rack: Size) -> Moment? {
+  claim (result is none) == stays(upcoming, rack)
+
+  upcoming.first_where(plan => not plan.wired.cords[cord_index(rack, :a)].has_power([]))?.date
 }
 
 fn installed_racks(wired: Circuit) -> List<Size> {
@@ -350,15 +362,26 @@ fn tighten(
   }
 }
 
-fn verdict_on(roster: Roster, rack: Size, limit: Tightest, added_watts: Int) -> Verdict {
-  claim (result.reason is none) == limit.room.fits(added_watts)
+fn verdict_on(
+  roster: Roster,
+  rack: Size,
+  limit: Tightest,
+  removed_at: Moment?,
+  added_watts: Int,
+) -> Verdict {
+  claim (result.reason is none) == (limit.room.fits(added_watts) and removed_at is none)
 
   var verdict = Verdict { rack: roster.racks[rack], at: limit.at, wiring_at: limit.wiring_at }
   match limit.room {
     :up_to(watts, breaker) => {
       verdict.room_watts = watts
       verdict.breaker = roster.breakers[breaker]
-      if watts < added_watts { verdict.reason = :too_little_room }
+      if watts < added_watts {
+        verdict.reason = :too_little_room
+      } else if removed_at is not none {
+        verdict.reason = :removal_planned
+        verdict.removed_at = removed_at
+      }
     }
     :unknown(breaker) => {
       verdict.breaker = roster.breakers[breaker]

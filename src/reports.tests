@@ -319,7 +319,9 @@ test "a rack is recommended just if the server survives in the model" (seed: Int
     expect found.over_max == racks.filter_map(rack => world.over_max(rack))
     expect found.recommended.filter_map(verdict => verdict.room_watts).reversed().is_sorted()
     for verdict in found.refused {
-      expect not world.is_safe(verdict.rack, watts)
+      expect world.is_safe(verdict.rack, watts) == (verdict.reason == :removal_planned)
+      expect (verdict.removed_at is not none) == (verdict.reason == :removal_planned)
+      if verdict.reason == :removal_planned { continue }
 
       // The minute and the wiring that it blames are enough to rule the rack out.
       (n, date) = (number_of(verdict.at), number_of(verdict.wiring_at))
@@ -351,6 +353,10 @@ test "a rack is recommended only if it stays at every date to come" (seed: Int) 
       minute(now),
     )
     for verdict in found.recommended { expect world.first_without(verdict.rack, now) is none }
+    for verdict in found.refused.filter(verdict => verdict.reason == :removal_planned) {
+      expect verdict.removed_at
+        == minute(world.first_without(verdict.rack, now) else panic("it stays"))
+    }
   }
 }
 
@@ -394,7 +400,7 @@ test "an unread rack takes the same room before it's installed as after" (seed: 
 
 test "the random histories reach every verdict, and overloads" {
   var reasons = Set<placements.Reason?>(), overloaded = 0
-  for seed in 0..30 {
+  for seed in 0..100 {
     world = World(seed)
     found = placements.report(
       world.changes,
@@ -412,7 +418,7 @@ test "the random histories reach every verdict, and overloads" {
     ).overloads.size
   }
 
-  expect reasons.size == 4 and overloaded > 10
+  expect reasons.size == 5 and overloaded > 35
 }
 
 test "a report rests on one replay, though readings come and go between two" (seed: Int) {
