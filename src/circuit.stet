@@ -87,12 +87,12 @@ pub fn Circuit.outcome(self, index: Size, readings: [Watts?]) -> Outcome {
 // missing readings, or none if there's no telling.
 pub fn Circuit.worst_at_most(self, index: Size, readings: [Watts?], maxima: [Watts?]) -> Int? {
   require index < @breakers.size
-  claim every limit: Int {
+  claim every limit: i128 {
     failures.stays_within(@cords, readings, maxima, @breakers[index].path, limit)
       == (result is some(most) and most <= limit)
   }
 
-  failures.worst_at_most(@cases[index], readings, maxima)
+  failures.worst_at_most(@cases[index], @cords, readings, maxima, @breakers[index].path)
 }
 
 // Returns the components that would each cause the outcome's worst load, from the widest down.

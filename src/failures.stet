@@ -195,11 +195,54 @@ pub spec fn stays_within(
   }
 }
 
+proof fn the_cases_suffice(
+  cases: [Case],
+  cords: [Cord],
+  readings: [Watts?],
+  maxima: [Watts?],
+  breaker: [Size],
+) {
+  require are_cases_for(cases, cords, breaker)
+  claim every limit: i128 {
+    stays_within(cords, readings, maxima, breaker, limit)
+      == every case in cases { sum_within(case.cords, readings, maxima, limit) }
+  }
+
+  prove every failed: Path {
+    every drawn: [Watts?] {
+      any case in cases {
+        sum_read(cords, drawn, breaker, failed) <= sum_read(cords, drawn, breaker, case.failed)
+          and (all_read(cords, drawn, breaker, failed)
+            or not all_read(cords, drawn, breaker, case.failed))
+      }
+    }
+  } by {
+    some_case_is_as_bad(cases, cords, drawn, breaker, failed)
+  }
+}
+
 // Returns the most that the breaker could carry in any failure, or none if there's no telling.
-pub fn worst_at_most(cases: [Case], readings: [Watts?], maxima: [Watts?]) -> Int? {
-  var highest = 0
-  for case in cases {
-    highest = max(highest, try unread.total_at_most(case.cords, readings, maxima))
+pub fn worst_at_most(
+  cases: [Case],
+  cords: [Cord],
+  readings: [Watts?],
+  maxima: [Watts?],
+  breaker: [Size],
+) -> Int? {
+  proved require are_cases_for(cases, cords, breaker)
+  claim every limit: i128 {
+    stays_within(cords, readings, maxima, breaker, limit)
+      == (result is some(most) and most <= limit)
+  }
+
+  proof the_cases_suffice(cases, cords, readings, maxima, breaker)
+  var highest = try unread.total_at_most(cases[0].cords, readings, maxima)
+  for i in 1..cases.size {
+    invariant every limit: i128 {
+      (highest <= limit) == every j in 0..i { sum_within(cases[j].cords, readings, maxima, limit) }
+    }
+
+    highest = max(highest, try unread.total_at_most(cases[i].cords, readings, maxima))
   }
 
   highest

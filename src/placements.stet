@@ -177,6 +177,23 @@ data Tally {
   frames: ProofOnly<List<Frame>>,
 }
 
+spec fn covers(disproved: [Bool], found: [OverMax?]) -> Bool {
+  every rack, over in found { over is none or disproved.get(rack) == true }
+}
+
+spec fn are_limits(
+  tightest: [Tightest?],
+  frames: [Frame],
+  upcoming: [Dated],
+  disproved: [Bool],
+) -> Bool {
+  every rack in 0..tightest.size {
+    every added: Int {
+      allows(tightest[rack], added) == always_passes(frames, upcoming, disproved, rack, added)
+    }
+  }
+}
+
 // Once a rack is over a maximum that isn't yet `disproved`, this only looks for others like it.
 fn replay_window(
   changes: [Change],
@@ -186,10 +203,30 @@ fn replay_window(
   upcoming: [Dated],
   disproved: [Bool],
 ) -> Tally {
+  claim if succeeds {
+    replays(result.frames, changes, roster, window.from, window.to)
+      and result.tightest.size == roster.racks.size
+      and result.over_max.size == roster.racks.size
+      and every rack, over in result.over_max {
+        (over is not none) == is_ever_over(result.frames, rack)
+      }
+  }
+
+  claim if succeeds and covers(disproved, result.over_max) {
+    are_limits(result.tightest, result.frames, upcoming, disproved)
+  }
+
   var tightest = List<Tightest?>.filled(roster.racks.size, none), assumed_minutes = 0
   var found = List<OverMax?>.filled(roster.racks.size, none)
   var minutes = Replay(changes, read_hour, roster, window)
   while minutes.advance(read_hour) is some(snapshot) {
+    invariant minutes.is_of(changes, roster, window)
+    invariant tightest.size == roster.racks.size and found.size == roster.racks.size
+    invariant every rack, over in found { (over is not none) == is_ever_over(minutes.frames, rack) }
+    invariant if covers(disproved, found) {
+      are_limits(tightest, minutes.frames, upcoming, disproved)
+    }
+
     over_max.note(edit found, roster, minutes.wired, snapshot)
     if not are_among(found, disproved) { continue }
     tighten(edit tightest, minutes.wired, snapshot.at, snapshot, disproved)
@@ -204,6 +241,8 @@ fn replay_window(
 }
 
 fn are_among(found: [OverMax?], disproved: [Bool]) -> Bool {
+  claim result == covers(disproved, found)
+
   for rack, over in found {
     if over is not none and not disproved[rack] { return false }
   }
@@ -279,6 +318,7 @@ fn sort_out(
 }
 
 fn removal_date(upcoming: [Dated], rack: Size) -> Moment? {
+  require every plan in upcoming { rack < plan.wired.cords.size / 2 }
   claim (result is none) == stays(upcoming, rack)
 
   upcoming.first_where(plan => not plan.wired.cords[cord_index(rack, :a)].has_power([]))?.date

@@ -93,8 +93,10 @@ fn breaker_room(
   }
 
   breaker = wired.breakers[index]
-  worst = wired.worst_at_most(index, readings, maxima) else return :unknown(breaker.number)
-  :up_to(breaker.rating_watts - worst - unwired, breaker.number)
+  match wired.worst_at_most(index, readings, maxima) {
+    some(watts) => :up_to(breaker.rating_watts - watts - unwired, breaker.number)
+    none => :unknown(breaker.number)
+  }
 }
 
 fn rack_room(wired: Circuit, breaker_rooms: [Room], cord: Size) -> Room {

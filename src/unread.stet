@@ -43,14 +43,59 @@ pub fn stand_in(readings: [Watts?], maxima: [Watts?], cord: Size) -> Watts? {
   }
 }
 
-// Returns the most that these cords drew in all, or none if there's no telling. They're in order.
+pub spec fn are_ascending(cords: [Int]) -> Bool {
+  every j in 0..cords.size {
+    every i in 0..j { cords[i] < cords[j] }
+  }
+}
+
+// The split that's worst for these cords, in which the first that's unread of each rack draws it
+// all.
+spec fn heaviest(cords: [Int], readings: [Watts?], maxima: [Watts?]) -> [Watts?] {
+  range_list(0, readings.size).map<Watts?>(cord => {
+    if readings[cord] is none
+        and maxima.get(cord / 2) is some(some(most))
+        and watts_read(readings, partner_of(cord)) <= most {
+      is_second = cord % 2 == 1 and readings[cord - 1] is none and cords.has(cord - 1)
+      if cords.has(cord) and not is_second {
+        most - watts_read(readings, partner_of(cord))
+      } else {
+        0
+      }
+    } else {
+      readings[cord]
+    }
+  })
+}
+
+// Returns the most that these cords drew in all, or none if there's no telling.
 pub fn total_at_most(cords: [Int], readings: [Watts?], maxima: [Watts?]) -> Int? {
-  claim every limit: Int {
+  proved require are_ascending(cords)
+  claim every limit: i128 {
     sum_within(cords, readings, maxima, limit) == (result is some(most) and most <= limit)
   }
 
+  spec worst = heaviest(cords, readings, maxima)
+  prove could_be(worst, readings, maxima)
+
   var sum = 0, counted_rack = -1
-  for cord in cords {
+  for done, cord in cords {
+    invariant sum == cords[..done].sum(i => watts_read(worst, i))
+    invariant counted_rack == -1
+      or any i in cords[..done] { i / 2 == counted_rack and not is_read(readings, i) }
+    invariant if done > 0 and not is_read(readings, cords[done - 1]) {
+      counted_rack == cords[done - 1] / 2
+    }
+
+    invariant every drawn: [Watts?] {
+      if could_be(drawn, readings, maxima) {
+        (every i in cords[..done] { is_read(drawn, i) })
+          and cords[..done].sum(i => watts_read(drawn, i))
+              + paid_ahead(cords[..done], readings, drawn)
+            <= sum
+      }
+    }
+
     if readings[cord] is some(watts) {
       sum += watts
     } else if cord / 2 != counted_rack {
@@ -60,4 +105,14 @@ pub fn total_at_most(cords: [Int], readings: [Watts?], maxima: [Watts?]) -> Int?
   }
 
   sum
+}
+
+// What the last cord's partner drew, if it's yet to come and has been counted with that one.
+spec fn paid_ahead(cords: [Int], readings: [Watts?], drawn: [Watts?]) -> Int {
+  last = cords.last() else return 0
+  if last % 2 == 0 and not is_read(readings, last) and not is_read(readings, last + 1) {
+    watts_read(drawn, last + 1)
+  } else {
+    0
+  }
 }
