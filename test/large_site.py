@@ -122,6 +122,24 @@ def check_reports():
     assert room["r1"] == CIRCUIT_WATTS - 2 * max(watts(1, minute) for minute in range(MINUTES))
 
 
+def check_maxima_and_removal():
+    """r0 passes its maximum halfway, which costs a second replay. r1 is due to go, and r2 has a gap."""
+    limits = [{"type": "set_max_watts", "name": f"r{i}", "max_watts": 4000} for i in range(RACKS)]
+    call("electrician", "/changes", {"at": stamp(0), "edits": limits})
+    removal = {"at": "2200-01-01T00:00:00.000Z", "edits": [{"type": "remove_rack", "name": "r1"}]}
+    call("electrician", "/changes", removal)
+    call("electrician", f"/racks/r2/readings?from={stamp(0)}&to={stamp(1)}", method="DELETE")
+
+    found = report(f"/placements?from={stamp(0)}&to={stamp(MINUTES)}&watts=500")
+    assert found["over_max"] == [{"rack": "r0", "at": stamp(SPIKE), "watts": 6200, "max_watts": 4000}]
+    assert [(verdict["rack"], verdict.get("removed_at")) for verdict in found["refused"]] == [
+        ("r0", None),
+        ("r1", removal["at"]),
+    ]
+    room = {verdict["rack"]: verdict["room_watts"] for verdict in found["recommended"]}
+    assert room["r2"] == CIRCUIT_WATTS - 4000 and found["assumed_minutes"] == 1
+
+
 def check_longest_strike():
     """The store's rules look at every row that a strike changes, and this one changes the most."""
     year = 366 * 24 * 60
@@ -160,6 +178,7 @@ with tempfile.TemporaryDirectory(dir=".") as folder:
         server.wait()
         server = start(folder)
         check_reports()
+        check_maxima_and_removal()
         check_longest_strike()
         check_made_up_racks()
         server.terminate()
