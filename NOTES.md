@@ -2,10 +2,11 @@
 
 ## Open question for the owner
 
-**Can readings disprove a maximum that came in after them?** They don't, since a rack is judged by the
-`max_watts` in force at each minute, and may have been emptied since. So if a rack drew 3,000 watts in
-the window and was declared at 1,000 afterwards, it isn't in `over_max`, and 1,000 stands in under the
-later wiring. The gap is still replayed under its own minute's wiring too, with the old maximum or none.
+**Can readings disprove a maximum that came in after them?** They don't, since a rack is judged by
+the `max_watts` in force at each minute, and may have been emptied since. So if a rack drew 3,000
+watts in the window and was declared at 1,000 afterwards, it isn't in `over_max`, and 1,000 stands
+in under the later wiring. The gap is still replayed under its own minute's wiring too, with the old
+maximum or none.
 
 ## Rules that must always hold
 
@@ -13,7 +14,8 @@ later wiring. The gap is still replayed under its own minute's wiring too, with 
 2. A missing reading is never treated as zero.
 3. No single failure is worse for a breaker than the one reported as its worst.
 4. A rack is recommended only if the new server keeps its power, and overloads nothing that feeds
-   it, in every single failure replayed, however an unread rack's maximum was split between its cords.
+   it, in every single failure replayed, however an unread rack's maximum was split between its
+   cords.
 5. At every date, the wiring is at most two trees, with no loop and nothing fed from a breaker that
    isn't there.
 6. A reading or a change that was acknowledged is never lost or silently replaced. Only a strike
@@ -39,13 +41,13 @@ later wiring. The gap is still replayed under its own minute's wiring too, with 
   figure.
 - A replay doesn't follow a trip. One component is removed, and a breaker that this overloads is
   reported, but isn't removed in turn.
-- When a cord loses power, all that it drew moves to the rack's other cord. If both have lost it, the
-  rack goes dark. A cord counts as a component that can fail.
+- When a cord loses power, all that it drew moves to the rack's other cord. If both have lost it,
+  the rack goes dark. A cord counts as a component that can fail.
 - A rack may have one cord, or both on one tree. It's replayed as it is, and is never recommended if
   it's wired like that at any minute of the window, today or at a planned date.
 - A rack that would be recommended, but isn't in the wiring at some future date, is refused as
-  `removal_planned`, even if it comes back later. One that's removed and added again in the same minute
-  never leaves.
+  `removal_planned`, even if it comes back later. One that's removed and added again in the same
+  minute never leaves.
 - A new server is taken to draw all its power through either cord. Only the breakers above its rack
   can rule it out. Each recommendation is for one server, and reserves nothing.
 - A missing reading anywhere under those breakers rules a rack out, unless the unread rack has a
@@ -58,8 +60,8 @@ later wiring. The gap is still replayed under its own minute's wiring too, with 
   to more than the `max_watts` in force at that minute. If that's any minute of the window, no
   `max_watts` stands in for that rack anywhere in the report, under any wiring. Its readings stay
   missing, and don't count toward `assumed_minutes`. Minutes outside the window don't matter.
-- A later wiring's `max_watts` doesn't stand in for a cord in a minute when the rack's other cord drew
-  more than it. That reading stays missing.
+- A later wiring's `max_watts` doesn't stand in for a cord in a minute when the rack's other cord
+  drew more than it. That reading stays missing.
 - A rack that's installed or planned after a minute counts as unread for that minute, when it's
   replayed under the later wiring.
 - A reading is accepted for a rack or a cord that isn't wired, since the paperwork may come later.
@@ -67,8 +69,8 @@ later wiring. The gap is still replayed under its own minute's wiring too, with 
 - Unwired power is shown beside a load, and doesn't make it inexact.
 - Any meter may post for any rack, with no quota.
 - The service is for about 1,000 racks, with the limits that README.md gives.
-- A batch gets 409 if it adds a rack that's in no change, past or planned, to an hour that would then
-  have over 20,000 racks. Striking all of a rack's readings in that hour frees its place.
+- A batch gets 409 if it adds a rack that's in no change, past or planned, to an hour that would
+  then have over 20,000 racks. Striking all of a rack's readings in that hour frees its place.
 - A reading may be posted again with the same watts. Other watts get 409, and a minute that's more
   than five minutes ahead of the server's clock gets 400.
 - Changes for the same minute take effect in the order they were posted. A change or a withdrawal
@@ -87,5 +89,5 @@ later wiring. The gap is still replayed under its own minute's wiring too, with 
   reaches them, so it may include some that were posted while it ran.
 - A batch of readings may take 4 MB of JSON, and a change 2 MB. A larger one gets 413.
 - A token has one role. The server doesn't start if the same one is in two lists.
-- A name has 1 to 64 letters, digits, hyphens or underscores, and case matters. A name that's removed
-  and added again is the same rack or breaker. Watts are whole numbers, up to a gigawatt.
+- A name has 1 to 64 letters, digits, hyphens or underscores, and case matters. A name that's
+  removed and added again is the same rack or breaker. Watts are whole numbers, up to a gigawatt.
