@@ -2,11 +2,10 @@
 
 ## Open question for the owner
 
-**Can readings disprove a maximum that came in after them?** They don't, since a rack is judged by
-the `max_watts` in force at each minute, and may have been emptied since. So if a rack drew 3,000
-watts in the window and was declared at 1,000 afterwards, it isn't in `over_max`, and 1,000 stands
-in under the later wiring. The gap is still replayed under its own minute's wiring too, with the old
-maximum or none.
+**Should a reservation's window have to be recent, or of some length?** It needn't be, since windows
+keep the rules of `/placements`. So a planner can reserve against one quiet minute, and take room
+that a month's readings wouldn't give. The window is on record, and `/placements` for the month then
+has the reservation in `at_risk`.
 
 ## Rules that must always hold
 
@@ -20,12 +19,16 @@ maximum or none.
    isn't there.
 6. A reading or a change that was acknowledged is never lost or silently replaced. Only a strike
    removes a reading, and only one for the rack and the minutes that it names.
-7. Only meters post readings, only electricians change the wiring or strike readings, and strangers
-   see nothing.
+7. Only meters post readings, only electricians change the wiring or strike readings, only planners
+   reserve, install or cancel, and strangers see nothing.
 8. No report calls a highest or worst load exact if a missing reading could have made it higher.
 9. A load whose readings are all there is called exact.
 10. A request with a query name that isn't understood gets no report and changes nothing.
 11. No recommendation rests on a maximum that the window's readings disprove.
+12. Room is never promised twice. A server is recommended or reserved only if it survives every
+    single failure replayed together with every reservation that counts, however requests overlap.
+13. A request reserves all its servers or none, and an acknowledged reservation is never lost.
+14. A reservation never alters a measured load, and never gets a change or a reading refused.
 
 ## Other rules
 
@@ -60,10 +63,27 @@ maximum or none.
   to more than the `max_watts` in force at that minute. If that's any minute of the window, no
   `max_watts` stands in for that rack anywhere in the report, under any wiring. Its readings stay
   missing, and don't count toward `assumed_minutes`. Minutes outside the window don't matter.
+- Readings don't disprove a maximum that's dated after them, since the rack may have been emptied
+  since. It stands in under the later wiring, and the gap is still replayed under its own minute's
+  wiring too, with the old maximum or none.
 - A later wiring's `max_watts` doesn't stand in for a cord in a minute when the rack's other cord
   drew more than it. That reading stays missing.
 - A rack that's installed or planned after a minute counts as unread for that minute, when it's
   replayed under the later wiring.
+- Under each wiring replayed that has its rack, a reservation's watts come off the room of every
+  breaker above either of that rack's cords, once. That's on top of a `max_watts` that stands in,
+  and never counts toward `over_max`. Under a wiring without its rack, it counts nowhere.
+- A reservation counts in every window, and not just its own. Once it's installed, it counts only
+  against readings from before `installed_at`. Once it's cancelled, it counts nowhere.
+- A request's servers are taken in order, each as `/placements` would judge it with the earlier ones
+  reserved. One with no `rack` gets the head of `recommended`, and no other arrangement is tried.
+- A server's name is taken until its reservation is cancelled, even once it's installed.
+- Requests to reserve take turns, so a short one can wait for a long one. Nothing else waits for
+  them. One is judged again if, before it's saved, the wiring is changed or an installation is
+  corrected to a later minute. Like a report, it reads each hour's readings as it reaches them.
+- `installed_at` may be any minute up to the current one, even from before the reservation, with no
+  allowance for a fast clock. A future minute gets 400 before a 404 or a 409. `installed` is from
+  the latest post, and `cancelled` from the first. Cancelling keeps `installed_at` and `installed`.
 - A reading is accepted for a rack or a cord that isn't wired, since the paperwork may come later.
   Until then its watts are in no breaker's load, but come off the room of every rack.
 - Unwired power is shown beside a load, and doesn't make it inexact.
