@@ -9,14 +9,14 @@ pub data Breaker { number: Size, path: Path, rating_watts: Watts }
 pub type Circuit {
   pub readonly breakers: List<Breaker>,
   pub readonly cords: List<Cord>,
-  pub readonly feeders: List<List<Size>>,  // For each cord, the breakers above it or its partner.
-  pub readonly max_watts: List<Watts?>,    // For each rack, the most that it can draw.
-  cases: List<List<Case>>,                 // For each breaker, the failures to try.
+  pub readonly fed: List<List<Size>>,    // For each breaker, the racks that have a cord below it.
+  pub readonly max_watts: List<Watts?>,  // For each rack, the most that it can draw.
+  cases: List<List<Case>>,               // For each breaker, the failures to try.
 }
   claim @cases.size == @breakers.size
     and every i in 0..@breakers.size { are_cases_for(@cases[i], @cords, @breakers[i].path) }
-  claim @feeders.size == @cords.size
-    and every i in 0..@cords.size { are_feeders_of(@feeders[i], @breakers, @cords[i]) }
+  claim @fed.size == @breakers.size
+    and every i in 0..@breakers.size { are_fed_by(@fed[i], @cords, @breakers[i]) }
   claim are_distinct(@breakers)
 
 spec fn are_distinct(breakers: [Breaker]) -> Bool {
@@ -25,24 +25,28 @@ spec fn are_distinct(breakers: [Breaker]) -> Bool {
   }
 }
 
-spec fn feeds_rack(breaker: Breaker, rack: Cord) -> Bool {
+pub spec fn feeds_rack(breaker: Breaker, rack: Cord) -> Bool {
   is_upstream(breaker.path, rack.path) or is_upstream(breaker.path, rack.partner)
 }
 
-pub spec fn are_feeders_of(feeders: [Size], breakers: [Breaker], rack: Cord) -> Bool {
-  (every i in feeders { i < breakers.size and feeds_rack(breakers[i], rack) })
-    and every i in 0..breakers.size {
-      if feeds_rack(breakers[i], rack) { feeders.has(i) }
+// Each rack with a cord below the breaker is there once. Rack n has cords 2n and 2n + 1.
+spec fn are_fed_by(racks: [Size], cords: [Cord], breaker: Breaker) -> Bool {
+  (every j in 0..racks.size {
+    every i in 0..j { racks[i] < racks[j] }
+  })
+    and every rack: Size {
+      racks.has(rack) == (rack < cords.size / 2 and feeds_rack(breaker, cords[rack * 2]))
     }
 }
 
-fn feeders_of(breakers: [Breaker], rack: Cord) -> List<Size> {
-  claim are_feeders_of(result, breakers, rack)
+fn racks_fed_by(cords: [Cord], breaker: Breaker) -> List<Size> {
+  claim are_fed_by(result, cords, breaker)
 
   var found = List<Size>()
-  for i, breaker in breakers {
-    if flow.feeds(breaker.path, rack.path) or flow.feeds(breaker.path, rack.partner) {
-      found.push(i)
+  for rack in 0..cords.size / 2 {
+    cord = cords[rack * 2]
+    if flow.feeds(breaker.path, cord.path) or flow.feeds(breaker.path, cord.partner) {
+      found.push(rack)
     }
   }
 
@@ -59,8 +63,8 @@ pub fn Circuit.new(
   claim result.max_watts == old max_watts
 
   cases = breakers.map(breaker => failures.cases_for(cords, breaker.path))
-  feeders = cords.map(cord => feeders_of(breakers, cord))
-  Circuit { breakers, cords, feeders, max_watts, cases }
+  fed = breakers.map(breaker => racks_fed_by(cords, breaker))
+  Circuit { breakers, cords, fed, max_watts, cases }
 }
 
 // Returns the load on `breakers[index]` as it was, and in its worst single failure.

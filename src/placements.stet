@@ -4,11 +4,12 @@
 // on any that's planned, so the same readings are replayed under each of those too.
 import json { Json }
 import ./circuit { Circuit }
+import ./headroom { allows, Headroom, Tightest }
 import ./history
 import ./layout { cord_index, Roster }
 import ./over_max { is_ever_over, OverMax, still_believed }
 import ./replay { Frame, Replay, replays, Snapshot }
-import ./room { Room }
+import ./room
 import ./state { Change }
 import ./units { Name, Window }
 import ./unread
@@ -93,13 +94,6 @@ spec fn always_passes(
   }
 }
 
-// The least room that a rack has had so far.
-data Tightest { room: Room, at: Moment, wiring_at: Moment }
-
-spec fn allows(so_far: Tightest?, added: Int) -> Bool {
-  if so_far is some(limit) { limit.room.fits(added) } else { true }
-}
-
 pub fn report(
   changes: [Change],
   read_hour: replay.ReadHour,
@@ -156,7 +150,8 @@ pub fn report(
       continue
     }
 
-    (recommended, refused) = sort_out(roster, upcoming, tally.tightest, added_watts)
+    tightest = tally.headroom.by_rack(roster.racks.size)
+    (recommended, refused) = sort_out(roster, upcoming, tightest, added_watts)
     return Report {
       recommended,
       refused,
@@ -169,9 +164,9 @@ pub fn report(
   }
 }
 
-// What one replay found. Both lists have an item for each rack.
+// What one replay found. `over_max` has an item for each rack.
 data Tally {
-  tightest: List<Tightest?>,
+  headroom: Headroom,
   over_max: List<OverMax?>,
   assumed_minutes: Int,
   frames: ProofOnly<List<Frame>>,
@@ -182,14 +177,14 @@ spec fn covers(disproved: [Bool], found: [OverMax?]) -> Bool {
 }
 
 spec fn are_limits(
-  tightest: [Tightest?],
+  headroom: Headroom,
   frames: [Frame],
   upcoming: [Dated],
   disproved: [Bool],
 ) -> Bool {
-  every rack in 0..tightest.size {
+  every rack: Size {
     every added: Int {
-      allows(tightest[rack], added) == always_passes(frames, upcoming, disproved, rack, added)
+      headroom.admits(rack, added) == always_passes(frames, upcoming, disproved, rack, added)
     }
   }
 }
@@ -205,7 +200,6 @@ fn replay_window(
 ) -> Tally {
   claim if succeeds {
     replays(result.frames, changes, roster, window.from, window.to)
-      and result.tightest.size == roster.racks.size
       and result.over_max.size == roster.racks.size
       and every rack, over in result.over_max {
         (over is not none) == is_ever_over(result.frames, rack)
@@ -213,31 +207,41 @@ fn replay_window(
   }
 
   claim if succeeds and covers(disproved, result.over_max) {
-    are_limits(result.tightest, result.frames, upcoming, disproved)
+    are_limits(result.headroom, result.frames, upcoming, disproved)
   }
 
-  var tightest = List<Tightest?>.filled(roster.racks.size, none), assumed_minutes = 0
+  var headroom = Headroom(), assumed_minutes = 0
   var found = List<OverMax?>.filled(roster.racks.size, none)
   var minutes = Replay(changes, read_hour, roster, window)
+  upcoming_slots = upcoming.map(plan => headroom.slots_for(plan.wired))
+  var slots = headroom.slots_for(minutes.wired), applied = minutes.timeline.applied
   while minutes.advance(read_hour) is some(snapshot) {
     invariant minutes.is_of(changes, roster, window)
-    invariant tightest.size == roster.racks.size and found.size == roster.racks.size
+    invariant found.size == roster.racks.size
     invariant every rack, over in found { (over is not none) == is_ever_over(minutes.frames, rack) }
     invariant if covers(disproved, found) {
-      are_limits(tightest, minutes.frames, upcoming, disproved)
+      are_limits(headroom, minutes.frames, upcoming, disproved)
     }
 
     over_max.note(edit found, roster, minutes.wired, snapshot)
     if not are_among(found, disproved) { continue }
-    tighten(edit tightest, minutes.wired, snapshot.at, snapshot, disproved)
-    tighten_for_each(edit tightest, upcoming, snapshot, disproved)
+    if minutes.timeline.applied != applied {
+      slots = headroom.slots_for(minutes.wired)
+      applied = minutes.timeline.applied
+    }
+
+    tighten(edit headroom, slots, minutes.wired, snapshot.at, snapshot, disproved)
+    for i, plan in upcoming {
+      tighten(edit headroom, upcoming_slots[i], plan.wired, plan.date, snapshot, disproved)
+    }
+
     if needs_assuming(minutes.wired, snapshot, disproved)
         or upcoming.any(plan => needs_assuming(plan.wired, snapshot, disproved)) {
       assumed_minutes += 1
     }
   }
 
-  Tally { tightest, over_max: found, assumed_minutes, frames: proof_only(minutes.frames) }
+  Tally { headroom, over_max: found, assumed_minutes, frames: proof_only(minutes.frames) }
 }
 
 fn are_among(found: [OverMax?], disproved: [Bool]) -> Bool {
@@ -347,59 +351,25 @@ fn needs_assuming(wired: Circuit, snapshot: Snapshot, disproved: [Bool]) -> Bool
   false
 }
 
-fn tighten_for_each(
-  edit tightest: List<Tightest?>,
-  upcoming: [Dated],
-  snapshot: Snapshot,
-  disproved: [Bool],
-) {
-  claim tightest.size == old tightest.size
-  claim every rack in 0..tightest.size {
-    every added: Int {
-      allows(tightest[rack], added)
-        == (allows((old tightest)[rack], added)
-          and every plan in upcoming { passes(plan.wired, snapshot, disproved, rack, added) })
-    }
-  }
-
-  for plan in upcoming {
-    tighten(edit tightest, plan.wired, plan.date, snapshot, disproved)
-  }
-}
-
 fn tighten(
-  edit tightest: List<Tightest?>,
+  edit headroom: Headroom,
+  slots: [Size],
   wired: Circuit,
   wiring_at: Moment,
   snapshot: Snapshot,
   disproved: [Bool],
 ) {
-  claim tightest.size == old tightest.size
-  claim every rack in 0..tightest.size {
+  claim every rack: Size {
     every added: Int {
-      allows(tightest[rack], added)
-        == (allows((old tightest)[rack], added) and passes(wired, snapshot, disproved, rack, added))
+      headroom.admits(rack, added)
+        == ((old headroom).admits(rack, added) and passes(wired, snapshot, disproved, rack, added))
     }
   }
 
-  racks = installed_racks(wired)
   unwired = snapshot.unwired.sum(found => Int(found.watts))
-  cords = racks.map(rack => cord_index(rack, :a))
   maxima = over_max.believed(wired, disproved)
-  rooms = room.rooms(wired, snapshot.readings, maxima, unwired, cords)
-
-  for i, rack in racks {
-    invariant every other in 0..tightest.size {
-      every added: Int {
-        allows(tightest[other], added)
-          == (allows((old tightest)[other], added)
-            and every j in 0..i { racks[j] != other or rooms[j].fits(added) })
-      }
-    }
-
-    if tightest[rack] is some(so_far) and not rooms[i].is_less_than(so_far.room) { continue }
-    tightest[rack] = Tightest { room: rooms[i], at: snapshot.at, wiring_at }
-  }
+  rooms = room.rooms(wired, snapshot.readings, maxima, unwired)
+  headroom.tighten(slots, rooms, snapshot.at, wiring_at)
 }
 
 fn verdict_on(
@@ -428,7 +398,6 @@ fn verdict_on(
       verdict.reason = :missing_readings
     }
     :not_redundant => verdict.reason = :not_redundant
-    :unlimited => panic("every cord is plugged into a breaker")
   }
 
   verdict

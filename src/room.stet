@@ -5,15 +5,10 @@ import ./flow { Cord, is_live, is_upstream, Path }
 import ./units { Watts }
 
 // `breaker` is the number of the one that sets the limit. `watts` is below zero if it's overloaded.
-pub type Room =
-  | unlimited
-  | up_to(watts: Int, breaker: Size)
-  | unknown(breaker: Size)
-  | not_redundant
+pub type Room = up_to(watts: Int, breaker: Size) | unknown(breaker: Size) | not_redundant
 
 pub fn Room.fits(self, added: Int) -> Bool {
   match self {
-    :unlimited => true
     :up_to(watts, _) => added <= watts
     :unknown(_) | :not_redundant => false
   }
@@ -34,7 +29,6 @@ fn Room.rank(self) -> Int {
     :not_redundant => 0
     :unknown(_) => 1
     :up_to(_, _) => 2
-    :unlimited => 3
   }
 }
 
@@ -99,42 +93,24 @@ fn breaker_room(
   }
 }
 
-fn rack_room(wired: Circuit, breaker_rooms: [Room], cord: Size) -> Room {
-  require cord < wired.cords.size and breaker_rooms.size == wired.breakers.size
-  claim every added: Int {
-    result.fits(added)
-      == (stays_on(wired.cords[cord])
-        and every i in wired.feeders[cord] { breaker_rooms[i].fits(added) })
+// Returns the groups of racks that have one limit between them: those below each breaker, and last
+// those that one failure would cut off.
+pub fn groups(wired: Circuit) -> List<List<Size>> {
+  var exposed = List<Size>()
+  for rack in 0..wired.cords.size / 2 {
+    cord = wired.cords[rack * 2]
+    if cord.has_power([]) and not is_on_both_trees(cord) { exposed.push(rack) }
   }
 
-  if not is_on_both_trees(wired.cords[cord]) { return :not_redundant }
-  var least = Room.unlimited
-  for i in wired.feeders[cord] {
-    if breaker_rooms[i].is_less_than(least) { least = breaker_rooms[i] }
-  }
-
-  least
+  wired.fed + [exposed]
 }
 
-// Returns the room in the rack of each of these cords. `unwired` is power that was drawn somewhere,
-// and so might have been on any breaker.
-pub fn rooms(
-  wired: Circuit,
-  readings: [Watts?],
-  maxima: [Watts?],
-  unwired: Int,
-  cords: [Size],
-) -> List<Room> {
-  require every cord in cords { cord < wired.cords.size }
-  claim result.size == cords.size
-  claim every i in 0..cords.size {
-    every added: Int {
-      result[i].fits(added)
-        == survives(wired, readings, maxima, wired.cords[cords[i]], added + unwired)
-    }
-  }
-
-  breaker_rooms =
-    List.filled_by(wired.breakers.size, i => breaker_room(wired, readings, maxima, i, unwired))
-  cords.map(cord => rack_room(wired, breaker_rooms, cord))
+// Returns the room in each of those groups. `unwired` is power that was drawn somewhere, and so
+// might have been on any breaker.
+pub fn rooms(wired: Circuit, readings: [Watts?], maxima: [Watts?], unwired: Int) -> List<Room> {
+  List.filled_by(wired.breakers.size + 1, i => if i < wired.breakers.size {
+    breaker_room(wired, readings, maxima, i, unwired)
+  } else {
+    :not_redundant
+  })
 }

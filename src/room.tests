@@ -1,4 +1,5 @@
 import ./circuit { Breaker }
+import ./headroom { Headroom }
 
 const no_maxima: List<Watts?> = [none, none, none]
 
@@ -15,12 +16,19 @@ fn site() -> Circuit {
   )
 }
 
+fn rack_rooms(readings: [Watts?], unwired: Int) -> List<Room> {
+  var headroom = Headroom()
+  slots = headroom.slots_for(site())
+  found = rooms(site(), readings, no_maxima, unwired)
+  headroom.tighten(slots, found, Moment.epoch(), Moment.epoch())
+  headroom.by_rack(3).filter_map(limit => limit?.room)
+}
+
 test "a rack's room is the least of its breakers', and only a rack on both trees has any" {
-  expect rooms(site(), [10, 20, 1, 2, 4, 0], no_maxima, 0, [0, 2, 4])
-    == [:up_to(56, 1), :not_redundant, :not_redundant]
-  expect rooms(site(), [10, 20, 1, 2, 4, 0], no_maxima, 60, [0]) == [:up_to(-4, 1)]
+  expect rack_rooms([10, 20, 1, 2, 4, 0], 0) == [:up_to(56, 1), :not_redundant, :not_redundant]
+  expect rack_rooms([10, 20, 1, 2, 4, 0], 60)[0] == :up_to(-4, 1)
 }
 
 test "a neighbor's missing reading leaves the room unknown" {
-  expect rooms(site(), [10, 20, none, 2, 4, 0], no_maxima, 0, [0]) == [:unknown(0)]
+  expect rack_rooms([10, 20, none, 2, 4, 0], 0)[0] == :unknown(0)
 }
