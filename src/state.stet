@@ -4,7 +4,7 @@ import server/store
 import ./access { Role }
 import ./history
 import ./hours { Hour }
-import ./units { Minute, Name }
+import ./units { Minute, Name, SomeWatts }
 import ./wiring { Edit }
 
 pub data Signature { by: Text, at: Moment }
@@ -28,6 +28,40 @@ ChangeIndexes is store.Indexes<Text, Change> {
   fn add_keys(edit self, _id: Text, change: Change) { @at.add(change.at) }
 }
 
+// Room that's kept for a server, which was judged by the readings from `from` up to `to`.
+// `installed_at` is the minute that it began to draw power. One that's cancelled stays on record.
+pub data Reservation {
+  name: Name,
+  rack: Name,
+  watts: SomeWatts,
+  from: Minute,
+  to: Minute,
+  posted: Signature,
+  installed_at: Minute? = none,
+  installed: Signature? = none,
+  cancelled: Signature? = none,
+}
+
+// Whether this is still the reservation that was posted, and is no less installed than it was.
+fn Reservation.follows(self, was: Reservation) -> Bool {
+  was.cancelled is none
+    and (was.installed_at is none or @installed_at is not none)
+    and self == Reservation {
+      ..was,
+      installed_at: @installed_at,
+      installed: @installed,
+      cancelled: @cancelled,
+    }
+}
+
+pub data ReservationIndexes { name: store.Index<Text> }
+
+ReservationIndexes is store.Indexes<Text, Reservation> {
+  fn add_keys(edit self, _id: Text, reservation: Reservation) {
+    if reservation.cancelled is none { @name.add_unique(reservation.name) }
+  }
+}
+
 pub type State {
   // By id. Ids rise, so changes for the same minute are found in the order they were posted.
   pub changes: store.Table<Text, Change, store.InMemory, ChangeIndexes> = store.Table(),
@@ -36,6 +70,10 @@ pub type State {
   pub readings: store.Table<(Moment, Name), Hour, store.OnDisk> = store.Table(),
 
   pub strikes: store.Table<Text, Strike> = store.Table(),  // By id.
+
+  // By id, and so oldest first.
+  pub reservations: store.Table<Text, Reservation, store.InMemory, ReservationIndexes> =
+    store.Table(),
 }
 
 pub State is store.Tables
@@ -93,7 +131,7 @@ pub const database = saved_state.Database<State>.new()
 pub State is saved_state.Stored {
   fn rules(before: State, after: State, edit tx: Tx) {
     // A new table won't compile until it's listed here. Give it a rule, and test that.
-    State { changes, readings, strikes } = after
+    State { changes, readings, strikes, reservations } = after
 
     by_electrician = tx.role == Role.electrician.number
     may_rewire = changes.all_changes(before.changes, (_, _, _) => by_electrician)
@@ -144,5 +182,18 @@ pub State is saved_state.Stored {
     strikes_stay = strikes.all_old_rows(before.strikes, _ => false)
     kept_strikes_stay = tx.keeps_rule("a strike stays on record", strikes_stay)
     proved require kept_strikes_stay
+
+    by_planner = tx.role == Role.planner.number
+    may_reserve = reservations.all_changes(before.reservations, (_, _, _) => by_planner)
+    tx.guard_rule("only a planner reserves, installs or cancels", may_reserve)
+
+    still_reserved = reservations.all_changes(before.reservations, (_, old_row, new_row) => {
+      was = old_row else return true
+      new_row is some(reservation) and reservation.follows(was)
+    })
+
+    kept_still_reserved =
+      tx.keeps_rule("a reservation can only be installed or cancelled", still_reserved)
+    proved require kept_still_reserved
   }
 }

@@ -4,6 +4,15 @@
 const signed = Signature { by: "electrician:eve", at: Moment.epoch() }
 const some_change = Change { at: Moment.epoch(), edits: [], posted: signed }
 
+const some_reservation = Reservation {
+  name: "s1",
+  rack: "r1",
+  watts: 5,
+  from: Moment.epoch(),
+  to: Moment.from_seconds(60),
+  posted: signed,
+}
+
 fn put_reading(edit state: State, rack: Name, watts: units.Watts) {
   var hour = Hour()
   _ = hour.record(Moment.epoch(), :a, watts)
@@ -25,6 +34,7 @@ fn is_allowed(role: Role, make_edit: fn(edit State)) -> Bool {
   before.changes.insert("1", some_change)
   put_reading(edit before, "r1", 5)
   add_strike(edit before, "1")
+  before.reservations.insert("1", some_reservation)
   is_allowed_from(before, role, make_edit)
 }
 
@@ -113,4 +123,52 @@ test "a full hour refuses only a new rack that was never wired" {
   var after = copy before
   put_reading(edit after, rack, 6)
   expect after.crowds_an_hour(before, limit) == (rack == "new" and limit < 2)
+}
+
+test "only a planner reserves, installs or cancels" {
+  role = each(Role.all)
+  (id, row) = each<(Str, Reservation)>(
+    ("2", Reservation { ..some_reservation, name: "s2" }),
+    ("1", Reservation { ..some_reservation, installed_at: minute(1), installed: signed }),
+    ("1", Reservation { ..some_reservation, cancelled: signed }),
+  )
+
+  expect is_allowed(role, state => state.reservations.put(id, row)) == (role == :planner)
+}
+
+test "a reservation stays on record as it was posted" {
+  expect not is_allowed(:planner, state => state.reservations.remove("1"))
+  altered = each(
+    Reservation { ..some_reservation, name: "s2" },
+    Reservation { ..some_reservation, rack: "r2" },
+    Reservation { ..some_reservation, watts: 4 },
+    Reservation { ..some_reservation, to: minute(2) },
+  )
+
+  expect not is_allowed(:planner, state => state.reservations.put("1", altered))
+}
+
+test "installing and cancelling can't be undone" {
+  var before = State {}
+  before.reservations.insert(
+    "1",
+    each(
+      Reservation { ..some_reservation, installed_at: minute(1), installed: signed },
+      Reservation { ..some_reservation, cancelled: signed },
+    ),
+  )
+
+  expect not is_allowed_from(
+    before,
+    :planner,
+    state => state.reservations.put("1", some_reservation),
+  )
+}
+
+test "a name is taken until its reservation is cancelled" {
+  var state = State {}
+  state.reservations.insert("1", Reservation { ..some_reservation, cancelled: signed })
+  expect not state.reservations.has_conflict("2", some_reservation)
+  state.reservations.insert("2", some_reservation)
+  expect state.reservations.has_conflict("3", some_reservation)
 }
