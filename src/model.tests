@@ -6,6 +6,7 @@ pub data Site {
   parent: Map<Text, Text> = Map(),
   rating: Map<Text, Int> = Map(),
   max_watts: Map<Text, Int> = Map(),
+  reserved: List<(Text, Int)> = [],  // The rack and the watts of each reservation that counts.
 }
 
 // What each cord drew in one minute. One that's absent wasn't read.
@@ -112,6 +113,12 @@ fn Site.load_at_most(self, draws: Draws, breaker: Str, failed: Str) -> Int? {
   sum
 }
 
+fn Site.reserved_below(self, breaker: Str) -> Int {
+  @reserved
+    .filter(((rack, _)) => ["a", "b"].any(side => @way_up("{rack}:{side}", "").has(breaker)))
+    .sum(((_, watts)) => watts)
+}
+
 // Puts the server on each cord in turn, removes each component in turn, and looks at each breaker
 // that the server's power then passes through.
 pub fn Site.survives(self, draws: Draws, unwired: Int, rack: Str, server_watts: Int) -> Bool {
@@ -122,7 +129,7 @@ pub fn Site.survives(self, draws: Draws, unwired: Int, rack: Str, server_watts: 
       for breaker in route {
         rating = @rating.get(breaker) else continue
         watts = @load_at_most(draws, breaker, failed) else return false
-        if watts + server_watts + unwired > rating { return false }
+        if watts + server_watts + unwired + @reserved_below(breaker) > rating { return false }
       }
     }
   }

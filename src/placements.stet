@@ -6,11 +6,12 @@ import json { Json }
 import ./circuit { Circuit }
 import ./headroom { allows, Headroom, Tightest }
 import ./history
+import ./holds { Hold }
 import ./layout { cord_index, Roster }
 import ./over_max { is_ever_over, OverMax, still_believed }
 import ./replay { Frame, Replay, replays, Snapshot }
 import ./room
-import ./state { Change }
+import ./state { Change, Reservation }
 import ./units { Name, Window }
 import ./unread
 
@@ -73,35 +74,53 @@ spec fn stays(upcoming: [Dated], rack: Int) -> Bool {
 
 // Whether the server survives every single failure, with these readings under this wiring. A wiring
 // that doesn't have the rack says nothing against it.
-spec fn passes(wired: Circuit, seen: Snapshot, disproved: [Bool], rack: Int, added: Int) -> Bool {
+spec fn passes(
+  wired: Circuit,
+  seen: Snapshot,
+  disproved: [Bool],
+  held: [Hold],
+  rack: Int,
+  added: Int,
+) -> Bool {
   opaque
   unwired = seen.unwired.sum(found => Int(found.watts))
   maxima = still_believed(wired, disproved)
   not is_installed(wired, rack)
-    or room.survives(wired, seen.readings, maxima, wired.cords[rack * 2], added + unwired)
+    or room.survives(
+      wired,
+      seen.readings,
+      maxima,
+      held,
+      seen.at,
+      wired.cords[rack * 2],
+      added + unwired,
+    )
 }
 
 spec fn always_passes(
   frames: [Frame],
   upcoming: [Dated],
   disproved: [Bool],
+  held: [Hold],
   rack: Int,
   added: Int,
 ) -> Bool {
   every frame in frames {
-    passes(frame.wired, frame.seen, disproved, rack, added)
-      and every plan in upcoming { passes(plan.wired, frame.seen, disproved, rack, added) }
+    passes(frame.wired, frame.seen, disproved, held, rack, added)
+      and every plan in upcoming { passes(plan.wired, frame.seen, disproved, held, rack, added) }
   }
 }
 
 pub fn report(
   changes: [Change],
+  reservations: Map<Text, Reservation>,
   read_hour: replay.ReadHour,
   window: Window,
   added_watts: Int,
   now: Moment,
 ) -> Report {
   spec names = history.roster(changes)
+  spec counted = holds.of(reservations.values(), names)
   claim if succeeds {
     replays(result.frames, changes, names, window.from, window.to)
       and are_upcoming(result.upcoming, names, changes, now)
@@ -120,7 +139,9 @@ pub fn report(
     every rack, name in names.racks {
       (any verdict in result.recommended { verdict.rack == name })
         == (stays(result.upcoming, rack)
-          and always_passes(result.frames, result.upcoming, result.disproved, rack, added_watts))
+          and always_passes(
+            result.frames, result.upcoming, result.disproved, counted, rack, added_watts,
+          ))
     }
   }
 
@@ -130,7 +151,7 @@ pub fn report(
       any rack, name in names.racks {
         verdict.rack == name and verdict.room_watts is some(most) and every added: Int {
           (added <= most)
-            == always_passes(result.frames, result.upcoming, result.disproved, rack, added)
+            == always_passes(result.frames, result.upcoming, result.disproved, counted, rack, added)
         }
       }
     }
@@ -138,12 +159,13 @@ pub fn report(
 
   roster = history.roster(changes)
   upcoming = lay_out_upcoming(changes, roster, now)
+  held = holds.of(reservations.values(), roster)
 
   // A maximum can be disproved after it has stood in, and readings can be posted or struck between
   // two replays. So replay until the maxima that were left out are just those that it disproves.
   var disproved = List.filled(roster.racks.size, false)
   loop {
-    tally = replay_window(changes, read_hour, roster, window, upcoming, disproved)
+    tally = replay_window(changes, read_hour, roster, window, upcoming, disproved, held)
     found = tally.over_max.map(over => over is not none)
     if found != disproved {
       disproved = found
@@ -181,10 +203,11 @@ spec fn are_limits(
   frames: [Frame],
   upcoming: [Dated],
   disproved: [Bool],
+  held: [Hold],
 ) -> Bool {
   every rack: Size {
     every added: Int {
-      headroom.admits(rack, added) == always_passes(frames, upcoming, disproved, rack, added)
+      headroom.admits(rack, added) == always_passes(frames, upcoming, disproved, held, rack, added)
     }
   }
 }
@@ -197,6 +220,7 @@ fn replay_window(
   window: Window,
   upcoming: [Dated],
   disproved: [Bool],
+  held: [Hold],
 ) -> Tally {
   claim if succeeds {
     replays(result.frames, changes, roster, window.from, window.to)
@@ -207,7 +231,7 @@ fn replay_window(
   }
 
   claim if succeeds and covers(disproved, result.over_max) {
-    are_limits(result.headroom, result.frames, upcoming, disproved)
+    are_limits(result.headroom, result.frames, upcoming, disproved, held)
   }
 
   var headroom = Headroom(), assumed_minutes = 0
@@ -220,7 +244,7 @@ fn replay_window(
     invariant found.size == roster.racks.size
     invariant every rack, over in found { (over is not none) == is_ever_over(minutes.frames, rack) }
     invariant if covers(disproved, found) {
-      are_limits(headroom, minutes.frames, upcoming, disproved)
+      are_limits(headroom, minutes.frames, upcoming, disproved, held)
     }
 
     over_max.note(edit found, roster, minutes.wired, snapshot)
@@ -230,9 +254,18 @@ fn replay_window(
       applied = minutes.timeline.applied
     }
 
-    tighten(edit headroom, slots, minutes.wired, snapshot.at, snapshot, disproved)
+    reserved = holds.by_rack(held, roster.racks.size, snapshot.at)
+    tighten(edit headroom, slots, minutes.wired, snapshot.at, snapshot, disproved, reserved)
     for i, plan in upcoming {
-      tighten(edit headroom, upcoming_slots[i], plan.wired, plan.date, snapshot, disproved)
+      tighten(
+        edit headroom,
+        upcoming_slots[i],
+        plan.wired,
+        plan.date,
+        snapshot,
+        disproved,
+        reserved,
+      )
     }
 
     if needs_assuming(minutes.wired, snapshot, disproved)
@@ -358,17 +391,23 @@ fn tighten(
   wiring_at: Moment,
   snapshot: Snapshot,
   disproved: [Bool],
+  reserved: [Int],
 ) {
-  claim every rack: Size {
-    every added: Int {
-      headroom.admits(rack, added)
-        == ((old headroom).admits(rack, added) and passes(wired, snapshot, disproved, rack, added))
+  claim every held: [Hold] {
+    if holds.are_reserved(reserved, held, snapshot.at) {
+      every rack: Size {
+        every added: Int {
+          headroom.admits(rack, added)
+            == ((old headroom).admits(rack, added)
+              and passes(wired, snapshot, disproved, held, rack, added))
+        }
+      }
     }
   }
 
   unwired = snapshot.unwired.sum(found => Int(found.watts))
   maxima = over_max.believed(wired, disproved)
-  rooms = room.rooms(wired, snapshot.readings, maxima, unwired)
+  rooms = room.rooms(wired, snapshot.readings, maxima, unwired, reserved)
   headroom.tighten(slots, rooms, snapshot.at, wiring_at)
 }
 

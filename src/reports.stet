@@ -9,12 +9,12 @@ import ./loads
 import ./overloads
 import ./peaks
 import ./placements
-import ./state { Change, database }
+import ./state { Change, database, Reservation }
 import ./units { Name, PageSize, SentMinute, SomeWatts, Window }
 
 pub fn add_routes(edit router: http.Router<Text>) {
   // No report holds a read of the store open while it replays, where a compaction could end it.
-  claim never uses saved_state.Store.state except [changes_for, hour_for]
+  claim never uses saved_state.Store.state except [changes_for, plans_for, hour_for]
 
   // A long window of a large site takes minutes to replay. `cpu` limits the work between pauses.
   router.with(http.Options { cpu: 10s, time_limit: 30m, memory: 1 << 30 }, group => {
@@ -28,6 +28,11 @@ pub fn add_routes(edit router: http.Router<Text>) {
 
 fn changes_for(request: Request) -> List<Change> {
   database.read(request, state => state.changes_in_force())
+}
+
+// Returns the changes and the reservations, as they both were at one moment.
+fn plans_for(request: Request) -> (List<Change>, Map<Text, Reservation>) {
+  database.read(request, state => (state.changes_in_force(), state.reservations.all().to_map()))
 }
 
 fn hour_for(request: Request, start: Moment) -> List<(Name, Hour)> {
@@ -63,8 +68,10 @@ fn list_placements(
   server: Server,
 ) -> placements.Report {
   now = Clock.now().round_down(1m)
+  (changes, reservations) = plans_for(request)
   placements.report(
-    changes_for(request),
+    changes,
+    reservations,
     start => hour_for(request, start),
     window,
     server.watts,

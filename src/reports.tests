@@ -270,11 +270,24 @@ fn World.believed(self, date: Int) -> model.Site {
   site
 }
 
+// Returns that site with the reservations that count against the readings of minute `n`.
+fn World.tried_on(self, date: Int, n: Int) -> model.Site {
+  var site = @believed(date)
+  for _, reservation in @reservations {
+    was_running = reservation.installed_at is some(at) and n >= number_of(at)
+    if reservation.cancelled is none and not was_running {
+      site.reserved.push((reservation.rack, reservation.watts))
+    }
+  }
+
+  site
+}
+
 fn World.is_safe(self, rack: Str, watts: Int) -> Bool {
   for n in 0..4 {
     (draws, unwired) = @sites[n].account_for(@posted[n])
     for date in [n, 4, 5] {
-      site = @believed(date)
+      site = @tried_on(date, n)
       if site.has_rack(rack) and not site.survives(draws, unwired, rack, watts) { return false }
     }
   }
@@ -304,10 +317,12 @@ fn patchy_world(seed: Int) -> World {
 }
 
 test "a rack is recommended just if the server survives in the model" (seed: Int) {
-  world = if each(false, true) { patchy_world(seed) } else { World(seed) }
+  unreserved = if each(false, true) { patchy_world(seed) } else { World(seed) }
+  world = if each(false, true) { unreserved.with_reservations(seed) } else { unreserved }
   for watts in [1, 8] {
     found = placements.report(
       world.changes,
+      world.reservations,
       start => world.state.readings_in(start),
       window(),
       watts,
@@ -326,7 +341,7 @@ test "a rack is recommended just if the server survives in the model" (seed: Int
       // The minute and the wiring that it blames are enough to rule the rack out.
       (n, date) = (number_of(verdict.at), number_of(verdict.wiring_at))
       (draws, unwired) = world.sites[n].account_for(world.posted[n])
-      expect not world.believed(date).survives(draws, unwired, verdict.rack, watts)
+      expect not world.tried_on(date, n).survives(draws, unwired, verdict.rack, watts)
     }
 
     for verdict in found.recommended {
@@ -347,6 +362,7 @@ test "a rack is recommended only if it stays at every date to come" (seed: Int) 
     span = Window { from: minute(0), to: minute(1) }
     found = placements.report(
       world.changes,
+      world.reservations,
       start => world.state.readings_in(start),
       span,
       1,
@@ -382,6 +398,42 @@ test "the patchy histories reach maxima that stand in, and some disproved before
   expect kept > 10 and before > 5 and after > 5
 }
 
+fn World.placements(self, watts: Int) -> placements.Report {
+  placements.report(
+    @changes,
+    @reservations,
+    start => @state.readings_in(start),
+    window(),
+    watts,
+    minute(4),
+  )
+}
+
+fn World.rooms(self) -> List<(Text, Int?)> {
+  found = @placements(1)
+  (found.recommended + found.refused).map<(Text, Int?)>(
+    verdict => (verdict.rack, verdict.room_watts)
+  ).sorted_by(pair => pair.0[..])
+}
+
+test "the reserved histories reach reservations that take room, and installations that free some" {
+  var taken = 0, freed = 0
+  for seed, unreserved in List.filled_by(100, seed => World(seed))
+      + List.filled_by(100, patchy_world) {
+    world = unreserved.with_reservations(seed)
+    if world.rooms() != unreserved.rooms() { taken += 1 }
+
+    var waiting = copy world
+    for _, edit reservation in waiting.reservations {
+      if reservation.installed_at is some(at) and at > minute(0) { reservation.installed_at = none }
+    }
+
+    if world.rooms() != waiting.rooms() { freed += 1 }
+  }
+
+  expect taken > 30 and freed > 5
+}
+
 test "an unread rack takes the same room before it's installed as after" (seed: Int) {
   world = World(seed)
   var opening = copy world.changes[0]
@@ -391,7 +443,7 @@ test "an unread rack takes the same room before it's installed as after" (seed: 
 
   rooms = [-1, 0].map(n => {
     span = Window { from: minute(n), to: minute(n + 1) }
-    found = placements.report([opening], _ => [], span, 1, minute(4))
+    found = placements.report([opening], Map(), _ => [], span, 1, minute(4))
     (found.recommended + found.refused).map(verdict => (copy verdict.rack, verdict.room_watts))
   })
 
@@ -404,6 +456,7 @@ test "the random histories reach every verdict, and overloads" {
     world = World(seed)
     found = placements.report(
       world.changes,
+      world.reservations,
       start => world.state.readings_in(start),
       window(),
       8,
@@ -426,7 +479,7 @@ test "a report rests on one replay, though readings come and go between two" (se
   late = world.with_late_readings(3)
   (first, then) = if each(false, true) { (world, late) } else { (late, world) }
   var fetches = 0
-  found = placements.report(first.changes, start => {
+  found = placements.report(first.changes, Map(), start => {
     fetches += 1
     if fetches <= 2 { first.state.readings_in(start) } else { then.state.readings_in(start) }
   }, window(), 1, minute(4))
@@ -434,8 +487,14 @@ test "a report rests on one replay, though readings come and go between two" (se
   // The window has two hours, and is replayed again only if a rack was over its maximum.
   expect (fetches > 2) == racks.any(rack => first.first_over(rack) is not none)
   last = if fetches > 2 { then } else { first }
-  expected =
-    placements.report(last.changes, start => last.state.readings_in(start), window(), 1, minute(4))
+  expected = placements.report(
+    last.changes,
+    Map(),
+    start => last.state.readings_in(start),
+    window(),
+    1,
+    minute(4),
+  )
   expect json.encode(found) == json.encode(expected)
 }
 
@@ -443,6 +502,7 @@ test "a replay that can't read an hour fails, and gives no partial answer" {
   world = World(1)
   expect placements.report(
     world.changes,
+    world.reservations,
     start => if start == Moment.epoch() {
       world.state.readings_in(start)
     } else {

@@ -2,6 +2,7 @@
 import ./circuit { Circuit }
 import ./failures { stays_within }
 import ./flow { Cord, is_live, is_upstream, Path }
+import ./holds { Hold, reserved_in }
 import ./units { Watts }
 
 // `breaker` is the number of the one that sets the limit. `watts` is below zero if it's overloaded.
@@ -50,17 +51,20 @@ pub spec fn can_take(
 }
 
 // A server may draw all its power through either cord, so every breaker above each has to take it.
+// So may each server that's reserved below that breaker, and counts at the minute `at`.
 pub spec fn survives(
   wired: Circuit,
   readings: [Watts?],
   maxima: [Watts?],
+  holds: [Hold],
+  at: Moment,
   rack: Cord,
   added: Int,
 ) -> Bool {
   stays_on(rack) and every i in 0..wired.breakers.size {
     if is_upstream(wired.breakers[i].path, rack.path)
         or is_upstream(wired.breakers[i].path, rack.partner) {
-      can_take(wired, readings, maxima, i, added)
+      can_take(wired, readings, maxima, i, added + reserved_in(wired.fed[i], holds, at))
     }
   }
 }
@@ -79,16 +83,16 @@ fn breaker_room(
   readings: [Watts?],
   maxima: [Watts?],
   index: Size,
-  unwired: Int,
+  set_aside: Int,
 ) -> Room {
   require index < wired.breakers.size
   claim every added: Int {
-    result.fits(added) == can_take(wired, readings, maxima, index, added + unwired)
+    result.fits(added) == can_take(wired, readings, maxima, index, added + set_aside)
   }
 
   breaker = wired.breakers[index]
   match wired.worst_at_most(index, readings, maxima) {
-    some(watts) => :up_to(breaker.rating_watts - watts - unwired, breaker.number)
+    some(watts) => :up_to(breaker.rating_watts - watts - set_aside, breaker.number)
     none => :unknown(breaker.number)
   }
 }
@@ -106,10 +110,16 @@ pub fn groups(wired: Circuit) -> List<List<Size>> {
 }
 
 // Returns the room in each of those groups. `unwired` is power that was drawn somewhere, and so
-// might have been on any breaker.
-pub fn rooms(wired: Circuit, readings: [Watts?], maxima: [Watts?], unwired: Int) -> List<Room> {
+// might have been on any breaker. `reserved` has an item for each rack.
+pub fn rooms(
+  wired: Circuit,
+  readings: [Watts?],
+  maxima: [Watts?],
+  unwired: Int,
+  reserved: [Int],
+) -> List<Room> {
   List.filled_by(wired.breakers.size + 1, i => if i < wired.breakers.size {
-    breaker_room(wired, readings, maxima, i, unwired)
+    breaker_room(wired, readings, maxima, i, unwired + wired.fed[i].sum(rack => reserved[rack]))
   } else {
     :not_redundant
   })

@@ -2,7 +2,7 @@
 import random
 import ./hours { Hour }
 import ./model { Draws, racks, Site }
-import ./state { Change, Signature, State }
+import ./state { Change, Reservation, Signature, State }
 import ./units { Minute, Name, SentMinute, Side, SomeWatts, Watts, Window }
 import ./wiring { Edit, Fed, Limited, Named, NewBreaker, Plugged, Rated }
 
@@ -18,7 +18,13 @@ pub const light = 5
 pub const heavy = 20
 
 // `sites` and `posted` have an item for each minute.
-pub data World { state: State, changes: List<Change> = [], sites: List<Site>, posted: List<Draws> }
+pub data World {
+  state: State,
+  changes: List<Change> = [],
+  reservations: Map<Text, Reservation> = Map(),
+  sites: List<Site>,
+  posted: List<Draws>,
+}
 
 type Builder { rng: random.Rng, is_declared: Bool, site: Site = Site {}, edits: List<Edit> = [] }
 
@@ -194,4 +200,30 @@ pub fn World.with_late_readings(self, watts: Watts) -> World {
   }
 
   late
+}
+
+pub fn reservation(name: Str, rack: Str, watts: Int) -> Reservation {
+  Reservation {
+    name: Name(name),
+    rack: Name(rack),
+    watts: SomeWatts(watts),
+    from: minute(0),
+    to: minute(4),
+    posted: Signature { by: "", at: minute(4) },
+  }
+}
+
+// Returns this history with some reservations, whether or not they fit. A few are cancelled, and
+// some were installed before, during or after the window.
+pub fn World.with_reservations(self, seed: Int) -> World {
+  var world = copy self, rng = random.new(~seed)
+  for i in 0..3 + rng.below(6) {
+    rack = (racks + [model.stray_rack])[rng.below(racks.size + 1)]
+    var made = reservation("s{9 - i}", rack, 1 + rng.below(4))
+    if rng.below(2) == 0 { made.installed_at = minute(rng.below(6) - 1) }
+    if rng.below(5) == 0 { made.cancelled = made.posted }
+    world.reservations["{i}"] = made
+  }
+
+  world
 }
