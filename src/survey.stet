@@ -1,0 +1,310 @@
+// The room that each rack has, by the readings of a window.
+//
+// History is replayed under the wiring that was in place. But a server will run on today's, and on
+// any that's planned, so the same readings are replayed under each of those too.
+import ./circuit { Circuit }
+import ./headroom { allows, Headroom, Tightest }
+import ./history
+import ./holds { Hold }
+import ./layout { Roster }
+import ./over_max { is_ever_over, OverMax, still_believed }
+import ./replay { Frame, Replay, replays, Snapshot }
+import ./room
+import ./state { Change, Reservation }
+import ./units { Window }
+import ./unread
+
+pub data Dated { date: Moment, wired: Circuit }
+
+// Whether these are today's wiring, and then all that are planned, and no others.
+pub spec fn are_upcoming(
+  upcoming: [Dated],
+  roster: Roster,
+  changes: [Change],
+  now: Moment,
+) -> Bool {
+  upcoming.size > 0
+    and upcoming[0].date == now
+    and (every plan in upcoming {
+      plan.date >= now and history.is_circuit_at(plan.wired, roster, changes, plan.date)
+    })
+    and every later: Moment {
+      if later >= now {
+        any plan in upcoming { history.is_circuit_at(plan.wired, roster, changes, later) }
+      }
+    }
+}
+
+pub spec fn is_installed(wired: Circuit, rack: Int) -> Bool {
+  0 <= rack
+    and rack * 2 + 1 < wired.cords.size
+    and (wired.cords[rack * 2].path.size > 0 or wired.cords[rack * 2].partner.size > 0)
+}
+
+pub spec fn stays(upcoming: [Dated], rack: Int) -> Bool {
+  every plan in upcoming { is_installed(plan.wired, rack) }
+}
+
+// Whether the server survives every single failure, with these readings under this wiring. A wiring
+// that doesn't have the rack says nothing against it.
+spec fn passes(
+  wired: Circuit,
+  seen: Snapshot,
+  disproved: [Bool],
+  held: [Hold],
+  rack: Int,
+  added: Int,
+) -> Bool {
+  opaque
+  unwired = seen.unwired.sum(found => Int(found.watts))
+  maxima = still_believed(wired, disproved)
+  not is_installed(wired, rack)
+    or room.survives(
+      wired,
+      seen.readings,
+      maxima,
+      held,
+      seen.at,
+      wired.cords[rack * 2],
+      added + unwired,
+    )
+}
+
+pub spec fn always_passes(
+  frames: [Frame],
+  upcoming: [Dated],
+  disproved: [Bool],
+  held: [Hold],
+  rack: Int,
+  added: Int,
+) -> Bool {
+  every frame in frames {
+    passes(frame.wired, frame.seen, disproved, held, rack, added)
+      and every plan in upcoming { passes(plan.wired, frame.seen, disproved, held, rack, added) }
+  }
+}
+
+// `tightest` has an item for each rack. `assumed_minutes` counts those in which a rack's
+// `max_watts` stood in for a missing reading.
+pub type Survey {
+  pub readonly roster: Roster,
+  pub readonly upcoming: List<Dated>,
+  pub readonly tightest: List<Tightest?>,
+  pub readonly assumed_minutes: Int,
+  pub readonly over_max: List<OverMax>,
+  pub readonly frames: ProofOnly<List<Frame>>,
+  pub readonly disproved: ProofOnly<List<Bool>>,
+  pub readonly held: ProofOnly<List<Hold>>,
+}
+  claim @tightest.size == @roster.racks.size
+  claim every rack in 0..@tightest.size {
+    every added: Int {
+      allows(@tightest[rack], added)
+        == always_passes(@frames, @upcoming, @disproved, @held, rack, added)
+    }
+  }
+
+// Whether it replayed each minute of the window, under that minute's wiring and each that's to
+// come. A maximum is disproved just if its rack is over it in one of those minutes.
+pub spec fn Survey.is_of(self, changes: [Change], window: Window, now: Moment) -> Bool {
+  replays(@frames, changes, @roster, window.from, window.to)
+    and are_upcoming(@upcoming, @roster, changes, now)
+    and every rack in 0..@roster.racks.size { @disproved.get(rack) == is_ever_over(@frames, rack) }
+}
+
+pub fn Survey.new(
+  changes: [Change],
+  reservations: [Reservation],
+  read_hour: replay.ReadHour,
+  window: Window,
+  now: Moment,
+) -> Survey {
+  claim if succeeds {
+    result.roster == history.roster(changes)
+      and result.held == holds.of(reservations, result.roster)
+      and result.is_of(changes, window, now)
+  }
+
+  roster = history.roster(changes)
+  upcoming = lay_out_upcoming(changes, roster, now)
+  held = holds.of(reservations, roster)
+
+  // A maximum can be disproved after it has stood in, and readings can be posted or struck between
+  // two replays. So replay until the maxima that were left out are just those that it disproves.
+  var disproved = List.filled(roster.racks.size, false)
+  loop {
+    tally = replay_window(changes, read_hour, roster, window, upcoming, disproved, held)
+    found = tally.over_max.map(over => over is not none)
+    if found != disproved {
+      disproved = found
+      continue
+    }
+
+    tightest = tally.headroom.by_rack(roster.racks.size)
+    return Survey {
+      roster,
+      upcoming,
+      tightest,
+      assumed_minutes: tally.assumed_minutes,
+      over_max: tally.over_max.filter_map(over => over),
+      frames: tally.frames,
+      disproved: proof_only(disproved),
+      held: proof_only(held),
+    }
+  }
+}
+
+// What one replay found. `over_max` has an item for each rack.
+data Tally {
+  headroom: Headroom,
+  over_max: List<OverMax?>,
+  assumed_minutes: Int,
+  frames: ProofOnly<List<Frame>>,
+}
+
+spec fn covers(disproved: [Bool], found: [OverMax?]) -> Bool {
+  every rack, over in found { over is none or disproved.get(rack) == true }
+}
+
+spec fn are_limits(
+  headroom: Headroom,
+  frames: [Frame],
+  upcoming: [Dated],
+  disproved: [Bool],
+  held: [Hold],
+) -> Bool {
+  every rack: Size {
+    every added: Int {
+      headroom.admits(rack, added) == always_passes(frames, upcoming, disproved, held, rack, added)
+    }
+  }
+}
+
+// Once a rack is over a maximum that isn't yet `disproved`, this only looks for others like it.
+fn replay_window(
+  changes: [Change],
+  read_hour: replay.ReadHour,
+  roster: Roster,
+  window: Window,
+  upcoming: [Dated],
+  disproved: [Bool],
+  held: [Hold],
+) -> Tally {
+  claim if succeeds {
+    replays(result.frames, changes, roster, window.from, window.to)
+      and result.over_max.size == roster.racks.size
+      and every rack, over in result.over_max {
+        (over is not none) == is_ever_over(result.frames, rack)
+      }
+  }
+
+  claim if succeeds and covers(disproved, result.over_max) {
+    are_limits(result.headroom, result.frames, upcoming, disproved, held)
+  }
+
+  var headroom = Headroom(), assumed_minutes = 0
+  var found = List<OverMax?>.filled(roster.racks.size, none)
+  var minutes = Replay(changes, read_hour, roster, window)
+  upcoming_slots = upcoming.map(plan => headroom.slots_for(plan.wired))
+  var slots = headroom.slots_for(minutes.wired), applied = minutes.timeline.applied
+  while minutes.advance(read_hour) is some(snapshot) {
+    invariant minutes.is_of(changes, roster, window)
+    invariant found.size == roster.racks.size
+    invariant every rack, over in found { (over is not none) == is_ever_over(minutes.frames, rack) }
+    invariant if covers(disproved, found) {
+      are_limits(headroom, minutes.frames, upcoming, disproved, held)
+    }
+
+    over_max.note(edit found, roster, minutes.wired, snapshot)
+    if not are_among(found, disproved) { continue }
+    if minutes.timeline.applied != applied {
+      slots = headroom.slots_for(minutes.wired)
+      applied = minutes.timeline.applied
+    }
+
+    reserved = holds.by_rack(held, roster.racks.size, snapshot.at)
+    tighten(edit headroom, slots, minutes.wired, snapshot.at, snapshot, disproved, reserved)
+    for i, plan in upcoming {
+      tighten(
+        edit headroom,
+        upcoming_slots[i],
+        plan.wired,
+        plan.date,
+        snapshot,
+        disproved,
+        reserved,
+      )
+    }
+
+    if needs_assuming(minutes.wired, snapshot, disproved)
+        or upcoming.any(plan => needs_assuming(plan.wired, snapshot, disproved)) {
+      assumed_minutes += 1
+    }
+  }
+
+  Tally { headroom, over_max: found, assumed_minutes, frames: proof_only(minutes.frames) }
+}
+
+fn are_among(found: [OverMax?], disproved: [Bool]) -> Bool {
+  claim result == covers(disproved, found)
+
+  for rack, over in found {
+    if over is not none and not disproved[rack] { return false }
+  }
+
+  true
+}
+
+fn lay_out_upcoming(changes: [Change], roster: Roster, now: Moment) -> List<Dated> {
+  claim if succeeds { are_upcoming(result, roster, changes, now) }
+
+  wirings = history.wirings_from(changes, now)
+  var upcoming = List<Dated>()
+  for done, (date, wiring) in wirings {
+    invariant upcoming.size == done and every i in 0..done {
+      upcoming[i].date == wirings[i].0
+        and history.is_circuit_at(upcoming[i].wired, roster, changes, wirings[i].0)
+    }
+
+    replay.pause()
+    upcoming.push(Dated { date, wired: roster.lay_out(wiring) })
+  }
+
+  upcoming
+}
+
+fn needs_assuming(wired: Circuit, snapshot: Snapshot, disproved: [Bool]) -> Bool {
+  maxima = over_max.believed(wired, disproved)
+  for i, reading in snapshot.readings {
+    if reading is none and unread.stand_in(snapshot.readings, maxima, i) is not none { return true }
+  }
+
+  false
+}
+
+fn tighten(
+  edit headroom: Headroom,
+  slots: [Size],
+  wired: Circuit,
+  wiring_at: Moment,
+  snapshot: Snapshot,
+  disproved: [Bool],
+  reserved: [Int],
+) {
+  claim every held: [Hold] {
+    if holds.are_reserved(reserved, held, snapshot.at) {
+      every rack: Size {
+        every added: Int {
+          headroom.admits(rack, added)
+            == ((old headroom).admits(rack, added)
+              and passes(wired, snapshot, disproved, held, rack, added))
+        }
+      }
+    }
+  }
+
+  unwired = snapshot.unwired.sum(found => Int(found.watts))
+  maxima = over_max.believed(wired, disproved)
+  rooms = room.rooms(wired, snapshot.readings, maxima, unwired, reserved)
+  headroom.tighten(slots, rooms, snapshot.at, wiring_at)
+}
