@@ -11,7 +11,13 @@ import ./state { Change, Reservation }
 import ./survey { always_passes, are_upcoming, Dated, is_installed, stays, Survey }
 import ./units { Name, Window }
 
-pub type Reason = too_little_room | missing_readings | not_redundant | removal_planned
+// A verdict is on a rack of today's, so only a reservation can have `no_such_rack`.
+pub type Reason =
+  | too_little_room
+  | missing_readings
+  | not_redundant
+  | removal_planned
+  | no_such_rack
 
 // What limits a rack: the readings of the minute `at`, under the wiring as it was on `wiring_at`.
 // `removed_at` is the first date without the rack, if that's all that's against it.
@@ -25,12 +31,16 @@ pub data Verdict {
   removed_at: Moment? = none,
 }
 
+// A reservation that's still waiting for its server, and whose room has gone.
+pub data AtRisk { id: Text, name: Name, rack: Name, reason: Reason }
+
 // `assumed_minutes` counts those in which a rack's `max_watts` stood in for a missing reading.
 pub data Report {
   recommended: List<Verdict> = [],
   refused: List<Verdict> = [],
   assumed_minutes: Int,
   over_max: List<OverMax>,
+  at_risk: List<AtRisk>,
   disproved: ProofOnly<List<Bool>> = proof_only([]),
   frames: ProofOnly<List<Frame>> = proof_only([]),
   upcoming: ProofOnly<List<Dated>> = proof_only([]),
@@ -89,62 +99,74 @@ pub fn report(
   }
 
   found = Survey(changes, reservations.values(), read_hour, window, now)
-  (recommended, refused) = sort_out(found.roster, found.upcoming, found.tightest, added_watts)
+  (recommended, refused) = sort_out(found, added_watts)
   Report {
     recommended,
     refused,
     assumed_minutes: found.assumed_minutes,
     over_max: found.over_max,
+    at_risk: at_risk(found, reservations),
     disproved: found.disproved,
     frames: found.frames,
     upcoming: proof_only(found.upcoming),
   }
 }
 
-spec fn Verdict.recommends(
-  self,
-  roster: Roster,
-  upcoming: [Dated],
-  tightest: [Tightest?],
-  rack: Int,
-  added: Int,
-) -> Bool {
-  0 <= rack < roster.racks.size
-    and rack < tightest.size
-    and @rack == roster.racks[rack]
-    and stays(upcoming, rack)
-    and tightest[rack] is some(limit)
+fn at_risk(found: Survey, reservations: Map<Text, Reservation>) -> List<AtRisk> {
+  var listed = List<AtRisk>()
+  for id, reservation in reservations {
+    if reservation.installed_at is not none or reservation.cancelled is not none { continue }
+    reason = reason_against(found, reservation.rack, 0) else continue
+    listed.push(AtRisk { id, name: reservation.name, rack: reservation.rack, reason })
+  }
+
+  listed.sort_by(risk => risk.name[..])
+  listed
+}
+
+// Whether the rack is there from today on, and the server survives in it beside all that's
+// reserved.
+pub spec fn has_room(found: Survey, name: Name, added: Int) -> Bool {
+  any rack in 0..found.roster.racks.size {
+    found.roster.racks[rack] == name
+      and stays(found.upcoming, rack)
+      and always_passes(found.frames, found.upcoming, found.disproved, found.held, rack, added)
+  }
+}
+
+// Returns why this rack would be refused, or none if it would be recommended.
+pub fn reason_against(found: Survey, name: Name, added_watts: Int) -> Reason? {
+  claim (result is none) == has_room(found, name, added_watts)
+
+  rack = found.roster.rack_number(name) else return :no_such_rack
+  if not found.upcoming[0].wired.cords[cord_index(rack, :a)].has_power([]) { return :no_such_rack }
+  verdict_on(found, rack, added_watts).reason
+}
+
+spec fn Verdict.recommends(self, found: Survey, rack: Int, added: Int) -> Bool {
+  0 <= rack < found.tightest.size
+    and @rack == found.roster.racks[rack]
+    and stays(found.upcoming, rack)
+    and found.tightest[rack] is some(limit)
     and limit.room is :up_to(watts, _)
     and @room_watts == watts
     and added <= watts
 }
 
 // Returns the verdicts on today's racks: those that are recommended, and those that are refused.
-fn sort_out(
-  roster: Roster,
-  upcoming: [Dated],
-  tightest: [Tightest?],
-  added_watts: Int,
-) -> (List<Verdict>, List<Verdict>) {
+fn sort_out(found: Survey, added_watts: Int) -> (List<Verdict>, List<Verdict>) {
   claim every verdict in result.0 {
-    any rack in 0..tightest.size {
-      verdict.recommends(roster, upcoming, tightest, rack, added_watts)
+    any rack in 0..found.tightest.size { verdict.recommends(found, rack, added_watts) }
+  }
+
+  claim every rack in 0..found.tightest.size {
+    if stays(found.upcoming, rack) and allows(found.tightest[rack], added_watts) {
+      any verdict in result.0 { verdict.recommends(found, rack, added_watts) }
     }
   }
 
-  claim every rack in 0..tightest.size {
-    if stays(upcoming, rack) and allows(tightest[rack], added_watts) {
-      any verdict in result.0 {
-        verdict.recommends(roster, upcoming, tightest, rack, added_watts)
-      }
-    }
-  }
-
-  verdicts = installed_racks(upcoming[0].wired).map(rack => {
-    limit = tightest[rack] else panic("a window has a minute, and today's wiring was tried in it")
-    verdict_on(roster, rack, limit, removal_date(upcoming, rack), added_watts)
-  })
-
+  verdicts =
+    installed_racks(found.upcoming[0].wired).map(rack => verdict_on(found, rack, added_watts))
   var recommended = verdicts.filter(verdict => verdict.reason is none)
   recommended.sort_by(verdict => -(verdict.room_watts else panic("it has room")))
   (recommended, verdicts.filter(verdict => verdict.reason is not none))
@@ -171,15 +193,15 @@ fn installed_racks(wired: Circuit) -> List<Size> {
   racks
 }
 
-fn verdict_on(
-  roster: Roster,
-  rack: Size,
-  limit: Tightest,
-  removed_at: Moment?,
-  added_watts: Int,
-) -> Verdict {
-  claim (result.reason is none) == (limit.room.fits(added_watts) and removed_at is none)
+fn verdict_on(found: Survey, rack: Size, added_watts: Int) -> Verdict {
+  claim (result.reason is none)
+    == (stays(found.upcoming, rack) and allows(found.tightest[rack], added_watts))
+  claim if result.reason is none { result.recommends(found, rack, added_watts) }
 
+  roster = found.roster
+  limit =
+    found.tightest[rack] else panic("a window has a minute, and today's wiring was tried in it")
+  removed_at = removal_date(found.upcoming, rack)
   var verdict = Verdict { rack: roster.racks[rack], at: limit.at, wiring_at: limit.wiring_at }
   match limit.room {
     :up_to(watts, breaker) => {

@@ -416,12 +416,13 @@ fn World.rooms(self) -> List<(Text, Int?)> {
   ).sorted_by(pair => pair.0[..])
 }
 
-test "the reserved histories reach reservations that take room, and installations that free some" {
-  var taken = 0, freed = 0
+test "the reserved histories reach room that's taken, room that's freed, and every risk" {
+  var taken = 0, freed = 0, risks = Set<placements.Reason>()
   for seed, unreserved in List.filled_by(100, seed => World(seed))
-      + List.filled_by(100, patchy_world) {
+      + List.filled_by(300, patchy_world) {
     world = unreserved.with_reservations(seed)
     if world.rooms() != unreserved.rooms() { taken += 1 }
+    risks.extend(world.placements(1).at_risk.map(risk => risk.reason))
 
     var waiting = copy world
     for _, edit reservation in waiting.reservations {
@@ -431,7 +432,32 @@ test "the reserved histories reach reservations that take room, and installation
     if world.rooms() != waiting.rooms() { freed += 1 }
   }
 
-  expect taken > 30 and freed > 5
+  expect taken > 30 and freed > 5 and risks.size == placements.Reason.all.size
+}
+
+test "a waiting reservation is at risk just if its rack is going, or can't take what's reserved" (
+  seed: Int,
+) {
+  world = (if each(false, true) { patchy_world(seed) } else { World(seed) }).with_reservations(seed)
+  expected = world.reservations.filter((_, reservation) => {
+    reservation.installed_at is none
+      and reservation.cancelled is none
+      and not (world.is_safe(reservation.rack, 0)
+        and world.first_without(reservation.rack, 4) is none)
+  })
+
+  listed = world.placements(each(1, 8)).at_risk
+  expect listed.map(risk => copy risk.name)
+    == expected.values().map(found => copy found.name).sorted()
+  refused = world.placements(0).refused
+  for risk in listed {
+    expect (risk.name, risk.rack) == (expected[risk.id].name, expected[risk.id].rack)
+    if world.sites[4].has_rack(risk.rack) {
+      expect refused.any(verdict => verdict.rack == risk.rack and verdict.reason == risk.reason)
+    } else {
+      expect risk.reason == :no_such_rack
+    }
+  }
 }
 
 test "an unread rack takes the same room before it's installed as after" (seed: Int) {
