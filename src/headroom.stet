@@ -3,6 +3,7 @@
 // A server in any rack of a group takes room from them all. Most breakers feed the same racks under
 // every wiring, so a long history has few more groups than one wiring has.
 import ./circuit { Circuit }
+import ./holds { Hold }
 import ./room { Room }
 
 // The least room so far, from the readings of the minute `at` under the wiring of `wiring_at`.
@@ -57,6 +58,16 @@ pub fn Headroom.tighten(edit self, slots: [Size], rooms: [Room], at: Moment, wir
     if @least[slot] is some(so_far) and not rooms[i].is_less_than(so_far.room) { continue }
     @least[slot] = Tightest { room: rooms[i], at, wiring_at, turn: @turns }
     @turns += 1
+  }
+}
+
+// Takes the watts off each group that has the rack. They count in every minute alike, so the minute
+// that was tightest for a group still is.
+pub fn Headroom.set_aside(edit self, hold: Hold) {
+  for slot in 0..@groups.size {
+    if @groups[slot].has(hold.rack) and @least[slot] is some(limit) {
+      @least[slot] = Tightest { ..limit, room: limit.room.less(hold.watts) }
+    }
   }
 }
 

@@ -143,6 +143,11 @@ pub fn reason_against(found: Survey, name: Name, added_watts: Int) -> Reason? {
   verdict_on(found, rack, added_watts).reason
 }
 
+// Returns the rack that would head `recommended`.
+pub fn roomiest(found: Survey, added_watts: Int) -> Name? {
+  sort_out(found, added_watts).0.first()?.rack
+}
+
 spec fn Verdict.recommends(self, found: Survey, rack: Int, added: Int) -> Bool {
   0 <= rack < found.tightest.size
     and @rack == found.roster.racks[rack]

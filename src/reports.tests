@@ -1,9 +1,12 @@
 // Each report is compared with the plain model, on random histories.
 import error
 import json
+import random
+import ./booking { Refusal, Server }
 import ./flow { Load }
 import ./model { racks }
 import ./over_max { OverMax }
+import ./survey { Survey }
 import ./units { SentMinute }
 import ./wiring
 import ./worlds { heavy, light, minute, window, World }
@@ -458,6 +461,95 @@ test "a waiting reservation is at risk just if its rack is going, or can't take 
       expect risk.reason == :no_such_rack
     }
   }
+}
+
+// Most histories have no room at all, so this looks for one that has it in several racks.
+fn roomy_world(seed: Int) -> World {
+  var rng = random.new(seed)
+  loop {
+    world = patchy_world(rng.below(1 << 40))
+    if world.placements(3).recommended.size > 1 { return world }
+  }
+}
+
+// Some servers name a rack, which may not be there, and a few have a name that's taken.
+fn some_servers(seed: Int) -> List<Server> {
+  var rng = random.new(seed), servers = List<Server>()
+  for i in 0..6 {
+    name = Name(if rng.below(12) == 0 { "s{rng.below(10)}" } else { "new{i}" })
+    rack = (racks + [model.stray_rack]).get(rng.below(20)).map(found => Name(found))
+    servers.push(Server { name, watts: units.SomeWatts(1 + rng.below(3)), rack })
+  }
+
+  servers
+}
+
+type Answer = racks(List<Name>) | refusal(Refusal)
+
+fn World.book(self, servers: [Server]) -> Answer {
+  made = @reservations.values()
+  var found = Survey(@changes, made, start => @state.readings_in(start), window(), minute(4))
+  booked = booking.book(edit found, made, servers) catch Refusal(refusal) {
+    return :refusal(refusal)
+  }
+
+  :racks(booked.map(hold => copy found.roster.racks[hold.rack]))
+}
+
+// Does what a planner would, and asks for a new report before each server.
+fn World.book_slowly(edit self, servers: [Server]) -> Answer {
+  var chosen = List<Name>()
+  for Server { name, watts, rack } in servers {
+    if @reservations.any((_, made) => made.name == name and made.cancelled is none) {
+      return :refusal(Refusal { name, problem: :already_reserved })
+    }
+
+    found = @placements(watts)
+    if rack is some(named) and not @sites[4].has_rack(named) {
+      return :refusal(Refusal { name, problem: :refused(:no_such_rack) })
+    }
+
+    if found.refused.first_where(verdict => verdict.rack == rack)?.reason is some(reason) {
+      return :refusal(Refusal { name, problem: :refused(reason) })
+    }
+
+    given = rack
+      else found.recommended.first()?.rack
+      else return :refusal(Refusal { name, problem: :none_recommended })
+    @reservations["for {name}"] = worlds.reservation(name, given, watts)
+    chosen.push(given)
+  }
+
+  :racks(chosen)
+}
+
+test "servers that are booked together get the answers that they would one by one" (seed: Int) {
+  unreserved = if each(false, true) { roomy_world(seed) } else { World(seed) }
+  world = if each(false, true) { unreserved.with_reservations(seed) } else { unreserved }
+  servers = some_servers(seed)
+  for count in 1..=servers.size {
+    var after = copy world
+    answer = world.book(servers[..count])
+    expect answer == after.book_slowly(servers[..count])
+
+    // In the model, no server has taken the room of one that came before it.
+    :racks(given) = answer else break
+    for rack in given { expect after.is_safe(rack, 0) }
+  }
+}
+
+test "the random requests reach all sorts of refusal, and servers that go to different racks" {
+  var problems = Set<Text>(), spread = 0
+  for seed in 0..100 {
+    for world in [roomy_world(seed), World(seed)] {
+      match world.with_reservations(seed).book(some_servers(seed)[..3]) {
+        :racks(given) => if Set.of(given).size > 1 { spread += 1 }
+        :refusal(refusal) => _ = problems.add("{refusal.problem}")
+      }
+    }
+  }
+
+  expect problems.size >= 6 and spread > 5
 }
 
 test "an unread rack takes the same room before it's installed as after" (seed: Int) {

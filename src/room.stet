@@ -15,6 +15,12 @@ pub fn Room.fits(self, added: Int) -> Bool {
   }
 }
 
+pub fn Room.less(self, taken: Watts) -> Room {
+  claim every added: Int { result.fits(added) == @fits(added + taken) }
+
+  if self is :up_to(watts, breaker) { :up_to(watts - taken, breaker) } else { self }
+}
+
 pub fn Room.is_less_than(self, other: Room) -> Bool {
   // So keeping the lesser of two keeps both their limits.
   claim every added: Int {

@@ -95,6 +95,7 @@ pub type Survey {
   pub readonly frames: ProofOnly<List<Frame>>,
   pub readonly disproved: ProofOnly<List<Bool>>,
   pub readonly held: ProofOnly<List<Hold>>,
+  headroom: Headroom,
 }
   claim @tightest.size == @roster.racks.size
   claim every rack in 0..@tightest.size {
@@ -150,8 +151,18 @@ pub fn Survey.new(
       frames: tally.frames,
       disproved: proof_only(disproved),
       held: proof_only(held),
+      headroom: tally.headroom,
     }
   }
+}
+
+// Counts one more reservation, just as if it had been there for the replay.
+pub fn Survey.reserve(edit self, hold: Hold) {
+  require hold.until is none
+
+  @headroom.set_aside(hold)
+  @tightest = @headroom.by_rack(@roster.racks.size)
+  @held = proof_only(@held + [hold])
 }
 
 // What one replay found. `over_max` has an item for each rack.
