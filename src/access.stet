@@ -69,6 +69,17 @@ pub Electrician is verbs.Caller<Text> {
   }
 }
 
+pub check Planner { pub readonly caller: SignedIn<Text> }
+
+pub Planner is verbs.Caller<Text> {
+  checks = ["planner"]
+  fn admit(take by: SignedIn<Text>, given: Given, edit _tx: verbs.NoDatabase) -> Planner {
+    if by.role != Role.planner.number { fail error.forbidden() }
+    query_names.refuse_unknown(given.request)
+    Planner { caller: by }
+  }
+}
+
 // Someone who may read everything. A meter's token sits in a rack, so it can't read anything.
 pub check Reader {}
 

@@ -15,6 +15,7 @@ import ./query_names
 import ./readings
 import ./refusals
 import ./reports
+import ./reservations
 import ./state { database }
 
 // Whatever its caller, no route answers unless its query's names have passed.
@@ -26,6 +27,7 @@ fn add_routes(edit router: http.Router<Text>) {
   changes.add_routes(edit router)
   readings.add_routes(edit router)
   reports.add_routes(edit router)
+  reservations.add_routes(edit router)
   router.health("/healthz", () => true)
 }
 

@@ -99,6 +99,8 @@ const routes: List<Route> = [
   Route { method: "POST", path: "/changes/1/withdraw", roles: ["electrician"] },
   Route { method: "POST", path: "/readings", roles: ["meter"] },
   Route { method: "DELETE", path: "/racks/r1/readings", roles: ["electrician"], query: an_hour },
+  Route { method: "POST", path: "/reservations", roles: ["planner"] },
+  read_route("/reservations", "cursor=&limit=1"),
   read_route("/racks/r1/readings", an_hour),
   read_route("/load", "at=2027-02-28T01:00:00Z&without=A"),
   read_route("/peaks", an_hour),
@@ -870,6 +872,7 @@ fn Route.call(self, query: Str) -> Reply {
     ("POST", "/changes") =>
       `{"at":"2027-02-28T05:00:00Z","edits":[{"type":"set_rating","name":"A","rating_watts":1}]}`
     ("POST", "/readings") => `{"readings":[{"rack":"r1","at":"2027-02-28T05:00:00Z","a_watts":1}]}`
+    ("POST", "/reservations") => wanted([server("s1", 1)], "01:00", "01:02")
     else => ""
   }
 
@@ -878,7 +881,8 @@ fn Route.call(self, query: Str) -> Reply {
 }
 
 fn all_on_record() -> List<Text> {
-  [planner().get("/changes").body, planner().get("/strikes").body, readings_of("r1").body]
+  ["/changes", "/strikes", "/reservations"].map(path => planner().get(path).body)
+    + [readings_of("r1").body]
 }
 
 fn Route.names(self) -> List<Text> { url.parse_query(@query).map(param => copy param.name) }
@@ -1037,6 +1041,198 @@ test "a report gives the same answer if the store compacts its files meanwhile" 
   })
 }
 
+// Like the split site, with supplies of 10,000 watts and panels of 5,000, and two minutes of
+// readings.
+fn with_planned_site(scene: fn()) {
+  with_split_site(() => {
+    edits = `
+      {"type":"set_rating","name":"A","rating_watts":10000},
+      {"type":"set_rating","name":"B","rating_watts":10000},
+      {"type":"set_rating","name":"b1","rating_watts":5000}
+      `
+
+    expect change("00:00", edits).status() == 201
+    for clock in ["12:00", "12:01"] { post_racks(clock, r1: 500, r2: 500, r3: 750) }
+    scene()
+  })
+}
+
+fn server(name: Str, watts: Int, rack: Str? = none) -> Text {
+  var fields = json.object().put("name", name).put("watts", watts)
+  if rack is some(named) { fields = fields.put("rack", named) }
+  fields.finish()
+}
+
+fn wanted(servers: List<Text>, from: Str = "12:00", to: Str = "12:02") -> Text {
+  "\{\"from\":\"{day(from)}\",\"to\":\"{day(to)}\",\"servers\":[{servers.join(",")}]}"
+}
+
+fn reserve(servers: List<Text>, to: Str = "12:02") -> Reply {
+  planner().post("/reservations", wanted(servers, to: to))
+}
+
+// Gives one field of each reservation in the reply.
+fn each_reserved(reply: Reply, field: Str) -> List<Text> {
+  List.filled_by(reply.int_at("reservations.size"), i => reply.text_at("reservations.{i}.{field}"))
+}
+
+fn reserved_names() -> List<Text> { each_reserved(planner().get("/reservations"), "name") }
+
+// Gives a 409 as "NAME ERROR".
+fn conflict_in(reply: Reply) -> Text {
+  expect reply.status() == 409
+  "{reply.text_at("name")} {reply.text_at("error")}"
+}
+
+// Gives every rack as "RACK ROOM" in order of name, whether or not it's recommended.
+fn all_rooms(from: Str = "12:00", to: Str = "12:02") -> List<Text> {
+  found = placements_in(from, to)
+  refused = List.filled_by(found.int_at("refused.size"), i => {
+    "{found.text_at("refused.{i}.rack")} {found.int_at("refused.{i}.room_watts")}"
+  })
+
+  (rooms_in(found) + refused).sorted()
+}
+
+// Gives each reservation that's at risk as "NAME in RACK REASON".
+fn risks(from: Str = "12:00", to: Str = "12:02") -> List<Text> {
+  found = placements_in(from, to)
+  List.filled_by(found.int_at("at_risk.size"), i => {
+    fields = ["name", "rack", "reason"].map(field => found.text_at("at_risk.{i}.{field}"))
+    "{fields[0]} in {fields[1]} {fields[2]}"
+  })
+}
+
+fn measured() -> List<Text> {
+  ["/peaks", "/overloads", "/gaps"].map(
+    path => planner().get("{path}?{between("12:00", "12:02")}").body
+  ) + [load_at("12:00", "A").body]
+}
+
+fn one_reservation_takes_room() {
+  expect all_rooms() == ["r1 3000", "r2 3000", "r3 3500"] and risks() == []
+  before = measured()
+  made = reserve([server("s1", 2000, "r1")])
+  expect made.status() == 201
+  expect made.json_at("reservations")
+    == "[\{\"id\":\"{each_reserved(made, "id")[0]}\",\"name\":\"s1\",\"rack\":\"r1\",\"watts\":2000}]"
+  expect all_rooms() == ["r1 1000", "r2 1000", "r3 3500"] and measured() == before
+  expect load_at("12:00", "A").json_at("breakers.b1.watts") == `{"exactly":2000}`
+}
+
+fn refusals_save_nothing() {
+  expect conflict_in(reserve([server("s2", 1001, "r2")])) == "s2 too_little_room"
+  expect conflict_in(reserve([server("s1", 1, "r3")])) == "s1 already_reserved"
+  expect conflict_in(reserve([server("s2", 1), server("s2", 1)])) == "s2 already_reserved"
+  expect conflict_in(reserve([server("s2", 1, "r9")])) == "s2 no_such_rack"
+  expect conflict_in(reserve([server("s2", 1, "r3")], to: "12:03")) == "s2 missing_readings"
+  expect conflict_in(reserve([server("s2", 1)], to: "12:03")) == "s2 none_recommended"
+  for servers in [List<Text>(), List.filled_by(101, i => server("n{i}", 1)), [server("s2", 0)]] {
+    expect reserve(servers).status() == 400
+  }
+
+  for role in ["electrician", "meter"] {
+    expect client(role).post("/reservations", wanted([server("s2", 1)])).status() == 403
+  }
+
+  expect reserved_names() == ["s1"]
+}
+
+fn servers_are_placed_in_order() {
+  first = [server("s2", 1500), server("s3", 1500), server("s4", 1000)]
+  expect conflict_in(reserve(first + [server("s5", 501)])) == "s5 none_recommended"
+  expect reserved_names() == ["s1"]
+  expect each_reserved(reserve(first + [server("s5", 500)]), "rack") == ["r3", "r3", "r1", "r3"]
+  expect all_rooms() == ["r1 0", "r2 0", "r3 0"] and risks() == []
+  expect refusals_in(placements_in("12:00", "12:02"))
+    == ["r1", "r2", "r3"].map(rack => "{rack} too_little_room at 12:00")
+}
+
+test "reservations take room in order, from the first request to a restart" {
+  with_planned_site(() => {
+    one_reservation_takes_room()
+    refusals_save_nothing()
+    servers_are_placed_in_order()
+  })
+}
+
+test "a request to reserve needs a good window and good servers, and may have 100" {
+  with_planned_site(() => {
+    good = wanted([server("s1", 1)])
+    for bad in [
+      wanted([server("s1", 1)], "12:02", "12:02"),
+      good.replace(day("12:00"), "2026-02-27T12:01:00Z"),
+      good.replace("12:00:00", "12:00:01"),
+      wanted([server("s 1", 1)]),
+      wanted([server("s1", 1_000_000_001)]),
+      wanted([server("s1", 1, "")]),
+    ] {
+      expect planner().post("/reservations", bad).status() == 400
+    }
+
+    expect is_unknown_name(planner().post("/reservations", good.replace("from", "form")), "form")
+    expect planner()
+        .post("/reservations", wanted([`{"name":"s1","watts":1,"rak":"r1"}`]))
+        .text_at("error")
+      == "unknown_name"
+
+    names = List.filled_by(100, i => "n{100 - i}")
+    expect each_reserved(reserve(names.map(name => server(name, 1))), "name") == names
+    first_page = planner().get("/reservations?limit=60")
+    last_page = planner().get("/reservations?cursor={first_page.text_at("next")}")
+    expect each_reserved(first_page, "name") + each_reserved(last_page, "name") == names
+    expect not last_page.contains("next")
+  })
+}
+
+test "a rack that isn't redundant, or is due to go, can't be reserved" {
+  with_planned_site(() => {
+    expect plan(2099, remove_r3).status() == 201
+    expect plan(2099, `{"type":"move_rack","name":"r2","a":"a1"}`).status() == 201
+    expect conflict_in(reserve([server("s1", 1, "r3")])) == "s1 removal_planned"
+    expect conflict_in(reserve([server("s1", 1, "r2")])) == "s1 not_redundant"
+    expect each_reserved(reserve([server("s1", 1)]), "rack") == ["r1"]
+
+    expect plan(2099, `{"type":"add_rack","name":"r4","a":"a2","b":"b2"}`).status() == 201
+    expect conflict_in(reserve([server("s2", 1, "r4")])) == "s2 no_such_rack"
+    expect conflict_in(reserve([server("s1", 1, "r4")])) == "s1 already_reserved"
+  })
+}
+
+test "a request that repeats its idempotency key gets the first reply" {
+  with_planned_site(() => {
+    keyed = planner().with_header("idempotency-key", "first-of-its-kind")
+    first = keyed.post("/reservations", wanted([server("s1", 1)]))
+    again = keyed.post("/reservations", wanted([server("s1", 1)]))
+    expect again.status() == 201 and again.body == first.body and reserved_names() == ["s1"]
+  })
+}
+
+test "of several requests at once for the same room or name, only those that fit are saved" {
+  with_planned_site(() => {
+    sent = [
+      server("s1", 1200, "r1"),
+      server("s2", 1200, "r2"),
+      server("s3", 1200, "r2"),
+      server("twin", 1, "r3"),
+      server("twin", 1, "r3"),
+    ]
+    statuses = simulate(only: [], () => tasks.map_index(5, i => reserve([sent[i]]).status()))
+    expect statuses[..3].sorted() == [201, 201, 409] and statuses[3..].sorted() == [201, 409]
+    expect all_rooms() == ["r1 600", "r2 600", "r3 3499"]
+  })
+}
+
+test "whatever fails, a request reserves all its servers or none, and they're kept once acknowledged" {
+  with_planned_site(() => {
+    servers = [server("s1", 1), server("s2", 1)]
+    reply = simulate(() => reserve(servers))
+    saved = reserved_names()
+    expect saved == ["s1", "s2"] or (saved == [] and reply.end is not :status(201))
+    expect reserve(servers).status() == if saved == [] { 201 } else { 409 }
+  })
+}
+
 // Sends each route a request that works, for the search below to vary.
 fn use_every_route(name: Str) -> Customer {
   _ = change("00:00", small_site)
@@ -1049,6 +1245,9 @@ fn use_every_route(name: Str) -> Customer {
   }
 
   _ = placements(1)
+  for clock in ["12:00", "12:01"] { post_minute(clock, 1) }
+  _ = reserve([server(name, 1, "r1"), server("{name}-2", 1)])
+  _ = planner().get("/reservations")
   Customer { people: [electrician(), planner(), client("meter")] }
 }
 

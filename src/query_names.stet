@@ -12,7 +12,7 @@ fn taken_by(method: Str, route: Str) -> List<Text> {
     ("GET", "/overloads" | "/gaps") => ["from", "to", "limit"]
     ("GET", "/placements") => ["from", "to", "watts"]
     ("GET", "/wiring") => ["at"]
-    ("GET", "/changes" | "/strikes") => ["cursor", "limit"]
+    ("GET", "/changes" | "/strikes" | "/reservations") => ["cursor", "limit"]
     ("GET" | "DELETE", "/racks/:rack/readings") => ["from", "to"]
     else => []
   }

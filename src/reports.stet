@@ -16,8 +16,7 @@ pub fn add_routes(edit router: http.Router<Text>) {
   // No report holds a read of the store open while it replays, where a compaction could end it.
   claim never uses saved_state.Store.state except [changes_for, plans_for, hour_for]
 
-  // A long window of a large site takes minutes to replay. `cpu` limits the work between pauses.
-  router.with(http.Options { cpu: 10s, time_limit: 30m, memory: 1 << 30 }, group => {
+  router.with(long_replay(), group => {
     group.read("GET /load", show_load)
     group.read("GET /peaks", show_peaks)
     group.read("GET /overloads", list_overloads)
@@ -26,16 +25,19 @@ pub fn add_routes(edit router: http.Router<Text>) {
   })
 }
 
+// A long window of a large site takes minutes to replay. `cpu` limits the work between pauses.
+pub fn long_replay() -> http.Options { http.Options { cpu: 10s, time_limit: 30m, memory: 1 << 30 } }
+
 fn changes_for(request: Request) -> List<Change> {
   database.read(request, state => state.changes_in_force())
 }
 
 // Returns the changes and the reservations, as they both were at one moment.
-fn plans_for(request: Request) -> (List<Change>, Map<Text, Reservation>) {
+pub fn plans_for(request: Request) -> (List<Change>, Map<Text, Reservation>) {
   database.read(request, state => (state.changes_in_force(), state.reservations.all().to_map()))
 }
 
-fn hour_for(request: Request, start: Moment) -> List<(Name, Hour)> {
+pub fn hour_for(request: Request, start: Moment) -> List<(Name, Hour)> {
   database.read(request, state => state.readings_in(start))
 }
 

@@ -1,0 +1,132 @@
+// The routes for the room that planners reserve.
+import error
+import format
+import json { Json }
+import server/http { Created, Reply, Request, Response }
+import server/saved_state { Tx }
+import server/verbs { Verbs }
+import ./access { Planner, Reader }
+import ./booking { Refusal, Server }
+import ./reports { hour_for, plans_for }
+import ./state { Change, database, Reservation, Signature, State }
+import ./survey { Survey }
+import ./units { Name, Paging, SomeWatts, Window }
+
+pub fn add_routes(edit router: http.Router<Text>) {
+  router.with(reports.long_replay(), group => group.write("POST /reservations", post))
+  router.read("GET /reservations", list)
+}
+
+type Servers = List<Server> where 1 <= it.size <= 100, "must have 1 to 100 servers"
+
+data Wanted is Json { window: format.Flat<Window>, servers: Servers }
+
+data Booked { id: Text, name: Name, rack: Name, watts: SomeWatts }
+data BookedList is Json { reservations: List<Booked> }
+
+// A rack for each server, and what was on record when they were found.
+data Judged { racks: List<Name>, changes: List<Change>, reservations: Map<Text, Reservation> }
+
+type Answer = fits(Judged) | refused(Refusal)
+
+const overtaken = "overtaken"
+
+// The replay is too long to be part of a write, which meters would have to wait for. So it comes
+// first, and is made again if the write finds that it's out of date.
+fn post(planner: Planner, request: Request, wanted: Wanted) -> Response {
+  loop {
+    answer = judge(request, wanted)
+
+    // A refusal comes from the write too, so that a repeated idempotency key gets its first reply.
+    return database.write(request, planner.caller, (state, tx) => match answer {
+      :fits(judged) => Created(save(edit state, edit tx, wanted, judged)).respond()
+      :refused(refusal) => fail conflict(refusal)
+    }) catch failure {
+      if failure.client_code() == overtaken { continue }
+      fail failure
+    }
+  }
+}
+
+fn judge(request: Request, wanted: Wanted) -> Answer {
+  // As in a report, no read of the store is held open during the replay.
+  claim never uses saved_state.Store.state except [plans_for, hour_for]
+
+  now = Clock.now().round_down(1m)
+  (changes, reservations) = plans_for(request)
+  made = reservations.values()
+  var found = Survey(changes, made, start => hour_for(request, start), wanted.window.value, now)
+  booked = booking.book(edit found, made, wanted.servers) catch Refusal(refusal) {
+    return :refused(refusal)
+  }
+
+  racks = booked.map(hold => copy found.roster.racks[hold.rack])
+  :fits(Judged { racks, changes, reservations })
+}
+
+// Whether the wiring is as it was, and no reservation counts against a minute that it didn't.
+// Cancelling or installing one only frees room, so that can be taken to have come afterward.
+fn Judged.still_holds(self, state: State) -> Bool {
+  state.changes_in_force() == @changes
+    and state.reservations.all().to_list().all(((id, current)) => {
+      if current.cancelled is not none { return true }
+      was = @reservations.get(id) else return false
+      counted_until = was.installed_at else return true
+      current.installed_at is some(at) and at <= counted_until
+    })
+}
+
+fn save(edit state: State, edit tx: Tx, wanted: Wanted, judged: Judged) -> BookedList {
+  if not judged.still_holds(state) {
+    tx.rollback()  // This lets the request make another write.
+    fail error.conflict(code: overtaken)
+  }
+
+  Window { from, to } = wanted.window.value
+  posted = Signature { by: tx.user_id, at: tx.now }
+  var saved = List<Booked>()
+  for i, Server { name, watts, .. } in wanted.servers {
+    (id, rack) = (tx.new_id(), judged.racks[i])
+    state.reservations.insert(id, Reservation { name, rack, watts, from, to, posted })
+    saved.push(Booked { id, name, rack, watts })
+  }
+
+  BookedList { reservations: saved }
+}
+
+fn conflict(refusal: Refusal) -> error.Error {
+  (code, message): (error.Sentence, Literal) = match refusal.problem {
+    :already_reserved => ("already_reserved", "A server of that name is already reserved.")
+    :refused(:no_such_rack) => ("no_such_rack", "Today's wiring has no such rack.")
+    :refused(reason) => ("{reason}", "That rack wouldn't be recommended for this server.")
+    :none_recommended => ("none_recommended", "No rack would be recommended for this server.")
+  }
+
+  error.with_sentence(error.conflict(code: code), message, [("name", refusal.name)])
+}
+
+data Listed {
+  id: Text,
+  name: Name,
+  rack: Name,
+  watts: SomeWatts,
+  from: Moment,
+  to: Moment,
+  posted: Signature,
+  installed_at: Moment?,
+  installed: Signature?,
+  cancelled: Signature?,
+}
+
+data ReservationList is Json { reservations: List<Listed>, next: Text? }
+
+fn list(_: Reader, request: Request, paging: Paging) -> ReservationList {
+  database.read(request, state => {
+    page = state.reservations.all().page(paging.cursor, paging.limit, (id, row) => {
+      Reservation { name, rack, watts, from, to, posted, installed_at, installed, cancelled } = row
+      some(Listed { id, name, rack, watts, from, to, posted, installed_at, installed, cancelled })
+    })
+
+    ReservationList { reservations: page.items, next: page.next }
+  })
+}
