@@ -10,7 +10,7 @@ with scenarios
 
 const token_lists: List<Text> = [
   "METER_TOKENS=row1:token-of-the-meter",
-  "PLANNER_TOKENS=pat:token-of-the-planner",
+  "PLANNER_TOKENS=pat:token-of-the-planner,pam:token-of-the-second-planner",
   "ELECTRICIAN_TOKENS=eve:token-of-the-electrician",
 ]
 
@@ -100,6 +100,8 @@ const routes: List<Route> = [
   Route { method: "POST", path: "/readings", roles: ["meter"] },
   Route { method: "DELETE", path: "/racks/r1/readings", roles: ["electrician"], query: an_hour },
   Route { method: "POST", path: "/reservations", roles: ["planner"] },
+  Route { method: "POST", path: "/reservations/1/install", roles: ["planner"] },
+  Route { method: "POST", path: "/reservations/1/cancel", roles: ["planner"] },
   read_route("/reservations", "cursor=&limit=1"),
   read_route("/racks/r1/readings", an_hour),
   read_route("/load", "at=2027-02-28T01:00:00Z&without=A"),
@@ -873,11 +875,17 @@ fn Route.call(self, query: Str) -> Reply {
       `{"at":"2027-02-28T05:00:00Z","edits":[{"type":"set_rating","name":"A","rating_watts":1}]}`
     ("POST", "/readings") => `{"readings":[{"rack":"r1","at":"2027-02-28T05:00:00Z","a_watts":1}]}`
     ("POST", "/reservations") => wanted([server("s1", 1)], "01:00", "01:02")
+    ("POST", "/reservations/1/install") => `{"at":"2027-02-28T05:00:00Z"}`
     else => ""
   }
 
-  change_id = planner().get("/changes").text_at("changes.0.id")
-  client(@roles[0]).call(@method, "{@path.replace("/1/", "/{change_id}/")}?{query}", body)
+  var path = copy @path
+  if path.contains("/1/") {
+    rows = if path.starts_with("/changes") { "changes" } else { "reservations" }
+    path = path.replace("/1/", "/{planner().get("/{rows}").text_at("{rows}.0.id")}/")
+  }
+
+  client(@roles[0]).call(@method, "{path}?{query}", body)
 }
 
 fn all_on_record() -> List<Text> {
@@ -891,6 +899,8 @@ test "every route either reads a query name or refuses it, and then changes noth
   names = Set.of(routes.flat_map(route => route.names()) + ["rack", "id", "AT", "at[]", "é", ""])
   route = routes[each(0..routes.size)]
   with_read_site(() => {
+    expect planner().post("/reservations", wanted([server("s0", 1)], "01:00", "01:02")).status()
+      == 201
     before = all_on_record()
     for name in names {
       reply = route.call("{route.query}&{name.percent_encode()}=1")
@@ -936,15 +946,18 @@ test "an offset can't push a time out of the years 0000 to 9999" {
   })
 }
 
-// Sends the time in each place that takes one. A window's other end is always a good time.
+fn is_early(at: Str) -> Bool { at.starts_with("0000") or at.starts_with("-") }
+
+// The window's other end is always a good time.
+fn window_with(at: Str) -> (Text, Text) {
+  if is_early(at) { (at, "0000-01-01T01:00:00Z") } else { ("9999-12-31T23:00:00Z", at) }
+}
+
+// Sends the time in each place that takes one.
 fn send_everywhere(at: Str) -> List<Reply> {
-  is_early = at.starts_with("0000") or at.starts_with("-")
   sent = at.percent_encode()
-  window = if is_early {
-    "from={sent}&to=0000-01-01T01:00:00Z"
-  } else {
-    "from=9999-12-31T23:00:00Z&to={sent}"
-  }
+  (from, to) = window_with(at)
+  window = "from={from.percent_encode()}&to={to.percent_encode()}"
 
   var replies = List<Reply>()
   for route in routes {
@@ -956,7 +969,8 @@ fn send_everywhere(at: Str) -> List<Reply> {
 
   edits = `[{"type":"add_supply","name":"C","rating_watts":1},{"type":"remove_breaker","name":"C"}]`
   replies.push(electrician().post("/changes", "\{\"at\":\"{at}\",\"edits\":{edits}}"))
-  if is_early {  // A late reading is refused anyway, as its minute hasn't come.
+  if is_early(at) {  // A late reading or installation is refused anyway, as its minute hasn't come.
+    replies.push(install(id_of("s0"), at))
     replies.push(post_readings([
       json.object().put("rack", "r1").put("at", at).put("a_watts", 1).finish(),
     ]))
@@ -977,11 +991,18 @@ test "wherever a time is sent, it's accepted just if it's in the years 0000 to 9
     ("+010000-01-01T00:00:00Z", false),
   )
 
-  with_site(() => {
+  with_read_site(() => {
+    expect planner().post("/reservations", wanted([server("s0", 1)], "01:00", "01:02")).status()
+      == 201
     before = all_on_record()
     for reply in send_everywhere(at) {
       expect if is_good { reply.status() < 300 } else { reply.status() == 400 }
     }
+
+    // A good window has no readings here, so that's what it's refused for.
+    (from, to) = window_with(at)
+    body = wanted([server("s1", 1)]).replace(day("12:00"), from).replace(day("12:02"), to)
+    expect planner().post("/reservations", body).status() == if is_good { 409 } else { 400 }
 
     expect (all_on_record() == before) == not is_good
   })
@@ -1078,6 +1099,18 @@ fn each_reserved(reply: Reply, field: Str) -> List<Text> {
 
 fn reserved_names() -> List<Text> { each_reserved(planner().get("/reservations"), "name") }
 
+// Returns the id of the latest reservation with this name.
+fn id_of(name: Str) -> Text {
+  latest = reserved_names().find_last_where(found => found == name) else panic("it isn't listed")
+  each_reserved(planner().get("/reservations"), "id")[latest]
+}
+
+fn install(id: Str, at: Str) -> Reply {
+  planner().post("/reservations/{id}/install", json.object().put("at", at).finish())
+}
+
+fn cancel(id: Str) -> Reply { planner().post("/reservations/{id}/cancel", "") }
+
 // Gives a 409 as "NAME ERROR".
 fn conflict_in(reply: Reply) -> Text {
   expect reply.status() == 409
@@ -1146,6 +1179,81 @@ fn servers_are_placed_in_order() {
   expect all_rooms() == ["r1 0", "r2 0", "r3 0"] and risks() == []
   expect refusals_in(placements_in("12:00", "12:02"))
     == ["r1", "r2", "r3"].map(rack => "{rack} too_little_room at 12:00")
+
+  for name in ["s3", "s4", "s5"] { expect cancel(id_of(name)).status() == 204 }
+  expect all_rooms() == ["r1 1000", "r2 1000", "r3 2000"]
+}
+
+fn twenty_requests_share_the_room() {
+  replies = tasks.map_index(20, i => reserve([server("n{i}", 300, "r2")]))
+  expect replies.count(reply => reply.status() == 201) == 3
+  for i, reply in replies {
+    if reply.status() == 201 {
+      expect cancel(each_reserved(reply, "id")[0]).status() == 204
+    } else {
+      expect conflict_in(reply) == "n{i} too_little_room"
+    }
+  }
+}
+
+fn an_installed_server_counts_once() {
+  post_racks("12:02", r1: 1400, r2: 500, r3: 750)
+  expect all_rooms("12:00", "12:03") == ["r1 -800", "r2 -800", "r3 1200"]
+  expect placements_in("12:00", "12:03").text_at("recommended.0.breaker") == "A"
+  expect placements_in("12:00", "12:03").json_at("at_risk")
+    == "[\{\"id\":\"{id_of("s1")}\",\"name\":\"s1\",\"rack\":\"r1\",\"reason\":\"too_little_room\"}]"
+
+  expect install(id_of("s1"), "2099-01-01T00:00:00Z").status() == 400
+  expect install(id_of("s1"), day("12:02")).status() == 204
+  expect all_rooms("12:00", "12:03") == ["r1 1000", "r2 1000", "r3 2000"]
+  for i in 1..3 {
+    expect placements_in("12:00", "12:03").text_at("recommended.{i}.at") == day("12:00")
+  }
+
+  expect risks("12:00", "12:03") == []
+  expect all_rooms("12:02", "12:03")[..2] == ["r1 1200", "r2 1200"]
+}
+
+fn a_reservation_comes_on_top_of_a_maximum() {
+  expect change("00:00", `{"type":"set_max_watts","name":"r3","max_watts":2500}`).status() == 201
+  post_racks("12:03", r1: 1400, r2: 500)
+  expect all_rooms("12:02", "12:04") == ["r1 1200", "r2 1200", "r3 1000"]
+  expect placements_in("12:02", "12:04").json_at("over_max") == "[]"
+}
+
+fn changes_put_a_reservation_at_risk() {
+  moved = plan(2099, `{"type":"move_rack","name":"r3","a":"a1","b":"b1"}`)
+  expect moved.status() == 201 and all_rooms() == ["r1 -2000", "r2 -2000", "r3 -2000"]
+  expect risks() == ["s2 in r3 too_little_room"] and withdraw(moved).status() == 204
+
+  planned = plan(2099, remove_r3)
+  expect planned.status() == 201 and risks() == ["s2 in r3 removal_planned"]
+  expect withdraw(planned).status() == 204
+
+  removed = change("13:00", remove_r3)
+  expect removed.status() == 201 and risks() == ["s2 in r3 no_such_rack"]
+  expect all_rooms() == ["r1 1000", "r2 1000"] and withdraw(removed).status() == 204
+}
+
+fn the_record_outlasts_a_kill() {
+  kill()
+  start([])
+  listed = electrician().get("/reservations")
+  expect listed.int_at("reservations.size") == 8
+  expect each_reserved(listed, "name")[..5] == ["s1", "s2", "s3", "s4", "s5"]
+  expect listed.text_at("reservations.0.installed_at") == day("12:02")
+  for i in 0..8 {
+    expect listed.json_at("reservations.{i}").contains("cancelled") == (i >= 2)
+  }
+
+  first_id = id_of("s3")
+  expect cancel(first_id).status() == 204
+  expect conflict_in(install(first_id, day("12:02"))) == "s3 cancelled"
+  expect cancel("unknown").status() == 404 and install("unknown", day("12:02")).status() == 404
+  expect conflict_in(reserve([server("s1", 1)])) == "s1 already_reserved"
+  expect electrician().get("/reservations").body == listed.body
+
+  expect each_reserved(reserve([server("s3", 2000)]), "rack") == ["r3"] and id_of("s3") != first_id
 }
 
 test "reservations take room in order, from the first request to a restart" {
@@ -1153,6 +1261,44 @@ test "reservations take room in order, from the first request to a restart" {
     one_reservation_takes_room()
     refusals_save_nothing()
     servers_are_placed_in_order()
+    twenty_requests_share_the_room()
+    an_installed_server_counts_once()
+    a_reservation_comes_on_top_of_a_maximum()
+    changes_put_a_reservation_at_risk()
+    the_record_outlasts_a_kill()
+  })
+}
+
+test "any planner can correct an installation or cancel it, and the record says who did" {
+  with_planned_site(() => {
+    _ = reserve([server("s1", 2000, "r1")])
+    id = id_of("s1")
+    expect install(id, day("12:00")).status() == 204 and all_rooms()[0] == "r1 3000"
+
+    colleague = client("second-planner")
+    this_minute = Clock.now().round_down(1m)
+    expect install(id, "{this_minute + 1m}").text_at("error") == "in_future"
+    expect install(id, "2027-02-28T12:00:01Z").status() == 400
+    expect colleague.post("/reservations/{id}/install", "\{\"at\":\"{this_minute}\"}").status()
+      == 204
+    expect all_rooms()[0] == "r1 1000"
+    expect colleague.post("/reservations/{id}/cancel", "").status() == 204
+    expect cancel(id).status() == 204 and all_rooms()[0] == "r1 3000"
+
+    fields = ["from", "to", "installed_at", "posted.by", "installed.by", "cancelled.by"]
+    expect fields.map(field => each_reserved(planner().get("/reservations"), field)[0])
+      == [day("12:00"), day("12:02"), "{this_minute}", "planner:pat", "planner:pam", "planner:pam"]
+  })
+}
+
+test "a reservation is at risk if the change that added its rack is withdrawn" {
+  with_planned_site(() => {
+    added = change("12:00", `{"type":"add_rack","name":"r0","a":"a1","b":"b1"}`)
+    for clock in ["12:00", "12:01"] { _ = post_readings([reading("r0", clock, 0, 0)]) }
+    expect reserve([server("s2", 1000, "r0"), server("s1", 1000, "r0")]).status() == 201
+    expect withdraw(added).status() == 204
+    expect risks() == ["s1 in r0 no_such_rack", "s2 in r0 no_such_rack"]
+    expect all_rooms() == ["r1 3000", "r2 3000", "r3 3500"]
   })
 }
 
@@ -1247,7 +1393,11 @@ fn use_every_route(name: Str) -> Customer {
   _ = placements(1)
   for clock in ["12:00", "12:01"] { post_minute(clock, 1) }
   _ = reserve([server(name, 1, "r1"), server("{name}-2", 1)])
-  _ = planner().get("/reservations")
+  for id in each_reserved(planner().get("/reservations"), "id").first_items(1) {
+    _ = install(id, day("12:01"))
+    _ = cancel(id)
+  }
+
   Customer { people: [electrician(), planner(), client("meter")] }
 }
 

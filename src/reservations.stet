@@ -10,10 +10,12 @@ import ./booking { Refusal, Server }
 import ./reports { hour_for, plans_for }
 import ./state { Change, database, Reservation, Signature, State }
 import ./survey { Survey }
-import ./units { Name, Paging, SomeWatts, Window }
+import ./units { Name, Paging, SentMinute, SomeWatts, Window }
 
 pub fn add_routes(edit router: http.Router<Text>) {
   router.with(reports.long_replay(), group => group.write("POST /reservations", post))
+  router.write("POST /reservations/:id/install", install)
+  router.write("POST /reservations/:id/cancel", cancel)
   router.read("GET /reservations", list)
 }
 
@@ -103,6 +105,48 @@ fn conflict(refusal: Refusal) -> error.Error {
   }
 
   error.with_sentence(error.conflict(code: code), message, [("name", refusal.name)])
+}
+
+// The minute that the server began to draw power.
+data Installation is Json { at: SentMinute }
+
+// Installing it again corrects the minute.
+fn install(planner: Planner, request: Request, id: Str, installation: Installation) -> Response {
+  database.write(request, planner.caller, (state, tx) => {
+    if installation.at > tx.now {
+      fail error.with_sentence(
+        error.bad_request(code: "in_future"),
+        "That minute hasn't come yet.",
+        [("at", "{installation.at}")],
+      )
+    }
+
+    found = error.found(state.reservations.get(id))
+    if found.cancelled is not none {
+      fail error.with_sentence(
+        error.conflict(code: "cancelled"),
+        "That reservation is cancelled.",
+        [("name", found.name)],
+      )
+    }
+
+    installed = Signature { by: tx.user_id, at: tx.now }
+    state.reservations.put(id, Reservation { ..found, installed_at: installation.at, installed })
+    http.empty(204)
+  })
+}
+
+// Cancelling it again does nothing.
+fn cancel(planner: Planner, request: Request, id: Str) -> Response {
+  database.write(request, planner.caller, (state, tx) => {
+    found = error.found(state.reservations.get(id))
+    if found.cancelled is none {
+      cancelled = Signature { by: tx.user_id, at: tx.now }
+      state.reservations.put(id, Reservation { ..found, cancelled })
+    }
+
+    http.empty(204)
+  })
 }
 
 data Listed {
