@@ -3,6 +3,7 @@
 // each of them.
 
 import cores
+import semaphore
 import settings
 import system
 import server/config
@@ -41,7 +42,8 @@ fn main() {
 
   // Check the settings first, since opening the data may upgrade it, and that can't be undone.
   http_config.validate(host)
-  with saved_state.Store = saved_state_disk.open(database) {
+  with saved_state.Store = saved_state_disk.open(database),
+      reservations.Turns = semaphore.Semaphore.new(1) {
     cores.each(config.core_count(port), _ => {
       http.serve(
         host,

@@ -1379,6 +1379,80 @@ test "whatever fails, a request reserves all its servers or none, and they're ke
   })
 }
 
+// No rack can draw over 1,500 watts, so a window of months has room even where it wasn't read. Over
+// that window, r1 and r2 have 2,000 watts of it, or 1,000 if s0 counts.
+fn with_bounded_site(scene: fn()) {
+  with_planned_site(() => {
+    for rack in ["r1", "r2", "r3"] {
+      limit = json.object().put("type", "set_max_watts").put("name", rack).put("max_watts", 1500)
+      expect change("00:00", limit.finish()).status() == 201
+    }
+
+    expect reserve([server("s0", 1000, "r1")]).status() == 201
+    expect install(id_of("s0"), "2026-01-01T00:00:00Z").status() == 204
+    scene()
+  })
+}
+
+// Asks for 2,000 watts in r1 over three months, and calls `meanwhile` while that's being replayed.
+// Returns the reply, and whether `meanwhile` was done before it came.
+fn reserve_slowly(meanwhile: fn()) -> (Reply, Bool) {
+  body = wanted([server("slow", 2000, "r1")]).replace(day("12:00"), "2026-12-01T00:00:00Z")
+  keyed = planner().with_header("idempotency-key", "the-slow-request")
+  ((reply, replied_at), done_at) = tasks.all(
+    () => (keyed.post("/reservations", body), Clock.monotonic()),
+    () => {
+      _ = tasks.sleep(5ms)
+      meanwhile()
+      Clock.monotonic()
+    },
+  )
+
+  (reply, done_at < replied_at)
+}
+
+test "meters and readers don't wait for a long request to reserve" {
+  with_bounded_site(() => {
+    (reply, overlapped) = reserve_slowly(() => {
+      post_racks("13:00", r1: 1)
+      expect reserved_names() == ["s0"]
+    })
+
+    expect overlapped and reply.status() == 201
+  })
+}
+
+test "a request is judged again if the wiring changes during its replay" {
+  rating = each(4999, 5001)
+  with_bounded_site(() => {
+    (reply, overlapped) = reserve_slowly(() => {
+      rated = json.object().put("type", "set_rating").put("name", "b1").put("rating_watts", rating)
+      expect plan(2099, rated.finish()).status() == 201
+    })
+
+    expect overlapped and reply.status() == if rating < 5000 { 409 } else { 201 }
+    expect reserved_names().size == if rating < 5000 { 1 } else { 2 }
+  })
+}
+
+test "a request is judged again if an installation is put later during its replay" {
+  with_bounded_site(() => {
+    id = id_of("s0")
+    (reply, overlapped) = reserve_slowly(() => { expect install(id, day("12:00")).status() == 204 })
+    expect overlapped and conflict_in(reply) == "slow too_little_room"
+  })
+}
+
+test "short requests wait their turn behind a long one, and don't take its room" {
+  with_bounded_site(() => {
+    (reply, _) = reserve_slowly(() => {
+      for i in 0..3 { expect reserve([server("n{i}", 1, "r2")]).status() == 201 }
+    })
+
+    expect reply.status() == 201 and reserved_names() == ["s0", "slow", "n0", "n1", "n2"]
+  })
+}
+
 // Sends each route a request that works, for the search below to vary.
 fn use_every_route(name: Str) -> Customer {
   _ = change("00:00", small_site)

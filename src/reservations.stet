@@ -2,6 +2,8 @@
 import error
 import format
 import json { Json }
+import semaphore
+import tasks
 import server/http { Created, Reply, Request, Response }
 import server/saved_state { Tx }
 import server/verbs { Verbs }
@@ -33,9 +35,22 @@ type Answer = fits(Judged) | refused(Refusal)
 
 const overtaken = "overtaken"
 
+// Requests to reserve take turns. Otherwise each one that's saved would put every other's replay
+// out of date, and a stream of short ones could hold off a long one for good.
+pub locked port Turns = semaphore.Semaphore
+
+fn post(planner: Planner, request: Request, wanted: Wanted) -> Response {
+  semaphore.with_permit(
+    Turns,
+    () => reserve(planner, request, wanted),
+  ) catch tasks.CancelReason(_) {
+    fail error.unavailable("the request was stopped before its turn")
+  }
+}
+
 // The replay is too long to be part of a write, which meters would have to wait for. So it comes
 // first, and is made again if the write finds that it's out of date.
-fn post(planner: Planner, request: Request, wanted: Wanted) -> Response {
+fn reserve(planner: Planner, request: Request, wanted: Wanted) -> Response {
   loop {
     answer = judge(request, wanted)
 
