@@ -4,6 +4,7 @@
 PROGRAM and PORT come from the environment. The arguments are the hours of readings to post, the
 number of changes during them, and the number planned for the future.
 """
+import concurrent.futures
 import datetime
 import json
 import os
@@ -43,9 +44,9 @@ def call(role, path, body=None, method=None):
         return json.loads(reply.read() or "null")
 
 
-def report(path):
+def report(path, body=None):
     began = time.monotonic()
-    found = call("planner", path)
+    found = call("planner", path, body)
     print(f"{time.monotonic() - began:6.2f} s  {path}", flush=True)
     return found
 
@@ -122,6 +123,38 @@ def check_reports():
     assert room["r1"] == CIRCUIT_WATTS - 2 * max(watts(1, minute) for minute in range(MINUTES))
 
 
+def check_reservations():
+    """100 servers are placed from one replay, while a meter keeps posting."""
+    path = f"/placements?from={stamp(0)}&to={stamp(MINUTES)}&watts=800"
+    first_choice = call("planner", path)["recommended"][0]["rack"]
+    servers = [{"name": f"s{i}", "watts": 800} for i in range(100)]
+    wanted = {"from": stamp(0), "to": stamp(MINUTES), "servers": servers}
+    with concurrent.futures.ThreadPoolExecutor() as pool:
+        pending = pool.submit(report, "/reservations", wanted)
+        posts, slowest = 0, 0
+        while not concurrent.futures.wait([pending], timeout=0.05).done:
+            began = time.monotonic()
+            late = {"rack": "r0", "at": stamp(MINUTES + 60 + posts), "a_watts": 1}
+            call("meter", "/readings", {"readings": [late]})
+            posts, slowest = posts + 1, max(slowest, time.monotonic() - began)
+    made = pending.result()["reservations"]
+    print(f"{slowest:6.2f} s  the slowest of {posts} posts of readings meanwhile", flush=True)
+    assert [each["name"] for each in made] == [each["name"] for each in servers]
+    assert made[0]["rack"] == first_choice
+
+    # If one side fails, the other's circuit has all of a rack's load and its reservations.
+    found = report(path)
+    assert found["at_risk"] == []
+    room = {each["rack"]: each["room_watts"] for each in found["recommended"] + found["refused"]}
+    for rack in {each["rack"] for each in made}:
+        peak = 2 * max(watts(int(rack[1:]), minute) for minute in range(MINUTES))
+        reserved = sum(each["watts"] for each in made if each["rack"] == rack)
+        assert 0 <= room[rack] == CIRCUIT_WATTS - peak - reserved
+
+    for each in made:
+        call("planner", f"/reservations/{each['id']}/cancel", method="POST")
+
+
 def check_maxima_and_removal():
     """r0 passes its maximum halfway, which costs a second replay. r1 is due to go, and r2 has a gap."""
     limits = [{"type": "set_max_watts", "name": f"r{i}", "max_watts": 4000} for i in range(RACKS)]
@@ -178,6 +211,7 @@ with tempfile.TemporaryDirectory(dir=".") as folder:
         server.wait()
         server = start(folder)
         check_reports()
+        check_reservations()
         check_maxima_and_removal()
         check_longest_strike()
         check_made_up_racks()
