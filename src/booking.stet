@@ -1,6 +1,7 @@
 // Finds racks for a request's servers, one after another, from a single replay.
 import ./holds { Hold }
-import ./placements { Reason }
+import ./layout { Roster }
+import ./placements { has_room, Reason }
 import ./replay
 import ./state { Reservation }
 import ./survey { always_passes, stays, Survey }
@@ -13,13 +14,59 @@ pub type Problem = already_reserved | refused(Reason) | none_recommended
 // The first server that can't be reserved.
 pub data Refusal { name: Name, problem: Problem }
 
+spec fn is_for(hold: Hold, server: Server, roster: Roster) -> Bool {
+  hold.watts == server.watts
+    and hold.until is none
+    and hold.rack < roster.racks.size
+    and (server.rack is none or server.rack == roster.racks[hold.rack])
+}
+
 // Returns the rack for each server, and reserves it in the survey. `reservations` are those that
 // the survey was made with.
 pub fn book(edit found: Survey, reservations: [Reservation], servers: [Server]) -> List<Hold> {
+  claim if succeeds {
+    result.size == servers.size and found.held == old found.held + result
+  }
+
+  // Each server is in the rack that it asked for, if any. That's there from today on, and the
+  // server survives in it beside every earlier reservation, including this request's.
+  claim if succeeds {
+    every i, hold in result {
+      is_for(hold, servers[i], found.roster)
+        and stays(found.upcoming, hold.rack)
+        and always_passes(
+          found.frames,
+          found.upcoming,
+          found.disproved,
+          old found.held + result[..i],
+          hold.rack,
+          hold.watts,
+        )
+    }
+  }
+
+  claim found.has_replay_of(old found)
+
   var names =
     Set.of(reservations.filter(made => made.cancelled is none).map(made => copy made.name))
   var booked = List<Hold>()
-  for server in servers {
+  for done, server in servers {
+    invariant found.has_replay_of(old found)
+      and booked.size == done
+      and found.held == old found.held + booked
+    invariant every i, hold in booked {
+      is_for(hold, servers[i], found.roster)
+        and stays(found.upcoming, hold.rack)
+        and always_passes(
+          found.frames,
+          found.upcoming,
+          found.disproved,
+          old found.held + booked[..i],
+          hold.rack,
+          hold.watts,
+        )
+    }
+
     replay.pause()
     if not names.add(server.name) {
       fail Refusal { name: server.name, problem: :already_reserved }
@@ -35,6 +82,22 @@ pub fn book(edit found: Survey, reservations: [Reservation], servers: [Server]) 
 
 // Returns the rack's number on the roster.
 fn rack_for(found: Survey, server: Server) -> Size {
+  claim if succeeds {
+    result < found.roster.racks.size
+      and (server.rack is none or server.rack == found.roster.racks[result])
+      and stays(found.upcoming, result)
+      and always_passes(
+        found.frames, found.upcoming, found.disproved, found.held, result, server.watts,
+      )
+  }
+
+  // It's refused only if no rack that it could have has the room.
+  claim if fails {
+    every name: Name {
+      if server.rack is none or server.rack == name { not has_room(found, name, server.watts) }
+    }
+  }
+
   rack = server.rack
     else placements.roomiest(found, server.watts)
     else fail Refusal { name: server.name, problem: :none_recommended }

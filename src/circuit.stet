@@ -1,6 +1,7 @@
 // The wiring at one date, ready to be replayed against many minutes of readings.
 import ./failures { are_cases_for, Case, Outcome }
 import ./flow { all_read, Cord, is_upstream, Path, sum_read }
+import ./holds
 import ./units { Watts }
 
 pub data Breaker { number: Size, path: Path, rating_watts: Watts }
@@ -31,12 +32,9 @@ pub spec fn feeds_rack(breaker: Breaker, rack: Cord) -> Bool {
 
 // Each rack with a cord below the breaker is there once. Rack n has cords 2n and 2n + 1.
 spec fn are_fed_by(racks: [Size], cords: [Cord], breaker: Breaker) -> Bool {
-  (every j in 0..racks.size {
-    every i in 0..j { racks[i] < racks[j] }
-  })
-    and every rack: Size {
-      racks.has(rack) == (rack < cords.size / 2 and feeds_rack(breaker, cords[rack * 2]))
-    }
+  holds.are_ascending(racks) and every rack: Size {
+    racks.has(rack) == (rack < cords.size / 2 and feeds_rack(breaker, cords[rack * 2]))
+  }
 }
 
 fn racks_fed_by(cords: [Cord], breaker: Breaker) -> List<Size> {

@@ -41,6 +41,7 @@ pub fn Timeline.new(changes: [Change]) -> Timeline { Timeline { wiring: Wiring()
 pub fn Timeline.advance_to(edit self, at: Moment) -> Bool {
   claim @changes == old @changes
   claim if old @applied <= count_due(@changes, at) { @applied == count_due(@changes, at) }
+  claim @applied >= old @applied and result == (@applied > old @applied)
   claim result or identical(@wiring, old @wiring)
 
   before = @applied

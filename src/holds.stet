@@ -1,7 +1,7 @@
 // The watts that reservations keep free in each rack.
 import ./layout { Roster }
 import ./state { Reservation }
-import ./units { Minute, SomeWatts }
+import ./units { Minute, Name, SomeWatts }
 
 // A reservation that counts against the readings from before `until`, or against all if that's
 // none. `rack` is the number on the roster.
@@ -18,8 +18,43 @@ pub spec fn reserved_in(racks: [Size], holds: [Hold], at: Moment) -> Int {
   })
 }
 
+// The watts that these hold in those racks, whatever the minute.
+pub spec fn total_in(racks: [Size], holds: [Hold]) -> Int {
+  claim result >= 0
+
+  holds.sum(hold => if racks.has(hold.rack) { Int(hold.watts) } else { 0 })
+}
+
+pub spec fn are_waiting(holds: [Hold]) -> Bool {
+  every hold in holds { hold.until is none }
+}
+
+pub proof fn waiting_holds_add(racks: [Size], held: [Hold], extra: [Hold], at: Moment) {
+  require are_waiting(extra)
+  claim reserved_in(racks, held + extra, at)
+    == reserved_in(racks, held, at) + total_in(racks, extra)
+}
+
+pub spec fn counts(reservation: Reservation, at: Moment) -> Bool {
+  reservation.cancelled is none
+    and (reservation.installed_at is none
+      or (reservation.installed_at is some(start) and at < start))
+}
+
+spec fn is_among(name: Name, racks: [Size], roster: Roster) -> Bool {
+  any rack in racks { rack < roster.racks.size and roster.racks[rack] == name }
+}
+
 // Leaves out those that are cancelled, and any whose rack was only in a change that's withdrawn.
 pub fn of(reservations: [Reservation], roster: Roster) -> List<Hold> {
+  claim every racks: [Size] {
+    every at: Moment {
+      reserved_in(racks, result, at) == reservations.sum(made => {
+        if counts(made, at) and is_among(made.rack, racks, roster) { Int(made.watts) } else { 0 }
+      })
+    }
+  }
+
   reservations.filter_map(reservation => {
     if reservation.cancelled is not none { return none }
     rack = try roster.rack_number(reservation.rack)
@@ -27,21 +62,55 @@ pub fn of(reservations: [Reservation], roster: Roster) -> List<Hold> {
   })
 }
 
-pub spec fn are_reserved(reserved: [Int], holds: [Hold], at: Moment) -> Bool {
-  every rack: Size {
-    (reserved.get(rack) else 0) == reserved_in([rack], holds, at)
+// Each rack's reserved watts, against the readings of the minute `at`.
+pub type Reserved {
+  watts: List<Int>,
+  pub readonly at: Moment,
+  pub readonly holds: ProofOnly<List<Hold>>,
+}
+  claim are_reserved(@watts, @holds, @at)
+
+spec fn are_reserved(watts: [Int], holds: [Hold], at: Moment) -> Bool {
+  every rack: Size { (watts.get(rack) else 0) == reserved_in([rack], holds, at) }
+}
+
+pub fn Reserved.new(holds: [Hold], rack_count: Size, at: Moment) -> Reserved {
+  claim result.holds == holds and result.at == at
+
+  var watts = List.filled(rack_count, 0)
+  for done, hold in holds {
+    invariant are_reserved(watts, holds[..done], at)
+
+    if hold.until is some(end) and end <= at { continue }
+    watts[hold.rack] += hold.watts
+  }
+
+  Reserved { watts, at, holds: proof_only(holds) }
+}
+
+pub spec fn are_ascending(racks: [Size]) -> Bool {
+  every j in 0..racks.size {
+    every i in 0..j { racks[i] < racks[j] }
   }
 }
 
-// Returns each rack's reserved watts, against the readings of the minute `at`.
-pub fn by_rack(holds: [Hold], rack_count: Size, at: Moment) -> List<Int> {
-  claim result.size == rack_count and are_reserved(result, holds, at)
+pub fn Reserved.total(self, racks: [Size]) -> Int {
+  proved require are_ascending(racks)
+  claim result == reserved_in(racks, @holds, @at)
 
-  var reserved = List.filled(rack_count, 0)
-  for hold in holds {
-    if hold.until is some(end) and end <= at { continue }
-    reserved[hold.rack] += hold.watts
+  var sum = 0
+  for done, rack in racks {
+    invariant sum == reserved_in(racks[..done], @holds, @at)
+
+    proof one_more_rack(racks[..done], rack, @holds, @at)
+    sum += @watts[rack]
   }
 
-  reserved
+  sum
+}
+
+proof fn one_more_rack(racks: [Size], rack: Size, holds: [Hold], at: Moment) {
+  require not racks.has(rack)
+  claim reserved_in(racks + [rack], holds, at)
+    == reserved_in(racks, holds, at) + reserved_in([rack], holds, at)
 }

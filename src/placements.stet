@@ -7,8 +7,9 @@ import ./holds
 import ./layout { cord_index, Roster }
 import ./over_max { is_ever_over, OverMax }
 import ./replay { Frame, replays }
+import ./room { is_installed }
 import ./state { Change, Reservation }
-import ./survey { always_passes, are_upcoming, Dated, is_installed, stays, Survey }
+import ./survey { always_passes, are_upcoming, Dated, stays, Survey }
 import ./units { Name, Window }
 
 // A verdict is on a rack of today's, so only a reservation can have `no_such_rack`.
@@ -112,12 +113,33 @@ pub fn report(
   }
 }
 
+spec fn is_at_risk(found: Survey, made: Reservation) -> Bool {
+  opaque
+  made.installed_at is none and made.cancelled is none and not has_room(found, made.rack, 0)
+}
+
+fn risk_to(found: Survey, made: Reservation) -> Reason? {
+  claim (result is not none) == is_at_risk(found, made)
+
+  if made.installed_at is not none or made.cancelled is not none { return none }
+  reason_against(found, made.rack, 0)
+}
+
 fn at_risk(found: Survey, reservations: Map<Text, Reservation>) -> List<AtRisk> {
+  claim every risk in result {
+    reservations.get(risk.id) is some(made) and is_at_risk(found, made)
+  }
+
+  claim every id, made in reservations {
+    if is_at_risk(found, made) {
+      any risk in result { risk.id == id }
+    }
+  }
+
   var listed = List<AtRisk>()
-  for id, reservation in reservations {
-    if reservation.installed_at is not none or reservation.cancelled is not none { continue }
-    reason = reason_against(found, reservation.rack, 0) else continue
-    listed.push(AtRisk { id, name: reservation.name, rack: reservation.rack, reason })
+  for id, made in reservations {
+    reason = risk_to(found, made) else continue
+    listed.push(AtRisk { id, name: made.name, rack: made.rack, reason })
   }
 
   listed.sort_by(risk => risk.name[..])
@@ -145,6 +167,11 @@ pub fn reason_against(found: Survey, name: Name, added_watts: Int) -> Reason? {
 
 // Returns the rack that would head `recommended`.
 pub fn roomiest(found: Survey, added_watts: Int) -> Name? {
+  claim if result is some(name) { has_room(found, name, added_watts) }
+  claim if result is none {
+    every name: Name { not has_room(found, name, added_watts) }
+  }
+
   sort_out(found, added_watts).0.first()?.rack
 }
 
@@ -172,6 +199,14 @@ fn sort_out(found: Survey, added_watts: Int) -> (List<Verdict>, List<Verdict>) {
 
   verdicts =
     installed_racks(found.upcoming[0].wired).map(rack => verdict_on(found, rack, added_watts))
+  prove every rack in 0..found.tightest.size {
+    if stays(found.upcoming, rack) and allows(found.tightest[rack], added_watts) {
+      any verdict in verdicts {
+        verdict.reason is none and verdict.recommends(found, rack, added_watts)
+      }
+    }
+  }
+
   var recommended = verdicts.filter(verdict => verdict.reason is none)
   recommended.sort_by(verdict => -(verdict.room_watts else panic("it has room")))
   (recommended, verdicts.filter(verdict => verdict.reason is not none))

@@ -152,6 +152,8 @@ pub fn Replay.new(
 // Returns the next minute's readings, or none at the window's end.
 pub fn Replay.advance(edit self, read_hour: ReadHour) -> Snapshot? {
   claim @is_of(old @timeline.changes, old @roster, old @window)
+  claim @timeline.applied >= old @timeline.applied
+  claim if @timeline.applied == old @timeline.applied { @wired == old @wired }
   claim if succeeds and result is none { @frames == old @frames and @next_minute == @window.to }
   claim if succeeds and result is some(seen) {
     @frames.last() is some(frame)

@@ -9,6 +9,7 @@ import server/saved_state { Tx }
 import server/verbs { Verbs }
 import ./access { Planner, Reader }
 import ./booking { Refusal, Server }
+import ./holds
 import ./reports { hour_for, plans_for }
 import ./state { Change, database, Reservation, Signature, State }
 import ./survey { Survey }
@@ -81,19 +82,35 @@ fn judge(request: Request, wanted: Wanted) -> Answer {
   :fits(Judged { racks, changes, reservations })
 }
 
-// Whether the wiring is as it was, and no reservation counts against a minute that it didn't.
-// Cancelling or installing one only frees room, so that can be taken to have come afterward.
+// Whether every reservation that counts against a minute now was counted against it then.
+spec fn Judged.has_counted(self, state: State) -> Bool {
+  every id: Text {
+    every at: Moment {
+      if state.reservations.row(id) is some(current) and holds.counts(current, at) {
+        @reservations.get(id) is some(was) and holds.counts(was, at)
+      }
+    }
+  }
+}
+
+// Cancelling or installing a reservation only frees room, so that can be taken to have come later.
 fn Judged.still_holds(self, state: State) -> Bool {
+  claim if result { @has_counted(state) }
+
+  for (id, current) in state.reservations.all().to_list() {
+    if current.cancelled is not none { continue }
+    was = @reservations.get(id) else return false
+    if was.cancelled is not none { return false }
+    counted_until = was.installed_at else continue
+    if (current.installed_at else return false) > counted_until { return false }
+  }
+
   state.changes_in_force() == @changes
-    and state.reservations.all().to_list().all(((id, current)) => {
-      if current.cancelled is not none { return true }
-      was = @reservations.get(id) else return false
-      counted_until = was.installed_at else return true
-      current.installed_at is some(at) and at <= counted_until
-    })
 }
 
 fn save(edit state: State, edit tx: Tx, wanted: Wanted, judged: Judged) -> BookedList {
+  claim if succeeds { judged.has_counted(old state) }
+
   if not judged.still_holds(state) {
     tx.rollback()  // This lets the request make another write.
     fail error.conflict(code: overtaken)

@@ -2,13 +2,20 @@
 import ./circuit { Circuit }
 import ./failures { stays_within }
 import ./flow { Cord, is_live, is_upstream, Path }
-import ./holds { Hold, reserved_in }
+import ./holds { are_waiting, Hold, Reserved, reserved_in, total_in }
 import ./units { Watts }
 
 // `breaker` is the number of the one that sets the limit. `watts` is below zero if it's overloaded.
 pub type Room = up_to(watts: Int, breaker: Size) | unknown(breaker: Size) | not_redundant
 
-pub fn Room.fits(self, added: Int) -> Bool {
+// A server of `added` watts in a rack, after some `extra` reservations that aren't installed.
+pub spec data Trial { rack: Size, added: Int, extra: List<Hold> }
+  where added >= Int.min_value() and are_waiting(extra)
+
+// The watts that a group with the rack then has to have room for.
+pub spec fn Trial.asks_of(self, racks: [Size]) -> Int { @added + total_in(racks, @extra) }
+
+pub spec fn Room.fits(self, added: Int) -> Bool {
   match self {
     :up_to(watts, _) => added <= watts
     :unknown(_) | :not_redundant => false
@@ -16,8 +23,6 @@ pub fn Room.fits(self, added: Int) -> Bool {
 }
 
 pub fn Room.less(self, taken: Watts) -> Room {
-  claim every added: Int { result.fits(added) == @fits(added + taken) }
-
   if self is :up_to(watts, breaker) { :up_to(watts - taken, breaker) } else { self }
 }
 
@@ -92,20 +97,52 @@ fn breaker_room(
   set_aside: Int,
 ) -> Room {
   require index < wired.breakers.size
-  claim every added: Int {
-    result.fits(added) == can_take(wired, readings, maxima, index, added + set_aside)
+  claim every trial: Trial {
+    result.fits(trial.asks_of(wired.fed[index]))
+      == can_take(wired, readings, maxima, index, trial.asks_of(wired.fed[index]) + set_aside)
   }
 
+  // A total of reservations has no bound, but no load is within a limit that's below every i128.
   breaker = wired.breakers[index]
+  prove every trial: Trial {
+    limit = breaker.rating_watts - trial.asks_of(wired.fed[index]) - set_aside
+    if stays_within(wired.cords, readings, maxima, breaker.path, limit) {
+      stays_within(wired.cords, readings, maxima, breaker.path, max(limit, i128.min_value()))
+    }
+  }
+
   match wired.worst_at_most(index, readings, maxima) {
     some(watts) => :up_to(breaker.rating_watts - watts - set_aside, breaker.number)
     none => :unknown(breaker.number)
   }
 }
 
+pub spec fn is_installed(wired: Circuit, rack: Int) -> Bool {
+  0 <= rack
+    and rack * 2 + 1 < wired.cords.size
+    and (wired.cords[rack * 2].path.size > 0 or wired.cords[rack * 2].partner.size > 0)
+}
+
+pub spec fn are_groups_of(found: [List<Size>], wired: Circuit) -> Bool {
+  found.size == wired.fed.size + 1
+    and (every i in 0..wired.fed.size { found[i] == wired.fed[i] })
+    and every rack: Size {
+      found[wired.fed.size].has(rack)
+        == (is_installed(wired, rack) and not stays_on(wired.cords[rack * 2]))
+    }
+}
+
+pub spec fn all_fit(found: [List<Size>], rooms: [Room], trial: Trial) -> Bool {
+  every i, racks in found {
+    if racks.has(trial.rack) { i < rooms.size and rooms[i].fits(trial.asks_of(racks)) }
+  }
+}
+
 // Returns the groups of racks that have one limit between them: those below each breaker, and last
 // those that one failure would cut off.
 pub fn groups(wired: Circuit) -> List<List<Size>> {
+  claim are_groups_of(result, wired)
+
   var exposed = List<Size>()
   for rack in 0..wired.cords.size / 2 {
     cord = wired.cords[rack * 2]
@@ -116,16 +153,31 @@ pub fn groups(wired: Circuit) -> List<List<Size>> {
 }
 
 // Returns the room in each of those groups. `unwired` is power that was drawn somewhere, and so
-// might have been on any breaker. `reserved` has an item for each rack.
+// might have been on any breaker.
 pub fn rooms(
   wired: Circuit,
   readings: [Watts?],
   maxima: [Watts?],
   unwired: Int,
-  reserved: [Int],
+  reserved: Reserved,
 ) -> List<Room> {
+  claim result.size == wired.breakers.size + 1 and result[wired.breakers.size] is :not_redundant
+  claim every i in 0..wired.breakers.size {
+    every trial: Trial {
+      result[i].fits(trial.asks_of(wired.fed[i])) == can_take(
+        wired,
+        readings,
+        maxima,
+        i,
+        trial.asks_of(wired.fed[i])
+          + unwired
+          + reserved_in(wired.fed[i], reserved.holds, reserved.at),
+      )
+    }
+  }
+
   List.filled_by(wired.breakers.size + 1, i => if i < wired.breakers.size {
-    breaker_room(wired, readings, maxima, i, unwired + wired.fed[i].sum(rack => reserved[rack]))
+    breaker_room(wired, readings, maxima, i, unwired + reserved.total(wired.fed[i]))
   } else {
     :not_redundant
   })

@@ -19,7 +19,7 @@ fn site() -> Circuit {
 fn rack_rooms(readings: [Watts?], unwired: Int) -> List<Room> {
   var headroom = Headroom()
   slots = headroom.slots_for(site())
-  found = rooms(site(), readings, no_maxima, unwired, [0, 0, 0])
+  found = rooms(site(), readings, no_maxima, unwired, Reserved([], 3, Moment.epoch()))
   headroom.tighten(slots, found, Moment.epoch(), Moment.epoch())
   headroom.by_rack(3).filter_map(limit => limit?.room)
 }

@@ -5,11 +5,11 @@
 import ./circuit { Circuit }
 import ./headroom { allows, Headroom, Tightest }
 import ./history
-import ./holds { Hold }
+import ./holds { Hold, Reserved }
 import ./layout { Roster }
 import ./over_max { is_ever_over, OverMax, still_believed }
 import ./replay { Frame, Replay, replays, Snapshot }
-import ./room
+import ./room { is_installed, Trial }
 import ./state { Change, Reservation }
 import ./units { Window }
 import ./unread
@@ -33,12 +33,6 @@ pub spec fn are_upcoming(
         any plan in upcoming { history.is_circuit_at(plan.wired, roster, changes, later) }
       }
     }
-}
-
-pub spec fn is_installed(wired: Circuit, rack: Int) -> Bool {
-  0 <= rack
-    and rack * 2 + 1 < wired.cords.size
-    and (wired.cords[rack * 2].path.size > 0 or wired.cords[rack * 2].partner.size > 0)
 }
 
 pub spec fn stays(upcoming: [Dated], rack: Int) -> Bool {
@@ -97,6 +91,7 @@ pub type Survey {
   pub readonly held: ProofOnly<List<Hold>>,
   headroom: Headroom,
 }
+  claim are_limits(@headroom, @frames, @upcoming, @disproved, @held)
   claim @tightest.size == @roster.racks.size
   claim every rack in 0..@tightest.size {
     every added: Int {
@@ -156,9 +151,17 @@ pub fn Survey.new(
   }
 }
 
+pub spec fn Survey.has_replay_of(self, other: Survey) -> Bool {
+  @roster == other.roster
+    and @frames == other.frames
+    and @upcoming == other.upcoming
+    and @disproved == other.disproved
+}
+
 // Counts one more reservation, just as if it had been there for the replay.
 pub fn Survey.reserve(edit self, hold: Hold) {
   require hold.until is none
+  claim @held == old @held + [hold] and @has_replay_of(old self)
 
   @headroom.set_aside(hold)
   @tightest = @headroom.by_rack(@roster.racks.size)
@@ -177,6 +180,7 @@ spec fn covers(disproved: [Bool], found: [OverMax?]) -> Bool {
   every rack, over in found { over is none or disproved.get(rack) == true }
 }
 
+// Whether the headroom is right for these reservations, and for any that are added to them.
 spec fn are_limits(
   headroom: Headroom,
   frames: [Frame],
@@ -184,10 +188,9 @@ spec fn are_limits(
   disproved: [Bool],
   held: [Hold],
 ) -> Bool {
-  every rack: Size {
-    every added: Int {
-      headroom.admits(rack, added) == always_passes(frames, upcoming, disproved, held, rack, added)
-    }
+  every trial: Trial {
+    headroom.admits(trial)
+      == always_passes(frames, upcoming, disproved, held + trial.extra, trial.rack, trial.added)
   }
 }
 
@@ -216,11 +219,17 @@ fn replay_window(
   var headroom = Headroom(), assumed_minutes = 0
   var found = List<OverMax?>.filled(roster.racks.size, none)
   var minutes = Replay(changes, read_hour, roster, window)
-  upcoming_slots = upcoming.map(plan => headroom.slots_for(plan.wired))
+  upcoming_slots = slots_for_each(edit headroom, upcoming)
   var slots = headroom.slots_for(minutes.wired), applied = minutes.timeline.applied
   while minutes.advance(read_hour) is some(snapshot) {
     invariant minutes.is_of(changes, roster, window)
     invariant found.size == roster.racks.size
+    invariant are_slots_for_each(headroom, upcoming_slots, upcoming)
+    invariant applied <= minutes.timeline.applied
+    invariant if applied == minutes.timeline.applied {
+      headroom.are_slots_for(slots, minutes.wired)
+    }
+
     invariant every rack, over in found { (over is not none) == is_ever_over(minutes.frames, rack) }
     invariant if covers(disproved, found) {
       are_limits(headroom, minutes.frames, upcoming, disproved, held)
@@ -233,20 +242,9 @@ fn replay_window(
       applied = minutes.timeline.applied
     }
 
-    reserved = holds.by_rack(held, roster.racks.size, snapshot.at)
+    reserved = Reserved(held, roster.racks.size, snapshot.at)
     tighten(edit headroom, slots, minutes.wired, snapshot.at, snapshot, disproved, reserved)
-    for i, plan in upcoming {
-      tighten(
-        edit headroom,
-        upcoming_slots[i],
-        plan.wired,
-        plan.date,
-        snapshot,
-        disproved,
-        reserved,
-      )
-    }
-
+    tighten_for_each(edit headroom, upcoming_slots, upcoming, snapshot, disproved, reserved)
     if needs_assuming(minutes.wired, snapshot, disproved)
         or upcoming.any(plan => needs_assuming(plan.wired, snapshot, disproved)) {
       assumed_minutes += 1
@@ -254,6 +252,54 @@ fn replay_window(
   }
 
   Tally { headroom, over_max: found, assumed_minutes, frames: proof_only(minutes.frames) }
+}
+
+spec fn are_slots_for_each(headroom: Headroom, slots: [List<Size>], upcoming: [Dated]) -> Bool {
+  slots.size == upcoming.size
+    and every i, plan in upcoming { headroom.are_slots_for(slots[i], plan.wired) }
+}
+
+fn slots_for_each(edit headroom: Headroom, upcoming: [Dated]) -> List<List<Size>> {
+  claim are_slots_for_each(headroom, result, upcoming) and headroom.only_adds_slots(old headroom)
+
+  var slots = List<List<Size>>()
+  for done, plan in upcoming {
+    invariant are_slots_for_each(headroom, slots, upcoming[..done])
+      and headroom.only_adds_slots(old headroom)
+
+    slots.push(headroom.slots_for(plan.wired))
+  }
+
+  slots
+}
+
+fn tighten_for_each(
+  edit headroom: Headroom,
+  slots: [List<Size>],
+  upcoming: [Dated],
+  snapshot: Snapshot,
+  disproved: [Bool],
+  reserved: Reserved,
+) {
+  proved require are_slots_for_each(headroom, slots, upcoming) and reserved.at == snapshot.at
+  claim headroom.groups == old headroom.groups
+  claim every trial: Trial {
+    headroom.admits(trial)
+      == ((old headroom).admits(trial) and every plan in upcoming {
+        passes(
+          plan.wired,
+          snapshot,
+          disproved,
+          reserved.holds + trial.extra,
+          trial.rack,
+          trial.added,
+        )
+      })
+  }
+
+  for i, plan in upcoming {
+    tighten(edit headroom, slots[i], plan.wired, plan.date, snapshot, disproved, reserved)
+  }
 }
 
 fn are_among(found: [OverMax?], disproved: [Bool]) -> Bool {
@@ -300,22 +346,39 @@ fn tighten(
   wiring_at: Moment,
   snapshot: Snapshot,
   disproved: [Bool],
-  reserved: [Int],
+  reserved: Reserved,
 ) {
-  claim every held: [Hold] {
-    if holds.are_reserved(reserved, held, snapshot.at) {
-      every rack: Size {
-        every added: Int {
-          headroom.admits(rack, added)
-            == ((old headroom).admits(rack, added)
-              and passes(wired, snapshot, disproved, held, rack, added))
-        }
-      }
-    }
+  proved require headroom.are_slots_for(slots, wired) and reserved.at == snapshot.at
+  claim headroom.groups == old headroom.groups
+  claim every trial: Trial {
+    headroom.admits(trial)
+      == ((old headroom).admits(trial)
+        and passes(
+          wired,
+          snapshot,
+          disproved,
+          reserved.holds + trial.extra,
+          trial.rack,
+          trial.added,
+        ))
   }
 
   unwired = snapshot.unwired.sum(found => Int(found.watts))
   maxima = over_max.believed(wired, disproved)
   rooms = room.rooms(wired, snapshot.readings, maxima, unwired, reserved)
+  spec groups = headroom.groups_in(slots)
+  prove every trial: Trial {
+    room.all_fit(groups, rooms, trial)
+      == passes(wired, snapshot, disproved, reserved.holds + trial.extra, trial.rack, trial.added)
+  } by {
+    prove every racks in wired.fed {
+      holds.reserved_in(racks, reserved.holds + trial.extra, snapshot.at)
+        == holds.reserved_in(racks, reserved.holds, snapshot.at)
+          + holds.total_in(racks, trial.extra)
+    } by {
+      holds.waiting_holds_add(racks, reserved.holds, trial.extra, snapshot.at)
+    }
+  }
+
   headroom.tighten(slots, rooms, snapshot.at, wiring_at)
 }
