@@ -45,6 +45,15 @@ pub fn book(edit found: Survey, reservations: [Reservation], servers: [Server]) 
     }
   }
 
+  // Room is never promised twice. No server takes any that was kept for another, in any rack.
+  claim if succeeds {
+    every rack: Size {
+      if (old found).keeps_its_promises(rack) or any hold in result { hold.rack == rack } {
+        found.keeps_its_promises(rack)
+      }
+    }
+  }
+
   claim found.has_replay_of(old found)
 
   var names =
@@ -67,12 +76,28 @@ pub fn book(edit found: Survey, reservations: [Reservation], servers: [Server]) 
         )
     }
 
+    invariant every rack: Size {
+      if (old found).keeps_its_promises(rack) or any hold in booked { hold.rack == rack } {
+        found.keeps_its_promises(rack)
+      }
+    }
+
     replay.pause()
     if not names.add(server.name) {
       fail Refusal { name: server.name, problem: :already_reserved }
     }
 
     hold = Hold { rack: rack_for(found, server), watts: server.watts }
+    prove every rack: Size {
+      if rack == hold.rack or found.keeps_its_promises(rack) {
+        always_passes(found.frames, found.upcoming, found.disproved, found.held + [hold], rack, 0)
+      }
+    } by {
+      survey.a_server_that_fits_takes_no_one_elses_room(
+        found.frames, found.upcoming, found.disproved, found.held, hold, rack,
+      )
+    }
+
     found.reserve(hold)
     booked.push(hold)
   }

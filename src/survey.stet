@@ -78,6 +78,53 @@ pub spec fn always_passes(
   }
 }
 
+proof fn a_server_that_passes_overloads_nothing(
+  wired: Circuit,
+  seen: Snapshot,
+  disproved: [Bool],
+  held: [Hold],
+  hold: Hold,
+  rack: Size,
+) {
+  require hold.until is none and passes(wired, seen, disproved, held, hold.rack, hold.watts)
+  require rack == hold.rack or passes(wired, seen, disproved, held, rack, 0)
+  claim passes(wired, seen, disproved, held + [hold], rack, 0)
+
+  prove every racks in wired.fed {
+    holds.reserved_in(racks, held + [hold], seen.at)
+      == holds.reserved_in(racks, held, seen.at)
+        + if racks.has(hold.rack) { Int(hold.watts) } else { 0 }
+  }
+}
+
+pub proof fn a_server_that_fits_takes_no_one_elses_room(
+  frames: [Frame],
+  upcoming: [Dated],
+  disproved: [Bool],
+  held: [Hold],
+  hold: Hold,
+  rack: Size,
+) {
+  require hold.until is none
+    and always_passes(frames, upcoming, disproved, held, hold.rack, hold.watts)
+  require rack == hold.rack or always_passes(frames, upcoming, disproved, held, rack, 0)
+  claim always_passes(frames, upcoming, disproved, held + [hold], rack, 0)
+
+  prove every frame in frames {
+    passes(frame.wired, frame.seen, disproved, held + [hold], rack, 0)
+  } by {
+    a_server_that_passes_overloads_nothing(frame.wired, frame.seen, disproved, held, hold, rack)
+  }
+
+  prove every frame in frames {
+    every plan in upcoming {
+      passes(plan.wired, frame.seen, disproved, held + [hold], rack, 0)
+    }
+  } by {
+    a_server_that_passes_overloads_nothing(plan.wired, frame.seen, disproved, held, hold, rack)
+  }
+}
+
 // `tightest` has an item for each rack. `assumed_minutes` counts those in which a rack's
 // `max_watts` stood in for a missing reading.
 pub type Survey {
@@ -156,6 +203,11 @@ pub spec fn Survey.has_replay_of(self, other: Survey) -> Bool {
     and @frames == other.frames
     and @upcoming == other.upcoming
     and @disproved == other.disproved
+}
+
+// Whether the rack can take all that's reserved in it, and under the same breakers.
+pub spec fn Survey.keeps_its_promises(self, rack: Size) -> Bool {
+  always_passes(@frames, @upcoming, @disproved, @held, rack, 0)
 }
 
 // Counts one more reservation, just as if it had been there for the replay.
