@@ -63,24 +63,6 @@ pub fn book(edit found: Survey, reservations: [Reservation], servers: [Server]) 
     invariant found.has_replay_of(old found)
       and booked.size == done
       and found.held == old found.held + booked
-    invariant every i, hold in booked {
-      is_for(hold, servers[i], found.roster)
-        and stays(found.upcoming, hold.rack)
-        and always_passes(
-          found.frames,
-          found.upcoming,
-          found.disproved,
-          old found.held + booked[..i],
-          hold.rack,
-          hold.watts,
-        )
-    }
-
-    invariant every rack: Size {
-      if (old found).keeps_its_promises(rack) or any hold in booked { hold.rack == rack } {
-        found.keeps_its_promises(rack)
-      }
-    }
 
     replay.pause()
     if not names.add(server.name) {

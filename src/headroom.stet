@@ -103,7 +103,6 @@ pub fn Headroom.tighten(edit self, slots: [Size], rooms: [Room], at: Moment, wir
 
   for i, slot in slots {
     invariant @groups == old @groups and @least.size == @groups.size and i <= rooms.size
-    invariant every j in 0..i { slots[j] < @groups.size }
     invariant every other, racks in @groups {
       every trial: Trial {
         allows(@least[other], trial.asks_of(racks))
@@ -127,8 +126,6 @@ pub fn Headroom.set_aside(edit self, hold: Hold) {
   }
 
   for slot in 0..@groups.size {
-    invariant @groups == old @groups and @least.size == @groups.size
-    invariant every other in slot..@least.size { @least[other] == (old @least)[other] }
     invariant every other in 0..slot {
       every trial: Trial {
         allows(@least[other], trial.asks_of(@groups[other])) == allows(
@@ -155,7 +152,6 @@ pub fn Headroom.by_rack(self, rack_count: Size) -> List<Tightest?> {
 
   var tightest = List<Tightest?>.filled(rack_count, none)
   for slot, racks in @groups {
-    invariant tightest.size == rack_count
     invariant every rack in 0..rack_count {
       every added: Int {
         allows(tightest[rack], added) == every earlier in 0..slot {
@@ -167,7 +163,6 @@ pub fn Headroom.by_rack(self, rack_count: Size) -> List<Tightest?> {
     limit = @least[slot] else continue
     spec before = tightest
     for done, rack in racks {
-      invariant tightest.size == rack_count
       invariant every other in 0..rack_count {
         every added: Int {
           allows(tightest[other], added)

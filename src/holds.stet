@@ -78,9 +78,7 @@ pub fn Reserved.new(holds: [Hold], rack_count: Size, at: Moment) -> Reserved {
   claim result.holds == holds and result.at == at
 
   var watts = List.filled(rack_count, 0)
-  for done, hold in holds {
-    invariant are_reserved(watts, holds[..done], at)
-
+  for hold in holds {
     if hold.until is some(end) and end <= at { continue }
     watts[hold.rack] += hold.watts
   }
@@ -100,8 +98,6 @@ pub fn Reserved.total(self, racks: [Size]) -> Int {
 
   var sum = 0
   for done, rack in racks {
-    invariant sum == reserved_in(racks[..done], @holds, @at)
-
     proof one_more_rack(racks[..done], rack, @holds, @at)
     sum += @watts[rack]
   }

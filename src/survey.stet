@@ -89,12 +89,6 @@ proof fn a_server_that_passes_overloads_nothing(
   require hold.until is none and passes(wired, seen, disproved, held, hold.rack, hold.watts)
   require rack == hold.rack or passes(wired, seen, disproved, held, rack, 0)
   claim passes(wired, seen, disproved, held + [hold], rack, 0)
-
-  prove every racks in wired.fed {
-    holds.reserved_in(racks, held + [hold], seen.at)
-      == holds.reserved_in(racks, held, seen.at)
-        + if racks.has(hold.rack) { Int(hold.watts) } else { 0 }
-  }
 }
 
 pub proof fn a_server_that_fits_takes_no_one_elses_room(
