@@ -78,6 +78,7 @@ pub spec fn always_passes(
   }
 }
 
+// A breaker above both racks had room for the server, and no other above `rack` gets any more load.
 proof fn a_server_that_passes_overloads_nothing(
   wired: Circuit,
   seen: Snapshot,
