@@ -2,10 +2,11 @@
 
 ## Open question for the owner
 
-**Should a reservation's window have to be recent, or of some length?** It needn't be, since windows
-keep the rules of `/placements`. So a planner can reserve against one quiet minute, and take room
-that a month's readings wouldn't give. The window is on record, and `/placements` for the month then
-has the reservation in `at_risk`.
+**Should a restore be refused when its room has gone?** It is, with 409. The ticket refuses only a
+name that's taken, but a cancelled reservation's room can be given to another server, and rule 12
+says that room is never promised twice. So the planner has to make room first, even for a server
+that's already running. The other way is to restore it anyway and let `at_risk` show the clash,
+which would take an exception to rule 12.
 
 ## Rules that must always hold
 
@@ -20,15 +21,18 @@ has the reservation in `at_risk`.
 6. A reading or a change that was acknowledged is never lost or silently replaced. Only a strike
    removes a reading, and only one for the rack and the minutes that it names.
 7. Only meters post readings, only electricians change the wiring or strike readings, only planners
-   reserve, install or cancel, and strangers see nothing.
+   reserve, install, cancel or restore, and strangers see nothing.
 8. No report calls a highest or worst load exact if a missing reading could have made it higher.
 9. A load whose readings are all there is called exact.
 10. A request with a query name that isn't understood gets no report and changes nothing.
 11. No recommendation rests on a maximum that the window's readings disprove.
-12. Room is never promised twice. A server is recommended or reserved only if it survives every
-    single failure replayed together with every reservation that counts, however requests overlap.
+12. Room is never promised twice. A server is recommended, reserved or restored only if it survives
+    every single failure replayed together with every reservation that counts, however requests
+    overlap.
 13. A request reserves all its servers or none, and an acknowledged reservation is never lost.
 14. A reservation never alters a measured load, and never gets a change or a reading refused.
+15. A restore alters nothing on record but that one reservation's `cancelled` and `restored`.
+16. An acknowledged restore is never lost.
 
 ## Other rules
 
@@ -73,17 +77,26 @@ has the reservation in `at_risk`.
 - Under each wiring replayed that has its rack, a reservation's watts come off the room of every
   breaker above either of that rack's cords, once. That's on top of a `max_watts` that stands in,
   and never counts toward `over_max`. Under a wiring without its rack, it counts nowhere.
+- A reservation may use any window that `/placements` takes, however old or short.
 - A reservation counts in every window, and not just its own. Once it's installed, it counts only
-  against readings from before `installed_at`. Once it's cancelled, it counts nowhere.
+  against readings from before `installed_at`. While it's cancelled, it counts nowhere.
+- A restore is judged by the reservation's own window, as the readings, the wiring and the other
+  reservations now are. With it counted again, its rack has to be one that `/placements` would
+  recommend for 0 more watts, or refuse only as `removal_planned`. One that was installed by the
+  start of its window takes no room in it, and isn't judged.
 - A request's servers are taken in order, each as `/placements` would judge it with the earlier ones
   reserved. One with no `rack` gets the head of `recommended`, and no other arrangement is tried.
-- A server's name is taken until its reservation is cancelled, even once it's installed.
-- Requests to reserve take turns, so a short one can wait for a long one. Nothing else waits for
-  them. One is judged again if, before it's saved, the wiring is changed or an installation is
-  corrected to a later minute. Like a report, it reads each hour's readings as it reaches them.
+- A server's name is taken while its reservation isn't cancelled, even once it's installed. A
+  restore gets `already_reserved` before any refusal about its rack.
+- Requests to reserve or restore take turns, so a short one can wait for a long one. Nothing else
+  waits for them, and nor does a restore whose id is unknown, whose name is taken or whose
+  reservation isn't cancelled. One is judged again if, before it's saved, the wiring is changed or
+  an installation is corrected to a later minute. Like a report, it reads each hour's readings as it
+  reaches them.
 - `installed_at` may be any minute up to the current one, even from before the reservation, with no
   allowance for a fast clock. A future minute gets 400 before a 404 or a 409. `installed` is from
-  the latest post, and `cancelled` from the first. Cancelling keeps `installed_at` and `installed`.
+  the latest post, `restored` from the latest restore that took a cancellation back, and `cancelled`
+  from the first post since then. Cancelling keeps `installed_at`, `installed` and `restored`.
 - A reading is accepted for a rack or a cord that isn't wired, since the paperwork may come later.
   Until then its watts are in no breaker's load, but come off the room of every rack.
 - Unwired power is shown beside a load, and doesn't make it inexact.
