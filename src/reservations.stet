@@ -192,6 +192,7 @@ data Listed {
   installed_at: Moment?,
   installed: Signature?,
   cancelled: Signature?,
+  restored: Signature?,
 }
 
 data ReservationList is Json { reservations: List<Listed>, next: Text? }
@@ -199,8 +200,32 @@ data ReservationList is Json { reservations: List<Listed>, next: Text? }
 fn list(_: Reader, request: Request, paging: Paging) -> ReservationList {
   database.read(request, state => {
     page = state.reservations.all().page(paging.cursor, paging.limit, (id, row) => {
-      Reservation { name, rack, watts, from, to, posted, installed_at, installed, cancelled } = row
-      some(Listed { id, name, rack, watts, from, to, posted, installed_at, installed, cancelled })
+      Reservation {
+        name,
+        rack,
+        watts,
+        from,
+        to,
+        posted,
+        installed_at,
+        installed,
+        cancelled,
+        restored,
+      } = row
+
+      some(Listed {
+        id,
+        name,
+        rack,
+        watts,
+        from,
+        to,
+        posted,
+        installed_at,
+        installed,
+        cancelled,
+        restored,
+      })
     })
 
     ReservationList { reservations: page.items, next: page.next }

@@ -29,7 +29,8 @@ ChangeIndexes is store.Indexes<Text, Change> {
 }
 
 // Room that's kept for a server, which was judged by the readings from `from` up to `to`.
-// `installed_at` is the minute that it began to draw power. One that's cancelled stays on record.
+// `installed_at` is the minute that it began to draw power. One that's cancelled stays on record,
+// and can be restored.
 pub data Reservation {
   name: Name,
   rack: Name,
@@ -40,12 +41,18 @@ pub data Reservation {
   installed_at: Minute? = none,
   installed: Signature? = none,
   cancelled: Signature? = none,
+  restored: Signature? = none,
 }
 
-// Whether this is still the reservation that was posted, and is no less installed than it was.
+// Whether this is still the reservation that was posted, and is no less installed than it was. All
+// that can happen to a cancelled one is that it's restored.
 fn Reservation.follows(self, was: Reservation) -> Bool {
-  was.cancelled is none
-    and (was.installed_at is none or @installed_at is not none)
+  if was.cancelled is not none {
+    return @restored is not none
+      and self == Reservation { ..was, cancelled: none, restored: @restored }
+  }
+
+  (was.installed_at is none or @installed_at is not none)
     and self == Reservation {
       ..was,
       installed_at: @installed_at,
@@ -185,7 +192,7 @@ pub State is saved_state.Stored {
 
     by_planner = tx.role == Role.planner.number
     may_reserve = reservations.all_changes(before.reservations, (_, _, _) => by_planner)
-    tx.guard_rule("only a planner reserves, installs or cancels", may_reserve)
+    tx.guard_rule("only a planner reserves, installs, cancels or restores", may_reserve)
 
     still_reserved = reservations.all_changes(before.reservations, (_, old_row, new_row) => {
       was = old_row else return true
@@ -193,7 +200,7 @@ pub State is saved_state.Stored {
     })
 
     kept_still_reserved =
-      tx.keeps_rule("a reservation can only be installed or cancelled", still_reserved)
+      tx.keeps_rule("a reservation can only be installed, cancelled or restored", still_reserved)
     proved require kept_still_reserved
   }
 }

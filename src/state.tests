@@ -148,7 +148,7 @@ test "a reservation stays on record as it was posted" {
   expect not is_allowed(:planner, state => state.reservations.put("1", altered))
 }
 
-test "installing and cancelling can't be undone" {
+test "installing can't be undone, and cancelling can't be without a record of the restore" {
   var before = State {}
   before.reservations.insert(
     "1",
@@ -163,6 +163,53 @@ test "installing and cancelling can't be undone" {
     :planner,
     state => state.reservations.put("1", some_reservation),
   )
+}
+
+const cancelled_once = Reservation {
+  ..some_reservation,
+  installed_at: Moment.from_seconds(60),
+  installed: signed,
+  cancelled: signed,
+}
+
+const restored_once = Reservation { ..cancelled_once, cancelled: none, restored: signed }
+
+fn may_replace(role: Role, was: Reservation, row: Reservation) -> Bool {
+  var before = State {}
+  before.reservations.insert("1", was)
+  is_allowed_from(before, role, state => state.reservations.put("1", row))
+}
+
+test "only a planner restores" {
+  role = each(Role.all)
+  expect may_replace(role, cancelled_once, restored_once) == (role == :planner)
+}
+
+test "a restore alters nothing else" {
+  another = Signature { by: "planner:pam", at: minute(5) }
+  altered = each(
+    Reservation { ..restored_once, name: "s2" },
+    Reservation { ..restored_once, rack: "r2" },
+    Reservation { ..restored_once, watts: 4 },
+    Reservation { ..restored_once, from: minute(-1) },
+    Reservation { ..restored_once, to: minute(2) },
+    Reservation { ..restored_once, posted: another },
+    Reservation { ..restored_once, installed_at: minute(2) },
+    Reservation { ..restored_once, installed: another },
+    Reservation { ..restored_once, cancelled: another },
+  )
+
+  expect not may_replace(:planner, cancelled_once, altered)
+}
+
+test "only a restore alters the record of one" {
+  cancelled_again = Reservation { ..restored_once, cancelled: signed }
+  expect may_replace(:planner, restored_once, cancelled_again)
+  expect not may_replace(:planner, restored_once, cancelled_once)
+  expect not may_replace(:planner, some_reservation, Reservation {
+    ..some_reservation,
+    restored: signed,
+  })
 }
 
 test "a name is taken until its reservation is cancelled" {
