@@ -1,11 +1,12 @@
-// Finds racks for a request's servers, one after another, from a single replay.
+// Finds racks for a request's servers, one after another, from a single replay, and judges
+// whether a cancelled reservation still has its room.
 import ./holds { Hold }
 import ./layout { Roster }
 import ./placements { has_room, Reason }
 import ./replay
-import ./state { Reservation }
+import ./state { Change, Reservation }
 import ./survey { always_passes, stays, Survey }
-import ./units { Name, SomeWatts }
+import ./units { Name, SomeWatts, Window }
 
 pub data Server { name: Name, watts: SomeWatts, rack: Name? }
 
@@ -113,4 +114,22 @@ fn rack_for(found: Survey, server: Server) -> Size {
   }
 
   found.roster.rack_number(rack) else panic("a rack that would be recommended is on the roster")
+}
+
+// Returns why `made` can't count again beside the `reservations` on record, where it's cancelled.
+// Its room may have gone since, so it's judged by its own window once more.
+pub fn reason_against_restoring(
+  changes: [Change],
+  reservations: [Reservation],
+  made: Reservation,
+  read_hour: replay.ReadHour,
+  now: Moment,
+) -> Reason? {
+  if made.installed_at is some(start) and start <= made.from { return none }
+  counted = reservations + [Reservation { ..made, cancelled: none }]
+  found = Survey(changes, counted, read_hour, Window { from: made.from, to: made.to }, now)
+  reason = placements.reason_against(found, made.rack, 0)
+
+  // A rack that's due to go has the room until then, and `at_risk` will say that it's going.
+  if reason == :removal_planned { none } else { reason }
 }

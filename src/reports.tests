@@ -552,6 +552,57 @@ test "the random requests reach all sorts of refusal, and servers that go to dif
   expect problems.size >= 6 and spread > 5
 }
 
+// Cancels one reservation, and returns why it couldn't be restored.
+fn World.reason_against_restoring(self, id: Str) -> placements.Reason? {
+  var on_record = copy @reservations
+  on_record[id].cancelled = on_record[id].posted
+  booking.reason_against_restoring(
+    @changes,
+    on_record.values(),
+    on_record[id],
+    start => @state.readings_in(start),
+    minute(4),
+  )
+}
+
+test "a reservation can be restored just if it survives, or takes no room in its window" (
+  seed: Int,
+) {
+  world = (if each(false, true) { roomy_world(seed) } else { World(seed) }).with_reservations(seed)
+  for id, made in world.reservations {
+    var before = copy world, after = copy world
+    before.reservations[id].cancelled = made.posted
+    after.reservations[id].cancelled = none
+    is_allowed = world.reason_against_restoring(id) is none
+    was_running = made.installed_at is some(at) and number_of(at) <= 0
+    expect is_allowed == (was_running or after.is_safe(made.rack, 0))
+
+    // In the model, it hasn't taken the room of any other.
+    for rack in racks {
+      if is_allowed and before.is_safe(rack, 0) { expect after.is_safe(rack, 0) }
+    }
+  }
+}
+
+test "the random restores reach all sorts of refusal, and racks that are due to go" {
+  var reasons = Set<placements.Reason>(), allowed = 0, going = 0
+  for seed in 0..100 {
+    for unreserved in [patchy_world(seed), roomy_world(seed), World(seed)] {
+      world = unreserved.with_reservations(seed)
+      for id, made in world.reservations {
+        if world.reason_against_restoring(id) is some(reason) {
+          _ = reasons.add(reason)
+        } else if made.installed_at is none {
+          allowed += 1
+          if world.first_without(made.rack, 4) is not none { going += 1 }
+        }
+      }
+    }
+  }
+
+  expect reasons.size == 4 and allowed > 30 and going > 0
+}
+
 test "an unread rack takes the same room before it's installed as after" (seed: Int) {
   world = World(seed)
   var opening = copy world.changes[0]
