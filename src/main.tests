@@ -102,6 +102,7 @@ const routes: List<Route> = [
   Route { method: "POST", path: "/reservations", roles: ["planner"] },
   Route { method: "POST", path: "/reservations/1/install", roles: ["planner"] },
   Route { method: "POST", path: "/reservations/1/cancel", roles: ["planner"] },
+  Route { method: "POST", path: "/reservations/1/restore", roles: ["planner"] },
   read_route("/reservations", "cursor=&limit=1"),
   read_route("/racks/r1/readings", an_hour),
   read_route("/load", "at=2027-02-28T01:00:00Z&without=A"),
@@ -901,6 +902,7 @@ test "every route either reads a query name or refuses it, and then changes noth
   with_read_site(() => {
     expect planner().post("/reservations", wanted([server("s0", 1)], "01:00", "01:02")).status()
       == 201
+    if route.path.ends_with("/restore") { expect cancel(id_of("s0")).status() == 204 }
     before = all_on_record()
     for name in names {
       reply = route.call("{route.query}&{name.percent_encode()}=1")
@@ -1110,6 +1112,8 @@ fn install(id: Str, at: Str) -> Reply {
 }
 
 fn cancel(id: Str) -> Reply { planner().post("/reservations/{id}/cancel", "") }
+
+fn restore(id: Str) -> Reply { planner().post("/reservations/{id}/restore", "") }
 
 // Gives a 409 as "NAME ERROR".
 fn conflict_in(reply: Reply) -> Text {
@@ -1453,6 +1457,113 @@ test "short requests wait their turn behind a long one, and don't take its room"
   })
 }
 
+fn listed() -> Reply { planner().get("/reservations") }
+
+// Gives each reservation's name, and then "cancelled" and "restored" if it has them.
+fn standings() -> List<Text> {
+  found = listed()
+  List.filled_by(found.int_at("reservations.size"), i => {
+    marks =
+      ["cancelled", "restored"].filter(mark => found.json_at("reservations.{i}").contains(mark))
+    ([found.text_at("reservations.{i}.name")] + marks.map(mark => Text(mark))).join(" ")
+  })
+}
+
+fn a_restored_reservation_counts_again() {
+  expect reserve([server("s1", 2000, "r1"), server("s2", 1500, "r3")]).status() == 201
+  before = listed()
+  id = id_of("s1")
+  expect cancel(id).status() == 204 and all_rooms() == ["r1 3000", "r2 3000", "r3 2000"]
+  expect restore(id).status() == 204 and all_rooms() == ["r1 1000", "r2 1000", "r3 2000"]
+  expect standings() == ["s1 restored", "s2"]
+  expect listed().text_at("reservations.0.restored.by") == "planner:pat"
+  signature = listed().json_at("reservations.0.restored")
+  expect listed().body.replace(",\"restored\":{signature}", "") == before.body
+}
+
+fn restoring_again_does_nothing() {
+  before = listed().body
+  wait(1m)
+  expect restore(id_of("s1")).status() == 204 and restore(id_of("s2")).status() == 204
+  expect listed().body == before and restore("unknown").status() == 404
+  expect conflict_in(reserve([server("s1", 1)])) == "s1 already_reserved"
+}
+
+fn only_a_planners_plain_request_restores() {
+  id = id_of("s1")
+  expect cancel(id).status() == 204 and all_rooms()[0] == "r1 3000"
+  for role in ["electrician", "meter"] {
+    expect client(role).post("/reservations/{id}/restore", "").status() == 403
+  }
+
+  expect is_unknown_name(planner().post("/reservations/{id}/restore?x=1", ""), "x")
+  expect standings() == ["s1 cancelled restored", "s2"]
+  expect restore(id).status() == 204 and all_rooms()[0] == "r1 1000"
+}
+
+fn a_name_that_is_taken_stops_a_restore() {
+  first_id = id_of("s2")
+  expect cancel(first_id).status() == 204 and reserve([server("s2", 100, "r2")]).status() == 201
+  before = listed().body
+  expect conflict_in(restore(first_id)) == "s2 already_reserved"
+  expect listed().body == before and all_rooms()[2] == "r3 3500"
+  expect cancel(id_of("s2")).status() == 204
+  expect restore(first_id).status() == 204 and all_rooms()[2] == "r3 2000"
+}
+
+fn a_restored_server_is_still_installed() {
+  post_racks("12:02", r1: 1400, r2: 500, r3: 750)
+  id = id_of("s1")
+  expect install(id, day("12:02")).status() == 204
+  installed = listed().json_at("reservations.0.installed")
+  expect cancel(id).status() == 204 and all_rooms("12:00", "12:03")[0] == "r1 1200"
+  expect restore(id).status() == 204
+  expect listed().text_at("reservations.0.installed_at") == day("12:02")
+  expect listed().json_at("reservations.0.installed") == installed
+  expect all_rooms("12:00", "12:03")[0] == "r1 1000" and all_rooms("12:02", "12:03")[0] == "r1 1200"
+}
+
+fn restores_outlast_a_kill() {
+  before = listed().body
+  kill()
+  start([])
+  expect listed().body == before and standings() == ["s1 restored", "s2 restored", "s2 cancelled"]
+  expect all_rooms() == ["r1 1000", "r2 1000", "r3 2000"]
+}
+
+test "cancellations are taken back, from the first restore to a restart" {
+  with_planned_site(() => {
+    a_restored_reservation_counts_again()
+    restoring_again_does_nothing()
+    only_a_planners_plain_request_restores()
+    a_name_that_is_taken_stops_a_restore()
+    a_restored_server_is_still_installed()
+    restores_outlast_a_kill()
+  })
+}
+
+// Reserves 2,000 watts in r1 as s1, cancels it and returns its id.
+fn cancelled_s1() -> Text {
+  id = each_reserved(reserve([server("s1", 2000, "r1")]), "id")[0]
+  expect cancel(id).status() == 204
+  id
+}
+
+test "a restore is refused while another server has its room" {
+  watts = each(1000, 1001)
+  with_planned_site(() => {
+    id = cancelled_s1()
+    expect reserve([server("s2", watts, "r2")]).status() == 201
+    if watts > 1000 {
+      before = listed().body
+      expect conflict_in(restore(id)) == "s1 too_little_room" and listed().body == before
+      expect cancel(id_of("s2")).status() == 204
+    }
+
+    expect restore(id).status() == 204 and risks() == []
+  })
+}
+
 // Sends each route a request that works, for the search below to vary.
 fn use_every_route(name: Str) -> Customer {
   _ = change("00:00", small_site)
@@ -1469,6 +1580,8 @@ fn use_every_route(name: Str) -> Customer {
   _ = reserve([server(name, 1, "r1"), server("{name}-2", 1)])
   for id in each_reserved(planner().get("/reservations"), "id").first_items(1) {
     _ = install(id, day("12:01"))
+    _ = cancel(id)
+    _ = restore(id)
     _ = cancel(id)
   }
 

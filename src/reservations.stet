@@ -16,7 +16,11 @@ import ./survey { Survey }
 import ./units { Name, Paging, SentMinute, SomeWatts, Window }
 
 pub fn add_routes(edit router: http.Router<Text>) {
-  router.with(reports.long_replay(), group => group.write("POST /reservations", post))
+  router.with(reports.long_replay(), group => {
+    group.write("POST /reservations", post)
+    group.write("POST /reservations/:id/restore", restore)
+  })
+
   router.write("POST /reservations/:id/install", install)
   router.write("POST /reservations/:id/cancel", cancel)
   router.read("GET /reservations", list)
@@ -36,17 +40,18 @@ type Answer = fits(Judged) | refused(Refusal)
 
 const overtaken = "overtaken"
 
-// Requests to reserve take turns. Otherwise each one that's saved would put every other's replay
-// out of date, and a stream of short ones could hold off a long one for good.
+// Requests to reserve or restore take turns. Otherwise each one that's saved would put every
+// other's replay out of date, and a stream of short ones could hold off a long one for good.
 pub locked port Turns = semaphore.Semaphore
 
-fn post(planner: Planner, request: Request, wanted: Wanted) -> Response {
-  semaphore.with_permit(
-    Turns,
-    () => reserve(planner, request, wanted),
-  ) catch tasks.CancelReason(_) {
+fn in_turn<E>(work: fn() -> Response fails E) -> Response {
+  semaphore.with_permit(Turns, () => work()) catch tasks.CancelReason(_) {
     fail error.unavailable("the request was stopped before its turn")
   }
+}
+
+fn post(planner: Planner, request: Request, wanted: Wanted) -> Response {
+  in_turn(() => reserve(planner, request, wanted))
 }
 
 // The replay is too long to be part of a write, which meters would have to wait for. So it comes
@@ -111,11 +116,7 @@ fn Judged.still_holds(self, state: State) -> Bool {
 fn save(edit state: State, edit tx: Tx, wanted: Wanted, judged: Judged) -> BookedList {
   claim if succeeds { judged.has_counted(old state) }
 
-  if not judged.still_holds(state) {
-    tx.rollback()  // This lets the request make another write.
-    fail error.conflict(code: overtaken)
-  }
-
+  if not judged.still_holds(state) { fail start_over(edit tx) }
   Window { from, to } = wanted.window.value
   posted = Signature { by: tx.user_id, at: tx.now }
   var saved = List<Booked>()
@@ -126,6 +127,11 @@ fn save(edit state: State, edit tx: Tx, wanted: Wanted, judged: Judged) -> Booke
   }
 
   BookedList { reservations: saved }
+}
+
+fn start_over(edit tx: Tx) -> error.Error {
+  tx.rollback()  // This lets the request make another write.
+  error.conflict(code: overtaken)
 }
 
 fn conflict(refusal: Refusal) -> error.Error {
@@ -179,6 +185,72 @@ fn cancel(planner: Planner, request: Request, id: Str) -> Response {
 
     http.empty(204)
   })
+}
+
+// Restoring takes room again, so it's judged and saved as reserving is. But it's first tried with
+// no answer, so that one which is refused or does nothing, whatever the room, needn't wait for a
+// turn.
+fn restore(planner: Planner, request: Request, id: Str) -> Response {
+  try_restoring(planner, request, id, none) else in_turn(
+    () => loop {
+      if try_restoring(planner, request, id, judge_restoring(request, id)) is some(reply) {
+        return reply
+      }
+    }
+  )
+}
+
+// Returns none if another request has restored it first.
+fn judge_restoring(request: Request, id: Str) -> Answer? {
+  claim never uses saved_state.Store.state except [plans_for, hour_for]
+
+  now = Clock.now().round_down(1m)
+  (changes, reservations) = plans_for(request)
+  made = error.found(reservations.get(id))
+  if made.cancelled is none { return none }
+  reason = booking.reason_against_restoring(
+    changes,
+    reservations.values(),
+    made,
+    start => hour_for(request, start),
+    now,
+  )
+
+  if reason is some(against) {
+    return :refused(Refusal { name: made.name, problem: :refused(against) })
+  }
+
+  :fits(Judged { racks: [made.rack], changes, reservations })
+}
+
+// Returns none if it needs an answer that's up to date.
+fn try_restoring(planner: Planner, request: Request, id: Str, answer: Answer?) -> Response? {
+  database.write(request, planner.caller, (state, tx) => {
+    save_restored(edit state, edit tx, id, answer)
+    http.empty(204)
+  }) catch failure {
+    if failure.client_code() == overtaken { return none }
+    fail failure
+  }
+}
+
+// Restoring one that isn't cancelled does nothing.
+fn save_restored(edit state: State, edit tx: Tx, id: Str, answer: Answer?) {
+  found = error.found(state.reservations.get(id))
+  if found.cancelled is none { return }
+
+  restored = Signature { by: tx.user_id, at: tx.now }
+  row = Reservation { ..found, cancelled: none, restored }
+  if state.reservations.has_conflict(id, row) {
+    fail conflict(Refusal { name: found.name, problem: :already_reserved })
+  }
+
+  match answer {
+    some(:fits(judged)) if judged.reservations.get(id) == found and judged.still_holds(state) =>
+      state.reservations.put(id, row)
+    some(:refused(refusal)) => fail conflict(refusal)
+    else => fail start_over(edit tx)
+  }
 }
 
 data Listed {
