@@ -1398,13 +1398,21 @@ fn with_bounded_site(scene: fn()) {
   })
 }
 
-// Asks for 2,000 watts in r1 over three months, and calls `meanwhile` while that's being replayed.
-// Returns the reply, and whether `meanwhile` was done before it came.
+// Asks for 2,000 watts in r1 over three months.
+fn slow_request() -> Text {
+  wanted([server("slow", 2000, "r1")]).replace(day("12:00"), "2026-12-01T00:00:00Z")
+}
+
 fn reserve_slowly(meanwhile: fn()) -> (Reply, Bool) {
-  body = wanted([server("slow", 2000, "r1")]).replace(day("12:00"), "2026-12-01T00:00:00Z")
+  post_slowly("/reservations", slow_request(), meanwhile)
+}
+
+// Calls `meanwhile` while this request is being replayed. Returns the reply, and whether
+// `meanwhile` was done before it came.
+fn post_slowly(path: Str, body: Str, meanwhile: fn()) -> (Reply, Bool) {
   keyed = planner().with_header("idempotency-key", "the-slow-request")
   ((reply, replied_at), done_at) = tasks.all(
-    () => (keyed.post("/reservations", body), Clock.monotonic()),
+    () => (keyed.post(path, body), Clock.monotonic()),
     () => {
       _ = tasks.sleep(5ms)
       meanwhile()
@@ -1561,6 +1569,151 @@ test "a restore is refused while another server has its room" {
     }
 
     expect restore(id).status() == 204 and risks() == []
+  })
+}
+
+test "a restore is refused if its rack no longer survives, but not if it's only due to go" {
+  (edit_sent, reason) = each<(Str, Str)>(
+    (`{"type":"set_rating","name":"b1","rating_watts":3999}`, "too_little_room"),
+    (`{"type":"add_rack","name":"r4","a":"a1","b":"b1"}`, "missing_readings"),
+    (`{"type":"move_rack","name":"r1","a":"a1"}`, "not_redundant"),
+    (`{"type":"remove_rack","name":"r1"}`, "no_such_rack"),
+  )
+
+  with_planned_site(() => {
+    id = cancelled_s1()
+    changed = change("13:00", edit_sent)
+    expect conflict_in(restore(id)) == "s1 {reason}" and standings() == ["s1 cancelled"]
+    expect withdraw(changed).status() == 204
+
+    expect plan(2099, `{"type":"remove_rack","name":"r1"}`).status() == 201
+    expect restore(id).status() == 204 and risks() == ["s1 in r1 removal_planned"]
+  })
+}
+
+test "an installed server needs its room back only in the minutes before it was running" {
+  installed_at = each("12:00", "12:01", "12:02")
+  with_planned_site(() => {
+    id = each_reserved(reserve([server("s1", 2000, "r1")]), "id")[0]
+    expect install(id, day(installed_at)).status() == 204 and cancel(id).status() == 204
+    expect reserve([server("s2", 3000, "r2")]).status() == 201
+    expect restore(id).status() == if installed_at == "12:00" { 204 } else { 409 }
+    expect all_rooms()[0] == "r1 0"
+  })
+}
+
+test "any planner can restore, and the record has the latest restore and cancellation" {
+  with_planned_site(() => {
+    id = cancelled_s1()
+    colleague = client("second-planner")
+    expect restore(id).status() == 204
+    first = listed().json_at("reservations.0.restored")
+    wait(1h)
+    expect colleague.post("/reservations/{id}/cancel", "").status() == 204
+    expect listed().json_at("reservations.0.restored") == first
+    expect listed().text_at("reservations.0.cancelled.by") == "planner:pam"
+
+    expect colleague.post("/reservations/{id}/restore", "").status() == 204
+    expect listed().text_at("reservations.0.restored.by") == "planner:pam"
+    expect listed().text_at("reservations.0.restored.at").starts_with("2027-03-01T10:00")
+  })
+}
+
+test "a restore that repeats its idempotency key doesn't take back a later cancellation" {
+  with_planned_site(() => {
+    id = cancelled_s1()
+    keyed = planner().with_header("idempotency-key", "first-of-its-kind")
+    for expected in ["s1 restored", "s1 cancelled restored"] {
+      expect keyed.post("/reservations/{id}/restore", "").status() == 204
+      expect standings() == [expected]
+      expect cancel(id).status() == 204
+    }
+  })
+}
+
+test "of restores and reservations at once for the same room or name, only those that fit are saved" {
+  with_planned_site(() => {
+    var ids = List<Text>()
+    for sent in [
+      server("s1", 2000, "r1"),
+      server("s2", 2000, "r2"),
+      server("twin", 1, "r3"),
+      server("twin", 1, "r3"),
+    ] {
+      ids += each_reserved(reserve([sent]), "id")
+      expect cancel(ids[ids.size - 1]).status() == 204
+    }
+
+    saved = simulate(only: [], () => tasks.map_index(6, i => {
+      reply = match i {
+        4 => reserve([server("s3", 2000, "r1")])
+        5 => reserve([server("twin", 1, "r3")])
+        else => restore(ids[i])
+      }
+
+      expect reply.status() is 201 | 204 | 409
+      reply.status() != 409
+    }))
+
+    expect [0, 1, 4].count(i => saved[i]) == 1 and [2, 3, 5].count(i => saved[i]) == 1
+    expect all_rooms() == ["r1 1000", "r2 1000", "r3 3499"]
+  })
+}
+
+test "the same restore may be sent several times at once" {
+  with_planned_site(() => {
+    id = cancelled_s1()
+    expect simulate(only: [], () => tasks.map_index(3, _ => restore(id).status()))
+      == [204, 204, 204]
+    expect standings() == ["s1 restored"] and all_rooms()[0] == "r1 1000"
+  })
+}
+
+test "whatever fails, a restore is saved whole or not at all, and kept once acknowledged" {
+  with_planned_site(() => {
+    id = cancelled_s1()
+    reply = simulate(() => restore(id))
+    saved = standings()
+    expect saved == ["s1 restored"] or (saved == ["s1 cancelled"] and reply.end is not :status(204))
+    expect restore(id).status() == 204 and standings() == ["s1 restored"]
+  })
+}
+
+test "a restore waits its turn behind a long request to reserve, and doesn't take its room" {
+  with_bounded_site(() => {
+    id = cancelled_s1()
+    (reply, _) = reserve_slowly(() => { expect conflict_in(restore(id)) == "s1 too_little_room" })
+    expect reply.status() == 201
+  })
+}
+
+test "a restore doesn't wait for a turn if the room makes no difference to its reply" {
+  with_bounded_site(() => {
+    id = cancelled_s1()
+    live_id = each_reserved(reserve([server("s1", 1, "r3")]), "id")[0]
+    (reply, overlapped) = reserve_slowly(() => {
+      expect restore(live_id).status() == 204 and restore("unknown").status() == 404
+      expect conflict_in(restore(id)) == "s1 already_reserved"
+    })
+
+    expect overlapped and reply.status() == 201
+  })
+}
+
+test "a restore is judged again if its room is taken during its replay" {
+  is_rewired = each(false, true)
+  with_bounded_site(() => {
+    id = each_reserved(planner().post("/reservations", slow_request()), "id")[0]
+    expect cancel(id).status() == 204
+    (reply, overlapped) = post_slowly("/reservations/{id}/restore", "", () => {
+      if is_rewired {
+        expect plan(2099, `{"type":"set_rating","name":"b1","rating_watts":4999}`).status() == 201
+      } else {
+        expect install(id_of("s0"), day("12:00")).status() == 204
+      }
+    })
+
+    expect overlapped and conflict_in(reply) == "slow too_little_room"
   })
 }
 

@@ -44,9 +44,9 @@ def call(role, path, body=None, method=None):
         return json.loads(reply.read() or "null")
 
 
-def report(path, body=None):
+def report(path, body=None, method=None):
     began = time.monotonic()
-    found = call("planner", path, body)
+    found = call("planner", path, body, method)
     print(f"{time.monotonic() - began:6.2f} s  {path}", flush=True)
     return found
 
@@ -150,6 +150,12 @@ def check_reservations():
         peak = 2 * max(watts(int(rack[1:]), minute) for minute in range(MINUTES))
         reserved = sum(each["watts"] for each in made if each["rack"] == rack)
         assert 0 <= room[rack] == CIRCUIT_WATTS - peak - reserved
+
+    # A restore replays the whole window again, and leaves every room as it was.
+    first = f"/reservations/{made[0]['id']}"
+    call("planner", f"{first}/cancel", method="POST")
+    report(f"{first}/restore", method="POST")
+    assert call("planner", path) == found
 
     for each in made:
         call("planner", f"/reservations/{each['id']}/cancel", method="POST")
