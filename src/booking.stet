@@ -1,8 +1,9 @@
 // Finds racks for a request's servers, one after another, from a single replay, and judges
 // whether a cancelled reservation still has its room.
+import ./history
 import ./holds { Hold }
 import ./layout { Roster }
-import ./placements { has_room, Reason }
+import ./placements { has_room, has_room_while_it_stays, Reason }
 import ./replay
 import ./state { Change, Reservation }
 import ./survey { always_passes, stays, Survey }
@@ -125,11 +126,61 @@ pub fn reason_against_restoring(
   read_hour: replay.ReadHour,
   now: Moment,
 ) -> Reason? {
+  spec again = Reservation { ..made, cancelled: none }
+  spec takes_no_room = every at: Moment { at < made.from or not holds.counts(again, at) }
+  claim if takes_no_room { succeeds and result is none }
+
+  // Any other is let through just if its rack is there today, and survives with every reservation
+  // counted, including this one. And then it takes no room that was kept for another, in any rack.
+  claim if succeeds and not takes_no_room {
+    any found: Survey {
+      spec held_before = holds.of(reservations, found.roster)
+      found.roster == history.roster(changes)
+        and found.is_of(changes, Window { from: made.from, to: made.to }, now)
+        and found.held == holds.of(reservations + [again], found.roster)
+        and (result is none) == has_room_while_it_stays(found, made.rack, 0)
+        and every rack: Size {
+          if result is none
+              and always_passes(
+                found.frames,
+                found.upcoming,
+                found.disproved,
+                held_before,
+                rack,
+                0,
+              ) {
+            found.keeps_its_promises(rack)
+          }
+        }
+    }
+  }
+
   if made.installed_at is some(start) and start <= made.from { return none }
   counted = reservations + [Reservation { ..made, cancelled: none }]
   found = Survey(changes, counted, read_hour, Window { from: made.from, to: made.to }, now)
   reason = placements.reason_against(found, made.rack, 0)
 
   // A rack that's due to go has the room until then, and `at_risk` will say that it's going.
-  if reason == :removal_planned { none } else { reason }
+  if reason is not none and reason != :removal_planned { return reason }
+
+  spec held_before = holds.of(reservations, found.roster)
+  spec hold = Hold {
+    rack: found.roster.rack_number(made.rack) else 0,
+    watts: made.watts,
+    until: made.installed_at,
+  }
+
+  prove found.held == held_before + [hold]
+  prove found.keeps_its_promises(hold.rack)
+  prove every rack: Size {
+    if always_passes(found.frames, found.upcoming, found.disproved, held_before, rack, 0) {
+      found.keeps_its_promises(rack)
+    }
+  } by {
+    survey.a_restore_that_fits_takes_no_one_elses_room(
+      found.frames, found.upcoming, found.disproved, held_before, hold, rack,
+    )
+  }
+
+  none
 }

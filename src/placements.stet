@@ -156,9 +156,21 @@ pub spec fn has_room(found: Survey, name: Name, added: Int) -> Bool {
   }
 }
 
+// The same, for a rack that's there today and may be due to go.
+pub spec fn has_room_while_it_stays(found: Survey, name: Name, added: Int) -> Bool {
+  any rack in 0..found.roster.racks.size {
+    found.roster.racks[rack] == name
+      and found.upcoming.first() is some(today)
+      and is_installed(today.wired, rack)
+      and always_passes(found.frames, found.upcoming, found.disproved, found.held, rack, added)
+  }
+}
+
 // Returns why this rack would be refused, or none if it would be recommended.
 pub fn reason_against(found: Survey, name: Name, added_watts: Int) -> Reason? {
   claim (result is none) == has_room(found, name, added_watts)
+  claim (result is none or result == :removal_planned)
+    == has_room_while_it_stays(found, name, added_watts)
 
   rack = found.roster.rack_number(name) else return :no_such_rack
   if not found.upcoming[0].wired.cords[cord_index(rack, :a)].has_power([]) { return :no_such_rack }
@@ -236,6 +248,8 @@ fn installed_racks(wired: Circuit) -> List<Size> {
 fn verdict_on(found: Survey, rack: Size, added_watts: Int) -> Verdict {
   claim (result.reason is none)
     == (stays(found.upcoming, rack) and allows(found.tightest[rack], added_watts))
+  claim (result.reason is none or result.reason == :removal_planned)
+    == allows(found.tightest[rack], added_watts)
   claim if result.reason is none { result.recommends(found, rack, added_watts) }
 
   roster = found.roster

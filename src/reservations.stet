@@ -236,6 +236,33 @@ fn try_restoring(planner: Planner, request: Request, id: Str, answer: Answer?) -
 
 // Restoring one that isn't cancelled does nothing.
 fn save_restored(edit state: State, edit tx: Tx, id: Str, answer: Answer?) {
+  spec was = old state.reservations.row(id)
+
+  // Nothing on record is altered but this reservation's `cancelled` and `restored`.
+  claim identical(state, State { ..old state, reservations: state.reservations })
+  claim every other: Text {
+    if other != id {
+      state.reservations.row(other) == (old state).reservations.row(other)
+    }
+  }
+
+  claim if succeeds and was is some(before) and before.cancelled is not none {
+    state.reservations.row(id) == Reservation {
+      ..before,
+      cancelled: none,
+      restored: Signature { by: tx.user_id, at: tx.now },
+    }
+  } else {
+    state.reservations.row(id) == was
+  }
+
+  // It counts again only if it was judged as it is, beside all that counts now.
+  claim if state.reservations.row(id) != was {
+    answer is some(:fits(judged))
+      and judged.reservations.get(id) == was
+      and judged.has_counted(old state)
+  }
+
   found = error.found(state.reservations.get(id))
   if found.cancelled is none { return }
 

@@ -120,6 +120,47 @@ pub proof fn a_server_that_fits_takes_no_one_elses_room(
   }
 }
 
+// The same for a restore, which is judged with its own watts counted, and may be installed.
+pub proof fn a_restore_that_fits_takes_no_one_elses_room(
+  frames: [Frame],
+  upcoming: [Dated],
+  disproved: [Bool],
+  held: [Hold],
+  hold: Hold,
+  rack: Size,
+) {
+  require always_passes(frames, upcoming, disproved, held + [hold], hold.rack, 0)
+  require always_passes(frames, upcoming, disproved, held, rack, 0)
+  claim always_passes(frames, upcoming, disproved, held + [hold], rack, 0)
+
+  prove every frame in frames {
+    passes(frame.wired, frame.seen, disproved, held + [hold], rack, 0)
+  } by {
+    a_restore_that_passes_overloads_nothing(frame.wired, frame.seen, disproved, held, hold, rack)
+  }
+
+  prove every frame in frames {
+    every plan in upcoming {
+      passes(plan.wired, frame.seen, disproved, held + [hold], rack, 0)
+    }
+  } by {
+    a_restore_that_passes_overloads_nothing(plan.wired, frame.seen, disproved, held, hold, rack)
+  }
+}
+
+proof fn a_restore_that_passes_overloads_nothing(
+  wired: Circuit,
+  seen: Snapshot,
+  disproved: [Bool],
+  held: [Hold],
+  hold: Hold,
+  rack: Size,
+) {
+  require passes(wired, seen, disproved, held + [hold], hold.rack, 0)
+  require passes(wired, seen, disproved, held, rack, 0)
+  claim passes(wired, seen, disproved, held + [hold], rack, 0)
+}
+
 // `tightest` has an item for each rack. `assumed_minutes` counts those in which a rack's
 // `max_watts` stood in for a missing reading.
 pub type Survey {
