@@ -123,6 +123,18 @@ def check_reports():
     assert room["r1"] == CIRCUIT_WATTS - 2 * max(watts(1, minute) for minute in range(MINUTES))
 
 
+def this_minute():
+    return datetime.datetime.now(datetime.timezone.utc).strftime("%Y-%m-%dT%H:%M:00.000Z")
+
+
+def undated(placements, asked_at):
+    """Today's wiring is dated by the minute of the request, so that alone may differ in a repeat."""
+    for verdict in placements["recommended"] + placements["refused"]:
+        if asked_at <= verdict["wiring_at"] <= this_minute():
+            verdict["wiring_at"] = "today"
+    return placements
+
+
 def check_reservations():
     """100 servers are placed from one replay, while a meter keeps posting."""
     path = f"/placements?from={stamp(0)}&to={stamp(MINUTES)}&watts=800"
@@ -143,6 +155,7 @@ def check_reservations():
     assert made[0]["rack"] == first_choice
 
     # If one side fails, the other's circuit has all of a rack's load and its reservations.
+    asked_at = this_minute()
     found = report(path)
     assert found["at_risk"] == []
     room = {each["rack"]: each["room_watts"] for each in found["recommended"] + found["refused"]}
@@ -155,7 +168,7 @@ def check_reservations():
     first = f"/reservations/{made[0]['id']}"
     call("planner", f"{first}/cancel", method="POST")
     report(f"{first}/restore", method="POST")
-    assert call("planner", path) == found
+    assert undated(call("planner", path), asked_at) == undated(found, asked_at)
 
     for each in made:
         call("planner", f"/reservations/{each['id']}/cancel", method="POST")
