@@ -1660,6 +1660,19 @@ test "of restores and reservations at once for the same room or name, only those
   })
 }
 
+// This is short, so it's tried in more orders than the one above.
+test "of a restore and a reservation at once for the same room, just one is saved" {
+  with_planned_site(() => {
+    id = cancelled_s1()
+    statuses = simulate(only: [], () => {
+      tasks.all(() => restore(id).status(), () => reserve([server("s2", 2000, "r2")]).status())
+    })
+
+    expect statuses is (204, 409) | (409, 201)
+    expect all_rooms()[0] == "r1 1000"
+  })
+}
+
 test "the same restore may be sent several times at once" {
   with_planned_site(() => {
     id = cancelled_s1()
