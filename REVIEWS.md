@@ -72,3 +72,76 @@ These look deliberate, but each could hurt someone.
   20,000 reservations, late readings across 1,500 hours, and 300 changes in one day.
 
 Not tried: slow/month.sh, a full disk, and the sizes that README.md says it can't serve.
+
+## 2027-01-08, at 7d4713e
+
+This looked where the review above didn't. The code hasn't changed since, so that one's two bugs
+still stand. Every example was run on the built server, and the small ones start from the same site.
+
+### Bug: a retried or mistyped reservation takes minutes, and holds up every other planner
+
+The site is test/large_site.py's 1,000 racks, each with a `max_watts` of 4,000, and a reading an
+hour for 366 days. Reserving s1 of 100 watts by those 366 days, with an `idempotency-key`, gets 201
+in 200 seconds. That's in line with README.md. Then, by the same window:
+
+| Request | Reply | It took |
+|-|-|-|
+| The same again, with the same key | the first reply | 197 s |
+| s1 again, with no key | 409, `already_reserved` | 174 s |
+| s2 in `R1`, for `r1` | 409, `no_such_rack` | 193 s |
+
+Each has its turn meanwhile, even after its client has hung up. A client that waited 60 seconds for
+a new reservation, and tried five times with one key, never got a reply, though its server had been
+saved before the fifth try. After it gave up, another planner's request by a one-hour window waited
+**606 seconds**. Alone, that takes 0.2.
+
+**The right answer** is the same replies in a second or so, since none of them depends on a reading.
+A restore whose name is taken is refused at once. NOTES.md lets a short request wait for a long one,
+but here it waits for repeats of one that's already saved. A request this long is the likeliest to
+be retried, and the reservations ticket expects retries. No wrong answer was given, and nothing was
+booked twice.
+
+### For the owner to decide
+
+These follow NOTES.md, but each could hurt someone.
+
+1. **Should a `max_watts` stand in for a rack whose installed servers are larger than it?** Give r1
+   a `max_watts` of 1,200. Reserve s1 of 3,000 in r1, which leaves r1 and r2 no room, and install it
+   at 12:02. That minute r1 is unread, and the others read as before. By 12:02 to 12:03, r1 and r2
+   have 2,800, and s2 of 2,500 in r2 gets 201. With r1's earlier load, that's 7,500 watts on b1's
+   5,000 if A fails. `over_max` and `at_risk` are empty. With maxima on all three racks and a window
+   that has no readings, I reserved and installed four of 3,000 in r1, and it still had 3,000.
+2. **Should a gap in an unwired rack's readings count as zero?** It does, though SPEC.md says that a
+   missing reading never is. At 12:02 and 12:04, r1, r2 and r3 read 100, and r4, which is in no
+   change yet, reads 1,500. At 12:03, r1 and r2 read 1,000, r3 reads 100, and r4 is unread. By 12:02
+   to 12:05, 1,000 watts in r1 is recommended and reserved, with no `assumed_minutes` and nothing
+   `missing` in `/gaps`. Once r4's 1,500 for 12:03 arrives, r1 has -3,000.
+3. **Should routine changes be able to hold off every reservation?** On 1,000 racks, a reservation
+   by a month takes 15 seconds. While one breaker's rating was posted again, unchanged, every 10
+   seconds for three minutes, it didn't finish, and nor did a one-hour request behind it. Both took
+   about 215 seconds. By a year's window, a change every few minutes should be enough.
+4. **Is a disproved maximum meant to stand in for other windows?** README.md says that "until an
+   electrician corrects it, that maximum stands in for no missing reading", but NOTES.md and the
+   program mean only that window. Give r2 a `max_watts` of 1,000. It reads 1,900 at 12:02, is unread
+   at 12:03, and the others read as before. By 12:02 to 12:04 it's in `over_max`. By 12:03 to 12:04
+   it's recommended with 3,000, where its draw of a minute before would leave 200.
+
+### Tried, with nothing found
+
+- slow/month.sh, which passes. Peaks, overloads and a reservation on 366 days of 1,000 racks, all at
+  once, in about 110 MB. A strike and a late batch across all 8,784 of those hours, in under a
+  second each.
+- A full disk, imitated by a limit on file size. Writes get 507, reads go on, it recovers without a
+  restart, and just what was acknowledged is there after a kill.
+- Fifteen kills while two meters posted the same racks' two cords. No batch was lost or half saved.
+  A file of readings that's altered, cut short or missing gives a 500 or stops the start.
+- Data from the builds at ae6bd3d and 237671d, upgraded in turn, with times outside 0000 to 9999.
+  The older build refuses data that has a restore in it.
+- A reservation that's stopped by the CPU limit gives up its turn. SIGTERM during one saves nothing.
+- Unknown and repeated names deep in a body, one key for different requests, and odd token lists.
+
+Two small things. A cursor that's garbled, or from another list, gets the first page and no error.
+And README.md's 1.3 million edits isn't the only limit on changes: replacing all 2,000 circuits for
+the 22nd time, at about 110,000 edits, got 422, `over_cpu`. Few sites would get that far.
+
+Not tried: a clock that's set back, and a year with every minute read.
