@@ -1730,6 +1730,43 @@ test "a restore is judged again if its room is taken during its replay" {
   })
 }
 
+fn set_max(clock: Str, rack: Str, watts: Int) -> Reply {
+  limit = json.object().put("type", "set_max_watts").put("name", rack).put("max_watts", watts)
+  change(clock, limit.finish())
+}
+
+fn reserve_by(from: Str, to: Str, sent: Text) -> Reply {
+  planner().post("/reservations", wanted([sent], from, to))
+}
+
+fn an_installed_server_comes_on_top_of_an_older_maximum() {
+  expect set_max("00:00", "r1", 1200).status() == 201
+  expect reserve([server("s1", 3000, "r1")]).status() == 201
+  expect install(id_of("s1"), day("12:02")).status() == 204
+  post_racks("12:02", r2: 500, r3: 750)
+  expect all_rooms("12:02", "12:03") == ["r1 -200", "r2 -200", "r3 3300"]
+  expect placements_in("12:02", "12:03").json_at("over_max") == "[]"
+  expect conflict_in(reserve_by("12:02", "12:03", server("s2", 2500, "r2"))) == "s2 too_little_room"
+}
+
+fn both_readings_or_a_newer_maximum_include_it() {
+  post_racks("12:03", r2: 500, r3: 750)
+  expect post_readings([reading("r1", "12:03", 500, none)]).status() == 204
+  expect all_rooms("12:03", "12:04")[0] == "r1 -200"
+  post_racks("12:04", r1: 500, r2: 500, r3: 750)
+  expect all_rooms("12:04", "12:05")[0] == "r1 3000"
+
+  expect set_max("12:02", "r1", 3600).status() == 201
+  expect all_rooms("12:02", "12:03") == ["r1 400", "r2 400", "r3 3500"]
+}
+
+test "an installed server isn't forgotten while its rack is unread" {
+  with_planned_site(() => {
+    an_installed_server_comes_on_top_of_an_older_maximum()
+    both_readings_or_a_newer_maximum_include_it()
+  })
+}
+
 // Sends each route a request that works, for the search below to vary.
 fn use_every_route(name: Str) -> Customer {
   _ = change("00:00", small_site)
