@@ -6,6 +6,7 @@ pub data Site {
   parent: Map<Text, Text> = Map(),
   rating: Map<Text, Int> = Map(),
   max_watts: Map<Text, Int> = Map(),
+  max_set_at: Map<Text, Moment> = Map(),
   reserved: List<(Text, Int)> = [],  // The rack and the watts of each reservation that counts.
 }
 

@@ -6,6 +6,7 @@ import ./booking { Refusal, Server }
 import ./flow { Load }
 import ./model { racks }
 import ./over_max { OverMax }
+import ./state { Reservation }
 import ./survey { Survey }
 import ./units { SentMinute }
 import ./wiring
@@ -273,17 +274,28 @@ fn World.believed(self, date: Int) -> model.Site {
   site
 }
 
+// Whether the reservation counts against the readings of minute `n`, under that date's wiring.
+fn World.counts(self, made: Reservation, date: Int, n: Int) -> Bool {
+  if made.cancelled is not none { return false }
+  installed_at = made.installed_at else return true
+  if minute(n) < installed_at { return true }
+  site = @believed(date)
+  site.stand_in(@sites[n].account_for(@posted[n]).0, made.rack) is not none
+    and site.max_set_at[made.rack] < installed_at
+}
+
 // Returns that site with the reservations that count against the readings of minute `n`.
 fn World.tried_on(self, date: Int, n: Int) -> model.Site {
   var site = @believed(date)
-  for _, reservation in @reservations {
-    was_running = reservation.installed_at is some(at) and n >= number_of(at)
-    if reservation.cancelled is none and not was_running {
-      site.reserved.push((reservation.rack, reservation.watts))
-    }
+  for _, made in @reservations {
+    if @counts(made, date, n) { site.reserved.push((made.rack, made.watts)) }
   }
 
   site
+}
+
+fn World.takes_room(self, made: Reservation) -> Bool {
+  [0, 1, 2, 3].any(n => [n, 4, 5].any(date => @counts(made, date, n)))
 }
 
 fn World.is_safe(self, rack: Str, watts: Int) -> Bool {
@@ -320,7 +332,12 @@ fn patchy_world(seed: Int) -> World {
 }
 
 test "a rack is recommended just if the server survives in the model" (seed: Int) {
-  unreserved = if each(false, true) { patchy_world(seed) } else { World(seed) }
+  unreserved = match each(0..3) {
+    0 => World(seed)
+    1 => patchy_world(seed)
+    else => roomy_world(seed)
+  }
+
   world = if each(false, true) { unreserved.with_reservations(seed) } else { unreserved }
   for watts in [1, 8] {
     found = placements.report(
@@ -436,6 +453,67 @@ test "the reserved histories reach room that's taken, room that's freed, and eve
   }
 
   expect taken > 30 and freed > 5 and risks.size == placements.Reason.all.size
+}
+
+test "the reserved histories reach running servers under an older maximum, and under a newer one" {
+  var older = 0, newer = 0, from_the_start = 0
+  for seed in 0..100 {
+    world = roomy_world(seed).with_reservations(seed)
+    for _, made in world.reservations {
+      installed_at = made.installed_at else continue
+      if made.cancelled is not none { continue }
+      if installed_at <= minute(0) and world.takes_room(made) { from_the_start += 1 }
+      for n in max(number_of(installed_at), 0)..4 {
+        draws = world.sites[n].account_for(world.posted[n]).0
+        if world.believed(4).stand_in(draws, made.rack) is none { continue }
+        if world.counts(made, 4, n) { older += 1 } else { newer += 1 }
+      }
+    }
+  }
+
+  expect older > 30 and newer > 10 and from_the_start > 10
+}
+
+// Whether a change from this date on sets the rack's maximum.
+fn World.sets_max_from(self, date: Moment, rack: Str) -> Bool {
+  @changes.any(change => {
+    change.at >= date
+      and change.edits.any(step => step is :set_max_watts(limit) and limit.name == rack)
+  })
+}
+
+// Returns the verdicts by the readings of minute `n` alone, beside this one reservation.
+fn World.verdicts_beside(self, made: Reservation, n: Int) -> List<placements.Verdict> {
+  found = placements.report(
+    @changes,
+    Map.of_pairs([("1", made)]),
+    start => @state.readings_in(start),
+    Window { from: minute(n), to: minute(n + 1) },
+    1,
+    minute(4),
+  )
+
+  found.recommended + found.refused
+}
+
+test "installing a server frees no room, if no reading or maximum has taken it in" (seed: Int) {
+  world = patchy_world(seed)
+  for n in 1..4 {
+    for rack in racks {
+      if not ["a", "b"].any(
+        side => world.sites[n].gaps(world.posted[n]).has("{rack}:{side} missing")
+      ) {
+        continue
+      }
+
+      waiting = worlds.reservation("s1", rack, 3)
+      for start in 1..=n {
+        if world.sets_max_from(minute(start), rack) { continue }
+        installed = Reservation { ..waiting, installed_at: minute(start) }
+        expect world.verdicts_beside(installed, n) == world.verdicts_beside(waiting, n)
+      }
+    }
+  }
 }
 
 test "a waiting reservation is at risk just if its rack is going, or can't take what's reserved" (
@@ -574,8 +652,8 @@ test "a reservation can be restored just if it survives, or takes no room in its
     before.reservations[id].cancelled = made.posted
     after.reservations[id].cancelled = none
     is_allowed = world.reason_against_restoring(id) is none
-    was_running = made.installed_at is some(at) and number_of(at) <= 0
-    expect is_allowed == (was_running or after.is_safe(made.rack, 0))
+    expect is_allowed
+      == (not after.takes_room(after.reservations[id]) or after.is_safe(made.rack, 0))
 
     // In the model, it hasn't taken the room of any other.
     for rack in racks {
@@ -610,7 +688,7 @@ test "an unread rack takes the same room before it's installed as after" (seed: 
     opening.edits.push(:set_max_watts(wiring.Limited { name: Name(rack), max_watts: 2 }))
   }
 
-  rooms = [-1, 0].map(n => {
+  rooms = [-3, 0].map(n => {
     span = Window { from: minute(n), to: minute(n + 1) }
     found = placements.report([opening], Map(), _ => [], span, 1, minute(4))
     (found.recommended + found.refused).map(verdict => (copy verdict.rack, verdict.room_watts))

@@ -6,8 +6,8 @@ import ./state { Change, Reservation, Signature, State }
 import ./units { Minute, Name, SentMinute, Side, SomeWatts, Watts, Window }
 import ./wiring { Edit, Fed, Limited, Named, NewBreaker, Plugged, Rated }
 
-// Minutes 0 to 3 have readings, and cross from one hour into the next. Minute 4 is now, and minute
-// 5 has planned work.
+// The site opens at minute -2. Minutes 0 to 3 have readings, and cross from one hour into the next.
+// Minute 4 is now, and minute 5 has planned work.
 pub fn minute(n: Int) -> SentMinute { SentMinute(Moment.epoch() + 58m + 1m * n) }
 
 pub fn window() -> Window { Window { from: minute(0), to: minute(4) } }
@@ -26,7 +26,13 @@ pub data World {
   posted: List<Draws>,
 }
 
-type Builder { rng: random.Rng, is_declared: Bool, site: Site = Site {}, edits: List<Edit> = [] }
+type Builder {
+  rng: random.Rng,
+  is_declared: Bool,
+  site: Site = Site {},
+  edits: List<Edit> = [],
+  date: Moment,  // When those edits take effect.
+}
 
 fn Builder.any_breaker(edit self) -> Name {
   Name(@site.rating.keys()[@rng.below(@site.rating.size)])
@@ -100,6 +106,7 @@ fn Builder.make_an_edit(edit self) {
 fn Builder.limit(edit self, rack: Name) {
   max_watts = SomeWatts(4 + @rng.below(3))
   @site.max_watts[rack] = max_watts
+  @site.max_set_at[rack] = @date
   @edits.push(:set_max_watts(Limited { name: rack, max_watts }))
 }
 
@@ -149,16 +156,17 @@ pub fn World.new(
   odds_of_a_gap: Int = 30,
   is_declared: Bool = false,
 ) -> World {
-  var builder = Builder { rng: random.new(seed), is_declared }
+  var builder = Builder { rng: random.new(seed), is_declared, date: minute(-2) }
   var world = World { state: State {}, sites: [], posted: [] }
   builder.start()
   for n in 0..6 {
+    if n > 0 { builder.date = minute(n) }
     for _ in 0..builder.rng.below(3) { builder.make_an_edit() }
 
     // The ids fall, as if each change were backdated.
     posted = Signature { by: "", at: minute(4) }
     world.state.changes.insert("{9 - n}", Change {
-      at: minute(n),
+      at: builder.date,
       edits: replace(edit builder.edits, []),
       posted,
     })
