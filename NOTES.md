@@ -33,6 +33,7 @@ which would take an exception to rule 12.
 14. A reservation never alters a measured load, and never gets a change or a reading refused.
 15. A restore alters nothing on record but that one reservation's `cancelled` and `restored`.
 16. An acknowledged restore is never lost.
+17. Installing a server frees no room where an older maximum stands in for its rack.
 
 ## Other rules
 
@@ -78,12 +79,15 @@ which would take an exception to rule 12.
   breaker above either of that rack's cords, once. That's on top of a `max_watts` that stands in,
   and never counts toward `over_max`. Under a wiring without its rack, it counts nowhere.
 - A reservation may use any window that `/placements` takes, however old or short.
-- A reservation counts in every window, and not just its own. Once it's installed, it counts only
-  against readings from before `installed_at`. While it's cancelled, it counts nowhere.
+- A reservation counts in every window, and not just its own. While it's cancelled, it counts
+  nowhere. Whether an installed one counts is decided for each minute, under each wiring that the
+  minute is tried on, by that wiring's maximum.
+- A maximum is dated by the latest `set_max_watts` for its rack, even one that repeats the figure.
+  Moving the rack doesn't renew it.
 - A restore is judged by the reservation's own window, as the readings, the wiring and the other
   reservations now are. With it counted again, its rack has to be one that `/placements` would
   recommend for 0 more watts, or refuse only as `removal_planned`. One that was installed by the
-  start of its window takes no room in it, and isn't judged.
+  start of its window, and counts in none of its minutes, isn't refused for its rack.
 - A request's servers are taken in order, each as `/placements` would judge it with the earlier ones
   reserved. One with no `rack` gets the head of `recommended`, and no other arrangement is tried.
 - A server's name is taken while its reservation isn't cancelled, even once it's installed. A

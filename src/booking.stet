@@ -6,7 +6,7 @@ import ./layout { Roster }
 import ./placements { has_room, has_room_while_it_stays, Reason }
 import ./replay
 import ./state { Change, Reservation }
-import ./survey { always_passes, stays, Survey }
+import ./survey { always_includes, always_passes, stays, Survey }
 import ./units { Name, SomeWatts, Window }
 
 pub data Server { name: Name, watts: SomeWatts, rack: Name? }
@@ -127,18 +127,18 @@ pub fn reason_against_restoring(
   now: Moment,
 ) -> Reason? {
   spec again = Reservation { ..made, cancelled: none }
-  spec takes_no_room = every at: Moment { at < made.from or not holds.counts(again, at) }
-  claim if takes_no_room { succeeds and result is none }
 
-  // Any other is let through just if its rack is there today, and survives with every reservation
-  // counted, including this one. And then it takes no room that was kept for another, in any rack.
-  claim if succeeds and not takes_no_room {
+  // It's let through just if it takes no room in that window, or its rack is there today and
+  // survives with every reservation counted, including this one. And then it takes no room that was
+  // kept for another, in any rack.
+  claim if succeeds {
     any found: Survey {
       spec held_before = holds.of(reservations, found.roster)
       found.roster == history.roster(changes)
         and found.is_of(changes, Window { from: made.from, to: made.to }, now)
         and found.held == holds.of(reservations + [again], found.roster)
-        and (result is none) == has_room_while_it_stays(found, made.rack, 0)
+        and (result is none)
+          == (takes_no_room(found, made) or has_room_while_it_stays(found, made.rack, 0))
         and every rack: Size {
           if result is none
               and always_passes(
@@ -155,32 +155,55 @@ pub fn reason_against_restoring(
     }
   }
 
-  if made.installed_at is some(start) and start <= made.from { return none }
   counted = reservations + [Reservation { ..made, cancelled: none }]
   found = Survey(changes, counted, read_hour, Window { from: made.from, to: made.to }, now)
-  reason = placements.reason_against(found, made.rack, 0)
-
-  // A rack that's due to go has the room until then, and `at_risk` will say that it's going.
-  if reason is not none and reason != :removal_planned { return reason }
+  reason = objection_to(found, made)
+  if reason is not none { return reason }
 
   spec held_before = holds.of(reservations, found.roster)
-  spec hold = Hold {
-    rack: found.roster.rack_number(made.rack) else 0,
-    watts: made.watts,
-    until: made.installed_at,
-  }
-
-  prove found.held == held_before + [hold]
-  prove found.keeps_its_promises(hold.rack)
+  spec number = found.roster.rack_number(made.rack)
+  spec hold = Hold { rack: number else 0, watts: made.watts, until: made.installed_at }
+  prove found.held == if number is none { held_before } else { held_before + [hold] }
   prove every rack: Size {
-    if always_passes(found.frames, found.upcoming, found.disproved, held_before, rack, 0) {
+    if number is not none
+        and always_passes(found.frames, found.upcoming, found.disproved, held_before, rack, 0) {
       found.keeps_its_promises(rack)
     }
   } by {
-    survey.a_restore_that_fits_takes_no_one_elses_room(
-      found.frames, found.upcoming, found.disproved, held_before, hold, rack,
-    )
+    if takes_no_room(found, made) {
+      survey.an_included_server_takes_no_room(
+        found.frames, found.upcoming, found.disproved, held_before, hold, rack,
+      )
+    } else {
+      survey.a_restore_that_fits_takes_no_one_elses_room(
+        found.frames, found.upcoming, found.disproved, held_before, hold, rack,
+      )
+    }
   }
 
   none
+}
+
+// Whether the server was running by the start of its window, and no older maximum left it out.
+spec fn takes_no_room(found: Survey, made: Reservation) -> Bool {
+  made.installed_at is some(start)
+    and start <= made.from
+    and every rack, name in found.roster.racks {
+      name != made.rack
+        or always_includes(found.frames, found.upcoming, found.disproved, rack, start)
+    }
+}
+
+// `found` has this reservation counted again.
+fn objection_to(found: Survey, made: Reservation) -> Reason? {
+  claim (result is none)
+    == (takes_no_room(found, made) or has_room_while_it_stays(found, made.rack, 0))
+
+  if made.installed_at is some(start) and start <= made.from and found.includes(made.rack, start) {
+    return none
+  }
+
+  // A rack that's due to go has the room until then, and `at_risk` will say that it's going.
+  reason = placements.reason_against(found, made.rack, 0)
+  if reason == :removal_planned { none } else { reason }
 }

@@ -10,9 +10,10 @@ pub data Breaker { number: Size, path: Path, rating_watts: Watts }
 pub type Circuit {
   pub readonly breakers: List<Breaker>,
   pub readonly cords: List<Cord>,
-  pub readonly fed: List<List<Size>>,    // For each breaker, the racks that have a cord below it.
-  pub readonly max_watts: List<Watts?>,  // For each rack, the most that it can draw.
-  cases: List<List<Case>>,               // For each breaker, the failures to try.
+  pub readonly fed: List<List<Size>>,      // For each breaker, the racks that have a cord below it.
+  pub readonly max_watts: List<Watts?>,    // For each rack, the most that it can draw.
+  pub readonly max_set_at: List<Moment?>,  // For each rack, when that was set.
+  cases: List<List<Case>>,                 // For each breaker, the failures to try.
 }
   claim @cases.size == @breakers.size
     and every i in 0..@breakers.size { are_cases_for(@cases[i], @cords, @breakers[i].path) }
@@ -55,14 +56,15 @@ pub fn Circuit.new(
   take breakers: List<Breaker>,
   take cords: List<Cord>,
   take max_watts: List<Watts?>,
+  take max_set_at: List<Moment?>,
 ) -> Circuit {
   proved require are_distinct(breakers)
   claim result.breakers == old breakers and result.cords == old cords
-  claim result.max_watts == old max_watts
+  claim result.max_watts == old max_watts and result.max_set_at == old max_set_at
 
   cases = breakers.map(breaker => failures.cases_for(cords, breaker.path))
   fed = breakers.map(breaker => racks_fed_by(cords, breaker))
-  Circuit { breakers, cords, fed, max_watts, cases }
+  Circuit { breakers, cords, fed, max_watts, max_set_at, cases }
 }
 
 // Returns the load on `breakers[index]` as it was, and in its worst single failure.

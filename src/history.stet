@@ -9,7 +9,7 @@ import ./wiring { Fault, Wiring }
 pub spec fn made_by(changes: [Change], count: Int) -> Wiring? {
   if count <= 0 or count > changes.size { return Wiring() }
   before = made_by(changes, count - 1) else return none
-  before.edited(changes[count - 1].edits)
+  before.edited(changes[count - 1].edits, changes[count - 1].at)
 }
 
 // How many of the changes are dated up to and including `at`.
@@ -46,7 +46,10 @@ pub fn Timeline.advance_to(edit self, at: Moment) -> Bool {
 
   before = @applied
   while @changes.get(@applied) is some(change) and change.at <= at {
-    @wiring.apply(change.edits) catch _ { panic("only a history without faults is saved") }
+    @wiring.apply(change.edits, change.at) catch _ {
+      panic("only a history without faults is saved")
+    }
+
     @applied += 1
   }
 
@@ -123,7 +126,7 @@ pub fn first_fault(changes: [Change]) -> (Moment, Fault)? {
     invariant made_by(changes, done) is some(made) and identical(made, wiring)
     invariant every count in 0..done { made_by(changes, count) is not none }
 
-    wiring.apply(change.edits) catch fault { return (change.at, fault) }
+    wiring.apply(change.edits, change.at) catch fault { return (change.at, fault) }
   }
 
   none

@@ -1,16 +1,18 @@
 // The watts that reservations keep free in each rack.
+import ./as_of { date_of }
 import ./layout { Roster }
 import ./state { Reservation }
 import ./units { Minute, Name, SomeWatts }
 
-// A reservation that counts against the readings from before `until`, or against all if that's
-// none. `rack` is the number on the roster.
+// A reservation that counts on top of a load that's known as of a date before `until`, or of any
+// load if that's none. `rack` is the number on the roster.
 pub data Hold { rack: Size, watts: SomeWatts, until: Minute? = none }
 
-// The watts that are reserved in these racks, against the readings of the minute `at`.
-pub spec fn reserved_in(racks: [Size], holds: [Hold], at: Moment) -> Int {
+// The watts that are reserved in these racks, on top of loads that are known as of these dates.
+pub spec fn reserved_in(racks: [Size], holds: [Hold], known: [Moment]) -> Int {
   holds.sum(hold => {
-    if racks.has(hold.rack) and (hold.until is none or (hold.until is some(end) and at < end)) {
+    if racks.has(hold.rack)
+        and (hold.until is none or (hold.until is some(end) and date_of(known, hold.rack) < end)) {
       Int(hold.watts)
     } else {
       0
@@ -29,28 +31,33 @@ pub spec fn are_waiting(holds: [Hold]) -> Bool {
   every hold in holds { hold.until is none }
 }
 
-pub proof fn waiting_holds_add(racks: [Size], held: [Hold], extra: [Hold], at: Moment) {
+pub proof fn waiting_holds_add(racks: [Size], held: [Hold], extra: [Hold], known: [Moment]) {
   require are_waiting(extra)
-  claim reserved_in(racks, held + extra, at)
-    == reserved_in(racks, held, at) + total_in(racks, extra)
+  claim reserved_in(racks, held + extra, known)
+    == reserved_in(racks, held, known) + total_in(racks, extra)
 }
 
+// Whether it counts on top of a load that's known as of `at`.
 pub spec fn counts(reservation: Reservation, at: Moment) -> Bool {
   reservation.cancelled is none
     and (reservation.installed_at is none
       or (reservation.installed_at is some(start) and at < start))
 }
 
-spec fn is_among(name: Name, racks: [Size], roster: Roster) -> Bool {
-  any rack in racks { rack < roster.racks.size and roster.racks[rack] == name }
+spec fn counts_in(made: Reservation, racks: [Size], roster: Roster, known: [Moment]) -> Bool {
+  any rack in racks {
+    rack < roster.racks.size
+      and roster.racks[rack] == made.rack
+      and counts(made, date_of(known, rack))
+  }
 }
 
 // Leaves out those that are cancelled, and any whose rack was only in a change that's withdrawn.
 pub fn of(reservations: [Reservation], roster: Roster) -> List<Hold> {
   claim every racks: [Size] {
-    every at: Moment {
-      reserved_in(racks, result, at) == reservations.sum(made => {
-        if counts(made, at) and is_among(made.rack, racks, roster) { Int(made.watts) } else { 0 }
+    every known: [Moment] {
+      reserved_in(racks, result, known) == reservations.sum(made => {
+        if counts_in(made, racks, roster, known) { Int(made.watts) } else { 0 }
       })
     }
   }
@@ -62,28 +69,31 @@ pub fn of(reservations: [Reservation], roster: Roster) -> List<Hold> {
   })
 }
 
-// Each rack's reserved watts, against the readings of the minute `at`.
+// Each rack's reserved watts, on top of loads that are known as of these dates.
 pub type Reserved {
   watts: List<Int>,
-  pub readonly at: Moment,
+  pub readonly known: ProofOnly<List<Moment>>,
   pub readonly holds: ProofOnly<List<Hold>>,
 }
-  claim are_reserved(@watts, @holds, @at)
+  claim are_reserved(@watts, @holds, @known)
 
-spec fn are_reserved(watts: [Int], holds: [Hold], at: Moment) -> Bool {
-  every rack: Size { (watts.get(rack) else 0) == reserved_in([rack], holds, at) }
+spec fn are_reserved(watts: [Int], holds: [Hold], known: [Moment]) -> Bool {
+  every rack: Size {
+    (watts.get(rack) else 0) == reserved_in([rack], holds, known)
+  }
 }
 
-pub fn Reserved.new(holds: [Hold], rack_count: Size, at: Moment) -> Reserved {
-  claim result.holds == holds and result.at == at
+// `known` has a date for each rack.
+pub fn Reserved.new(holds: [Hold], known: [Moment]) -> Reserved {
+  claim result.holds == holds and result.known == known
 
-  var watts = List.filled(rack_count, 0)
+  var watts = List.filled(known.size, 0)
   for hold in holds {
-    if hold.until is some(end) and end <= at { continue }
+    if hold.until is some(end) and end <= known[hold.rack] { continue }
     watts[hold.rack] += hold.watts
   }
 
-  Reserved { watts, at, holds: proof_only(holds) }
+  Reserved { watts, known: proof_only(known), holds: proof_only(holds) }
 }
 
 pub spec fn are_ascending(racks: [Size]) -> Bool {
@@ -94,19 +104,19 @@ pub spec fn are_ascending(racks: [Size]) -> Bool {
 
 pub fn Reserved.total(self, racks: [Size]) -> Int {
   proved require are_ascending(racks)
-  claim result == reserved_in(racks, @holds, @at)
+  claim result == reserved_in(racks, @holds, @known)
 
   var sum = 0
   for done, rack in racks {
-    proof one_more_rack(racks[..done], rack, @holds, @at)
+    proof one_more_rack(racks[..done], rack, @holds, @known)
     sum += @watts[rack]
   }
 
   sum
 }
 
-proof fn one_more_rack(racks: [Size], rack: Size, holds: [Hold], at: Moment) {
+proof fn one_more_rack(racks: [Size], rack: Size, holds: [Hold], known: [Moment]) {
   require not racks.has(rack)
-  claim reserved_in(racks + [rack], holds, at)
-    == reserved_in(racks, holds, at) + reserved_in([rack], holds, at)
+  claim reserved_in(racks + [rack], holds, known)
+    == reserved_in(racks, holds, known) + reserved_in([rack], holds, known)
 }

@@ -147,6 +147,7 @@ pub spec fn Roster.is_layout(self, wired: Circuit, wiring: Wiring) -> Bool {
   @are_breakers_of(wired.breakers, wiring)
     and wired.cords.size == @racks.size * 2
     and wired.max_watts.size == @racks.size
+    and wired.max_set_at == @racks.map<Moment?>(name => wiring.racks.get(name)?.max_set_at)
     and every rack in 0..@racks.size { @has_rack(wired.cords, wired.max_watts, wiring, rack) }
 }
 
@@ -194,7 +195,8 @@ pub fn Roster.lay_out(self, wiring: Wiring) -> Circuit {
     max_watts.push(wiring.racks.get(@racks[rack])?.max_watts)
   }
 
-  Circuit(@wired_breakers(wiring), cords, max_watts)
+  max_set_at = @racks.map<Moment?>(name => wiring.racks.get(name)?.max_set_at)
+  Circuit(@wired_breakers(wiring), cords, max_watts, max_set_at)
 }
 
 // Returns none if no component of that name is wired.

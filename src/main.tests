@@ -1767,6 +1767,33 @@ test "an installed server isn't forgotten while its rack is unread" {
   })
 }
 
+test "a maximum keeps its date when its rack is moved, and /wiring doesn't show that" {
+  with_planned_site(() => {
+    an_installed_server_comes_on_top_of_an_older_maximum()
+    expect change("12:02", `{"type":"move_rack","name":"r1","a":"a1","b":"b1"}`).status() == 201
+    expect all_rooms("12:02", "12:03")[0] == "r1 -200"
+    expect planner().get("/wiring").json_at("racks.r1") == `{"a":"a1","b":"b1","max_watts":1200}`
+
+    // The minute is still tried under its own wiring, which has the older maximum.
+    expect set_max("12:03", "r1", 3600).status() == 201
+    expect all_rooms("12:02", "12:03")[0] == "r1 -200"
+    expect cancel(id_of("s1")).status() == 204 and all_rooms("12:02", "12:03")[0] == "r1 400"
+  })
+}
+
+test "a server that ran throughout its window needs its room back under an older maximum" {
+  set_at = each("12:01", "12:02")
+  with_planned_site(() => {
+    expect set_max(set_at, "r1", 1200).status() == 201
+    post_racks("12:02", r2: 500, r3: 750)
+    id = each_reserved(reserve_by("12:02", "12:03", server("s1", 2000, "r1")), "id")[0]
+    expect install(id, day("12:02")).status() == 204 and cancel(id).status() == 204
+    expect reserve_by("12:02", "12:03", server("s2", 2800, "r2")).status() == 201
+    expect restore(id).status() == if set_at == "12:02" { 204 } else { 409 }
+    expect all_rooms("12:02", "12:03")[0] == "r1 0"
+  })
+}
+
 // Sends each route a request that works, for the search below to vary.
 fn use_every_route(name: Str) -> Customer {
   _ = change("00:00", small_site)

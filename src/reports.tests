@@ -439,7 +439,8 @@ fn World.rooms(self) -> List<(Text, Int?)> {
 test "the reserved histories reach room that's taken, room that's freed, and every risk" {
   var taken = 0, freed = 0, risks = Set<placements.Reason>()
   for seed, unreserved in List.filled_by(100, seed => World(seed))
-      + List.filled_by(300, patchy_world) {
+      + List.filled_by(300, patchy_world)
+      + List.filled_by(400, roomy_world) {
     world = unreserved.with_reservations(seed)
     if world.rooms() != unreserved.rooms() { taken += 1 }
     risks.extend(world.placements(1).at_risk.map(risk => risk.reason))

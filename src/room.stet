@@ -1,9 +1,11 @@
 // How much more a rack could have drawn at one minute, whichever single component had failed.
+import ./as_of
 import ./circuit { Circuit }
 import ./failures { stays_within }
 import ./flow { Cord, is_live, is_upstream, Path }
 import ./holds { are_waiting, Hold, Reserved, reserved_in, total_in }
 import ./units { Watts }
+import ./unread
 
 // `breaker` is the number of the one that sets the limit. `watts` is below zero if it's overloaded.
 pub type Room = up_to(watts: Int, breaker: Size) | unknown(breaker: Size) | not_redundant
@@ -62,7 +64,7 @@ pub spec fn can_take(
 }
 
 // A server may draw all its power through either cord, so every breaker above each has to take it.
-// So may each server that's reserved below that breaker, and counts at the minute `at`.
+// So may each server that's reserved below that breaker, and isn't yet part of its rack's load.
 pub spec fn survives(
   wired: Circuit,
   readings: [Watts?],
@@ -72,12 +74,38 @@ pub spec fn survives(
   rack: Cord,
   added: Int,
 ) -> Bool {
+  known = as_of.dates(wired, readings, maxima, at)
   stays_on(rack) and every i in 0..wired.breakers.size {
     if is_upstream(wired.breakers[i].path, rack.path)
         or is_upstream(wired.breakers[i].path, rack.partner) {
-      can_take(wired, readings, maxima, i, added + reserved_in(wired.fed[i], holds, at))
+      can_take(wired, readings, maxima, i, added + reserved_in(wired.fed[i], holds, known))
     }
   }
+}
+
+pub proof fn installing_frees_no_room_under_an_older_maximum(
+  wired: Circuit,
+  readings: [Watts?],
+  maxima: [Watts?],
+  others: [Hold],
+  installed: Hold,
+  at: Moment,
+  rack: Cord,
+  added: Int,
+) {
+  require unread.stands_in(readings, maxima, installed.rack)
+  require wired.max_set_at.get(installed.rack) is some(some(set))
+    and installed.until is some(start)
+    and set < start
+  claim survives(wired, readings, maxima, others + [installed], at, rack, added) == survives(
+    wired,
+    readings,
+    maxima,
+    others + [Hold { ..installed, until: none }],
+    at,
+    rack,
+    added,
+  )
 }
 
 fn is_on_both_trees(rack: Cord) -> Bool {
@@ -171,7 +199,7 @@ pub fn rooms(
         i,
         trial.asks_of(wired.fed[i])
           + unwired
-          + reserved_in(wired.fed[i], reserved.holds, reserved.at),
+          + reserved_in(wired.fed[i], reserved.holds, reserved.known),
       )
     }
   }

@@ -13,13 +13,14 @@ fn site() -> Circuit {
     ],
     plugs.flat_map(((a, b)) => [Cord { path: a, partner: b }, Cord { path: b, partner: a }]),
     no_maxima,
+    [none, none, none],
   )
 }
 
 fn rack_rooms(readings: [Watts?], unwired: Int) -> List<Room> {
   var headroom = Headroom()
   slots = headroom.slots_for(site())
-  found = rooms(site(), readings, no_maxima, unwired, Reserved([], 3, Moment.epoch()))
+  found = rooms(site(), readings, no_maxima, unwired, Reserved([], List.filled(3, Moment.epoch())))
   headroom.tighten(slots, found, Moment.epoch(), Moment.epoch())
   headroom.by_rack(3).filter_map(limit => limit?.room)
 }

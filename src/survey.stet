@@ -2,6 +2,7 @@
 //
 // History is replayed under the wiring that was in place. But a server will run on today's, and on
 // any that's planned, so the same readings are replayed under each of those too.
+import ./as_of { date_of, is_by }
 import ./circuit { Circuit }
 import ./headroom { allows, Headroom, Tightest }
 import ./history
@@ -11,7 +12,7 @@ import ./over_max { is_ever_over, OverMax, still_believed }
 import ./replay { Frame, Replay, replays, Snapshot }
 import ./room { is_installed, Trial }
 import ./state { Change, Reservation }
-import ./units { Window }
+import ./units { Name, Window }
 import ./unread
 
 pub data Dated { date: Moment, wired: Circuit }
@@ -161,8 +162,86 @@ proof fn a_restore_that_passes_overloads_nothing(
   claim passes(wired, seen, disproved, held + [hold], rack, 0)
 }
 
-// `tightest` has an item for each rack. `assumed_minutes` counts those in which a rack's
-// `max_watts` stood in for a missing reading.
+spec fn dates_in(wired: Circuit, seen: Snapshot, disproved: [Bool]) -> [Moment] {
+  as_of.dates(wired, seen.readings, still_believed(wired, disproved), seen.at)
+}
+
+// Whether the rack's load includes a server that was installed at `start`, in every minute and
+// under every wiring.
+pub spec fn always_includes(
+  frames: [Frame],
+  upcoming: [Dated],
+  disproved: [Bool],
+  rack: Int,
+  start: Moment,
+) -> Bool {
+  every frame in frames {
+    start <= date_of(dates_in(frame.wired, frame.seen, disproved), rack)
+      and every plan in upcoming {
+        start <= date_of(dates_in(plan.wired, frame.seen, disproved), rack)
+      }
+  }
+}
+
+// So its reservation takes no room.
+pub proof fn an_included_server_takes_no_room(
+  frames: [Frame],
+  upcoming: [Dated],
+  disproved: [Bool],
+  held: [Hold],
+  hold: Hold,
+  rack: Size,
+) {
+  require hold.until is some(start)
+    and always_includes(frames, upcoming, disproved, hold.rack, start)
+  require always_passes(frames, upcoming, disproved, held, rack, 0)
+  claim always_passes(frames, upcoming, disproved, held + [hold], rack, 0)
+
+  prove every frame in frames {
+    passes(frame.wired, frame.seen, disproved, held + [hold], rack, 0)
+  } by {
+    an_included_server_overloads_nothing(frame.wired, frame.seen, disproved, held, hold, rack)
+  }
+
+  prove every frame in frames {
+    every plan in upcoming {
+      passes(plan.wired, frame.seen, disproved, held + [hold], rack, 0)
+    }
+  } by {
+    an_included_server_overloads_nothing(plan.wired, frame.seen, disproved, held, hold, rack)
+  }
+}
+
+proof fn an_included_server_overloads_nothing(
+  wired: Circuit,
+  seen: Snapshot,
+  disproved: [Bool],
+  held: [Hold],
+  hold: Hold,
+  rack: Size,
+) {
+  require hold.until is some(start)
+    and start <= date_of(dates_in(wired, seen, disproved), hold.rack)
+  require passes(wired, seen, disproved, held, rack, 0)
+  claim passes(wired, seen, disproved, held + [hold], rack, 0)
+}
+
+spec fn are_earliest(
+  earliest: [Moment?],
+  frames: [Frame],
+  upcoming: [Dated],
+  disproved: [Bool],
+) -> Bool {
+  every rack in 0..earliest.size {
+    every start: Moment {
+      is_by(start, earliest[rack]) == always_includes(frames, upcoming, disproved, rack, start)
+    }
+  }
+}
+
+// `tightest` has an item for each rack. So has `earliest`, which is the earliest date that its load
+// was known as of. `assumed_minutes` counts those in which a rack's `max_watts` stood in for a
+// missing reading.
 pub type Survey {
   pub readonly roster: Roster,
   pub readonly upcoming: List<Dated>,
@@ -173,7 +252,10 @@ pub type Survey {
   pub readonly disproved: ProofOnly<List<Bool>>,
   pub readonly held: ProofOnly<List<Hold>>,
   headroom: Headroom,
+  earliest: List<Moment?>,
 }
+  claim @earliest.size == @roster.racks.size
+    and are_earliest(@earliest, @frames, @upcoming, @disproved)
   claim are_limits(@headroom, @frames, @upcoming, @disproved, @held)
   claim @tightest.size == @roster.racks.size
   claim every rack in 0..@tightest.size {
@@ -230,6 +312,7 @@ pub fn Survey.new(
       disproved: proof_only(disproved),
       held: proof_only(held),
       headroom: tally.headroom,
+      earliest: tally.earliest,
     }
   }
 }
@@ -246,6 +329,16 @@ pub spec fn Survey.keeps_its_promises(self, rack: Size) -> Bool {
   always_passes(@frames, @upcoming, @disproved, @held, rack, 0)
 }
 
+// Whether a server that was installed in this rack at `start` was part of its load throughout.
+pub fn Survey.includes(self, name: Name, start: Moment) -> Bool {
+  claim result == every rack, each in @roster.racks {
+    each != name or always_includes(@frames, @upcoming, @disproved, rack, start)
+  }
+
+  rack = @roster.rack_number(name) else return true
+  start <= (@earliest[rack] else return true)
+}
+
 // Counts one more reservation, just as if it had been there for the replay.
 pub fn Survey.reserve(edit self, hold: Hold) {
   require hold.until is none
@@ -256,9 +349,10 @@ pub fn Survey.reserve(edit self, hold: Hold) {
   @held = proof_only(@held + [hold])
 }
 
-// What one replay found. `over_max` has an item for each rack.
+// What one replay found. `earliest` and `over_max` have an item for each rack.
 data Tally {
   headroom: Headroom,
+  earliest: List<Moment?>,
   over_max: List<OverMax?>,
   assumed_minutes: Int,
   frames: ProofOnly<List<Frame>>,
@@ -302,16 +396,19 @@ fn replay_window(
 
   claim if succeeds and covers(disproved, result.over_max) {
     are_limits(result.headroom, result.frames, upcoming, disproved, held)
+      and result.earliest.size == roster.racks.size
+      and are_earliest(result.earliest, result.frames, upcoming, disproved)
   }
 
   var headroom = Headroom(), assumed_minutes = 0
   var found = List<OverMax?>.filled(roster.racks.size, none)
+  var earliest = List<Moment?>.filled(roster.racks.size, none)
   var minutes = Replay(changes, read_hour, roster, window)
   upcoming_slots = slots_for_each(edit headroom, upcoming)
   var slots = headroom.slots_for(minutes.wired), applied = minutes.timeline.applied
   while minutes.advance(read_hour) is some(snapshot) {
     invariant minutes.is_of(changes, roster, window)
-    invariant found.size == roster.racks.size
+    invariant found.size == roster.racks.size and earliest.size == roster.racks.size
     invariant are_slots_for_each(headroom, upcoming_slots, upcoming)
     invariant applied <= minutes.timeline.applied
     invariant if applied == minutes.timeline.applied {
@@ -323,6 +420,10 @@ fn replay_window(
       are_limits(headroom, minutes.frames, upcoming, disproved, held)
     }
 
+    invariant if covers(disproved, found) {
+      are_earliest(earliest, minutes.frames, upcoming, disproved)
+    }
+
     over_max.note(edit found, roster, minutes.wired, snapshot)
     if not are_among(found, disproved) { continue }
     if minutes.timeline.applied != applied {
@@ -330,16 +431,16 @@ fn replay_window(
       applied = minutes.timeline.applied
     }
 
-    reserved = Reserved(held, roster.racks.size, snapshot.at)
-    tighten(edit headroom, slots, minutes.wired, snapshot.at, snapshot, disproved, reserved)
-    tighten_for_each(edit headroom, upcoming_slots, upcoming, snapshot, disproved, reserved)
+    tighten(edit headroom, slots, minutes.wired, snapshot.at, snapshot, disproved, held)
+    tighten_for_each(edit headroom, upcoming_slots, upcoming, snapshot, disproved, held)
+    note_dates(edit earliest, minutes.wired, upcoming, snapshot, disproved)
     if needs_assuming(minutes.wired, snapshot, disproved)
         or upcoming.any(plan => needs_assuming(plan.wired, snapshot, disproved)) {
       assumed_minutes += 1
     }
   }
 
-  Tally { headroom, over_max: found, assumed_minutes, frames: proof_only(minutes.frames) }
+  Tally { headroom, earliest, over_max: found, assumed_minutes, frames: proof_only(minutes.frames) }
 }
 
 spec fn are_slots_for_each(headroom: Headroom, slots: [List<Size>], upcoming: [Dated]) -> Bool {
@@ -367,26 +468,50 @@ fn tighten_for_each(
   upcoming: [Dated],
   snapshot: Snapshot,
   disproved: [Bool],
-  reserved: Reserved,
+  held: [Hold],
 ) {
-  proved require are_slots_for_each(headroom, slots, upcoming) and reserved.at == snapshot.at
+  proved require are_slots_for_each(headroom, slots, upcoming)
   claim headroom.groups == old headroom.groups
   claim every trial: Trial {
     headroom.admits(trial)
       == ((old headroom).admits(trial) and every plan in upcoming {
-        passes(
-          plan.wired,
-          snapshot,
-          disproved,
-          reserved.holds + trial.extra,
-          trial.rack,
-          trial.added,
-        )
+        passes(plan.wired, snapshot, disproved, held + trial.extra, trial.rack, trial.added)
       })
   }
 
   for i, plan in upcoming {
-    tighten(edit headroom, slots[i], plan.wired, plan.date, snapshot, disproved, reserved)
+    tighten(edit headroom, slots[i], plan.wired, plan.date, snapshot, disproved, held)
+  }
+}
+
+fn dates_under(wired: Circuit, snapshot: Snapshot, disproved: [Bool]) -> List<Moment> {
+  claim result == dates_in(wired, snapshot, disproved)
+
+  as_of.each_rack(wired, snapshot.readings, over_max.believed(wired, disproved), snapshot.at)
+}
+
+fn note_dates(
+  edit earliest: List<Moment?>,
+  wired: Circuit,
+  upcoming: [Dated],
+  snapshot: Snapshot,
+  disproved: [Bool],
+) {
+  claim earliest.size == old earliest.size
+  claim every rack in 0..earliest.size {
+    every start: Moment {
+      is_by(start, earliest[rack])
+        == (is_by(start, (old earliest)[rack])
+          and start <= date_of(dates_in(wired, snapshot, disproved), rack)
+          and every plan in upcoming {
+            start <= date_of(dates_in(plan.wired, snapshot, disproved), rack)
+          })
+    }
+  }
+
+  as_of.keep_earliest(edit earliest, dates_under(wired, snapshot, disproved))
+  for plan in upcoming {
+    as_of.keep_earliest(edit earliest, dates_under(plan.wired, snapshot, disproved))
   }
 }
 
@@ -420,8 +545,8 @@ fn lay_out_upcoming(changes: [Change], roster: Roster, now: Moment) -> List<Date
 
 fn needs_assuming(wired: Circuit, snapshot: Snapshot, disproved: [Bool]) -> Bool {
   maxima = over_max.believed(wired, disproved)
-  for i, reading in snapshot.readings {
-    if reading is none and unread.stand_in(snapshot.readings, maxima, i) is not none { return true }
+  for rack in 0..maxima.size {
+    if unread.is_assumed(snapshot.readings, maxima, rack) { return true }
   }
 
   false
@@ -434,37 +559,30 @@ fn tighten(
   wiring_at: Moment,
   snapshot: Snapshot,
   disproved: [Bool],
-  reserved: Reserved,
+  held: [Hold],
 ) {
-  proved require headroom.are_slots_for(slots, wired) and reserved.at == snapshot.at
+  proved require headroom.are_slots_for(slots, wired)
   claim headroom.groups == old headroom.groups
   claim every trial: Trial {
     headroom.admits(trial)
       == ((old headroom).admits(trial)
-        and passes(
-          wired,
-          snapshot,
-          disproved,
-          reserved.holds + trial.extra,
-          trial.rack,
-          trial.added,
-        ))
+        and passes(wired, snapshot, disproved, held + trial.extra, trial.rack, trial.added))
   }
 
   unwired = snapshot.unwired.sum(found => Int(found.watts))
   maxima = over_max.believed(wired, disproved)
-  rooms = room.rooms(wired, snapshot.readings, maxima, unwired, reserved)
+  known = as_of.each_rack(wired, snapshot.readings, maxima, snapshot.at)
+  rooms = room.rooms(wired, snapshot.readings, maxima, unwired, Reserved(held, known))
   spec groups = headroom.groups_in(slots)
   prove every trial: Trial {
     room.all_fit(groups, rooms, trial)
-      == passes(wired, snapshot, disproved, reserved.holds + trial.extra, trial.rack, trial.added)
+      == passes(wired, snapshot, disproved, held + trial.extra, trial.rack, trial.added)
   } by {
     prove every racks in wired.fed {
-      holds.reserved_in(racks, reserved.holds + trial.extra, snapshot.at)
-        == holds.reserved_in(racks, reserved.holds, snapshot.at)
-          + holds.total_in(racks, trial.extra)
+      holds.reserved_in(racks, held + trial.extra, known)
+        == holds.reserved_in(racks, held, known) + holds.total_in(racks, trial.extra)
     } by {
-      holds.waiting_holds_add(racks, reserved.holds, trial.extra, snapshot.at)
+      holds.waiting_holds_add(racks, held, trial.extra, known)
     }
   }
 

@@ -3,7 +3,7 @@
 // `readings` has an item for each cord, and `maxima` one for each rack. Rack n has cords 2n and
 // 2n + 1.
 import ./flow { is_read, watts_read }
-import ./layout { partner_index }
+import ./layout { cord_index, partner_index }
 import ./units { Watts }
 
 spec fn partner_of(cord: Int) -> Int {
@@ -41,6 +41,21 @@ pub fn stand_in(readings: [Watts?], maxima: [Watts?], cord: Size) -> Watts? {
     some(watts) => most - watts
     none => most
   }
+}
+
+// Whether the rack's maximum stands in for either of its readings.
+pub spec fn stands_in(readings: [Watts?], maxima: [Watts?], rack: Int) -> Bool {
+  maxima.get(rack) is some(some(most))
+    and (not is_read(readings, rack * 2) or not is_read(readings, rack * 2 + 1))
+    and watts_read(readings, rack * 2) + watts_read(readings, rack * 2 + 1) <= most
+}
+
+pub fn is_assumed(readings: [Watts?], maxima: [Watts?], rack: Size) -> Bool {
+  claim result == stands_in(readings, maxima, rack)
+
+  (a, b) = (cord_index(rack, :a), cord_index(rack, :b))
+  (readings[a] is none and stand_in(readings, maxima, a) is not none)
+    or (readings[b] is none and stand_in(readings, maxima, b) is not none)
 }
 
 pub spec fn are_ascending(cords: [Int]) -> Bool {

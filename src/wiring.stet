@@ -7,7 +7,10 @@ import ./units { Name, Side, SomeWatts, Watts }
 pub data Breaker { fed_by: Name?, rating_watts: Watts }
 
 // The breaker that each of a rack's two cords is plugged into, and the most that it can draw.
-pub data Rack { a: Name?, b: Name?, max_watts: SomeWatts? }
+// `max_set_at` is the date of the latest change that set that.
+pub data Rack { a: Name?, b: Name?, max_watts: SomeWatts?, max_set_at: Moment? = none }
+
+pub Rack is Json { skip max_set_at }
 
 pub type Wiring {
   pub readonly breakers: Map<Name, Breaker> = Map(),
@@ -99,14 +102,14 @@ pub spec fn Wiring.grew_from(self, before: Wiring, edits: [Edit]) -> Bool {
 }
 
 // Returns the wiring after these edits, or none if they can't be made. Only claims call this.
-pub fn Wiring.edited(self, edits: [Edit]) -> Wiring? {
+pub fn Wiring.edited(self, edits: [Edit], at: Moment) -> Wiring? {
   var after = copy self
-  after.apply(edits) catch _ { return none }
+  after.apply(edits, at) catch _ { return none }
   after
 }
 
-// Makes one change's edits in order. After a failure, some of them may have been made.
-pub fn Wiring.apply(edit self, edits: [Edit]) {
+// Makes the edits of one change, dated `at`, in order. After a failure, some may have been made.
+pub fn Wiring.apply(edit self, edits: [Edit], at: Moment) {
   claim if succeeds and (old self).supplies() <= 2 { @supplies() <= 2 }
   claim if succeeds { @grew_from(old self, edits) }
 
@@ -114,7 +117,7 @@ pub fn Wiring.apply(edit self, edits: [Edit]) {
     invariant @supplies() <= (old self).supplies()
       or any i in 0..done { edits[i] is :add_supply(_) }
 
-    @apply_one(step)
+    @apply_one(step, at)
   }
 
   // This comes last, so that one change can put in a new supply and then take out the old one.
@@ -125,7 +128,7 @@ pub fn Wiring.apply(edit self, edits: [Edit]) {
   }
 }
 
-fn Wiring.apply_one(edit self, step: Edit) {
+fn Wiring.apply_one(edit self, step: Edit, at: Moment) {
   claim @grew_from(old self, [step])
   claim step is :add_supply(_) or @supplies() <= (old self).supplies()
 
@@ -156,6 +159,7 @@ fn Wiring.apply_one(edit self, step: Edit) {
       edit rack = @racks.get(limited.name)
         else fail Fault { problem: :no_such_rack, name: limited.name }
       rack.max_watts = limited.max_watts
+      rack.max_set_at = at
     }
     :remove_rack(gone) => {
       check_that(@racks.swap_remove(gone.name) is not none, :no_such_rack, gone.name)
@@ -193,7 +197,13 @@ fn Wiring.plug(edit self, rack: Plugged) {
   check_that(rack.a is not none or rack.b is not none, :no_cords, rack.name)
   if rack.a is some(name) { check_that(@breakers.has(name), :no_such_breaker, name) }
   if rack.b is some(name) { check_that(@breakers.has(name), :no_such_breaker, name) }
-  @racks[rack.name] = Rack { a: rack.a, b: rack.b, max_watts: @racks.get(rack.name)?.max_watts }
+  was = @racks.get(rack.name)
+  @racks[rack.name] = Rack {
+    a: rack.a,
+    b: rack.b,
+    max_watts: was?.max_watts,
+    max_set_at: was?.max_set_at,
+  }
 }
 
 fn Wiring.feeds_anything(self, name: Name) -> Bool {

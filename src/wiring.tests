@@ -8,8 +8,8 @@ const two_trees = `
 
 fn edited(edits: Str) -> Wiring {
   var wiring = Wiring {}
-  wiring.apply(json.decode<List<Edit>>("[{two_trees}]"))
-  wiring.apply(json.decode<List<Edit>>("[{edits}]"))
+  wiring.apply(json.decode<List<Edit>>("[{two_trees}]"), Moment.epoch())
+  wiring.apply(json.decode<List<Edit>>("[{edits}]"), Moment.epoch())
   wiring
 }
 
@@ -80,7 +80,7 @@ test "whatever is accepted, everything hangs from one of at most two supplies" (
   var wiring = Wiring {}
   for draw in draws {
     var next = copy wiring
-    next.apply([draw.to_edit()]) catch _ { continue }
+    next.apply([draw.to_edit()], Moment.epoch()) catch _ { continue }
     wiring = next
     expect wiring.breakers.count((_, breaker) => breaker.fed_by is none) <= 2
     for name, _ in wiring.breakers { expect wiring.reaches_a_supply(name, 4) }

@@ -1,0 +1,51 @@
+// The date that each rack's load is known as of. A server that was installed after that date isn't
+// part of the load, so its reservation still has to count.
+import ./circuit { Circuit }
+import ./units { Watts }
+import ./unread { stands_in }
+
+// That's the minute of the readings. But a maximum that stands in knows nothing of what was
+// installed after it was set.
+pub spec fn dates(wired: Circuit, readings: [Watts?], maxima: [Watts?], at: Moment) -> [Moment] {
+  range_list(0, wired.max_set_at.size).map<Moment>(rack => {
+    if stands_in(readings, maxima, rack) and wired.max_set_at[rack] is some(set) and set < at {
+      set
+    } else {
+      at
+    }
+  })
+}
+
+pub fn each_rack(wired: Circuit, readings: [Watts?], maxima: [Watts?], at: Moment) -> List<Moment> {
+  claim result == dates(wired, readings, maxima, at)
+
+  List.filled_by<Moment>(wired.max_set_at.size, rack => {
+    if unread.is_assumed(readings, maxima, rack) {
+      min(at, wired.max_set_at[rack] else panic("a rack with a maximum is wired"))
+    } else {
+      at
+    }
+  })
+}
+
+pub spec fn date_of(known: [Moment], rack: Int) -> Moment { known.get(rack) else Moment.epoch() }
+
+pub spec fn is_by(start: Moment, earliest: Moment?) -> Bool {
+  if earliest is some(date) { start <= date } else { true }
+}
+
+// Both lists have an item for each rack.
+pub fn keep_earliest(edit earliest: List<Moment?>, known: [Moment]) {
+  claim earliest.size == old earliest.size
+  claim every rack in 0..earliest.size {
+    every start: Moment {
+      is_by(start, earliest[rack])
+        == (is_by(start, (old earliest)[rack]) and start <= date_of(known, rack))
+    }
+  }
+
+  for rack in 0..earliest.size {
+    if earliest[rack] is some(date) and date <= known[rack] { continue }
+    earliest[rack] = known[rack]
+  }
+}
