@@ -1794,6 +1794,51 @@ test "a server that ran throughout its window needs its room back under an older
   })
 }
 
+// Cancels a reservation, and returns the status of restoring it straight away.
+fn undo_cancelling(name: Str) -> Int {
+  id = id_of(name)
+  expect cancel(id).status() == 204
+  restore(id).status()
+}
+
+test "a mistaken cancellation is undone though a reading was struck, or a rack added" {
+  with_planned_site(() => {
+    expect reserve([server("s1", 2000, "r1")]).status() == 201
+    expect electrician().delete("/racks/r3/readings?{between("12:00", "12:01")}").status() == 204
+    expect undo_cancelling("s1") == 204 and all_rooms("12:01", "12:02")[0] == "r1 1000"
+
+    added =
+      `{"at":"2027-03-01T00:00:00Z","edits":[{"type":"add_rack","name":"r4","a":"a2","b":"b2"}]}`
+    expect electrician().post("/changes", added).status() == 201
+    expect undo_cancelling("s1") == 204 and risks("12:01", "12:02") == ["s1 in r1 missing_readings"]
+  })
+}
+
+test "a mistaken cancellation of a running server is undone, and its breaker isn't overbooked" {
+  with_planned_site(() => {
+    expect reserve([server("s1", 2000, "r1")]).status() == 201
+    expect install(id_of("s1"), day("12:02")).status() == 204
+    post_racks("12:02", r1: 1000, r2: 500, r3: 750)
+    expect reserve_by("12:02", "12:03", server("s2", 1500, "r2")).status() == 201
+    expect undo_cancelling("s1") == 204
+    expect conflict_in(reserve([server("s3", 1500, "r1")])) == "s3 too_little_room"
+  })
+}
+
+test "room that went to another reservation or restore is refused, even after a kill" {
+  with_planned_site(() => {
+    id = cancelled_s1()
+    expect reserve([server("s2", 2000, "r2")]).status() == 201
+    expect conflict_in(restore(id)) == "s1 too_little_room"
+    kill()
+    start([])
+    expect conflict_in(restore(id)) == "s1 too_little_room"
+
+    expect cancel(id_of("s2")).status() == 204 and restore(id).status() == 204
+    expect conflict_in(restore(id_of("s2"))) == "s2 too_little_room" and all_rooms()[0] == "r1 1000"
+  })
+}
+
 // Sends each route a request that works, for the search below to vary.
 fn use_every_route(name: Str) -> Customer {
   _ = change("00:00", small_site)
