@@ -1,5 +1,6 @@
 // These tests run the real server on a simulated network, disk and clock.
 import json
+import random
 import tasks
 import url
 import server/access_test { Customer }
@@ -1836,6 +1837,79 @@ test "room that went to another reservation or restore is refused, even after a 
 
     expect cancel(id_of("s2")).status() == 204 and restore(id).status() == 204
     expect conflict_in(restore(id_of("s2"))) == "s2 too_little_room" and all_rooms()[0] == "r1 1000"
+  })
+}
+
+// What a planner could tell from the order of the requests. Each server takes 1,500 of r1's 3,000
+// watts. `events` has a reservation's number each time that it's made, cancelled or restored.
+type Diary {
+  ids: List<Text> = [],
+  in_force: Set<Int> = Set(),
+  events: List<Int> = [],
+  is_struck: Bool = false,
+}
+
+fn Diary.has_room(self) -> Bool { @in_force.size < 2 and not @is_struck }
+
+fn Diary.reserve(edit self) {
+  n = @ids.size
+  reply = reserve([server("s{n}", 1500, "r1")])
+  expect reply.status() == if @has_room() { 201 } else { 409 }
+  if not @has_room() { return }
+  @ids += each_reserved(reply, "id")
+  _ = @in_force.add(n)
+  @events.push(n)
+}
+
+fn Diary.cancel(edit self, n: Int) {
+  expect cancel(@ids[n]).status() == 204
+  if @in_force.swap_remove(n) { @events.push(n) }
+}
+
+fn Diary.restore(edit self, n: Int) {
+  latest = @events.find_last_where(event => event == n) else panic("it was made")
+  is_judged = not @in_force.has(n) and @events[latest..].any(other => @in_force.has(other))
+  is_allowed = not is_judged or @has_room()
+  expect restore(@ids[n]).status() == if is_allowed { 204 } else { 409 }
+  if is_allowed and @in_force.add(n) { @events.push(n) }
+}
+
+fn Diary.strike_or_mend(edit self) {
+  if @is_struck {
+    post_racks("12:00", r3: 750)
+  } else {
+    expect electrician().delete("/racks/r3/readings?{between("12:00", "12:01")}").status() == 204
+  }
+
+  @is_struck = not @is_struck
+}
+
+test "a restore is judged just if another has come into force since, whatever the clock says" {
+  var rng = random.new(each(0..12))
+  with_planned_site(() => {
+    var diary = Diary {}
+    for _ in 0..2 { diary.reserve() }
+    for _ in 0..40 {
+      n = rng.below(diary.ids.size)
+      match rng.below(12) {
+        0 => diary.reserve()
+        1..=3 => diary.cancel(n)
+        4..=7 => diary.restore(n)
+        8 => diary.strike_or_mend()
+        9 => scenarios.move_clock(1m * (rng.below(21) - 15))
+        10 if diary.in_force.has(n) => expect install(diary.ids[n], day("12:02")).status() == 204
+        11 if diary.in_force.has(n) => {
+          before = all_rooms("12:01", "12:02")
+          diary.cancel(n)
+          diary.restore(n)
+          expect diary.in_force.has(n) and all_rooms("12:01", "12:02") == before
+        }
+        else => {
+          kill()
+          start([])
+        }
+      }
+    }
   })
 }
 
