@@ -1,13 +1,5 @@
 # Notes
 
-## Open question for the owner
-
-**Should a restore be refused when its room has gone?** It is, with 409. The ticket refuses only a
-name that's taken, but a cancelled reservation's room can be given to another server, and rule 12
-says that room is never promised twice. So the planner has to make room first, even for a server
-that's already running. The other way is to restore it anyway and let `at_risk` show the clash,
-which would take an exception to rule 12.
-
 ## Rules that must always hold
 
 1. A breaker's load is the exact sum of what it fed at that minute, under the wiring then in place.
@@ -26,14 +18,18 @@ which would take an exception to rule 12.
 9. A load whose readings are all there is called exact.
 10. A request with a query name that isn't understood gets no report and changes nothing.
 11. No recommendation rests on a maximum that the window's readings disprove.
-12. Room is never promised twice. A server is recommended, reserved or restored only if it survives
-    every single failure replayed together with every reservation that counts, however requests
-    overlap.
+12. Room is never promised twice. A server is recommended or reserved only if it survives every
+    single failure replayed together with every reservation that counts, however requests overlap.
+    So is one restored, if another reservation that's in force was made or restored since it was
+    cancelled.
 13. A request reserves all its servers or none, and an acknowledged reservation is never lost.
 14. A reservation never alters a measured load, and never gets a change or a reading refused.
-15. A restore alters nothing on record but that one reservation's `cancelled` and `restored`.
+15. A restore alters nothing on record but that one reservation's `cancelled` and `restored`, and its
+    place in the order of events.
 16. An acknowledged restore is never lost.
 17. Installing a server frees no room where an older maximum stands in for its rack.
+18. Cancelling a reservation and restoring it straight away always works, and leaves every room as
+    it was.
 
 ## Other rules
 
@@ -84,19 +80,21 @@ which would take an exception to rule 12.
   minute is tried on, by that wiring's maximum.
 - A maximum is dated by the latest `set_max_watts` for its rack, even one that repeats the figure.
   Moving the rack doesn't renew it.
-- A restore is judged by the reservation's own window, as the readings, the wiring and the other
-  reservations now are. With it counted again, its rack has to be one that `/placements` would
-  recommend for 0 more watts, or refuse only as `removal_planned`. One that was installed by the
-  start of its window, and counts in none of its minutes, isn't refused for its rack.
+- Whether a reservation was made or restored since a cancellation goes by the order that they were
+  saved in, and not by the clock. It may be in any rack. Two that were both saved before that order
+  was kept go by their times, and a tie has the restore judged.
+- A judged restore is replayed as the readings, the wiring and the other reservations now are. With
+  it counted again, its rack has to be one that `/placements` would recommend for 0 more watts, or
+  refuse only as `removal_planned`. One that was installed by the start of its window, and counts in
+  none of its minutes, isn't refused for its rack.
 - A request's servers are taken in order, each as `/placements` would judge it with the earlier ones
   reserved. One with no `rack` gets the head of `recommended`, and no other arrangement is tried.
 - A server's name is taken while its reservation isn't cancelled, even once it's installed. A
   restore gets `already_reserved` before any refusal about its rack.
-- Requests to reserve or restore take turns, so a short one can wait for a long one. Nothing else
-  waits for them, and nor does a restore whose id is unknown, whose name is taken or whose
-  reservation isn't cancelled. One is judged again if, before it's saved, the wiring is changed or
-  an installation is corrected to a later minute. Like a report, it reads each hour's readings as it
-  reaches them.
+- Requests to reserve and judged restores take turns, so a short one can wait for a long one.
+  Nothing else waits for them, and nor does a restore whose name is taken. One is judged again if,
+  before it's saved, the wiring is changed, a reservation is restored, or an installation is
+  corrected to a later minute. Like a report, it reads each hour's readings as it reaches them.
 - `installed_at` may be any minute up to the current one, even from before the reservation, with no
   allowance for a fast clock. A future minute gets 400 before a 404 or a 409. `installed` is from
   the latest post, `restored` from the latest restore that took a cancellation back, and `cancelled`

@@ -1573,7 +1573,7 @@ test "a restore is refused while another server has its room" {
   })
 }
 
-test "a restore is refused if its rack no longer survives, but not if it's only due to go" {
+test "a judged restore is refused if its rack no longer survives, but not if it's only due to go" {
   (edit_sent, reason) = each<(Str, Str)>(
     (`{"type":"set_rating","name":"b1","rating_watts":3999}`, "too_little_room"),
     (`{"type":"add_rack","name":"r4","a":"a1","b":"b1"}`, "missing_readings"),
@@ -1583,12 +1583,21 @@ test "a restore is refused if its rack no longer survives, but not if it's only 
 
   with_planned_site(() => {
     id = cancelled_s1()
+    expect reserve([server("s2", 1, "r3")]).status() == 201
     changed = change("13:00", edit_sent)
-    expect conflict_in(restore(id)) == "s1 {reason}" and standings() == ["s1 cancelled"]
+    expect conflict_in(restore(id)) == "s1 {reason}" and standings() == ["s1 cancelled", "s2"]
     expect withdraw(changed).status() == 204
 
     expect plan(2099, `{"type":"remove_rack","name":"r1"}`).status() == 201
     expect restore(id).status() == 204 and risks() == ["s1 in r1 removal_planned"]
+  })
+}
+
+test "a restore that isn't judged is saved even if its rack has gone" {
+  with_planned_site(() => {
+    id = cancelled_s1()
+    expect change("13:00", `{"type":"remove_rack","name":"r1"}`).status() == 201
+    expect restore(id).status() == 204 and risks() == ["s1 in r1 no_such_rack"]
   })
 }
 
@@ -1663,8 +1672,10 @@ test "of restores and reservations at once for the same room or name, only those
 
 // This is short, so it's tried in more orders than the one above.
 test "of a restore and a reservation at once for the same room, just one is saved" {
+  is_judged = each(false, true)
   with_planned_site(() => {
     id = cancelled_s1()
+    if is_judged { expect reserve([server("s3", 1, "r3")]).status() == 201 }
     statuses = simulate(only: [], () => {
       tasks.all(() => restore(id).status(), () => reserve([server("s2", 2000, "r2")]).status())
     })
@@ -1675,27 +1686,42 @@ test "of a restore and a reservation at once for the same room, just one is save
 }
 
 test "the same restore may be sent several times at once" {
+  is_judged = each(false, true)
   with_planned_site(() => {
     id = cancelled_s1()
+    if is_judged { expect reserve([server("s2", 1, "r3")]).status() == 201 }
     expect simulate(only: [], () => tasks.map_index(3, _ => restore(id).status()))
       == [204, 204, 204]
-    expect standings() == ["s1 restored"] and all_rooms()[0] == "r1 1000"
+    expect standings() == if is_judged { ["s1 restored", "s2"] } else { ["s1 restored"] }
+    expect all_rooms()[0] == "r1 1000"
   })
 }
 
 test "whatever fails, a restore is saved whole or not at all, and kept once acknowledged" {
+  rivals = each<List<Text>>([], ["s2"])
   with_planned_site(() => {
     id = cancelled_s1()
+    for name in rivals { expect reserve([server(name, 1, "r3")]).status() == 201 }
     reply = simulate(() => restore(id))
-    saved = standings()
-    expect saved == ["s1 restored"] or (saved == ["s1 cancelled"] and reply.end is not :status(204))
-    expect restore(id).status() == 204 and standings() == ["s1 restored"]
+    saved = standings()[0]
+    expect saved == "s1 restored" or (saved == "s1 cancelled" and reply.end is not :status(204))
+    expect standings()[1..] == rivals
+    expect restore(id).status() == 204 and standings() == ["s1 restored"] + rivals
   })
 }
 
-test "a restore waits its turn behind a long request to reserve, and doesn't take its room" {
+test "a restore that isn't judged goes ahead of a long request, which doesn't take its room" {
   with_bounded_site(() => {
     id = cancelled_s1()
+    (reply, overlapped) = reserve_slowly(() => { expect restore(id).status() == 204 })
+    expect overlapped and conflict_in(reply) == "slow too_little_room"
+  })
+}
+
+test "a judged restore waits its turn behind a long request to reserve, and doesn't take its room" {
+  with_bounded_site(() => {
+    id = cancelled_s1()
+    expect reserve([server("s2", 1, "r3")]).status() == 201
     (reply, _) = reserve_slowly(() => { expect conflict_in(restore(id)) == "s1 too_little_room" })
     expect reply.status() == 201
   })
@@ -1718,7 +1744,7 @@ test "a restore is judged again if its room is taken during its replay" {
   is_rewired = each(false, true)
   with_bounded_site(() => {
     id = each_reserved(planner().post("/reservations", slow_request()), "id")[0]
-    expect cancel(id).status() == 204
+    expect cancel(id).status() == 204 and reserve([server("s2", 1, "r3")]).status() == 201
     (reply, overlapped) = post_slowly("/reservations/{id}/restore", "", () => {
       if is_rewired {
         expect plan(2099, `{"type":"set_rating","name":"b1","rating_watts":4999}`).status() == 201

@@ -6,6 +6,7 @@ import semaphore
 import tasks
 import server/http { Created, Reply, Request, Response }
 import server/saved_state { Tx }
+import server/store
 import server/verbs { Verbs }
 import ./access { Planner, Reader }
 import ./booking { Refusal, Server }
@@ -122,7 +123,7 @@ fn save(edit state: State, edit tx: Tx, wanted: Wanted, judged: Judged) -> Booke
   var saved = List<Booked>()
   for i, Server { name, watts, .. } in wanted.servers {
     (id, rack) = (tx.new_id(), judged.racks[i])
-    state.reservations.insert(id, Reservation { name, rack, watts, from, to, posted })
+    state.reservations.insert(id, Reservation { name, rack, watts, from, to, posted, serial: id })
     saved.push(Booked { id, name, rack, watts })
   }
 
@@ -180,16 +181,15 @@ fn cancel(planner: Planner, request: Request, id: Str) -> Response {
     found = error.found(state.reservations.get(id))
     if found.cancelled is none {
       cancelled = Signature { by: tx.user_id, at: tx.now }
-      state.reservations.put(id, Reservation { ..found, cancelled })
+      state.reservations.put(id, Reservation { ..found, cancelled, serial: tx.new_id() })
     }
 
     http.empty(204)
   })
 }
 
-// Restoring takes room again, so it's judged and saved as reserving is. But it's first tried with
-// no answer, so that one which is refused or does nothing, whatever the room, needn't wait for a
-// turn.
+// If its room may have gone to another, a restore is judged and saved as reserving is. But it's
+// first tried with no answer, so that any other needn't wait for a turn.
 fn restore(planner: Planner, request: Request, id: Str) -> Response {
   try_restoring(planner, request, id, none) else in_turn(
     () => loop {
@@ -234,11 +234,23 @@ fn try_restoring(planner: Planner, request: Request, id: Str, answer: Answer?) -
   }
 }
 
+spec fn has_rival(state: State, cancelled: Reservation) -> Bool {
+  any id: Text {
+    state.reservations.row(id) is some(other) and other.is_rival_of(cancelled)
+  }
+}
+
+fn needs_judging(state: State, cancelled: Reservation) -> Bool {
+  claim result == has_rival(state, cancelled)
+
+  state.reservations.all().to_list().any(((_, other)) => other.is_rival_of(cancelled))
+}
+
 // Restoring one that isn't cancelled does nothing.
 fn save_restored(edit state: State, edit tx: Tx, id: Str, answer: Answer?) {
   spec was = old state.reservations.row(id)
 
-  // Nothing on record is altered but this reservation's `cancelled` and `restored`.
+  // Nothing on record is altered but this reservation's `cancelled`, `restored` and `serial`.
   claim identical(state, State { ..old state, reservations: state.reservations })
   claim every other: Text {
     if other != id {
@@ -247,31 +259,41 @@ fn save_restored(edit state: State, edit tx: Tx, id: Str, answer: Answer?) {
   }
 
   claim if succeeds and was is some(before) and before.cancelled is not none {
-    state.reservations.row(id) == Reservation {
-      ..before,
-      cancelled: none,
-      restored: Signature { by: tx.user_id, at: tx.now },
-    }
+    state.reservations.row(id) is some(after)
+      and after == Reservation {
+        ..before,
+        cancelled: none,
+        restored: Signature { by: tx.user_id, at: tx.now },
+        serial: after.serial,
+      }
   } else {
     state.reservations.row(id) == was
   }
 
-  // It counts again only if it was judged as it is, beside all that counts now.
-  claim if state.reservations.row(id) != was {
+  // If it has a rival, it counts again only if it was judged as it is, beside all that counts now.
+  claim if was is some(before)
+      and has_rival(old state, before)
+      and state.reservations.row(id) != was {
     answer is some(:fits(judged))
       and judged.reservations.get(id) == was
       and judged.has_counted(old state)
+  }
+
+  // If it has none, only its name can stop it.
+  claim if fails and was is some(before) and not has_rival(old state, before) {
+    last store.Table.has_conflict returned true
   }
 
   found = error.found(state.reservations.get(id))
   if found.cancelled is none { return }
 
   restored = Signature { by: tx.user_id, at: tx.now }
-  row = Reservation { ..found, cancelled: none, restored }
+  row = Reservation { ..found, cancelled: none, restored, serial: tx.new_id() }
   if state.reservations.has_conflict(id, row) {
     fail conflict(Refusal { name: found.name, problem: :already_reserved })
   }
 
+  if not needs_judging(state, found) { return state.reservations.put(id, row) }
   match answer {
     some(:fits(judged)) if judged.reservations.get(id) == found and judged.still_holds(state) =>
       state.reservations.put(id, row)
@@ -310,6 +332,7 @@ fn list(_: Reader, request: Request, paging: Paging) -> ReservationList {
         installed,
         cancelled,
         restored,
+        ..,
       } = row
 
       some(Listed {

@@ -30,7 +30,8 @@ ChangeIndexes is store.Indexes<Text, Change> {
 
 // Room that's kept for a server, which was judged by the readings from `from` up to `to`.
 // `installed_at` is the minute that it began to draw power. One that's cancelled stays on record,
-// and can be restored.
+// and can be restored. `serial` is a new id each time that it's made, cancelled or restored, which
+// puts those in order whatever the clock says. It's empty in a row that's older than the field.
 pub data Reservation {
   name: Name,
   rack: Name,
@@ -42,6 +43,20 @@ pub data Reservation {
   installed: Signature? = none,
   cancelled: Signature? = none,
   restored: Signature? = none,
+  serial: Text = "",
+}
+
+fn Reservation.last_signed(self) -> Moment { (@cancelled else @restored else @posted).at }
+
+// Whether this came into force after that one was cancelled, and so may have been given its room.
+// Two old rows have only their times to go by, and a tie counts.
+pub fn Reservation.is_rival_of(self, other: Reservation) -> Bool {
+  if @cancelled is not none { return false }
+  if @serial == other.serial {
+    @last_signed() >= other.last_signed()
+  } else {
+    @serial > other.serial
+  }
 }
 
 // Whether this is still the reservation that was posted, and is no less installed than it was. All
@@ -49,15 +64,17 @@ pub data Reservation {
 fn Reservation.follows(self, was: Reservation) -> Bool {
   if was.cancelled is not none {
     return @restored is not none
-      and self == Reservation { ..was, cancelled: none, restored: @restored }
+      and self == Reservation { ..was, cancelled: none, restored: @restored, serial: @serial }
   }
 
   (was.installed_at is none or @installed_at is not none)
+    and (@cancelled is not none or @serial == was.serial)
     and self == Reservation {
       ..was,
       installed_at: @installed_at,
       installed: @installed,
       cancelled: @cancelled,
+      serial: @serial,
     }
 }
 

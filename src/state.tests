@@ -212,6 +212,32 @@ test "only a restore alters the record of one" {
   })
 }
 
+test "installing a reservation doesn't make it newer" {
+  renewed = Reservation { ..some_reservation, serial: "2" }
+  expect not may_replace(:planner, some_reservation, Reservation {
+    ..renewed,
+    installed_at: minute(1),
+  })
+
+  expect may_replace(:planner, some_reservation, Reservation { ..renewed, cancelled: signed })
+}
+
+fn signed_at(n: Int) -> Signature { Signature { by: "planner:pat", at: minute(n) } }
+
+test "rows without a serial are put in order by their times, and before every row with one" {
+  n = each(4, 5, 6)
+  cancelled = Reservation { ..some_reservation, cancelled: signed_at(5), restored: signed_at(1) }
+  other = each(
+    Reservation { ..some_reservation, posted: signed_at(n) },
+    Reservation { ..some_reservation, restored: signed_at(n) },
+  )
+
+  expect other.is_rival_of(cancelled) == (n >= 5)
+  expect not Reservation { ..other, cancelled: signed_at(7) }.is_rival_of(cancelled)
+  expect Reservation { ..other, serial: "1" }.is_rival_of(cancelled)
+  expect not other.is_rival_of(Reservation { ..cancelled, serial: "1" })
+}
+
 test "a name is taken until its reservation is cancelled" {
   var state = State {}
   state.reservations.insert("1", Reservation { ..some_reservation, cancelled: signed })

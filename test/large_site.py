@@ -164,10 +164,11 @@ def check_reservations():
         reserved = sum(each["watts"] for each in made if each["rack"] == rack)
         assert 0 <= room[rack] == CIRCUIT_WATTS - peak - reserved
 
-    # A restore replays the whole window again, and leaves every room as it was.
-    first = f"/reservations/{made[0]['id']}"
-    call("planner", f"{first}/cancel", method="POST")
-    report(f"{first}/restore", method="POST")
+    # The first restore makes the second replay the whole window. They leave every room as it was.
+    for each in made[:2]:
+        call("planner", f"/reservations/{each['id']}/cancel", method="POST")
+    for each in made[:2]:
+        report(f"/reservations/{each['id']}/restore", method="POST")
     assert undated(call("planner", path), asked_at) == undated(found, asked_at)
 
     for each in made:
