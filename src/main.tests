@@ -1939,6 +1939,31 @@ test "a restore is judged just if another has come into force since, whatever th
   })
 }
 
+test "a body or a query value that would be ignored is refused, and changes nothing" {
+  with_planned_site(() => {
+    expect reserve([server("s1", 2000, "r1")]).status() == 201
+    s1 = "/reservations/{id_of("s1")}"
+    site = "/changes/{planner().get("/changes").text_at("changes.0.id")}"
+    load = "/load?at={day("12:01")}"
+    strike = "/racks/r3/readings?{between("12:00", "12:01")}"
+    expect is_unknown_name(electrician().call("DELETE", strike, `{"cord": "a"}`), "cord")
+    expect is_unknown_name(planner().post("{s1}/cancel", `{"watts": 500}`), "watts")
+    expect is_unknown_name(planner().post("{s1}/restore", `{"rack": "r3"}`), "rack")
+    expect is_unknown_name(electrician().post("{site}/withdraw", `{"dry_run": true}`), "dry_run")
+    expect is_unknown_name(planner().call("GET", load, `{"without": "A"}`), "without")
+
+    for body in ["[1]", "yes"] { expect planner().post("{s1}/cancel", body).status() == 400 }
+    for path in ["{load}&without=", "/wiring?at="] { expect planner().get(path).status() == 400 }
+    for path in ["/reservations", "/changes", "/strikes"] {
+      expect planner().get("{path}?cursor=zz").status() == 400
+    }
+
+    expect planner().get("/strikes").int_at("strikes.size") == 0
+    expect all_rooms() == ["r1 1000", "r2 1000", "r3 3500"]
+    expect planner().post("{s1}/cancel", `{}`).status() == 204 and standings() == ["s1 cancelled"]
+  })
+}
+
 // Sends each route a request that works, for the search below to vary.
 fn use_every_route(name: Str) -> Customer {
   _ = change("00:00", small_site)
