@@ -86,7 +86,7 @@ test "a change needs a whole minute, an edit and good values" {
   })
 }
 
-// `query` has every name that the route takes.
+// `query` has every name that the route takes. NEXT stands for the cursor of its second page.
 data Route { method: Text, path: Text, roles: List<Text>, query: Text = "" }
 
 const an_hour = "from=2027-02-28T01:00:00Z&to=2027-02-28T02:00:00Z"
@@ -104,27 +104,28 @@ const routes: List<Route> = [
   Route { method: "POST", path: "/reservations/1/install", roles: ["planner"] },
   Route { method: "POST", path: "/reservations/1/cancel", roles: ["planner"] },
   Route { method: "POST", path: "/reservations/1/restore", roles: ["planner"] },
-  read_route("/reservations", "cursor=&limit=1"),
+  read_route("/reservations", "cursor=NEXT&limit=1"),
   read_route("/racks/r1/readings", an_hour),
   read_route("/load", "at=2027-02-28T01:00:00Z&without=A"),
   read_route("/peaks", an_hour),
   read_route("/overloads", "{an_hour}&limit=1"),
   read_route("/gaps", "{an_hour}&limit=1"),
   read_route("/placements", "{an_hour}&watts=1"),
-  read_route("/strikes", "cursor=&limit=1"),
-  read_route("/changes", "cursor=&limit=1"),
+  read_route("/strikes", "cursor=NEXT&limit=1"),
+  read_route("/changes", "cursor=NEXT&limit=1"),
   read_route("/wiring", "at=2027-02-28T01:00:00Z"),
 ]
 
 test "each route is open only to its roles" {
-  query = each("", "?unknown=1")
+  (query, body) =
+    each<(Str, Str)>(("", ""), ("?unknown=1", ""), ("?at=", ""), ("", `{"x":1}`), ("", "yes"))
   with_site(() => {
     for route in routes {
       (method, path) = (route.method, route.path + query)
-      expect anonymous().call(method, path, "").status() == 401
-      expect client("stranger").call(method, path, "").status() == 401
+      expect anonymous().call(method, path, body).status() == 401
+      expect client("stranger").call(method, path, body).status() == 401
       for role in ["meter", "planner", "electrician"] {
-        status = client(role).call(method, path, "").status()
+        status = client(role).call(method, path, body).status()
         expect status != 401 and (status == 403) == not route.roles.has(role)
       }
     }
@@ -312,7 +313,8 @@ fn post_minute(clock: Str, watts: Int) {
 }
 
 fn load_at(clock: Str, without: Str = "") -> Reply {
-  planner().get("/load?at={day(clock)}&without={without}")
+  path = "/load?at={day(clock)}"
+  planner().get(if without == "" { path } else { "{path}&without={without}" })
 }
 
 test "a load is summed under the wiring of its own minute" {
@@ -870,9 +872,9 @@ test "a write with an unknown query name changes nothing" {
   })
 }
 
-// Sends the route a body that it would accept.
-fn Route.call(self, query: Str) -> Reply {
-  body = match (@method[..], @path[..]) {
+// Returns a body that the route would accept, which is empty if it takes none.
+fn Route.body(self) -> Text {
+  match (@method[..], @path[..]) {
     ("POST", "/changes") =>
       `{"at":"2027-02-28T05:00:00Z","edits":[{"type":"set_rating","name":"A","rating_watts":1}]}`
     ("POST", "/readings") => `{"readings":[{"rack":"r1","at":"2027-02-28T05:00:00Z","a_watts":1}]}`
@@ -880,14 +882,21 @@ fn Route.call(self, query: Str) -> Reply {
     ("POST", "/reservations/1/install") => `{"at":"2027-02-28T05:00:00Z"}`
     else => ""
   }
+}
 
+fn second_page_of(path: Str) -> Text { planner().get("{path}?limit=1").text_at("next") }
+
+fn Route.call(self, query: Str) -> Reply { @call_with(query, @body()) }
+
+fn Route.call_with(self, query: Str, body: Str) -> Reply {
   var path = copy @path
   if path.contains("/1/") {
     rows = if path.starts_with("/changes") { "changes" } else { "reservations" }
     path = path.replace("/1/", "/{planner().get("/{rows}").text_at("{rows}.0.id")}/")
   }
 
-  client(@roles[0]).call(@method, "{path}?{query}", body)
+  sent = if query.contains("NEXT") { query.replace("NEXT", second_page_of(path)) } else { query }
+  client(@roles[0]).call(@method, "{path}?{sent}", body)
 }
 
 fn all_on_record() -> List<Text> {
@@ -897,13 +906,27 @@ fn all_on_record() -> List<Text> {
 
 fn Route.names(self) -> List<Text> { url.parse_query(@query).map(param => copy param.name) }
 
+const no_edit =
+  `{"type":"add_supply","name":"C","rating_watts":1},{"type":"remove_breaker","name":"C"}`
+
+// Each list has three rows, and the route has something to act on.
+fn Route.with_records(self, scene: fn()) {
+  with_read_site(() => {
+    for name in ["s0", "t0", "u0"] {
+      expect reserve_by("01:00", "01:02", server(name, 1)).status() == 201
+      expect electrician().delete("/racks/{name}/readings?{an_hour}").status() == 204
+    }
+
+    for _ in 0..2 { expect change("00:30", no_edit).status() == 201 }
+    if @path.ends_with("/restore") { expect cancel(id_of("s0")).status() == 204 }
+    scene()
+  })
+}
+
 test "every route either reads a query name or refuses it, and then changes nothing" {
   names = Set.of(routes.flat_map(route => route.names()) + ["rack", "id", "AT", "at[]", "é", ""])
   route = routes[each(0..routes.size)]
-  with_read_site(() => {
-    expect planner().post("/reservations", wanted([server("s0", 1)], "01:00", "01:02")).status()
-      == 201
-    if route.path.ends_with("/restore") { expect cancel(id_of("s0")).status() == 204 }
+  route.with_records(() => {
     before = all_on_record()
     for name in names {
       reply = route.call("{route.query}&{name.percent_encode()}=1")
@@ -926,12 +949,81 @@ test "every route either reads a query name or refuses it, and then changes noth
   })
 }
 
+test "every route refuses a body that it doesn't take, and then changes nothing" {
+  route = routes[each(0..routes.size)]
+  route.with_records(() => {
+    before = all_on_record()
+    good = route.body()
+    for name in ["cord", "watts", "limit", "é", ""] {
+      for value in ["1", "null", `{"a":[]}`, "1,\"{name}\":2"] {
+        member = "\"{name}\":{value}"
+        body = if good == "" { "\{{member}}" } else { "\{{member},{good[1..]}" }
+        reply = route.call_with(route.query, body)
+        expect if good == "" { is_unknown_name(reply, name) } else { reply.status() == 400 }
+      }
+    }
+
+    for body in ["[]", "[1]", "null", "0", `""`, "yes", " ", `{`, `{}{}`, "cord=a", "{good}x"] {
+      expect route.call_with(route.query, body).status() == 400
+    }
+
+    expect all_on_record() == before
+    if good == "" {
+      for body in [`{}`, "\{ }\n"] { expect route.call_with(route.query, body).status() < 300 }
+      expect (all_on_record() == before) == (route.method == "GET")
+    }
+  })
+}
+
+test "every route refuses an empty query value, and then changes nothing" {
+  route = routes[each(0..routes.size)]
+  route.with_records(() => {
+    before = all_on_record()
+    for pair in route.query.split('&').filter(pair => pair != "") {
+      name = pair.cut('=').0
+      for empty in [Text(name), "{name}="] {
+        reply = route.call(route.query.replace(pair, empty))
+        expect reply.status() == 400 and reply.text_at("field") == name
+      }
+    }
+
+    expect all_on_record() == before
+  })
+}
+
+test "every list takes its own cursors, and refuses any other" {
+  lists = routes.filter(route => route.names().has("cursor"))
+  route = lists[each(0..lists.size)]
+  route.with_records(() => {
+    (path, rows) = (route.path, route.path[1..])
+    cursor = second_page_of(path)
+    var garbled: List<Text> = ["zz", "%20", "%ff", "{cursor}AAAA", cursor.repeat(2)]
+    garbled += lists.filter(other => other.path != path).map(other => second_page_of(other.path))
+    for i in 1..cursor.size {
+      garbled.push(cursor[..i])
+      garbled.push(cursor[..i - 1] + (if cursor[i - 1] == 'x' { "y" } else { "x" }) + cursor[i..])
+    }
+
+    for bad in garbled {
+      reply = planner().get("{path}?cursor={bad}")
+      expect reply.status() == 400 and reply.text_at("field") == "cursor"
+    }
+
+    second = planner().get("{path}?cursor={cursor}&limit=1")
+    third = planner().get("{path}?cursor={second.text_at("next")}")
+    for i, page in [second, third] {
+      expect page.json_at(rows) == "[{planner().get(path).json_at("{rows}.{i + 1}")}]"
+    }
+  })
+}
+
 test "a name may be escaped, HEAD takes the names of GET, and /healthz takes any" {
   with_site(() => {
     expect planner().get("/changes?%6cimit=1&").status() == 200
     expect planner().call("HEAD", "/changes?limit=1", "").status() == 200
     expect planner().call("HEAD", "/changes?limt=1", "").status() == 400
     expect anonymous().get("/healthz?probe=1").status() == 200
+    expect anonymous().call("GET", "/healthz?probe=", "yes").status() == 200
   })
 }
 
