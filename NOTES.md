@@ -16,7 +16,7 @@
    reserve, install, cancel or restore, and strangers see nothing.
 8. No report calls a highest or worst load exact if a missing reading could have made it higher.
 9. A load whose readings are all there is called exact.
-10. A request with a query name that isn't understood gets no report and changes nothing.
+10. A request with anything in it that its route doesn't take gets no report, and changes nothing.
 11. No recommendation rests on a maximum that the window's readings disprove.
 12. Room is never promised twice. A server is recommended or reserved only if it survives every
     single failure replayed together with every reservation that counts, however requests overlap.
@@ -122,7 +122,10 @@
   in the next page.
 - A report uses the changes that were on record when it began. It reads each hour's readings as it
   reaches them, so it may include some that were posted while it ran.
-- A batch of readings may take 4 MB of JSON, and a change 2 MB. A larger one gets 413.
+- A batch of readings may take 4 MB of JSON, and any other body 2 MB. A larger one gets 413, even on
+  a route that takes none.
+- `{}` may have white space in or around it, but white space alone isn't an empty body. A query name
+  with no `=` has an empty value. A cursor from another list counts as garbled.
 - A token has one role. The server doesn't start if the same one is in two lists.
 - A name has 1 to 64 letters, digits, hyphens or underscores, and case matters. A name that's
   removed and added again is the same rack or breaker. Watts are whole numbers, up to a gigawatt.

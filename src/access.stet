@@ -5,7 +5,7 @@ import server/auth
 import server/config
 import server/http { SignedIn }
 import server/verbs
-import ./query_names
+import ./inputs
 
 // The number that the server library knows each role by. A higher one doesn't include a lower.
 pub table Role | number: Int {
@@ -43,8 +43,8 @@ fn sign_in_as(role: Role, proof: auth.Proof?) -> auth.SignIn<Text> {
   auth.by_proof_lookup(proof, proved => :found("{role}:{proved.id}", role.number))
 }
 
-// Each caller's `admit` also checks the query's names, since that has to come after a 403, and
-// before any input is read.
+// Each caller's `admit` also checks the query, since that has to come after a 403, and before any
+// input is read.
 data Given { request: http.Request }
 
 pub check Meter { pub readonly caller: SignedIn<Text> }
@@ -53,7 +53,7 @@ pub Meter is verbs.Caller<Text> {
   checks = ["meter"]
   fn admit(take by: SignedIn<Text>, given: Given, edit _tx: verbs.NoDatabase) -> Meter {
     if by.role != Role.meter.number { fail error.forbidden() }
-    query_names.refuse_unknown(given.request)
+    inputs.check_query(given.request)
     Meter { caller: by }
   }
 }
@@ -64,7 +64,7 @@ pub Electrician is verbs.Caller<Text> {
   checks = ["electrician"]
   fn admit(take by: SignedIn<Text>, given: Given, edit _tx: verbs.NoDatabase) -> Electrician {
     if by.role != Role.electrician.number { fail error.forbidden() }
-    query_names.refuse_unknown(given.request)
+    inputs.check_query(given.request)
     Electrician { caller: by }
   }
 }
@@ -75,7 +75,7 @@ pub Planner is verbs.Caller<Text> {
   checks = ["planner"]
   fn admit(take by: SignedIn<Text>, given: Given, edit _tx: verbs.NoDatabase) -> Planner {
     if by.role != Role.planner.number { fail error.forbidden() }
-    query_names.refuse_unknown(given.request)
+    inputs.check_query(given.request)
     Planner { caller: by }
   }
 }
@@ -91,7 +91,7 @@ pub Reader is verbs.Caller<Text> {
       fail error.forbidden()
     }
 
-    query_names.refuse_unknown(given.request)
+    inputs.check_query(given.request)
     Reader {}
   }
 }

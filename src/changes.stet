@@ -5,8 +5,9 @@ import server/http { Created, Reply, Request, Response }
 import server/verbs { Verbs }
 import ./access { Electrician, Reader }
 import ./history
+import ./inputs { NoBody, Paging }
 import ./state { Change, database, Signature, State }
-import ./units { Name, Paging, SentMinute }
+import ./units { Name, SentMinute }
 import ./wiring { Breaker, Edit, Rack }
 
 pub fn add_routes(edit router: http.Router<Text>) {
@@ -32,7 +33,7 @@ fn post(electrician: Electrician, request: Request, new: NewChange) -> Response 
 }
 
 // Withdrawing a change again does nothing.
-fn withdraw(electrician: Electrician, request: Request, id: Str) -> Response {
+fn withdraw(electrician: Electrician, request: Request, _: NoBody, id: Str) -> Response {
   database.write(request, electrician.caller, (state, tx) => {
     if error.found(state.changes.get(id)).withdrawn is none {
       withdrawn = Signature { by: tx.user_id, at: tx.now }
@@ -60,12 +61,15 @@ data ListedChange {
 
 data ChangeList is Json { changes: List<ListedChange>, next: Text? }
 
-fn list(_: Reader, request: Request, paging: Paging) -> ChangeList {
+fn list(_: Reader, request: Request, _: NoBody, paging: Paging) -> ChangeList {
   database.read(request, state => {
-    page = state.changes.all_by(it => it.at).page(paging.cursor, paging.limit, (id, change) => {
-      Change { at, edits, posted, withdrawn } = change
-      some(ListedChange { id, at, edits, posted, withdrawn })
-    })
+    page = paging.page(
+      () => state.changes.all_by(it => it.at),
+      (id, change) => {
+        Change { at, edits, posted, withdrawn } = change
+        ListedChange { id, at, edits, posted, withdrawn }
+      },
+    )
 
     ChangeList { changes: page.items, next: page.next }
   })
@@ -74,7 +78,7 @@ fn list(_: Reader, request: Request, paging: Paging) -> ChangeList {
 data When is http.Query { at: SentMinute? }
 data WiringReply is Json { breakers: Map<Name, Breaker>, racks: Map<Name, Rack> }
 
-fn show_wiring(_: Reader, request: Request, when: When) -> WiringReply {
+fn show_wiring(_: Reader, request: Request, _: NoBody, when: When) -> WiringReply {
   at: Moment = when.at else Clock.now()
   database.read(request, state => {
     wired = history.wiring_at(state.changes_in_force(), at)

@@ -12,16 +12,16 @@ import server/saved_state
 import server/saved_state_disk
 import ./access
 import ./changes
-import ./query_names
+import ./inputs
 import ./readings
 import ./refusals
 import ./reports
 import ./reservations
 import ./state { database }
 
-// Whatever its caller, no route answers unless its query's names have passed.
+// Whatever its caller, no route answers unless its query has passed.
 claim before http.route_answers(_, _, answer) inside http.run_route {
-  if answer is :passed(_) { query_names.refuse_unknown returned _ }
+  if answer is :passed(_) { inputs.check_query returned _ }
 }
 
 fn add_routes(edit router: http.Router<Text>) {

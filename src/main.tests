@@ -964,7 +964,9 @@ test "every route refuses a body that it doesn't take, and then changes nothing"
     }
 
     for body in ["[]", "[1]", "null", "0", `""`, "yes", " ", `{`, `{}{}`, "cord=a", "{good}x"] {
-      expect route.call_with(route.query, body).status() == 400
+      reply = route.call_with(route.query, body)
+      expect reply.status() == 400
+      if good == "" { expect reply.text_at("error") == "bad_request" }
     }
 
     expect all_on_record() == before
@@ -972,6 +974,18 @@ test "every route refuses a body that it doesn't take, and then changes nothing"
       for body in [`{}`, "\{ }\n"] { expect route.call_with(route.query, body).status() < 300 }
       expect (all_on_record() == before) == (route.method == "GET")
     }
+  })
+}
+
+fn is_bad_value(reply: Reply, name: Str) -> Bool {
+  reply.status() == 400
+    and reply.text_at("error") == "bad_request"
+    and reply.text_at("field") == name
+}
+
+test "a body that's too large gets 413, even where none is taken" {
+  with_server(() => {
+    expect planner().call("GET", "/strikes", " ".repeat(3_000_000)).status() == 413
   })
 }
 
@@ -983,7 +997,7 @@ test "every route refuses an empty query value, and then changes nothing" {
       name = pair.cut('=').0
       for empty in [Text(name), "{name}="] {
         reply = route.call(route.query.replace(pair, empty))
-        expect reply.status() == 400 and reply.text_at("field") == name
+        expect is_bad_value(reply, name)
       }
     }
 
@@ -1005,8 +1019,7 @@ test "every list takes its own cursors, and refuses any other" {
     }
 
     for bad in garbled {
-      reply = planner().get("{path}?cursor={bad}")
-      expect reply.status() == 400 and reply.text_at("field") == "cursor"
+      expect is_bad_value(planner().get("{path}?cursor={bad}"), "cursor")
     }
 
     second = planner().get("{path}?cursor={cursor}&limit=1")

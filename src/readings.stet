@@ -5,8 +5,9 @@ import server/http { Request, Response }
 import server/verbs { Verbs }
 import ./access { Electrician, Meter, Reader }
 import ./hours { Hour, start_of_hour }
+import ./inputs { NoBody, Paging }
 import ./state { database, Signature, State, Strike }
-import ./units { Minute, Name, Paging, SentMinute, Side, Watts, Window }
+import ./units { Minute, Name, SentMinute, Side, Watts, Window }
 
 pub fn add_routes(edit router: http.Router<Text>) {
   // A full batch with long names is over the usual 2 MB if it's indented.
@@ -111,7 +112,13 @@ fn Reading.refusal(self, take failure: error.Error, message: Literal) -> error.E
 }
 
 // Takes a faulty meter's readings off the record. They're then missing, and may be posted again.
-fn strike(electrician: Electrician, request: Request, rack: Name, window: Window) -> Response {
+fn strike(
+  electrician: Electrician,
+  request: Request,
+  _: NoBody,
+  rack: Name,
+  window: Window,
+) -> Response {
   database.write(request, electrician.caller, (state, tx) => {
     remove_readings(edit state, rack, window)
     id = tx.new_id()
@@ -146,12 +153,15 @@ fn remove_readings(edit state: State, rack: Name, window: Window) {
 data ListedStrike { rack: Name, from: Moment, to: Moment, struck: Signature }
 data StrikeList is Json { strikes: List<ListedStrike>, next: Text? }
 
-fn list_strikes(_: Reader, request: Request, paging: Paging) -> StrikeList {
+fn list_strikes(_: Reader, request: Request, _: NoBody, paging: Paging) -> StrikeList {
   database.read(request, state => {
-    page = state.strikes.all().page(paging.cursor, paging.limit, (_, found) => {
-      Strike { rack, from, to, struck } = found
-      some(ListedStrike { rack, from, to, struck })
-    })
+    page = paging.page(
+      () => state.strikes.all(),
+      (_, found) => {
+        Strike { rack, from, to, struck } = found
+        ListedStrike { rack, from, to, struck }
+      },
+    )
 
     StrikeList { strikes: page.items, next: page.next }
   })
@@ -162,7 +172,7 @@ ListedReading is Json { writes_null = true }
 
 data ReadingList is Json { readings: List<ListedReading> }
 
-fn list(_: Reader, request: Request, rack: Name, window: Window) -> ReadingList {
+fn list(_: Reader, request: Request, _: NoBody, rack: Name, window: Window) -> ReadingList {
   database.read(request, state => {
     var found = List<ListedReading>()
     for part in window.by_hour() {

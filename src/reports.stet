@@ -5,6 +5,7 @@ import server/verbs { Verbs }
 import ./access { Reader }
 import ./gaps
 import ./hours { Hour }
+import ./inputs { NoBody }
 import ./loads
 import ./overloads
 import ./peaks
@@ -43,21 +44,33 @@ pub fn hour_for(request: Request, start: Moment) -> List<(Name, Hour)> {
 
 data LoadQuery is http.Query { at: SentMinute, without: Text? }
 
-fn show_load(_: Reader, request: Request, query: LoadQuery) -> loads.Report {
+fn show_load(_: Reader, request: Request, _: NoBody, query: LoadQuery) -> loads.Report {
   loads.report(changes_for(request), start => hour_for(request, start), query.at, query.without)
 }
 
-fn show_peaks(_: Reader, request: Request, window: Window) -> peaks.Report {
+fn show_peaks(_: Reader, request: Request, _: NoBody, window: Window) -> peaks.Report {
   peaks.report(changes_for(request), start => hour_for(request, start), window)
 }
 
 data RunLimit is http.Query { limit: PageSize = 1000 }
 
-fn list_overloads(_: Reader, request: Request, window: Window, runs: RunLimit) -> overloads.Report {
+fn list_overloads(
+  _: Reader,
+  request: Request,
+  _: NoBody,
+  window: Window,
+  runs: RunLimit,
+) -> overloads.Report {
   overloads.report(changes_for(request), start => hour_for(request, start), window, runs.limit)
 }
 
-fn list_gaps(_: Reader, request: Request, window: Window, runs: RunLimit) -> gaps.Report {
+fn list_gaps(
+  _: Reader,
+  request: Request,
+  _: NoBody,
+  window: Window,
+  runs: RunLimit,
+) -> gaps.Report {
   gaps.report(changes_for(request), start => hour_for(request, start), window, runs.limit)
 }
 
@@ -66,6 +79,7 @@ data Server is http.Query { watts: SomeWatts }
 fn list_placements(
   _: Reader,
   request: Request,
+  _: NoBody,
   window: Window,
   server: Server,
 ) -> placements.Report {

@@ -11,10 +11,11 @@ import server/verbs { Verbs }
 import ./access { Planner, Reader }
 import ./booking { Refusal, Server }
 import ./holds
+import ./inputs { NoBody, Paging }
 import ./reports { hour_for, plans_for }
 import ./state { Change, database, Reservation, Signature, State }
 import ./survey { Survey }
-import ./units { Name, Paging, SentMinute, SomeWatts, Window }
+import ./units { Name, SentMinute, SomeWatts, Window }
 
 pub fn add_routes(edit router: http.Router<Text>) {
   router.with(reports.long_replay(), group => {
@@ -176,7 +177,7 @@ fn install(planner: Planner, request: Request, id: Str, installation: Installati
 }
 
 // Cancelling it again does nothing.
-fn cancel(planner: Planner, request: Request, id: Str) -> Response {
+fn cancel(planner: Planner, request: Request, _: NoBody, id: Str) -> Response {
   database.write(request, planner.caller, (state, tx) => {
     found = error.found(state.reservations.get(id))
     if found.cancelled is none {
@@ -190,7 +191,7 @@ fn cancel(planner: Planner, request: Request, id: Str) -> Response {
 
 // If its room may have gone to another, a restore is judged and saved as reserving is. But it's
 // first tried with no answer, so that any other needn't wait for a turn.
-fn restore(planner: Planner, request: Request, id: Str) -> Response {
+fn restore(planner: Planner, request: Request, _: NoBody, id: Str) -> Response {
   try_restoring(planner, request, id, none) else in_turn(
     () => loop {
       if try_restoring(planner, request, id, judge_restoring(request, id)) is some(reply) {
@@ -318,37 +319,40 @@ data Listed {
 
 data ReservationList is Json { reservations: List<Listed>, next: Text? }
 
-fn list(_: Reader, request: Request, paging: Paging) -> ReservationList {
+fn list(_: Reader, request: Request, _: NoBody, paging: Paging) -> ReservationList {
   database.read(request, state => {
-    page = state.reservations.all().page(paging.cursor, paging.limit, (id, row) => {
-      Reservation {
-        name,
-        rack,
-        watts,
-        from,
-        to,
-        posted,
-        installed_at,
-        installed,
-        cancelled,
-        restored,
-        ..,
-      } = row
+    page = paging.page(
+      () => state.reservations.all(),
+      (id, row) => {
+        Reservation {
+          name,
+          rack,
+          watts,
+          from,
+          to,
+          posted,
+          installed_at,
+          installed,
+          cancelled,
+          restored,
+          ..,
+        } = row
 
-      some(Listed {
-        id,
-        name,
-        rack,
-        watts,
-        from,
-        to,
-        posted,
-        installed_at,
-        installed,
-        cancelled,
-        restored,
-      })
-    })
+        Listed {
+          id,
+          name,
+          rack,
+          watts,
+          from,
+          to,
+          posted,
+          installed_at,
+          installed,
+          cancelled,
+          restored,
+        }
+      },
+    )
 
     ReservationList { reservations: page.items, next: page.next }
   })

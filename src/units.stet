@@ -23,8 +23,6 @@ pub type Name = Text
 
 pub type PageSize = Int where 1 <= it <= 10_000
 
-pub data Paging is http.Query { cursor: Text = "", limit: PageSize = 100 }
-
 // Which of a rack's two cords. Either may be plugged into either tree.
 pub type Side = a | b
 
