@@ -2069,6 +2069,26 @@ test "a body or a query value that would be ignored is refused, and changes noth
   })
 }
 
+test "an unwired rack that missed the busiest minute isn't taken to have drawn nothing" {
+  with_planned_site(() => {
+    for clock in ["12:02", "12:04"] {
+      post_racks(clock, r1: 100, r2: 100, r3: 100)
+      expect post_readings([reading("r4", clock, 1500, 1500)]).status() == 204
+    }
+
+    post_racks("12:03", r1: 1000, r2: 1000, r3: 100)
+    expect all_rooms("12:02", "12:05") == ["r1 -2000", "r2 -2000", "r3 1800"]
+    expect conflict_in(reserve_by("12:02", "12:05", server("s1", 1000, "r1")))
+      == "s1 too_little_room"
+    expect all_rooms("12:03", "12:04")[0] == "r1 1000"
+
+    expect reserve_by("12:03", "12:04", server("s1", 1000, "r1")).status() == 201
+    expect risks("12:02", "12:05") == ["s1 in r1 too_little_room"]
+    expect load_at("12:03").json_at("unwired") == "[]"
+    expect peaks("12:02", "12:05").int_at("unwired_minutes") == 2
+  })
+}
+
 // Sends each route a request that works, for the search below to vary.
 fn use_every_route(name: Str) -> Customer {
   _ = change("00:00", small_site)
