@@ -298,9 +298,14 @@ fn World.takes_room(self, made: Reservation) -> Bool {
   [0, 1, 2, 3].any(n => [n, 4, 5].any(date => @counts(made, date, n)))
 }
 
+fn World.most_unwired(self) -> Int {
+  [0, 1, 2, 3].map(n => @sites[n].account_for(@posted[n]).1).max() else panic("there are four")
+}
+
 fn World.is_safe(self, rack: Str, watts: Int) -> Bool {
+  unwired = @most_unwired()
   for n in 0..4 {
-    (draws, unwired) = @sites[n].account_for(@posted[n])
+    draws = @sites[n].account_for(@posted[n]).0
     for date in [n, 4, 5] {
       site = @tried_on(date, n)
       if site.has_rack(rack) and not site.survives(draws, unwired, rack, watts) { return false }
@@ -360,8 +365,8 @@ test "a rack is recommended just if the server survives in the model" (seed: Int
 
       // The minute and the wiring that it blames are enough to rule the rack out.
       (n, date) = (number_of(verdict.at), number_of(verdict.wiring_at))
-      (draws, unwired) = world.sites[n].account_for(world.posted[n])
-      expect not world.tried_on(date, n).survives(draws, unwired, verdict.rack, watts)
+      draws = world.sites[n].account_for(world.posted[n]).0
+      expect not world.tried_on(date, n).survives(draws, world.most_unwired(), verdict.rack, watts)
     }
 
     for verdict in found.recommended {
@@ -549,6 +554,18 @@ fn roomy_world(seed: Int) -> World {
     world = patchy_world(rng.below(1 << 40))
     if world.placements(3).recommended.size > 1 { return world }
   }
+}
+
+test "a steady unwired rack frees no room by missing a minute" (seed: Int) {
+  var steady = roomy_world(seed).without_unwired_power()
+  var patchy = copy steady
+  missed = each(0..4)
+  for n in 0..4 {
+    steady.read_stray_rack(n)
+    if n != missed { patchy.read_stray_rack(n) }
+  }
+
+  expect patchy.rooms() == steady.rooms()
 }
 
 // Some servers name a rack, which may not be there, and a few have a name that's taken.

@@ -182,11 +182,28 @@ pub fn World.new(
   world
 }
 
-fn World.read_stray_rack(edit self, n: Int) {
-  var hour = Hour()
+pub fn World.read_stray_rack(edit self, n: Int) {
+  key = (minute(n).round_down(1h), Name(model.stray_rack))
+  var hour = @state.readings.get(key) else Hour()
   expect hour.record(minute(n), :b, 2)
-  @state.readings.put((minute(n).round_down(1h), Name(model.stray_rack)), hour)
+  @state.readings.put(key, hour)
   @posted[n]["{model.stray_rack}:b"] = 2
+}
+
+// Returns this history without the readings of cords that weren't wired.
+pub fn World.without_unwired_power(self) -> World {
+  var clean = World { ..self, state: State {} }
+  for n, edit draws in clean.posted {
+    draws.retain((cord, _) => @sites[n].parent.has(cord))
+    for cord, watts in draws {
+      key = (minute(n).round_down(1h), Name(cord.cut(':').0))
+      var hour = clean.state.readings.get(key) else Hour()
+      expect hour.record(minute(n), if cord.ends_with("a") { :a } else { :b }, Watts(watts))
+      clean.state.readings.put(key, hour)
+    }
+  }
+
+  clean
 }
 
 // Returns this history as it would be if every missing reading came in late, with these watts.
