@@ -3,7 +3,8 @@
 ## Rules that must always hold
 
 1. A breaker's load is the exact sum of what it fed at that minute, under the wiring then in place.
-2. A missing reading is never treated as zero.
+2. A missing reading is never treated as zero. One of an unwired rack's can't be known of, so in
+   judging room, every minute counts the highest total of unwired power that its window has.
 3. No single failure is worse for a breaker than the one reported as its worst.
 4. A rack is recommended only if the new server keeps its power, and overloads nothing that feeds
    it, in every single failure replayed, however an unread rack's maximum was split between its
@@ -101,6 +102,7 @@
   from the first post since then. Cancelling keeps `installed_at`, `installed` and `restored`.
 - A reading is accepted for a rack or a cord that isn't wired, since the paperwork may come later.
   Until then its watts are in no breaker's load, but come off the room of every rack.
+- Unwired power comes off every minute alike, so a verdict's `at` isn't the minute that it was read.
 - Unwired power is shown beside a load, and doesn't make it inexact.
 - Any meter may post for any rack, with no quota.
 - The service is for about 1,000 racks, with the limits that README.md gives.

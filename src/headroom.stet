@@ -141,6 +141,25 @@ pub fn Headroom.set_aside(edit self, hold: Hold) {
   }
 }
 
+// Takes the watts off every group, as if they had been drawn below it in every minute.
+pub fn Headroom.take_from_all(edit self, watts: Int) {
+  require watts >= 0
+  claim every trial: Trial {
+    @admits(trial) == (old self).admits(Trial { ..trial, added: trial.added + watts })
+  }
+
+  for slot in 0..@groups.size {
+    invariant every other in 0..slot {
+      every added: Int {
+        allows(@least[other], added) == allows((old @least)[other], added + watts)
+      }
+    }
+
+    limit = @least[slot] else continue
+    @least[slot] = Tightest { ..limit, room: limit.room.less(watts) }
+  }
+}
+
 // Returns what limits each rack, which is none for one that no wiring had.
 pub fn Headroom.by_rack(self, rack_count: Size) -> List<Tightest?> {
   claim result.size == rack_count

@@ -1136,10 +1136,17 @@ test "a report gives the same answer if the store compacts its files meanwhile" 
   with_server(() => {
     expect change("01:00", split_site).status() == 201
 
-    // Each rack reaches its maximum at 01:01, when the unwired r9 leaves the least room.
+    // Each rack reaches its maximum at 01:01, when lower ratings leave the least room.
     for (rack, most) in [("r1", 4400), ("r2", 20), ("r3", 400)] {
       limit = json.object().put("type", "set_max_watts").put("name", rack).put("max_watts", most)
       expect change("01:00", limit.finish()).status() == 201
+    }
+
+    for (clock, watts) in [("01:01", 3999), ("01:02", 4000)] {
+      for name in ["b1", "b2"] {
+        rated = json.object().put("type", "set_rating").put("name", name).put("rating_watts", watts)
+        expect change(clock, rated.finish()).status() == 201
+      }
     }
 
     post_racks("01:00", r1: 2100, r2: 10, r3: 100)

@@ -24,7 +24,7 @@ pub spec fn Room.fits(self, added: Int) -> Bool {
   }
 }
 
-pub fn Room.less(self, taken: Watts) -> Room {
+pub fn Room.less(self, taken: Int) -> Room {
   if self is :up_to(watts, breaker) { :up_to(watts - taken, breaker) } else { self }
 }
 
@@ -180,13 +180,11 @@ pub fn groups(wired: Circuit) -> List<List<Size>> {
   wired.fed + [exposed]
 }
 
-// Returns the room in each of those groups. `unwired` is power that was drawn somewhere, and so
-// might have been on any breaker.
+// Returns the room in each of those groups.
 pub fn rooms(
   wired: Circuit,
   readings: [Watts?],
   maxima: [Watts?],
-  unwired: Int,
   reserved: Reserved,
 ) -> List<Room> {
   claim result.size == wired.breakers.size + 1 and result[wired.breakers.size] is :not_redundant
@@ -197,15 +195,13 @@ pub fn rooms(
         readings,
         maxima,
         i,
-        trial.asks_of(wired.fed[i])
-          + unwired
-          + reserved_in(wired.fed[i], reserved.holds, reserved.known),
+        trial.asks_of(wired.fed[i]) + reserved_in(wired.fed[i], reserved.holds, reserved.known),
       )
     }
   }
 
   List.filled_by(wired.breakers.size + 1, i => if i < wired.breakers.size {
-    breaker_room(wired, readings, maxima, i, unwired + reserved.total(wired.fed[i]))
+    breaker_room(wired, readings, maxima, i, reserved.total(wired.fed[i]))
   } else {
     :not_redundant
   })

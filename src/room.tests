@@ -20,8 +20,9 @@ fn site() -> Circuit {
 fn rack_rooms(readings: [Watts?], unwired: Int) -> List<Room> {
   var headroom = Headroom()
   slots = headroom.slots_for(site())
-  found = rooms(site(), readings, no_maxima, unwired, Reserved([], List.filled(3, Moment.epoch())))
+  found = rooms(site(), readings, no_maxima, Reserved([], List.filled(3, Moment.epoch())))
   headroom.tighten(slots, found, Moment.epoch(), Moment.epoch())
+  headroom.take_from_all(unwired)
   headroom.by_rack(3).filter_map(limit => limit?.room)
 }
 

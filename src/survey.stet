@@ -51,21 +51,12 @@ spec fn passes(
   added: Int,
 ) -> Bool {
   opaque
-  unwired = seen.unwired.sum(found => Int(found.watts))
   maxima = still_believed(wired, disproved)
   not is_installed(wired, rack)
-    or room.survives(
-      wired,
-      seen.readings,
-      maxima,
-      held,
-      seen.at,
-      wired.cords[rack * 2],
-      added + unwired,
-    )
+    or room.survives(wired, seen.readings, maxima, held, seen.at, wired.cords[rack * 2], added)
 }
 
-pub spec fn always_passes(
+spec fn all_pass(
   frames: [Frame],
   upcoming: [Dated],
   disproved: [Bool],
@@ -79,6 +70,31 @@ pub spec fn always_passes(
   }
 }
 
+spec fn unwired_in(seen: Snapshot) -> Int { seen.unwired.sum(found => Int(found.watts)) }
+
+// The highest total of unwired power that any of these minutes has.
+spec fn most_unwired(frames: [Frame]) -> Int {
+  claim every frame in frames { unwired_in(frame.seen) <= result }
+  claim result == 0 or any frame in frames { unwired_in(frame.seen) == result }
+  claim result >= 0
+
+  last = frames.last() else return 0
+  max(most_unwired(frames[..frames.size - 1]), unwired_in(last.seen))
+}
+
+// Unwired power might have been on any breaker. Nothing shows when a reading of it is missing, so
+// it might have been in any minute too.
+pub spec fn always_passes(
+  frames: [Frame],
+  upcoming: [Dated],
+  disproved: [Bool],
+  held: [Hold],
+  rack: Int,
+  added: Int,
+) -> Bool {
+  all_pass(frames, upcoming, disproved, held, rack, added + most_unwired(frames))
+}
+
 // A breaker above both racks had room for the server, and no other above `rack` gets any more load.
 proof fn a_server_that_passes_overloads_nothing(
   wired: Circuit,
@@ -87,10 +103,12 @@ proof fn a_server_that_passes_overloads_nothing(
   held: [Hold],
   hold: Hold,
   rack: Size,
+  unwired: Int,
 ) {
-  require hold.until is none and passes(wired, seen, disproved, held, hold.rack, hold.watts)
-  require rack == hold.rack or passes(wired, seen, disproved, held, rack, 0)
-  claim passes(wired, seen, disproved, held + [hold], rack, 0)
+  require hold.until is none
+    and passes(wired, seen, disproved, held, hold.rack, hold.watts + unwired)
+  require rack == hold.rack or passes(wired, seen, disproved, held, rack, unwired)
+  claim passes(wired, seen, disproved, held + [hold], rack, unwired)
 }
 
 pub proof fn a_server_that_fits_takes_no_one_elses_room(
@@ -106,18 +124,23 @@ pub proof fn a_server_that_fits_takes_no_one_elses_room(
   require rack == hold.rack or always_passes(frames, upcoming, disproved, held, rack, 0)
   claim always_passes(frames, upcoming, disproved, held + [hold], rack, 0)
 
+  spec unwired = most_unwired(frames)
   prove every frame in frames {
-    passes(frame.wired, frame.seen, disproved, held + [hold], rack, 0)
+    passes(frame.wired, frame.seen, disproved, held + [hold], rack, unwired)
   } by {
-    a_server_that_passes_overloads_nothing(frame.wired, frame.seen, disproved, held, hold, rack)
+    a_server_that_passes_overloads_nothing(
+      frame.wired, frame.seen, disproved, held, hold, rack, unwired,
+    )
   }
 
   prove every frame in frames {
     every plan in upcoming {
-      passes(plan.wired, frame.seen, disproved, held + [hold], rack, 0)
+      passes(plan.wired, frame.seen, disproved, held + [hold], rack, unwired)
     }
   } by {
-    a_server_that_passes_overloads_nothing(plan.wired, frame.seen, disproved, held, hold, rack)
+    a_server_that_passes_overloads_nothing(
+      plan.wired, frame.seen, disproved, held, hold, rack, unwired,
+    )
   }
 }
 
@@ -134,18 +157,23 @@ pub proof fn a_restore_that_fits_takes_no_one_elses_room(
   require always_passes(frames, upcoming, disproved, held, rack, 0)
   claim always_passes(frames, upcoming, disproved, held + [hold], rack, 0)
 
+  spec unwired = most_unwired(frames)
   prove every frame in frames {
-    passes(frame.wired, frame.seen, disproved, held + [hold], rack, 0)
+    passes(frame.wired, frame.seen, disproved, held + [hold], rack, unwired)
   } by {
-    a_restore_that_passes_overloads_nothing(frame.wired, frame.seen, disproved, held, hold, rack)
+    a_restore_that_passes_overloads_nothing(
+      frame.wired, frame.seen, disproved, held, hold, rack, unwired,
+    )
   }
 
   prove every frame in frames {
     every plan in upcoming {
-      passes(plan.wired, frame.seen, disproved, held + [hold], rack, 0)
+      passes(plan.wired, frame.seen, disproved, held + [hold], rack, unwired)
     }
   } by {
-    a_restore_that_passes_overloads_nothing(plan.wired, frame.seen, disproved, held, hold, rack)
+    a_restore_that_passes_overloads_nothing(
+      plan.wired, frame.seen, disproved, held, hold, rack, unwired,
+    )
   }
 }
 
@@ -156,10 +184,11 @@ proof fn a_restore_that_passes_overloads_nothing(
   held: [Hold],
   hold: Hold,
   rack: Size,
+  unwired: Int,
 ) {
-  require passes(wired, seen, disproved, held + [hold], hold.rack, 0)
-  require passes(wired, seen, disproved, held, rack, 0)
-  claim passes(wired, seen, disproved, held + [hold], rack, 0)
+  require passes(wired, seen, disproved, held + [hold], hold.rack, unwired)
+  require passes(wired, seen, disproved, held, rack, unwired)
+  claim passes(wired, seen, disproved, held + [hold], rack, unwired)
 }
 
 spec fn dates_in(wired: Circuit, seen: Snapshot, disproved: [Bool]) -> [Moment] {
@@ -197,18 +226,23 @@ pub proof fn an_included_server_takes_no_room(
   require always_passes(frames, upcoming, disproved, held, rack, 0)
   claim always_passes(frames, upcoming, disproved, held + [hold], rack, 0)
 
+  spec unwired = most_unwired(frames)
   prove every frame in frames {
-    passes(frame.wired, frame.seen, disproved, held + [hold], rack, 0)
+    passes(frame.wired, frame.seen, disproved, held + [hold], rack, unwired)
   } by {
-    an_included_server_overloads_nothing(frame.wired, frame.seen, disproved, held, hold, rack)
+    an_included_server_overloads_nothing(
+      frame.wired, frame.seen, disproved, held, hold, rack, unwired,
+    )
   }
 
   prove every frame in frames {
     every plan in upcoming {
-      passes(plan.wired, frame.seen, disproved, held + [hold], rack, 0)
+      passes(plan.wired, frame.seen, disproved, held + [hold], rack, unwired)
     }
   } by {
-    an_included_server_overloads_nothing(plan.wired, frame.seen, disproved, held, hold, rack)
+    an_included_server_overloads_nothing(
+      plan.wired, frame.seen, disproved, held, hold, rack, unwired,
+    )
   }
 }
 
@@ -219,11 +253,12 @@ proof fn an_included_server_overloads_nothing(
   held: [Hold],
   hold: Hold,
   rack: Size,
+  unwired: Int,
 ) {
   require hold.until is some(start)
     and start <= date_of(dates_in(wired, seen, disproved), hold.rack)
-  require passes(wired, seen, disproved, held, rack, 0)
-  claim passes(wired, seen, disproved, held + [hold], rack, 0)
+  require passes(wired, seen, disproved, held, rack, unwired)
+  claim passes(wired, seen, disproved, held + [hold], rack, unwired)
 }
 
 spec fn are_earliest(
@@ -256,7 +291,7 @@ pub type Survey {
 }
   claim @earliest.size == @roster.racks.size
     and are_earliest(@earliest, @frames, @upcoming, @disproved)
-  claim are_limits(@headroom, @frames, @upcoming, @disproved, @held)
+  claim are_limits(@headroom, @frames, @upcoming, @disproved, @held, most_unwired(@frames))
   claim @tightest.size == @roster.racks.size
   claim every rack in 0..@tightest.size {
     every added: Int {
@@ -362,17 +397,25 @@ spec fn covers(disproved: [Bool], found: [OverMax?]) -> Bool {
   every rack, over in found { over is none or disproved.get(rack) == true }
 }
 
-// Whether the headroom is right for these reservations, and for any that are added to them.
+// Whether the headroom is right for these reservations, and for any that are added to them, with
+// this much unwired power.
 spec fn are_limits(
   headroom: Headroom,
   frames: [Frame],
   upcoming: [Dated],
   disproved: [Bool],
   held: [Hold],
+  unwired: Int,
 ) -> Bool {
   every trial: Trial {
-    headroom.admits(trial)
-      == always_passes(frames, upcoming, disproved, held + trial.extra, trial.rack, trial.added)
+    headroom.admits(trial) == all_pass(
+      frames,
+      upcoming,
+      disproved,
+      held + trial.extra,
+      trial.rack,
+      trial.added + unwired,
+    )
   }
 }
 
@@ -395,12 +438,19 @@ fn replay_window(
   }
 
   claim if succeeds and covers(disproved, result.over_max) {
-    are_limits(result.headroom, result.frames, upcoming, disproved, held)
+    are_limits(
+      result.headroom,
+      result.frames,
+      upcoming,
+      disproved,
+      held,
+      most_unwired(result.frames),
+    )
       and result.earliest.size == roster.racks.size
       and are_earliest(result.earliest, result.frames, upcoming, disproved)
   }
 
-  var headroom = Headroom(), assumed_minutes = 0
+  var headroom = Headroom(), assumed_minutes = 0, unwired = 0
   var found = List<OverMax?>.filled(roster.racks.size, none)
   var earliest = List<Moment?>.filled(roster.racks.size, none)
   var minutes = Replay(changes, read_hour, roster, window)
@@ -410,6 +460,7 @@ fn replay_window(
     invariant minutes.is_of(changes, roster, window)
     invariant found.size == roster.racks.size and earliest.size == roster.racks.size
     invariant are_slots_for_each(headroom, upcoming_slots, upcoming)
+    invariant unwired == most_unwired(minutes.frames)
     invariant applied <= minutes.timeline.applied
     invariant if applied == minutes.timeline.applied {
       headroom.are_slots_for(slots, minutes.wired)
@@ -417,13 +468,14 @@ fn replay_window(
 
     invariant every rack, over in found { (over is not none) == is_ever_over(minutes.frames, rack) }
     invariant if covers(disproved, found) {
-      are_limits(headroom, minutes.frames, upcoming, disproved, held)
+      are_limits(headroom, minutes.frames, upcoming, disproved, held, 0)
     }
 
     invariant if covers(disproved, found) {
       are_earliest(earliest, minutes.frames, upcoming, disproved)
     }
 
+    unwired = max(unwired, snapshot.unwired.sum(stray => Int(stray.watts)))
     over_max.note(edit found, roster, minutes.wired, snapshot)
     if not are_among(found, disproved) { continue }
     if minutes.timeline.applied != applied {
@@ -440,6 +492,7 @@ fn replay_window(
     }
   }
 
+  headroom.take_from_all(unwired)
   Tally { headroom, earliest, over_max: found, assumed_minutes, frames: proof_only(minutes.frames) }
 }
 
@@ -569,10 +622,9 @@ fn tighten(
         and passes(wired, snapshot, disproved, held + trial.extra, trial.rack, trial.added))
   }
 
-  unwired = snapshot.unwired.sum(found => Int(found.watts))
   maxima = over_max.believed(wired, disproved)
   known = as_of.each_rack(wired, snapshot.readings, maxima, snapshot.at)
-  rooms = room.rooms(wired, snapshot.readings, maxima, unwired, Reserved(held, known))
+  rooms = room.rooms(wired, snapshot.readings, maxima, Reserved(held, known))
   spec groups = headroom.groups_in(slots)
   prove every trial: Trial {
     room.all_fit(groups, rooms, trial)
