@@ -1511,10 +1511,11 @@ fn with_bounded_site(scene: fn()) {
   })
 }
 
-// Asks for 2,000 watts in r1 over three months.
-fn slow_request() -> Text {
-  wanted([server("slow", 2000, "r1")]).replace(day("12:00"), "2026-12-01T00:00:00Z")
+fn by_three_months(servers: List<Text>) -> Text {
+  wanted(servers).replace(day("12:00"), "2026-12-01T00:00:00Z")
 }
+
+fn slow_request() -> Text { by_three_months([server("slow", 2000, "r1")]) }
 
 fn reserve_slowly(meanwhile: fn()) -> (Reply, Bool) {
   post_slowly("/reservations", slow_request(), meanwhile)
@@ -2093,6 +2094,30 @@ test "an unwired rack that missed the busiest minute isn't taken to have drawn n
     expect risks("12:02", "12:05") == ["s1 in r1 too_little_room"]
     expect load_at("12:03").json_at("unwired") == "[]"
     expect peaks("12:02", "12:05").int_at("unwired_minutes") == 2
+  })
+}
+
+test "every server's name and rack are checked before any server's room" {
+  with_planned_site(() => {
+    expect conflict_in(reserve([server("s1", 9000, "r1"), server("s2", 100, "R1")]))
+      == "s2 no_such_rack"
+  })
+}
+
+test "a repeat, a taken name and an unknown rack are answered during another's long request" {
+  with_bounded_site(() => {
+    keyed = client("second-planner").with_header("idempotency-key", "first-of-its-kind")
+    long = by_three_months([server("s1", 100, "r3")])
+    first = keyed.post("/reservations", long)
+    expect first.status() == 201
+    (reply, overlapped) = reserve_slowly(() => {
+      expect keyed.post("/reservations", long).body == first.body
+      expect conflict_in(planner().post("/reservations", long)) == "s1 already_reserved"
+      mistyped = by_three_months([server("s2", 100, "R1")])
+      expect conflict_in(planner().post("/reservations", mistyped)) == "s2 no_such_rack"
+    })
+
+    expect overlapped and reply.status() == 201
   })
 }
 
