@@ -2121,6 +2121,86 @@ test "a repeat, a taken name and an unknown rack are answered during another's l
   })
 }
 
+// Returns three servers with a mistake at that position, and the refusal for it. The first is too
+// large, if it has no other fault.
+fn mistaken_servers(position: Int, kind: Int) -> (List<Text>, Text) {
+  var servers: List<Text> = [server("n0", 9000, "r1"), server("n1", 1), server("n2", 1, "r2")]
+  (name, rack, problem): (Str, Str, Str) = match kind {
+    0 => ("s0", "r1", "already_reserved")
+    1 => ("s0", "R1", "already_reserved")
+    2 if position > 0 => ("n0", "r1", "already_reserved")
+    3 => ("odd", "planned", "no_such_rack")
+    4 => ("odd", "gone", "no_such_rack")
+    else => ("odd", "R1", "no_such_rack")
+  }
+
+  servers[position] = server(name, 1, rack)
+  (servers, "{name} {problem}")
+}
+
+test "no reply waits for a turn or a replay, unless the readings could change it" {
+  with_bounded_site(() => {
+    planned = `
+      {"type":"add_rack","name":"planned","a":"a2","b":"b2"},
+      {"type":"set_max_watts","name":"planned","max_watts":1}
+      `
+    expect plan(2099, planned).status() == 201
+    expect change("01:00", `{"type":"add_rack","name":"gone","a":"a2"}`).status() == 201
+    expect change("01:00", `{"type":"remove_rack","name":"gone"}`).status() == 201
+
+    keyed = planner().with_header("idempotency-key", "first-of-its-kind")
+    first = keyed.post("/reservations", by_three_months([server("s1", 1, "r3")]))
+    restorer = planner().with_header("idempotency-key", "second-of-its-kind")
+    restore_s1 = "/reservations/{id_of("s1")}/restore"
+    expect cancel(id_of("s1")).status() == 204 and reserve([server("s2", 1, "r3")]).status() == 201
+    expect restorer.post(restore_s1, "").status() == 204 and cancel(id_of("s1")).status() == 204
+    expect reserve([server("s3", 1, "r3")]).status() == 201
+
+    (reply, overlapped) = reserve_slowly(() => {
+      _ = tasks.map_index(18, i => {
+        (servers, expected) = mistaken_servers(i % 3, i / 3)
+        expect conflict_in(planner().post("/reservations", by_three_months(servers))) == expected
+      })
+
+      expect keyed.post("/reservations", by_three_months([server("s1", 1, "r3")])).body
+        == first.body
+      expect keyed.post("/reservations", slow_request()).text_at("error") == "key_reused"
+      expect restorer.post(restore_s1, "").status() == 204
+    })
+
+    expect overlapped and reply.status() == 201
+  })
+}
+
+test "retries that are waiting their turn don't replay the window once the first is saved" {
+  (is_restore, has_key) = (each(false, true), each(false, true))
+  with_bounded_site(() => {
+    began = Clock.monotonic()
+    id = each_reserved(planner().post("/reservations", slow_request()), "id")[0]
+    one_replay = Clock.monotonic() - began
+    expect cancel(id).status() == 204 and reserve([server("s2", 1, "r3")]).status() == 201
+
+    sender = if has_key {
+      planner().with_header("idempotency-key", "tried-often")
+    } else {
+      planner()
+    }
+
+    sent_at = Clock.monotonic()
+    statuses = tasks.map_index(5, _ => if is_restore {
+      sender.post("/reservations/{id}/restore", "").status()
+    } else {
+      sender.post("/reservations", slow_request()).status()
+    })
+
+    expect Clock.monotonic() - sent_at < one_replay * 3 / 2
+    saved = if is_restore { 204 } else { 201 }
+    expect statuses.sorted()
+      == [saved] + List.filled(4, if is_restore or has_key { saved } else { 409 })
+    expect standings().count(standing => standing is "slow" | "slow restored") == 1
+  })
+}
+
 // Sends each route a request that works, for the search below to vary.
 fn use_every_route(name: Str) -> Customer {
   _ = change("00:00", small_site)

@@ -592,19 +592,22 @@ fn World.book(self, servers: [Server]) -> Answer {
   :racks(booked.map(hold => copy found.roster.racks[hold.rack]))
 }
 
-// Does what a planner would, and asks for a new report before each server.
+// Does what a planner would: looks over the names, and asks for a new report before each server.
 fn World.book_slowly(edit self, servers: [Server]) -> Answer {
-  var chosen = List<Name>()
-  for Server { name, watts, rack } in servers {
-    if @reservations.any((_, made) => made.name == name and made.cancelled is none) {
+  for i, Server { name, rack, .. } in servers {
+    if servers[..i].any(earlier => earlier.name == name)
+        or @reservations.any((_, made) => made.name == name and made.cancelled is none) {
       return :refusal(Refusal { name, problem: :already_reserved })
     }
 
-    found = @placements(watts)
     if rack is some(named) and not @sites[4].has_rack(named) {
       return :refusal(Refusal { name, problem: :refused(:no_such_rack) })
     }
+  }
 
+  var chosen = List<Name>()
+  for Server { name, watts, rack } in servers {
+    found = @placements(watts)
     if found.refused.first_where(verdict => verdict.rack == rack)?.reason is some(reason) {
       return :refusal(Refusal { name, problem: :refused(reason) })
     }
@@ -629,7 +632,7 @@ test "servers that are booked together get the answers that they would one by on
     expect answer == after.book_slowly(servers[..count])
 
     // In the model, no server has taken the room of one that came before it.
-    :racks(given) = answer else break
+    :racks(given) = answer else continue
     for rack in given { expect after.is_safe(rack, 0) }
   }
 }
