@@ -88,14 +88,17 @@
   it counted again, its rack has to be one that `/placements` would recommend for 0 more watts, or
   refuse only as `removal_planned`. One that was installed by the start of its window, and counts in
   none of its minutes, isn't refused for its rack.
-- A request's servers are taken in order, each as `/placements` would judge it with the earlier ones
-  reserved. One with no `rack` gets the head of `recommended`, and no other arrangement is tried.
+- Once their names and racks have passed, a request's servers are taken in order, each as
+  `/placements` would judge it with the earlier ones reserved. One with no `rack` gets the head of
+  `recommended`, and no other arrangement is tried.
 - A server's name is taken while its reservation isn't cancelled, even once it's installed. A
   restore gets `already_reserved` before any refusal about its rack.
 - Requests to reserve and judged restores take turns, so a short one can wait for a long one.
-  Nothing else waits for them, and nor does a restore whose name is taken. One is judged again if,
-  before it's saved, the wiring is changed, a reservation is restored, or an installation is
-  corrected to a later minute. Like a report, it reads each hour's readings as it reaches them.
+  Nothing else waits for them. One is judged again if, before it's saved, the wiring is changed, a
+  reservation is restored, or an installation is corrected to a later minute. Like a report, it
+  reads each hour's readings as it reaches them.
+- A retry that's sent before the first is saved keeps its place in the queue, and is answered with
+  no replay when its turn comes. A refusal isn't remembered, so its retry is judged afresh.
 - `installed_at` may be any minute up to the current one, even from before the reservation, with no
   allowance for a fast clock. A future minute gets 400 before a 404 or a 409. `installed` is from
   the latest post, `restored` from the latest restore that took a cancellation back, and `cancelled`

@@ -8,6 +8,7 @@ import ./replay
 import ./state { Change, Reservation }
 import ./survey { always_includes, always_passes, stays, Survey }
 import ./units { Name, SomeWatts, Window }
+import ./wiring { Wiring }
 
 pub data Server { name: Name, watts: SomeWatts, rack: Name? }
 
@@ -23,9 +24,36 @@ spec fn is_for(hold: Hold, server: Server, roster: Roster) -> Bool {
     and (server.rack is none or server.rack == roster.racks[hold.rack])
 }
 
-// Returns the rack for each server, and reserves it in the survey. `reservations` are those that
-// the survey was made with.
-pub fn book(edit found: Survey, reservations: [Reservation], servers: [Server]) -> List<Hold> {
+spec fn is_taken(name: Name, reservations: [Reservation], earlier: [Server]) -> Bool {
+  (any made in reservations { made.cancelled is none and made.name == name })
+    or any server in earlier { server.name == name }
+}
+
+// Returns the first server whose name is taken or whose rack isn't there, which needs no readings.
+pub fn first_mistake(today: Wiring, reservations: [Reservation], servers: [Server]) -> Refusal? {
+  claim (result is none) == every i, server in servers {
+    not is_taken(server.name, reservations, servers[..i])
+      and (server.rack is none or (server.rack is some(rack) and today.racks.has(rack)))
+  }
+
+  var names =
+    Set.of(reservations.filter(made => made.cancelled is none).map(made => copy made.name))
+  for done, Server { name, rack, .. } in servers {
+    invariant every other: Name {
+      names.has(other) == is_taken(other, reservations, servers[..done])
+    }
+
+    if not names.add(name) { return Refusal { name, problem: :already_reserved } }
+    if rack is some(named) and not today.racks.has(named) {
+      return Refusal { name, problem: :refused(:no_such_rack) }
+    }
+  }
+
+  none
+}
+
+// Returns the rack for each server, and reserves it in the survey.
+pub fn book(edit found: Survey, servers: [Server]) -> List<Hold> {
   claim if succeeds {
     result.size == servers.size and found.held == old found.held + result
   }
@@ -58,8 +86,6 @@ pub fn book(edit found: Survey, reservations: [Reservation], servers: [Server]) 
 
   claim found.has_replay_of(old found)
 
-  var names =
-    Set.of(reservations.filter(made => made.cancelled is none).map(made => copy made.name))
   var booked = List<Hold>()
   for done, server in servers {
     invariant found.has_replay_of(old found)
@@ -67,10 +93,6 @@ pub fn book(edit found: Survey, reservations: [Reservation], servers: [Server]) 
       and found.held == old found.held + booked
 
     replay.pause()
-    if not names.add(server.name) {
-      fail Refusal { name: server.name, problem: :already_reserved }
-    }
-
     hold = Hold { rack: rack_for(found, server), watts: server.watts }
     prove every rack: Size {
       if rack == hold.rack or found.keeps_its_promises(rack) {

@@ -4,6 +4,7 @@ import json
 import random
 import ./booking { Refusal, Server }
 import ./flow { Load }
+import ./history
 import ./model { racks }
 import ./over_max { OverMax }
 import ./state { Reservation }
@@ -584,10 +585,10 @@ type Answer = racks(List<Name>) | refusal(Refusal)
 
 fn World.book(self, servers: [Server]) -> Answer {
   made = @reservations.values()
+  today = history.wiring_at(@changes, minute(4))
+  if booking.first_mistake(today, made, servers) is some(refusal) { return :refusal(refusal) }
   var found = Survey(@changes, made, start => @state.readings_in(start), window(), minute(4))
-  booked = booking.book(edit found, made, servers) catch Refusal(refusal) {
-    return :refusal(refusal)
-  }
+  booked = booking.book(edit found, servers) catch Refusal(refusal) { return :refusal(refusal) }
 
   :racks(booked.map(hold => copy found.roster.racks[hold.rack]))
 }

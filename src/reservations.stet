@@ -10,6 +10,7 @@ import server/store
 import server/verbs { Verbs }
 import ./access { Planner, Reader }
 import ./booking { Refusal, Server }
+import ./history
 import ./holds
 import ./inputs { NoBody, Paging }
 import ./reports { hour_for, plans_for }
@@ -46,31 +47,50 @@ const overtaken = "overtaken"
 // other's replay out of date, and a stream of short ones could hold off a long one for good.
 pub locked port Turns = semaphore.Semaphore
 
-fn in_turn<E>(work: fn() -> Response fails E) -> Response {
-  semaphore.with_permit(Turns, () => work()) catch tasks.CancelReason(_) {
+// A replay is too long to be part of a write, which meters would have to wait for. So `by_replay`
+// makes one first, and returns none if its write finds that it's out of date. `at_once` returns a
+// reply that needs none, such as a repeat's. It's asked again after the wait, since the request may
+// be a retry of one that has been saved meanwhile.
+fn settle(
+  at_once: fn() -> Response? fails error.Error,
+  by_replay: fn() -> Response? fails error.Error,
+) -> Response {
+  if at_once() is some(reply) { return reply }
+  semaphore.with_permit(
+    Turns,
+    () => loop {
+      if (at_once() else by_replay()) is some(reply) { return reply }
+    },
+  ) catch tasks.CancelReason(_) {
     fail error.unavailable("the request was stopped before its turn")
   }
 }
 
 fn post(planner: Planner, request: Request, wanted: Wanted) -> Response {
-  in_turn(() => reserve(planner, request, wanted))
+  settle(
+    () => try_reserving(planner, request, wanted, look_over(request, wanted)),
+    () => try_reserving(planner, request, wanted, judge(request, wanted)),
+  )
 }
 
-// The replay is too long to be part of a write, which meters would have to wait for. So it comes
-// first, and is made again if the write finds that it's out of date.
-fn reserve(planner: Planner, request: Request, wanted: Wanted) -> Response {
-  loop {
-    answer = judge(request, wanted)
-
-    // A refusal comes from the write too, so that a repeated idempotency key gets its first reply.
-    return database.write(request, planner.caller, (state, tx) => match answer {
-      :fits(judged) => Created(save(edit state, edit tx, wanted, judged)).respond()
-      :refused(refusal) => fail conflict(refusal)
-    }) catch failure {
-      if failure.client_code() == overtaken { continue }
-      fail failure
-    }
+// Returns none if it needs an answer that's up to date. A refusal comes from the write too, so that
+// a repeated idempotency key gets its first reply.
+fn try_reserving(planner: Planner, request: Request, wanted: Wanted, answer: Answer?) -> Response? {
+  database.write(request, planner.caller, (state, tx) => match answer {
+    some(:fits(judged)) => Created(save(edit state, edit tx, wanted, judged)).respond()
+    some(:refused(refusal)) => fail conflict(refusal)
+    none => fail start_over(edit tx)
+  }) catch failure {
+    if failure.client_code() == overtaken { return none }
+    fail failure
   }
+}
+
+// Returns none if the answer depends on the readings.
+fn look_over(request: Request, wanted: Wanted) -> Answer? {
+  (changes, reservations) = plans_for(request)
+  today = history.wiring_at(changes, Clock.now())
+  :refused(try booking.first_mistake(today, reservations.values(), wanted.servers))
 }
 
 fn judge(request: Request, wanted: Wanted) -> Answer {
@@ -80,8 +100,15 @@ fn judge(request: Request, wanted: Wanted) -> Answer {
   now = Clock.now().round_down(1m)
   (changes, reservations) = plans_for(request)
   made = reservations.values()
+
+  // A restore may have taken a name since the request was looked over.
+  today = history.wiring_at(changes, now)
+  if booking.first_mistake(today, made, wanted.servers) is some(refusal) {
+    return :refused(refusal)
+  }
+
   var found = Survey(changes, made, start => hour_for(request, start), wanted.window.value, now)
-  booked = booking.book(edit found, made, wanted.servers) catch Refusal(refusal) {
+  booked = booking.book(edit found, wanted.servers) catch Refusal(refusal) {
     return :refused(refusal)
   }
 
@@ -189,15 +216,11 @@ fn cancel(planner: Planner, request: Request, _: NoBody, id: Str) -> Response {
   })
 }
 
-// If its room may have gone to another, a restore is judged and saved as reserving is. But it's
-// first tried with no answer, so that any other needn't wait for a turn.
+// If its room may have gone to another, a restore is judged and saved as reserving is.
 fn restore(planner: Planner, request: Request, _: NoBody, id: Str) -> Response {
-  try_restoring(planner, request, id, none) else in_turn(
-    () => loop {
-      if try_restoring(planner, request, id, judge_restoring(request, id)) is some(reply) {
-        return reply
-      }
-    }
+  settle(
+    () => try_restoring(planner, request, id, none),
+    () => try_restoring(planner, request, id, judge_restoring(request, id)),
   )
 }
 

@@ -33,12 +33,13 @@ def watts(rack, minute):
     return 3100 if (rack, minute) == (0, SPIKE) else 1000 + (rack * 7 + minute * 13) % 1000
 
 
-def call(role, path, body=None, method=None):
+def call(role, path, body=None, method=None, headers={}):
     request = urllib.request.Request(
         f"http://127.0.0.1:{os.environ['PORT']}{path}",
         method=method,
         data=body and json.dumps(body).encode(),
-        headers={"authorization": f"Bearer token-of-the-{role}", "content-type": "application/json"},
+        headers={"authorization": f"Bearer token-of-the-{role}", "content-type": "application/json"}
+        | headers,
     )
     with urllib.request.urlopen(request, timeout=150) as reply:
         return json.loads(reply.read() or "null")
@@ -193,6 +194,29 @@ def check_maxima_and_removal():
     assert room["r2"] == CIRCUIT_WATTS - 4000 and found["assumed_minutes"] == 1
 
 
+def check_quick_answers():
+    """A repeat and two mistakes are answered while another request replays unread days."""
+    def reserve(name, rack, headers={}):
+        servers = [{"name": name, "watts": 100, "rack": rack}]
+        wanted = {"from": stamp(-max(MINUTES, 4 * 24 * 60)), "to": stamp(0), "servers": servers}
+        try:
+            return call("planner", "/reservations", wanted, headers=headers)
+        except urllib.error.HTTPError as refusal:
+            assert refusal.code == 409
+            return json.load(refusal)["error"]
+
+    key = {"idempotency-key": "the-first-request"}
+    first = reserve("keyed", "r5", key)
+    with concurrent.futures.ThreadPoolExecutor() as pool:
+        pending = pool.submit(reserve, "long", "r6")
+        time.sleep(0.2)
+        began = time.monotonic()
+        replies = [reserve("keyed", "r5", key), reserve("keyed", "r5"), reserve("other", "R5")]
+        print(f"{time.monotonic() - began:6.2f} s  a repeat and two mistakes", flush=True)
+        assert replies == [first, "already_reserved", "no_such_rack"] and not pending.done()
+    assert [made["rack"] for made in pending.result()["reservations"]] == ["r6"]
+
+
 def check_longest_strike():
     """The store's rules look at every row that a strike changes, and this one changes the most."""
     year = 366 * 24 * 60
@@ -233,6 +257,7 @@ with tempfile.TemporaryDirectory(dir=".") as folder:
         check_reports()
         check_reservations()
         check_maxima_and_removal()
+        check_quick_answers()
         check_longest_strike()
         check_made_up_racks()
         server.terminate()
