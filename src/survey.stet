@@ -483,9 +483,25 @@ fn replay_window(
       applied = minutes.timeline.applied
     }
 
-    tighten(edit headroom, slots, minutes.wired, snapshot.at, snapshot, disproved, held)
-    tighten_for_each(edit headroom, upcoming_slots, upcoming, snapshot, disproved, held)
-    note_dates(edit earliest, minutes.wired, upcoming, snapshot, disproved)
+    tighten(
+      edit headroom,
+      edit earliest,
+      slots,
+      minutes.wired,
+      snapshot.at,
+      snapshot,
+      disproved,
+      held,
+    )
+    tighten_for_each(
+      edit headroom,
+      edit earliest,
+      upcoming_slots,
+      upcoming,
+      snapshot,
+      disproved,
+      held,
+    )
     if needs_assuming(minutes.wired, snapshot, disproved)
         or upcoming.any(plan => needs_assuming(plan.wired, snapshot, disproved)) {
       assumed_minutes += 1
@@ -517,6 +533,7 @@ fn slots_for_each(edit headroom: Headroom, upcoming: [Dated]) -> List<List<Size>
 
 fn tighten_for_each(
   edit headroom: Headroom,
+  edit earliest: List<Moment?>,
   slots: [List<Size>],
   upcoming: [Dated],
   snapshot: Snapshot,
@@ -532,39 +549,27 @@ fn tighten_for_each(
       })
   }
 
-  for i, plan in upcoming {
-    tighten(edit headroom, slots[i], plan.wired, plan.date, snapshot, disproved, held)
-  }
-}
-
-fn dates_under(wired: Circuit, snapshot: Snapshot, disproved: [Bool]) -> List<Moment> {
-  claim result == dates_in(wired, snapshot, disproved)
-
-  as_of.each_rack(wired, snapshot.readings, over_max.believed(wired, disproved), snapshot.at)
-}
-
-fn note_dates(
-  edit earliest: List<Moment?>,
-  wired: Circuit,
-  upcoming: [Dated],
-  snapshot: Snapshot,
-  disproved: [Bool],
-) {
   claim earliest.size == old earliest.size
   claim every rack in 0..earliest.size {
     every start: Moment {
       is_by(start, earliest[rack])
-        == (is_by(start, (old earliest)[rack])
-          and start <= date_of(dates_in(wired, snapshot, disproved), rack)
-          and every plan in upcoming {
-            start <= date_of(dates_in(plan.wired, snapshot, disproved), rack)
-          })
+        == (is_by(start, (old earliest)[rack]) and every plan in upcoming {
+          start <= date_of(dates_in(plan.wired, snapshot, disproved), rack)
+        })
     }
   }
 
-  as_of.keep_earliest(edit earliest, dates_under(wired, snapshot, disproved))
-  for plan in upcoming {
-    as_of.keep_earliest(edit earliest, dates_under(plan.wired, snapshot, disproved))
+  for i, plan in upcoming {
+    tighten(
+      edit headroom,
+      edit earliest,
+      slots[i],
+      plan.wired,
+      plan.date,
+      snapshot,
+      disproved,
+      held,
+    )
   }
 }
 
@@ -607,6 +612,7 @@ fn needs_assuming(wired: Circuit, snapshot: Snapshot, disproved: [Bool]) -> Bool
 
 fn tighten(
   edit headroom: Headroom,
+  edit earliest: List<Moment?>,
   slots: [Size],
   wired: Circuit,
   wiring_at: Moment,
@@ -622,8 +628,18 @@ fn tighten(
         and passes(wired, snapshot, disproved, held + trial.extra, trial.rack, trial.added))
   }
 
+  claim earliest.size == old earliest.size
+  claim every rack in 0..earliest.size {
+    every start: Moment {
+      is_by(start, earliest[rack])
+        == (is_by(start, (old earliest)[rack])
+          and start <= date_of(dates_in(wired, snapshot, disproved), rack))
+    }
+  }
+
   maxima = over_max.believed(wired, disproved)
   known = as_of.each_rack(wired, snapshot.readings, maxima, snapshot.at)
+  as_of.keep_earliest(edit earliest, known)
   rooms = room.rooms(wired, snapshot.readings, maxima, Reserved(held, known))
   spec groups = headroom.groups_in(slots)
   prove every trial: Trial {

@@ -198,7 +198,7 @@ def check_quick_answers():
     """A repeat and two mistakes are answered while another request replays unread days."""
     def reserve(name, rack, headers={}):
         servers = [{"name": name, "watts": 100, "rack": rack}]
-        wanted = {"from": stamp(-max(MINUTES, 4 * 24 * 60)), "to": stamp(0), "servers": servers}
+        wanted = {"from": stamp(-max(MINUTES, 2 * 24 * 60)), "to": stamp(0), "servers": servers}
         try:
             return call("planner", "/reservations", wanted, headers=headers)
         except urllib.error.HTTPError as refusal:
