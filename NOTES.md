@@ -99,10 +99,10 @@
   reads each hour's readings as it reaches them.
 - A retry that's sent before the first is saved keeps its place in the queue, and is answered with
   no replay when its turn comes. A refusal isn't remembered, so its retry is judged afresh.
-- `installed_at` may be any minute up to the current one, even from before the reservation, with no
-  allowance for a fast clock. A future minute gets 400 before a 404 or a 409. `installed` is from
-  the latest post, `restored` from the latest restore that took a cancellation back, and `cancelled`
-  from the first post since then. Cancelling keeps `installed_at`, `installed` and `restored`.
+- `installed_at` may be any minute up to the current one, with no allowance for a fast clock. A
+  future minute gets 400 before a 404 or a 409. `installed` is from the latest post, `restored` from
+  the latest restore that took a cancellation back, and `cancelled` from the first post since then.
+  Cancelling keeps `installed_at`, `installed` and `restored`.
 - A reading is accepted for a rack or a cord that isn't wired, since the paperwork may come later.
   Until then its watts are in no breaker's load, but come off the room of every rack.
 - Unwired power comes off every minute alike, so a verdict's `at` isn't the minute that it was read.

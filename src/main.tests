@@ -675,6 +675,14 @@ test "a reading that's struck is missing until its meter posts another" {
   })
 }
 
+test "a strike that removes nothing gets 204, and is on record" {
+  with_read_site(() => {
+    expect electrician().delete("/racks/R1/readings?{an_hour}").status() == 204
+    expect readings_of("r1").int_at("readings.size") == 2
+    expect planner().get("/strikes").text_at("strikes.0.rack") == "R1"
+  })
+}
+
 test "whatever fails, readings are struck just if the strike is on record" {
   with_server(() => {
     for clock in ["00:58", "00:59", "01:00", "01:01"] { post_minute(clock, 1) }
