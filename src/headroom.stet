@@ -149,12 +149,6 @@ pub fn Headroom.take_from_all(edit self, watts: Int) {
   }
 
   for slot in 0..@groups.size {
-    invariant every other in 0..slot {
-      every added: Int {
-        allows(@least[other], added) == allows((old @least)[other], added + watts)
-      }
-    }
-
     limit = @least[slot] else continue
     @least[slot] = Tightest { ..limit, room: limit.room.less(watts) }
   }

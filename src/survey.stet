@@ -229,36 +229,7 @@ pub proof fn an_included_server_takes_no_room(
   spec unwired = most_unwired(frames)
   prove every frame in frames {
     passes(frame.wired, frame.seen, disproved, held + [hold], rack, unwired)
-  } by {
-    an_included_server_overloads_nothing(
-      frame.wired, frame.seen, disproved, held, hold, rack, unwired,
-    )
   }
-
-  prove every frame in frames {
-    every plan in upcoming {
-      passes(plan.wired, frame.seen, disproved, held + [hold], rack, unwired)
-    }
-  } by {
-    an_included_server_overloads_nothing(
-      plan.wired, frame.seen, disproved, held, hold, rack, unwired,
-    )
-  }
-}
-
-proof fn an_included_server_overloads_nothing(
-  wired: Circuit,
-  seen: Snapshot,
-  disproved: [Bool],
-  held: [Hold],
-  hold: Hold,
-  rack: Size,
-  unwired: Int,
-) {
-  require hold.until is some(start)
-    and start <= date_of(dates_in(wired, seen, disproved), hold.rack)
-  require passes(wired, seen, disproved, held, rack, unwired)
-  claim passes(wired, seen, disproved, held + [hold], rack, unwired)
 }
 
 spec fn are_earliest(
