@@ -3,7 +3,7 @@
 ## Rules that must always hold
 
 1. A breaker's load is the exact sum of what it fed at that minute, under the wiring then in place.
-2. A missing reading is never treated as zero. One of an unwired rack's can't be known of, so in
+2. A missing reading is never treated as zero. Nothing shows when an unwired rack misses one, so in
    judging room, every minute counts the highest total of unwired power that its window has.
 3. No single failure is worse for a breaker than the one reported as its worst.
 4. A rack is recommended only if the new server keeps its power, and overloads nothing that feeds
@@ -25,8 +25,8 @@
     cancelled.
 13. A request reserves all its servers or none, and an acknowledged reservation is never lost.
 14. A reservation never alters a measured load, and never gets a change or a reading refused.
-15. A restore alters nothing on record but that one reservation's `cancelled` and `restored`, and its
-    place in the order of events.
+15. A restore alters nothing on record but that one reservation's `cancelled` and `restored`, and
+    its place in the order of events.
 16. An acknowledged restore is never lost.
 17. Installing a server frees no room where an older maximum stands in for its rack.
 18. Cancelling a reservation and restoring it straight away always works, and leaves every room as
