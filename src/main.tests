@@ -2209,6 +2209,102 @@ test "retries that are waiting their turn don't replay the window once the first
   })
 }
 
+test "with nothing wired, the reports are empty and no rack is recommended" {
+  with_server(() => {
+    for reply in [load_at("12:00"), peaks("12:00", "12:02")] {
+      expect reply.status() == 200 and reply.json_at("breakers") == `{}`
+    }
+
+    expect load_at("12:00", "A").status() == 404
+    found = placements_in("12:00", "12:02")
+    expect found.json_at("recommended") == "[]" and found.json_at("refused") == "[]"
+    expect conflict_in(reserve([server("s1", 1)])) == "s1 none_recommended"
+  })
+}
+
+test "a maximum that's cleared stands in for nothing, until that change is withdrawn" {
+  with_planned_site(() => {
+    expect set_max("00:00", "r1", 1200).status() == 201
+    post_racks("12:02", r2: 500, r3: 750)
+    expect all_rooms("12:02", "12:03") == ["r1 2800", "r2 2800", "r3 3500"]
+
+    cleared = change("13:00", `{"type":"set_max_watts","name":"r1"}`)
+    expect planner().get("/wiring").json_at("racks.r1") == `{"a":"a1","b":"b1"}`
+    found = placements_in("12:02", "12:03")
+    expect refusals_in(found) == all_unread_at("12:02") and not found.contains("room_watts")
+    for i in 0..3 { expect found.text_at("refused.{i}.breaker") == "A" }
+
+    expect withdraw(cleared).status() == 204
+    expect all_rooms("12:02", "12:03") == ["r1 2800", "r2 2800", "r3 3500"]
+  })
+}
+
+test "repeating a maximum renews its date, until that change is withdrawn" {
+  with_planned_site(() => {
+    an_installed_server_comes_on_top_of_an_older_maximum()
+    repeated = set_max("12:02", "r1", 1200)
+    expect all_rooms("12:02", "12:03")[0] == "r1 2800"
+    expect withdraw(repeated).status() == 204 and all_rooms("12:02", "12:03")[0] == "r1 -200"
+  })
+}
+
+test "two unwired racks are added up only if they were read in the same minute" {
+  with_planned_site(() => {
+    apart = [reading("r4", "12:00", 300, 300), reading("r5", "12:01", 200, 200)]
+    expect post_readings(apart).status() == 204
+    expect all_rooms() == ["r1 2400", "r2 2400", "r3 2900"]
+    expect post_readings([reading("r5", "12:00", 200, 200)]).status() == 204
+    expect all_rooms() == ["r1 2000", "r2 2000", "r3 2500"]
+  })
+}
+
+test "a supply can be replaced in one change, and reservations then count against the new one" {
+  add_c = `{"type":"add_supply","name":"C","rating_watts":6000}`
+  leave_b = `
+    {"type":"move_breaker","name":"b1","fed_by":"C"},
+    {"type":"move_breaker","name":"b2","fed_by":"C"},
+    {"type":"remove_breaker","name":"B"}
+    `
+
+  with_planned_site(() => {
+    expect reserve([server("s1", 2000, "r1")]).status() == 201
+    third = change("13:00", add_c)
+    expect conflict_in(third) == "C too_many_supplies" and third.text_at("at") == day("13:00")
+
+    expect change("13:00", "{add_c},{leave_b}").status() == 201
+    found = placements_in("12:00", "12:02")
+    expect rooms_in(found) == ["r1 500", "r2 500", "r3 500"] and risks() == []
+    for i in 0..3 { expect found.text_at("recommended.{i}.breaker") == "C" }
+    expect load_at("12:00", "C").status() == 404
+    expect load_at("12:00", "B").json_at("breakers.A.watts") == `{"exactly":3500}`
+  })
+}
+
+test "a limit may be 1 to 10,000" {
+  window = between("12:00", "12:02")
+  paths = ["/changes?", "/strikes?", "/reservations?", "/gaps?{window}&", "/overloads?{window}&"]
+  with_planned_site(() => {
+    for path in paths {
+      expect [0, 1, 10_000, 10_001].map(limit => planner().get("{path}limit={limit}").status())
+        == [400, 200, 200, 400]
+    }
+  })
+}
+
+test "withdrawing an unknown change gets 404" {
+  with_planned_site(() => {
+    expect electrician().post("/changes/unknown/withdraw", "").status() == 404
+  })
+}
+
+test "a reading may be for five minutes after the server's current minute" {
+  with_planned_site(() => {
+    ahead = Clock.now().round_down(1m) + 5m
+    sent = json.object().put("rack", "r1").put("at", "{ahead}").put("a_watts", 1).finish()
+    expect post_readings([sent]).status() == 204
+  })
+}
+
 // Sends each route a request that works, for the search below to vary.
 fn use_every_route(name: Str) -> Customer {
   _ = change("00:00", small_site)
