@@ -43,17 +43,21 @@ fn sign_in_as(role: Role, proof: auth.Proof?) -> auth.SignIn<Text> {
   auth.by_proof_lookup(proof, proved => :found("{role}:{proved.id}", role.number))
 }
 
-// Each caller's `admit` also checks the query, since that has to come after a 403, and before any
-// input is read.
 data Given { request: http.Request }
+
+// What every caller's `admit` does. The order matters: a 403 comes before any complaint about the
+// query, and that comes before any input is read.
+fn check_role_then_query(by: SignedIn<Text>, allowed: [Role], given: Given) {
+  if not allowed.any(role => role.number == by.role) { fail error.forbidden() }
+  inputs.check_query(given.request)
+}
 
 pub check Meter { pub readonly caller: SignedIn<Text> }
 
 pub Meter is verbs.Caller<Text> {
   checks = ["meter"]
   fn admit(take by: SignedIn<Text>, given: Given, edit _tx: verbs.NoDatabase) -> Meter {
-    if by.role != Role.meter.number { fail error.forbidden() }
-    inputs.check_query(given.request)
+    check_role_then_query(by, [:meter], given)
     Meter { caller: by }
   }
 }
@@ -63,8 +67,7 @@ pub check Electrician { pub readonly caller: SignedIn<Text> }
 pub Electrician is verbs.Caller<Text> {
   checks = ["electrician"]
   fn admit(take by: SignedIn<Text>, given: Given, edit _tx: verbs.NoDatabase) -> Electrician {
-    if by.role != Role.electrician.number { fail error.forbidden() }
-    inputs.check_query(given.request)
+    check_role_then_query(by, [:electrician], given)
     Electrician { caller: by }
   }
 }
@@ -74,8 +77,7 @@ pub check Planner { pub readonly caller: SignedIn<Text> }
 pub Planner is verbs.Caller<Text> {
   checks = ["planner"]
   fn admit(take by: SignedIn<Text>, given: Given, edit _tx: verbs.NoDatabase) -> Planner {
-    if by.role != Role.planner.number { fail error.forbidden() }
-    inputs.check_query(given.request)
+    check_role_then_query(by, [:planner], given)
     Planner { caller: by }
   }
 }
@@ -87,11 +89,7 @@ pub Reader is verbs.Caller<Text> {
   checks = ["planner or electrician"]
   may_write = false
   fn admit(take by: SignedIn<Text>, given: Given, edit _tx: verbs.NoDatabase) -> Reader {
-    if by.role != Role.planner.number and by.role != Role.electrician.number {
-      fail error.forbidden()
-    }
-
-    inputs.check_query(given.request)
+    check_role_then_query(by, [:planner, :electrician], given)
     Reader {}
   }
 }

@@ -25,7 +25,7 @@ data Posted is Json { id: Text }
 fn post(electrician: Electrician, request: Request, new: NewChange) -> Response {
   database.write(request, electrician.caller, (state, tx) => {
     id = tx.new_id()
-    posted = Signature { by: tx.user_id, at: tx.now }
+    posted = Signature(tx)
     state.changes.insert(id, Change { at: new.at, edits: new.edits, posted })
     check_history(state)
     Created(Posted { id }).respond()
@@ -36,7 +36,7 @@ fn post(electrician: Electrician, request: Request, new: NewChange) -> Response 
 fn withdraw(electrician: Electrician, request: Request, _: NoBody, id: Str) -> Response {
   database.write(request, electrician.caller, (state, tx) => {
     if error.found(state.changes.get(id)).withdrawn is none {
-      withdrawn = Signature { by: tx.user_id, at: tx.now }
+      withdrawn = Signature(tx)
       _ = state.changes.update(id, change => { change.withdrawn = withdrawn })
       check_history(state)
     }

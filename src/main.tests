@@ -1750,6 +1750,18 @@ test "any planner can restore, and the record has the latest restore and cancell
   })
 }
 
+test "a listed reservation has these fields in this order, and no `serial`" {
+  with_planned_site(() => {
+    expect reserve([server("s1", 2000, "r1")]).status() == 201
+    id = id_of("s1")
+    expect install(id, day("12:02")).status() == 204 and undo_cancelling("s1") == 204
+    expect cancel(id).status() == 204
+    row = json.parse(listed().json_at("reservations.0"))
+    expect row.root().entries().map(member => Text(member.name)).join(" ")
+      == "id name rack watts from to posted installed_at installed cancelled restored"
+  })
+}
+
 test "a restore that repeats its idempotency key doesn't take back a later cancellation" {
   with_planned_site(() => {
     id = cancelled_s1()

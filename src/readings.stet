@@ -122,8 +122,8 @@ fn strike(
   database.write(request, electrician.caller, (state, tx) => {
     remove_readings(edit state, rack, window)
     id = tx.new_id()
-    signed = Signature { by: tx.user_id, at: tx.now }
-    state.strikes.insert(id, Strike { rack, from: window.from, to: window.to, struck: signed })
+    struck = Signature(tx)
+    state.strikes.insert(id, Strike { rack, from: window.from, to: window.to, struck })
     http.empty(204)
   })
 }

@@ -147,7 +147,7 @@ fn save(edit state: State, edit tx: Tx, wanted: Wanted, judged: Judged) -> Booke
 
   if not judged.still_holds(state) { fail start_over(edit tx) }
   Window { from, to } = wanted.window.value
-  posted = Signature { by: tx.user_id, at: tx.now }
+  posted = Signature(tx)
   var saved = List<Booked>()
   for i, Server { name, watts, .. } in wanted.servers {
     (id, rack) = (tx.new_id(), judged.racks[i])
@@ -197,7 +197,7 @@ fn install(planner: Planner, request: Request, id: Str, installation: Installati
       )
     }
 
-    installed = Signature { by: tx.user_id, at: tx.now }
+    installed = Signature(tx)
     state.reservations.put(id, Reservation { ..found, installed_at: installation.at, installed })
     http.empty(204)
   })
@@ -208,7 +208,7 @@ fn cancel(planner: Planner, request: Request, _: NoBody, id: Str) -> Response {
   database.write(request, planner.caller, (state, tx) => {
     found = error.found(state.reservations.get(id))
     if found.cancelled is none {
-      cancelled = Signature { by: tx.user_id, at: tx.now }
+      cancelled = Signature(tx)
       state.reservations.put(id, Reservation { ..found, cancelled, serial: tx.new_id() })
     }
 
@@ -311,7 +311,7 @@ fn save_restored(edit state: State, edit tx: Tx, id: Str, answer: Answer?) {
   found = error.found(state.reservations.get(id))
   if found.cancelled is none { return }
 
-  restored = Signature { by: tx.user_id, at: tx.now }
+  restored = Signature(tx)
   row = Reservation { ..found, cancelled: none, restored, serial: tx.new_id() }
   if state.reservations.has_conflict(id, row) {
     fail conflict(Refusal { name: found.name, problem: :already_reserved })
@@ -326,55 +326,14 @@ fn save_restored(edit state: State, edit tx: Tx, id: Str, answer: Answer?) {
   }
 }
 
-data Listed {
-  id: Text,
-  name: Name,
-  rack: Name,
-  watts: SomeWatts,
-  from: Moment,
-  to: Moment,
-  posted: Signature,
-  installed_at: Moment?,
-  installed: Signature?,
-  cancelled: Signature?,
-  restored: Signature?,
-}
-
+data Listed { id: Text, reservation: format.Flat<Reservation> }
 data ReservationList is Json { reservations: List<Listed>, next: Text? }
 
 fn list(_: Reader, request: Request, _: NoBody, paging: Paging) -> ReservationList {
   database.read(request, state => {
     page = paging.page(
       () => state.reservations.all(),
-      (id, row) => {
-        Reservation {
-          name,
-          rack,
-          watts,
-          from,
-          to,
-          posted,
-          installed_at,
-          installed,
-          cancelled,
-          restored,
-          ..,
-        } = row
-
-        Listed {
-          id,
-          name,
-          rack,
-          watts,
-          from,
-          to,
-          posted,
-          installed_at,
-          installed,
-          cancelled,
-          restored,
-        }
-      },
+      (id, row) => Listed { id, reservation: format.Flat(row) },
     )
 
     ReservationList { reservations: page.items, next: page.next }

@@ -1,4 +1,5 @@
 // The stored data, and the rules that every change to it has to pass.
+import json { Json }
 import server/saved_state { Tx }
 import server/store
 import ./access { Role }
@@ -8,6 +9,9 @@ import ./units { Minute, Name, SomeWatts }
 import ./wiring { Edit }
 
 pub data Signature { by: Text, at: Moment }
+
+// Says who is making this write, and when.
+pub fn Signature.new(tx: Tx) -> Signature { Signature { by: tx.user_id, at: tx.now } }
 
 // Edits that took effect together, at the start of the minute `at`. A change that was posted by
 // mistake is withdrawn. It then counts as never having happened, but stays on record.
@@ -45,6 +49,10 @@ pub data Reservation {
   restored: Signature? = none,
   serial: Text = "",
 }
+
+// The store keeps every field, and `GET /reservations` shows each one that isn't skipped here.
+pub Reservation is store.Row
+pub Reservation is Json { skip serial }
 
 fn Reservation.last_signed(self) -> Moment { (@cancelled else @restored else @posted).at }
 
