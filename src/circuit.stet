@@ -67,6 +67,22 @@ pub fn Circuit.new(
   Circuit { breakers, cords, fed, max_watts, max_set_at, cases }
 }
 
+// Whether the rack is in this wiring, and not just on the roster.
+pub spec fn is_wired(wired: Circuit, rack: Int) -> Bool {
+  0 <= rack
+    and rack * 2 + 1 < wired.cords.size
+    and (wired.cords[rack * 2].path.size > 0 or wired.cords[rack * 2].partner.size > 0)
+}
+
+// A rack that's in the wiring has at least one cord plugged in, and any other has none. Its first
+// cord has the paths of both.
+pub fn Circuit.has_rack(self, rack: Size) -> Bool {
+  claim result == is_wired(self, rack)
+
+  cord = @cords[rack * 2]
+  not cord.path.is_empty() or not cord.partner.is_empty()
+}
+
 // Returns the load on `breakers[index]` as it was, and in its worst single failure.
 pub fn Circuit.outcome(self, index: Size, readings: [Watts?]) -> Outcome {
   require index < @breakers.size

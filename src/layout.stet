@@ -123,7 +123,7 @@ pub spec fn Roster.are_breakers_of(self, breakers: [Breaker], wiring: Wiring) ->
     }
 }
 
-spec fn Roster.has_rack(
+spec fn Roster.is_rack_layout(
   self,
   cords: [Cord],
   max_watts: [Watts?],
@@ -148,7 +148,7 @@ pub spec fn Roster.is_layout(self, wired: Circuit, wiring: Wiring) -> Bool {
     and wired.cords.size == @racks.size * 2
     and wired.max_watts.size == @racks.size
     and wired.max_set_at == @racks.map<Moment?>(name => wiring.racks.get(name)?.max_set_at)
-    and every rack in 0..@racks.size { @has_rack(wired.cords, wired.max_watts, wiring, rack) }
+    and every rack in 0..@racks.size { @is_rack_layout(wired.cords, wired.max_watts, wiring, rack) }
 }
 
 fn Roster.breaker_path(self, wiring: Wiring, name: Name) -> Path {
@@ -187,7 +187,7 @@ pub fn Roster.lay_out(self, wiring: Wiring) -> Circuit {
   var cords = List<Cord>(), max_watts = List<Watts?>()
   for rack in 0..@racks.size {
     invariant cords.size == rack * 2 and max_watts.size == rack
-    invariant every earlier in 0..rack { @has_rack(cords, max_watts, wiring, earlier) }
+    invariant every earlier in 0..rack { @is_rack_layout(cords, max_watts, wiring, earlier) }
 
     (a, b) = (@cord_path(wiring, rack, :a), @cord_path(wiring, rack, :b))
     cords.push(Cord { path: a, partner: b })

@@ -65,7 +65,7 @@ pub fn report(changes: [Change], read_hour: replay.ReadHour, at: Minute, without
 
   for number, name in roster.racks {
     cord = frame.wired.cords[cord_index(number, :a)]
-    if cord.has_power([]) and not cord.has_power(failed) { found.dark_racks.push(name) }
+    if frame.wired.has_rack(number) and not cord.has_power(failed) { found.dark_racks.push(name) }
   }
 
   found

@@ -1,13 +1,11 @@
 // The racks where another server would safely fit.
 import json { Json }
-import ./circuit { Circuit }
+import ./circuit { Circuit, is_wired }
 import ./headroom { allows, Tightest }
 import ./history
 import ./holds
-import ./layout { cord_index, Roster }
 import ./over_max { is_ever_over, OverMax }
 import ./replay { Frame, replays }
-import ./room { is_installed }
 import ./state { Change, Reservation }
 import ./survey { always_passes, are_upcoming, Dated, stays, Survey }
 import ./units { Name, Window }
@@ -161,7 +159,7 @@ pub spec fn has_room_while_it_stays(found: Survey, name: Name, added: Int) -> Bo
   any rack in 0..found.roster.racks.size {
     found.roster.racks[rack] == name
       and found.upcoming.first() is some(today)
-      and is_installed(today.wired, rack)
+      and is_wired(today.wired, rack)
       and always_passes(found.frames, found.upcoming, found.disproved, found.held, rack, added)
   }
 }
@@ -173,7 +171,7 @@ pub fn reason_against(found: Survey, name: Name, added_watts: Int) -> Reason? {
     == has_room_while_it_stays(found, name, added_watts)
 
   rack = found.roster.rack_number(name) else return :no_such_rack
-  if not found.upcoming[0].wired.cords[cord_index(rack, :a)].has_power([]) { return :no_such_rack }
+  if not found.upcoming[0].wired.has_rack(rack) { return :no_such_rack }
   verdict_on(found, rack, added_watts).reason
 }
 
@@ -209,8 +207,7 @@ fn sort_out(found: Survey, added_watts: Int) -> (List<Verdict>, List<Verdict>) {
     }
   }
 
-  verdicts =
-    installed_racks(found.upcoming[0].wired).map(rack => verdict_on(found, rack, added_watts))
+  verdicts = wired_racks(found.upcoming[0].wired).map(rack => verdict_on(found, rack, added_watts))
   prove every rack in 0..found.tightest.size {
     if stays(found.upcoming, rack) and allows(found.tightest[rack], added_watts) {
       any verdict in verdicts {
@@ -228,18 +225,18 @@ fn removal_date(upcoming: [Dated], rack: Size) -> Moment? {
   require every plan in upcoming { rack < plan.wired.cords.size / 2 }
   claim (result is none) == stays(upcoming, rack)
 
-  upcoming.first_where(plan => not plan.wired.cords[cord_index(rack, :a)].has_power([]))?.date
+  upcoming.first_where(plan => not plan.wired.has_rack(rack))?.date
 }
 
-fn installed_racks(wired: Circuit) -> List<Size> {
-  claim every rack in result { is_installed(wired, rack) }
+fn wired_racks(wired: Circuit) -> List<Size> {
+  claim every rack in result { is_wired(wired, rack) }
   claim every rack: Size {
-    if is_installed(wired, rack) { result.has(rack) }
+    if is_wired(wired, rack) { result.has(rack) }
   }
 
   var racks = List<Size>()
   for rack in 0..wired.cords.size / 2 {
-    if wired.cords[cord_index(rack, :a)].has_power([]) { racks.push(rack) }
+    if wired.has_rack(rack) { racks.push(rack) }
   }
 
   racks

@@ -13,7 +13,7 @@ import ./units { Minute, Name, Side, Watts, Window }
 pub data Unwired { rack: Name, cord: Side, watts: Watts }
 
 // `readings` has an item for each cord on the roster. It's none if nobody knows what that cord
-// drew, or would have drawn had its rack been installed.
+// drew, or would have drawn had its rack been wired.
 pub data Snapshot { at: Minute, readings: List<Watts?>, unwired: List<Unwired> }
 
 // Fetches the readings of the hour that begins at this time. The store ends a read that's still

@@ -74,14 +74,14 @@ fn list_gaps(
   gaps.report(changes_for(request), start => hour_for(request, start), window, runs.limit)
 }
 
-data Server is http.Query { watts: SomeWatts }
+data WattsQuery is http.Query { watts: SomeWatts }
 
 fn list_placements(
   _: Reader,
   request: Request,
   _: NoBody,
   window: Window,
-  server: Server,
+  query: WattsQuery,
 ) -> placements.Report {
   now = Clock.now().round_down(1m)
   (changes, reservations) = plans_for(request)
@@ -90,7 +90,7 @@ fn list_placements(
     reservations,
     start => hour_for(request, start),
     window,
-    server.watts,
+    query.watts,
     now,
   )
 }

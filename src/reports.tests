@@ -703,7 +703,7 @@ test "the random restores reach all sorts of refusal, and racks that are due to 
   expect reasons.size == 4 and allowed > 30 and going > 0
 }
 
-test "an unread rack takes the same room before it's installed as after" (seed: Int) {
+test "an unread rack takes the same room before it's wired as after" (seed: Int) {
   world = World(seed)
   var opening = copy world.changes[0]
   for rack in racks.filter(rack => world.sites[0].has_rack(rack)) {

@@ -1,6 +1,6 @@
 // How much more a rack could have drawn at one minute, whichever single component had failed.
 import ./as_of
-import ./circuit { Circuit }
+import ./circuit { Circuit, is_wired }
 import ./failures { stays_within }
 import ./flow { Cord, is_live, is_upstream, Path }
 import ./holds { are_waiting, Hold, Reserved, reserved_in, total_in }
@@ -74,11 +74,11 @@ pub spec fn survives(
   rack: Cord,
   added: Int,
 ) -> Bool {
-  known = as_of.dates(wired, readings, maxima, at)
+  load_dates = as_of.dates(wired, readings, maxima, at)
   stays_on(rack) and every i in 0..wired.breakers.size {
     if is_upstream(wired.breakers[i].path, rack.path)
         or is_upstream(wired.breakers[i].path, rack.partner) {
-      can_take(wired, readings, maxima, i, added + reserved_in(wired.fed[i], holds, known))
+      can_take(wired, readings, maxima, i, added + reserved_in(wired.fed[i], holds, load_dates))
     }
   }
 }
@@ -145,18 +145,12 @@ fn breaker_room(
   }
 }
 
-pub spec fn is_installed(wired: Circuit, rack: Int) -> Bool {
-  0 <= rack
-    and rack * 2 + 1 < wired.cords.size
-    and (wired.cords[rack * 2].path.size > 0 or wired.cords[rack * 2].partner.size > 0)
-}
-
 pub spec fn are_groups_of(found: [List<Size>], wired: Circuit) -> Bool {
   found.size == wired.fed.size + 1
     and (every i in 0..wired.fed.size { found[i] == wired.fed[i] })
     and every rack: Size {
       found[wired.fed.size].has(rack)
-        == (is_installed(wired, rack) and not stays_on(wired.cords[rack * 2]))
+        == (is_wired(wired, rack) and not stays_on(wired.cords[rack * 2]))
     }
 }
 
@@ -173,8 +167,7 @@ pub fn groups(wired: Circuit) -> List<List<Size>> {
 
   var exposed = List<Size>()
   for rack in 0..wired.cords.size / 2 {
-    cord = wired.cords[rack * 2]
-    if cord.has_power([]) and not is_on_both_trees(cord) { exposed.push(rack) }
+    if wired.has_rack(rack) and not is_on_both_trees(wired.cords[rack * 2]) { exposed.push(rack) }
   }
 
   wired.fed + [exposed]
@@ -195,7 +188,8 @@ pub fn rooms(
         readings,
         maxima,
         i,
-        trial.asks_of(wired.fed[i]) + reserved_in(wired.fed[i], reserved.holds, reserved.known),
+        trial.asks_of(wired.fed[i])
+          + reserved_in(wired.fed[i], reserved.holds, reserved.load_dates),
       )
     }
   }

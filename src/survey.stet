@@ -3,14 +3,14 @@
 // History is replayed under the wiring that was in place. But a server will run on today's, and on
 // any that's planned, so the same readings are replayed under each of those too.
 import ./as_of { date_of, is_by }
-import ./circuit { Circuit }
+import ./circuit { Circuit, is_wired }
 import ./headroom { allows, Headroom, Tightest }
 import ./history
 import ./holds { Hold, Reserved }
 import ./layout { Roster }
 import ./over_max { is_ever_over, OverMax, still_believed }
 import ./replay { Frame, Replay, replays, Snapshot }
-import ./room { is_installed, Trial }
+import ./room { Trial }
 import ./state { Change, Reservation }
 import ./units { Name, Window }
 import ./unread
@@ -37,7 +37,7 @@ pub spec fn are_upcoming(
 }
 
 pub spec fn stays(upcoming: [Dated], rack: Int) -> Bool {
-  every plan in upcoming { is_installed(plan.wired, rack) }
+  every plan in upcoming { is_wired(plan.wired, rack) }
 }
 
 // Whether the server survives every single failure, with these readings under this wiring. A wiring
@@ -52,7 +52,7 @@ spec fn passes(
 ) -> Bool {
   opaque
   maxima = still_believed(wired, disproved)
-  not is_installed(wired, rack)
+  not is_wired(wired, rack)
     or room.survives(wired, seen.readings, maxima, held, seen.at, wired.cords[rack * 2], added)
 }
 
@@ -609,19 +609,19 @@ fn tighten(
   }
 
   maxima = over_max.believed(wired, disproved)
-  known = as_of.each_rack(wired, snapshot.readings, maxima, snapshot.at)
-  as_of.keep_earliest(edit earliest, known)
-  rooms = room.rooms(wired, snapshot.readings, maxima, Reserved(held, known))
+  load_dates = as_of.each_rack(wired, snapshot.readings, maxima, snapshot.at)
+  as_of.keep_earliest(edit earliest, load_dates)
+  rooms = room.rooms(wired, snapshot.readings, maxima, Reserved(held, load_dates))
   spec groups = headroom.groups_in(slots)
   prove every trial: Trial {
     room.all_fit(groups, rooms, trial)
       == passes(wired, snapshot, disproved, held + trial.extra, trial.rack, trial.added)
   } by {
     prove every racks in wired.fed {
-      holds.reserved_in(racks, held + trial.extra, known)
-        == holds.reserved_in(racks, held, known) + holds.total_in(racks, trial.extra)
+      holds.reserved_in(racks, held + trial.extra, load_dates)
+        == holds.reserved_in(racks, held, load_dates) + holds.total_in(racks, trial.extra)
     } by {
-      holds.waiting_holds_add(racks, held, trial.extra, known)
+      holds.waiting_holds_add(racks, held, trial.extra, load_dates)
     }
   }
 
