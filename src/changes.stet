@@ -7,8 +7,8 @@ import ./access { Electrician, Reader }
 import ./history
 import ./inputs { NoBody, Paging }
 import ./state { Change, database, Signature, State }
-import ./units { Name, SentMinute }
-import ./wiring { Breaker, Edit, Rack }
+import ./units { Name, SentMinute, SomeWatts }
+import ./wiring { Breaker, Edit }
 
 pub fn add_routes(edit router: http.Router<Text>) {
   router.write("POST /changes", post)
@@ -76,12 +76,18 @@ fn list(_: Reader, request: Request, _: NoBody, paging: Paging) -> ChangeList {
 }
 
 data When is http.Query { at: SentMinute? }
-data WiringReply is Json { breakers: Map<Name, Breaker>, racks: Map<Name, Rack> }
+data ListedRack { a: Name?, b: Name?, max_watts: SomeWatts? }
+data WiringReply is Json { breakers: Map<Name, Breaker>, racks: Map<Name, ListedRack> }
 
 fn show_wiring(_: Reader, request: Request, _: NoBody, when: When) -> WiringReply {
   at: Moment = when.at else Clock.now()
   database.read(request, state => {
     wired = history.wiring_at(state.changes_in_force(), at)
-    WiringReply { breakers: wired.breakers, racks: wired.racks }
+    var racks = Map<Name, ListedRack>()
+    for name, rack in wired.racks {
+      racks[name] = ListedRack { a: rack.a, b: rack.b, max_watts: rack.maximum?.watts }
+    }
+
+    WiringReply { breakers: wired.breakers, racks }
   })
 }

@@ -2,7 +2,7 @@
 import ./failures { are_cases_for, Case, Outcome }
 import ./flow { all_read, Cord, is_upstream, Path, sum_read }
 import ./holds
-import ./units { Watts }
+import ./units { Maximum, Watts }
 
 pub data Breaker { number: Size, path: Path, rating_watts: Watts }
 
@@ -10,10 +10,9 @@ pub data Breaker { number: Size, path: Path, rating_watts: Watts }
 pub type Circuit {
   pub readonly breakers: List<Breaker>,
   pub readonly cords: List<Cord>,
-  pub readonly fed: List<List<Size>>,      // For each breaker, the racks that have a cord below it.
-  pub readonly max_watts: List<Watts?>,    // For each rack, the most that it can draw.
-  pub readonly max_set_at: List<Moment?>,  // For each rack, when that was set.
-  cases: List<List<Case>>,                 // For each breaker, the failures to try.
+  pub readonly fed: List<List<Size>>,   // For each breaker, the racks that have a cord below it.
+  pub readonly maxima: List<Maximum?>,  // For each rack, the most that it can draw.
+  cases: List<List<Case>>,              // For each breaker, the failures to try.
 }
   claim @cases.size == @breakers.size
     and every i in 0..@breakers.size { are_cases_for(@cases[i], @cords, @breakers[i].path) }
@@ -55,16 +54,15 @@ fn racks_fed_by(cords: [Cord], breaker: Breaker) -> List<Size> {
 pub fn Circuit.new(
   take breakers: List<Breaker>,
   take cords: List<Cord>,
-  take max_watts: List<Watts?>,
-  take max_set_at: List<Moment?>,
+  take maxima: List<Maximum?>,
 ) -> Circuit {
   proved require are_distinct(breakers)
   claim result.breakers == old breakers and result.cords == old cords
-  claim result.max_watts == old max_watts and result.max_set_at == old max_set_at
+  claim result.maxima == old maxima
 
   cases = breakers.map(breaker => failures.cases_for(cords, breaker.path))
   fed = breakers.map(breaker => racks_fed_by(cords, breaker))
-  Circuit { breakers, cords, fed, max_watts, max_set_at, cases }
+  Circuit { breakers, cords, fed, maxima, cases }
 }
 
 // Whether the rack is in this wiring, and not just on the roster.
@@ -105,7 +103,7 @@ pub fn Circuit.outcome(self, index: Size, readings: [Watts?]) -> Outcome {
 
 // Returns the most that `breakers[index]` could carry in any failure, with `maxima` standing in for
 // missing readings, or none if there's no telling.
-pub fn Circuit.worst_at_most(self, index: Size, readings: [Watts?], maxima: [Watts?]) -> Int? {
+pub fn Circuit.worst_at_most(self, index: Size, readings: [Watts?], maxima: [Maximum?]) -> Int? {
   require index < @breakers.size
   claim every limit: i128 {
     failures.stays_within(@cords, readings, maxima, @breakers[index].path, limit)

@@ -8,7 +8,7 @@ import ./flow {
   all_read, carried, Cord, flows_through, is_live, is_read, is_upstream, Load, Path, sum_read,
   watts_read,
 }
-import ./units { Watts }
+import ./units { Maximum, Watts }
 import ./unread { sum_within }
 
 // A failure to try, and the cords that the breaker then carries.
@@ -186,7 +186,7 @@ pub fn try_cases(cases: [Case], cords: [Cord], readings: [Watts?], breaker: [Siz
 pub spec fn stays_within(
   cords: [Cord],
   readings: [Watts?],
-  maxima: [Watts?],
+  maxima: [Maximum?],
   breaker: [Size],
   limit: Int,
 ) -> Bool {
@@ -199,7 +199,7 @@ proof fn the_cases_suffice(
   cases: [Case],
   cords: [Cord],
   readings: [Watts?],
-  maxima: [Watts?],
+  maxima: [Maximum?],
   breaker: [Size],
 ) {
   require are_cases_for(cases, cords, breaker)
@@ -226,7 +226,7 @@ pub fn worst_at_most(
   cases: [Case],
   cords: [Cord],
   readings: [Watts?],
-  maxima: [Watts?],
+  maxima: [Maximum?],
   breaker: [Size],
 ) -> Int? {
   proved require are_cases_for(cases, cords, breaker)

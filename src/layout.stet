@@ -1,7 +1,7 @@
 // Turns the wiring's names into the numbered paths that src/flow.stet works with.
 import ./circuit { Breaker, Circuit }
 import ./flow { Cord, Path }
-import ./units { Name, Side, Watts }
+import ./units { Maximum, Name, Side }
 import ./wiring { Edit, Wiring }
 
 // Numbers every component that has ever been wired, so that a number means the same at every date.
@@ -126,19 +126,19 @@ pub spec fn Roster.are_breakers_of(self, breakers: [Breaker], wiring: Wiring) ->
 spec fn Roster.is_rack_layout(
   self,
   cords: [Cord],
-  max_watts: [Watts?],
+  maxima: [Maximum?],
   wiring: Wiring,
   rack: Int,
 ) -> Bool {
   (a, b) = (rack * 2, rack * 2 + 1)
   0 <= rack < @racks.size
     and b < cords.size
-    and rack < max_watts.size
+    and rack < maxima.size
     and @is_cord_path(wiring, cords[a].path, rack, :a)
     and @is_cord_path(wiring, cords[b].path, rack, :b)
     and cords[a].partner == cords[b].path
     and cords[b].partner == cords[a].path
-    and max_watts[rack] == wiring.racks.get(@racks[rack])?.max_watts
+    and maxima[rack] == wiring.racks.get(@racks[rack])?.maximum
 }
 
 // Whether the circuit is this wiring, with the roster's numbers in place of its names.
@@ -146,9 +146,8 @@ pub spec fn Roster.is_layout(self, wired: Circuit, wiring: Wiring) -> Bool {
   opaque
   @are_breakers_of(wired.breakers, wiring)
     and wired.cords.size == @racks.size * 2
-    and wired.max_watts.size == @racks.size
-    and wired.max_set_at == @racks.map<Moment?>(name => wiring.racks.get(name)?.max_set_at)
-    and every rack in 0..@racks.size { @is_rack_layout(wired.cords, wired.max_watts, wiring, rack) }
+    and wired.maxima.size == @racks.size
+    and every rack in 0..@racks.size { @is_rack_layout(wired.cords, wired.maxima, wiring, rack) }
 }
 
 fn Roster.breaker_path(self, wiring: Wiring, name: Name) -> Path {
@@ -184,19 +183,18 @@ fn Roster.wired_breakers(self, wiring: Wiring) -> List<Breaker> {
 pub fn Roster.lay_out(self, wiring: Wiring) -> Circuit {
   claim @is_layout(result, wiring)
 
-  var cords = List<Cord>(), max_watts = List<Watts?>()
+  var cords = List<Cord>(), maxima = List<Maximum?>()
   for rack in 0..@racks.size {
-    invariant cords.size == rack * 2 and max_watts.size == rack
-    invariant every earlier in 0..rack { @is_rack_layout(cords, max_watts, wiring, earlier) }
+    invariant cords.size == rack * 2 and maxima.size == rack
+    invariant every earlier in 0..rack { @is_rack_layout(cords, maxima, wiring, earlier) }
 
     (a, b) = (@cord_path(wiring, rack, :a), @cord_path(wiring, rack, :b))
     cords.push(Cord { path: a, partner: b })
     cords.push(Cord { path: b, partner: a })
-    max_watts.push(wiring.racks.get(@racks[rack])?.max_watts)
+    maxima.push(wiring.racks.get(@racks[rack])?.maximum)
   }
 
-  max_set_at = @racks.map<Moment?>(name => wiring.racks.get(name)?.max_set_at)
-  Circuit(@wired_breakers(wiring), cords, max_watts, max_set_at)
+  Circuit(@wired_breakers(wiring), cords, maxima)
 }
 
 // Returns none if no component of that name is wired.

@@ -3,7 +3,7 @@ import ./circuit { Circuit }
 import ./flow { watts_read }
 import ./layout { cord_index, Roster }
 import ./replay { Frame, Snapshot }
-import ./units { Name, Side, Watts }
+import ./units { Maximum, Name, Side, Watts }
 
 // The first minute in which a rack's readings added up to more than its maximum.
 pub data OverMax { rack: Name, at: Moment, watts: Int, max_watts: Watts }
@@ -14,7 +14,7 @@ spec fn drawn_by(seen: Snapshot, rack: Int) -> Int {
 }
 
 spec fn is_over(wired: Circuit, seen: Snapshot, rack: Int) -> Bool {
-  wired.max_watts.get(rack) is some(some(most)) and drawn_by(seen, rack) > most
+  wired.maxima.get(rack) is some(some(most)) and drawn_by(seen, rack) > most.watts
 }
 
 pub spec fn is_ever_over(frames: [Frame], rack: Int) -> Bool {
@@ -30,7 +30,7 @@ pub fn note(edit found: List<OverMax?>, roster: Roster, wired: Circuit, seen: Sn
   }
 
   for rack in 0..found.size {
-    max_watts = wired.max_watts[rack] else continue
+    max_watts = wired.maxima[rack]?.watts else continue
     var watts = 0
     for side in Side.all {
       if seen.readings[cord_index(rack, side)] is some(read) { watts += read }
@@ -42,19 +42,19 @@ pub fn note(edit found: List<OverMax?>, roster: Roster, wired: Circuit, seen: Sn
   }
 }
 
-pub spec fn still_believed(wired: Circuit, disproved: [Bool]) -> [Watts?] {
-  range_list(0, wired.max_watts.size).map<Watts?>(rack => {
-    if disproved.get(rack) == false { wired.max_watts[rack] } else { none }
+pub spec fn still_believed(wired: Circuit, disproved: [Bool]) -> [Maximum?] {
+  range_list(0, wired.maxima.size).map<Maximum?>(rack => {
+    if disproved.get(rack) == false { wired.maxima[rack] } else { none }
   })
 }
 
 // Returns each rack's maximum under this wiring, unless it's disproved.
-pub fn believed(wired: Circuit, disproved: [Bool]) -> List<Watts?> {
+pub fn believed(wired: Circuit, disproved: [Bool]) -> List<Maximum?> {
   claim result == still_believed(wired, disproved)
 
-  List.filled_by<Watts?>(wired.max_watts.size, rack => if disproved[rack] {
+  List.filled_by<Maximum?>(wired.maxima.size, rack => if disproved[rack] {
     none
   } else {
-    wired.max_watts[rack]
+    wired.maxima[rack]
   })
 }

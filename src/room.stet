@@ -4,7 +4,7 @@ import ./circuit { Circuit, is_wired }
 import ./failures { stays_within }
 import ./flow { Cord, is_live, is_upstream, Path }
 import ./holds { are_waiting, Hold, Reserved, reserved_in, total_in }
-import ./units { Watts }
+import ./units { Maximum, Watts }
 import ./unread
 
 // `breaker` is the number of the one that sets the limit. `watts` is below zero if it's overloaded.
@@ -55,7 +55,7 @@ pub spec fn stays_on(rack: Cord) -> Bool {
 pub spec fn can_take(
   wired: Circuit,
   readings: [Watts?],
-  maxima: [Watts?],
+  maxima: [Maximum?],
   index: Int,
   added: Int,
 ) -> Bool {
@@ -68,13 +68,13 @@ pub spec fn can_take(
 pub spec fn survives(
   wired: Circuit,
   readings: [Watts?],
-  maxima: [Watts?],
+  maxima: [Maximum?],
   holds: [Hold],
   at: Moment,
   rack: Cord,
   added: Int,
 ) -> Bool {
-  load_dates = as_of.dates(wired, readings, maxima, at)
+  load_dates = as_of.dates(readings, maxima, at)
   stays_on(rack) and every i in 0..wired.breakers.size {
     if is_upstream(wired.breakers[i].path, rack.path)
         or is_upstream(wired.breakers[i].path, rack.partner) {
@@ -86,7 +86,7 @@ pub spec fn survives(
 pub proof fn installing_frees_no_room_under_an_older_maximum(
   wired: Circuit,
   readings: [Watts?],
-  maxima: [Watts?],
+  maxima: [Maximum?],
   others: [Hold],
   installed: Hold,
   at: Moment,
@@ -94,9 +94,9 @@ pub proof fn installing_frees_no_room_under_an_older_maximum(
   added: Int,
 ) {
   require unread.stands_in(readings, maxima, installed.rack)
-  require wired.max_set_at.get(installed.rack) is some(some(set))
+  require maxima.get(installed.rack) is some(some(most))
     and installed.until is some(start)
-    and set < start
+    and most.set_at < start
   claim survives(wired, readings, maxima, others + [installed], at, rack, added) == survives(
     wired,
     readings,
@@ -120,7 +120,7 @@ fn is_on_both_trees(rack: Cord) -> Bool {
 fn breaker_room(
   wired: Circuit,
   readings: [Watts?],
-  maxima: [Watts?],
+  maxima: [Maximum?],
   index: Size,
   set_aside: Int,
 ) -> Room {
@@ -177,7 +177,7 @@ pub fn groups(wired: Circuit) -> List<List<Size>> {
 pub fn rooms(
   wired: Circuit,
   readings: [Watts?],
-  maxima: [Watts?],
+  maxima: [Maximum?],
   reserved: Reserved,
 ) -> List<Room> {
   claim result.size == wired.breakers.size + 1 and result[wired.breakers.size] is :not_redundant

@@ -1,7 +1,7 @@
 import ./circuit { Breaker }
 import ./headroom { Headroom }
 
-const no_maxima: List<Watts?> = [none, none, none]
+const no_maxima: List<Maximum?> = [none, none, none]
 
 // Supplies [0] and [1]. The racks are on both, on [0] twice, and on [1] alone.
 fn site() -> Circuit {
@@ -13,7 +13,6 @@ fn site() -> Circuit {
     ],
     plugs.flat_map(((a, b)) => [Cord { path: a, partner: b }, Cord { path: b, partner: a }]),
     no_maxima,
-    [none, none, none],
   )
 }
 

@@ -192,7 +192,7 @@ proof fn a_restore_that_passes_overloads_nothing(
 }
 
 spec fn dates_in(wired: Circuit, seen: Snapshot, disproved: [Bool]) -> [Moment] {
-  as_of.dates(wired, seen.readings, still_believed(wired, disproved), seen.at)
+  as_of.dates(seen.readings, still_believed(wired, disproved), seen.at)
 }
 
 // Whether the rack's load includes a server that was installed at `start`, in every minute and
@@ -609,7 +609,7 @@ fn tighten(
   }
 
   maxima = over_max.believed(wired, disproved)
-  load_dates = as_of.each_rack(wired, snapshot.readings, maxima, snapshot.at)
+  load_dates = as_of.each_rack(snapshot.readings, maxima, snapshot.at)
   as_of.keep_earliest(edit earliest, load_dates)
   rooms = room.rooms(wired, snapshot.readings, maxima, Reserved(held, load_dates))
   spec groups = headroom.groups_in(slots)

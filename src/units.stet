@@ -5,6 +5,9 @@ import server/http
 pub type Watts = Int where 0 <= it <= 1_000_000_000
 pub type SomeWatts = Watts where it >= 1
 
+// The most that a rack can draw, and the date of the latest change that said so.
+pub data Maximum { watts: SomeWatts, set_at: Moment }
+
 // Readings are simultaneous if they're for the same minute.
 pub type Minute = Moment where it.micros() % 60_000_000 == 0, "must be a whole minute"
 

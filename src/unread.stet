@@ -4,7 +4,7 @@
 // 2n + 1.
 import ./flow { is_read, watts_read }
 import ./layout { cord_index, partner_index }
-import ./units { Watts }
+import ./units { Maximum, Watts }
 
 spec fn partner_of(cord: Int) -> Int {
   if cord % 2 == 0 { cord + 1 } else { cord - 1 }
@@ -12,12 +12,13 @@ spec fn partner_of(cord: Int) -> Int {
 
 // Whether the cords might really have drawn this. An unread cord may have drawn anything that keeps
 // its rack within the maximum. It stays unread if there's none, or the other cord drew more.
-pub spec fn could_be(drawn: [Watts?], readings: [Watts?], maxima: [Watts?]) -> Bool {
+pub spec fn could_be(drawn: [Watts?], readings: [Watts?], maxima: [Maximum?]) -> Bool {
   every cord in 0..readings.size {
     if readings[cord] is none
         and maxima.get(cord / 2) is some(some(most))
-        and watts_read(readings, partner_of(cord)) <= most {
-      is_read(drawn, cord) and watts_read(drawn, cord) + watts_read(drawn, partner_of(cord)) <= most
+        and watts_read(readings, partner_of(cord)) <= most.watts {
+      is_read(drawn, cord)
+        and watts_read(drawn, cord) + watts_read(drawn, partner_of(cord)) <= most.watts
     } else {
       drawn.get(cord) == some(readings[cord])
     }
@@ -25,7 +26,7 @@ pub spec fn could_be(drawn: [Watts?], readings: [Watts?], maxima: [Watts?]) -> B
 }
 
 // Whether these cords' total is known to be within the limit, however the maxima were split.
-pub spec fn sum_within(cords: [Int], readings: [Watts?], maxima: [Watts?], limit: Int) -> Bool {
+pub spec fn sum_within(cords: [Int], readings: [Watts?], maxima: [Maximum?], limit: Int) -> Bool {
   every drawn: [Watts?] {
     if could_be(drawn, readings, maxima) {
       (every i in cords { is_read(drawn, i) }) and cords.sum(i => watts_read(drawn, i)) <= limit
@@ -34,8 +35,8 @@ pub spec fn sum_within(cords: [Int], readings: [Watts?], maxima: [Watts?], limit
 }
 
 // Returns the most that this unread cord drew, together with its partner if that's unread too.
-pub fn stand_in(readings: [Watts?], maxima: [Watts?], cord: Size) -> Watts? {
-  most = try maxima[cord / 2]
+pub fn stand_in(readings: [Watts?], maxima: [Maximum?], cord: Size) -> Watts? {
+  most = try maxima[cord / 2]?.watts
   match readings[partner_index(cord)] {
     some(watts) if watts > most => none  // A maximum that the other cord has passed is no limit.
     some(watts) => most - watts
@@ -44,13 +45,13 @@ pub fn stand_in(readings: [Watts?], maxima: [Watts?], cord: Size) -> Watts? {
 }
 
 // Whether the rack's maximum stands in for either of its readings.
-pub spec fn stands_in(readings: [Watts?], maxima: [Watts?], rack: Int) -> Bool {
+pub spec fn stands_in(readings: [Watts?], maxima: [Maximum?], rack: Int) -> Bool {
   maxima.get(rack) is some(some(most))
     and (not is_read(readings, rack * 2) or not is_read(readings, rack * 2 + 1))
-    and watts_read(readings, rack * 2) + watts_read(readings, rack * 2 + 1) <= most
+    and watts_read(readings, rack * 2) + watts_read(readings, rack * 2 + 1) <= most.watts
 }
 
-pub fn is_assumed(readings: [Watts?], maxima: [Watts?], rack: Size) -> Bool {
+pub fn is_assumed(readings: [Watts?], maxima: [Maximum?], rack: Size) -> Bool {
   claim result == stands_in(readings, maxima, rack)
 
   (a, b) = (cord_index(rack, :a), cord_index(rack, :b))
@@ -66,14 +67,14 @@ pub spec fn are_ascending(cords: [Int]) -> Bool {
 
 // The split that's worst for these cords, in which the first that's unread of each rack draws it
 // all.
-spec fn heaviest(cords: [Int], readings: [Watts?], maxima: [Watts?]) -> [Watts?] {
+spec fn heaviest(cords: [Int], readings: [Watts?], maxima: [Maximum?]) -> [Watts?] {
   range_list(0, readings.size).map<Watts?>(cord => {
     if readings[cord] is none
         and maxima.get(cord / 2) is some(some(most))
-        and watts_read(readings, partner_of(cord)) <= most {
+        and watts_read(readings, partner_of(cord)) <= most.watts {
       is_second = cord % 2 == 1 and readings[cord - 1] is none and cords.has(cord - 1)
       if cords.has(cord) and not is_second {
-        most - watts_read(readings, partner_of(cord))
+        most.watts - watts_read(readings, partner_of(cord))
       } else {
         0
       }
@@ -84,7 +85,7 @@ spec fn heaviest(cords: [Int], readings: [Watts?], maxima: [Watts?]) -> [Watts?]
 }
 
 // Returns the most that these cords drew in all, or none if there's no telling.
-pub fn total_at_most(cords: [Int], readings: [Watts?], maxima: [Watts?]) -> Int? {
+pub fn total_at_most(cords: [Int], readings: [Watts?], maxima: [Maximum?]) -> Int? {
   proved require are_ascending(cords)
   claim every limit: i128 {
     sum_within(cords, readings, maxima, limit) == (result is some(most) and most <= limit)

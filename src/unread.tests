@@ -1,6 +1,8 @@
+fn at_most(watts: units.SomeWatts) -> Maximum? { Maximum { watts, set_at: Moment.epoch() } }
+
 test "a rack's unread cords count once, as what its maximum leaves" {
   readings: List<Watts?> = [none, none, 600, none, none, 1001, none, 0]
-  maxima: List<Watts?> = [700, 1000, 1000, none]
+  maxima = [at_most(700), at_most(1000), at_most(1000), none]
   for cords in [[0, 1][..], [0][..], [1][..]] {
     expect total_at_most(cords, readings, maxima) == 700
   }

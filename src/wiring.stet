@@ -1,16 +1,13 @@
 // The wiring at one moment, and the edits that electricians make to it.
 import json { Json }
-import ./units { Name, Side, SomeWatts, Watts }
+import ./units { Maximum, Name, Side, SomeWatts, Watts }
 
 // A supply is a breaker that nothing feeds. Anything else with a rating, such as a UPS or a panel,
 // is a breaker too.
 pub data Breaker { fed_by: Name?, rating_watts: Watts }
 
 // The breaker that each of a rack's two cords is plugged into, and the most that it can draw.
-// `max_set_at` is the date of the latest change that set that.
-pub data Rack { a: Name?, b: Name?, max_watts: SomeWatts?, max_set_at: Moment? = none }
-
-pub Rack is Json { skip max_set_at }
+pub data Rack { a: Name?, b: Name?, maximum: Maximum? }
 
 pub type Wiring {
   pub readonly breakers: Map<Name, Breaker> = Map(),
@@ -158,8 +155,7 @@ fn Wiring.apply_one(edit self, step: Edit, at: Moment) {
     :set_max_watts(limited) => {
       edit rack = @racks.get(limited.name)
         else fail Fault { problem: :no_such_rack, name: limited.name }
-      rack.max_watts = limited.max_watts
-      rack.max_set_at = at
+      rack.maximum = limited.max_watts.map(watts => Maximum { watts, set_at: at })
     }
     :remove_rack(gone) => {
       check_that(@racks.swap_remove(gone.name) is not none, :no_such_rack, gone.name)
@@ -197,13 +193,8 @@ fn Wiring.plug(edit self, rack: Plugged) {
   check_that(rack.a is not none or rack.b is not none, :no_cords, rack.name)
   if rack.a is some(name) { check_that(@breakers.has(name), :no_such_breaker, name) }
   if rack.b is some(name) { check_that(@breakers.has(name), :no_such_breaker, name) }
-  was = @racks.get(rack.name)
-  @racks[rack.name] = Rack {
-    a: rack.a,
-    b: rack.b,
-    max_watts: was?.max_watts,
-    max_set_at: was?.max_set_at,
-  }
+  maximum = @racks.get(rack.name)?.maximum
+  @racks[rack.name] = Rack { a: rack.a, b: rack.b, maximum }
 }
 
 fn Wiring.feeds_anything(self, name: Name) -> Bool {
