@@ -4,42 +4,25 @@ import server/saved_state
 import server/verbs { Verbs }
 import ./access { Reader }
 import ./gaps
-import ./hours { Hour }
 import ./inputs { NoBody }
 import ./loads
 import ./overloads
 import ./peaks
 import ./placements
-import ./state { Change, database, Reservation }
-import ./units { Name, PageSize, SentMinute, SomeWatts, Window }
+import ./reads { changes_for, hour_for, Records, records_for }
+import ./units { PageSize, SentMinute, SomeWatts, Window }
 
 pub fn add_routes(edit router: http.Router<Text>) {
   // No report holds a read of the store open while it replays, where a compaction could end it.
-  claim never uses saved_state.Store.state except [changes_for, plans_for, hour_for]
+  claim never uses saved_state.Store.state except [changes_for, records_for, hour_for]
 
-  router.with(long_replay(), group => {
+  router.with(reads.long_replay(), group => {
     group.read("GET /load", show_load)
     group.read("GET /peaks", show_peaks)
     group.read("GET /overloads", list_overloads)
     group.read("GET /gaps", list_gaps)
     group.read("GET /placements", list_placements)
   })
-}
-
-// A long window of a large site takes minutes to replay. `cpu` limits the work between pauses.
-pub fn long_replay() -> http.Options { http.Options { cpu: 10s, time_limit: 30m, memory: 1 << 30 } }
-
-fn changes_for(request: Request) -> List<Change> {
-  database.read(request, state => state.changes_in_force())
-}
-
-// Returns the changes and the reservations, as they both were at one moment.
-pub fn plans_for(request: Request) -> (List<Change>, Map<Text, Reservation>) {
-  database.read(request, state => (state.changes_in_force(), state.reservations.all().to_map()))
-}
-
-pub fn hour_for(request: Request, start: Moment) -> List<(Name, Hour)> {
-  database.read(request, state => state.readings_in(start))
 }
 
 data LoadQuery is http.Query { at: SentMinute, without: Text? }
@@ -83,8 +66,7 @@ fn list_placements(
   window: Window,
   query: WattsQuery,
 ) -> placements.Report {
-  now = Clock.now().round_down(1m)
-  (changes, reservations) = plans_for(request)
+  Records { now, changes, reservations } = records_for(request)
   placements.report(
     changes,
     reservations,

@@ -9,7 +9,7 @@ import ./model { racks }
 import ./over_max { OverMax }
 import ./state { Reservation }
 import ./survey { Survey }
-import ./units { SentMinute }
+import ./units { Name, SentMinute }
 import ./wiring
 import ./worlds { heavy, light, minute, window, World }
 

@@ -13,13 +13,13 @@ import ./booking { Refusal, Server }
 import ./history
 import ./holds
 import ./inputs { NoBody, Paging }
-import ./reports { hour_for, plans_for }
+import ./reads { hour_for, Records, records_for }
 import ./state { Change, database, Reservation, Signature, State }
 import ./survey { Survey }
 import ./units { Name, SentMinute, SomeWatts, Window }
 
 pub fn add_routes(edit router: http.Router<Text>) {
-  router.with(reports.long_replay(), group => {
+  router.with(reads.long_replay(), group => {
     group.write("POST /reservations", post)
     group.write("POST /reservations/:id/restore", restore)
   })
@@ -88,17 +88,16 @@ fn try_reserving(planner: Planner, request: Request, wanted: Wanted, answer: Ans
 
 // Returns none if the answer depends on the readings.
 fn look_over(request: Request, wanted: Wanted) -> Answer? {
-  (changes, reservations) = plans_for(request)
-  today = history.wiring_at(changes, Clock.now())
+  Records { now, changes, reservations } = records_for(request)
+  today = history.wiring_at(changes, now)
   :refused(try booking.first_mistake(today, reservations.values(), wanted.servers))
 }
 
 fn judge(request: Request, wanted: Wanted) -> Answer {
   // As in a report, no read of the store is held open during the replay.
-  claim never uses saved_state.Store.state except [plans_for, hour_for]
+  claim never uses saved_state.Store.state except [records_for, hour_for]
 
-  now = Clock.now().round_down(1m)
-  (changes, reservations) = plans_for(request)
+  Records { now, changes, reservations } = records_for(request)
   made = reservations.values()
 
   // A restore may have taken a name since the request was looked over.
@@ -226,10 +225,9 @@ fn restore(planner: Planner, request: Request, _: NoBody, id: Str) -> Response {
 
 // Returns none if another request has restored it first.
 fn judge_restoring(request: Request, id: Str) -> Answer? {
-  claim never uses saved_state.Store.state except [plans_for, hour_for]
+  claim never uses saved_state.Store.state except [records_for, hour_for]
 
-  now = Clock.now().round_down(1m)
-  (changes, reservations) = plans_for(request)
+  Records { now, changes, reservations } = records_for(request)
   made = error.found(reservations.get(id))
   if made.cancelled is none { return none }
   reason = booking.reason_against_restoring(
