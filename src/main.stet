@@ -17,7 +17,9 @@ import ./readings
 import ./refusals
 import ./reports
 import ./reservations
+import ./restores
 import ./state { database }
+import ./turns
 
 // Whatever its caller, no route answers unless its query has passed.
 claim before http.route_answers(_, _, answer) inside http.run_route {
@@ -29,6 +31,7 @@ fn add_routes(edit router: http.Router<Text>) {
   readings.add_routes(edit router)
   reports.add_routes(edit router)
   reservations.add_routes(edit router)
+  restores.add_routes(edit router)
   router.health("/healthz", () => true)
 }
 
@@ -43,7 +46,7 @@ fn main() {
   // Check the settings first, since opening the data may upgrade it, and that can't be undone.
   http_config.validate(host)
   with saved_state.Store = saved_state_disk.open(database),
-      reservations.Turns = semaphore.Semaphore.new(1) {
+      turns.Turns = semaphore.Semaphore.new(1) {
     cores.each(config.core_count(port), _ => {
       http.serve(
         host,
