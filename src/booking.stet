@@ -4,10 +4,13 @@ import ./history
 import ./holds { Hold }
 import ./layout { Roster }
 import ./placements { has_room, has_room_while_it_stays, Reason }
+import ./promises
 import ./replay
+import ./replayed { Replayed }
 import ./state { Change, Reservation }
-import ./survey { always_includes, always_passes, stays, Survey }
+import ./survey { Survey }
 import ./units { Name, SomeWatts, Window }
+import ./upcoming { stays }
 import ./wiring { Wiring }
 
 pub data Server { name: Name, watts: SomeWatts, rack: Name? }
@@ -54,8 +57,11 @@ pub fn first_mistake(today: Wiring, reservations: [Reservation], servers: [Serve
 
 // Returns the rack for each server, and reserves it in the survey.
 pub fn book(edit found: Survey, servers: [Server]) -> List<Hold> {
+  spec before = old found.replayed
+  claim found.roster == old found.roster
+  claim found.replayed == Replayed { ..before, held: found.replayed.held }
   claim if succeeds {
-    result.size == servers.size and found.held == old found.held + result
+    result.size == servers.size and found.replayed == before.plus(result)
   }
 
   // Each server is in the rack that it asked for, if any. That's there from today on, and the
@@ -64,44 +70,34 @@ pub fn book(edit found: Survey, servers: [Server]) -> List<Hold> {
     every i, hold in result {
       is_for(hold, servers[i], found.roster)
         and stays(found.upcoming, hold.rack)
-        and always_passes(
-          found.frames,
-          found.upcoming,
-          found.disproved,
-          old found.held + result[..i],
-          hold.rack,
-          hold.watts,
-        )
+        and before.plus(result[..i]).passes(hold.rack, hold.watts)
     }
   }
 
   // Room is never promised twice. No server takes any that was kept for another, in any rack.
   claim if succeeds {
     every rack: Size {
-      if (old found).keeps_its_promises(rack) or any hold in result { hold.rack == rack } {
-        found.keeps_its_promises(rack)
+      if before.keeps_its_promises(rack) or any hold in result { hold.rack == rack } {
+        found.replayed.keeps_its_promises(rack)
       }
     }
   }
 
-  claim found.has_replay_of(old found)
-
   var booked = List<Hold>()
   for done, server in servers {
-    invariant found.has_replay_of(old found)
+    invariant found.roster == old found.roster
       and booked.size == done
-      and found.held == old found.held + booked
+      and found.replayed == before.plus(booked)
 
     replay.pause()
     hold = Hold { rack: rack_for(found, server), watts: server.watts }
+    proof promises.a_server_that_passes_fits(found.replayed, hold)
     prove every rack: Size {
-      if rack == hold.rack or found.keeps_its_promises(rack) {
-        always_passes(found.frames, found.upcoming, found.disproved, found.held + [hold], rack, 0)
+      if found.replayed.keeps_its_promises(rack) {
+        found.replayed.plus([hold]).keeps_its_promises(rack)
       }
     } by {
-      survey.a_server_that_fits_takes_no_one_elses_room(
-        found.frames, found.upcoming, found.disproved, found.held, hold, rack,
-      )
+      promises.a_hold_that_fits_takes_no_one_elses_room(found.replayed, hold, rack)
     }
 
     found.reserve(hold)
@@ -117,9 +113,7 @@ fn rack_for(found: Survey, server: Server) -> Size {
     result < found.roster.racks.size
       and (server.rack is none or server.rack == found.roster.racks[result])
       and stays(found.upcoming, result)
-      and always_passes(
-        found.frames, found.upcoming, found.disproved, found.held, result, server.watts,
-      )
+      and found.replayed.passes(result, server.watts)
   }
 
   // It's refused only if no rack that it could have has the room.
@@ -155,23 +149,20 @@ pub fn reason_against_restoring(
   // kept for another, in any rack.
   claim if succeeds {
     any found: Survey {
-      spec held_before = holds.of(reservations, found.roster)
+      spec before = Replayed { ..found.replayed, held: holds.of(reservations, found.roster) }
       found.roster == history.roster(changes)
-        and found.is_of(changes, Window { from: made.from, to: made.to }, now)
-        and found.held == holds.of(reservations + [again], found.roster)
+        and found.replayed.is_of(
+          changes,
+          found.roster,
+          Window { from: made.from, to: made.to },
+          now,
+        )
+        and found.replayed.held == holds.of(reservations + [again], found.roster)
         and (result is none)
           == (takes_no_room(found, made) or has_room_while_it_stays(found, made.rack, 0))
         and every rack: Size {
-          if result is none
-              and always_passes(
-                found.frames,
-                found.upcoming,
-                found.disproved,
-                held_before,
-                rack,
-                0,
-              ) {
-            found.keeps_its_promises(rack)
+          if result is none and before.keeps_its_promises(rack) {
+            found.replayed.keeps_its_promises(rack)
           }
         }
     }
@@ -182,24 +173,19 @@ pub fn reason_against_restoring(
   reason = objection_to(found, made)
   if reason is not none { return reason }
 
-  spec held_before = holds.of(reservations, found.roster)
+  spec before = Replayed { ..found.replayed, held: holds.of(reservations, found.roster) }
   spec number = found.roster.rack_number(made.rack)
   spec hold = Hold { rack: number else 0, watts: made.watts, until: made.installed_at }
-  prove found.held == if number is none { held_before } else { held_before + [hold] }
+  prove found.replayed == if number is none { before } else { before.plus([hold]) }
   prove every rack: Size {
-    if number is not none
-        and always_passes(found.frames, found.upcoming, found.disproved, held_before, rack, 0) {
-      found.keeps_its_promises(rack)
+    if number is not none and before.keeps_its_promises(rack) {
+      found.replayed.keeps_its_promises(rack)
     }
   } by {
     if takes_no_room(found, made) {
-      survey.an_included_server_takes_no_room(
-        found.frames, found.upcoming, found.disproved, held_before, hold, rack,
-      )
+      promises.an_included_server_takes_no_room(before, hold, rack)
     } else {
-      survey.a_restore_that_fits_takes_no_one_elses_room(
-        found.frames, found.upcoming, found.disproved, held_before, hold, rack,
-      )
+      promises.a_hold_that_fits_takes_no_one_elses_room(before, hold, rack)
     }
   }
 
@@ -211,8 +197,7 @@ spec fn takes_no_room(found: Survey, made: Reservation) -> Bool {
   made.installed_at is some(start)
     and start <= made.from
     and every rack, name in found.roster.racks {
-      name != made.rack
-        or always_includes(found.frames, found.upcoming, found.disproved, rack, start)
+      name != made.rack or found.replayed.always_includes(rack, start)
     }
 }
 

@@ -75,6 +75,7 @@ pub spec fn is_wired(wired: Circuit, rack: Int) -> Bool {
 // A rack that's in the wiring has at least one cord plugged in, and any other has none. Its first
 // cord has the paths of both.
 pub fn Circuit.has_rack(self, rack: Size) -> Bool {
+  require rack < @cords.size / 2
   claim result == is_wired(self, rack)
 
   cord = @cords[rack * 2]

@@ -4,11 +4,13 @@ import ./circuit { Circuit, is_wired }
 import ./headroom { allows, Tightest }
 import ./history
 import ./holds
-import ./over_max { is_ever_over, OverMax }
-import ./replay { Frame, replays }
+import ./over_max { OverMax }
+import ./replay
+import ./replayed { Replayed }
 import ./state { Change, Reservation }
-import ./survey { always_passes, are_upcoming, Dated, stays, Survey }
+import ./survey { Survey }
 import ./units { Name, Window }
+import ./upcoming { Dated, stays }
 
 // A verdict is on a rack of today's, so only a reservation can have `no_such_rack`.
 pub type Reason =
@@ -40,16 +42,10 @@ pub data Report {
   assumed_minutes: Int,
   over_max: List<OverMax>,
   at_risk: List<AtRisk>,
-  disproved: ProofOnly<List<Bool>> = proof_only([]),
-  frames: ProofOnly<List<Frame>> = proof_only([]),
-  upcoming: ProofOnly<List<Dated>> = proof_only([]),
+  replayed: ProofOnly<Replayed> = proof_only(Replayed {}),
 }
 
-pub Report is Json {
-  skip disproved
-  skip frames
-  skip upcoming
-}
+pub Report is Json { skip replayed }
 
 pub fn report(
   changes: [Change],
@@ -60,17 +56,9 @@ pub fn report(
   now: Moment,
 ) -> Report {
   spec names = history.roster(changes)
-  spec counted = holds.of(reservations.values(), names)
   claim if succeeds {
-    replays(result.frames, changes, names, window.from, window.to)
-      and are_upcoming(result.upcoming, names, changes, now)
-  }
-
-  // A maximum is disproved just if its rack is over it in one of those minutes.
-  claim if succeeds {
-    every rack in 0..names.racks.size {
-      result.disproved.get(rack) == is_ever_over(result.frames, rack)
-    }
+    result.replayed.is_of(changes, names, window, now)
+      and result.replayed.held == holds.of(reservations.values(), names)
   }
 
   // A rack is recommended just if it's there from today on, and the server survives every single
@@ -78,10 +66,7 @@ pub fn report(
   claim if succeeds {
     every rack, name in names.racks {
       (any verdict in result.recommended { verdict.rack == name })
-        == (stays(result.upcoming, rack)
-          and always_passes(
-            result.frames, result.upcoming, result.disproved, counted, rack, added_watts,
-          ))
+        == (stays(result.replayed.upcoming, rack) and result.replayed.passes(rack, added_watts))
     }
   }
 
@@ -89,10 +74,9 @@ pub fn report(
   claim if succeeds {
     every verdict in result.recommended {
       any rack, name in names.racks {
-        verdict.rack == name and verdict.room_watts is some(most) and every added: Int {
-          (added <= most)
-            == always_passes(result.frames, result.upcoming, result.disproved, counted, rack, added)
-        }
+        verdict.rack == name
+          and verdict.room_watts is some(most)
+          and every added: Int { (added <= most) == result.replayed.passes(rack, added) }
       }
     }
   }
@@ -105,9 +89,7 @@ pub fn report(
     assumed_minutes: found.assumed_minutes,
     over_max: found.over_max,
     at_risk: at_risk(found, reservations),
-    disproved: found.disproved,
-    frames: found.frames,
-    upcoming: proof_only(found.upcoming),
+    replayed: found.replayed,
   }
 }
 
@@ -150,7 +132,7 @@ pub spec fn has_room(found: Survey, name: Name, added: Int) -> Bool {
   any rack in 0..found.roster.racks.size {
     found.roster.racks[rack] == name
       and stays(found.upcoming, rack)
-      and always_passes(found.frames, found.upcoming, found.disproved, found.held, rack, added)
+      and found.replayed.passes(rack, added)
   }
 }
 
@@ -160,7 +142,7 @@ pub spec fn has_room_while_it_stays(found: Survey, name: Name, added: Int) -> Bo
     found.roster.racks[rack] == name
       and found.upcoming.first() is some(today)
       and is_wired(today.wired, rack)
-      and always_passes(found.frames, found.upcoming, found.disproved, found.held, rack, added)
+      and found.replayed.passes(rack, added)
   }
 }
 
