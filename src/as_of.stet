@@ -30,23 +30,3 @@ pub fn each_rack(readings: [Watts?], maxima: [Maximum?], at: Moment) -> List<Mom
 pub spec fn date_of(load_dates: [Moment], rack: Int) -> Moment {
   load_dates.get(rack) else Moment.epoch()
 }
-
-pub spec fn is_by(start: Moment, earliest: Moment?) -> Bool {
-  if earliest is some(date) { start <= date } else { true }
-}
-
-// Both lists have an item for each rack.
-pub fn keep_earliest(edit earliest: List<Moment?>, load_dates: [Moment]) {
-  claim earliest.size == old earliest.size
-  claim every rack in 0..earliest.size {
-    every start: Moment {
-      is_by(start, earliest[rack])
-        == (is_by(start, (old earliest)[rack]) and start <= date_of(load_dates, rack))
-    }
-  }
-
-  for rack in 0..earliest.size {
-    if earliest[rack] is some(date) and date <= load_dates[rack] { continue }
-    earliest[rack] = load_dates[rack]
-  }
-}

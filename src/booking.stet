@@ -201,14 +201,22 @@ spec fn takes_no_room(found: Survey, made: Reservation) -> Bool {
     }
 }
 
-// `found` has this reservation counted again.
+fn is_in_every_load(found: Survey, made: Reservation) -> Bool {
+  proved require found.stand_ins.from == made.from
+  claim result == takes_no_room(found, made)
+
+  start = made.installed_at else return false
+  rack = found.roster.rack_number(made.rack) else return start <= made.from
+  start <= found.stand_ins.earliest[rack]
+}
+
+// `found` is of this reservation's window, and has it counted again.
 fn objection_to(found: Survey, made: Reservation) -> Reason? {
+  proved require found.stand_ins.from == made.from
   claim (result is none)
     == (takes_no_room(found, made) or has_room_while_it_stays(found, made.rack, 0))
 
-  if made.installed_at is some(start) and start <= made.from and found.includes(made.rack, start) {
-    return none
-  }
+  if is_in_every_load(found, made) { return none }
 
   // A rack that's due to go has the room until then, and `at_risk` will say that it's going.
   reason = placements.reason_against(found, made.rack, 0)

@@ -86,7 +86,7 @@ pub fn report(
   Report {
     recommended,
     refused,
-    assumed_minutes: found.assumed_minutes,
+    assumed_minutes: found.stand_ins.minutes,
     over_max: found.over_max,
     at_risk: at_risk(found, reservations),
     replayed: found.replayed,

@@ -1,5 +1,4 @@
 // The room that each rack has, by the readings of a window. src/replayed.stet says what that means.
-import ./as_of { is_by }
 import ./headroom { allows, Headroom, Tightest }
 import ./history
 import ./holds { Hold }
@@ -7,26 +6,24 @@ import ./layout { Roster }
 import ./over_max { OverMax }
 import ./replay
 import ./replayed { most_unwired, Replayed }
+import ./stand_ins { StandIns }
 import ./state { Change, Reservation }
-import ./tally { are_earliest, are_limits, Premises, Tally }
-import ./units { Name, Window }
+import ./tally { are_limits, Premises, Tally }
+import ./units { Window }
 import ./upcoming { Dated }
 
-// `tightest` has an item for each rack. So has `earliest`, which is the earliest date that its load
-// was known as of. `assumed_minutes` counts those in which a rack's `max_watts` stood in for a
-// missing reading.
+// `tightest` has an item for each rack.
 pub type Survey {
   pub readonly roster: Roster,
   pub readonly upcoming: List<Dated>,
   pub readonly tightest: List<Tightest?>,
-  pub readonly assumed_minutes: Int,
+  pub readonly stand_ins: StandIns,
   pub readonly over_max: List<OverMax>,
   pub readonly replayed: ProofOnly<Replayed>,
   headroom: Headroom,
-  earliest: List<Moment?>,
 }
   claim @upcoming == @replayed.upcoming
-  claim @earliest.size == @roster.racks.size and are_earliest(@earliest, @replayed)
+  claim @stand_ins.earliest.size == @roster.racks.size and @stand_ins.are_of(@replayed)
   claim are_limits(@headroom, @replayed, most_unwired(@replayed.frames))
   claim @tightest.size == @roster.racks.size
   claim every rack in 0..@tightest.size {
@@ -45,6 +42,7 @@ pub fn Survey.new(
   claim if succeeds {
     result.roster == history.roster(changes)
       and result.replayed.held == holds.of(reservations, result.roster)
+      and result.stand_ins.from == window.from
       and result.replayed.is_of(changes, result.roster, window, now)
   }
 
@@ -71,21 +69,11 @@ pub fn Survey.new(
       roster,
       upcoming: take premises.upcoming,
       tightest,
-      assumed_minutes: found.assumed_minutes,
+      stand_ins: found.stand_ins,
       over_max: found.over_max.filter_map(over => over),
       headroom: found.headroom,
-      earliest: found.earliest,
     }
   }
-}
-
-// Whether a server that was installed in this rack at `start` was part of its load throughout.
-pub fn Survey.includes(self, name: Name, start: Moment) -> Bool {
-  claim result
-    == every rack, each in @roster.racks { each != name or @replayed.always_includes(rack, start) }
-
-  rack = @roster.rack_number(name) else return true
-  start <= (@earliest[rack] else return true)
 }
 
 // Counts one more reservation, just as if it had been there for the replay.

@@ -1,16 +1,16 @@
 // One replay of a window, which finds the least room under each breaker.
-import ./as_of { date_of, is_by }
+import ./as_of
 import ./circuit { Circuit }
 import ./headroom { Headroom }
 import ./holds { Hold, Reserved }
 import ./layout { Roster }
 import ./over_max { is_ever_over, OverMax }
 import ./replay { Frame, Replay, replays, Snapshot }
-import ./replayed { load_dates, most_unwired, passes_under, Replayed }
+import ./replayed { most_unwired, passes_under, Replayed }
 import ./room { Trial }
+import ./stand_ins { StandIns }
 import ./state { Change }
 import ./units { Window }
-import ./unread
 import ./upcoming { Dated }
 
 // What every minute's readings are tried against. `disproved` has an item for each rack.
@@ -33,20 +33,11 @@ pub spec fn are_limits(headroom: Headroom, tried: Replayed, unwired: Int) -> Boo
   }
 }
 
-pub spec fn are_earliest(earliest: [Moment?], tried: Replayed) -> Bool {
-  every rack in 0..earliest.size {
-    every start: Moment {
-      is_by(start, earliest[rack]) == tried.always_includes(rack, start)
-    }
-  }
-}
-
-// `earliest` and `over_max` have an item for each rack.
+// `over_max` has an item for each rack.
 pub data Tally {
   headroom: Headroom,
-  earliest: List<Moment?>,
   over_max: List<OverMax?>,
-  assumed_minutes: Int,
+  stand_ins: StandIns,
   frames: ProofOnly<List<Frame>>,
 }
 
@@ -69,19 +60,20 @@ pub fn Tally.new(
   claim if succeeds and covers(premises.disproved, result.over_max) {
     spec tried = premises.with_frames(result.frames)
     are_limits(result.headroom, tried, most_unwired(result.frames))
-      and result.earliest.size == roster.racks.size
-      and are_earliest(result.earliest, tried)
+      and result.stand_ins.from == window.from
+      and result.stand_ins.earliest.size == roster.racks.size
+      and result.stand_ins.are_of(tried)
   }
 
-  var headroom = Headroom(), assumed_minutes = 0, unwired = 0
+  var headroom = Headroom(), stand_ins = StandIns(roster.racks.size, window.from), unwired = 0
   var found = List<OverMax?>.filled(roster.racks.size, none)
-  var earliest = List<Moment?>.filled(roster.racks.size, none)
   var minutes = Replay(changes, read_hour, roster, window)
   upcoming_slots = slots_for_each(edit headroom, premises.upcoming)
   var slots = headroom.slots_for(minutes.wired), applied = minutes.timeline.applied
   while minutes.advance(read_hour) is some(snapshot) {
     invariant minutes.is_of(changes, roster, window)
-    invariant found.size == roster.racks.size and earliest.size == roster.racks.size
+    invariant found.size == roster.racks.size
+    invariant stand_ins.from == window.from and stand_ins.earliest.size == roster.racks.size
     invariant are_slots_for_each(headroom, upcoming_slots, premises.upcoming)
     invariant unwired == most_unwired(minutes.frames)
     invariant applied <= minutes.timeline.applied
@@ -95,7 +87,7 @@ pub fn Tally.new(
     }
 
     invariant if covers(premises.disproved, found) {
-      are_earliest(earliest, premises.with_frames(minutes.frames))
+      stand_ins.are_of(premises.with_frames(minutes.frames))
     }
 
     unwired = max(unwired, snapshot.unwired.sum(stray => Int(stray.watts)))
@@ -106,16 +98,13 @@ pub fn Tally.new(
       applied = minutes.timeline.applied
     }
 
-    tighten(edit headroom, edit earliest, slots, minutes.wired, snapshot.at, snapshot, premises)
-    tighten_for_each(edit headroom, edit earliest, upcoming_slots, snapshot, premises)
-    if needs_assuming(minutes.wired, snapshot, premises.disproved)
-        or premises.upcoming.any(plan => needs_assuming(plan.wired, snapshot, premises.disproved)) {
-      assumed_minutes += 1
-    }
+    tighten(edit headroom, slots, minutes.wired, snapshot.at, snapshot, premises)
+    tighten_for_each(edit headroom, upcoming_slots, snapshot, premises)
+    stand_ins.note(minutes.wired, premises.upcoming, snapshot, premises.disproved)
   }
 
   headroom.take_from_all(unwired)
-  Tally { headroom, earliest, over_max: found, assumed_minutes, frames: proof_only(minutes.frames) }
+  Tally { headroom, over_max: found, stand_ins, frames: proof_only(minutes.frames) }
 }
 
 pub spec fn covers(disproved: [Bool], found: [OverMax?]) -> Bool {
@@ -153,7 +142,6 @@ fn slots_for_each(edit headroom: Headroom, upcoming: [Dated]) -> List<List<Size>
 
 fn tighten_for_each(
   edit headroom: Headroom,
-  edit earliest: List<Moment?>,
   slots: [List<Size>],
   snapshot: Snapshot,
   premises: Premises,
@@ -166,24 +154,13 @@ fn tighten_for_each(
         and every plan in premises.upcoming { premises.passes(plan.wired, snapshot, trial) })
   }
 
-  claim earliest.size == old earliest.size
-  claim every rack in 0..earliest.size {
-    every start: Moment {
-      is_by(start, earliest[rack])
-        == (is_by(start, (old earliest)[rack]) and every plan in premises.upcoming {
-          start <= date_of(load_dates(plan.wired, snapshot, premises.disproved), rack)
-        })
-    }
-  }
-
   for i, plan in premises.upcoming {
-    tighten(edit headroom, edit earliest, slots[i], plan.wired, plan.date, snapshot, premises)
+    tighten(edit headroom, slots[i], plan.wired, plan.date, snapshot, premises)
   }
 }
 
 fn tighten(
   edit headroom: Headroom,
-  edit earliest: List<Moment?>,
   slots: [Size],
   wired: Circuit,
   wiring_at: Moment,
@@ -197,39 +174,20 @@ fn tighten(
       == ((old headroom).admits(trial) and premises.passes(wired, snapshot, trial))
   }
 
-  claim earliest.size == old earliest.size
-  claim every rack in 0..earliest.size {
-    every start: Moment {
-      is_by(start, earliest[rack])
-        == (is_by(start, (old earliest)[rack])
-          and start <= date_of(load_dates(wired, snapshot, premises.disproved), rack))
-    }
-  }
-
   maxima = over_max.believed(wired, premises.disproved)
-  dates = as_of.each_rack(snapshot.readings, maxima, snapshot.at)
-  as_of.keep_earliest(edit earliest, dates)
-  rooms = room.rooms(wired, snapshot.readings, maxima, Reserved(premises.held, dates))
+  load_dates = as_of.each_rack(snapshot.readings, maxima, snapshot.at)
+  rooms = room.rooms(wired, snapshot.readings, maxima, Reserved(premises.held, load_dates))
   spec groups = headroom.groups_in(slots)
   prove every trial: Trial {
     room.all_fit(groups, rooms, trial) == premises.passes(wired, snapshot, trial)
   } by {
     prove every racks in wired.fed {
-      holds.reserved_in(racks, premises.held + trial.extra, dates)
-        == holds.reserved_in(racks, premises.held, dates) + holds.total_in(racks, trial.extra)
+      holds.reserved_in(racks, premises.held + trial.extra, load_dates)
+        == holds.reserved_in(racks, premises.held, load_dates) + holds.total_in(racks, trial.extra)
     } by {
-      holds.waiting_holds_add(racks, premises.held, trial.extra, dates)
+      holds.waiting_holds_add(racks, premises.held, trial.extra, load_dates)
     }
   }
 
   headroom.tighten(slots, rooms, snapshot.at, wiring_at)
-}
-
-fn needs_assuming(wired: Circuit, snapshot: Snapshot, disproved: [Bool]) -> Bool {
-  maxima = over_max.believed(wired, disproved)
-  for rack in 0..maxima.size {
-    if unread.is_assumed(snapshot.readings, maxima, rack) { return true }
-  }
-
-  false
 }
