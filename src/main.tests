@@ -27,8 +27,19 @@ fn electrician() -> TestClient { client("electrician") }
 // Scenes start on 2027-03-01, so this is on the day before.
 fn day(clock: Str) -> Text { "2027-02-28T{clock}:00.000Z" }
 
-fn change(clock: Str, edits: Str) -> Reply {
-  electrician().post("/changes", "\{\"at\":\"{day(clock)}\",\"edits\":[{edits}]}")
+fn new_year(year: Int) -> Text { "{year}-01-01T00:00:00Z" }
+
+// `edits` is the JSON of one edit, or of several with commas between them.
+fn change(at: Str, edits: Str) -> Reply {
+  electrician().post("/changes", "\{\"at\":\"{at}\",\"edits\":[{edits}]}")
+}
+
+fn set_rating(name: Str, watts: Int) -> Text {
+  json.object().put("type", "set_rating").put("name", name).put("rating_watts", watts).finish()
+}
+
+fn set_max(rack: Str, watts: Int) -> Text {
+  json.object().put("type", "set_max_watts").put("name", rack).put("max_watts", watts).finish()
 }
 
 // Two racks share the panels pa and pb, and a third has only one cord, on supply A.
@@ -44,7 +55,7 @@ const small_site = `
 
 fn with_site(scene: fn()) {
   with_server(() => {
-    expect change("00:00", small_site).status() == 201
+    expect change(day("00:00"), small_site).status() == 201
     scene()
   })
 }
@@ -53,15 +64,15 @@ test "a change survives a crash" {
   with_site(() => {
     kill()
     start([])
-    expect change("01:00", `{"type":"add_rack","name":"r1","a":"A"}`).text_at("error")
+    expect change(day("01:00"), `{"type":"add_rack","name":"r1","a":"A"}`).text_at("error")
       == "name_taken"
   })
 }
 
 test "a backdated change is refused if it breaks a later one" {
   with_site(() => {
-    expect change("02:00", `{"type":"move_rack","name":"r3","a":"B"}`).status() == 201
-    refused = change("01:00", `{"type":"remove_rack","name":"r3"}`)
+    expect change(day("02:00"), `{"type":"move_rack","name":"r3","a":"B"}`).status() == 201
+    refused = change(day("01:00"), `{"type":"remove_rack","name":"r3"}`)
     expect refused.status() == 409 and refused.text_at("error") == "no_such_rack"
     expect refused.text_at("name") == "r3" and refused.text_at("at") == day("02:00")
   })
@@ -70,8 +81,8 @@ test "a backdated change is refused if it breaks a later one" {
 test "changes for the same minute take effect in the order they were posted" {
   with_site(() => {
     for _ in 0..20 {
-      expect change("01:00", `{"type":"remove_rack","name":"r3"}`).status() == 201
-      expect change("01:00", `{"type":"add_rack","name":"r3","a":"A"}`).status() == 201
+      expect change(day("01:00"), `{"type":"remove_rack","name":"r3"}`).status() == 201
+      expect change(day("01:00"), `{"type":"add_rack","name":"r3","a":"A"}`).status() == 201
     }
   })
 }
@@ -80,9 +91,9 @@ test "a change needs a whole minute, an edit and good values" {
   with_site(() => {
     late = `{"at":"2027-02-28T01:00:30Z","edits":[{"type":"remove_rack","name":"r3"}]}`
     expect electrician().post("/changes", late).text_at("field") == "at"
-    expect change("01:00", "").status() == 400
-    expect change("01:00", `{"type":"set_rating","name":"A","rating_watts":-1}`).status() == 400
-    expect change("01:00", `{"type":"add_rack","name":"r 4","a":"A"}`).status() == 400
+    expect change(day("01:00"), "").status() == 400
+    expect change(day("01:00"), set_rating("A", -1)).status() == 400
+    expect change(day("01:00"), `{"type":"add_rack","name":"r 4","a":"A"}`).status() == 400
   })
 }
 
@@ -161,8 +172,8 @@ fn rating_of_pa(clock: Str) -> Int {
 
 test "a change counts from its own minute, whenever it was posted, until it's withdrawn" {
   with_site(() => {
-    _ = change("02:00", `{"type":"set_rating","name":"pa","rating_watts":2}`)
-    backdated = change("01:00", `{"type":"set_rating","name":"pa","rating_watts":1}`)
+    _ = change(day("02:00"), set_rating("pa", 2))
+    backdated = change(day("01:00"), set_rating("pa", 1))
     expect ["00:59", "01:00", "01:59", "02:00"].map(clock => rating_of_pa(clock))
       == [10000, 1, 1, 2]
 
@@ -178,8 +189,8 @@ test "a change counts from its own minute, whenever it was posted, until it's wi
 
 test "a change can't be withdrawn while a later one relies on it" {
   with_site(() => {
-    added = change("01:00", `{"type":"add_breaker","name":"x","fed_by":"A","rating_watts":1}`)
-    _ = change("02:00", `{"type":"move_rack","name":"r3","a":"x"}`)
+    added = change(day("01:00"), `{"type":"add_breaker","name":"x","fed_by":"A","rating_watts":1}`)
+    _ = change(day("02:00"), `{"type":"move_rack","name":"r3","a":"x"}`)
     expect withdraw(added).text_at("error") == "no_such_breaker"
     expect planner().get("/wiring").text_at("racks.r3.a") == "x"
   })
@@ -192,7 +203,8 @@ test "of two changes at once that would make a loop, only one is saved" {
       `{"type":"move_breaker","name":"pb","fed_by":"pa"}`,
     ]
 
-    statuses = simulate(only: [], () => tasks.map_index(2, i => change("01:00", moves[i]).status()))
+    statuses =
+      simulate(only: [], () => tasks.map_index(2, i => change(day("01:00"), moves[i]).status()))
     expect statuses.sorted() == [201, 409]
   })
 }
@@ -200,7 +212,7 @@ test "of two changes at once that would make a loop, only one is saved" {
 test "whatever fails, a change is saved whole or not at all, and kept once acknowledged" {
   with_site(() => {
     edits = `{"type":"set_rating","name":"pa","rating_watts":1},{"type":"remove_rack","name":"r3"}`
-    reply = simulate(() => change("01:00", edits))
+    reply = simulate(() => change(day("01:00"), edits))
     is_saved = rating_of_pa("01:00") == 1
     expect planner().get("/wiring").contains("r3") == not is_saved
     if reply.end is :status(201) { expect is_saved }
@@ -219,6 +231,10 @@ fn post_readings(batch: List<Text>) -> Reply {
 }
 
 fn between(from: Str, to: Str) -> Text { "from={day(from)}&to={day(to)}" }
+
+fn strike(rack: Str, from: Str, to: Str) -> Reply {
+  electrician().delete("/racks/{rack}/readings?{between(from, to)}")
+}
 
 fn readings_of(rack: Str) -> Reply {
   planner().get("/racks/{rack}/readings?{between("00:00", "23:00")}")
@@ -301,17 +317,6 @@ test "whatever fails, a batch is saved whole or not at all, and kept once acknow
   })
 }
 
-// Posts one minute of the small site. r1 and r2 each draw `watts` through each cord, and r3 500.
-fn post_minute(clock: Str, watts: Int) {
-  batch = [
-    reading("r1", clock, watts, watts),
-    reading("r2", clock, watts, watts),
-    reading("r3", clock, 500, none),
-  ]
-
-  expect post_readings(batch).status() == 204
-}
-
 fn load_at(clock: Str, without: Str = "") -> Reply {
   path = "/load?at={day(clock)}"
   planner().get(if without == "" { path } else { "{path}&without={without}" })
@@ -319,8 +324,8 @@ fn load_at(clock: Str, without: Str = "") -> Reply {
 
 test "a load is summed under the wiring of its own minute" {
   with_site(() => {
-    for clock in ["00:59", "01:00"] { post_minute(clock, 1000) }
-    _ = change("01:00", `{"type":"move_rack","name":"r3","a":"pb"}`)
+    for clock in ["00:59", "01:00"] { post_racks(clock, r1: 1000, r2: 1000, r3_a: 500) }
+    _ = change(day("01:00"), `{"type":"move_rack","name":"r3","a":"pb"}`)
     expect load_at("00:59").int_at("breakers.A.watts.exactly") == 2500
     expect load_at("00:59").int_at("breakers.B.watts.exactly") == 2000
     expect load_at("01:00").int_at("breakers.A.watts.exactly") == 2000
@@ -330,7 +335,7 @@ test "a load is summed under the wiring of its own minute" {
 
 test "a minute can be replayed without a supply, a breaker or a cord" {
   with_site(() => {
-    post_minute("01:00", 1000)
+    post_racks("01:00", r1: 1000, r2: 1000, r3_a: 500)
     expect load_at("01:00", "A").int_at("breakers.pb.watts.exactly") == 4000
     expect load_at("01:00", "A").json_at("dark_racks") == `["r3"]`
     expect load_at("01:00", "pa").int_at("breakers.A.watts.exactly") == 500
@@ -370,9 +375,9 @@ test "a peak is the highest sum, and not the sum of each rack's highest" {
 
 test "the worst failure is judged by the rating of its minute, and names its causes" {
   with_site(() => {
-    post_minute("01:00", 1500)
-    post_minute("01:01", 1000)
-    _ = change("01:01", `{"type":"set_rating","name":"pb","rating_watts":3000}`)
+    post_racks("01:00", r1: 1500, r2: 1500, r3_a: 500)
+    post_racks("01:01", r1: 1000, r2: 1000, r3_a: 500)
+    _ = change(day("01:01"), set_rating("pb", 3000))
     found = peaks("01:00", "01:02")
     expect found.json_at("breakers.pb.worst_failure")
       == `{"at":"2027-02-28T01:01:00.000Z","watts":{"exactly":4000},"rating_watts":3000,"without":["A","pa"]}`
@@ -382,8 +387,11 @@ test "the worst failure is judged by the rating of its minute, and names its cau
 
 test "overloaded minutes are joined into runs, and a load equal to the rating isn't one" {
   with_site(() => {
-    for i, watts in [2000, 2001, 2100, 2001, 2000, 2001] { post_minute("01:0{i}", watts) }
-    found = planner().get("/overloads?{between("01:00", "01:06")}")
+    for i, watts in [2000, 2001, 2100, 2001, 2000, 2001] {
+      post_racks("01:0{i}", r1: watts, r2: watts, r3_a: 500)
+    }
+
+    found = overloads("01:00", "01:06")
     expect found.int_at("overloads.size") == 2 and found.int_at("unknown_minutes") == 0
     expect found.text_at("overloads.0.breaker") == "pb"
     expect found.text_at("overloads.0.from") == day("01:01")
@@ -400,7 +408,7 @@ test "overloaded minutes are joined into runs, and a load equal to the rating is
 test "an overload shows despite a missing reading, and unread minutes aren't passed as safe" {
   with_site(() => {
     _ = post_readings([reading("r1", "01:00", none, 8001)])
-    found = planner().get("/overloads?{between("01:00", "01:03")}")
+    found = overloads("01:00", "01:03")
     expect found.int_at("overloads.size") == 1 and found.int_at("unknown_minutes") == 3
     expect found.json_at("overloads.0.worst.watts") == `{"at_least":8001}`
     expect found.int_at("overloads.0.actual_minutes") == 1
@@ -422,18 +430,20 @@ const split_site = `
 
 fn with_split_site(scene: fn()) {
   with_server(() => {
-    expect change("00:00", split_site).status() == 201
+    expect change(day("00:00"), split_site).status() == 201
     scene()
   })
 }
 
-// Posts what each of a rack's cords drew. A rack that's left out isn't read.
-fn post_racks(clock: Str, r1: Int? = none, r2: Int? = none, r3: Int? = none) {
+// Posts what each of a rack's cords drew. A rack that's left out isn't read. `r3_a` is for the
+// small site, where r3 has only that cord.
+fn post_racks(clock: Str, r1: Int? = none, r2: Int? = none, r3: Int? = none, r3_a: Int? = none) {
   var batch = List<Text>()
   for i, watts in [r1, r2, r3] {
     if watts is not none { batch.push(reading("r{i + 1}", clock, watts, watts)) }
   }
 
+  if r3_a is not none { batch.push(reading("r3", clock, r3_a, none)) }
   expect post_readings(batch).status() == 204
 }
 
@@ -469,7 +479,7 @@ test "a run's worst load is exact only while a later minute has all its readings
     ]
     expect complete.int_at("unknown_minutes") == 0
 
-    expect electrician().delete("/racks/r2/readings?{between("12:01", "12:02")}").status() == 204
+    expect strike("r2", "12:01", "12:02").status() == 204
     expect overloads("12:00", "12:02").body == unread.body
   })
 }
@@ -518,7 +528,7 @@ test "gaps list the cords that weren't read, and those that drew power while unw
       ])
     }
 
-    post_minute("01:01", 1)
+    post_racks("01:01", r1: 1, r2: 1, r3_a: 500)
     _ = post_readings([reading("r3", "01:01", none, 5)])
     found = planner().get("/gaps?{between("00:59", "01:02")}")
     expect found.int_at("gaps.size") == 2
@@ -530,72 +540,67 @@ test "gaps list the cords that weren't read, and those that drew power while unw
   })
 }
 
-// Asks about the minutes 01:00 and 01:01.
-fn placements(watts: Int) -> Reply {
-  planner().get("/placements?{between("01:00", "01:02")}&watts={watts}")
-}
-
 // At its busiest, pb would carry 6,000 of its 8,000 watts if side A were lost.
 fn with_read_site(scene: fn()) {
   with_site(() => {
-    post_minute("01:00", 1500)
-    post_minute("01:01", 1000)
+    post_racks("01:00", r1: 1500, r2: 1500, r3_a: 500)
+    post_racks("01:01", r1: 1000, r2: 1000, r3_a: 500)
     scene()
   })
 }
 
 test "a rack is recommended up to the last watt that survives every failure" {
   with_read_site(() => {
-    expect placements(2000).int_at("recommended.size") == 2
-    expect placements(2000).json_at("recommended.0")
+    expect placements("01:00", "01:02", 2000).int_at("recommended.size") == 2
+    expect placements("01:00", "01:02", 2000).json_at("recommended.0")
       == `{"rack":"r1","room_watts":2000,"breaker":"pb","at":"2027-02-28T01:00:00.000Z","wiring_at":"2027-02-28T01:00:00.000Z"}`
-    expect placements(2000).text_at("refused.0.reason") == "not_redundant"
-    expect placements(2001).int_at("recommended.size") == 0
-    expect placements(2001).text_at("refused.0.reason") == "too_little_room"
-    expect placements(0).status() == 400
+    expect placements("01:00", "01:02", 2000).text_at("refused.0.reason") == "not_redundant"
+    expect placements("01:00", "01:02", 2001).int_at("recommended.size") == 0
+    expect placements("01:00", "01:02", 2001).text_at("refused.0.reason") == "too_little_room"
+    expect placements("01:00", "01:02", 0).status() == 400
   })
 }
 
 test "a minute that wasn't read rules a rack out" {
   with_site(() => {
-    post_minute("01:00", 1)
-    expect placements(1).int_at("recommended.size") == 0
-    expect placements(1).text_at("refused.0.reason") == "missing_readings"
-    expect placements(1).text_at("refused.0.at") == day("01:01")
+    post_racks("01:00", r1: 1, r2: 1, r3_a: 500)
+    expect placements("01:00", "01:02", 1).int_at("recommended.size") == 0
+    expect placements("01:00", "01:02", 1).text_at("refused.0.reason") == "missing_readings"
+    expect placements("01:00", "01:02", 1).text_at("refused.0.at") == day("01:01")
   })
 }
 
 test "a recommendation also holds for today's wiring, and for what's planned" {
   with_read_site(() => {
-    _ = change("05:00", `{"type":"move_rack","name":"r3","b":"pb"}`)
-    expect placements(1).int_at("recommended.0.room_watts") == 1500
+    _ = change(day("05:00"), `{"type":"move_rack","name":"r3","b":"pb"}`)
+    expect placements("01:00", "01:02", 1).int_at("recommended.0.room_watts") == 1500
 
-    derating = `{"at":"2028-01-01T00:00:00Z","edits":[{"type":"set_rating","name":"pa","rating_watts":6100}]}`
-    expect electrician().post("/changes", derating).status() == 201
-    expect placements(1).int_at("recommended.0.room_watts") == 100
-    expect placements(1).text_at("recommended.0.wiring_at") == "2028-01-01T00:00:00.000Z"
+    expect change(new_year(2028), set_rating("pa", 6100)).status() == 201
+    expect placements("01:00", "01:02", 1).int_at("recommended.0.room_watts") == 100
+    expect placements("01:00", "01:02", 1).text_at("recommended.0.wiring_at")
+      == "2028-01-01T00:00:00.000Z"
   })
 }
 
 test "power that the wiring doesn't account for comes off every rack's room" {
   with_read_site(() => {
     _ = post_readings([reading("r9", "01:00", 300, 400)])
-    expect placements(1).int_at("recommended.0.room_watts") == 1300
+    expect placements("01:00", "01:02", 1).int_at("recommended.0.room_watts") == 1300
   })
 }
 
 test "for a recommendation alone, a rack's max_watts stands in for a missing reading" {
   with_site(() => {
-    post_minute("01:00", 1)
+    post_racks("01:00", r1: 1, r2: 1, r3_a: 500)
     _ = post_readings([
       reading("r1", "01:01", 1, 1),
       reading("r2", "01:01", 1, none),
       reading("r3", "01:01", 1, none),
     ])
-    _ = change("00:00", `{"type":"set_max_watts","name":"r2","max_watts":5000}`)
-    _ = change("00:30", `{"type":"move_rack","name":"r2","a":"A","b":"pb"}`)
-    expect placements(1).int_at("recommended.0.room_watts") == 8000 - 5002
-    expect placements(1).int_at("assumed_minutes") == 1
+    _ = change(day("00:00"), set_max("r2", 5000))
+    _ = change(day("00:30"), `{"type":"move_rack","name":"r2","a":"A","b":"pb"}`)
+    expect placements("01:00", "01:02", 1).int_at("recommended.0.room_watts") == 8000 - 5002
+    expect placements("01:00", "01:02", 1).int_at("assumed_minutes") == 1
     expect peaks("01:00", "01:02").json_at("breakers.pb.peak.watts") == `{"at_least":2}`
   })
 }
@@ -603,7 +608,7 @@ test "for a recommendation alone, a rack's max_watts stands in for a missing rea
 test "max_watts doesn't stand in for a cord if the rack's other one drew more than that" {
   side = each("a", "b")
   with_split_site(() => {
-    _ = change("00:00", `{"type":"set_max_watts","name":"r2","max_watts":100}`)
+    _ = change(day("00:00"), set_max("r2", 100))
     for (clock, watts) in [("01:00", 100), ("01:01", 1900)] {
       post_racks(clock, r1: 10, r3: 10)
       sent = if side == "a" {
@@ -615,19 +620,19 @@ test "max_watts doesn't stand in for a cord if the rack's other one drew more th
       expect post_readings([sent]).status() == 204
     }
 
-    found = placements(1000)
+    found = placements("01:00", "01:02", 1000)
     expect found.int_at("recommended.size") == 0 and found.int_at("assumed_minutes") == 0
     expect found.text_at("refused.0.reason") == "missing_readings"
     expect found.text_at("refused.0.at") == day("01:00")
 
-    _ = change("00:00", `{"type":"set_max_watts","name":"r2","max_watts":3900}`)
-    expect placements(1000).int_at("recommended.size") == 1
-    expect placements(1000).text_at("recommended.0.rack") == "r3"
+    _ = change(day("00:00"), set_max("r2", 3900))
+    expect placements("01:00", "01:02", 1000).int_at("recommended.size") == 1
+    expect placements("01:00", "01:02", 1000).text_at("recommended.0.rack") == "r3"
 
     // The rack isn't over a maximum that came in after the window, but that doesn't stand in
     // either.
-    _ = change("05:00", `{"type":"set_max_watts","name":"r2","max_watts":100}`)
-    lowered = placements(1000)
+    _ = change(day("05:00"), set_max("r2", 100))
+    lowered = placements("01:00", "01:02", 1000)
     expect refusals_in(lowered) == all_unread_at("01:01") and lowered.json_at("over_max") == "[]"
     expect lowered.int_at("assumed_minutes") == 2
   })
@@ -635,49 +640,49 @@ test "max_watts doesn't stand in for a cord if the rack's other one drew more th
 
 test "a rack that's newer than the readings isn't taken to draw nothing" {
   with_read_site(() => {
-    _ = change("05:00", `{"type":"add_rack","name":"r4","a":"pa","b":"pb"}`)
-    expect placements(1).int_at("recommended.size") == 0
-    expect change("05:00", `{"type":"set_max_watts","name":"r4","max_watts":0}`).status() == 400
-    _ = change("05:00", `{"type":"set_max_watts","name":"r4","max_watts":400}`)
-    expect placements(1).int_at("recommended.0.room_watts") == 1600
+    _ = change(day("05:00"), `{"type":"add_rack","name":"r4","a":"pa","b":"pb"}`)
+    expect placements("01:00", "01:02", 1).int_at("recommended.size") == 0
+    expect change(day("05:00"), set_max("r4", 0)).status() == 400
+    _ = change(day("05:00"), set_max("r4", 400))
+    expect placements("01:00", "01:02", 1).int_at("recommended.0.room_watts") == 1600
   })
 }
 
 test "a newer rack with one cord counts as its max_watts, and not as twice that" {
   with_read_site(() => {
-    _ = change("05:00", `{"type":"add_rack","name":"r4","b":"pb"}`)
-    _ = change("05:00", `{"type":"set_max_watts","name":"r4","max_watts":400}`)
-    expect placements(1).int_at("recommended.0.room_watts") == 1600
+    _ = change(day("05:00"), `{"type":"add_rack","name":"r4","b":"pb"}`)
+    _ = change(day("05:00"), set_max("r4", 400))
+    expect placements("01:00", "01:02", 1).int_at("recommended.0.room_watts") == 1600
   })
 }
 
 test "an unread cord still counts toward max_watts under a later wiring that unplugs it" {
   with_split_site(() => {
-    _ = change("00:00", `{"type":"set_max_watts","name":"r3","max_watts":400}`)
+    _ = change(day("00:00"), set_max("r3", 400))
     post_racks("01:00", r1: 0, r2: 0, r3: 0)
     post_racks("01:01", r1: 0, r2: 0)
     _ = post_readings([reading("r3", "01:01", none, 10)])
-    _ = change("05:00", `{"type":"move_rack","name":"r3","b":"b1"}`)
-    expect placements(1).int_at("recommended.0.room_watts") == 4000 - 400
+    _ = change(day("05:00"), `{"type":"move_rack","name":"r3","b":"b1"}`)
+    expect placements("01:00", "01:02", 1).int_at("recommended.0.room_watts") == 4000 - 400
   })
 }
 
 test "a reading that's struck is missing until its meter posts another" {
   with_read_site(() => {
-    expect electrician().delete("/racks/r1/readings?{between("00:30", "01:01")}").status() == 204
+    expect strike("r1", "00:30", "01:01").status() == 204
     expect readings_of("r1").int_at("readings.size") == 1
     expect readings_of("r2").int_at("readings.size") == 2
-    expect placements(1).text_at("refused.0.reason") == "missing_readings"
+    expect placements("01:00", "01:02", 1).text_at("refused.0.reason") == "missing_readings"
     expect planner().get("/strikes").text_at("strikes.0.struck.by") == "electrician:eve"
 
     expect post_readings([reading("r1", "01:00", 1000, 1000)]).status() == 204
-    expect placements(1).int_at("recommended.0.room_watts") == 3000
+    expect placements("01:00", "01:02", 1).int_at("recommended.0.room_watts") == 3000
   })
 }
 
 test "a strike that removes nothing gets 204, and is on record" {
   with_read_site(() => {
-    expect electrician().delete("/racks/R1/readings?{an_hour}").status() == 204
+    expect strike("R1", "01:00", "02:00").status() == 204
     expect readings_of("r1").int_at("readings.size") == 2
     expect planner().get("/strikes").text_at("strikes.0.rack") == "R1"
   })
@@ -685,8 +690,8 @@ test "a strike that removes nothing gets 204, and is on record" {
 
 test "whatever fails, readings are struck just if the strike is on record" {
   with_server(() => {
-    for clock in ["00:58", "00:59", "01:00", "01:01"] { post_minute(clock, 1) }
-    reply = simulate(() => electrician().delete("/racks/r1/readings?{between("00:59", "01:01")}"))
+    for clock in ["00:58", "00:59", "01:00", "01:01"] { post_racks(clock, r1: 1, r2: 1, r3_a: 500) }
+    reply = simulate(() => strike("r1", "00:59", "01:01"))
     strikes = planner().get("/strikes").int_at("strikes.size")
     expect readings_of("r1").int_at("readings.size") == 4 - 2 * strikes
     expect readings_of("r2").int_at("readings.size") == 4
@@ -702,12 +707,12 @@ fn with_declared_site(scene: fn()) {
       {"type":"set_max_watts","name":"r2","max_watts":1000}
       `
 
-    expect change("00:00", edits).status() == 201
+    expect change(day("00:00"), edits).status() == 201
     scene()
   })
 }
 
-fn placements_in(from: Str, to: Str, watts: Int = 400) -> Reply {
+fn placements(from: Str, to: Str, watts: Int = 400) -> Reply {
   planner().get("/placements?{between(from, to)}&watts={watts}")
 }
 
@@ -722,7 +727,7 @@ test "a rack with two unread cords counts as its max_watts just once" {
   with_declared_site(() => {
     post_racks("12:00", r1: 250, r2: 1500, r3: 100)
     post_racks("12:01", r1: 1250, r3: 100)
-    found = placements_in("12:01", "12:02", 1500)
+    found = placements("12:01", "12:02", 1500)
     expect rooms_in(found) == ["r3 4800", "r1 1500", "r2 1500"]
     expect found.int_at("assumed_minutes") == 1
   })
@@ -738,7 +743,7 @@ fn post_half_read_minutes() {
 test "one unread cord counts as what the other leaves of max_watts" {
   with_declared_site(() => {
     post_half_read_minutes()
-    found = placements_in("13:00", "13:02")
+    found = placements("13:00", "13:02")
     expect rooms_in(found) == ["r3 4800", "r1 1500", "r2 1500"]
     for i in 1..3 { expect found.text_at("recommended.{i}.at") == day("13:00") }
     expect found.int_at("assumed_minutes") == 1
@@ -748,11 +753,14 @@ test "one unread cord counts as what the other leaves of max_watts" {
 test "a breaker that carries just one of two unread cords counts all of max_watts" {
   (a, b) = each<(Str, Str)>(("a1", "b1"), ("b1", "a1"))
   with_declared_site(() => {
-    _ = change("14:00", `{"type":"add_rack","name":"r4","a":"a2","b":"a1"}`)
-    _ = change("14:00", "\{\"type\":\"move_rack\",\"name\":\"r2\",\"a\":\"{a}\",\"b\":\"{b}\"}")
+    _ = change(day("14:00"), `{"type":"add_rack","name":"r4","a":"a2","b":"a1"}`)
+    _ = change(
+      day("14:00"),
+      "\{\"type\":\"move_rack\",\"name\":\"r2\",\"a\":\"{a}\",\"b\":\"{b}\"}",
+    )
     post_racks("14:00", r1: 100, r3: 100)
     expect post_readings([reading("r4", "14:00", 2000, 0)]).status() == 204
-    found = placements_in("14:00", "14:01")
+    found = placements("14:00", "14:01")
     expect rooms_in(found) == ["r3 2800", "r1 1900", "r2 1900"]
     for i in 1..3 { expect found.text_at("recommended.{i}.breaker") == "a1" }
     expect found.text_at("refused.0.rack") == "r4"
@@ -779,19 +787,19 @@ test "a maximum that's passed before a gap doesn't stand in until it's corrected
   with_declared_site(() => {
     post_racks("12:00", r1: 250, r2: 1500, r3: 100)
     post_racks("12:01", r1: 1250, r3: 100)
-    found = placements_in("12:00", "12:02")
+    found = placements("12:00", "12:02")
     expect refusals_in(found) == all_unread_at("12:01") and found.int_at("assumed_minutes") == 0
     expect found.json_at("over_max") == r2_over_at_noon
 
-    correction = change("00:00", `{"type":"set_max_watts","name":"r2","max_watts":3000}`)
-    corrected = placements_in("12:00", "12:02")
+    correction = change(day("00:00"), set_max("r2", 3000))
+    corrected = placements("12:00", "12:02")
     expect rooms_in(corrected) == ["r3 4800"] and corrected.json_at("over_max") == "[]"
     expect refusals_in(corrected) == ["r1 too_little_room at 12:01", "r2 too_little_room at 12:01"]
     for i in 0..2 { expect corrected.int_at("refused.{i}.room_watts") == -500 }
 
     expect withdraw(correction).status() == 204
-    expect placements_in("12:00", "12:02").body == found.body
-    expect placements_in("12:01", "12:02").json_at("over_max") == "[]"
+    expect placements("12:00", "12:02").body == found.body
+    expect placements("12:01", "12:02").json_at("over_max") == "[]"
   })
 }
 
@@ -800,16 +808,12 @@ test "a maximum that's passed after a gap doesn't stand in, though one that's ju
     post_half_read_minutes()
     post_racks("13:02", r1: 100, r3: 100)
     expect post_readings([reading("r2", "13:02", 500, 501)]).status() == 204
-    found = placements_in("13:00", "13:03")
+    found = placements("13:00", "13:03")
     expect refusals_in(found) == all_unread_at("13:00") and found.int_at("assumed_minutes") == 0
     expect found.json_at("over_max")
       == `[{"rack":"r2","at":"2027-02-28T13:02:00.000Z","watts":1001,"max_watts":1000}]`
-    expect placements_in("13:00", "13:02").json_at("over_max") == "[]"
+    expect placements("13:00", "13:02").json_at("over_max") == "[]"
   })
-}
-
-fn plan(year: Int, edits: Str) -> Reply {
-  electrician().post("/changes", "\{\"at\":\"{year}-01-01T00:00:00Z\",\"edits\":[{edits}]}")
 }
 
 const remove_r3 = `{"type":"remove_rack","name":"r3"}`
@@ -817,19 +821,19 @@ const remove_r3 = `{"type":"remove_rack","name":"r3"}`
 test "a rack whose removal is planned is refused, and keeps its room" {
   with_declared_site(() => {
     post_racks("12:00", r1: 250, r2: 1500, r3: 100)
-    removal = plan(2099, remove_r3)
-    found = placements_in("12:00", "12:01")
+    removal = change(new_year(2099), remove_r3)
+    found = placements("12:00", "12:01")
     expect rooms_in(found) == ["r1 1500", "r2 1500"]
     expect found.json_at("over_max") == r2_over_at_noon
     expect found.json_at("refused")
       == `[{"rack":"r3","reason":"removal_planned","room_watts":4800,"breaker":"a2","at":"2027-02-28T12:00:00.000Z","wiring_at":"2027-02-28T12:00:00.000Z","removed_at":"2099-01-01T00:00:00.000Z"}]`
 
-    too_large = placements_in("12:00", "12:01", 4801)
+    too_large = placements("12:00", "12:01", 4801)
     expect refusals_in(too_large).has("r3 too_little_room at 12:00")
     expect not too_large.contains("removed_at")
 
     expect withdraw(removal).status() == 204
-    expect rooms_in(placements_in("12:00", "12:01")) == ["r3 4800", "r1 1500", "r2 1500"]
+    expect rooms_in(placements("12:00", "12:01")) == ["r3 4800", "r1 1500", "r2 1500"]
   })
 }
 
@@ -837,14 +841,14 @@ test "a removal is dated by the first planned wiring without the rack, even if i
   add_r3 = `{"type":"add_rack","name":"r3","a":"a2","b":"b2"}`
   with_declared_site(() => {
     post_racks("12:00", r1: 250, r2: 250, r3: 100)
-    for edits in [remove_r3, add_r3] { expect plan(2030, edits).status() == 201 }
-    expect rooms_in(placements_in("12:00", "12:01")).has("r3 4800")
+    for edits in [remove_r3, add_r3] { expect change(new_year(2030), edits).status() == 201 }
+    expect rooms_in(placements("12:00", "12:01")).has("r3 4800")
 
     for (year, edits) in [(2031, remove_r3), (2032, add_r3), (2033, remove_r3)] {
-      expect plan(year, edits).status() == 201
+      expect change(new_year(year), edits).status() == 201
     }
 
-    expect placements_in("12:00", "12:01").text_at("refused.0.removed_at")
+    expect placements("12:00", "12:01").text_at("refused.0.removed_at")
       == "2031-01-01T00:00:00.000Z"
   })
 }
@@ -868,8 +872,8 @@ test "a misspelt query name gets no report" {
 test "a write with an unknown query name changes nothing" {
   with_declared_site(() => {
     post_racks("12:00", r1: 250)
-    strike = electrician().delete("/racks/r1/readings?{between("12:00", "12:01")}&cord=a")
-    expect is_unknown_name(strike, "cord")
+    struck = electrician().delete("/racks/r1/readings?{between("12:00", "12:01")}&cord=a")
+    expect is_unknown_name(struck, "cord")
     expect readings_of("r1").json_at("readings")
       == `[{"at":"2027-02-28T12:00:00.000Z","a_watts":250,"b_watts":250}]`
     expect planner().get("/strikes").int_at("strikes.size") == 0
@@ -921,11 +925,11 @@ const no_edit =
 fn Route.with_records(self, scene: fn()) {
   with_read_site(() => {
     for name in ["s0", "t0", "u0"] {
-      expect reserve_by("01:00", "01:02", server(name, 1)).status() == 201
-      expect electrician().delete("/racks/{name}/readings?{an_hour}").status() == 204
+      expect reserve([server(name, 1)], "01:00", "01:02").status() == 201
+      expect strike(name, "01:00", "02:00").status() == 204
     }
 
-    for _ in 0..2 { expect change("00:30", no_edit).status() == 201 }
+    for _ in 0..2 { expect change(day("00:30"), no_edit).status() == 201 }
     if @path.ends_with("/restore") { expect cancel(id_of("s0")).status() == 204 }
     scene()
   })
@@ -1048,16 +1052,11 @@ test "a name may be escaped, HEAD takes the names of GET, and /healthz takes any
   })
 }
 
-fn rate_a_at(at: Str) -> Reply {
-  edits = `[{"type":"set_rating","name":"A","rating_watts":1}]`
-  electrician().post("/changes", "\{\"at\":\"{at}\",\"edits\":{edits}}")
-}
-
 test "an offset can't push a time out of the years 0000 to 9999" {
   with_site(() => {
-    expect rate_a_at("9999-12-31T23:30:00-01:00").status() == 400
+    expect change("9999-12-31T23:30:00-01:00", set_rating("A", 1)).status() == 400
     expect planner().get("/changes").int_at("changes.size") == 1
-    expect rate_a_at("9999-12-31T23:59:00Z").status() == 201
+    expect change("9999-12-31T23:59:00Z", set_rating("A", 1)).status() == 201
     expect planner().get("/wiring?at=0000-01-01T00:30:00%2B01:00").status() == 400
   })
 }
@@ -1083,8 +1082,7 @@ fn send_everywhere(at: Str) -> List<Reply> {
     }
   }
 
-  edits = `[{"type":"add_supply","name":"C","rating_watts":1},{"type":"remove_breaker","name":"C"}]`
-  replies.push(electrician().post("/changes", "\{\"at\":\"{at}\",\"edits\":{edits}}"))
+  replies.push(change(at, no_edit))
   if is_early(at) {  // A late reading or installation is refused anyway, as its minute hasn't come.
     replies.push(install(id_of("s0"), at))
     replies.push(post_readings([
@@ -1108,8 +1106,7 @@ test "wherever a time is sent, it's accepted just if it's in the years 0000 to 9
   )
 
   with_read_site(() => {
-    expect planner().post("/reservations", wanted([server("s0", 1)], "01:00", "01:02")).status()
-      == 201
+    expect reserve([server("s0", 1)], "01:00", "01:02").status() == 201
     before = all_on_record()
     for reply in send_everywhere(at) {
       expect if is_good { reply.status() < 300 } else { reply.status() == 400 }
@@ -1142,18 +1139,16 @@ test "a report gives the same answer if the store compacts its files meanwhile" 
   set_time_limit(120s)
   route = each("/peaks?", "/overloads?", "/gaps?", "/placements?watts=1&")
   with_server(() => {
-    expect change("01:00", split_site).status() == 201
+    expect change(day("01:00"), split_site).status() == 201
 
     // Each rack reaches its maximum at 01:01, when lower ratings leave the least room.
     for (rack, most) in [("r1", 4400), ("r2", 20), ("r3", 400)] {
-      limit = json.object().put("type", "set_max_watts").put("name", rack).put("max_watts", most)
-      expect change("01:00", limit.finish()).status() == 201
+      expect change(day("01:00"), set_max(rack, most)).status() == 201
     }
 
     for (clock, watts) in [("01:01", 3999), ("01:02", 4000)] {
       for name in ["b1", "b2"] {
-        rated = json.object().put("type", "set_rating").put("name", name).put("rating_watts", watts)
-        expect change(clock, rated.finish()).status() == 201
+        expect change(day(clock), set_rating(name, watts)).status() == 201
       }
     }
 
@@ -1195,7 +1190,7 @@ fn with_planned_site(scene: fn()) {
       {"type":"set_rating","name":"b1","rating_watts":5000}
       `
 
-    expect change("00:00", edits).status() == 201
+    expect change(day("00:00"), edits).status() == 201
     for clock in ["12:00", "12:01"] { post_racks(clock, r1: 500, r2: 500, r3: 750) }
     scene()
   })
@@ -1211,8 +1206,8 @@ fn wanted(servers: List<Text>, from: Str = "12:00", to: Str = "12:02") -> Text {
   "\{\"from\":\"{day(from)}\",\"to\":\"{day(to)}\",\"servers\":[{servers.join(",")}]}"
 }
 
-fn reserve(servers: List<Text>, to: Str = "12:02") -> Reply {
-  planner().post("/reservations", wanted(servers, to: to))
+fn reserve(servers: List<Text>, from: Str = "12:00", to: Str = "12:02") -> Reply {
+  planner().post("/reservations", wanted(servers, from, to))
 }
 
 // Gives one field of each reservation in the reply.
@@ -1244,7 +1239,7 @@ fn conflict_in(reply: Reply) -> Text {
 
 // Gives every rack as "RACK ROOM" in order of name, whether or not it's recommended.
 fn all_rooms(from: Str = "12:00", to: Str = "12:02") -> List<Text> {
-  found = placements_in(from, to)
+  found = placements(from, to)
   refused = List.filled_by(found.int_at("refused.size"), i => {
     "{found.text_at("refused.{i}.rack")} {found.int_at("refused.{i}.room_watts")}"
   })
@@ -1254,7 +1249,7 @@ fn all_rooms(from: Str = "12:00", to: Str = "12:02") -> List<Text> {
 
 // Gives each reservation that's at risk as "NAME in RACK REASON".
 fn risks(from: Str = "12:00", to: Str = "12:02") -> List<Text> {
-  found = placements_in(from, to)
+  found = placements(from, to)
   List.filled_by(found.int_at("at_risk.size"), i => {
     fields = ["name", "rack", "reason"].map(field => found.text_at("at_risk.{i}.{field}"))
     "{fields[0]} in {fields[1]} {fields[2]}"
@@ -1302,7 +1297,7 @@ fn servers_are_placed_in_order() {
   expect reserved_names() == ["s1"]
   expect each_reserved(reserve(first + [server("s5", 500)]), "rack") == ["r3", "r3", "r1", "r3"]
   expect all_rooms() == ["r1 0", "r2 0", "r3 0"] and risks() == []
-  expect refusals_in(placements_in("12:00", "12:02"))
+  expect refusals_in(placements("12:00", "12:02"))
     == ["r1", "r2", "r3"].map(rack => "{rack} too_little_room at 12:00")
 
   for name in ["s3", "s4", "s5"] { expect cancel(id_of(name)).status() == 204 }
@@ -1324,15 +1319,15 @@ fn twenty_requests_share_the_room() {
 fn an_installed_server_counts_once() {
   post_racks("12:02", r1: 1400, r2: 500, r3: 750)
   expect all_rooms("12:00", "12:03") == ["r1 -800", "r2 -800", "r3 1200"]
-  expect placements_in("12:00", "12:03").text_at("recommended.0.breaker") == "A"
-  expect placements_in("12:00", "12:03").json_at("at_risk")
+  expect placements("12:00", "12:03").text_at("recommended.0.breaker") == "A"
+  expect placements("12:00", "12:03").json_at("at_risk")
     == "[\{\"id\":\"{id_of("s1")}\",\"name\":\"s1\",\"rack\":\"r1\",\"reason\":\"too_little_room\"}]"
 
   expect install(id_of("s1"), "2099-01-01T00:00:00Z").status() == 400
   expect install(id_of("s1"), day("12:02")).status() == 204
   expect all_rooms("12:00", "12:03") == ["r1 1000", "r2 1000", "r3 2000"]
   for i in 1..3 {
-    expect placements_in("12:00", "12:03").text_at("recommended.{i}.at") == day("12:00")
+    expect placements("12:00", "12:03").text_at("recommended.{i}.at") == day("12:00")
   }
 
   expect risks("12:00", "12:03") == []
@@ -1340,22 +1335,22 @@ fn an_installed_server_counts_once() {
 }
 
 fn a_reservation_comes_on_top_of_a_maximum() {
-  expect change("00:00", `{"type":"set_max_watts","name":"r3","max_watts":2500}`).status() == 201
+  expect change(day("00:00"), set_max("r3", 2500)).status() == 201
   post_racks("12:03", r1: 1400, r2: 500)
   expect all_rooms("12:02", "12:04") == ["r1 1200", "r2 1200", "r3 1000"]
-  expect placements_in("12:02", "12:04").json_at("over_max") == "[]"
+  expect placements("12:02", "12:04").json_at("over_max") == "[]"
 }
 
 fn changes_put_a_reservation_at_risk() {
-  moved = plan(2099, `{"type":"move_rack","name":"r3","a":"a1","b":"b1"}`)
+  moved = change(new_year(2099), `{"type":"move_rack","name":"r3","a":"a1","b":"b1"}`)
   expect moved.status() == 201 and all_rooms() == ["r1 -2000", "r2 -2000", "r3 -2000"]
   expect risks() == ["s2 in r3 too_little_room"] and withdraw(moved).status() == 204
 
-  planned = plan(2099, remove_r3)
+  planned = change(new_year(2099), remove_r3)
   expect planned.status() == 201 and risks() == ["s2 in r3 removal_planned"]
   expect withdraw(planned).status() == 204
 
-  removed = change("13:00", remove_r3)
+  removed = change(day("13:00"), remove_r3)
   expect removed.status() == 201 and risks() == ["s2 in r3 no_such_rack"]
   expect all_rooms() == ["r1 1000", "r2 1000"] and withdraw(removed).status() == 204
 }
@@ -1418,7 +1413,7 @@ test "any planner can correct an installation or cancel it, and the record says 
 
 test "a reservation is at risk if the change that added its rack is withdrawn" {
   with_planned_site(() => {
-    added = change("12:00", `{"type":"add_rack","name":"r0","a":"a1","b":"b1"}`)
+    added = change(day("12:00"), `{"type":"add_rack","name":"r0","a":"a1","b":"b1"}`)
     for clock in ["12:00", "12:01"] { _ = post_readings([reading("r0", clock, 0, 0)]) }
     expect reserve([server("s2", 1000, "r0"), server("s1", 1000, "r0")]).status() == 201
     expect withdraw(added).status() == 204
@@ -1458,13 +1453,14 @@ test "a request to reserve needs a good window and good servers, and may have 10
 
 test "a rack that isn't redundant, or is due to go, can't be reserved" {
   with_planned_site(() => {
-    expect plan(2099, remove_r3).status() == 201
-    expect plan(2099, `{"type":"move_rack","name":"r2","a":"a1"}`).status() == 201
+    expect change(new_year(2099), remove_r3).status() == 201
+    expect change(new_year(2099), `{"type":"move_rack","name":"r2","a":"a1"}`).status() == 201
     expect conflict_in(reserve([server("s1", 1, "r3")])) == "s1 removal_planned"
     expect conflict_in(reserve([server("s1", 1, "r2")])) == "s1 not_redundant"
     expect each_reserved(reserve([server("s1", 1)]), "rack") == ["r1"]
 
-    expect plan(2099, `{"type":"add_rack","name":"r4","a":"a2","b":"b2"}`).status() == 201
+    expect change(new_year(2099), `{"type":"add_rack","name":"r4","a":"a2","b":"b2"}`).status()
+      == 201
     expect conflict_in(reserve([server("s2", 1, "r4")])) == "s2 no_such_rack"
     expect conflict_in(reserve([server("s1", 1, "r4")])) == "s1 already_reserved"
   })
@@ -1509,8 +1505,7 @@ test "whatever fails, a request reserves all its servers or none, and they're ke
 fn with_bounded_site(scene: fn()) {
   with_planned_site(() => {
     for rack in ["r1", "r2", "r3"] {
-      limit = json.object().put("type", "set_max_watts").put("name", rack).put("max_watts", 1500)
-      expect change("00:00", limit.finish()).status() == 201
+      expect change(day("00:00"), set_max(rack, 1500)).status() == 201
     }
 
     expect reserve([server("s0", 1000, "r1")]).status() == 201
@@ -1560,8 +1555,7 @@ test "a request is judged again if the wiring changes during its replay" {
   rating = each(4999, 5001)
   with_bounded_site(() => {
     (reply, overlapped) = reserve_slowly(() => {
-      rated = json.object().put("type", "set_rating").put("name", "b1").put("rating_watts", rating)
-      expect plan(2099, rated.finish()).status() == 201
+      expect change(new_year(2099), set_rating("b1", rating)).status() == 201
     })
 
     expect overlapped and reply.status() == if rating < 5000 { 409 } else { 201 }
@@ -1705,11 +1699,11 @@ test "a judged restore is refused if its rack no longer survives, but not if it'
   with_planned_site(() => {
     id = cancelled_s1()
     expect reserve([server("s2", 1, "r3")]).status() == 201
-    changed = change("13:00", edit_sent)
+    changed = change(day("13:00"), edit_sent)
     expect conflict_in(restore(id)) == "s1 {reason}" and standings() == ["s1 cancelled", "s2"]
     expect withdraw(changed).status() == 204
 
-    expect plan(2099, `{"type":"remove_rack","name":"r1"}`).status() == 201
+    expect change(new_year(2099), `{"type":"remove_rack","name":"r1"}`).status() == 201
     expect restore(id).status() == 204 and risks() == ["s1 in r1 removal_planned"]
   })
 }
@@ -1717,7 +1711,7 @@ test "a judged restore is refused if its rack no longer survives, but not if it'
 test "a restore that isn't judged is saved even if its rack has gone" {
   with_planned_site(() => {
     id = cancelled_s1()
-    expect change("13:00", `{"type":"remove_rack","name":"r1"}`).status() == 201
+    expect change(day("13:00"), `{"type":"remove_rack","name":"r1"}`).status() == 201
     expect restore(id).status() == 204 and risks() == ["s1 in r1 no_such_rack"]
   })
 }
@@ -1880,7 +1874,7 @@ test "a restore is judged again if its room is taken during its replay" {
     expect cancel(id).status() == 204 and reserve([server("s2", 1, "r3")]).status() == 201
     (reply, overlapped) = post_slowly("/reservations/{id}/restore", "", () => {
       if is_rewired {
-        expect plan(2099, `{"type":"set_rating","name":"b1","rating_watts":4999}`).status() == 201
+        expect change(new_year(2099), set_rating("b1", 4999)).status() == 201
       } else {
         expect install(id_of("s0"), day("12:00")).status() == 204
       }
@@ -1890,23 +1884,14 @@ test "a restore is judged again if its room is taken during its replay" {
   })
 }
 
-fn set_max(clock: Str, rack: Str, watts: Int) -> Reply {
-  limit = json.object().put("type", "set_max_watts").put("name", rack).put("max_watts", watts)
-  change(clock, limit.finish())
-}
-
-fn reserve_by(from: Str, to: Str, sent: Text) -> Reply {
-  planner().post("/reservations", wanted([sent], from, to))
-}
-
 fn an_installed_server_comes_on_top_of_an_older_maximum() {
-  expect set_max("00:00", "r1", 1200).status() == 201
+  expect change(day("00:00"), set_max("r1", 1200)).status() == 201
   expect reserve([server("s1", 3000, "r1")]).status() == 201
   expect install(id_of("s1"), day("12:02")).status() == 204
   post_racks("12:02", r2: 500, r3: 750)
   expect all_rooms("12:02", "12:03") == ["r1 -200", "r2 -200", "r3 3300"]
-  expect placements_in("12:02", "12:03").json_at("over_max") == "[]"
-  expect conflict_in(reserve_by("12:02", "12:03", server("s2", 2500, "r2"))) == "s2 too_little_room"
+  expect placements("12:02", "12:03").json_at("over_max") == "[]"
+  expect conflict_in(reserve([server("s2", 2500, "r2")], "12:02", "12:03")) == "s2 too_little_room"
 }
 
 fn both_readings_or_a_newer_maximum_include_it() {
@@ -1916,7 +1901,7 @@ fn both_readings_or_a_newer_maximum_include_it() {
   post_racks("12:04", r1: 500, r2: 500, r3: 750)
   expect all_rooms("12:04", "12:05")[0] == "r1 3000"
 
-  expect set_max("12:02", "r1", 3600).status() == 201
+  expect change(day("12:02"), set_max("r1", 3600)).status() == 201
   expect all_rooms("12:02", "12:03") == ["r1 400", "r2 400", "r3 3500"]
 }
 
@@ -1930,12 +1915,13 @@ test "an installed server isn't forgotten while its rack is unread" {
 test "a maximum keeps its date when its rack is moved, and /wiring doesn't show that" {
   with_planned_site(() => {
     an_installed_server_comes_on_top_of_an_older_maximum()
-    expect change("12:02", `{"type":"move_rack","name":"r1","a":"a1","b":"b1"}`).status() == 201
+    expect change(day("12:02"), `{"type":"move_rack","name":"r1","a":"a1","b":"b1"}`).status()
+      == 201
     expect all_rooms("12:02", "12:03")[0] == "r1 -200"
     expect planner().get("/wiring").json_at("racks.r1") == `{"a":"a1","b":"b1","max_watts":1200}`
 
     // The minute is still tried under its own wiring, which has the older maximum.
-    expect set_max("12:03", "r1", 3600).status() == 201
+    expect change(day("12:03"), set_max("r1", 3600)).status() == 201
     expect all_rooms("12:02", "12:03")[0] == "r1 -200"
     expect cancel(id_of("s1")).status() == 204 and all_rooms("12:02", "12:03")[0] == "r1 400"
   })
@@ -1944,11 +1930,11 @@ test "a maximum keeps its date when its rack is moved, and /wiring doesn't show 
 test "a server that ran throughout its window needs its room back under an older maximum" {
   set_at = each("12:01", "12:02")
   with_planned_site(() => {
-    expect set_max(set_at, "r1", 1200).status() == 201
+    expect change(day(set_at), set_max("r1", 1200)).status() == 201
     post_racks("12:02", r2: 500, r3: 750)
-    id = each_reserved(reserve_by("12:02", "12:03", server("s1", 2000, "r1")), "id")[0]
+    id = each_reserved(reserve([server("s1", 2000, "r1")], "12:02", "12:03"), "id")[0]
     expect install(id, day("12:02")).status() == 204 and cancel(id).status() == 204
-    expect reserve_by("12:02", "12:03", server("s2", 2800, "r2")).status() == 201
+    expect reserve([server("s2", 2800, "r2")], "12:02", "12:03").status() == 201
     expect restore(id).status() == if set_at == "12:02" { 204 } else { 409 }
     expect all_rooms("12:02", "12:03")[0] == "r1 0"
   })
@@ -1964,12 +1950,11 @@ fn undo_cancelling(name: Str) -> Int {
 test "a mistaken cancellation is undone though a reading was struck, or a rack added" {
   with_planned_site(() => {
     expect reserve([server("s1", 2000, "r1")]).status() == 201
-    expect electrician().delete("/racks/r3/readings?{between("12:00", "12:01")}").status() == 204
+    expect strike("r3", "12:00", "12:01").status() == 204
     expect undo_cancelling("s1") == 204 and all_rooms("12:01", "12:02")[0] == "r1 1000"
 
-    added =
-      `{"at":"2027-03-01T00:00:00Z","edits":[{"type":"add_rack","name":"r4","a":"a2","b":"b2"}]}`
-    expect electrician().post("/changes", added).status() == 201
+    add_r4 = `{"type":"add_rack","name":"r4","a":"a2","b":"b2"}`
+    expect change("2027-03-01T00:00:00Z", add_r4).status() == 201
     expect undo_cancelling("s1") == 204 and risks("12:01", "12:02") == ["s1 in r1 missing_readings"]
   })
 }
@@ -1979,7 +1964,7 @@ test "a mistaken cancellation of a running server is undone, and its breaker isn
     expect reserve([server("s1", 2000, "r1")]).status() == 201
     expect install(id_of("s1"), day("12:02")).status() == 204
     post_racks("12:02", r1: 1000, r2: 500, r3: 750)
-    expect reserve_by("12:02", "12:03", server("s2", 1500, "r2")).status() == 201
+    expect reserve([server("s2", 1500, "r2")], "12:02", "12:03").status() == 201
     expect undo_cancelling("s1") == 204
     expect conflict_in(reserve([server("s3", 1500, "r1")])) == "s3 too_little_room"
   })
@@ -2037,7 +2022,7 @@ fn Diary.strike_or_mend(edit self) {
   if @is_struck {
     post_racks("12:00", r3: 750)
   } else {
-    expect electrician().delete("/racks/r3/readings?{between("12:00", "12:01")}").status() == 204
+    expect strike("r3", "12:00", "12:01").status() == 204
   }
 
   @is_struck = not @is_struck
@@ -2078,8 +2063,8 @@ test "a body or a query value that would be ignored is refused, and changes noth
     s1 = "/reservations/{id_of("s1")}"
     site = "/changes/{planner().get("/changes").text_at("changes.0.id")}"
     load = "/load?at={day("12:01")}"
-    strike = "/racks/r3/readings?{between("12:00", "12:01")}"
-    expect is_unknown_name(electrician().call("DELETE", strike, `{"cord": "a"}`), "cord")
+    readings = "/racks/r3/readings?{between("12:00", "12:01")}"
+    expect is_unknown_name(electrician().call("DELETE", readings, `{"cord": "a"}`), "cord")
     expect is_unknown_name(planner().post("{s1}/cancel", `{"watts": 500}`), "watts")
     expect is_unknown_name(planner().post("{s1}/restore", `{"rack": "r3"}`), "rack")
     expect is_unknown_name(electrician().post("{site}/withdraw", `{"dry_run": true}`), "dry_run")
@@ -2106,11 +2091,11 @@ test "an unwired rack that missed the busiest minute isn't taken to have drawn n
 
     post_racks("12:03", r1: 1000, r2: 1000, r3: 100)
     expect all_rooms("12:02", "12:05") == ["r1 -2000", "r2 -2000", "r3 1800"]
-    expect conflict_in(reserve_by("12:02", "12:05", server("s1", 1000, "r1")))
+    expect conflict_in(reserve([server("s1", 1000, "r1")], "12:02", "12:05"))
       == "s1 too_little_room"
     expect all_rooms("12:03", "12:04")[0] == "r1 1000"
 
-    expect reserve_by("12:03", "12:04", server("s1", 1000, "r1")).status() == 201
+    expect reserve([server("s1", 1000, "r1")], "12:03", "12:04").status() == 201
     expect risks("12:02", "12:05") == ["s1 in r1 too_little_room"]
     expect load_at("12:03").json_at("unwired") == "[]"
     expect peaks("12:02", "12:05").int_at("unwired_minutes") == 2
@@ -2164,9 +2149,9 @@ test "no reply waits for a turn or a replay, unless the readings could change it
       {"type":"add_rack","name":"planned","a":"a2","b":"b2"},
       {"type":"set_max_watts","name":"planned","max_watts":1}
       `
-    expect plan(2099, planned).status() == 201
-    expect change("01:00", `{"type":"add_rack","name":"gone","a":"a2"}`).status() == 201
-    expect change("01:00", `{"type":"remove_rack","name":"gone"}`).status() == 201
+    expect change(new_year(2099), planned).status() == 201
+    expect change(day("01:00"), `{"type":"add_rack","name":"gone","a":"a2"}`).status() == 201
+    expect change(day("01:00"), `{"type":"remove_rack","name":"gone"}`).status() == 201
 
     keyed = planner().with_header("idempotency-key", "first-of-its-kind")
     first = keyed.post("/reservations", by_three_months([server("s1", 1, "r3")]))
@@ -2228,7 +2213,7 @@ test "with nothing wired, the reports are empty and no rack is recommended" {
     }
 
     expect load_at("12:00", "A").status() == 404
-    found = placements_in("12:00", "12:02")
+    found = placements("12:00", "12:02")
     expect found.json_at("recommended") == "[]" and found.json_at("refused") == "[]"
     expect conflict_in(reserve([server("s1", 1)])) == "s1 none_recommended"
   })
@@ -2236,13 +2221,13 @@ test "with nothing wired, the reports are empty and no rack is recommended" {
 
 test "a maximum that's cleared stands in for nothing, until that change is withdrawn" {
   with_planned_site(() => {
-    expect set_max("00:00", "r1", 1200).status() == 201
+    expect change(day("00:00"), set_max("r1", 1200)).status() == 201
     post_racks("12:02", r2: 500, r3: 750)
     expect all_rooms("12:02", "12:03") == ["r1 2800", "r2 2800", "r3 3500"]
 
-    cleared = change("13:00", `{"type":"set_max_watts","name":"r1"}`)
+    cleared = change(day("13:00"), `{"type":"set_max_watts","name":"r1"}`)
     expect planner().get("/wiring").json_at("racks.r1") == `{"a":"a1","b":"b1"}`
-    found = placements_in("12:02", "12:03")
+    found = placements("12:02", "12:03")
     expect refusals_in(found) == all_unread_at("12:02") and not found.contains("room_watts")
     for i in 0..3 { expect found.text_at("refused.{i}.breaker") == "A" }
 
@@ -2254,7 +2239,7 @@ test "a maximum that's cleared stands in for nothing, until that change is withd
 test "repeating a maximum renews its date, until that change is withdrawn" {
   with_planned_site(() => {
     an_installed_server_comes_on_top_of_an_older_maximum()
-    repeated = set_max("12:02", "r1", 1200)
+    repeated = change(day("12:02"), set_max("r1", 1200))
     expect all_rooms("12:02", "12:03")[0] == "r1 2800"
     expect withdraw(repeated).status() == 204 and all_rooms("12:02", "12:03")[0] == "r1 -200"
   })
@@ -2280,11 +2265,11 @@ test "a supply can be replaced in one change, and reservations then count agains
 
   with_planned_site(() => {
     expect reserve([server("s1", 2000, "r1")]).status() == 201
-    third = change("13:00", add_c)
+    third = change(day("13:00"), add_c)
     expect conflict_in(third) == "C too_many_supplies" and third.text_at("at") == day("13:00")
 
-    expect change("13:00", "{add_c},{leave_b}").status() == 201
-    found = placements_in("12:00", "12:02")
+    expect change(day("13:00"), "{add_c},{leave_b}").status() == 201
+    found = placements("12:00", "12:02")
     expect rooms_in(found) == ["r1 500", "r2 500", "r3 500"] and risks() == []
     for i in 0..3 { expect found.text_at("recommended.{i}.breaker") == "C" }
     expect load_at("12:00", "C").status() == 404
@@ -2319,17 +2304,17 @@ test "a reading may be for five minutes after the server's current minute" {
 
 // Sends each route a request that works, for the search below to vary.
 fn use_every_route(name: Str) -> Customer {
-  _ = change("00:00", small_site)
-  _ = withdraw(change("00:30", `{"type":"move_breaker","name":"pa","fed_by":"pb"}`))
+  _ = change(day("00:00"), small_site)
+  _ = withdraw(change(day("00:30"), `{"type":"move_breaker","name":"pa","fed_by":"pb"}`))
   _ = post_readings([reading(name, "01:00", 1, 2), reading("r1", "01:00", 9000, 2)])
-  _ = electrician().delete("/racks/{name}/readings?{between("01:00", "01:01")}")
+  _ = strike(name, "01:00", "01:01")
   _ = load_at("01:00", "A")
   for path in ["/racks/r1/readings", "/peaks", "/overloads", "/gaps"] {
     _ = planner().get("{path}?{between("01:00", "01:02")}")
   }
 
-  _ = placements(1)
-  for clock in ["12:00", "12:01"] { post_minute(clock, 1) }
+  _ = placements("01:00", "01:02", 1)
+  for clock in ["12:00", "12:01"] { post_racks(clock, r1: 1, r2: 1, r3_a: 500) }
   _ = reserve([server(name, 1, "r1"), server("{name}-2", 1)])
   for id in each_reserved(planner().get("/reservations"), "id").first_items(1) {
     _ = install(id, day("12:01"))
