@@ -42,8 +42,8 @@ fn set_max(rack: Str, watts: Int) -> Text {
   json.object().put("type", "set_max_watts").put("name", rack).put("max_watts", watts).finish()
 }
 
-// Two racks share the panels pa and pb, and a third has only one cord, on supply A.
-const small_site = `
+// r1 and r2 share the panels pa and pb, and r3 has only one cord, on supply A.
+const two_panels = `
   {"type":"add_supply","name":"A","rating_watts":20000},
   {"type":"add_supply","name":"B","rating_watts":20000},
   {"type":"add_breaker","name":"pa","fed_by":"A","rating_watts":10000},
@@ -53,15 +53,80 @@ const small_site = `
   {"type":"add_rack","name":"r3","a":"A"}
   `
 
-fn with_site(scene: fn()) {
+fn with_small_site(scene: fn()) {
   with_server(() => {
-    expect change(day("00:00"), small_site).status() == 201
+    wire(two_panels)
     scene()
   })
 }
 
+// At its busiest, pb would carry 6,000 of its 8,000 watts if side A were lost.
+fn with_busy_small_site(scene: fn()) {
+  with_server(() => {
+    wire(two_panels)
+    post_racks("01:00", r1: 1500, r2: 1500, r3_a: 500)
+    post_racks("01:01", r1: 1000, r2: 1000, r3_a: 500)
+    scene()
+  })
+}
+
+// Supply A feeds a1 and a2, and B feeds b1 and b2. r1 and r2 share a1 and b1, and r3 is by itself
+// on a2 and b2. The arguments are the ratings.
+fn four_panels(supplies: Int, a1: Int, b1: Int, a2: Int, b2: Int) -> Text {
+  """
+    \{"type":"add_supply","name":"A","rating_watts":{supplies}},
+    \{"type":"add_supply","name":"B","rating_watts":{supplies}},
+    \{"type":"add_breaker","name":"a1","fed_by":"A","rating_watts":{a1}},
+    \{"type":"add_breaker","name":"a2","fed_by":"A","rating_watts":{a2}},
+    \{"type":"add_breaker","name":"b1","fed_by":"B","rating_watts":{b1}},
+    \{"type":"add_breaker","name":"b2","fed_by":"B","rating_watts":{b2}},
+    \{"type":"add_rack","name":"r1","a":"a1","b":"b1"},
+    \{"type":"add_rack","name":"r2","a":"a1","b":"b1"},
+    \{"type":"add_rack","name":"r3","a":"a2","b":"b2"}
+    """
+}
+
+fn with_uneven_site(scene: fn()) {
+  with_server(() => {
+    wire(four_panels(supplies: 20_000, a1: 5000, b1: 4000, a2: 5000, b2: 5000))
+    scene()
+  })
+}
+
+fn with_r2_limited_site(scene: fn()) {
+  with_server(() => {
+    wire(four_panels(supplies: 20_000, a1: 5000, b1: 5000, a2: 5000, b2: 5000))
+    wire(set_max("r2", 1000))
+    scene()
+  })
+}
+
+// From 12:00 to 12:02, r1 and r2 have 3,000 watts of room, and r3 has 3,500.
+fn with_steady_site(scene: fn()) {
+  with_server(() => {
+    wire(four_panels(supplies: 10_000, a1: 5000, b1: 5000, a2: 5000, b2: 5000))
+    for clock in ["12:00", "12:01"] { post_racks(clock, r1: 500, r2: 500, r3: 750) }
+    scene()
+  })
+}
+
+// No rack can draw over 1,500 watts, so a window of months has room even where it wasn't read. Over
+// that window, r1 and r2 have 2,000 watts of it, or 1,000 if s0 counts.
+fn with_bounded_site(scene: fn()) {
+  with_server(() => {
+    wire(four_panels(supplies: 10_000, a1: 5000, b1: 5000, a2: 5000, b2: 5000))
+    for rack in ["r1", "r2", "r3"] { wire(set_max(rack, 1500)) }
+    for clock in ["12:00", "12:01"] { post_racks(clock, r1: 500, r2: 500, r3: 750) }
+    expect reserve([server("s0", 1000, "r1")]).status() == 201
+    expect install(id_of("s0"), "2026-01-01T00:00:00Z").status() == 204
+    scene()
+  })
+}
+
+fn wire(edits: Str) { expect change(day("00:00"), edits).status() == 201 }
+
 test "a change survives a crash" {
-  with_site(() => {
+  with_small_site(() => {
     kill()
     start([])
     expect change(day("01:00"), `{"type":"add_rack","name":"r1","a":"A"}`).text_at("error")
@@ -70,7 +135,7 @@ test "a change survives a crash" {
 }
 
 test "a backdated change is refused if it breaks a later one" {
-  with_site(() => {
+  with_small_site(() => {
     expect change(day("02:00"), `{"type":"move_rack","name":"r3","a":"B"}`).status() == 201
     refused = change(day("01:00"), `{"type":"remove_rack","name":"r3"}`)
     expect refused.status() == 409 and refused.text_at("error") == "no_such_rack"
@@ -79,7 +144,7 @@ test "a backdated change is refused if it breaks a later one" {
 }
 
 test "changes for the same minute take effect in the order they were posted" {
-  with_site(() => {
+  with_small_site(() => {
     for _ in 0..20 {
       expect change(day("01:00"), `{"type":"remove_rack","name":"r3"}`).status() == 201
       expect change(day("01:00"), `{"type":"add_rack","name":"r3","a":"A"}`).status() == 201
@@ -88,7 +153,7 @@ test "changes for the same minute take effect in the order they were posted" {
 }
 
 test "a change needs a whole minute, an edit and good values" {
-  with_site(() => {
+  with_small_site(() => {
     late = `{"at":"2027-02-28T01:00:30Z","edits":[{"type":"remove_rack","name":"r3"}]}`
     expect electrician().post("/changes", late).text_at("field") == "at"
     expect change(day("01:00"), "").status() == 400
@@ -130,7 +195,7 @@ const routes: List<Route> = [
 test "each route is open only to its roles" {
   (query, body) =
     each<(Str, Str)>(("", ""), ("?unknown=1", ""), ("?at=", ""), ("", `{"x":1}`), ("", "yes"))
-  with_site(() => {
+  with_small_site(() => {
     for route in routes {
       (method, path) = (route.method, route.path + query)
       expect anonymous().call(method, path, body).status() == 401
@@ -171,7 +236,7 @@ fn rating_of_pa(clock: Str) -> Int {
 }
 
 test "a change counts from its own minute, whenever it was posted, until it's withdrawn" {
-  with_site(() => {
+  with_small_site(() => {
     _ = change(day("02:00"), set_rating("pa", 2))
     backdated = change(day("01:00"), set_rating("pa", 1))
     expect ["00:59", "01:00", "01:59", "02:00"].map(clock => rating_of_pa(clock))
@@ -188,7 +253,7 @@ test "a change counts from its own minute, whenever it was posted, until it's wi
 }
 
 test "a change can't be withdrawn while a later one relies on it" {
-  with_site(() => {
+  with_small_site(() => {
     added = change(day("01:00"), `{"type":"add_breaker","name":"x","fed_by":"A","rating_watts":1}`)
     _ = change(day("02:00"), `{"type":"move_rack","name":"r3","a":"x"}`)
     expect withdraw(added).text_at("error") == "no_such_breaker"
@@ -197,7 +262,7 @@ test "a change can't be withdrawn while a later one relies on it" {
 }
 
 test "of two changes at once that would make a loop, only one is saved" {
-  with_site(() => {
+  with_small_site(() => {
     moves = [
       `{"type":"move_breaker","name":"pa","fed_by":"pb"}`,
       `{"type":"move_breaker","name":"pb","fed_by":"pa"}`,
@@ -210,7 +275,7 @@ test "of two changes at once that would make a loop, only one is saved" {
 }
 
 test "whatever fails, a change is saved whole or not at all, and kept once acknowledged" {
-  with_site(() => {
+  with_small_site(() => {
     edits = `{"type":"set_rating","name":"pa","rating_watts":1},{"type":"remove_rack","name":"r3"}`
     reply = simulate(() => change(day("01:00"), edits))
     is_saved = rating_of_pa("01:00") == 1
@@ -323,7 +388,7 @@ fn load_at(clock: Str, without: Str = "") -> Reply {
 }
 
 test "a load is summed under the wiring of its own minute" {
-  with_site(() => {
+  with_small_site(() => {
     for clock in ["00:59", "01:00"] { post_racks(clock, r1: 1000, r2: 1000, r3_a: 500) }
     _ = change(day("01:00"), `{"type":"move_rack","name":"r3","a":"pb"}`)
     expect load_at("00:59").int_at("breakers.A.watts.exactly") == 2500
@@ -334,7 +399,7 @@ test "a load is summed under the wiring of its own minute" {
 }
 
 test "a minute can be replayed without a supply, a breaker or a cord" {
-  with_site(() => {
+  with_small_site(() => {
     post_racks("01:00", r1: 1000, r2: 1000, r3_a: 500)
     expect load_at("01:00", "A").int_at("breakers.pb.watts.exactly") == 4000
     expect load_at("01:00", "A").json_at("dark_racks") == `["r3"]`
@@ -345,7 +410,7 @@ test "a minute can be replayed without a supply, a breaker or a cord" {
 }
 
 test "a load that lacks a reading is only a lower bound, and unwired power is shown" {
-  with_site(() => {
+  with_small_site(() => {
     batch = [
       reading("r1", "01:00", 1, 2),
       reading("r2", "01:00", 4, none),
@@ -362,7 +427,7 @@ test "a load that lacks a reading is only a lower bound, and unwired power is sh
 fn peaks(from: Str, to: Str) -> Reply { planner().get("/peaks?{between(from, to)}") }
 
 test "a peak is the highest sum, and not the sum of each rack's highest" {
-  with_site(() => {
+  with_small_site(() => {
     _ = post_readings([reading("r1", "00:59", 3000, 0), reading("r2", "00:59", 1000, 0)])
     _ = post_readings([reading("r1", "01:00", 1500, 0), reading("r2", "01:00", 3000, 0)])
     expect peaks("00:59", "01:01").json_at("breakers.pa.peak")
@@ -374,7 +439,7 @@ test "a peak is the highest sum, and not the sum of each rack's highest" {
 }
 
 test "the worst failure is judged by the rating of its minute, and names its causes" {
-  with_site(() => {
+  with_small_site(() => {
     post_racks("01:00", r1: 1500, r2: 1500, r3_a: 500)
     post_racks("01:01", r1: 1000, r2: 1000, r3_a: 500)
     _ = change(day("01:01"), set_rating("pb", 3000))
@@ -386,7 +451,7 @@ test "the worst failure is judged by the rating of its minute, and names its cau
 }
 
 test "overloaded minutes are joined into runs, and a load equal to the rating isn't one" {
-  with_site(() => {
+  with_small_site(() => {
     for i, watts in [2000, 2001, 2100, 2001, 2000, 2001] {
       post_racks("01:0{i}", r1: watts, r2: watts, r3_a: 500)
     }
@@ -406,32 +471,12 @@ test "overloaded minutes are joined into runs, and a load equal to the rating is
 }
 
 test "an overload shows despite a missing reading, and unread minutes aren't passed as safe" {
-  with_site(() => {
+  with_small_site(() => {
     _ = post_readings([reading("r1", "01:00", none, 8001)])
     found = overloads("01:00", "01:03")
     expect found.int_at("overloads.size") == 1 and found.int_at("unknown_minutes") == 3
     expect found.json_at("overloads.0.worst.watts") == `{"at_least":8001}`
     expect found.int_at("overloads.0.actual_minutes") == 1
-  })
-}
-
-// r1 and r2 share a1 and b1, and r3 is by itself on a2 and b2.
-const split_site = `
-  {"type":"add_supply","name":"A","rating_watts":20000},
-  {"type":"add_supply","name":"B","rating_watts":20000},
-  {"type":"add_breaker","name":"a1","fed_by":"A","rating_watts":5000},
-  {"type":"add_breaker","name":"a2","fed_by":"A","rating_watts":5000},
-  {"type":"add_breaker","name":"b1","fed_by":"B","rating_watts":4000},
-  {"type":"add_breaker","name":"b2","fed_by":"B","rating_watts":5000},
-  {"type":"add_rack","name":"r1","a":"a1","b":"b1"},
-  {"type":"add_rack","name":"r2","a":"a1","b":"b1"},
-  {"type":"add_rack","name":"r3","a":"a2","b":"b2"}
-  `
-
-fn with_split_site(scene: fn()) {
-  with_server(() => {
-    expect change(day("00:00"), split_site).status() == 201
-    scene()
   })
 }
 
@@ -460,7 +505,7 @@ fn runs_in(found: Reply) -> List<Text> {
 }
 
 test "a run's worst load is exact only while a later minute has all its readings" {
-  with_split_site(() => {
+  with_uneven_site(() => {
     post_racks("12:00", r1: 2100, r2: 10, r3: 100)
     post_racks("12:01", r1: 2100, r3: 100)
     unread = overloads("12:00", "12:02")
@@ -485,7 +530,7 @@ test "a run's worst load is exact only while a later minute has all its readings
 }
 
 test "a run's worst load isn't exact if an earlier minute lacks a reading" {
-  with_split_site(() => {
+  with_uneven_site(() => {
     post_racks("13:00", r1: 2050, r3: 100)
     post_racks("13:01", r1: 2100, r2: 10, r3: 100)
     found = overloads("13:00", "13:02")
@@ -495,7 +540,7 @@ test "a run's worst load isn't exact if an earlier minute lacks a reading" {
 }
 
 test "a run's worst load is exact despite an unread rack that the breaker never carries" {
-  with_split_site(() => {
+  with_uneven_site(() => {
     post_racks("14:00", r1: 2100, r2: 10)
     found = overloads("14:00", "14:01")
     expect runs_in(found) == [`b1 14:00-14:01, worst {"exactly":4220} at 14:00`]
@@ -504,7 +549,7 @@ test "a run's worst load is exact despite an unread rack that the breaker never 
 }
 
 test "a run's worst load answers to every cord in its own minutes, and to no other minute" {
-  with_split_site(() => {
+  with_uneven_site(() => {
     for clock in ["15:00", "15:02"] { post_racks(clock, r1: 2100, r2: 10, r3: 100) }
     post_racks("15:01", r1: 100, r3: 100)
     post_racks("15:03", r1: 2100, r3: 100)
@@ -519,7 +564,7 @@ test "a run's worst load answers to every cord in its own minutes, and to no oth
 }
 
 test "gaps list the cords that weren't read, and those that drew power while unwired" {
-  with_site(() => {
+  with_small_site(() => {
     for clock in ["00:59", "01:00"] {
       _ = post_readings([
         reading("r1", clock, 1, 1),
@@ -540,17 +585,8 @@ test "gaps list the cords that weren't read, and those that drew power while unw
   })
 }
 
-// At its busiest, pb would carry 6,000 of its 8,000 watts if side A were lost.
-fn with_read_site(scene: fn()) {
-  with_site(() => {
-    post_racks("01:00", r1: 1500, r2: 1500, r3_a: 500)
-    post_racks("01:01", r1: 1000, r2: 1000, r3_a: 500)
-    scene()
-  })
-}
-
 test "a rack is recommended up to the last watt that survives every failure" {
-  with_read_site(() => {
+  with_busy_small_site(() => {
     expect placements("01:00", "01:02", 2000).int_at("recommended.size") == 2
     expect placements("01:00", "01:02", 2000).json_at("recommended.0")
       == `{"rack":"r1","room_watts":2000,"breaker":"pb","at":"2027-02-28T01:00:00.000Z","wiring_at":"2027-02-28T01:00:00.000Z"}`
@@ -562,7 +598,7 @@ test "a rack is recommended up to the last watt that survives every failure" {
 }
 
 test "a minute that wasn't read rules a rack out" {
-  with_site(() => {
+  with_small_site(() => {
     post_racks("01:00", r1: 1, r2: 1, r3_a: 500)
     expect placements("01:00", "01:02", 1).int_at("recommended.size") == 0
     expect placements("01:00", "01:02", 1).text_at("refused.0.reason") == "missing_readings"
@@ -571,7 +607,7 @@ test "a minute that wasn't read rules a rack out" {
 }
 
 test "a recommendation also holds for today's wiring, and for what's planned" {
-  with_read_site(() => {
+  with_busy_small_site(() => {
     _ = change(day("05:00"), `{"type":"move_rack","name":"r3","b":"pb"}`)
     expect placements("01:00", "01:02", 1).int_at("recommended.0.room_watts") == 1500
 
@@ -583,14 +619,14 @@ test "a recommendation also holds for today's wiring, and for what's planned" {
 }
 
 test "power that the wiring doesn't account for comes off every rack's room" {
-  with_read_site(() => {
+  with_busy_small_site(() => {
     _ = post_readings([reading("r9", "01:00", 300, 400)])
     expect placements("01:00", "01:02", 1).int_at("recommended.0.room_watts") == 1300
   })
 }
 
 test "for a recommendation alone, a rack's max_watts stands in for a missing reading" {
-  with_site(() => {
+  with_small_site(() => {
     post_racks("01:00", r1: 1, r2: 1, r3_a: 500)
     _ = post_readings([
       reading("r1", "01:01", 1, 1),
@@ -607,7 +643,7 @@ test "for a recommendation alone, a rack's max_watts stands in for a missing rea
 
 test "max_watts doesn't stand in for a cord if the rack's other one drew more than that" {
   side = each("a", "b")
-  with_split_site(() => {
+  with_uneven_site(() => {
     _ = change(day("00:00"), set_max("r2", 100))
     for (clock, watts) in [("01:00", 100), ("01:01", 1900)] {
       post_racks(clock, r1: 10, r3: 10)
@@ -639,7 +675,7 @@ test "max_watts doesn't stand in for a cord if the rack's other one drew more th
 }
 
 test "a rack that's newer than the readings isn't taken to draw nothing" {
-  with_read_site(() => {
+  with_busy_small_site(() => {
     _ = change(day("05:00"), `{"type":"add_rack","name":"r4","a":"pa","b":"pb"}`)
     expect placements("01:00", "01:02", 1).int_at("recommended.size") == 0
     expect change(day("05:00"), set_max("r4", 0)).status() == 400
@@ -649,7 +685,7 @@ test "a rack that's newer than the readings isn't taken to draw nothing" {
 }
 
 test "a newer rack with one cord counts as its max_watts, and not as twice that" {
-  with_read_site(() => {
+  with_busy_small_site(() => {
     _ = change(day("05:00"), `{"type":"add_rack","name":"r4","b":"pb"}`)
     _ = change(day("05:00"), set_max("r4", 400))
     expect placements("01:00", "01:02", 1).int_at("recommended.0.room_watts") == 1600
@@ -657,7 +693,7 @@ test "a newer rack with one cord counts as its max_watts, and not as twice that"
 }
 
 test "an unread cord still counts toward max_watts under a later wiring that unplugs it" {
-  with_split_site(() => {
+  with_uneven_site(() => {
     _ = change(day("00:00"), set_max("r3", 400))
     post_racks("01:00", r1: 0, r2: 0, r3: 0)
     post_racks("01:01", r1: 0, r2: 0)
@@ -668,7 +704,7 @@ test "an unread cord still counts toward max_watts under a later wiring that unp
 }
 
 test "a reading that's struck is missing until its meter posts another" {
-  with_read_site(() => {
+  with_busy_small_site(() => {
     expect strike("r1", "00:30", "01:01").status() == 204
     expect readings_of("r1").int_at("readings.size") == 1
     expect readings_of("r2").int_at("readings.size") == 2
@@ -681,7 +717,7 @@ test "a reading that's struck is missing until its meter posts another" {
 }
 
 test "a strike that removes nothing gets 204, and is on record" {
-  with_read_site(() => {
+  with_busy_small_site(() => {
     expect strike("R1", "01:00", "02:00").status() == 204
     expect readings_of("r1").int_at("readings.size") == 2
     expect planner().get("/strikes").text_at("strikes.0.rack") == "R1"
@@ -699,19 +735,6 @@ test "whatever fails, readings are struck just if the strike is on record" {
   })
 }
 
-// Like the split site, but b1 has 5,000 watts too, and r2 can draw at most 1,000.
-fn with_declared_site(scene: fn()) {
-  with_split_site(() => {
-    edits = `
-      {"type":"set_rating","name":"b1","rating_watts":5000},
-      {"type":"set_max_watts","name":"r2","max_watts":1000}
-      `
-
-    expect change(day("00:00"), edits).status() == 201
-    scene()
-  })
-}
-
 fn placements(from: Str, to: Str, watts: Int = 400) -> Reply {
   planner().get("/placements?{between(from, to)}&watts={watts}")
 }
@@ -724,7 +747,7 @@ fn rooms_in(found: Reply) -> List<Text> {
 }
 
 test "a rack with two unread cords counts as its max_watts just once" {
-  with_declared_site(() => {
+  with_r2_limited_site(() => {
     post_racks("12:00", r1: 250, r2: 1500, r3: 100)
     post_racks("12:01", r1: 1250, r3: 100)
     found = placements("12:01", "12:02", 1500)
@@ -741,7 +764,7 @@ fn post_half_read_minutes() {
 }
 
 test "one unread cord counts as what the other leaves of max_watts" {
-  with_declared_site(() => {
+  with_r2_limited_site(() => {
     post_half_read_minutes()
     found = placements("13:00", "13:02")
     expect rooms_in(found) == ["r3 4800", "r1 1500", "r2 1500"]
@@ -752,7 +775,7 @@ test "one unread cord counts as what the other leaves of max_watts" {
 
 test "a breaker that carries just one of two unread cords counts all of max_watts" {
   (a, b) = each<(Str, Str)>(("a1", "b1"), ("b1", "a1"))
-  with_declared_site(() => {
+  with_r2_limited_site(() => {
     _ = change(day("14:00"), `{"type":"add_rack","name":"r4","a":"a2","b":"a1"}`)
     _ = change(
       day("14:00"),
@@ -784,7 +807,7 @@ const r2_over_at_noon =
   `[{"rack":"r2","at":"2027-02-28T12:00:00.000Z","watts":3000,"max_watts":1000}]`
 
 test "a maximum that's passed before a gap doesn't stand in until it's corrected" {
-  with_declared_site(() => {
+  with_r2_limited_site(() => {
     post_racks("12:00", r1: 250, r2: 1500, r3: 100)
     post_racks("12:01", r1: 1250, r3: 100)
     found = placements("12:00", "12:02")
@@ -804,7 +827,7 @@ test "a maximum that's passed before a gap doesn't stand in until it's corrected
 }
 
 test "a maximum that's passed after a gap doesn't stand in, though one that's just reached does" {
-  with_declared_site(() => {
+  with_r2_limited_site(() => {
     post_half_read_minutes()
     post_racks("13:02", r1: 100, r3: 100)
     expect post_readings([reading("r2", "13:02", 500, 501)]).status() == 204
@@ -819,7 +842,7 @@ test "a maximum that's passed after a gap doesn't stand in, though one that's ju
 const remove_r3 = `{"type":"remove_rack","name":"r3"}`
 
 test "a rack whose removal is planned is refused, and keeps its room" {
-  with_declared_site(() => {
+  with_r2_limited_site(() => {
     post_racks("12:00", r1: 250, r2: 1500, r3: 100)
     removal = change(new_year(2099), remove_r3)
     found = placements("12:00", "12:01")
@@ -839,7 +862,7 @@ test "a rack whose removal is planned is refused, and keeps its room" {
 
 test "a removal is dated by the first planned wiring without the rack, even if it comes back" {
   add_r3 = `{"type":"add_rack","name":"r3","a":"a2","b":"b2"}`
-  with_declared_site(() => {
+  with_r2_limited_site(() => {
     post_racks("12:00", r1: 250, r2: 250, r3: 100)
     for edits in [remove_r3, add_r3] { expect change(new_year(2030), edits).status() == 201 }
     expect rooms_in(placements("12:00", "12:01")).has("r3 4800")
@@ -860,7 +883,7 @@ fn is_unknown_name(reply: Reply, name: Str) -> Bool {
 }
 
 test "a misspelt query name gets no report" {
-  with_declared_site(() => {
+  with_r2_limited_site(() => {
     post_racks("12:00", r1: 250, r2: 1500, r3: 100)
     path = "/load?at={day("12:00")}"
     expect is_unknown_name(planner().get("{path}&witout=A"), "witout")
@@ -870,7 +893,7 @@ test "a misspelt query name gets no report" {
 }
 
 test "a write with an unknown query name changes nothing" {
-  with_declared_site(() => {
+  with_r2_limited_site(() => {
     post_racks("12:00", r1: 250)
     struck = electrician().delete("/racks/r1/readings?{between("12:00", "12:01")}&cord=a")
     expect is_unknown_name(struck, "cord")
@@ -923,7 +946,7 @@ const no_edit =
 
 // Each list has three rows, and the route has something to act on.
 fn Route.with_records(self, scene: fn()) {
-  with_read_site(() => {
+  with_busy_small_site(() => {
     for name in ["s0", "t0", "u0"] {
       expect reserve([server(name, 1)], "01:00", "01:02").status() == 201
       expect strike(name, "01:00", "02:00").status() == 204
@@ -1043,7 +1066,7 @@ test "every list takes its own cursors, and refuses any other" {
 }
 
 test "a name may be escaped, HEAD takes the names of GET, and /healthz takes any" {
-  with_site(() => {
+  with_small_site(() => {
     expect planner().get("/changes?%6cimit=1&").status() == 200
     expect planner().call("HEAD", "/changes?limit=1", "").status() == 200
     expect planner().call("HEAD", "/changes?limt=1", "").status() == 400
@@ -1053,7 +1076,7 @@ test "a name may be escaped, HEAD takes the names of GET, and /healthz takes any
 }
 
 test "an offset can't push a time out of the years 0000 to 9999" {
-  with_site(() => {
+  with_small_site(() => {
     expect change("9999-12-31T23:30:00-01:00", set_rating("A", 1)).status() == 400
     expect planner().get("/changes").int_at("changes.size") == 1
     expect change("9999-12-31T23:59:00Z", set_rating("A", 1)).status() == 201
@@ -1105,7 +1128,7 @@ test "wherever a time is sent, it's accepted just if it's in the years 0000 to 9
     ("+010000-01-01T00:00:00Z", false),
   )
 
-  with_read_site(() => {
+  with_busy_small_site(() => {
     expect reserve([server("s0", 1)], "01:00", "01:02").status() == 201
     before = all_on_record()
     for reply in send_everywhere(at) {
@@ -1139,7 +1162,10 @@ test "a report gives the same answer if the store compacts its files meanwhile" 
   set_time_limit(120s)
   route = each("/peaks?", "/overloads?", "/gaps?", "/placements?watts=1&")
   with_server(() => {
-    expect change(day("01:00"), split_site).status() == 201
+    expect change(
+      day("01:00"),
+      four_panels(supplies: 20_000, a1: 5000, b1: 4000, a2: 5000, b2: 5000),
+    ).status() == 201
 
     // Each rack reaches its maximum at 01:01, when lower ratings leave the least room.
     for (rack, most) in [("r1", 4400), ("r2", 20), ("r3", 400)] {
@@ -1177,22 +1203,6 @@ test "a report gives the same answer if the store compacts its files meanwhile" 
         expect not table_files().has(old_file)
       },
     )
-  })
-}
-
-// Like the split site, with supplies of 10,000 watts and panels of 5,000, and two minutes of
-// readings.
-fn with_planned_site(scene: fn()) {
-  with_split_site(() => {
-    edits = `
-      {"type":"set_rating","name":"A","rating_watts":10000},
-      {"type":"set_rating","name":"B","rating_watts":10000},
-      {"type":"set_rating","name":"b1","rating_watts":5000}
-      `
-
-    expect change(day("00:00"), edits).status() == 201
-    for clock in ["12:00", "12:01"] { post_racks(clock, r1: 500, r2: 500, r3: 750) }
-    scene()
   })
 }
 
@@ -1377,7 +1387,7 @@ fn the_record_outlasts_a_kill() {
 }
 
 test "reservations take room in order, from the first request to a restart" {
-  with_planned_site(() => {
+  with_steady_site(() => {
     one_reservation_takes_room()
     refusals_save_nothing()
     servers_are_placed_in_order()
@@ -1390,7 +1400,7 @@ test "reservations take room in order, from the first request to a restart" {
 }
 
 test "any planner can correct an installation or cancel it, and the record says who did" {
-  with_planned_site(() => {
+  with_steady_site(() => {
     _ = reserve([server("s1", 2000, "r1")])
     id = id_of("s1")
     expect install(id, day("12:00")).status() == 204 and all_rooms()[0] == "r1 3000"
@@ -1412,7 +1422,7 @@ test "any planner can correct an installation or cancel it, and the record says 
 }
 
 test "a reservation is at risk if the change that added its rack is withdrawn" {
-  with_planned_site(() => {
+  with_steady_site(() => {
     added = change(day("12:00"), `{"type":"add_rack","name":"r0","a":"a1","b":"b1"}`)
     for clock in ["12:00", "12:01"] { _ = post_readings([reading("r0", clock, 0, 0)]) }
     expect reserve([server("s2", 1000, "r0"), server("s1", 1000, "r0")]).status() == 201
@@ -1423,7 +1433,7 @@ test "a reservation is at risk if the change that added its rack is withdrawn" {
 }
 
 test "a request to reserve needs a good window and good servers, and may have 100" {
-  with_planned_site(() => {
+  with_steady_site(() => {
     good = wanted([server("s1", 1)])
     for bad in [
       wanted([server("s1", 1)], "12:02", "12:02"),
@@ -1452,7 +1462,7 @@ test "a request to reserve needs a good window and good servers, and may have 10
 }
 
 test "a rack that isn't redundant, or is due to go, can't be reserved" {
-  with_planned_site(() => {
+  with_steady_site(() => {
     expect change(new_year(2099), remove_r3).status() == 201
     expect change(new_year(2099), `{"type":"move_rack","name":"r2","a":"a1"}`).status() == 201
     expect conflict_in(reserve([server("s1", 1, "r3")])) == "s1 removal_planned"
@@ -1467,7 +1477,7 @@ test "a rack that isn't redundant, or is due to go, can't be reserved" {
 }
 
 test "a request that repeats its idempotency key gets the first reply" {
-  with_planned_site(() => {
+  with_steady_site(() => {
     keyed = planner().with_header("idempotency-key", "first-of-its-kind")
     first = keyed.post("/reservations", wanted([server("s1", 1)]))
     again = keyed.post("/reservations", wanted([server("s1", 1)]))
@@ -1476,7 +1486,7 @@ test "a request that repeats its idempotency key gets the first reply" {
 }
 
 test "of several requests at once for the same room or name, only those that fit are saved" {
-  with_planned_site(() => {
+  with_steady_site(() => {
     sent = [
       server("s1", 1200, "r1"),
       server("s2", 1200, "r2"),
@@ -1491,26 +1501,12 @@ test "of several requests at once for the same room or name, only those that fit
 }
 
 test "whatever fails, a request reserves all its servers or none, and they're kept once acknowledged" {
-  with_planned_site(() => {
+  with_steady_site(() => {
     servers = [server("s1", 1), server("s2", 1)]
     reply = simulate(() => reserve(servers))
     saved = reserved_names()
     expect saved == ["s1", "s2"] or (saved == [] and reply.end is not :status(201))
     expect reserve(servers).status() == if saved == [] { 201 } else { 409 }
-  })
-}
-
-// No rack can draw over 1,500 watts, so a window of months has room even where it wasn't read. Over
-// that window, r1 and r2 have 2,000 watts of it, or 1,000 if s0 counts.
-fn with_bounded_site(scene: fn()) {
-  with_planned_site(() => {
-    for rack in ["r1", "r2", "r3"] {
-      expect change(day("00:00"), set_max(rack, 1500)).status() == 201
-    }
-
-    expect reserve([server("s0", 1000, "r1")]).status() == 201
-    expect install(id_of("s0"), "2026-01-01T00:00:00Z").status() == 204
-    scene()
   })
 }
 
@@ -1656,7 +1652,7 @@ fn restores_outlast_a_kill() {
 }
 
 test "cancellations are taken back, from the first restore to a restart" {
-  with_planned_site(() => {
+  with_steady_site(() => {
     a_restored_reservation_counts_again()
     restoring_again_does_nothing()
     only_a_planners_plain_request_restores()
@@ -1675,7 +1671,7 @@ fn cancelled_s1() -> Text {
 
 test "a restore is refused while another server has its room" {
   watts = each(1000, 1001)
-  with_planned_site(() => {
+  with_steady_site(() => {
     id = cancelled_s1()
     expect reserve([server("s2", watts, "r2")]).status() == 201
     if watts > 1000 {
@@ -1696,7 +1692,7 @@ test "a judged restore is refused if its rack no longer survives, but not if it'
     (`{"type":"remove_rack","name":"r1"}`, "no_such_rack"),
   )
 
-  with_planned_site(() => {
+  with_steady_site(() => {
     id = cancelled_s1()
     expect reserve([server("s2", 1, "r3")]).status() == 201
     changed = change(day("13:00"), edit_sent)
@@ -1709,7 +1705,7 @@ test "a judged restore is refused if its rack no longer survives, but not if it'
 }
 
 test "a restore that isn't judged is saved even if its rack has gone" {
-  with_planned_site(() => {
+  with_steady_site(() => {
     id = cancelled_s1()
     expect change(day("13:00"), `{"type":"remove_rack","name":"r1"}`).status() == 201
     expect restore(id).status() == 204 and risks() == ["s1 in r1 no_such_rack"]
@@ -1718,7 +1714,7 @@ test "a restore that isn't judged is saved even if its rack has gone" {
 
 test "an installed server needs its room back only in the minutes before it was running" {
   installed_at = each("12:00", "12:01", "12:02")
-  with_planned_site(() => {
+  with_steady_site(() => {
     id = each_reserved(reserve([server("s1", 2000, "r1")]), "id")[0]
     expect install(id, day(installed_at)).status() == 204 and cancel(id).status() == 204
     expect reserve([server("s2", 3000, "r2")]).status() == 201
@@ -1728,7 +1724,7 @@ test "an installed server needs its room back only in the minutes before it was 
 }
 
 test "any planner can restore, and the record has the latest restore and cancellation" {
-  with_planned_site(() => {
+  with_steady_site(() => {
     id = cancelled_s1()
     colleague = client("second-planner")
     expect restore(id).status() == 204
@@ -1745,7 +1741,7 @@ test "any planner can restore, and the record has the latest restore and cancell
 }
 
 test "a listed reservation has these fields in this order, and no `serial`" {
-  with_planned_site(() => {
+  with_steady_site(() => {
     expect reserve([server("s1", 2000, "r1")]).status() == 201
     id = id_of("s1")
     expect install(id, day("12:02")).status() == 204 and undo_cancelling("s1") == 204
@@ -1757,7 +1753,7 @@ test "a listed reservation has these fields in this order, and no `serial`" {
 }
 
 test "a restore that repeats its idempotency key doesn't take back a later cancellation" {
-  with_planned_site(() => {
+  with_steady_site(() => {
     id = cancelled_s1()
     keyed = planner().with_header("idempotency-key", "first-of-its-kind")
     for expected in ["s1 restored", "s1 cancelled restored"] {
@@ -1769,7 +1765,7 @@ test "a restore that repeats its idempotency key doesn't take back a later cance
 }
 
 test "of restores and reservations at once for the same room or name, only those that fit are saved" {
-  with_planned_site(() => {
+  with_steady_site(() => {
     var ids = List<Text>()
     for sent in [
       server("s1", 2000, "r1"),
@@ -1800,7 +1796,7 @@ test "of restores and reservations at once for the same room or name, only those
 // This is short, so it's tried in more orders than the one above.
 test "of a restore and a reservation at once for the same room, just one is saved" {
   is_judged = each(false, true)
-  with_planned_site(() => {
+  with_steady_site(() => {
     id = cancelled_s1()
     if is_judged { expect reserve([server("s3", 1, "r3")]).status() == 201 }
     statuses = simulate(only: [], () => {
@@ -1814,7 +1810,7 @@ test "of a restore and a reservation at once for the same room, just one is save
 
 test "the same restore may be sent several times at once" {
   is_judged = each(false, true)
-  with_planned_site(() => {
+  with_steady_site(() => {
     id = cancelled_s1()
     if is_judged { expect reserve([server("s2", 1, "r3")]).status() == 201 }
     expect simulate(only: [], () => tasks.map_index(3, _ => restore(id).status()))
@@ -1826,7 +1822,7 @@ test "the same restore may be sent several times at once" {
 
 test "whatever fails, a restore is saved whole or not at all, and kept once acknowledged" {
   rivals = each<List<Text>>([], ["s2"])
-  with_planned_site(() => {
+  with_steady_site(() => {
     id = cancelled_s1()
     for name in rivals { expect reserve([server(name, 1, "r3")]).status() == 201 }
     reply = simulate(() => restore(id))
@@ -1906,14 +1902,14 @@ fn both_readings_or_a_newer_maximum_include_it() {
 }
 
 test "an installed server isn't forgotten while its rack is unread" {
-  with_planned_site(() => {
+  with_steady_site(() => {
     an_installed_server_comes_on_top_of_an_older_maximum()
     both_readings_or_a_newer_maximum_include_it()
   })
 }
 
 test "a maximum keeps its date when its rack is moved, and /wiring doesn't show that" {
-  with_planned_site(() => {
+  with_steady_site(() => {
     an_installed_server_comes_on_top_of_an_older_maximum()
     expect change(day("12:02"), `{"type":"move_rack","name":"r1","a":"a1","b":"b1"}`).status()
       == 201
@@ -1929,7 +1925,7 @@ test "a maximum keeps its date when its rack is moved, and /wiring doesn't show 
 
 test "a server that ran throughout its window needs its room back under an older maximum" {
   set_at = each("12:01", "12:02")
-  with_planned_site(() => {
+  with_steady_site(() => {
     expect change(day(set_at), set_max("r1", 1200)).status() == 201
     post_racks("12:02", r2: 500, r3: 750)
     id = each_reserved(reserve([server("s1", 2000, "r1")], "12:02", "12:03"), "id")[0]
@@ -1948,7 +1944,7 @@ fn undo_cancelling(name: Str) -> Int {
 }
 
 test "a mistaken cancellation is undone though a reading was struck, or a rack added" {
-  with_planned_site(() => {
+  with_steady_site(() => {
     expect reserve([server("s1", 2000, "r1")]).status() == 201
     expect strike("r3", "12:00", "12:01").status() == 204
     expect undo_cancelling("s1") == 204 and all_rooms("12:01", "12:02")[0] == "r1 1000"
@@ -1960,7 +1956,7 @@ test "a mistaken cancellation is undone though a reading was struck, or a rack a
 }
 
 test "a mistaken cancellation of a running server is undone, and its breaker isn't overbooked" {
-  with_planned_site(() => {
+  with_steady_site(() => {
     expect reserve([server("s1", 2000, "r1")]).status() == 201
     expect install(id_of("s1"), day("12:02")).status() == 204
     post_racks("12:02", r1: 1000, r2: 500, r3: 750)
@@ -1971,7 +1967,7 @@ test "a mistaken cancellation of a running server is undone, and its breaker isn
 }
 
 test "room that went to another reservation or restore is refused, even after a kill" {
-  with_planned_site(() => {
+  with_steady_site(() => {
     id = cancelled_s1()
     expect reserve([server("s2", 2000, "r2")]).status() == 201
     expect conflict_in(restore(id)) == "s1 too_little_room"
@@ -2030,7 +2026,7 @@ fn Diary.strike_or_mend(edit self) {
 
 test "a restore is judged just if another has come into force since, whatever the clock says" {
   var rng = random.new(each(0..12))
-  with_planned_site(() => {
+  with_steady_site(() => {
     var diary = Diary {}
     for _ in 0..2 { diary.reserve() }
     for _ in 0..40 {
@@ -2058,7 +2054,7 @@ test "a restore is judged just if another has come into force since, whatever th
 }
 
 test "a body or a query value that would be ignored is refused, and changes nothing" {
-  with_planned_site(() => {
+  with_steady_site(() => {
     expect reserve([server("s1", 2000, "r1")]).status() == 201
     s1 = "/reservations/{id_of("s1")}"
     site = "/changes/{planner().get("/changes").text_at("changes.0.id")}"
@@ -2083,7 +2079,7 @@ test "a body or a query value that would be ignored is refused, and changes noth
 }
 
 test "an unwired rack that missed the busiest minute isn't taken to have drawn nothing" {
-  with_planned_site(() => {
+  with_steady_site(() => {
     for clock in ["12:02", "12:04"] {
       post_racks(clock, r1: 100, r2: 100, r3: 100)
       expect post_readings([reading("r4", clock, 1500, 1500)]).status() == 204
@@ -2103,7 +2099,7 @@ test "an unwired rack that missed the busiest minute isn't taken to have drawn n
 }
 
 test "every server's name and rack are checked before any server's room" {
-  with_planned_site(() => {
+  with_steady_site(() => {
     expect conflict_in(reserve([server("s1", 9000, "r1"), server("s2", 100, "R1")]))
       == "s2 no_such_rack"
   })
@@ -2220,7 +2216,7 @@ test "with nothing wired, the reports are empty and no rack is recommended" {
 }
 
 test "a maximum that's cleared stands in for nothing, until that change is withdrawn" {
-  with_planned_site(() => {
+  with_steady_site(() => {
     expect change(day("00:00"), set_max("r1", 1200)).status() == 201
     post_racks("12:02", r2: 500, r3: 750)
     expect all_rooms("12:02", "12:03") == ["r1 2800", "r2 2800", "r3 3500"]
@@ -2237,7 +2233,7 @@ test "a maximum that's cleared stands in for nothing, until that change is withd
 }
 
 test "repeating a maximum renews its date, until that change is withdrawn" {
-  with_planned_site(() => {
+  with_steady_site(() => {
     an_installed_server_comes_on_top_of_an_older_maximum()
     repeated = change(day("12:02"), set_max("r1", 1200))
     expect all_rooms("12:02", "12:03")[0] == "r1 2800"
@@ -2246,7 +2242,7 @@ test "repeating a maximum renews its date, until that change is withdrawn" {
 }
 
 test "two unwired racks are added up only if they were read in the same minute" {
-  with_planned_site(() => {
+  with_steady_site(() => {
     apart = [reading("r4", "12:00", 300, 300), reading("r5", "12:01", 200, 200)]
     expect post_readings(apart).status() == 204
     expect all_rooms() == ["r1 2400", "r2 2400", "r3 2900"]
@@ -2263,7 +2259,7 @@ test "a supply can be replaced in one change, and reservations then count agains
     {"type":"remove_breaker","name":"B"}
     `
 
-  with_planned_site(() => {
+  with_steady_site(() => {
     expect reserve([server("s1", 2000, "r1")]).status() == 201
     third = change(day("13:00"), add_c)
     expect conflict_in(third) == "C too_many_supplies" and third.text_at("at") == day("13:00")
@@ -2280,7 +2276,7 @@ test "a supply can be replaced in one change, and reservations then count agains
 test "a limit may be 1 to 10,000" {
   window = between("12:00", "12:02")
   paths = ["/changes?", "/strikes?", "/reservations?", "/gaps?{window}&", "/overloads?{window}&"]
-  with_planned_site(() => {
+  with_steady_site(() => {
     for path in paths {
       expect [0, 1, 10_000, 10_001].map(limit => planner().get("{path}limit={limit}").status())
         == [400, 200, 200, 400]
@@ -2289,13 +2285,13 @@ test "a limit may be 1 to 10,000" {
 }
 
 test "withdrawing an unknown change gets 404" {
-  with_planned_site(() => {
+  with_steady_site(() => {
     expect electrician().post("/changes/unknown/withdraw", "").status() == 404
   })
 }
 
 test "a reading may be for five minutes after the server's current minute" {
-  with_planned_site(() => {
+  with_steady_site(() => {
     ahead = Clock.now().round_down(1m) + 5m
     sent = json.object().put("rack", "r1").put("at", "{ahead}").put("a_watts", 1).finish()
     expect post_readings([sent]).status() == 204
@@ -2304,7 +2300,7 @@ test "a reading may be for five minutes after the server's current minute" {
 
 // Sends each route a request that works, for the search below to vary.
 fn use_every_route(name: Str) -> Customer {
-  _ = change(day("00:00"), small_site)
+  _ = change(day("00:00"), two_panels)
   _ = withdraw(change(day("00:30"), `{"type":"move_breaker","name":"pa","fed_by":"pb"}`))
   _ = post_readings([reading(name, "01:00", 1, 2), reading("r1", "01:00", 9000, 2)])
   _ = strike(name, "01:00", "01:01")
