@@ -1,11 +1,23 @@
-// These tests run the real server on a simulated network, disk and clock.
+// These tests run the real server on a simulated network, disk and clock. Those about a single
+// subject are in src/scenes/.
 import json
 import random
 import tasks
 import url
 import server/access_test { Customer }
 import server/request_search
-import server/scenarios { Reply, TestClient, anonymous, as_user, kill, main_host, start, wait }
+import server/scenarios { anonymous, kill, main_host, Reply, start, wait }
+import ./scenes/sites {
+  four_panels, two_panels, with_bounded_site, with_busy_small_site, with_r2_limited_site,
+  with_small_site, with_steady_site, with_uneven_site,
+}
+import ./scenes/steps {
+  all_rooms, all_unread_at, between, cancel, cancelled_s1, change, client, conflict_in, day,
+  each_reserved, electrician, id_of, install, is_unknown_name, listed, load_at, new_year, overloads,
+  peaks, placements, planner, post_racks, post_readings, r2_over_at_noon, reading, readings_of,
+  refusals_in, remove_r3, reserve, reserved_names, restore, risks, rooms_in, server, set_max,
+  set_rating, standings, strike, undo_cancelling, wanted, withdraw,
+}
 
 with scenarios
 
@@ -15,115 +27,7 @@ const token_lists: List<Text> = [
   "ELECTRICIAN_TOKENS=eve:token-of-the-electrician",
 ]
 
-fn with_server(scene: fn()) { scenarios.run(main, settings: token_lists, scene) }
-
-fn client(role: Str) -> TestClient {
-  as_user(role).with_header("authorization", "Bearer token-of-the-{role}")
-}
-
-fn planner() -> TestClient { client("planner") }
-fn electrician() -> TestClient { client("electrician") }
-
-// Scenes start on 2027-03-01, so this is on the day before.
-fn day(clock: Str) -> Text { "2027-02-28T{clock}:00.000Z" }
-
-fn new_year(year: Int) -> Text { "{year}-01-01T00:00:00Z" }
-
-// `edits` is the JSON of one edit, or of several with commas between them.
-fn change(at: Str, edits: Str) -> Reply {
-  electrician().post("/changes", "\{\"at\":\"{at}\",\"edits\":[{edits}]}")
-}
-
-fn set_rating(name: Str, watts: Int) -> Text {
-  json.object().put("type", "set_rating").put("name", name).put("rating_watts", watts).finish()
-}
-
-fn set_max(rack: Str, watts: Int) -> Text {
-  json.object().put("type", "set_max_watts").put("name", rack).put("max_watts", watts).finish()
-}
-
-// r1 and r2 share the panels pa and pb, and r3 has only one cord, on supply A.
-const two_panels = `
-  {"type":"add_supply","name":"A","rating_watts":20000},
-  {"type":"add_supply","name":"B","rating_watts":20000},
-  {"type":"add_breaker","name":"pa","fed_by":"A","rating_watts":10000},
-  {"type":"add_breaker","name":"pb","fed_by":"B","rating_watts":8000},
-  {"type":"add_rack","name":"r1","a":"pa","b":"pb"},
-  {"type":"add_rack","name":"r2","a":"pa","b":"pb"},
-  {"type":"add_rack","name":"r3","a":"A"}
-  `
-
-fn with_small_site(scene: fn()) {
-  with_server(() => {
-    wire(two_panels)
-    scene()
-  })
-}
-
-// At its busiest, pb would carry 6,000 of its 8,000 watts if side A were lost.
-fn with_busy_small_site(scene: fn()) {
-  with_server(() => {
-    wire(two_panels)
-    post_racks("01:00", r1: 1500, r2: 1500, r3_a: 500)
-    post_racks("01:01", r1: 1000, r2: 1000, r3_a: 500)
-    scene()
-  })
-}
-
-// Supply A feeds a1 and a2, and B feeds b1 and b2. r1 and r2 share a1 and b1, and r3 is by itself
-// on a2 and b2. The arguments are the ratings.
-fn four_panels(supplies: Int, a1: Int, b1: Int, a2: Int, b2: Int) -> Text {
-  """
-    \{"type":"add_supply","name":"A","rating_watts":{supplies}},
-    \{"type":"add_supply","name":"B","rating_watts":{supplies}},
-    \{"type":"add_breaker","name":"a1","fed_by":"A","rating_watts":{a1}},
-    \{"type":"add_breaker","name":"a2","fed_by":"A","rating_watts":{a2}},
-    \{"type":"add_breaker","name":"b1","fed_by":"B","rating_watts":{b1}},
-    \{"type":"add_breaker","name":"b2","fed_by":"B","rating_watts":{b2}},
-    \{"type":"add_rack","name":"r1","a":"a1","b":"b1"},
-    \{"type":"add_rack","name":"r2","a":"a1","b":"b1"},
-    \{"type":"add_rack","name":"r3","a":"a2","b":"b2"}
-    """
-}
-
-fn with_uneven_site(scene: fn()) {
-  with_server(() => {
-    wire(four_panels(supplies: 20_000, a1: 5000, b1: 4000, a2: 5000, b2: 5000))
-    scene()
-  })
-}
-
-fn with_r2_limited_site(scene: fn()) {
-  with_server(() => {
-    wire(four_panels(supplies: 20_000, a1: 5000, b1: 5000, a2: 5000, b2: 5000))
-    wire(set_max("r2", 1000))
-    scene()
-  })
-}
-
-// From 12:00 to 12:02, r1 and r2 have 3,000 watts of room, and r3 has 3,500.
-fn with_steady_site(scene: fn()) {
-  with_server(() => {
-    wire(four_panels(supplies: 10_000, a1: 5000, b1: 5000, a2: 5000, b2: 5000))
-    for clock in ["12:00", "12:01"] { post_racks(clock, r1: 500, r2: 500, r3: 750) }
-    scene()
-  })
-}
-
-// No rack can draw over 1,500 watts, so a window of months has room even where it wasn't read. Over
-// that window, r1 and r2 have 2,000 watts of it, or 1,000 if s0 counts.
-fn with_bounded_site(scene: fn()) {
-  with_server(() => {
-    wire(four_panels(supplies: 10_000, a1: 5000, b1: 5000, a2: 5000, b2: 5000))
-    for rack in ["r1", "r2", "r3"] { wire(set_max(rack, 1500)) }
-    for clock in ["12:00", "12:01"] { post_racks(clock, r1: 500, r2: 500, r3: 750) }
-    expect reserve([server("s0", 1000, "r1")]).status() == 201
-    expect install(id_of("s0"), "2026-01-01T00:00:00Z").status() == 204
-    scene()
-  })
-}
-
-fn wire(edits: Str) { expect change(day("00:00"), edits).status() == 201 }
+pub fn with_server(scene: fn()) { scenarios.run(main, settings: token_lists, scene) }
 
 test "a change survives a crash" {
   with_small_site(() => {
@@ -227,10 +131,6 @@ test "no route is left out of the tests of roles and query names" {
   })
 }
 
-fn withdraw(posted: Reply) -> Reply {
-  electrician().post("/changes/{posted.text_at("id")}/withdraw", "")
-}
-
 fn rating_of_pa(clock: Str) -> Int {
   planner().get("/wiring?at={day(clock)}").int_at("breakers.pa.rating_watts")
 }
@@ -282,27 +182,6 @@ test "whatever fails, a change is saved whole or not at all, and kept once ackno
     expect planner().get("/wiring").contains("r3") == not is_saved
     if reply.end is :status(201) { expect is_saved }
   })
-}
-
-fn reading(rack: Str, clock: Str, a_watts: Int?, b_watts: Int?) -> Text {
-  var fields = json.object().put("rack", rack).put("at", day(clock))
-  if a_watts is some(watts) { fields = fields.put("a_watts", watts) }
-  if b_watts is some(watts) { fields = fields.put("b_watts", watts) }
-  fields.finish()
-}
-
-fn post_readings(batch: List<Text>) -> Reply {
-  client("meter").post("/readings", "\{\"readings\":[{batch.join(",")}]}")
-}
-
-fn between(from: Str, to: Str) -> Text { "from={day(from)}&to={day(to)}" }
-
-fn strike(rack: Str, from: Str, to: Str) -> Reply {
-  electrician().delete("/racks/{rack}/readings?{between(from, to)}")
-}
-
-fn readings_of(rack: Str) -> Reply {
-  planner().get("/racks/{rack}/readings?{between("00:00", "23:00")}")
 }
 
 test "readings can come in any order, a cord at a time, and more than once" {
@@ -382,11 +261,6 @@ test "whatever fails, a batch is saved whole or not at all, and kept once acknow
   })
 }
 
-fn load_at(clock: Str, without: Str = "") -> Reply {
-  path = "/load?at={day(clock)}"
-  planner().get(if without == "" { path } else { "{path}&without={without}" })
-}
-
 test "a load is summed under the wiring of its own minute" {
   with_small_site(() => {
     for clock in ["00:59", "01:00"] { post_racks(clock, r1: 1000, r2: 1000, r3_a: 500) }
@@ -423,8 +297,6 @@ test "a load that lacks a reading is only a lower bound, and unwired power is sh
     expect load_at("01:01").json_at("breakers.pa.watts") == `{"at_least":0}`
   })
 }
-
-fn peaks(from: Str, to: Str) -> Reply { planner().get("/peaks?{between(from, to)}") }
 
 test "a peak is the highest sum, and not the sum of each rack's highest" {
   with_small_site(() => {
@@ -479,20 +351,6 @@ test "an overload shows despite a missing reading, and unread minutes aren't pas
     expect found.int_at("overloads.0.actual_minutes") == 1
   })
 }
-
-// Posts what each of a rack's cords drew. A rack that's left out isn't read. `r3_a` is for the
-// small site, where r3 has only that cord.
-fn post_racks(clock: Str, r1: Int? = none, r2: Int? = none, r3: Int? = none, r3_a: Int? = none) {
-  var batch = List<Text>()
-  for i, watts in [r1, r2, r3] {
-    if watts is not none { batch.push(reading("r{i + 1}", clock, watts, watts)) }
-  }
-
-  if r3_a is not none { batch.push(reading("r3", clock, r3_a, none)) }
-  expect post_readings(batch).status() == 204
-}
-
-fn overloads(from: Str, to: Str) -> Reply { planner().get("/overloads?{between(from, to)}") }
 
 // Gives each run as "BREAKER FROM-TO, worst WATTS at TIME".
 fn runs_in(found: Reply) -> List<Text> {
@@ -735,17 +593,6 @@ test "whatever fails, readings are struck just if the strike is on record" {
   })
 }
 
-fn placements(from: Str, to: Str, watts: Int = 400) -> Reply {
-  planner().get("/placements?{between(from, to)}&watts={watts}")
-}
-
-// Gives each recommended rack as "RACK ROOM".
-fn rooms_in(found: Reply) -> List<Text> {
-  List.filled_by(found.int_at("recommended.size"), i => {
-    "{found.text_at("recommended.{i}.rack")} {found.int_at("recommended.{i}.room_watts")}"
-  })
-}
-
 test "a rack with two unread cords counts as its max_watts just once" {
   with_r2_limited_site(() => {
     post_racks("12:00", r1: 250, r2: 1500, r3: 100)
@@ -791,21 +638,6 @@ test "a breaker that carries just one of two unread cords counts all of max_watt
   })
 }
 
-// Gives each refused rack as "RACK REASON at TIME".
-fn refusals_in(found: Reply) -> List<Text> {
-  List.filled_by(found.int_at("refused.size"), i => {
-    fields = ["rack", "reason", "at"].map(field => found.text_at("refused.{i}.{field}"))
-    "{fields[0]} {fields[1]} at {fields[2][11..16]}"
-  })
-}
-
-fn all_unread_at(clock: Str) -> List<Text> {
-  ["r1", "r2", "r3"].map(rack => "{rack} missing_readings at {clock}")
-}
-
-const r2_over_at_noon =
-  `[{"rack":"r2","at":"2027-02-28T12:00:00.000Z","watts":3000,"max_watts":1000}]`
-
 test "a maximum that's passed before a gap doesn't stand in until it's corrected" {
   with_r2_limited_site(() => {
     post_racks("12:00", r1: 250, r2: 1500, r3: 100)
@@ -838,8 +670,6 @@ test "a maximum that's passed after a gap doesn't stand in, though one that's ju
     expect placements("13:00", "13:02").json_at("over_max") == "[]"
   })
 }
-
-const remove_r3 = `{"type":"remove_rack","name":"r3"}`
 
 test "a rack whose removal is planned is refused, and keeps its room" {
   with_r2_limited_site(() => {
@@ -874,12 +704,6 @@ test "a removal is dated by the first planned wiring without the rack, even if i
     expect placements("12:00", "12:01").text_at("refused.0.removed_at")
       == "2031-01-01T00:00:00.000Z"
   })
-}
-
-fn is_unknown_name(reply: Reply, name: Str) -> Bool {
-  reply.status() == 400
-    and reply.text_at("error") == "unknown_name"
-    and reply.text_at("field") == name
 }
 
 test "a misspelt query name gets no report" {
@@ -1206,66 +1030,6 @@ test "a report gives the same answer if the store compacts its files meanwhile" 
   })
 }
 
-fn server(name: Str, watts: Int, rack: Str? = none) -> Text {
-  var fields = json.object().put("name", name).put("watts", watts)
-  if rack is some(named) { fields = fields.put("rack", named) }
-  fields.finish()
-}
-
-fn wanted(servers: List<Text>, from: Str = "12:00", to: Str = "12:02") -> Text {
-  "\{\"from\":\"{day(from)}\",\"to\":\"{day(to)}\",\"servers\":[{servers.join(",")}]}"
-}
-
-fn reserve(servers: List<Text>, from: Str = "12:00", to: Str = "12:02") -> Reply {
-  planner().post("/reservations", wanted(servers, from, to))
-}
-
-// Gives one field of each reservation in the reply.
-fn each_reserved(reply: Reply, field: Str) -> List<Text> {
-  List.filled_by(reply.int_at("reservations.size"), i => reply.text_at("reservations.{i}.{field}"))
-}
-
-fn reserved_names() -> List<Text> { each_reserved(planner().get("/reservations"), "name") }
-
-// Returns the id of the latest reservation with this name.
-fn id_of(name: Str) -> Text {
-  latest = reserved_names().find_last_where(found => found == name) else panic("it isn't listed")
-  each_reserved(planner().get("/reservations"), "id")[latest]
-}
-
-fn install(id: Str, at: Str) -> Reply {
-  planner().post("/reservations/{id}/install", json.object().put("at", at).finish())
-}
-
-fn cancel(id: Str) -> Reply { planner().post("/reservations/{id}/cancel", "") }
-
-fn restore(id: Str) -> Reply { planner().post("/reservations/{id}/restore", "") }
-
-// Gives a 409 as "NAME ERROR".
-fn conflict_in(reply: Reply) -> Text {
-  expect reply.status() == 409
-  "{reply.text_at("name")} {reply.text_at("error")}"
-}
-
-// Gives every rack as "RACK ROOM" in order of name, whether or not it's recommended.
-fn all_rooms(from: Str = "12:00", to: Str = "12:02") -> List<Text> {
-  found = placements(from, to)
-  refused = List.filled_by(found.int_at("refused.size"), i => {
-    "{found.text_at("refused.{i}.rack")} {found.int_at("refused.{i}.room_watts")}"
-  })
-
-  (rooms_in(found) + refused).sorted()
-}
-
-// Gives each reservation that's at risk as "NAME in RACK REASON".
-fn risks(from: Str = "12:00", to: Str = "12:02") -> List<Text> {
-  found = placements(from, to)
-  List.filled_by(found.int_at("at_risk.size"), i => {
-    fields = ["name", "rack", "reason"].map(field => found.text_at("at_risk.{i}.{field}"))
-    "{fields[0]} in {fields[1]} {fields[2]}"
-  })
-}
-
 fn measured() -> List<Text> {
   ["/peaks", "/overloads", "/gaps"].map(
     path => planner().get("{path}?{between("12:00", "12:02")}").body
@@ -1577,18 +1341,6 @@ test "short requests wait their turn behind a long one, and don't take its room"
   })
 }
 
-fn listed() -> Reply { planner().get("/reservations") }
-
-// Gives each reservation's name, and then "cancelled" and "restored" if it has them.
-fn standings() -> List<Text> {
-  found = listed()
-  List.filled_by(found.int_at("reservations.size"), i => {
-    marks =
-      ["cancelled", "restored"].filter(mark => found.json_at("reservations.{i}").contains(mark))
-    ([found.text_at("reservations.{i}.name")] + marks.map(mark => Text(mark))).join(" ")
-  })
-}
-
 fn a_restored_reservation_counts_again() {
   expect reserve([server("s1", 2000, "r1"), server("s2", 1500, "r3")]).status() == 201
   before = listed()
@@ -1660,13 +1412,6 @@ test "cancellations are taken back, from the first restore to a restart" {
     a_restored_server_is_still_installed()
     restores_outlast_a_kill()
   })
-}
-
-// Reserves 2,000 watts in r1 as s1, cancels it and returns its id.
-fn cancelled_s1() -> Text {
-  id = each_reserved(reserve([server("s1", 2000, "r1")]), "id")[0]
-  expect cancel(id).status() == 204
-  id
 }
 
 test "a restore is refused while another server has its room" {
@@ -1934,13 +1679,6 @@ test "a server that ran throughout its window needs its room back under an older
     expect restore(id).status() == if set_at == "12:02" { 204 } else { 409 }
     expect all_rooms("12:02", "12:03")[0] == "r1 0"
   })
-}
-
-// Cancels a reservation, and returns the status of restoring it straight away.
-fn undo_cancelling(name: Str) -> Int {
-  id = id_of(name)
-  expect cancel(id).status() == 204
-  restore(id).status()
 }
 
 test "a mistaken cancellation is undone though a reading was struck, or a rack added" {
