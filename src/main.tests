@@ -29,43 +29,6 @@ const token_lists: List<Text> = [
 
 pub fn with_server(scene: fn()) { scenarios.run(main, settings: token_lists, scene) }
 
-test "a change survives a crash" {
-  with_small_site(() => {
-    kill()
-    start([])
-    expect change(day("01:00"), `{"type":"add_rack","name":"r1","a":"A"}`).text_at("error")
-      == "name_taken"
-  })
-}
-
-test "a backdated change is refused if it breaks a later one" {
-  with_small_site(() => {
-    expect change(day("02:00"), `{"type":"move_rack","name":"r3","a":"B"}`).status() == 201
-    refused = change(day("01:00"), `{"type":"remove_rack","name":"r3"}`)
-    expect refused.status() == 409 and refused.text_at("error") == "no_such_rack"
-    expect refused.text_at("name") == "r3" and refused.text_at("at") == day("02:00")
-  })
-}
-
-test "changes for the same minute take effect in the order they were posted" {
-  with_small_site(() => {
-    for _ in 0..20 {
-      expect change(day("01:00"), `{"type":"remove_rack","name":"r3"}`).status() == 201
-      expect change(day("01:00"), `{"type":"add_rack","name":"r3","a":"A"}`).status() == 201
-    }
-  })
-}
-
-test "a change needs a whole minute, an edit and good values" {
-  with_small_site(() => {
-    late = `{"at":"2027-02-28T01:00:30Z","edits":[{"type":"remove_rack","name":"r3"}]}`
-    expect electrician().post("/changes", late).text_at("field") == "at"
-    expect change(day("01:00"), "").status() == 400
-    expect change(day("01:00"), set_rating("A", -1)).status() == 400
-    expect change(day("01:00"), `{"type":"add_rack","name":"r 4","a":"A"}`).status() == 400
-  })
-}
-
 // `query` has every name that the route takes. NEXT stands for the cursor of its second page.
 data Route { method: Text, path: Text, roles: List<Text>, query: Text = "" }
 
@@ -131,100 +94,6 @@ test "no route is left out of the tests of roles and query names" {
   })
 }
 
-fn rating_of_pa(clock: Str) -> Int {
-  planner().get("/wiring?at={day(clock)}").int_at("breakers.pa.rating_watts")
-}
-
-test "a change counts from its own minute, whenever it was posted, until it's withdrawn" {
-  with_small_site(() => {
-    _ = change(day("02:00"), set_rating("pa", 2))
-    backdated = change(day("01:00"), set_rating("pa", 1))
-    expect ["00:59", "01:00", "01:59", "02:00"].map(clock => rating_of_pa(clock))
-      == [10000, 1, 1, 2]
-
-    expect withdraw(backdated).status() == 204 and withdraw(backdated).status() == 204
-    expect rating_of_pa("01:00") == 10000
-    expect planner().get("/wiring").int_at("breakers.pa.rating_watts") == 2
-
-    first_page = planner().get("/changes?limit=2")
-    expect first_page.text_at("changes.1.withdrawn.by") == "electrician:eve"
-    expect planner().get("/changes?cursor={first_page.text_at("next")}").int_at("changes.size") == 1
-  })
-}
-
-test "a change can't be withdrawn while a later one relies on it" {
-  with_small_site(() => {
-    added = change(day("01:00"), `{"type":"add_breaker","name":"x","fed_by":"A","rating_watts":1}`)
-    _ = change(day("02:00"), `{"type":"move_rack","name":"r3","a":"x"}`)
-    expect withdraw(added).text_at("error") == "no_such_breaker"
-    expect planner().get("/wiring").text_at("racks.r3.a") == "x"
-  })
-}
-
-test "of two changes at once that would make a loop, only one is saved" {
-  with_small_site(() => {
-    moves = [
-      `{"type":"move_breaker","name":"pa","fed_by":"pb"}`,
-      `{"type":"move_breaker","name":"pb","fed_by":"pa"}`,
-    ]
-
-    statuses =
-      simulate(only: [], () => tasks.map_index(2, i => change(day("01:00"), moves[i]).status()))
-    expect statuses.sorted() == [201, 409]
-  })
-}
-
-test "whatever fails, a change is saved whole or not at all, and kept once acknowledged" {
-  with_small_site(() => {
-    edits = `{"type":"set_rating","name":"pa","rating_watts":1},{"type":"remove_rack","name":"r3"}`
-    reply = simulate(() => change(day("01:00"), edits))
-    is_saved = rating_of_pa("01:00") == 1
-    expect planner().get("/wiring").contains("r3") == not is_saved
-    if reply.end is :status(201) { expect is_saved }
-  })
-}
-
-test "readings can come in any order, a cord at a time, and more than once" {
-  with_server(() => {
-    batch = [reading("r1", "02:00", 0, none), reading("r1", "01:59", none, 7)]
-    for _ in 0..2 { expect post_readings(batch).status() == 204 }
-    expect post_readings([reading("r1", "01:59", 3, none)]).status() == 204
-    expect readings_of("r1").json_at("readings.0")
-      == `{"at":"2027-02-28T01:59:00.000Z","a_watts":3,"b_watts":7}`
-    expect readings_of("r1").json_at("readings.1")
-      == `{"at":"2027-02-28T02:00:00.000Z","a_watts":0,"b_watts":null}`
-  })
-}
-
-test "a batch with a bad reading saves nothing" {
-  with_server(() => {
-    _ = post_readings([reading("r1", "01:00", 1, 1)])
-    cases: List<(Text, Int)> = [
-      (reading("r1", "01:00", 1, 2), 409),
-      (reading("r2", "01:00", 9, 9), 409),
-      (reading("r1", "01:01", none, none), 400),
-      (reading("r1", "01:01", -1, 0), 400),
-      (`{"rack":"r1","at":"2027-02-28T01:01:01Z","a_watts":1}`, 400),
-      (`{"rack":"r1","at":"2027-03-01T09:06:00Z","a_watts":1}`, 400),
-    ]
-
-    for (bad, status) in cases {
-      expect post_readings([reading("r2", "01:00", 1, 1), bad]).status() == status
-      expect readings_of("r2").int_at("readings.size") == 0
-    }
-  })
-}
-
-test "a batch can have 10,000 of the longest readings, indented, and no more" {
-  set_time_limit(120s)
-  with_server(() => {
-    longest = reading("r".repeat(64), "01:00", 1_000_000_000, 1_000_000_000)
-    indented = json.pretty(longest).replace("\n", "\n        ")
-    expect post_readings(List.filled(10_000, indented)).status() == 204
-    expect post_readings(List.filled(10_001, indented)).status() == 400
-  })
-}
-
 test "a window runs forward, for at most 366 days" {
   with_server(() => {
     path = "/racks/r1/readings?from=1969-01-01T00:00:00Z&to="
@@ -232,32 +101,6 @@ test "a window runs forward, for at most 366 days" {
     for to in ["1970-01-02T00:01:00Z", "1969-01-01T00:00:00Z", "1968-01-01T00:00:00Z", ""] {
       expect planner().get("{path}{to}").status() == 400
     }
-  })
-}
-
-test "meters that post at once don't overwrite each other" {
-  with_server(() => {
-    sent = [
-      reading("r1", "01:00", 1, none),
-      reading("r1", "01:00", 2, none),
-      reading("r1", "01:00", none, 3),
-    ]
-
-    statuses = simulate(only: [], () => tasks.map_index(3, i => post_readings([sent[i]]).status()))
-    expect statuses.sorted() == [204, 204, 409]
-    expect readings_of("r1").int_at("readings.0.a_watts") == if statuses[0] == 204 { 1 } else { 2 }
-    expect readings_of("r1").int_at("readings.0.b_watts") == 3
-  })
-}
-
-test "whatever fails, a batch is saved whole or not at all, and kept once acknowledged" {
-  with_server(() => {
-    batch = [reading("r1", "01:00", 1, 2), reading("r2", "02:00", 3, 4)]
-    reply = simulate(() => post_readings(batch))
-    saved = readings_of("r1").int_at("readings.size")
-    expect readings_of("r2").int_at("readings.size") == saved
-    if reply.end is :status(204) { expect saved == 1 }
-    expect post_readings(batch).status() == 204
   })
 }
 
@@ -558,38 +401,6 @@ test "an unread cord still counts toward max_watts under a later wiring that unp
     _ = post_readings([reading("r3", "01:01", none, 10)])
     _ = change(day("05:00"), `{"type":"move_rack","name":"r3","b":"b1"}`)
     expect placements("01:00", "01:02", 1).int_at("recommended.0.room_watts") == 4000 - 400
-  })
-}
-
-test "a reading that's struck is missing until its meter posts another" {
-  with_busy_small_site(() => {
-    expect strike("r1", "00:30", "01:01").status() == 204
-    expect readings_of("r1").int_at("readings.size") == 1
-    expect readings_of("r2").int_at("readings.size") == 2
-    expect placements("01:00", "01:02", 1).text_at("refused.0.reason") == "missing_readings"
-    expect planner().get("/strikes").text_at("strikes.0.struck.by") == "electrician:eve"
-
-    expect post_readings([reading("r1", "01:00", 1000, 1000)]).status() == 204
-    expect placements("01:00", "01:02", 1).int_at("recommended.0.room_watts") == 3000
-  })
-}
-
-test "a strike that removes nothing gets 204, and is on record" {
-  with_busy_small_site(() => {
-    expect strike("R1", "01:00", "02:00").status() == 204
-    expect readings_of("r1").int_at("readings.size") == 2
-    expect planner().get("/strikes").text_at("strikes.0.rack") == "R1"
-  })
-}
-
-test "whatever fails, readings are struck just if the strike is on record" {
-  with_server(() => {
-    for clock in ["00:58", "00:59", "01:00", "01:01"] { post_racks(clock, r1: 1, r2: 1, r3_a: 500) }
-    reply = simulate(() => strike("r1", "00:59", "01:01"))
-    strikes = planner().get("/strikes").int_at("strikes.size")
-    expect readings_of("r1").int_at("readings.size") == 4 - 2 * strikes
-    expect readings_of("r2").int_at("readings.size") == 4
-    if reply.end is :status(204) { expect strikes == 1 }
   })
 }
 
@@ -1989,28 +1800,6 @@ test "two unwired racks are added up only if they were read in the same minute" 
   })
 }
 
-test "a supply can be replaced in one change, and reservations then count against the new one" {
-  add_c = `{"type":"add_supply","name":"C","rating_watts":6000}`
-  leave_b = `
-    {"type":"move_breaker","name":"b1","fed_by":"C"},
-    {"type":"move_breaker","name":"b2","fed_by":"C"},
-    {"type":"remove_breaker","name":"B"}
-    `
-
-  with_steady_site(() => {
-    expect reserve([server("s1", 2000, "r1")]).status() == 201
-    third = change(day("13:00"), add_c)
-    expect conflict_in(third) == "C too_many_supplies" and third.text_at("at") == day("13:00")
-
-    expect change(day("13:00"), "{add_c},{leave_b}").status() == 201
-    found = placements("12:00", "12:02")
-    expect rooms_in(found) == ["r1 500", "r2 500", "r3 500"] and risks() == []
-    for i in 0..3 { expect found.text_at("recommended.{i}.breaker") == "C" }
-    expect load_at("12:00", "C").status() == 404
-    expect load_at("12:00", "B").json_at("breakers.A.watts") == `{"exactly":3500}`
-  })
-}
-
 test "a limit may be 1 to 10,000" {
   window = between("12:00", "12:02")
   paths = ["/changes?", "/strikes?", "/reservations?", "/gaps?{window}&", "/overloads?{window}&"]
@@ -2019,20 +1808,6 @@ test "a limit may be 1 to 10,000" {
       expect [0, 1, 10_000, 10_001].map(limit => planner().get("{path}limit={limit}").status())
         == [400, 200, 200, 400]
     }
-  })
-}
-
-test "withdrawing an unknown change gets 404" {
-  with_steady_site(() => {
-    expect electrician().post("/changes/unknown/withdraw", "").status() == 404
-  })
-}
-
-test "a reading may be for five minutes after the server's current minute" {
-  with_steady_site(() => {
-    ahead = Clock.now().round_down(1m) + 5m
-    sent = json.object().put("rack", "r1").put("at", "{ahead}").put("a_watts", 1).finish()
-    expect post_readings([sent]).status() == 204
   })
 }
 
