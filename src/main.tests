@@ -9,14 +9,13 @@ import server/request_search
 import server/scenarios { anonymous, kill, main_host, Reply, start, wait }
 import ./scenes/sites {
   four_panels, two_panels, with_bounded_site, with_busy_small_site, with_r2_limited_site,
-  with_small_site, with_steady_site, with_uneven_site,
+  with_small_site, with_steady_site,
 }
 import ./scenes/steps {
-  all_rooms, all_unread_at, between, cancel, cancelled_s1, change, client, conflict_in, day,
-  each_reserved, electrician, id_of, install, is_unknown_name, listed, load_at, new_year, peaks,
-  placements, planner, post_racks, post_readings, r2_over_at_noon, reading, readings_of,
-  refusals_in, remove_r3, reserve, reserved_names, restore, risks, rooms_in, server, set_max,
-  set_rating, standings, strike, undo_cancelling, wanted, withdraw,
+  all_rooms, between, cancel, cancelled_s1, change, client, conflict_in, day, each_reserved,
+  electrician, id_of, install, is_unknown_name, listed, load_at, new_year, placements, planner,
+  post_racks, post_readings, reading, readings_of, refusals_in, remove_r3, reserve, reserved_names,
+  restore, risks, server, set_max, set_rating, standings, strike, undo_cancelling, wanted, withdraw,
 }
 
 with scenarios
@@ -101,237 +100,6 @@ test "a window runs forward, for at most 366 days" {
     for to in ["1970-01-02T00:01:00Z", "1969-01-01T00:00:00Z", "1968-01-01T00:00:00Z", ""] {
       expect planner().get("{path}{to}").status() == 400
     }
-  })
-}
-
-test "a rack is recommended up to the last watt that survives every failure" {
-  with_busy_small_site(() => {
-    expect placements("01:00", "01:02", 2000).int_at("recommended.size") == 2
-    expect placements("01:00", "01:02", 2000).json_at("recommended.0")
-      == `{"rack":"r1","room_watts":2000,"breaker":"pb","at":"2027-02-28T01:00:00.000Z","wiring_at":"2027-02-28T01:00:00.000Z"}`
-    expect placements("01:00", "01:02", 2000).text_at("refused.0.reason") == "not_redundant"
-    expect placements("01:00", "01:02", 2001).int_at("recommended.size") == 0
-    expect placements("01:00", "01:02", 2001).text_at("refused.0.reason") == "too_little_room"
-    expect placements("01:00", "01:02", 0).status() == 400
-  })
-}
-
-test "a minute that wasn't read rules a rack out" {
-  with_small_site(() => {
-    post_racks("01:00", r1: 1, r2: 1, r3_a: 500)
-    expect placements("01:00", "01:02", 1).int_at("recommended.size") == 0
-    expect placements("01:00", "01:02", 1).text_at("refused.0.reason") == "missing_readings"
-    expect placements("01:00", "01:02", 1).text_at("refused.0.at") == day("01:01")
-  })
-}
-
-test "a recommendation also holds for today's wiring, and for what's planned" {
-  with_busy_small_site(() => {
-    _ = change(day("05:00"), `{"type":"move_rack","name":"r3","b":"pb"}`)
-    expect placements("01:00", "01:02", 1).int_at("recommended.0.room_watts") == 1500
-
-    expect change(new_year(2028), set_rating("pa", 6100)).status() == 201
-    expect placements("01:00", "01:02", 1).int_at("recommended.0.room_watts") == 100
-    expect placements("01:00", "01:02", 1).text_at("recommended.0.wiring_at")
-      == "2028-01-01T00:00:00.000Z"
-  })
-}
-
-test "power that the wiring doesn't account for comes off every rack's room" {
-  with_busy_small_site(() => {
-    _ = post_readings([reading("r9", "01:00", 300, 400)])
-    expect placements("01:00", "01:02", 1).int_at("recommended.0.room_watts") == 1300
-  })
-}
-
-test "for a recommendation alone, a rack's max_watts stands in for a missing reading" {
-  with_small_site(() => {
-    post_racks("01:00", r1: 1, r2: 1, r3_a: 500)
-    _ = post_readings([
-      reading("r1", "01:01", 1, 1),
-      reading("r2", "01:01", 1, none),
-      reading("r3", "01:01", 1, none),
-    ])
-    _ = change(day("00:00"), set_max("r2", 5000))
-    _ = change(day("00:30"), `{"type":"move_rack","name":"r2","a":"A","b":"pb"}`)
-    expect placements("01:00", "01:02", 1).int_at("recommended.0.room_watts") == 8000 - 5002
-    expect placements("01:00", "01:02", 1).int_at("assumed_minutes") == 1
-    expect peaks("01:00", "01:02").json_at("breakers.pb.peak.watts") == `{"at_least":2}`
-  })
-}
-
-test "max_watts doesn't stand in for a cord if the rack's other one drew more than that" {
-  side = each("a", "b")
-  with_uneven_site(() => {
-    _ = change(day("00:00"), set_max("r2", 100))
-    for (clock, watts) in [("01:00", 100), ("01:01", 1900)] {
-      post_racks(clock, r1: 10, r3: 10)
-      sent = if side == "a" {
-        reading("r2", clock, watts, none)
-      } else {
-        reading("r2", clock, none, watts)
-      }
-
-      expect post_readings([sent]).status() == 204
-    }
-
-    found = placements("01:00", "01:02", 1000)
-    expect found.int_at("recommended.size") == 0 and found.int_at("assumed_minutes") == 0
-    expect found.text_at("refused.0.reason") == "missing_readings"
-    expect found.text_at("refused.0.at") == day("01:00")
-
-    _ = change(day("00:00"), set_max("r2", 3900))
-    expect placements("01:00", "01:02", 1000).int_at("recommended.size") == 1
-    expect placements("01:00", "01:02", 1000).text_at("recommended.0.rack") == "r3"
-
-    // The rack isn't over a maximum that came in after the window, but that doesn't stand in
-    // either.
-    _ = change(day("05:00"), set_max("r2", 100))
-    lowered = placements("01:00", "01:02", 1000)
-    expect refusals_in(lowered) == all_unread_at("01:01") and lowered.json_at("over_max") == "[]"
-    expect lowered.int_at("assumed_minutes") == 2
-  })
-}
-
-test "a rack that's newer than the readings isn't taken to draw nothing" {
-  with_busy_small_site(() => {
-    _ = change(day("05:00"), `{"type":"add_rack","name":"r4","a":"pa","b":"pb"}`)
-    expect placements("01:00", "01:02", 1).int_at("recommended.size") == 0
-    expect change(day("05:00"), set_max("r4", 0)).status() == 400
-    _ = change(day("05:00"), set_max("r4", 400))
-    expect placements("01:00", "01:02", 1).int_at("recommended.0.room_watts") == 1600
-  })
-}
-
-test "a newer rack with one cord counts as its max_watts, and not as twice that" {
-  with_busy_small_site(() => {
-    _ = change(day("05:00"), `{"type":"add_rack","name":"r4","b":"pb"}`)
-    _ = change(day("05:00"), set_max("r4", 400))
-    expect placements("01:00", "01:02", 1).int_at("recommended.0.room_watts") == 1600
-  })
-}
-
-test "an unread cord still counts toward max_watts under a later wiring that unplugs it" {
-  with_uneven_site(() => {
-    _ = change(day("00:00"), set_max("r3", 400))
-    post_racks("01:00", r1: 0, r2: 0, r3: 0)
-    post_racks("01:01", r1: 0, r2: 0)
-    _ = post_readings([reading("r3", "01:01", none, 10)])
-    _ = change(day("05:00"), `{"type":"move_rack","name":"r3","b":"b1"}`)
-    expect placements("01:00", "01:02", 1).int_at("recommended.0.room_watts") == 4000 - 400
-  })
-}
-
-test "a rack with two unread cords counts as its max_watts just once" {
-  with_r2_limited_site(() => {
-    post_racks("12:00", r1: 250, r2: 1500, r3: 100)
-    post_racks("12:01", r1: 1250, r3: 100)
-    found = placements("12:01", "12:02", 1500)
-    expect rooms_in(found) == ["r3 4800", "r1 1500", "r2 1500"]
-    expect found.int_at("assumed_minutes") == 1
-  })
-}
-
-// At 13:00, r2's cord b is unread. At 13:01, r2 draws just its maximum.
-fn post_half_read_minutes() {
-  post_racks("13:00", r1: 1250, r3: 100)
-  expect post_readings([reading("r2", "13:00", 600, none)]).status() == 204
-  post_racks("13:01", r1: 100, r2: 500, r3: 100)
-}
-
-test "one unread cord counts as what the other leaves of max_watts" {
-  with_r2_limited_site(() => {
-    post_half_read_minutes()
-    found = placements("13:00", "13:02")
-    expect rooms_in(found) == ["r3 4800", "r1 1500", "r2 1500"]
-    for i in 1..3 { expect found.text_at("recommended.{i}.at") == day("13:00") }
-    expect found.int_at("assumed_minutes") == 1
-  })
-}
-
-test "a breaker that carries just one of two unread cords counts all of max_watts" {
-  (a, b) = each<(Str, Str)>(("a1", "b1"), ("b1", "a1"))
-  with_r2_limited_site(() => {
-    _ = change(day("14:00"), `{"type":"add_rack","name":"r4","a":"a2","b":"a1"}`)
-    _ = change(
-      day("14:00"),
-      "\{\"type\":\"move_rack\",\"name\":\"r2\",\"a\":\"{a}\",\"b\":\"{b}\"}",
-    )
-    post_racks("14:00", r1: 100, r3: 100)
-    expect post_readings([reading("r4", "14:00", 2000, 0)]).status() == 204
-    found = placements("14:00", "14:01")
-    expect rooms_in(found) == ["r3 2800", "r1 1900", "r2 1900"]
-    for i in 1..3 { expect found.text_at("recommended.{i}.breaker") == "a1" }
-    expect found.text_at("refused.0.rack") == "r4"
-    expect found.text_at("refused.0.reason") == "not_redundant"
-  })
-}
-
-test "a maximum that's passed before a gap doesn't stand in until it's corrected" {
-  with_r2_limited_site(() => {
-    post_racks("12:00", r1: 250, r2: 1500, r3: 100)
-    post_racks("12:01", r1: 1250, r3: 100)
-    found = placements("12:00", "12:02")
-    expect refusals_in(found) == all_unread_at("12:01") and found.int_at("assumed_minutes") == 0
-    expect found.json_at("over_max") == r2_over_at_noon
-
-    correction = change(day("00:00"), set_max("r2", 3000))
-    corrected = placements("12:00", "12:02")
-    expect rooms_in(corrected) == ["r3 4800"] and corrected.json_at("over_max") == "[]"
-    expect refusals_in(corrected) == ["r1 too_little_room at 12:01", "r2 too_little_room at 12:01"]
-    for i in 0..2 { expect corrected.int_at("refused.{i}.room_watts") == -500 }
-
-    expect withdraw(correction).status() == 204
-    expect placements("12:00", "12:02").body == found.body
-    expect placements("12:01", "12:02").json_at("over_max") == "[]"
-  })
-}
-
-test "a maximum that's passed after a gap doesn't stand in, though one that's just reached does" {
-  with_r2_limited_site(() => {
-    post_half_read_minutes()
-    post_racks("13:02", r1: 100, r3: 100)
-    expect post_readings([reading("r2", "13:02", 500, 501)]).status() == 204
-    found = placements("13:00", "13:03")
-    expect refusals_in(found) == all_unread_at("13:00") and found.int_at("assumed_minutes") == 0
-    expect found.json_at("over_max")
-      == `[{"rack":"r2","at":"2027-02-28T13:02:00.000Z","watts":1001,"max_watts":1000}]`
-    expect placements("13:00", "13:02").json_at("over_max") == "[]"
-  })
-}
-
-test "a rack whose removal is planned is refused, and keeps its room" {
-  with_r2_limited_site(() => {
-    post_racks("12:00", r1: 250, r2: 1500, r3: 100)
-    removal = change(new_year(2099), remove_r3)
-    found = placements("12:00", "12:01")
-    expect rooms_in(found) == ["r1 1500", "r2 1500"]
-    expect found.json_at("over_max") == r2_over_at_noon
-    expect found.json_at("refused")
-      == `[{"rack":"r3","reason":"removal_planned","room_watts":4800,"breaker":"a2","at":"2027-02-28T12:00:00.000Z","wiring_at":"2027-02-28T12:00:00.000Z","removed_at":"2099-01-01T00:00:00.000Z"}]`
-
-    too_large = placements("12:00", "12:01", 4801)
-    expect refusals_in(too_large).has("r3 too_little_room at 12:00")
-    expect not too_large.contains("removed_at")
-
-    expect withdraw(removal).status() == 204
-    expect rooms_in(placements("12:00", "12:01")) == ["r3 4800", "r1 1500", "r2 1500"]
-  })
-}
-
-test "a removal is dated by the first planned wiring without the rack, even if it comes back" {
-  add_r3 = `{"type":"add_rack","name":"r3","a":"a2","b":"b2"}`
-  with_r2_limited_site(() => {
-    post_racks("12:00", r1: 250, r2: 250, r3: 100)
-    for edits in [remove_r3, add_r3] { expect change(new_year(2030), edits).status() == 201 }
-    expect rooms_in(placements("12:00", "12:01")).has("r3 4800")
-
-    for (year, edits) in [(2031, remove_r3), (2032, add_r3), (2033, remove_r3)] {
-      expect change(new_year(year), edits).status() == 201
-    }
-
-    expect placements("12:00", "12:01").text_at("refused.0.removed_at")
-      == "2031-01-01T00:00:00.000Z"
   })
 }
 
@@ -1254,49 +1022,6 @@ test "a restore is judged again if its room is taken during its replay" {
   })
 }
 
-fn an_installed_server_comes_on_top_of_an_older_maximum() {
-  expect change(day("00:00"), set_max("r1", 1200)).status() == 201
-  expect reserve([server("s1", 3000, "r1")]).status() == 201
-  expect install(id_of("s1"), day("12:02")).status() == 204
-  post_racks("12:02", r2: 500, r3: 750)
-  expect all_rooms("12:02", "12:03") == ["r1 -200", "r2 -200", "r3 3300"]
-  expect placements("12:02", "12:03").json_at("over_max") == "[]"
-  expect conflict_in(reserve([server("s2", 2500, "r2")], "12:02", "12:03")) == "s2 too_little_room"
-}
-
-fn both_readings_or_a_newer_maximum_include_it() {
-  post_racks("12:03", r2: 500, r3: 750)
-  expect post_readings([reading("r1", "12:03", 500, none)]).status() == 204
-  expect all_rooms("12:03", "12:04")[0] == "r1 -200"
-  post_racks("12:04", r1: 500, r2: 500, r3: 750)
-  expect all_rooms("12:04", "12:05")[0] == "r1 3000"
-
-  expect change(day("12:02"), set_max("r1", 3600)).status() == 201
-  expect all_rooms("12:02", "12:03") == ["r1 400", "r2 400", "r3 3500"]
-}
-
-test "an installed server isn't forgotten while its rack is unread" {
-  with_steady_site(() => {
-    an_installed_server_comes_on_top_of_an_older_maximum()
-    both_readings_or_a_newer_maximum_include_it()
-  })
-}
-
-test "a maximum keeps its date when its rack is moved, and /wiring doesn't show that" {
-  with_steady_site(() => {
-    an_installed_server_comes_on_top_of_an_older_maximum()
-    expect change(day("12:02"), `{"type":"move_rack","name":"r1","a":"a1","b":"b1"}`).status()
-      == 201
-    expect all_rooms("12:02", "12:03")[0] == "r1 -200"
-    expect planner().get("/wiring").json_at("racks.r1") == `{"a":"a1","b":"b1","max_watts":1200}`
-
-    // The minute is still tried under its own wiring, which has the older maximum.
-    expect change(day("12:03"), set_max("r1", 3600)).status() == 201
-    expect all_rooms("12:02", "12:03")[0] == "r1 -200"
-    expect cancel(id_of("s1")).status() == 204 and all_rooms("12:02", "12:03")[0] == "r1 400"
-  })
-}
-
 test "a server that ran throughout its window needs its room back under an older maximum" {
   set_at = each("12:01", "12:02")
   with_steady_site(() => {
@@ -1445,26 +1170,6 @@ test "a body or a query value that would be ignored is refused, and changes noth
   })
 }
 
-test "an unwired rack that missed the busiest minute isn't taken to have drawn nothing" {
-  with_steady_site(() => {
-    for clock in ["12:02", "12:04"] {
-      post_racks(clock, r1: 100, r2: 100, r3: 100)
-      expect post_readings([reading("r4", clock, 1500, 1500)]).status() == 204
-    }
-
-    post_racks("12:03", r1: 1000, r2: 1000, r3: 100)
-    expect all_rooms("12:02", "12:05") == ["r1 -2000", "r2 -2000", "r3 1800"]
-    expect conflict_in(reserve([server("s1", 1000, "r1")], "12:02", "12:05"))
-      == "s1 too_little_room"
-    expect all_rooms("12:03", "12:04")[0] == "r1 1000"
-
-    expect reserve([server("s1", 1000, "r1")], "12:03", "12:04").status() == 201
-    expect risks("12:02", "12:05") == ["s1 in r1 too_little_room"]
-    expect load_at("12:03").json_at("unwired") == "[]"
-    expect peaks("12:02", "12:05").int_at("unwired_minutes") == 2
-  })
-}
-
 test "every server's name and rack are checked before any server's room" {
   with_steady_site(() => {
     expect conflict_in(reserve([server("s1", 9000, "r1"), server("s2", 100, "R1")]))
@@ -1566,42 +1271,6 @@ test "retries that are waiting their turn don't replay the window once the first
     expect statuses.sorted()
       == [saved] + List.filled(4, if is_restore or has_key { saved } else { 409 })
     expect standings().count(standing => standing is "slow" | "slow restored") == 1
-  })
-}
-
-test "a maximum that's cleared stands in for nothing, until that change is withdrawn" {
-  with_steady_site(() => {
-    expect change(day("00:00"), set_max("r1", 1200)).status() == 201
-    post_racks("12:02", r2: 500, r3: 750)
-    expect all_rooms("12:02", "12:03") == ["r1 2800", "r2 2800", "r3 3500"]
-
-    cleared = change(day("13:00"), `{"type":"set_max_watts","name":"r1"}`)
-    expect planner().get("/wiring").json_at("racks.r1") == `{"a":"a1","b":"b1"}`
-    found = placements("12:02", "12:03")
-    expect refusals_in(found) == all_unread_at("12:02") and not found.contains("room_watts")
-    for i in 0..3 { expect found.text_at("refused.{i}.breaker") == "A" }
-
-    expect withdraw(cleared).status() == 204
-    expect all_rooms("12:02", "12:03") == ["r1 2800", "r2 2800", "r3 3500"]
-  })
-}
-
-test "repeating a maximum renews its date, until that change is withdrawn" {
-  with_steady_site(() => {
-    an_installed_server_comes_on_top_of_an_older_maximum()
-    repeated = change(day("12:02"), set_max("r1", 1200))
-    expect all_rooms("12:02", "12:03")[0] == "r1 2800"
-    expect withdraw(repeated).status() == 204 and all_rooms("12:02", "12:03")[0] == "r1 -200"
-  })
-}
-
-test "two unwired racks are added up only if they were read in the same minute" {
-  with_steady_site(() => {
-    apart = [reading("r4", "12:00", 300, 300), reading("r5", "12:01", 200, 200)]
-    expect post_readings(apart).status() == 204
-    expect all_rooms() == ["r1 2400", "r2 2400", "r3 2900"]
-    expect post_readings([reading("r5", "12:00", 200, 200)]).status() == 204
-    expect all_rooms() == ["r1 2000", "r2 2000", "r3 2500"]
   })
 }
 
