@@ -1,5 +1,7 @@
 // A slow, plain model of a site, written from the spec. It follows each cord up to its supply by
 // name, and shares no logic with the service.
+import ./state { Reservation }
+import ./units { SentMinute }
 
 // `parent` has every component that's wired. A supply's parent is "", and a cord is named "r1:a".
 pub data Site {
@@ -44,8 +46,10 @@ pub fn Site.route(self, rack: Str, side: Str, failed: Str) -> List<Text> {
   }
 }
 
-// Returns the sum of what was read, and whether that was everything.
-pub fn Site.load(self, draws: Draws, breaker: Str, failed: Str) -> (Int, Bool) {
+// The sum of what was read, and whether that was everything.
+pub data Total { watts: Int, is_complete: Bool }
+
+pub fn Site.load(self, draws: Draws, breaker: Str, failed: Str) -> Total {
   var sum = 0, is_complete = true
   for rack in racks {
     for side in ["a", "b"] {
@@ -54,22 +58,24 @@ pub fn Site.load(self, draws: Draws, breaker: Str, failed: Str) -> (Int, Bool) {
     }
   }
 
-  (sum, is_complete)
+  Total { watts: sum, is_complete }
 }
 
-// Returns what the wired cords drew, and the total on the others.
-pub fn Site.account_for(self, posted: Draws) -> (Draws, Int) {
-  var draws = Draws(), unwired = 0
-  for rack in racks + [stray_rack] {
-    for side in ["a", "b"] {
-      cord = "{rack}:{side}"
-      if not @parent.has(cord) and @has_rack(rack) { draws[cord] = 0 }
-      watts = posted.get(cord) else continue
-      if @parent.has(cord) { draws[cord] = watts } else { unwired += watts }
+// Returns what the wired cords drew. The empty side of a rack with one cord draws nothing.
+fn Site.draws(self, posted: Draws) -> Draws {
+  var draws = posted.filter((cord, _) => @parent.has(cord))
+  for rack in racks {
+    for cord in ["{rack}:a", "{rack}:b"] {
+      if @has_rack(rack) and not @parent.has(cord) { draws[cord] = 0 }
     }
   }
 
-  (draws, unwired)
+  draws
+}
+
+// Returns the total on the cords that aren't wired.
+fn Site.unwired(self, posted: Draws) -> Int {
+  posted.filter((cord, _) => not @parent.has(cord)).values().sum()
 }
 
 // Returns what's amiss in one minute, as in "r1:a missing".
@@ -102,7 +108,7 @@ pub fn Site.stand_in(self, draws: Draws, rack: Str) -> Int? {
 
 // Returns the most that the breaker could have carried, or none if there's no telling.
 fn Site.load_at_most(self, draws: Draws, breaker: Str, failed: Str) -> Int? {
-  var sum = @load(draws, breaker, failed).0
+  var sum = @load(draws, breaker, failed).watts
   for rack in racks {
     carries_unread = ["a", "b"].any(side => {
       not draws.has("{rack}:{side}") and @route(rack, side, failed).has(breaker)
@@ -136,4 +142,131 @@ pub fn Site.survives(self, draws: Draws, unwired: Int, rack: Str, server_watts: 
   }
 
   true
+}
+
+// A history's dates are numbered. The site opens at minute -2. Minutes 0 to 3 have readings, and
+// cross from one hour into the next. Then comes today, and then a date with planned work.
+pub const read_minutes: List<Int> = [0, 1, 2, 3]
+pub const today = 4
+pub const planned = 5
+
+pub fn minute(n: Int) -> SentMinute { SentMinute(Moment.epoch() + 58m + 1m * n) }
+
+// `sites` has an item for each date from 0, and `posted` one for each minute that has readings.
+pub data History {
+  sites: List<Site> = [],
+  posted: List<Draws> = [],
+  reservations: Map<Text, Reservation> = Map(),
+}
+
+pub fn History.draws(self, n: Int) -> Draws { @sites[n].draws(@posted[n]) }
+
+pub fn History.unwired(self, n: Int) -> Int { @sites[n].unwired(@posted[n]) }
+
+pub fn History.most_unwired(self) -> Int {
+  read_minutes.map(n => @unwired(n)).max() else panic("there are four")
+}
+
+pub fn History.gaps(self, n: Int) -> List<Text> { @sites[n].gaps(@posted[n]) }
+
+pub fn History.load(self, n: Int, breaker: Str, failed: Str) -> Total {
+  @sites[n].load(@draws(n), breaker, failed)
+}
+
+// The highest load in any failure, and whether they were all complete.
+pub fn History.worst(self, n: Int, breaker: Str) -> Total {
+  found = @sites[n].failures().map(failed => @load(n, breaker, failed))
+  watts = found.map(load => load.watts).max() else panic("there's always one")
+  Total { watts, is_complete: found.all(load => load.is_complete) }
+}
+
+pub fn History.rating(self, n: Int, breaker: Str) -> Int {
+  @sites[n].rating.get(breaker) else panic("it isn't wired then")
+}
+
+// A run of minutes with the same gap, from `from` up to but not including `to`.
+pub data Gap { what: Text, from: Int, to: Int }
+
+// Returns the page that starts at the minute `first`, and the minute that the next one starts at.
+pub fn History.gaps_from(self, first: Int, limit: Int) -> (List<Gap>, Int?) {
+  var runs = List<Gap>()
+  for n in first..today {
+    amiss = @gaps(n)
+    new = amiss.filter(what => not runs.any(run => run.what == what and run.to == n))
+    if runs.size >= limit and not new.is_empty() { return (runs, n) }
+    for edit run in runs {
+      if run.to == n and amiss.has(run.what) { run.to = n + 1 }
+    }
+
+    for what in new { runs.push(Gap { what, from: n, to: n + 1 }) }
+  }
+
+  (runs, none)
+}
+
+// Returns the first minute in which the rack is over its maximum.
+pub fn History.first_over(self, rack: Str) -> Int? {
+  read_minutes.first_where(n => @sites[n].excess_draw(@posted[n], rack) is not none)
+}
+
+// The dates whose wiring the readings of minute `n` are tried on.
+fn dates_tried(n: Int) -> List<Int> { [n, today, planned] }
+
+// Returns the site at that date, without the maxima that the window's readings disprove.
+pub fn History.believed(self, date: Int) -> Site {
+  var site = copy @sites[date]
+  site.max_watts.retain((rack, _) => @first_over(rack) is none)
+  site
+}
+
+// Whether the reservation counts against the readings of minute `n`, under that date's wiring.
+pub fn History.counts(self, made: Reservation, date: Int, n: Int) -> Bool {
+  if made.cancelled is not none { return false }
+  installed_at = made.installed_at else return true
+  if minute(n) < installed_at { return true }
+  site = @believed(date)
+  site.stand_in(@draws(n), made.rack) is not none and site.max_set_at[made.rack] < installed_at
+}
+
+// Returns that site with the reservations that count against the readings of minute `n`.
+pub fn History.tried_on(self, date: Int, n: Int) -> Site {
+  var site = @believed(date)
+  for _, made in @reservations {
+    if @counts(made, date, n) { site.reserved.push((made.rack, made.watts)) }
+  }
+
+  site
+}
+
+pub fn History.takes_room(self, made: Reservation) -> Bool {
+  read_minutes.any(n => dates_tried(n).any(date => @counts(made, date, n)))
+}
+
+pub fn History.is_safe(self, rack: Str, watts: Int) -> Bool {
+  unwired = @most_unwired()
+  for n in read_minutes {
+    draws = @draws(n)
+    for date in dates_tried(n) {
+      site = @tried_on(date, n)
+      if site.has_rack(rack) and not site.survives(draws, unwired, rack, watts) { return false }
+    }
+  }
+
+  @sites[today].has_rack(rack)
+}
+
+// Returns the first date from `now` on whose wiring doesn't have the rack.
+pub fn History.first_without(self, rack: Str, now: Int) -> Int? {
+  for date in now..=planned {
+    if not @sites[date].has_rack(rack) { return date }
+  }
+
+  none
+}
+
+// Whether a rack's max_watts stands in for a reading, under any wiring that this minute is tried
+// on.
+pub fn History.is_assumed(self, n: Int) -> Bool {
+  draws = @draws(n)
+  dates_tried(n).any(date => racks.any(rack => @believed(date).stand_in(draws, rack) is not none))
 }

@@ -5,36 +5,22 @@ import random
 import ./booking { Refusal, Server }
 import ./flow { Load }
 import ./history
-import ./model { racks }
+import ./model { minute, planned, racks, read_minutes, today }
 import ./over_max { OverMax }
 import ./state { Reservation }
 import ./survey { Survey }
 import ./units { Name, SentMinute }
 import ./wiring
-import ./worlds { heavy, light, minute, window, World }
+import ./worlds { heavy, light, window, World }
 
-fn as_load(found: (Int, Bool)) -> Load {
-  if found.1 { :exactly(found.0) } else { :at_least(found.0) }
-}
-
-fn World.load(self, n: Int, breaker: Str, failed: Str) -> (Int, Bool) {
-  @sites[n].load(@sites[n].account_for(@posted[n]).0, breaker, failed)
-}
-
-// The highest load in any failure, and whether they were all complete.
-fn World.worst(self, n: Int, breaker: Str) -> (Int, Bool) {
-  found = @sites[n].failures().map(failed => @load(n, breaker, failed))
-  (found.map(load => load.0).max() else panic("there's always one"), found.all(load => load.1))
-}
-
-fn World.rating(self, n: Int, breaker: Str) -> Int {
-  @sites[n].rating.get(breaker) else panic("it isn't wired then")
+fn as_load(watts: Int, is_complete: Bool) -> Load {
+  if is_complete { :exactly(watts) } else { :at_least(watts) }
 }
 
 test "each load matches the model, without each component" (seed: Int) {
   world = World(seed)
-  for n in 0..4 {
-    site = world.sites[n]
+  for n in read_minutes {
+    site = world.model.sites[n]
     for failed in site.failures() {
       found = loads.report(
         world.changes,
@@ -44,8 +30,9 @@ test "each load matches the model, without each component" (seed: Int) {
       )
       expect found.breakers.size == site.rating.size
       for name, breaker in found.breakers {
-        expect breaker.watts == as_load(world.load(n, name, failed))
-        expect breaker.rating_watts == world.rating(n, name)
+        expected = world.model.load(n, name, failed)
+        expect breaker.watts == as_load(expected.watts, expected.is_complete)
+        expect breaker.rating_watts == world.model.rating(n, name)
       }
 
       dark = racks.filter(rack => site.has_rack(rack) and site.route(rack, "a", failed).is_empty())
@@ -57,42 +44,51 @@ test "each load matches the model, without each component" (seed: Int) {
 test "peaks and worst failures match the model" (seed: Int) {
   world = World(seed)
   found = peaks.report(world.changes, start => world.state.readings_in(start), window())
-  for site in world.sites[..4] {
+  for site in world.model.sites[..today] {
     expect site.rating.all((name, _) => found.breakers.has(units.Name(name)))
   }
 
-  expect found.unwired_minutes
-    == [0, 1, 2, 3].count(n => world.sites[n].account_for(world.posted[n]).1 > 0)
+  expect found.unwired_minutes == read_minutes.count(n => world.model.unwired(n) > 0)
 
   for name, summary in found.breakers {
-    wired = [0, 1, 2, 3].filter(n => world.sites[n].rating.has(name))
-    top = wired.min_by(n => -world.load(n, name, "").0) else panic("it was never wired")
+    wired = read_minutes.filter(n => world.model.sites[n].rating.has(name))
+    top = wired.min_by(n => -world.model.load(n, name, "").watts) else panic("it was never wired")
     expect summary.peak.at == minute(top)
-    expect summary.peak.watts
-      == as_load((world.load(top, name, "").0, wired.all(n => world.load(n, name, "").1)))
+    expect summary.peak.watts == as_load(
+      world.model.load(top, name, "").watts,
+      wired.all(n => world.model.load(n, name, "").is_complete),
+    )
 
-    tightest = wired.min_by(n => world.rating(n, name) - world.worst(n, name).0)
+    tightest = wired.min_by(n => world.model.rating(n, name) - world.model.worst(n, name).watts)
       else panic("it was never wired")
-    watts = world.worst(tightest, name).0
+    watts = world.model.worst(tightest, name).watts
     expect summary.worst_failure.at == minute(tightest)
-    expect summary.worst_failure.watts == as_load((watts, wired.all(n => world.worst(n, name).1)))
-    expect summary.worst_failure.without.is_empty() == (watts == world.load(tightest, name, "").0)
+    expect summary.worst_failure.watts
+      == as_load(watts, wired.all(n => world.model.worst(n, name).is_complete))
+    expect summary.worst_failure.without.is_empty()
+      == (watts == world.model.load(tightest, name, "").watts)
     for failed in summary.worst_failure.without {
-      expect world.load(tightest, name, failed).0 == watts
+      expect world.model.load(tightest, name, failed).watts == watts
     }
   }
 }
 
 fn minutes_of(run: overloads.Overload) -> List<Int> {
-  [0, 1, 2, 3].filter(n => run.from <= minute(n) < run.to)
+  read_minutes.filter(n => run.from <= minute(n) < run.to)
 }
 
 fn World.check_run(self, run: overloads.Overload) {
   (name, minutes) = (run.breaker, minutes_of(run))
-  tightest = minutes.min_by(n => @rating(n, name) - @worst(n, name).0) else panic("it's empty")
-  expect run.worst.at == minute(tightest) and run.worst.rating_watts == @rating(tightest, name)
-  expect run.worst.watts == as_load((@worst(tightest, name).0, minutes.all(n => @worst(n, name).1)))
-  expect run.actual_minutes == minutes.count(n => @load(n, name, "").0 > @rating(n, name))
+  tightest = minutes.min_by(n => @model.rating(n, name) - @model.worst(n, name).watts)
+    else panic("it's empty")
+  expect run.worst.at == minute(tightest)
+    and run.worst.rating_watts == @model.rating(tightest, name)
+  expect run.worst.watts == as_load(
+    @model.worst(tightest, name).watts,
+    minutes.all(n => @model.worst(n, name).is_complete),
+  )
+  expect run.actual_minutes
+    == minutes.count(n => @model.load(n, name, "").watts > @model.rating(n, name))
 }
 
 test "the pages of overloads have each overloaded minute once, and each run's worst load" (
@@ -100,14 +96,14 @@ test "the pages of overloads have each overloaded minute once, and each run's wo
 ) {
   world = World(seed, each(light, heavy))
   var expected = List<(Moment, Text)>(), unknown_minutes = 0
-  for n in 0..4 {
-    site = world.sites[n]
+  for n in read_minutes {
+    site = world.model.sites[n]
     for name, rating in site.rating {
-      if world.worst(n, name).0 > rating { expected.push((minute(n), name)) }
+      if world.model.worst(n, name).watts > rating { expected.push((minute(n), name)) }
     }
 
-    if site.account_for(world.posted[n]).1 > 0
-        or site.rating.any((name, _) => not world.worst(n, name).1) {
+    if world.model.unwired(n) > 0
+        or site.rating.any((name, _) => not world.model.worst(n, name).is_complete) {
       unknown_minutes += 1
     }
   }
@@ -118,7 +114,7 @@ test "the pages of overloads have each overloaded minute once, and each run's wo
       page = overloads.report(
         world.changes,
         start => world.state.readings_in(start),
-        Window { from: SentMinute(from), to: minute(4) },
+        Window { from: SentMinute(from), to: minute(today) },
         limit,
       )
       for run in page.overloads {
@@ -163,8 +159,8 @@ fn World.runs_in(self, span: Window) -> List<overloads.Overload> {
 test "in every report, a load is called exact just if no late reading could raise it" (seed: Int) {
   world = World(seed, each(light, heavy))
   late = world.with_late_readings(1000)  // That's above any load or rating in these histories.
-  for n in 0..4 {
-    for failed in world.sites[n].failures() {
+  for n in read_minutes {
+    for failed in world.model.sites[n].failures() {
       without: Text? = if failed == "" { none } else { copy failed }
       later = late.loads_at(n, without).breakers
       for name, breaker in world.loads_at(n, without).breakers {
@@ -191,7 +187,7 @@ test "the heavy histories reach runs that lack a reading only before or after th
   for seed in 0..30 {
     world = World(seed, heavy)
     for run in world.runs_in(window()) {
-      unread = minutes_of(run).filter(n => not world.worst(n, run.breaker).1)
+      unread = minutes_of(run).filter(n => not world.model.worst(n, run.breaker).is_complete)
       if unread.is_empty() { continue }
       if unread.all(n => minute(n) < run.worst.at) { before += 1 }
       if unread.all(n => minute(n) > run.worst.at) { after += 1 }
@@ -201,33 +197,13 @@ test "the heavy histories reach runs that lack a reading only before or after th
   expect before > 5 and after > 5
 }
 
-// A run of minutes with the same gap, from `from` up to but not including `to`.
-data ModelGap { what: Text, from: Int, to: Int }
-
-// Returns the page that starts at the minute `first`, and the minute that the next one starts at.
-fn World.gaps_from(self, first: Int, limit: Int) -> (List<ModelGap>, Int?) {
-  var runs = List<ModelGap>()
-  for n in first..4 {
-    amiss = @sites[n].gaps(@posted[n])
-    new = amiss.filter(what => not runs.any(run => run.what == what and run.to == n))
-    if runs.size >= limit and not new.is_empty() { return (runs, n) }
-    for edit run in runs {
-      if run.to == n and amiss.has(run.what) { run.to = n + 1 }
-    }
-
-    for what in new { runs.push(ModelGap { what, from: n, to: n + 1 }) }
-  }
-
-  (runs, none)
-}
-
 test "each page of gaps matches the model" (seed: Int) {
   world = World(seed, odds_of_a_gap: 3)
-  for first in 0..4 {
+  for first in read_minutes {
     for limit in [1, 3, 100] {
-      span = Window { from: minute(first), to: minute(4) }
+      span = Window { from: minute(first), to: minute(today) }
       page = gaps.report(world.changes, start => world.state.readings_in(start), span, limit)
-      (runs, next) = world.gaps_from(first, limit)
+      (runs, next) = world.model.gaps_from(first, limit)
       listed = page.gaps.map(gap => (gap.from, gap.to, "{gap.rack}:{gap.cord} {gap.problem}"))
       expected =
         runs.map<(Moment, Moment, Text)>(run => (minute(run.from), minute(run.to), run.what))
@@ -241,7 +217,7 @@ test "each page of gaps matches the model" (seed: Int) {
 test "the patchy histories reach long gaps, gaps that come back, and a rack that's never wired" {
   var long = 0, repeated = 0, stray = 0
   for seed in 0..30 {
-    (runs, _) = World(seed, odds_of_a_gap: 3).gaps_from(0, 100)
+    (runs, _) = World(seed, odds_of_a_gap: 3).model.gaps_from(0, 100)
     long += runs.count(run => run.from < 2 < run.to)  // These cross into the next hour.
     repeated += runs.count(run => runs.any(other => other.what == run.what and other.to < run.from))
     stray += runs.count(run => run.what.starts_with(model.stray_rack))
@@ -252,84 +228,15 @@ test "the patchy histories reach long gaps, gaps that come back, and a rack that
 
 fn number_of(at: Moment) -> Int { (at - minute(0)).seconds() / 60 }
 
-// Returns the first minute in which the rack is over its maximum.
-fn World.first_over(self, rack: Str) -> Int? {
-  [0, 1, 2, 3].first_where(n => @sites[n].excess_draw(@posted[n], rack) is not none)
-}
-
 fn World.over_max(self, rack: Str) -> OverMax? {
-  n = try @first_over(rack)
-  watts = try @sites[n].excess_draw(@posted[n], rack)
+  n = try @model.first_over(rack)
+  watts = try @model.sites[n].excess_draw(@model.posted[n], rack)
   OverMax {
     rack: Name(rack),
     at: minute(n),
     watts,
-    max_watts: units.Watts(@sites[n].max_watts[rack]),
+    max_watts: units.Watts(@model.sites[n].max_watts[rack]),
   }
-}
-
-// Returns the site at that date, without the maxima that the window's readings disprove.
-fn World.believed(self, date: Int) -> model.Site {
-  var site = copy @sites[date]
-  site.max_watts.retain((rack, _) => @first_over(rack) is none)
-  site
-}
-
-// Whether the reservation counts against the readings of minute `n`, under that date's wiring.
-fn World.counts(self, made: Reservation, date: Int, n: Int) -> Bool {
-  if made.cancelled is not none { return false }
-  installed_at = made.installed_at else return true
-  if minute(n) < installed_at { return true }
-  site = @believed(date)
-  site.stand_in(@sites[n].account_for(@posted[n]).0, made.rack) is not none
-    and site.max_set_at[made.rack] < installed_at
-}
-
-// Returns that site with the reservations that count against the readings of minute `n`.
-fn World.tried_on(self, date: Int, n: Int) -> model.Site {
-  var site = @believed(date)
-  for _, made in @reservations {
-    if @counts(made, date, n) { site.reserved.push((made.rack, made.watts)) }
-  }
-
-  site
-}
-
-fn World.takes_room(self, made: Reservation) -> Bool {
-  [0, 1, 2, 3].any(n => [n, 4, 5].any(date => @counts(made, date, n)))
-}
-
-fn World.most_unwired(self) -> Int {
-  [0, 1, 2, 3].map(n => @sites[n].account_for(@posted[n]).1).max() else panic("there are four")
-}
-
-fn World.is_safe(self, rack: Str, watts: Int) -> Bool {
-  unwired = @most_unwired()
-  for n in 0..4 {
-    draws = @sites[n].account_for(@posted[n]).0
-    for date in [n, 4, 5] {
-      site = @tried_on(date, n)
-      if site.has_rack(rack) and not site.survives(draws, unwired, rack, watts) { return false }
-    }
-  }
-
-  @sites[4].has_rack(rack)
-}
-
-// Returns the first date from `now` on whose wiring doesn't have the rack.
-fn World.first_without(self, rack: Str, now: Int) -> Int? {
-  for date in now..6 {
-    if not @sites[date].has_rack(rack) { return date }
-  }
-
-  none
-}
-
-// Whether a rack's max_watts stands in for a reading, under any wiring that this minute is tried
-// on.
-fn World.is_assumed(self, n: Int) -> Bool {
-  draws = @sites[n].account_for(@posted[n]).0
-  [n, 4, 5].any(date => racks.any(rack => @believed(date).stand_in(draws, rack) is not none))
 }
 
 // A history in which many readings are missing, and a maximum can stand in for most of them.
@@ -348,26 +255,27 @@ test "a rack is recommended just if the server survives in the model" (seed: Int
   for watts in [1, 8] {
     found = placements.report(
       world.changes,
-      world.reservations,
+      world.model.reservations,
       start => world.state.readings_in(start),
       window(),
       watts,
-      minute(4),
+      minute(today),
     )
     expect found.recommended.size + found.refused.size
-      == racks.count(rack => world.sites[4].has_rack(rack))
-    expect found.assumed_minutes == [0, 1, 2, 3].count(n => world.is_assumed(n))
+      == racks.count(rack => world.model.sites[today].has_rack(rack))
+    expect found.assumed_minutes == read_minutes.count(n => world.model.is_assumed(n))
     expect found.over_max == racks.filter_map(rack => world.over_max(rack))
     expect found.recommended.filter_map(verdict => verdict.room_watts).reversed().is_sorted()
     for verdict in found.refused {
-      expect world.is_safe(verdict.rack, watts) == (verdict.reason == :removal_planned)
+      expect world.model.is_safe(verdict.rack, watts) == (verdict.reason == :removal_planned)
       expect (verdict.removed_at is not none) == (verdict.reason == :removal_planned)
       if verdict.reason == :removal_planned { continue }
 
       // The minute and the wiring that it blames are enough to rule the rack out.
       (n, date) = (number_of(verdict.at), number_of(verdict.wiring_at))
-      draws = world.sites[n].account_for(world.posted[n]).0
-      expect not world.tried_on(date, n).survives(draws, world.most_unwired(), verdict.rack, watts)
+      draws = world.model.draws(n)
+      expect not world.model.tried_on(date, n)
+        .survives(draws, world.model.most_unwired(), verdict.rack, watts)
     }
 
     for verdict in found.recommended {
@@ -376,28 +284,28 @@ test "a rack is recommended just if the server survives in the model" (seed: Int
 
     for verdict in found.recommended + found.refused {
       room_watts = verdict.room_watts else continue
-      expect world.is_safe(verdict.rack, room_watts)
-        and not world.is_safe(verdict.rack, room_watts + 1)
+      expect world.model.is_safe(verdict.rack, room_watts)
+        and not world.model.is_safe(verdict.rack, room_watts + 1)
     }
   }
 }
 
 test "a rack is recommended only if it stays at every date to come" (seed: Int) {
   world = patchy_world(seed)
-  for now in 1..6 {
+  for now in 1..=planned {
     span = Window { from: minute(0), to: minute(1) }
     found = placements.report(
       world.changes,
-      world.reservations,
+      world.model.reservations,
       start => world.state.readings_in(start),
       span,
       1,
       minute(now),
     )
-    for verdict in found.recommended { expect world.first_without(verdict.rack, now) is none }
+    for verdict in found.recommended { expect world.model.first_without(verdict.rack, now) is none }
     for verdict in found.refused.filter(verdict => verdict.reason == :removal_planned) {
       expect verdict.removed_at
-        == minute(world.first_without(verdict.rack, now) else panic("it stays"))
+        == minute(world.model.first_without(verdict.rack, now) else panic("it stays"))
     }
   }
 }
@@ -407,15 +315,15 @@ test "the patchy histories reach maxima that stand in, and some disproved before
   for seed in 0..100 {
     world = patchy_world(seed)
     for rack in racks {
-      unread = [0, 1, 2, 3].filter(n => {
-        world.sites[n].stand_in(world.sites[n].account_for(world.posted[n]).0, rack) is not none
+      unread = read_minutes.filter(n => {
+        world.model.sites[n].stand_in(world.model.draws(n), rack) is not none
       })
 
       if unread.is_empty() { continue }
-      if world.first_over(rack) is some(over) {
+      if world.model.first_over(rack) is some(over) {
         if unread.all(n => n > over) { before += 1 }
         if unread.all(n => n < over) { after += 1 }
-      } else if world.is_safe(rack, 1) {
+      } else if world.model.is_safe(rack, 1) {
         kept += 1
       }
     }
@@ -427,11 +335,11 @@ test "the patchy histories reach maxima that stand in, and some disproved before
 fn World.placements(self, watts: Int) -> placements.Report {
   placements.report(
     @changes,
-    @reservations,
+    @model.reservations,
     start => @state.readings_in(start),
     window(),
     watts,
-    minute(4),
+    minute(today),
   )
 }
 
@@ -452,7 +360,7 @@ test "the reserved histories reach room that's taken, room that's freed, and eve
     risks.extend(world.placements(1).at_risk.map(risk => risk.reason))
 
     var waiting = copy world
-    for _, edit reservation in waiting.reservations {
+    for _, edit reservation in waiting.model.reservations {
       if reservation.installed_at is some(at) and at > minute(0) { reservation.installed_at = none }
     }
 
@@ -466,14 +374,14 @@ test "the reserved histories reach running servers under an older maximum, and u
   var older = 0, newer = 0, from_the_start = 0
   for seed in 0..100 {
     world = roomy_world(seed).with_reservations(seed)
-    for _, made in world.reservations {
+    for _, made in world.model.reservations {
       installed_at = made.installed_at else continue
       if made.cancelled is not none { continue }
-      if installed_at <= minute(0) and world.takes_room(made) { from_the_start += 1 }
-      for n in max(number_of(installed_at), 0)..4 {
-        draws = world.sites[n].account_for(world.posted[n]).0
-        if world.believed(4).stand_in(draws, made.rack) is none { continue }
-        if world.counts(made, 4, n) { older += 1 } else { newer += 1 }
+      if installed_at <= minute(0) and world.model.takes_room(made) { from_the_start += 1 }
+      for n in max(number_of(installed_at), 0)..today {
+        draws = world.model.draws(n)
+        if world.model.believed(today).stand_in(draws, made.rack) is none { continue }
+        if world.model.counts(made, today, n) { older += 1 } else { newer += 1 }
       }
     }
   }
@@ -497,7 +405,7 @@ fn World.verdicts_beside(self, made: Reservation, n: Int) -> List<placements.Ver
     start => @state.readings_in(start),
     Window { from: minute(n), to: minute(n + 1) },
     1,
-    minute(4),
+    minute(today),
   )
 
   found.recommended + found.refused
@@ -505,13 +413,9 @@ fn World.verdicts_beside(self, made: Reservation, n: Int) -> List<placements.Ver
 
 test "installing a server frees no room, if no reading or maximum has taken it in" (seed: Int) {
   world = patchy_world(seed)
-  for n in 1..4 {
+  for n in 1..today {
     for rack in racks {
-      if not ["a", "b"].any(
-        side => world.sites[n].gaps(world.posted[n]).has("{rack}:{side} missing")
-      ) {
-        continue
-      }
+      if not ["a", "b"].any(side => world.model.gaps(n).has("{rack}:{side} missing")) { continue }
 
       waiting = worlds.reservation("s1", rack, 3)
       for start in 1..=n {
@@ -527,11 +431,11 @@ test "a waiting reservation is at risk just if its rack is going, or can't take 
   seed: Int,
 ) {
   world = (if each(false, true) { patchy_world(seed) } else { World(seed) }).with_reservations(seed)
-  expected = world.reservations.filter((_, reservation) => {
+  expected = world.model.reservations.filter((_, reservation) => {
     reservation.installed_at is none
       and reservation.cancelled is none
-      and not (world.is_safe(reservation.rack, 0)
-        and world.first_without(reservation.rack, 4) is none)
+      and not (world.model.is_safe(reservation.rack, 0)
+        and world.model.first_without(reservation.rack, today) is none)
   })
 
   listed = world.placements(each(1, 8)).at_risk
@@ -540,7 +444,7 @@ test "a waiting reservation is at risk just if its rack is going, or can't take 
   refused = world.placements(0).refused
   for risk in listed {
     expect (risk.name, risk.rack) == (expected[risk.id].name, expected[risk.id].rack)
-    if world.sites[4].has_rack(risk.rack) {
+    if world.model.sites[today].has_rack(risk.rack) {
       expect refused.any(verdict => verdict.rack == risk.rack and verdict.reason == risk.reason)
     } else {
       expect risk.reason == :no_such_rack
@@ -560,8 +464,8 @@ fn roomy_world(seed: Int) -> World {
 test "a steady unwired rack frees no room by missing a minute" (seed: Int) {
   var steady = roomy_world(seed).without_unwired_power()
   var patchy = copy steady
-  missed = each(0..4)
-  for n in 0..4 {
+  missed = each(read_minutes)
+  for n in read_minutes {
     steady.read_stray_rack(n)
     if n != missed { patchy.read_stray_rack(n) }
   }
@@ -584,10 +488,10 @@ fn some_servers(seed: Int) -> List<Server> {
 type Answer = racks(List<Name>) | refusal(Refusal)
 
 fn World.book(self, servers: [Server]) -> Answer {
-  made = @reservations.values()
-  today = history.wiring_at(@changes, minute(4))
-  if booking.first_mistake(today, made, servers) is some(refusal) { return :refusal(refusal) }
-  var found = Survey(@changes, made, start => @state.readings_in(start), window(), minute(4))
+  made = @model.reservations.values()
+  wired = history.wiring_at(@changes, minute(today))
+  if booking.first_mistake(wired, made, servers) is some(refusal) { return :refusal(refusal) }
+  var found = Survey(@changes, made, start => @state.readings_in(start), window(), minute(today))
   booked = booking.book(edit found, servers) catch Refusal(refusal) { return :refusal(refusal) }
 
   :racks(booked.map(hold => copy found.roster.racks[hold.rack]))
@@ -597,11 +501,11 @@ fn World.book(self, servers: [Server]) -> Answer {
 fn World.book_slowly(edit self, servers: [Server]) -> Answer {
   for i, Server { name, rack, .. } in servers {
     if servers[..i].any(earlier => earlier.name == name)
-        or @reservations.any((_, made) => made.name == name and made.cancelled is none) {
+        or @model.reservations.any((_, made) => made.name == name and made.cancelled is none) {
       return :refusal(Refusal { name, problem: :already_reserved })
     }
 
-    if rack is some(named) and not @sites[4].has_rack(named) {
+    if rack is some(named) and not @model.sites[today].has_rack(named) {
       return :refusal(Refusal { name, problem: :refused(:no_such_rack) })
     }
   }
@@ -616,7 +520,7 @@ fn World.book_slowly(edit self, servers: [Server]) -> Answer {
     given = rack
       else found.recommended.first()?.rack
       else return :refusal(Refusal { name, problem: :none_recommended })
-    @reservations["for {name}"] = worlds.reservation(name, given, watts)
+    @model.reservations["for {name}"] = worlds.reservation(name, given, watts)
     chosen.push(given)
   }
 
@@ -634,7 +538,7 @@ test "servers that are booked together get the answers that they would one by on
 
     // In the model, no server has taken the room of one that came before it.
     :racks(given) = answer else continue
-    for rack in given { expect after.is_safe(rack, 0) }
+    for rack in given { expect after.model.is_safe(rack, 0) }
   }
 }
 
@@ -654,14 +558,14 @@ test "the random requests reach all sorts of refusal, and servers that go to dif
 
 // Cancels one reservation, and returns why it couldn't be restored.
 fn World.reason_against_restoring(self, id: Str) -> placements.Reason? {
-  var on_record = copy @reservations
+  var on_record = copy @model.reservations
   on_record[id].cancelled = on_record[id].posted
   booking.reason_against_restoring(
     @changes,
     on_record.values(),
     on_record[id],
     start => @state.readings_in(start),
-    minute(4),
+    minute(today),
   )
 }
 
@@ -669,17 +573,18 @@ test "a reservation can be restored just if it survives, or takes no room in its
   seed: Int,
 ) {
   world = (if each(false, true) { roomy_world(seed) } else { World(seed) }).with_reservations(seed)
-  for id, made in world.reservations {
+  for id, made in world.model.reservations {
     var before = copy world, after = copy world
-    before.reservations[id].cancelled = made.posted
-    after.reservations[id].cancelled = none
+    before.model.reservations[id].cancelled = made.posted
+    after.model.reservations[id].cancelled = none
     is_allowed = world.reason_against_restoring(id) is none
     expect is_allowed
-      == (not after.takes_room(after.reservations[id]) or after.is_safe(made.rack, 0))
+      == (not after.model.takes_room(after.model.reservations[id])
+        or after.model.is_safe(made.rack, 0))
 
     // In the model, it hasn't taken the room of any other.
     for rack in racks {
-      if is_allowed and before.is_safe(rack, 0) { expect after.is_safe(rack, 0) }
+      if is_allowed and before.model.is_safe(rack, 0) { expect after.model.is_safe(rack, 0) }
     }
   }
 }
@@ -689,12 +594,12 @@ test "the random restores reach all sorts of refusal, and racks that are due to 
   for seed in 0..100 {
     for unreserved in [patchy_world(seed), roomy_world(seed), World(seed)] {
       world = unreserved.with_reservations(seed)
-      for id, made in world.reservations {
+      for id, made in world.model.reservations {
         if world.reason_against_restoring(id) is some(reason) {
           _ = reasons.add(reason)
         } else if made.installed_at is none {
           allowed += 1
-          if world.first_without(made.rack, 4) is not none { going += 1 }
+          if world.model.first_without(made.rack, today) is not none { going += 1 }
         }
       }
     }
@@ -706,13 +611,13 @@ test "the random restores reach all sorts of refusal, and racks that are due to 
 test "an unread rack takes the same room before it's wired as after" (seed: Int) {
   world = World(seed)
   var opening = copy world.changes[0]
-  for rack in racks.filter(rack => world.sites[0].has_rack(rack)) {
+  for rack in racks.filter(rack => world.model.sites[0].has_rack(rack)) {
     opening.edits.push(:set_max_watts(wiring.Limited { name: Name(rack), max_watts: 2 }))
   }
 
   rooms = [-3, 0].map(n => {
     span = Window { from: minute(n), to: minute(n + 1) }
-    found = placements.report([opening], Map(), _ => [], span, 1, minute(4))
+    found = placements.report([opening], Map(), _ => [], span, 1, minute(today))
     (found.recommended + found.refused).map(verdict => (copy verdict.rack, verdict.room_watts))
   })
 
@@ -725,11 +630,11 @@ test "the random histories reach every verdict, and overloads" {
     world = World(seed)
     found = placements.report(
       world.changes,
-      world.reservations,
+      world.model.reservations,
       start => world.state.readings_in(start),
       window(),
       8,
-      minute(4),
+      minute(today),
     )
     for verdict in found.recommended + found.refused { _ = reasons.add(verdict.reason) }
     overloaded += overloads.report(
@@ -751,10 +656,10 @@ test "a report rests on one replay, though readings come and go between two" (se
   found = placements.report(first.changes, Map(), start => {
     fetches += 1
     if fetches <= 2 { first.state.readings_in(start) } else { then.state.readings_in(start) }
-  }, window(), 1, minute(4))
+  }, window(), 1, minute(today))
 
   // The window has two hours, and is replayed again only if a rack was over its maximum.
-  expect (fetches > 2) == racks.any(rack => first.first_over(rack) is not none)
+  expect (fetches > 2) == racks.any(rack => first.model.first_over(rack) is not none)
   last = if fetches > 2 { then } else { first }
   expected = placements.report(
     last.changes,
@@ -762,7 +667,7 @@ test "a report rests on one replay, though readings come and go between two" (se
     start => last.state.readings_in(start),
     window(),
     1,
-    minute(4),
+    minute(today),
   )
   expect json.encode(found) == json.encode(expected)
 }
@@ -771,7 +676,7 @@ test "a replay that can't read an hour fails, and gives no partial answer" {
   world = World(1)
   expect placements.report(
     world.changes,
-    world.reservations,
+    world.model.reservations,
     start => if start == Moment.epoch() {
       world.state.readings_in(start)
     } else {
@@ -779,6 +684,6 @@ test "a replay that can't read an hour fails, and gives no partial answer" {
     },
     window(),
     1,
-    minute(4),
+    minute(today),
   ) fails error.Error { status: 503, .. }
 }

@@ -1,30 +1,20 @@
 // Random histories, each built twice: as the service stores it, and as the model sees it.
 import random
 import ./hours { Hour }
-import ./model { Draws, racks, Site }
+import ./model { Draws, History, minute, planned, racks, read_minutes, Site, today }
 import ./state { Change, Reservation, Signature, State }
-import ./units { Minute, Name, SentMinute, Side, SomeWatts, Watts, Window }
+import ./units { Minute, Name, Side, SomeWatts, Watts, Window }
 import ./wiring { Edit, Fed, Limited, Named, NewBreaker, Plugged, Rated }
 
-// The site opens at minute -2. Minutes 0 to 3 have readings, and cross from one hour into the next.
-// Minute 4 is now, and minute 5 has planned work.
-pub fn minute(n: Int) -> SentMinute { SentMinute(Moment.epoch() + 58m + 1m * n) }
-
-pub fn window() -> Window { Window { from: minute(0), to: minute(4) } }
+pub fn window() -> Window { Window { from: minute(0), to: minute(today) } }
 
 // The most that a cord draws. A light site often has room for a server, and a heavy one has long
 // runs of overloads.
 pub const light = 5
 pub const heavy = 20
 
-// `sites` and `posted` have an item for each minute.
-pub data World {
-  state: State,
-  changes: List<Change> = [],
-  reservations: Map<Text, Reservation> = Map(),
-  sites: List<Site>,
-  posted: List<Draws>,
-}
+// The service is given `state`, `changes` and the model's reservations.
+pub data World { state: State, changes: List<Change> = [], model: History = History {} }
 
 type Builder {
   rng: random.Rng,
@@ -157,27 +147,29 @@ pub fn World.new(
   is_declared: Bool = false,
 ) -> World {
   var builder = Builder { rng: random.new(seed), is_declared, date: minute(-2) }
-  var world = World { state: State {}, sites: [], posted: [] }
+  var world = World { state: State {} }
   builder.start()
-  for n in 0..6 {
+  for n in 0..=planned {
     if n > 0 { builder.date = minute(n) }
     for _ in 0..builder.rng.below(3) { builder.make_an_edit() }
 
     // The ids fall, as if each change were backdated.
-    posted = Signature { by: "", at: minute(4) }
+    posted = Signature { by: "", at: minute(today) }
     world.state.changes.insert("{9 - n}", Change {
       at: builder.date,
       edits: replace(edit builder.edits, []),
       posted,
     })
 
-    world.sites.push(builder.site)
-    if n < 4 {
-      world.posted.push(builder.read_meters(edit world.state, minute(n), most_watts, odds_of_a_gap))
+    world.model.sites.push(builder.site)
+    if n < today {
+      world.model.posted.push(
+        builder.read_meters(edit world.state, minute(n), most_watts, odds_of_a_gap)
+      )
     }
   }
 
-  if builder.rng.below(4) == 0 { world.read_stray_rack(builder.rng.below(4)) }
+  if builder.rng.below(4) == 0 { world.read_stray_rack(builder.rng.below(read_minutes.size)) }
   world.changes = world.state.changes_in_force()
   world
 }
@@ -187,14 +179,14 @@ pub fn World.read_stray_rack(edit self, n: Int) {
   var hour = @state.readings.get(key) else Hour()
   expect hour.record(minute(n), :b, 2)
   @state.readings.put(key, hour)
-  @posted[n]["{model.stray_rack}:b"] = 2
+  @model.posted[n]["{model.stray_rack}:b"] = 2
 }
 
 // Returns this history without the readings of cords that weren't wired.
 pub fn World.without_unwired_power(self) -> World {
   var clean = World { ..self, state: State {} }
-  for n, edit draws in clean.posted {
-    draws.retain((cord, _) => @sites[n].parent.has(cord))
+  for n, edit draws in clean.model.posted {
+    draws.retain((cord, _) => @model.sites[n].parent.has(cord))
     for cord, watts in draws {
       key = (minute(n).round_down(1h), Name(cord.cut(':').0))
       var hour = clean.state.readings.get(key) else Hour()
@@ -209,14 +201,14 @@ pub fn World.without_unwired_power(self) -> World {
 // Returns this history as it would be if every missing reading came in late, with these watts.
 pub fn World.with_late_readings(self, watts: Watts) -> World {
   var late = copy self
-  for n, draws in @posted {
+  for n, draws in @model.posted {
     for rack in racks {
       key = (minute(n).round_down(1h), Name(rack))
       var hour = late.state.readings.get(key) else Hour()
       for side in Side.all {
         cord = "{rack}:{side}"
-        if draws.has(cord) or not @sites[n].parent.has(cord) { continue }
-        late.posted[n][cord] = watts
+        if draws.has(cord) or not @model.sites[n].parent.has(cord) { continue }
+        late.model.posted[n][cord] = watts
         expect hour.record(minute(n), side, watts)
       }
 
@@ -233,8 +225,8 @@ pub fn reservation(name: Str, rack: Str, watts: Int) -> Reservation {
     rack: Name(rack),
     watts: SomeWatts(watts),
     from: minute(0),
-    to: minute(4),
-    posted: Signature { by: "", at: minute(4) },
+    to: minute(today),
+    posted: Signature { by: "", at: minute(today) },
   }
 }
 
@@ -247,7 +239,7 @@ pub fn World.with_reservations(self, seed: Int) -> World {
     var made = reservation("s{9 - i}", rack, 1 + rng.below(4))
     if rng.below(2) == 0 { made.installed_at = minute(rng.below(6) - 1) }
     if rng.below(5) == 0 { made.cancelled = made.posted }
-    world.reservations["{i}"] = made
+    world.model.reservations["{i}"] = made
   }
 
   world
