@@ -7,11 +7,11 @@ import ./flow { Load }
 import ./history
 import ./model { minute, planned, racks, read_minutes, today }
 import ./over_max { OverMax }
-import ./state { Reservation }
+import ./state { Reservation, State }
 import ./survey { Survey }
 import ./units { Name, SentMinute }
 import ./wiring
-import ./worlds { heavy, light, window, World }
+import ./worlds { heavy, light, patchy_world, roomy_world, window, World }
 
 fn as_load(watts: Int, is_complete: Bool) -> Load {
   if is_complete { :exactly(watts) } else { :at_least(watts) }
@@ -22,12 +22,7 @@ test "each load matches the model, without each component" (seed: Int) {
   for n in read_minutes {
     site = world.model.sites[n]
     for failed in site.failures() {
-      found = loads.report(
-        world.changes,
-        start => world.state.readings_in(start),
-        minute(n),
-        if failed == "" { none } else { copy failed },
-      )
+      found = world.loads(n, failed)
       expect found.breakers.size == site.rating.size
       for name, breaker in found.breakers {
         expected = world.model.load(n, name, failed)
@@ -43,7 +38,7 @@ test "each load matches the model, without each component" (seed: Int) {
 
 test "peaks and worst failures match the model" (seed: Int) {
   world = World(seed)
-  found = peaks.report(world.changes, start => world.state.readings_in(start), window())
+  found = world.peaks()
   for site in world.model.sites[..today] {
     expect site.rating.all((name, _) => found.breakers.has(units.Name(name)))
   }
@@ -111,12 +106,7 @@ test "the pages of overloads have each overloaded minute once, and each run's wo
   for limit in [1, 100] {
     var listed = List<(Moment, Text)>(), unknown = 0, next: Moment? = minute(0)
     while next is some(from) {
-      page = overloads.report(
-        world.changes,
-        start => world.state.readings_in(start),
-        Window { from: SentMinute(from), to: minute(today) },
-        limit,
-      )
+      page = world.overloads(Window { from: SentMinute(from), to: minute(today) }, limit)
       for run in page.overloads {
         for at in (Window { from: SentMinute(run.from), to: SentMinute(run.to) }).minutes() {
           listed.push((at, run.breaker))
@@ -144,40 +134,27 @@ fn check_exactness(reported: Load, later: Load) {
   }
 }
 
-fn World.loads_at(self, n: Int, without: Text?) -> loads.Report {
-  loads.report(@changes, start => @state.readings_in(start), minute(n), without)
-}
-
-fn World.peaks_in(self, span: Window) -> peaks.Report {
-  peaks.report(@changes, start => @state.readings_in(start), span)
-}
-
-fn World.runs_in(self, span: Window) -> List<overloads.Overload> {
-  overloads.report(@changes, start => @state.readings_in(start), span, 100).overloads
-}
-
 test "in every report, a load is called exact just if no late reading could raise it" (seed: Int) {
   world = World(seed, each(light, heavy))
   late = world.with_late_readings(1000)  // That's above any load or rating in these histories.
   for n in read_minutes {
     for failed in world.model.sites[n].failures() {
-      without: Text? = if failed == "" { none } else { copy failed }
-      later = late.loads_at(n, without).breakers
-      for name, breaker in world.loads_at(n, without).breakers {
+      later = late.loads(n, failed).breakers
+      for name, breaker in world.loads(n, failed).breakers {
         check_exactness(breaker.watts, later[name].watts)
       }
     }
   }
 
-  later = late.peaks_in(window()).breakers
-  for name, summary in world.peaks_in(window()).breakers {
+  later = late.peaks().breakers
+  for name, summary in world.peaks().breakers {
     check_exactness(summary.peak.watts, later[name].peak.watts)
     check_exactness(summary.worst_failure.watts, later[name].worst_failure.watts)
   }
 
   // A late reading can lengthen a run, so ask again about just the minutes that were listed.
-  for run in world.runs_in(window()) {
-    listed = late.peaks_in(Window { from: SentMinute(run.from), to: SentMinute(run.to) })
+  for run in world.overloads().overloads {
+    listed = late.peaks(Window { from: SentMinute(run.from), to: SentMinute(run.to) })
     check_exactness(run.worst.watts, listed.breakers[run.breaker].worst_failure.watts)
   }
 }
@@ -186,7 +163,7 @@ test "the heavy histories reach runs that lack a reading only before or after th
   var before = 0, after = 0
   for seed in 0..30 {
     world = World(seed, heavy)
-    for run in world.runs_in(window()) {
+    for run in world.overloads().overloads {
       unread = minutes_of(run).filter(n => not world.model.worst(n, run.breaker).is_complete)
       if unread.is_empty() { continue }
       if unread.all(n => minute(n) < run.worst.at) { before += 1 }
@@ -202,7 +179,7 @@ test "each page of gaps matches the model" (seed: Int) {
   for first in read_minutes {
     for limit in [1, 3, 100] {
       span = Window { from: minute(first), to: minute(today) }
-      page = gaps.report(world.changes, start => world.state.readings_in(start), span, limit)
+      page = world.gaps(span, limit)
       (runs, next) = world.model.gaps_from(first, limit)
       listed = page.gaps.map(gap => (gap.from, gap.to, "{gap.rack}:{gap.cord} {gap.problem}"))
       expected =
@@ -239,11 +216,6 @@ fn World.over_max(self, rack: Str) -> OverMax? {
   }
 }
 
-// A history in which many readings are missing, and a maximum can stand in for most of them.
-fn patchy_world(seed: Int) -> World {
-  World(seed, most_watts: 3, odds_of_a_gap: 4, is_declared: true)
-}
-
 test "a rack is recommended just if the server survives in the model" (seed: Int) {
   unreserved = match each(0..3) {
     0 => World(seed)
@@ -253,14 +225,7 @@ test "a rack is recommended just if the server survives in the model" (seed: Int
 
   world = if each(false, true) { unreserved.with_reservations(seed) } else { unreserved }
   for watts in [1, 8] {
-    found = placements.report(
-      world.changes,
-      world.model.reservations,
-      start => world.state.readings_in(start),
-      window(),
-      watts,
-      minute(today),
-    )
+    found = world.placements(watts)
     expect found.recommended.size + found.refused.size
       == racks.count(rack => world.model.sites[today].has_rack(rack))
     expect found.assumed_minutes == read_minutes.count(n => world.model.is_assumed(n))
@@ -294,14 +259,7 @@ test "a rack is recommended only if it stays at every date to come" (seed: Int) 
   world = patchy_world(seed)
   for now in 1..=planned {
     span = Window { from: minute(0), to: minute(1) }
-    found = placements.report(
-      world.changes,
-      world.model.reservations,
-      start => world.state.readings_in(start),
-      span,
-      1,
-      minute(now),
-    )
+    found = world.placements(1, span, now)
     for verdict in found.recommended { expect world.model.first_without(verdict.rack, now) is none }
     for verdict in found.refused.filter(verdict => verdict.reason == :removal_planned) {
       expect verdict.removed_at
@@ -332,22 +290,11 @@ test "the patchy histories reach maxima that stand in, and some disproved before
   expect kept > 10 and before > 5 and after > 5
 }
 
-fn World.placements(self, watts: Int) -> placements.Report {
-  placements.report(
-    @changes,
-    @model.reservations,
-    start => @state.readings_in(start),
-    window(),
-    watts,
-    minute(today),
-  )
-}
-
 fn World.rooms(self) -> List<(Text, Int?)> {
   found = @placements(1)
-  (found.recommended + found.refused).map<(Text, Int?)>(
+  (found.recommended + found.refused).sorted_by(verdict => verdict.rack[..]).map<(Text, Int?)>(
     verdict => (verdict.rack, verdict.room_watts)
-  ).sorted_by(pair => pair.0[..])
+  )
 }
 
 test "the reserved histories reach room that's taken, room that's freed, and every risk" {
@@ -399,15 +346,9 @@ fn World.sets_max_from(self, date: Moment, rack: Str) -> Bool {
 
 // Returns the verdicts by the readings of minute `n` alone, beside this one reservation.
 fn World.verdicts_beside(self, made: Reservation, n: Int) -> List<placements.Verdict> {
-  found = placements.report(
-    @changes,
-    Map.of_pairs([("1", made)]),
-    start => @state.readings_in(start),
-    Window { from: minute(n), to: minute(n + 1) },
-    1,
-    minute(today),
-  )
-
+  var world = copy self
+  world.model.reservations = Map.of_pairs([("1", made)])
+  found = world.placements(1, Window { from: minute(n), to: minute(n + 1) })
   found.recommended + found.refused
 }
 
@@ -452,15 +393,6 @@ test "a waiting reservation is at risk just if its rack is going, or can't take 
   }
 }
 
-// Most histories have no room at all, so this looks for one that has it in several racks.
-fn roomy_world(seed: Int) -> World {
-  var rng = random.new(seed)
-  loop {
-    world = patchy_world(rng.below(1 << 40))
-    if world.placements(3).recommended.size > 1 { return world }
-  }
-}
-
 test "a steady unwired rack frees no room by missing a minute" (seed: Int) {
   var steady = roomy_world(seed).without_unwired_power()
   var patchy = copy steady
@@ -491,7 +423,7 @@ fn World.book(self, servers: [Server]) -> Answer {
   made = @model.reservations.values()
   wired = history.wiring_at(@changes, minute(today))
   if booking.first_mistake(wired, made, servers) is some(refusal) { return :refusal(refusal) }
-  var found = Survey(@changes, made, start => @state.readings_in(start), window(), minute(today))
+  var found = Survey(@changes, made, start => @state.readings_in(start), window, minute(today))
   booked = booking.book(edit found, servers) catch Refusal(refusal) { return :refusal(refusal) }
 
   :racks(booked.map(hold => copy found.roster.racks[hold.rack]))
@@ -615,9 +547,10 @@ test "an unread rack takes the same room before it's wired as after" (seed: Int)
     opening.edits.push(:set_max_watts(wiring.Limited { name: Name(rack), max_watts: 2 }))
   }
 
+  unread = World { state: State {}, changes: [opening] }
   rooms = [-3, 0].map(n => {
     span = Window { from: minute(n), to: minute(n + 1) }
-    found = placements.report([opening], Map(), _ => [], span, 1, minute(today))
+    found = unread.placements(1, span)
     (found.recommended + found.refused).map(verdict => (copy verdict.rack, verdict.room_watts))
   })
 
@@ -628,21 +561,9 @@ test "the random histories reach every verdict, and overloads" {
   var reasons = Set<placements.Reason?>(), overloaded = 0
   for seed in 0..100 {
     world = World(seed)
-    found = placements.report(
-      world.changes,
-      world.model.reservations,
-      start => world.state.readings_in(start),
-      window(),
-      8,
-      minute(today),
-    )
+    found = world.placements(8)
     for verdict in found.recommended + found.refused { _ = reasons.add(verdict.reason) }
-    overloaded += overloads.report(
-      world.changes,
-      start => world.state.readings_in(start),
-      window(),
-      100,
-    ).overloads.size
+    overloaded += world.overloads().overloads.size
   }
 
   expect reasons.size == 5 and overloaded > 35
@@ -656,20 +577,12 @@ test "a report rests on one replay, though readings come and go between two" (se
   found = placements.report(first.changes, Map(), start => {
     fetches += 1
     if fetches <= 2 { first.state.readings_in(start) } else { then.state.readings_in(start) }
-  }, window(), 1, minute(today))
+  }, window, 1, minute(today))
 
   // The window has two hours, and is replayed again only if a rack was over its maximum.
   expect (fetches > 2) == racks.any(rack => first.model.first_over(rack) is not none)
   last = if fetches > 2 { then } else { first }
-  expected = placements.report(
-    last.changes,
-    Map(),
-    start => last.state.readings_in(start),
-    window(),
-    1,
-    minute(today),
-  )
-  expect json.encode(found) == json.encode(expected)
+  expect json.encode(found) == json.encode(last.placements(1))
 }
 
 test "a replay that can't read an hour fails, and gives no partial answer" {
@@ -682,7 +595,7 @@ test "a replay that can't read an hour fails, and gives no partial answer" {
     } else {
       fail error.unavailable()
     },
-    window(),
+    window,
     1,
     minute(today),
   ) fails error.Error { status: 503, .. }

@@ -1,12 +1,18 @@
 // Random histories, each built twice: as the service stores it, and as the model sees it.
 import random
+import ./gaps
 import ./hours { Hour }
+import ./loads
 import ./model { Draws, History, minute, planned, racks, read_minutes, Site, today }
+import ./overloads
+import ./peaks
+import ./placements
 import ./state { Change, Reservation, Signature, State }
 import ./units { Minute, Name, Side, SomeWatts, Watts, Window }
 import ./wiring { Edit, Fed, Limited, Named, NewBreaker, Plugged, Rated }
 
-pub fn window() -> Window { Window { from: minute(0), to: minute(today) } }
+// All the minutes that have readings.
+pub const window = Window { from: minute(0), to: minute(today) }
 
 // The most that a cord draws. A light site often has room for a server, and a heavy one has long
 // runs of overloads.
@@ -243,4 +249,54 @@ pub fn World.with_reservations(self, seed: Int) -> World {
   }
 
   world
+}
+
+// A history in which many readings are missing, and a maximum can stand in for most of them.
+pub fn patchy_world(seed: Int) -> World {
+  World(seed, most_watts: 3, odds_of_a_gap: 4, is_declared: true)
+}
+
+// Most histories have no room at all, so this looks for one that has it in several racks.
+pub fn roomy_world(seed: Int) -> World {
+  var rng = random.new(seed)
+  loop {
+    world = patchy_world(rng.below(1 << 40))
+    if world.placements(3).recommended.size > 1 { return world }
+  }
+}
+
+// The service's five reports on a history.
+
+// `failed` is "" for none, as in the model.
+pub fn World.loads(self, n: Int, failed: Str) -> loads.Report {
+  without: Text? = if failed == "" { none } else { copy failed }
+  loads.report(@changes, start => @state.readings_in(start), minute(n), without)
+}
+
+pub fn World.peaks(self, span: Window = window) -> peaks.Report {
+  peaks.report(@changes, start => @state.readings_in(start), span)
+}
+
+pub fn World.overloads(self, span: Window = window, limit: Int = 100) -> overloads.Report {
+  overloads.report(@changes, start => @state.readings_in(start), span, limit)
+}
+
+pub fn World.gaps(self, span: Window, limit: Int) -> gaps.Report {
+  gaps.report(@changes, start => @state.readings_in(start), span, limit)
+}
+
+pub fn World.placements(
+  self,
+  watts: Int,
+  span: Window = window,
+  now: Int = today,
+) -> placements.Report {
+  placements.report(
+    @changes,
+    @model.reservations,
+    start => @state.readings_in(start),
+    span,
+    watts,
+    minute(now),
+  )
 }
