@@ -33,7 +33,8 @@ data BookedList is Json { reservations: List<Booked> }
 // A repeat or a mistake is answered without waiting for a turn. The request is looked over again
 // after the wait, since it may be a retry of one that has been saved meanwhile.
 fn post(planner: Planner, request: Request, wanted: Wanted) -> Response {
-  reply_at_once(planner, request, wanted, records_for(request)) else turns.in_turn(() => {
+  if reply_at_once(planner, request, wanted, records_for(request)) is some(reply) { return reply }
+  turns.in_turn(() => {
     records = records_for(request)
     reply_at_once(planner, request, wanted, records)
       else reserve_by_replay(planner, request, wanted, records)

@@ -26,7 +26,8 @@ type Judgement = not_judged | fits(Records) | refused(Reason)
 // Most restores need no replay, so each is first tried without one. It's tried that way again after
 // the wait, since it may be a retry of one that has been saved meanwhile.
 fn restore(planner: Planner, request: Request, _: NoBody, id: Str) -> Response {
-  try_restoring(planner, request, id, :not_judged) else turns.in_turn(() => {
+  if try_restoring(planner, request, id, :not_judged) is some(reply) { return reply }
+  turns.in_turn(() => {
     try_restoring(planner, request, id, :not_judged) else restore_by_replay(planner, request, id)
   })
 }
@@ -36,22 +37,23 @@ fn restore_by_replay(planner: Planner, request: Request, id: Str) -> Response? {
   records = records_for(request)
   made = error.found(records.reservations.get(id))
   if made.cancelled is none { return none }  // Another request has just restored it.
-  try_restoring(planner, request, id, judge(request, made, records))
+  match reason_against(request, made, records) {
+    some(reason) => try_restoring(planner, request, id, :refused(reason))
+    none => try_restoring(planner, request, id, :fits(records))
+  }
 }
 
-fn judge(request: Request, made: Reservation, records: Records) -> Judgement {
+fn reason_against(request: Request, made: Reservation, records: Records) -> Reason? {
   // As in a report, no read of the store is held open during the replay.
   claim never uses saved_state.Store.state except [hour_for]
 
-  reason = booking.reason_against_restoring(
+  booking.reason_against_restoring(
     records.changes,
     records.reservations.values(),
     made,
     start => hour_for(request, start),
     records.now,
   )
-
-  if reason is some(against) { :refused(against) } else { :fits(records) }
 }
 
 // Returns none if it needs a judgement that's up to date, and this isn't one.
