@@ -203,8 +203,10 @@ fn count_in(edit page: Runs<Size, Detail>, minutes: Replay, snapshot: Snapshot, 
 
   Over { index, outcome } = found
   breaker = minutes.wired.breakers[index]
-  spec latest = minutes.frames[minutes.frames.size - 1]
   prove minutes.next_minute == snapshot.at + 1m and snapshot.at < minutes.next_minute
+
+  // A run that grows by this minute gains just the latest frame.
+  spec latest = minutes.frames[minutes.frames.size - 1]
   prove every frame in minutes.frames { frame.seen.at < snapshot.at or frame == latest }
 
   page.add(
